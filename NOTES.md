@@ -1,0 +1,18 @@
+# Notes
+
+## Open questions about the spec
+- **What is an outside key?** It's taken to be the protocol, the public address and the public port. So a port isn't shared even between connections to different servers, and a port and a time always name one household.
+- **What is a subscriber?** It's taken to be one IPv4 address in a block of consecutive inside addresses.
+- **What is a fair limit?** Everyone has the same limit, which counts TCP and UDP ports together. By default it's a share that everyone can use at once. An operator may set a higher one, and then ports go to whoever asks first.
+- **Does a reply keep a connection alive?** Here it does, so that a one-way stream isn't cut. A server that keeps sending can therefore hold one of a subscriber's ports until the connection is closed.
+
+## Rules that must always hold
+1. A reply reaches the household that opened the connection, and nobody else: the inward and outward lookups always agree.
+2. No two live connections share an outside key.
+3. A subscriber never holds more ports than the limit, and one at the limit is refused.
+4. Nobody is evicted. A connection keeps its public port until it's closed or has expired.
+5. An expired connection can't be found from either side, whether or not it has been swept.
+6. Nobody is refused while there's room for them. Expired connections count against no limit, however far behind the sweeping is.
+7. The table never grows, and a sweep removes no more than its dose.
+
+## Other rules
