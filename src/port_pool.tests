@@ -1,0 +1,24 @@
+import random
+
+test "every port of the range is handed out once, even if the hash never varies" (hash: u64) {
+  (first, last) = each((1, 1), (60, 200), (65_500, 65_535))
+  var pool = PortPool.new(PortRange { first: u16(first), last: u16(last) }), ports = List<Int>()
+  while pool.free_count > 0 { ports.push(pool.acquire(hash)) }
+  expect ports.sorted() == List.filled_by(last - first + 1, n => first + n)
+}
+
+test "the only free port of a whole address is found" {
+  var pool = PortPool.new(PortRange { first: 1, last: 65_535 }), rng = random.new(1)
+  for _ in 0..65_535 { _ = pool.acquire(rng.next()) }
+  for port in [u16(1), 63, 64, 40_000, 65_535] {
+    pool.release(port)
+    expect pool.acquire(rng.next()) == port
+  }
+}
+
+test "ports are spread evenly over the range" {
+  var pool = PortPool.new(PortRange { first: 1000, last: 8999 }), rng = random.new(2)
+  var counts = [0; 8]
+  for _ in 0..4000 { counts[pool.acquire(rng.next()) / 1000 - 1] += 1 }
+  expect counts.all(count => 440 <= count <= 560)
+}
