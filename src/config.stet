@@ -1,0 +1,86 @@
+// A table's settings, and the port limit that follows from them.
+import ./packets { Ipv4, Protocol }
+import ./port_pool { PortRange }
+
+// The upper limit lets the table number its slots and queues in 32 bits.
+pub type Count = Int where 1 <= it <= 1 << 30
+pub type Timeout = Duration where it > 0s
+
+pub data Config {
+  // The most connections that can be live at once.
+  capacity: Count,
+
+  // The subscribers are this many consecutive inside addresses.
+  first_subscriber: Ipv4,
+  subscriber_count: Count,
+
+  // These are dealt to the subscribers in turn, and a subscriber always has the same one.
+  public_addresses: List<Ipv4>,
+  ports: PortRange = PortRange { first: 1024, last: 65_535 },
+
+  // The most ports that one subscriber may hold, TCP and UDP together. The default is the fair
+  // share. With a higher limit, an address or the table can run out before a subscriber reaches it.
+  port_limit: Count? = none,
+
+  // How long a connection may be idle. The defaults are from RFC 5382 and RFC 4787.
+  tcp_timeout: Timeout = 124m,
+  udp_timeout: Timeout = 5m,
+}
+
+pub type ConfigError =
+  | no_public_address
+  | repeated_public_address(Ipv4)
+  | subscribers_past_last_address
+  | no_fair_share
+
+pub ConfigError is Shown {
+  fn text(self) -> Text {
+    match self {
+      :no_public_address => "there's no public address"
+      :repeated_public_address(address) => "the public address {address} is listed twice"
+      :subscribers_past_last_address => "the subscribers' addresses run past 255.255.255.255"
+      :no_fair_share => "there isn't a port and a slot for every subscriber, so set port_limit"
+    }
+  }
+}
+
+pub fn Config.validate(self) fails ConfigError {
+  if @public_addresses.is_empty() { fail :no_public_address }
+
+  // An address that was listed twice would have each of its ports handed out twice.
+  var seen = Set<Ipv4>()
+  for address in @public_addresses {
+    if not seen.add(address) { fail :repeated_public_address(address) }
+  }
+
+  if Int(u32(@first_subscriber)) + @subscriber_count > 1 << 32 {
+    fail :subscribers_past_last_address
+  }
+
+  if @port_limit is none and @fair_share() == 0 { fail :no_fair_share }
+}
+
+// Returns the highest limit that all the subscribers can reach at once, whichever protocols they
+// use.
+pub fn Config.fair_share(self) -> Size {
+  require @public_addresses.size > 0
+
+  claim @has_room_for_all(result) and not @has_room_for_all(result + 1)
+
+  most_on_one_address = @subscriber_count.ceil_div(@public_addresses.size)
+  min(@ports.count() / most_on_one_address, @capacity / @subscriber_count)
+}
+
+// Whether the table and the busiest address can give this many ports to each of their subscribers.
+pub spec fn Config.has_room_for_all(self, ports_each: Int) -> Bool {
+  ports_each * @subscriber_count <= @capacity
+    and ports_each * @subscriber_count.ceil_div(@public_addresses.size)
+      <= @ports.last - @ports.first + 1
+}
+
+pub fn Config.timeout(self, protocol: Protocol) -> Timeout {
+  match protocol {
+    :tcp => @tcp_timeout
+    :udp => @udp_timeout
+  }
+}
