@@ -27,6 +27,16 @@ pub fn Packet.reply(self) -> Packet {
   Packet { protocol: @protocol, source: @destination, destination: @source }
 }
 
+// Returns the packet that the subscriber sends, before it's translated.
+pub fn Connection.outgoing(self) -> Packet {
+  Packet { protocol: @protocol, source: @inside, destination: @remote }
+}
+
+// Returns the packet that the remote end sends, before it's translated.
+pub fn Connection.incoming(self) -> Packet {
+  Packet { protocol: @protocol, source: @remote, destination: @public }
+}
+
 pub Ipv4 is Shown {
   fn text(self) -> Text { "{addr.Addr.v4(u32(self))}" }
 }

@@ -1,0 +1,77 @@
+import conntable { Config, Ipv4, Packet, PortRange, Protocol, Table }
+import ./helpers { packet_from, table_for, village }
+
+test "a reply finds its way back" {
+  var table = table_for(village())
+  packet = packet_from(1, 5000, each(Protocol.all))
+  sent = table.translate_outward(packet)
+  expect sent.source.address == village().public_addresses[1] and 2000 <= sent.source.port <= 2003
+  expect sent == Packet { ..packet, source: sent.source }
+  expect table.translate_inward(sent.reply()) == packet.reply()
+  expect table.translate_outward(packet) == sent
+  expect table.find_outward(packet)?.public == sent.source
+  expect table.find_inward(sent.reply()) == table.find_outward(packet)
+}
+
+test "only the remote end of a connection gets in" {
+  var table = table_for(village())
+  reply = table.translate_outward(packet_from(0, 5000)).reply()
+  forged = each(
+    Packet { ..reply, source: Ipv4(1).at(reply.source.port) },
+    Packet { ..reply, source: reply.source.address.at(1) },
+    Packet { ..reply, protocol: :tcp },
+    packet_from(0, 5000).reply(),
+  )
+
+  expect table.translate_inward(forged) fails :no_connection
+}
+
+test "only a subscriber gets out" {
+  var table = table_for(village())
+  expect table.translate_outward(packet_from(each(-1, 4), 5000)) fails :not_a_subscriber
+}
+
+test "a subscriber at the limit is refused, and nobody loses a connection" {
+  var table = table_for(village())
+  packets = [packet_from(2, 1), packet_from(0, 1), packet_from(0, 2, :tcp)]
+  sent = packets.map(packet => table.translate_outward(packet))
+  expect table.translate_outward(packet_from(0, 3, each(Protocol.all))) fails :subscriber_at_limit
+  for at, packet in packets {
+    expect table.translate_inward(sent[at].reply()) == packet.reply()
+    expect table.translate_outward(packet) == sent[at]
+  }
+
+  expect table.translate_outward(packet_from(2, 2)) succeeds
+}
+
+test "an address that runs out of ports leaves other addresses and protocols alone" {
+  var table = table_for(Config { ..village(), port_limit: 9 })
+  for port in u16(0)..4 { _ = table.translate_outward(packet_from(0, port)) }
+  expect table.translate_outward(packet_from(2, 1)) fails :no_free_port
+  expect table.translate_outward(packet_from(2, 1, :tcp)) succeeds
+  expect table.translate_outward(packet_from(1, 1)) succeeds
+}
+
+test "closing a connection hides it from both sides, and makes room in a full table" {
+  var table = table_for(Config { ..village(), capacity: 1, port_limit: 1 })
+  packet = packet_from(0, 1)
+  sent = table.translate_outward(packet)
+  expect table.translate_outward(packet_from(1, 1)) fails :table_full
+  expect table.close(packet)?.public == sent.source
+  expect table.close(packet) is none
+  expect table.find_outward(packet) is none and table.find_inward(sent.reply()) is none
+  expect table.translate_outward(packet_from(1, 1)) succeeds
+}
+
+test "the secret decides the ports" {
+  expect ports_chosen(1) == ports_chosen(1)
+  expect not Set.of(ports_chosen(1)).has_any(Set.of(ports_chosen(2)))
+}
+
+fn ports_chosen(secret_byte: u8) -> List<u16> {
+  config = Config { ..village(), ports: PortRange { first: 1024, last: 65_535 }, port_limit: 8 }
+  var table = Table.new(config, [secret_byte; 16])
+  List.filled_by(8, port => table.translate_outward(packet_from(0, u16(port))).source.port)
+}
+
+expect table_for(Config { ..village(), public_addresses: [] }) fails :no_public_address
