@@ -8,13 +8,12 @@ import ./src/hash_index { HashIndex, Slot }
 import ./src/hashes { inside_hash, outside_hash, port_hash }
 import ./src/packets
 import ./src/port_pool { PortPool }
-
-pub type Timeout = configs.Timeout
-
-pub type Count = configs.Count
+import ./src/queues { Queues }
 
 pub type Config = configs.Config
 pub type ConfigError = configs.ConfigError
+pub type Count = configs.Count
+pub type Timeout = configs.Timeout
 pub type PortRange = port_pool.PortRange
 pub type Ipv4 = packets.Ipv4
 pub type Protocol = packets.Protocol
@@ -48,6 +47,9 @@ const protocol_count = Protocol.all.size
 pub type Table {
   pub readonly config: Config,
   pub readonly port_limit: Size,
+
+  // The time since the table was made, as far as `advance_to` has been told.
+  pub readonly now: Duration = 0s,
   secret: hashes.Secret,
   entries: List<Entry>,
   outward: HashIndex,
@@ -60,13 +62,19 @@ pub type Table {
   // There's a pool for each public address and protocol, and a count for each subscriber.
   pools: List<PortPool>,
   ports_held: List<u32>,
+
+  // Each connection is in two queues, in order of last use. A queue has only one protocol, and so
+  // one timeout, which means that if anything in it has expired, its front has.
+  by_subscriber: Queues,
+  by_pool: Queues,
 }
 
 // A subscriber's position in the block of inside addresses.
 type Subscriber = distinct u32
 
-// A Connection without the padding of its endpoints.
+// The endpoints are spelled out, since without their padding an entry fits in 32 bytes.
 type Entry {
+  last_used: Duration = 0s,
   inside_address: Ipv4 = Ipv4(0),
   public_address: Ipv4 = Ipv4(0),
   remote_address: Ipv4 = Ipv4(0),
@@ -102,45 +110,72 @@ pub fn Table.new(take config: Config, secret: [u8; 16]) -> Table fails ConfigErr
     vacant_count: capacity,
     pools: List.filled(pool_count, PortPool.new(config.ports)),
     ports_held: List.filled(config.subscriber_count, u32(0)),
+    by_subscriber: Queues.new(capacity, u32(config.subscriber_count * protocol_count)),
+    by_pool: Queues.new(capacity, u32(pool_count)),
     config,
   }
 }
 
+// Moves the clock to this long after the table was made. An earlier time leaves the clock where it
+// is, so that events which arrive out of order can't revive an expired connection.
+pub fn Table.advance_to(edit self, now: Duration) { @now = max(@now, now) }
+
 // Returns a subscriber's packet with its public source, and opens a connection if it has none.
 pub fn Table.translate_outward(edit self, packet: Packet) -> Packet fails Refusal {
-  slot = @outward_slot(packet) else @open(packet)
+  found = @outward_slot(packet)
+  slot = @unless_expired(found) else {
+    // Otherwise a connection that kept expiring and reopening would pile up in one bucket.
+    @remove_if_expired(found)
+    @open(packet)
+  }
+
+  @mark_used(slot)
   Packet { ..packet, source: @entries[slot].connection().public }
 }
 
 // Returns a packet from outside with its inside destination. It never opens a connection.
-pub fn Table.translate_inward(self, packet: Packet) -> Packet fails Refusal {
-  slot = @inward_slot(packet) else fail :no_connection
+pub fn Table.translate_inward(edit self, packet: Packet) -> Packet fails Refusal {
+  slot = @unless_expired(@inward_slot(packet)) else fail :no_connection
+  @mark_used(slot)
   Packet { ..packet, destination: @entries[slot].connection().inside }
 }
 
-// Returns the connection that a subscriber's packet belongs to.
+// Returns the connection that a subscriber's packet belongs to, without keeping it alive.
 pub fn Table.find_outward(self, packet: Packet) -> Connection? {
-  @entries[try @outward_slot(packet)].connection()
+  @entries[try @unless_expired(@outward_slot(packet))].connection()
 }
 
-// Returns the connection that a packet from outside belongs to.
+// Returns the connection that a packet from outside belongs to, without keeping it alive.
 pub fn Table.find_inward(self, packet: Packet) -> Connection? {
-  @entries[try @inward_slot(packet)].connection()
+  @entries[try @unless_expired(@inward_slot(packet))].connection()
 }
 
 // Ends the connection that a subscriber's packet belongs to, and returns it if there was one.
 pub fn Table.close(edit self, packet: Packet) -> Connection? {
-  slot = try @outward_slot(packet)
+  slot = try @unless_expired(@outward_slot(packet))
   connection = @entries[slot].connection()
   @remove(slot)
   connection
 }
 
+// Removes up to `dose` expired connections, and returns how many. Fewer than `dose` means that none
+// are left. Besides those, it looks at one connection for each public address and protocol.
+pub fn Table.sweep(edit self, dose: Size) -> ignorable Size {
+  var removed = 0
+  for pool in u32(0)..u32(@pools.size) {
+    while removed < dose and @remove_if_expired(@by_pool.front(pool)) { removed += 1 }
+  }
+
+  removed
+}
+
+// Returns how many connections are stored, including expired ones that haven't been swept.
+pub fn Table.stored_count(self) -> Size { @entries.size - @vacant_count }
+
+// This and `inward_slot` find expired connections too.
 fn Table.outward_slot(self, packet: Packet) -> Slot? {
-  @outward.find(
-    inside_hash(@secret, packet),
-    slot => @entries[slot].connection().outgoing() == packet,
-  )
+  hash = inside_hash(@secret, packet)
+  @outward.find(hash, slot => @entries[slot].connection().outgoing() == packet)
 }
 
 fn Table.inward_slot(self, packet: Packet) -> Slot? {
@@ -148,13 +183,38 @@ fn Table.inward_slot(self, packet: Packet) -> Slot? {
   @inward.find(hash, slot => @entries[slot].connection().incoming() == packet)
 }
 
+fn Table.unless_expired(self, found: Slot?) -> Slot? {
+  if @has_expired(try found) { none } else { found }
+}
+
+fn Table.has_expired(self, slot: Slot) -> Bool {
+  entry = @entries[slot]
+  @now - entry.last_used >= @config.timeout(entry.protocol)
+}
+
+fn Table.remove_if_expired(edit self, found: Slot?) -> ignorable Bool {
+  slot = found else return false
+  if not @has_expired(slot) { return false }
+  @remove(slot)
+  true
+}
+
+fn Table.mark_used(edit self, slot: Slot) {
+  // However busy a connection is, it moves in its queues only once for each tick of the clock.
+  if @entries[slot].last_used == @now { return }
+
+  @entries[slot].last_used = @now
+  subscriber = @owner_of(slot)
+  protocol = @entries[slot].protocol
+  @by_subscriber.move_to_back(queue_of(subscriber, protocol), slot)
+  @by_pool.move_to_back(@pool_of(subscriber, protocol), slot)
+}
+
 fn Table.open(edit self, packet: Packet) -> Slot fails Refusal {
   Packet { protocol, source, destination } = packet
   subscriber = @subscriber_at(source.address) else fail :not_a_subscriber
   pool = @pool_of(subscriber, protocol)
-  if @ports_held[u32(subscriber)] == @port_limit { fail :subscriber_at_limit }
-  if @pools[pool].free_count == 0 { fail :no_free_port }
-  if @vacant_count == 0 { fail :table_full }
+  @make_room(subscriber, pool)
 
   public_address = @config.public_addresses[Int(pool) / protocol_count]
   public_port = @pools[pool].acquire(port_hash(@secret, packet))
@@ -162,6 +222,7 @@ fn Table.open(edit self, packet: Packet) -> Slot fails Refusal {
   @vacant_count -= 1
   slot = @vacant[@vacant_count]
   @entries[slot] = Entry {
+    last_used: @now,
     inside_address: source.address,
     public_address,
     remote_address: destination.address,
@@ -173,16 +234,42 @@ fn Table.open(edit self, packet: Packet) -> Slot fails Refusal {
 
   @outward.insert(inside_hash(@secret, packet), slot)
   @inward.insert(outside_hash(@secret, protocol, public_address.at(public_port)), slot)
+  @by_subscriber.push_back(queue_of(subscriber, protocol), slot)
+  @by_pool.push_back(pool, slot)
   slot
+}
+
+// Where a limit is reached, an expired connection that counts against it gives way. So a refusal
+// never depends on how much has been swept.
+fn Table.make_room(edit self, subscriber: Subscriber, pool: u32) fails Refusal {
+  if @ports_held[u32(subscriber)] == @port_limit and not @remove_one_expired_of(subscriber) {
+    fail :subscriber_at_limit
+  }
+
+  if @pools[pool].free_count == 0 and not @remove_if_expired(@by_pool.front(pool)) {
+    fail :no_free_port
+  }
+
+  if @vacant_count == 0 and @sweep(1) == 0 { fail :table_full }
+}
+
+fn Table.remove_one_expired_of(edit self, subscriber: Subscriber) -> Bool {
+  for protocol in Protocol.all {
+    if @remove_if_expired(@by_subscriber.front(queue_of(subscriber, protocol))) { return true }
+  }
+
+  false
 }
 
 fn Table.remove(edit self, slot: Slot) {
   connection = @entries[slot].connection()
-  Connection { protocol, inside, public, .. } = connection
-  subscriber = @subscriber_at(inside.address) else panic("only a subscriber opens a connection")
+  Connection { protocol, public, .. } = connection
+  subscriber = @owner_of(slot)
 
   @outward.remove(inside_hash(@secret, connection.outgoing()), slot)
   @inward.remove(outside_hash(@secret, protocol, public), slot)
+  @by_subscriber.remove(slot)
+  @by_pool.remove(slot)
   @pools[@pool_of(subscriber, protocol)].release(public.port)
   @ports_held[u32(subscriber)] -= 1
   @vacant[@vacant_count] = slot
@@ -194,7 +281,15 @@ fn Table.subscriber_at(self, address: Ipv4) -> Subscriber? {
   if position < @config.subscriber_count { Subscriber(position) } else { none }
 }
 
+fn Table.owner_of(self, slot: Slot) -> Subscriber {
+  @subscriber_at(@entries[slot].inside_address) else panic("only a subscriber opens a connection")
+}
+
 fn Table.pool_of(self, subscriber: Subscriber, protocol: Protocol) -> u32 {
   address_index = u32(subscriber) % u32(@config.public_addresses.size)
   u32(address_index * protocol_count + Int(protocol))
+}
+
+fn queue_of(subscriber: Subscriber, protocol: Protocol) -> u32 {
+  u32(u32(subscriber) * protocol_count + Int(protocol))
 }
