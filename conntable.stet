@@ -41,6 +41,14 @@ pub Refusal is Shown {
   }
 }
 
+pub type Event =
+  | outward(Packet)
+  | inward(Packet)
+  | close(Packet)
+  | tick(Duration, Size)  // Advances the clock to this time, and sweeps this dose.
+
+pub type Outcome = translated(Packet) | refused(Refusal) | closed(Connection) | swept(Size)
+
 const protocol_count = Protocol.all.size
 
 // No list here changes size after `new`.
@@ -113,6 +121,19 @@ pub fn Table.new(take config: Config, secret: [u8; 16]) -> Table fails ConfigErr
     by_subscriber: Queues.new(capacity, u32(config.subscriber_count * protocol_count)),
     by_pool: Queues.new(capacity, u32(pool_count)),
     config,
+  }
+}
+
+// Makes the call that an event stands for, as a simulation or the replay of a trace would.
+pub fn Table.apply(edit self, event: Event) -> Outcome {
+  match event {
+    :outward(packet) => :translated(@translate_outward(packet) catch why { return :refused(why) })
+    :inward(packet) => :translated(@translate_inward(packet) catch why { return :refused(why) })
+    :close(packet) => :closed(@close(packet) else return :refused(:no_connection))
+    :tick(now, dose) => {
+      @advance_to(now)
+      :swept(@sweep(dose))
+    }
   }
 }
 

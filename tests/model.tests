@@ -1,0 +1,194 @@
+// Compares the table with a plain list of live connections. The list has no indexes, counts or
+// sweeps, and forgets a connection as soon as it expires. The table may choose any port that the
+// list has free, and every other answer has to be the same.
+import conntable {
+  Config, Connection, Event, Ipv4, Outcome, Packet, PortRange, Protocol, Refusal, Table,
+}
+import random { Rng }
+import ./helpers { household, packet_from, village }
+
+data Live { connection: Connection, last_used: Duration }
+type Model { config: Config, port_limit: Int, now: Duration = 0s, live: List<Live> = [] }
+
+fn outgoing(connection: Connection) -> Packet {
+  Packet {
+    protocol: connection.protocol,
+    source: connection.inside,
+    destination: connection.remote,
+  }
+}
+
+fn incoming(connection: Connection) -> Packet {
+  Packet {
+    protocol: connection.protocol,
+    source: connection.remote,
+    destination: connection.public,
+  }
+}
+
+fn Model.public_address_of(self, inside: Ipv4) -> Ipv4? {
+  number = Int(u32(inside)) - Int(u32(@config.first_subscriber))
+  if not 0 <= number < @config.subscriber_count { return none }
+  @config.public_addresses[number % @config.public_addresses.size]
+}
+
+fn Model.ports_in_use(self, address: Ipv4, protocol: Protocol) -> List<u16> {
+  @live
+    .map(live => live.connection)
+    .filter(connection => connection.public.address == address and connection.protocol == protocol)
+    .map(connection => connection.public.port)
+}
+
+fn Model.refusal(self, packet: Packet) -> Refusal? {
+  address = @public_address_of(packet.source.address) else return :not_a_subscriber
+  held = @live.count(live => live.connection.inside.address == packet.source.address)
+  if held >= @port_limit { return :subscriber_at_limit }
+  in_use = @ports_in_use(address, packet.protocol)
+  if in_use.size > @config.ports.last - @config.ports.first { return :no_free_port }
+  if @live.size >= @config.capacity { :table_full } else { none }
+}
+
+fn Model.expect_outward(edit self, packet: Packet, outcome: Outcome) {
+  if edit @live.first_where(live => outgoing(live.connection) == packet) is some(live) {
+    expect outcome == :translated(Packet { ..packet, source: live.connection.public })
+    live.last_used = @now
+  } else if @refusal(packet) is some(refusal) {
+    expect outcome == :refused(refusal)
+  } else {
+    :translated(sent) = outcome else panic("{packet} had room, but got {outcome}")
+    Packet { protocol, source: inside, destination: remote } = packet
+    public = sent.source
+    expect sent == Packet { ..packet, source: public }
+    expect public.address == @public_address_of(inside.address)
+    expect @config.ports.first <= public.port <= @config.ports.last
+    expect not @ports_in_use(public.address, protocol).has(public.port)
+    @live.push(Live {
+      connection: Connection { protocol, inside, public, remote },
+      last_used: @now,
+    })
+  }
+}
+
+fn Model.expect_inward(edit self, packet: Packet, outcome: Outcome) {
+  if edit @live.first_where(live => incoming(live.connection) == packet) is some(live) {
+    expect outcome == :translated(Packet { ..packet, destination: live.connection.inside })
+    live.last_used = @now
+  } else {
+    expect outcome == :refused(:no_connection)
+  }
+}
+
+fn Model.expect_close(edit self, packet: Packet, outcome: Outcome) {
+  if @live.find_where(live => outgoing(live.connection) == packet) is some(at) {
+    expect outcome == :closed(@live.remove(at).connection)
+  } else {
+    expect outcome == :refused(:no_connection)
+  }
+}
+
+fn Model.pass_time(edit self, time: Duration) {
+  if time > @now { @now = time }
+  (now, tcp, udp) = (@now, @config.tcp_timeout, @config.udp_timeout)
+  @live.retain(
+    live => now < live.last_used + if live.connection.protocol == :tcp { tcp } else { udp }
+  )
+}
+
+fn apply_to_both(edit table: Table, edit model: Model, event: Event) -> ignorable Outcome {
+  stored = table.stored_count()
+  outcome = table.apply(event)
+  match event {
+    :outward(packet) => model.expect_outward(packet, outcome)
+    :inward(packet) => model.expect_inward(packet, outcome)
+    :close(packet) => model.expect_close(packet, outcome)
+    :tick(time, dose) => {
+      model.pass_time(time)
+      swept = min(dose, stored - model.live.size)
+      expect outcome == :swept(swept) and table.stored_count() == stored - swept
+    }
+  }
+
+  outcome
+}
+
+// Looks a connection up from both sides, whether it's still live or long gone.
+fn expect_same_lookups(table: Table, model: Model, connection: Connection) {
+  (from_inside, from_outside) = (outgoing(connection), incoming(connection))
+  expect table.find_outward(from_inside)
+    == model.live.first_where(live => outgoing(live.connection) == from_inside)?.connection
+  expect table.find_inward(from_outside)
+    == model.live.first_where(live => incoming(live.connection) == from_outside)?.connection
+}
+
+// Some packets come from strangers on either side of the block, and some ticks go back in time.
+fn random_event(edit rng: Rng, model: Model, past: [Connection], inside_ports: Int) -> Event {
+  sender = rng.between(-1, model.config.subscriber_count)
+  var packet = packet_from(sender, u16(rng.below(inside_ports)), Protocol.all[rng.below(2)])
+  packet.destination = Ipv4(u32(rng.below(2))).at(u16(rng.below(2)))
+  known = rng.choice(past.last_items(2 * model.config.capacity)) else return :outward(packet)
+  match rng.below(12) {
+    0 | 1 => :outward(outgoing(known))
+    2 | 3 => :inward(incoming(known))
+    4 => :inward(Packet { ..packet.reply(), destination: known.public })
+    5 => :close(outgoing(known))
+    6 => :tick(model.now + 1s * rng.between(-1, 3), rng.below(2))
+    else => :outward(packet)
+  }
+}
+
+// Returns the refusals that the run met.
+fn compare(config: Config, port_limit: Int, seed: u64, event_count: Int) -> ignorable Set<Refusal> {
+  var rng = random.new(seed), table = Table.new(config, [u8.wrap(seed); 16])
+  var model = Model { config, port_limit }, past = List<Connection>(), refusals = Set<Refusal>()
+  for _ in 0..event_count {
+    live_before = model.live.size
+    event = random_event(edit rng, model, past, port_limit)
+    if apply_to_both(edit table, edit model, event) is :refused(why) { refusals.add(why) }
+    if model.live.size > live_before { past.push(model.live[live_before].connection) }
+    if rng.choice(past) is some(connection) { expect_same_lookups(table, model, connection) }
+  }
+
+  for connection in past { expect_same_lookups(table, model, connection) }
+  apply_to_both(edit table, edit model, :tick(model.now + 24h, config.capacity))
+  expect table.stored_count() == 0
+  refusals
+}
+
+type Few = Int where 1 <= it <= 6
+type SmallCapacity = Int where 1 <= it <= 20
+
+test "small tables agree with the list" (
+  capacity: SmallCapacity,
+  subscriber_count: Few,
+  port_count: Few,
+  port_limit: Few,
+  seed: u64,
+) {
+  ports = PortRange { first: u16(65_536 - port_count), last: 65_535 }
+  compare(
+    Config { ..village(), capacity, subscriber_count, ports, port_limit },
+    port_limit,
+    seed,
+    600,
+  )
+}
+
+test "with fair shares, nobody is refused because of a neighbor" (seed: u64) {
+  refusals = compare(Config { ..village(), capacity: 8 }, 2, seed, 600)
+  expect not refusals.has(:no_free_port) and not refusals.has(:table_full)
+}
+
+test "a crowded table agrees with the list through a long run" {
+  config = Config {
+    capacity: 260,
+    first_subscriber: household(0),
+    subscriber_count: 10,
+    public_addresses: [Ipv4(7), Ipv4(5), Ipv4(6)],
+    ports: PortRange { first: 40, last: 94 },
+    port_limit: 30,
+    tcp_timeout: 150s,
+    udp_timeout: 70s,
+  }
+
+  expect compare(config, 30, 1, 20_000) == Set.of(Refusal.all)
+}
