@@ -4,8 +4,9 @@
 pub module
 
 import ./src/config as configs
-import ./src/hash_index { HashIndex, Slot }
-import ./src/hashes { inside_hash, outside_hash, port_hash }
+import ./src/entries { Entries }
+import ./src/hash_index { Slot }
+import ./src/hashes { port_hash }
 import ./src/packets
 import ./src/port_pool { PortPool }
 import ./src/queues { Queues }
@@ -58,14 +59,7 @@ pub type Table {
 
   // The time since the table was made, as far as `advance_to` has been told.
   pub readonly now: Duration = 0s,
-  secret: hashes.Secret,
-  entries: List<Entry>,
-  outward: HashIndex,
-  inward: HashIndex,
-
-  // A stack, of which the first `vacant_count` are the slots that aren't in use.
-  vacant: List<Slot>,
-  vacant_count: Size,
+  entries: Entries,
 
   // There's a pool for each public address and protocol, and a count for each subscriber.
   pools: List<PortPool>,
@@ -80,27 +74,6 @@ pub type Table {
 // A subscriber's position in the block of inside addresses.
 type Subscriber = distinct u32
 
-// The endpoints are spelled out, since without their padding an entry fits in 32 bytes.
-type Entry {
-  last_used: Duration = 0s,
-  inside_address: Ipv4 = Ipv4(0),
-  public_address: Ipv4 = Ipv4(0),
-  remote_address: Ipv4 = Ipv4(0),
-  inside_port: u16 = 0,
-  public_port: u16 = 0,
-  remote_port: u16 = 0,
-  protocol: Protocol = :tcp,
-}
-
-fn Entry.connection(self) -> Connection {
-  Connection {
-    protocol: @protocol,
-    inside: @inside_address.at(@inside_port),
-    public: @public_address.at(@public_port),
-    remote: @remote_address.at(@remote_port),
-  }
-}
-
 // Allocates all the memory that the table will use. The secret keys the hashes and the choice of
 // ports, so outside a simulation it has to be random.
 pub fn Table.new(take config: Config, secret: [u8; 16]) -> Table fails ConfigError {
@@ -110,12 +83,7 @@ pub fn Table.new(take config: Config, secret: [u8; 16]) -> Table fails ConfigErr
 
   Table {
     port_limit: config.port_limit else config.fair_share(),
-    secret,
-    entries: List.filled(capacity, Entry {}),
-    outward: HashIndex.new(capacity),
-    inward: HashIndex.new(capacity),
-    vacant: List.filled_by(capacity, slot => u32(slot)),
-    vacant_count: capacity,
+    entries: Entries.new(capacity, secret),
     pools: List.filled(pool_count, PortPool.new(config.ports)),
     ports_held: List.filled(config.subscriber_count, u32(0)),
     by_subscriber: Queues.new(capacity, u32(config.subscriber_count * protocol_count)),
@@ -143,7 +111,7 @@ pub fn Table.advance_to(edit self, now: Duration) { @now = max(@now, now) }
 
 // Returns a subscriber's packet with its public source, and opens a connection if it has none.
 pub fn Table.translate_outward(edit self, packet: Packet) -> Packet fails Refusal {
-  found = @outward_slot(packet)
+  found = @entries.find_outward(packet)
   slot = @unless_expired(found) else {
     // Otherwise a connection that kept expiring and reopening would pile up in one bucket.
     @remove_if_expired(found)
@@ -151,32 +119,29 @@ pub fn Table.translate_outward(edit self, packet: Packet) -> Packet fails Refusa
   }
 
   @mark_used(slot)
-  Packet { ..packet, source: @entries[slot].connection().public }
+  Packet { ..packet, source: @entries.connection(slot).public }
 }
 
 // Returns a packet from outside with its inside destination. It never opens a connection.
 pub fn Table.translate_inward(edit self, packet: Packet) -> Packet fails Refusal {
-  slot = @unless_expired(@inward_slot(packet)) else fail :no_connection
+  slot = @unless_expired(@entries.find_inward(packet)) else fail :no_connection
   @mark_used(slot)
-  Packet { ..packet, destination: @entries[slot].connection().inside }
+  Packet { ..packet, destination: @entries.connection(slot).inside }
 }
 
 // Returns the connection that a subscriber's packet belongs to, without keeping it alive.
 pub fn Table.find_outward(self, packet: Packet) -> Connection? {
-  @entries[try @unless_expired(@outward_slot(packet))].connection()
+  @entries.connection(try @unless_expired(@entries.find_outward(packet)))
 }
 
 // Returns the connection that a packet from outside belongs to, without keeping it alive.
 pub fn Table.find_inward(self, packet: Packet) -> Connection? {
-  @entries[try @unless_expired(@inward_slot(packet))].connection()
+  @entries.connection(try @unless_expired(@entries.find_inward(packet)))
 }
 
 // Ends the connection that a subscriber's packet belongs to, and returns it if there was one.
 pub fn Table.close(edit self, packet: Packet) -> Connection? {
-  slot = try @unless_expired(@outward_slot(packet))
-  connection = @entries[slot].connection()
-  @remove(slot)
-  connection
+  @remove(try @unless_expired(@entries.find_outward(packet)))
 }
 
 // Removes up to `dose` expired connections, and returns how many. Fewer than `dose` means that none
@@ -191,26 +156,14 @@ pub fn Table.sweep(edit self, dose: Size) -> ignorable Size {
 }
 
 // Returns how many connections are stored, including expired ones that haven't been swept.
-pub fn Table.stored_count(self) -> Size { @entries.size - @vacant_count }
-
-// This and `inward_slot` find expired connections too.
-fn Table.outward_slot(self, packet: Packet) -> Slot? {
-  hash = inside_hash(@secret, packet)
-  @outward.find(hash, slot => @entries[slot].connection().outgoing() == packet)
-}
-
-fn Table.inward_slot(self, packet: Packet) -> Slot? {
-  hash = outside_hash(@secret, packet.protocol, packet.destination)
-  @inward.find(hash, slot => @entries[slot].connection().incoming() == packet)
-}
+pub fn Table.stored_count(self) -> Size { @entries.count() }
 
 fn Table.unless_expired(self, found: Slot?) -> Slot? {
   if @has_expired(try found) { none } else { found }
 }
 
 fn Table.has_expired(self, slot: Slot) -> Bool {
-  entry = @entries[slot]
-  @now - entry.last_used >= @config.timeout(entry.protocol)
+  @now - @entries.last_used(slot) >= @config.timeout(@entries.connection(slot).protocol)
 }
 
 fn Table.remove_if_expired(edit self, found: Slot?) -> ignorable Bool {
@@ -222,13 +175,13 @@ fn Table.remove_if_expired(edit self, found: Slot?) -> ignorable Bool {
 
 fn Table.mark_used(edit self, slot: Slot) {
   // However busy a connection is, it moves in its queues only once for each tick of the clock.
-  if @entries[slot].last_used == @now { return }
+  if @entries.last_used(slot) == @now { return }
 
-  @entries[slot].last_used = @now
-  subscriber = @owner_of(slot)
-  protocol = @entries[slot].protocol
-  @by_subscriber.move_to_back(queue_of(subscriber, protocol), slot)
-  @by_pool.move_to_back(@pool_of(subscriber, protocol), slot)
+  @entries.set_last_used(slot, @now)
+  connection = @entries.connection(slot)
+  subscriber = @owner_of(connection)
+  @by_subscriber.move_to_back(queue_of(subscriber, connection.protocol), slot)
+  @by_pool.move_to_back(@pool_of(subscriber, connection.protocol), slot)
 }
 
 fn Table.open(edit self, packet: Packet) -> Slot fails Refusal {
@@ -238,23 +191,9 @@ fn Table.open(edit self, packet: Packet) -> Slot fails Refusal {
   @make_room(subscriber, pool)
 
   public_address = @config.public_addresses[Int(pool) / protocol_count]
-  public_port = @pools[pool].acquire(port_hash(@secret, packet))
+  public = public_address.at(@pools[pool].acquire(port_hash(@entries.secret, packet)))
+  slot = @entries.insert(Connection { protocol, inside: source, public, remote: destination }, @now)
   @ports_held[u32(subscriber)] += 1
-  @vacant_count -= 1
-  slot = @vacant[@vacant_count]
-  @entries[slot] = Entry {
-    last_used: @now,
-    inside_address: source.address,
-    public_address,
-    remote_address: destination.address,
-    inside_port: source.port,
-    public_port,
-    remote_port: destination.port,
-    protocol,
-  }
-
-  @outward.insert(inside_hash(@secret, packet), slot)
-  @inward.insert(outside_hash(@secret, protocol, public_address.at(public_port)), slot)
   @by_subscriber.push_back(queue_of(subscriber, protocol), slot)
   @by_pool.push_back(pool, slot)
   slot
@@ -271,7 +210,7 @@ fn Table.make_room(edit self, subscriber: Subscriber, pool: u32) fails Refusal {
     fail :no_free_port
   }
 
-  if @vacant_count == 0 and @sweep(1) == 0 { fail :table_full }
+  if @entries.is_full() and @sweep(1) == 0 { fail :table_full }
 }
 
 fn Table.remove_one_expired_of(edit self, subscriber: Subscriber) -> Bool {
@@ -282,19 +221,14 @@ fn Table.remove_one_expired_of(edit self, subscriber: Subscriber) -> Bool {
   false
 }
 
-fn Table.remove(edit self, slot: Slot) {
-  connection = @entries[slot].connection()
-  Connection { protocol, public, .. } = connection
-  subscriber = @owner_of(slot)
-
-  @outward.remove(inside_hash(@secret, connection.outgoing()), slot)
-  @inward.remove(outside_hash(@secret, protocol, public), slot)
+fn Table.remove(edit self, slot: Slot) -> ignorable Connection {
+  connection = @entries.remove(slot)
+  subscriber = @owner_of(connection)
+  @pools[@pool_of(subscriber, connection.protocol)].release(connection.public.port)
+  @ports_held[u32(subscriber)] -= 1
   @by_subscriber.remove(slot)
   @by_pool.remove(slot)
-  @pools[@pool_of(subscriber, protocol)].release(public.port)
-  @ports_held[u32(subscriber)] -= 1
-  @vacant[@vacant_count] = slot
-  @vacant_count += 1
+  connection
 }
 
 fn Table.subscriber_at(self, address: Ipv4) -> Subscriber? {
@@ -302,8 +236,8 @@ fn Table.subscriber_at(self, address: Ipv4) -> Subscriber? {
   if position < @config.subscriber_count { Subscriber(position) } else { none }
 }
 
-fn Table.owner_of(self, slot: Slot) -> Subscriber {
-  @subscriber_at(@entries[slot].inside_address) else panic("only a subscriber opens a connection")
+fn Table.owner_of(self, connection: Connection) -> Subscriber {
+  @subscriber_at(connection.inside.address) else panic("only a subscriber opens a connection")
 }
 
 fn Table.pool_of(self, subscriber: Subscriber, protocol: Protocol) -> u32 {

@@ -1,0 +1,97 @@
+// The array in which each connection is stored once, and the two indexes that lead to it. It knows
+// nothing of limits or timeouts, so it finds expired connections too.
+import ./hash_index { HashIndex, Slot }
+import ./hashes { Secret, inside_hash, outside_hash }
+import ./packets { Connection, Ipv4, Packet, Protocol }
+
+// The endpoints are spelled out, since without their padding an entry fits in 32 bytes.
+type Entry {
+  last_used: Duration = 0s,
+  inside_address: Ipv4 = Ipv4(0),
+  public_address: Ipv4 = Ipv4(0),
+  remote_address: Ipv4 = Ipv4(0),
+  inside_port: u16 = 0,
+  public_port: u16 = 0,
+  remote_port: u16 = 0,
+  protocol: Protocol = :tcp,
+}
+
+pub type Entries {
+  pub readonly secret: Secret,
+  slots: List<Entry>,
+  outward: HashIndex,
+  inward: HashIndex,
+
+  // A stack, of which the first `vacant_count` are the slots that aren't in use.
+  vacant: List<Slot>,
+  vacant_count: Size,
+}
+
+pub fn Entries.new(capacity: u32, secret: Secret) -> Entries {
+  Entries {
+    secret,
+    slots: List.filled(capacity, Entry {}),
+    outward: HashIndex.new(capacity),
+    inward: HashIndex.new(capacity),
+    vacant: List.filled_by(capacity, slot => u32(slot)),
+    vacant_count: capacity,
+  }
+}
+
+pub fn Entries.count(self) -> Size { @slots.size - @vacant_count }
+pub fn Entries.is_full(self) -> Bool { @vacant_count == 0 }
+
+pub fn Entries.connection(self, slot: Slot) -> Connection {
+  entry = @slots[slot]
+  Connection {
+    protocol: entry.protocol,
+    inside: entry.inside_address.at(entry.inside_port),
+    public: entry.public_address.at(entry.public_port),
+    remote: entry.remote_address.at(entry.remote_port),
+  }
+}
+
+pub fn Entries.last_used(self, slot: Slot) -> Duration { @slots[slot].last_used }
+
+pub fn Entries.set_last_used(edit self, slot: Slot, now: Duration) { @slots[slot].last_used = now }
+
+pub fn Entries.find_outward(self, packet: Packet) -> Slot? {
+  @outward.find(inside_hash(@secret, packet), slot => @connection(slot).outgoing() == packet)
+}
+
+pub fn Entries.find_inward(self, packet: Packet) -> Slot? {
+  hash = outside_hash(@secret, packet.protocol, packet.destination)
+  @inward.find(hash, slot => @connection(slot).incoming() == packet)
+}
+
+// No stored connection may have either of this one's keys.
+pub fn Entries.insert(edit self, connection: Connection, now: Duration) -> Slot {
+  require not @is_full()
+
+  Connection { protocol, inside, public, remote } = connection
+  @vacant_count -= 1
+  slot = @vacant[@vacant_count]
+  @slots[slot] = Entry {
+    last_used: now,
+    inside_address: inside.address,
+    public_address: public.address,
+    remote_address: remote.address,
+    inside_port: inside.port,
+    public_port: public.port,
+    remote_port: remote.port,
+    protocol,
+  }
+
+  @outward.insert(inside_hash(@secret, connection.outgoing()), slot)
+  @inward.insert(outside_hash(@secret, protocol, public), slot)
+  slot
+}
+
+pub fn Entries.remove(edit self, slot: Slot) -> Connection {
+  connection = @connection(slot)
+  @outward.remove(inside_hash(@secret, connection.outgoing()), slot)
+  @inward.remove(outside_hash(@secret, connection.protocol, connection.public), slot)
+  @vacant[@vacant_count] = slot
+  @vacant_count += 1
+  connection
+}
