@@ -52,6 +52,9 @@ pub type Outcome = translated(Packet) | refused(Refusal) | closed(Connection) | 
 
 const protocol_count = Protocol.all.size
 
+// How many events `apply_all` prefetches for at a time.
+const burst_size = 32
+
 // No list here changes size after `new`.
 pub type Table {
   pub readonly config: Config,
@@ -94,14 +97,18 @@ pub fn Table.new(take config: Config, secret: [u8; 16]) -> Table fails ConfigErr
 
 // Makes the call that an event stands for, as a simulation or the replay of a trace would.
 pub fn Table.apply(edit self, event: Event) -> Outcome {
-  match event {
-    :outward(packet) => :translated(@translate_outward(packet) catch why { return :refused(why) })
-    :inward(packet) => :translated(@translate_inward(packet) catch why { return :refused(why) })
-    :close(packet) => :closed(@close(packet) else return :refused(:no_connection))
-    :tick(now, dose) => {
-      @advance_to(now)
-      :swept(@sweep(dose))
-    }
+  @apply_hashed(event, @prefetch_bucket(event))
+}
+
+// Applies the events in order, and passes each one's position and outcome to `report`. On a large
+// table it's faster than `apply`, since it waits for the memory of many lookups at once.
+pub fn Table.apply_all(edit self, events: [Event], report: fn(Size, Outcome)) {
+  var burst_hashes = [u64(0); burst_size]
+  for start in 0..events.size by burst_size {
+    burst = events[start..].first_items(burst_size)
+    for at, event in burst { burst_hashes[at] = @prefetch_bucket(event) }
+    for at, event in burst { @prefetch_entry(event, burst_hashes[at]) }
+    for at, event in burst { report(start + at, @apply_hashed(event, burst_hashes[at])) }
   }
 }
 
@@ -111,37 +118,30 @@ pub fn Table.advance_to(edit self, now: Duration) { @now = max(@now, now) }
 
 // Returns a subscriber's packet with its public source, and opens a connection if it has none.
 pub fn Table.translate_outward(edit self, packet: Packet) -> Packet fails Refusal {
-  found = @entries.find_outward(packet)
-  slot = @unless_expired(found) else {
-    // Otherwise a connection that kept expiring and reopening would pile up in one bucket.
-    @remove_if_expired(found)
-    @open(packet)
-  }
-
-  @mark_used(slot)
-  Packet { ..packet, source: @entries.connection(slot).public }
+  @translate_outward_hashed(packet, @entries.outward_hash(packet))
 }
 
 // Returns a packet from outside with its inside destination. It never opens a connection.
 pub fn Table.translate_inward(edit self, packet: Packet) -> Packet fails Refusal {
-  slot = @unless_expired(@entries.find_inward(packet)) else fail :no_connection
-  @mark_used(slot)
-  Packet { ..packet, destination: @entries.connection(slot).inside }
+  @translate_inward_hashed(packet, @entries.inward_hash(packet))
 }
 
 // Returns the connection that a subscriber's packet belongs to, without keeping it alive.
 pub fn Table.find_outward(self, packet: Packet) -> Connection? {
-  @entries.connection(try @unless_expired(@entries.find_outward(packet)))
+  found = @entries.find_outward(packet, @entries.outward_hash(packet))
+  @entries.connection(try @unless_expired(found))
 }
 
 // Returns the connection that a packet from outside belongs to, without keeping it alive.
 pub fn Table.find_inward(self, packet: Packet) -> Connection? {
-  @entries.connection(try @unless_expired(@entries.find_inward(packet)))
+  found = @entries.find_inward(packet, @entries.inward_hash(packet))
+  @entries.connection(try @unless_expired(found))
 }
 
 // Ends the connection that a subscriber's packet belongs to, and returns it if there was one.
 pub fn Table.close(edit self, packet: Packet) -> Connection? {
-  @remove(try @unless_expired(@entries.find_outward(packet)))
+  found = @entries.find_outward(packet, @entries.outward_hash(packet))
+  @remove(try @unless_expired(found))
 }
 
 // Removes up to `dose` expired connections, and returns how many. Fewer than `dose` means that none
@@ -157,6 +157,71 @@ pub fn Table.sweep(edit self, dose: Size) -> ignorable Size {
 
 // Returns how many connections are stored, including expired ones that haven't been swept.
 pub fn Table.stored_count(self) -> Size { @entries.count() }
+
+// Starts to load the bucket that an event will search, and returns the hash to search by. A tick
+// searches nothing, so its hash is never read.
+fn Table.prefetch_bucket(self, event: Event) -> u64 {
+  match event {
+    :outward(packet) | :close(packet) => {
+      hash = @entries.outward_hash(packet)
+      @entries.outward.prefetch(hash)
+      hash
+    }
+    :inward(packet) => {
+      hash = @entries.inward_hash(packet)
+      @entries.inward.prefetch(hash)
+      hash
+    }
+    :tick(_, _) => 0
+  }
+}
+
+// Starts to load the first entry whose tag matches. That's only a guess, and an earlier event of
+// the burst may make it a wrong one, so nothing is kept from it.
+fn Table.prefetch_entry(self, event: Event, hash: u64) {
+  guess = match event {
+    :outward(_) | :close(_) => @entries.outward.find(hash, _ => true)
+    :inward(_) => @entries.inward.find(hash, _ => true)
+    :tick(_, _) => none
+  }
+
+  slot = guess else return
+  @entries.prefetch(slot)
+  @by_subscriber.prefetch(slot)
+  @by_pool.prefetch(slot)
+}
+
+fn Table.apply_hashed(edit self, event: Event, hash: u64) -> Outcome {
+  match event {
+    :outward(packet) =>
+      :translated(@translate_outward_hashed(packet, hash) catch why { return :refused(why) })
+    :inward(packet) =>
+      :translated(@translate_inward_hashed(packet, hash) catch why { return :refused(why) })
+    :close(packet) => :closed(@close(packet) else return :refused(:no_connection))
+    :tick(now, dose) => {
+      @advance_to(now)
+      :swept(@sweep(dose))
+    }
+  }
+}
+
+fn Table.translate_outward_hashed(edit self, packet: Packet, hash: u64) -> Packet fails Refusal {
+  found = @entries.find_outward(packet, hash)
+  slot = @unless_expired(found) else {
+    // An expired connection with the same key would hide the new one.
+    @remove_if_expired(found)
+    @open(packet)
+  }
+
+  @mark_used(slot)
+  Packet { ..packet, source: @entries.connection(slot).public }
+}
+
+fn Table.translate_inward_hashed(edit self, packet: Packet, hash: u64) -> Packet fails Refusal {
+  slot = @unless_expired(@entries.find_inward(packet, hash)) else fail :no_connection
+  @mark_used(slot)
+  Packet { ..packet, destination: @entries.connection(slot).inside }
+}
 
 fn Table.unless_expired(self, found: Slot?) -> Slot? {
   if @has_expired(try found) { none } else { found }

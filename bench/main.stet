@@ -1,6 +1,6 @@
 // Times each call on a table in which every port of every public address is taken, and checks the
 // answers as it goes. The argument is the number of public addresses, with 126 households on each.
-import conntable { Config, Ipv4, Packet, Protocol, Table }
+import conntable { Config, Event, Ipv4, Outcome, Packet, Protocol, Table }
 import random
 
 const households_per_address = 126
@@ -8,6 +8,8 @@ const ports_per_protocol = 512  // The 64,512 ports of an address, divided among
 const port_limit = 2 * ports_per_protocol
 const first_subscriber = 0x6440_0000
 const first_public_address = 0xc612_0000
+const secret = [u8(7); 16]
+const dose = 16
 
 type AddressCount = Int where 1 <= it <= 256
 
@@ -31,68 +33,67 @@ fn traffic(config: Config, edit rng: random.Rng) -> List<Packet> {
   })
 }
 
-fn time(label: Str, count: Size, work: fn()) {
+// Two tables get the same events: one singly, and one in bursts.
+type Bench { single: Table, bursts: Table, rng: random.Rng }
+
+// Prints the time for each event, when they come in a random order.
+fn Bench.time(edit self, label: Str, take events: List<Event>, is_right: fn(Outcome) -> Bool) {
+  @rng.shuffle(edit events)
+  var wrong = 0
   start = Clock.monotonic()
-  work()
-  nanoseconds = (Clock.monotonic() - start).micros() * 1000 / count
-  Console.print("{label.pad_end(40)}{"{nanoseconds}".pad_start(5)} ns")
+  for event in events { wrong += Int(not is_right(@single.apply(event))) }
+  middle = Clock.monotonic()
+  @bursts.apply_all(events, (_, outcome) => { wrong += Int(not is_right(outcome)) })
+  end = Clock.monotonic()
+
+  if wrong > 0 { panic("{label}: {wrong} wrong outcomes") }
+  print_row(label, per_event(middle - start, events.size), per_event(end - middle, events.size))
 }
+
+fn Bench.advance_to(edit self, now: Duration) {
+  @single.advance_to(now)
+  @bursts.advance_to(now)
+}
+
+// Returns the reply to a packet, having checked that it leads back to the sender.
+fn Bench.checked_reply(edit self, packet: Packet) -> Packet {
+  reply = @single.translate_outward(packet).reply()
+  if @bursts.translate_inward(reply) != packet.reply() { panic("a reply went astray") }
+  reply
+}
+
+fn per_event(total: Duration, count: Size) -> Text { "{total.micros() * 1000 / count} ns" }
+
+fn print_row(label: Str, single: Str, bursts: Str) {
+  Console.print(label.pad_end(34) + single.pad_start(9) + bursts.pad_start(11))
+}
+
+fn is_translated(outcome: Outcome) -> Bool { outcome is :translated(_) }
 
 fn measure(address_count: AddressCount) {
   config = provider(address_count)
-  count = config.capacity
-  var table = Table.new(config, [7; 16]), rng = random.new(1)
-  var packets = traffic(config, edit rng)
-  Console.print("{config.subscriber_count} households, {count} connections")
+  var rng = random.new(1)
+  packets = traffic(config, edit rng)
+  var bench = Bench { single: Table.new(config, secret), bursts: Table.new(config, secret), rng }
+  Console.print("{config.subscriber_count} households, {config.capacity} connections")
+  print_row("", "apply", "apply_all")
 
-  rng.shuffle(edit packets)
-  time("open", count, () => send_all(edit table, packets))
-  var replies = checked_replies(edit table, packets)
+  outward = packets.map(packet => Event.outward(packet))
+  bench.time("open", outward, is_translated)
+  inward = packets.map(packet => Event.inward(bench.checked_reply(packet)))
+  bench.time("outward", outward, is_translated)
+  bench.time("inward", inward, is_translated)
+  bench.advance_to(1s)
+  bench.time("outward, first since a tick", outward, is_translated)
+  bench.advance_to(2s)
+  bench.time("inward, first since a tick", inward, is_translated)
 
-  for is_new_tick in [false, true] {
-    note = if is_new_tick { "first packet in a tick" } else { "later packet in a tick" }
-    rng.shuffle(edit packets)
-    rng.shuffle(edit replies)
-    if is_new_tick { table.advance_to(1s) }
-    time("outward, {note}", count, () => send_all(edit table, packets))
-    if is_new_tick { table.advance_to(2s) }
-    time("inward, {note}", count, () => {
-      for reply in replies {
-        _ = table.translate_inward(reply) catch _ { panic("a reply was lost") }
-      }
-    })
-  }
+  extra =
+    packets.map(packet => Event.outward(Packet { ..packet, source: packet.source.address.at(0) }))
+  bench.time("refuse at the limit", extra, outcome => outcome is :refused(:subscriber_at_limit))
 
-  time("refuse a subscriber at the limit", count, () => {
-    for packet in packets {
-      one_more = Packet { ..packet, source: packet.source.address.at(0) }
-      if table.apply(:outward(one_more)) is not :refused(:subscriber_at_limit) {
-        panic("a subscriber passed the limit")
-      }
-    }
-  })
-
-  table.advance_to(24h)
-  time("sweep, for each connection", count, () => {
-    while table.sweep(64) == 64 {}
-  })
-
-  if table.stored_count() > 0 { panic("an expired connection wasn't swept") }
-}
-
-fn send_all(edit table: Table, packets: [Packet]) {
-  for packet in packets {
-    _ = table.translate_outward(packet) catch _ { panic("a packet that had room was refused") }
-  }
-}
-
-// Returns a reply to each packet, having checked that it leads back to the sender.
-fn checked_replies(edit table: Table, packets: [Packet]) -> List<Packet> {
-  packets.map(packet => {
-    reply = table.translate_outward(packet).reply()
-    if table.translate_inward(reply) != packet.reply() { panic("a reply went astray") }
-    reply
-  })
+  ticks = List.filled(config.capacity / dose, Event.tick(24h, dose))
+  bench.time("sweep a dose of {dose}", ticks, outcome => outcome == :swept(dose))
 }
 
 fn requested_address_count() -> AddressCount? {

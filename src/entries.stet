@@ -19,8 +19,8 @@ type Entry {
 pub type Entries {
   pub readonly secret: Secret,
   slots: List<Entry>,
-  outward: HashIndex,
-  inward: HashIndex,
+  pub readonly outward: HashIndex,
+  pub readonly inward: HashIndex,
 
   // A stack, of which the first `vacant_count` are the slots that aren't in use.
   vacant: List<Slot>,
@@ -55,14 +55,22 @@ pub fn Entries.last_used(self, slot: Slot) -> Duration { @slots[slot].last_used 
 
 pub fn Entries.set_last_used(edit self, slot: Slot, now: Duration) { @slots[slot].last_used = now }
 
-pub fn Entries.find_outward(self, packet: Packet) -> Slot? {
-  @outward.find(inside_hash(@secret, packet), slot => @connection(slot).outgoing() == packet)
+// A search takes its hash from one of these two, so that the caller can prefetch by it first.
+pub fn Entries.outward_hash(self, packet: Packet) -> u64 { inside_hash(@secret, packet) }
+
+pub fn Entries.inward_hash(self, packet: Packet) -> u64 {
+  outside_hash(@secret, packet.protocol, packet.destination)
 }
 
-pub fn Entries.find_inward(self, packet: Packet) -> Slot? {
-  hash = outside_hash(@secret, packet.protocol, packet.destination)
+pub fn Entries.find_outward(self, packet: Packet, hash: u64) -> Slot? {
+  @outward.find(hash, slot => @connection(slot).outgoing() == packet)
+}
+
+pub fn Entries.find_inward(self, packet: Packet, hash: u64) -> Slot? {
   @inward.find(hash, slot => @connection(slot).incoming() == packet)
 }
+
+pub fn Entries.prefetch(self, slot: Slot) { @slots.prefetch(slot) }
 
 // No stored connection may have either of this one's keys.
 pub fn Entries.insert(edit self, connection: Connection, now: Duration) -> Slot {
@@ -82,15 +90,15 @@ pub fn Entries.insert(edit self, connection: Connection, now: Duration) -> Slot 
     protocol,
   }
 
-  @outward.insert(inside_hash(@secret, connection.outgoing()), slot)
-  @inward.insert(outside_hash(@secret, protocol, public), slot)
+  @outward.insert(@outward_hash(connection.outgoing()), slot)
+  @inward.insert(@inward_hash(connection.incoming()), slot)
   slot
 }
 
 pub fn Entries.remove(edit self, slot: Slot) -> Connection {
   connection = @connection(slot)
-  @outward.remove(inside_hash(@secret, connection.outgoing()), slot)
-  @inward.remove(outside_hash(@secret, connection.protocol, connection.public), slot)
+  @outward.remove(@outward_hash(connection.outgoing()), slot)
+  @inward.remove(@inward_hash(connection.incoming()), slot)
   @vacant[@vacant_count] = slot
   @vacant_count += 1
   connection

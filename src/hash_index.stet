@@ -43,6 +43,8 @@ pub fn HashIndex.find(self, hash: u64, has_key: fn(Slot) -> Bool) -> Slot? {
   none
 }
 
+pub fn HashIndex.prefetch(self, hash: u64) { @buckets.prefetch(@home(hash)) }
+
 pub fn HashIndex.insert(edit self, hash: u64, slot: Slot) {
   var at = @home(hash)
   for _ in 0..@buckets.size {

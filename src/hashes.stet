@@ -25,8 +25,9 @@ pub fn outside_hash(secret: Secret, protocol: Protocol, public: Endpoint) -> u64
 fn packet_hash(secret: Secret, packet: Packet, purpose: Purpose) -> u64 {
   Packet { protocol, source, destination } = packet
   addresses = (u64(u32(source.address)) << 32) | u64(u32(destination.address))
-  var rest = [u8(Int(purpose)), u8(Int(protocol)), 0, 0, 0, 0]
-  rest.store_le16(2, source.port)
-  rest.store_le16(4, destination.port)
-  siphash.siphash13(secret, addresses, rest)
+  ports = (u64(source.port) << 16) | u64(destination.port)
+
+  // Whole words are hashed, since reading bytes that were just stored one by one stalls the CPU.
+  rest = (ports << 16) | (u64(Int(protocol)) << 8) | u64(Int(purpose))
+  siphash.siphash13(secret, addresses, rest.le_bytes())
 }

@@ -19,6 +19,8 @@ pub fn Queues.front(self, queue: u32) -> Slot? {
   if next < @slot_count { next } else { none }
 }
 
+pub fn Queues.prefetch(self, slot: Slot) { @nodes.prefetch(slot) }
+
 // The slot mustn't be in any queue.
 pub fn Queues.push_back(edit self, queue: u32, slot: Slot) {
   head = @slot_count + queue

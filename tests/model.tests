@@ -138,12 +138,17 @@ fn random_event(edit rng: Rng, model: Model, past: [Connection], inside_ports: I
 
 // Returns the refusals that the run met.
 fn compare(config: Config, port_limit: Int, seed: u64, event_count: Int) -> ignorable Set<Refusal> {
-  var rng = random.new(seed), table = Table.new(config, [u8.wrap(seed); 16])
+  secret = [u8.wrap(seed); 16]
+  var rng = random.new(seed), table = Table.new(config, secret)
   var model = Model { config, port_limit }, past = List<Connection>(), refusals = Set<Refusal>()
+  var events = List<Event>(), outcomes = List<Outcome>()
   for _ in 0..event_count {
     live_before = model.live.size
     event = random_event(edit rng, model, past, port_limit)
-    if apply_to_both(edit table, edit model, event) is :refused(why) { refusals.add(why) }
+    outcome = apply_to_both(edit table, edit model, event)
+    events.push(event)
+    outcomes.push(outcome)
+    if outcome is :refused(why) { refusals.add(why) }
     if model.live.size > live_before { past.push(model.live[live_before].connection) }
     if rng.choice(past) is some(connection) { expect_same_lookups(table, model, connection) }
   }
@@ -151,7 +156,18 @@ fn compare(config: Config, port_limit: Int, seed: u64, event_count: Int) -> igno
   for connection in past { expect_same_lookups(table, model, connection) }
   apply_to_both(edit table, edit model, :tick(model.now + 24h, config.capacity))
   expect table.stored_count() == 0
+  expect_same_in_bursts(Table.new(config, secret), events, outcomes)
   refusals
+}
+
+fn expect_same_in_bursts(take table: Table, events: [Event], expected: [Outcome]) {
+  var reported = 0
+  table.apply_all(events, (at, outcome) => {
+    expect at == reported and outcome == expected[at]
+    reported += 1
+  })
+
+  expect reported == events.size
 }
 
 type Few = Int where 1 <= it <= 6
@@ -177,6 +193,8 @@ test "with fair shares, nobody is refused because of a neighbor" (seed: u64) {
   refusals = compare(Config { ..village(), capacity: 8 }, 2, seed, 600)
   expect not refusals.has(:no_free_port) and not refusals.has(:table_full)
 }
+
+test "a batch may be empty, or end anywhere in a burst" { compare(village(), 2, 1, each(0..70)) }
 
 test "a crowded table agrees with the list through a long run" {
   config = Config {
