@@ -73,6 +73,7 @@ pub type Table {
   by_subscriber: Queues,
   by_pool: Queues,
 }
+  claim every pub method { @now >= old @now }
 
 // A subscriber's position in the block of inside addresses.
 type Subscriber = distinct u32
@@ -97,6 +98,9 @@ pub fn Table.new(take config: Config, secret: [u8; 16]) -> Table fails ConfigErr
 
 // Makes the call that an event stands for, as a simulation or the replay of a trace would.
 pub fn Table.apply(edit self, event: Event) -> Outcome {
+  claim never allocates
+  claim terminates
+
   @apply_hashed(event, @prefetch_bucket(event))
 }
 
@@ -118,28 +122,62 @@ pub fn Table.advance_to(edit self, now: Duration) { @now = max(@now, now) }
 
 // Returns a subscriber's packet with its public source, and opens a connection if it has none.
 pub fn Table.translate_outward(edit self, packet: Packet) -> Packet fails Refusal {
+  claim if succeeds { result == Packet { ..packet, source: result.source } }
+  claim before Table.remove(table, slot) { not table.is_fresh(slot) }
+  claim never allocates
+  claim terminates
+
   @translate_outward_hashed(packet, @entries.outward_hash(packet))
 }
 
 // Returns a packet from outside with its inside destination. It never opens a connection.
 pub fn Table.translate_inward(edit self, packet: Packet) -> Packet fails Refusal {
+  claim succeeds == ((old self).find_inward(packet) is not none)
+  claim if succeeds and (old self).find_inward(packet) is some(connection) {
+    result == Packet { ..packet, destination: connection.inside }
+  }
+
+  claim never allocates
+  claim terminates
+
   @translate_inward_hashed(packet, @entries.inward_hash(packet))
 }
 
 // Returns the connection that a subscriber's packet belongs to, without keeping it alive.
 pub fn Table.find_outward(self, packet: Packet) -> Connection? {
+  claim if result is some(found) {
+    @has_fresh(found)
+      and packet
+        == Packet { protocol: found.protocol, source: found.inside, destination: found.remote }
+  }
+
+  claim never allocates
+  claim terminates
+
   found = @entries.find_outward(packet, @entries.outward_hash(packet))
   @entries.connection(try @unless_expired(found))
 }
 
 // Returns the connection that a packet from outside belongs to, without keeping it alive.
 pub fn Table.find_inward(self, packet: Packet) -> Connection? {
+  claim if result is some(found) {
+    @has_fresh(found)
+      and packet
+        == Packet { protocol: found.protocol, source: found.remote, destination: found.public }
+  }
+
+  claim never allocates
+  claim terminates
+
   found = @entries.find_inward(packet, @entries.inward_hash(packet))
   @entries.connection(try @unless_expired(found))
 }
 
 // Ends the connection that a subscriber's packet belongs to, and returns it if there was one.
 pub fn Table.close(edit self, packet: Packet) -> Connection? {
+  claim never allocates
+  claim terminates
+
   found = @entries.find_outward(packet, @entries.outward_hash(packet))
   @remove(try @unless_expired(found))
 }
@@ -147,6 +185,11 @@ pub fn Table.close(edit self, packet: Packet) -> Connection? {
 // Removes up to `dose` expired connections, and returns how many. Fewer than `dose` means that none
 // are left. Besides those, it looks at one connection for each public address and protocol.
 pub fn Table.sweep(edit self, dose: Size) -> ignorable Size {
+  claim result <= dose and @stored_count() == (old self).stored_count() - result
+  claim before Table.remove(table, slot) { not table.is_fresh(slot) }
+  claim never allocates
+  claim terminates
+
   var removed = 0
   for pool in u32(0)..u32(@pools.size) {
     while removed < dose and @remove_if_expired(@by_pool.front(pool)) { removed += 1 }
@@ -312,4 +355,19 @@ fn Table.pool_of(self, subscriber: Subscriber, protocol: Protocol) -> u32 {
 
 fn queue_of(subscriber: Subscriber, protocol: Protocol) -> u32 {
   u32(u32(subscriber) * protocol_count + Int(protocol))
+}
+
+// Whether a slot was last used less than its protocol's timeout ago.
+spec fn Table.is_fresh(self, slot: Slot) -> Bool {
+  idle = @now - @entries.last_used(slot)
+  match @entries.connection(slot).protocol {
+    :tcp => idle < @config.tcp_timeout
+    :udp => idle < @config.udp_timeout
+  }
+}
+
+spec fn Table.has_fresh(self, connection: Connection) -> Bool {
+  any slot: Slot {
+    @entries.has_slot(slot) and @entries.connection(slot) == connection and @is_fresh(slot)
+  }
 }

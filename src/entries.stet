@@ -25,7 +25,7 @@ pub type Entries {
   // A stack, of which the first `vacant_count` are the slots that aren't in use.
   vacant: List<Slot>,
   vacant_count: Size,
-}
+} where vacant_count <= slots.size
 
 pub fn Entries.new(capacity: u32, secret: Secret) -> Entries {
   Entries {
@@ -40,6 +40,8 @@ pub fn Entries.new(capacity: u32, secret: Secret) -> Entries {
 
 pub fn Entries.count(self) -> Size { @slots.size - @vacant_count }
 pub fn Entries.is_full(self) -> Bool { @vacant_count == 0 }
+
+pub spec fn Entries.has_slot(self, slot: Slot) -> Bool { slot < @slots.size }
 
 pub fn Entries.connection(self, slot: Slot) -> Connection {
   entry = @slots[slot]

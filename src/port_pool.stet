@@ -11,6 +11,9 @@ const word_count = 65_536 / 64
 const probe_count = 16
 
 pub type PortPool { range: PortRange, free_bits: [u64; word_count], pub readonly free_count: Size }
+  claim every port: u16 {
+    if @is_free(port) { @range.first <= port <= @range.last }
+  }
 
 pub fn PortPool.new(range: PortRange) -> PortPool {
   var pool = PortPool { range, free_bits: [0; word_count], free_count: 0 }
@@ -24,6 +27,7 @@ pub fn PortPool.is_free(self, port: u16) -> Bool { (@free_bits[port / 64] & bit_
 pub fn PortPool.acquire(edit self, hash: u64) -> u16 {
   require @free_count > 0
 
+  claim @range.first <= result <= @range.last
   claim (old self).is_free(result) and not @is_free(result)
   claim every other: u16 {
     other == result or @is_free(other) == (old self).is_free(other)
