@@ -78,8 +78,14 @@ pub type Table {
 // A subscriber's position in the block of inside addresses.
 type Subscriber = distinct u32
 
+pub fn random_secret() -> [u8; 16] uses Random {
+  var secret = [u8(0); 16]
+  secret.copy_from(Random.bytes(secret.size))
+  secret
+}
+
 // Allocates all the memory that the table will use. The secret keys the hashes and the choice of
-// ports, so outside a simulation it has to be random.
+// ports, so pass `random_secret()` unless a simulation has to repeat exactly.
 pub fn Table.new(take config: Config, secret: [u8; 16]) -> Table fails ConfigError {
   config.validate()
   capacity = u32(config.capacity)
