@@ -1,3 +1,5 @@
+import random
+
 const capacity = 40
 
 type SmallSlot = u32 where it < capacity
@@ -41,4 +43,10 @@ test "removals leave nothing behind to slow a search" {
 test "a search ends even if every bucket has spilled" {
   index = HashIndex { buckets: List.filled(3, Bucket { spilled: 1 }) }
   expect index.find(7, _ => true) is none
+}
+
+test "few buckets spill, even when the index is at its capacity" {
+  var index = HashIndex.new(30_000), rng = random.new(1)
+  for slot in u32(0)..30_000 { index.insert(rng.next(), slot) }
+  expect index.buckets.count(bucket => bucket.spilled > 0) < index.buckets.size / 50
 }

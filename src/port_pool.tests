@@ -22,3 +22,9 @@ test "ports are spread evenly over the range" {
   for _ in 0..4000 { counts[pool.acquire(rng.next()) / 1000 - 1] += 1 }
   expect counts.all(count => 440 <= count <= 560)
 }
+
+test "a probe that misses jumps away, so that a taken port doesn't give away the next" {
+  var pool = PortPool.new(PortRange { first: 1, last: 65_535 })
+  words = List.filled_by(probe_count, _ => pool.acquire(12_345) / 64)
+  expect Set.of(words).size == probe_count
+}
