@@ -78,22 +78,20 @@ pub type Table {
 // A subscriber's position in the block of inside addresses.
 type Subscriber = distinct u32
 
-pub fn random_secret() -> [u8; 16] uses Random {
-  var secret = [u8(0); 16]
-  secret.copy_from(Random.bytes(secret.size))
-  secret
-}
-
 // Allocates all the memory that the table will use. The secret keys the hashes and the choice of
-// ports, so pass `random_secret()` unless a simulation has to repeat exactly.
-pub fn Table.new(take config: Config, secret: [u8; 16]) -> Table fails ConfigError {
+// ports, so pass `Random.bytes(16)` unless a simulation has to repeat exactly.
+pub fn Table.new(take config: Config, secret: [u8]) -> Table fails ConfigError {
+  require secret.size == 16
+
   config.validate()
+  var key = [u8(0); 16]
+  key.copy_from(secret)
   capacity = u32(config.capacity)
   pool_count = config.public_addresses.size * protocol_count
 
   Table {
     port_limit: config.port_limit else config.fair_share(),
-    entries: Entries.new(capacity, secret),
+    entries: Entries.new(capacity, key),
     pools: List.filled(pool_count, PortPool.new(config.ports)),
     ports_held: List.filled(config.subscriber_count, u32(0)),
     by_subscriber: Queues.new(capacity, u32(config.subscriber_count * protocol_count)),

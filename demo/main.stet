@@ -40,7 +40,7 @@ fn main() {
     ports: PortRange { first: 2000, last: 2003 },
   }
 
-  var table = Table.new(config, conntable.random_secret())
+  var table = Table.new(config, Random.bytes(16))
 
   Console.print("The server's reply finds Ana, and a stranger's packet doesn't.")
   :translated(sent) = show(edit table, :outward(query(ana, 5001))) else panic("the table is empty")

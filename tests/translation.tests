@@ -68,8 +68,6 @@ test "the secret decides the ports" {
   expect not Set.of(ports_chosen(1)).has_any(Set.of(ports_chosen(2)))
 }
 
-expect conntable.random_secret() != conntable.random_secret()
-
 fn ports_chosen(secret_byte: u8) -> List<u16> {
   config = Config { ..village(), ports: PortRange { first: 1024, last: 65_535 }, port_limit: 8 }
   var table = Table.new(config, [secret_byte; 16])
