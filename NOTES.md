@@ -16,3 +16,8 @@
 7. The table never grows, and a sweep removes no more than its dose.
 
 ## Other rules
+- If several reasons to refuse apply, the first of these is given: not a subscriber, at the limit, no free port, table full.
+- A connection has expired from the very moment that it has been idle for its timeout.
+- A refused packet keeps nothing alive.
+- A freed port can be given out again at once, to any subscriber on its address. A late packet for the old connection is refused unless the new one has the same remote end.
+- The same secret, settings and events always give the same ports.
