@@ -128,6 +128,7 @@ pub fn Table.advance_to(edit self, now: Duration) { @now = max(@now, now) }
 pub fn Table.translate_outward(edit self, packet: Packet) -> Packet fails Refusal {
   claim if succeeds { result == Packet { ..packet, source: result.source } }
   claim before Table.remove(table, slot) { not table.is_fresh(slot) }
+  claim never uses Entries.remove except [Table.remove]
   claim never allocates
   claim terminates
 
@@ -191,6 +192,7 @@ pub fn Table.close(edit self, packet: Packet) -> Connection? {
 pub fn Table.sweep(edit self, dose: Size) -> ignorable Size {
   claim result <= dose and @stored_count() == (old self).stored_count() - result
   claim before Table.remove(table, slot) { not table.is_fresh(slot) }
+  claim never uses Entries.remove except [Table.remove]
   claim never allocates
   claim terminates
 
