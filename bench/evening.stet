@@ -1,0 +1,90 @@
+// Times a provider's busy evening, event by event and in batches. It prints a checksum of the
+// outcomes too, which no tuning should change.
+import conntable { Event, Endpoint, Outcome, Table }
+import random
+import ./evening_load { Load, provider, secret }
+
+data Tally { checksum: u64 = 0, at_limit: Int = 0, closed: Int = 0, swept: Int = 0 }
+
+fn Tally.add(edit self, outcome: Outcome) {
+  summary = match outcome {
+    :translated(packet) => bits_of(packet.source) + 2 * bits_of(packet.destination)
+    :refused(why) => {
+      @at_limit += Int(why == :subscriber_at_limit)
+      u64(Int(why))
+    }
+    :closed(connection) => {
+      @closed += 1
+      bits_of(connection.public)
+    }
+    :swept(count) => {
+      @swept += count
+      u64(count)
+    }
+  }
+
+  @checksum = @checksum *% 5 +% summary
+}
+
+fn bits_of(endpoint: Endpoint) -> u64 { u64(u32(endpoint.address)) + u64(endpoint.port) }
+
+fn one_by_one(edit table: Table, events: [Event]) -> Tally {
+  var tally = Tally {}
+  for event in events { tally.add(table.apply(event)) }
+  tally
+}
+
+fn in_batches(edit table: Table, events: [Event]) -> Tally {
+  var tally = Tally {}, rng = random.new(2), start = 0
+  while start < events.size {
+    batch = events[start..].first_items(rng.between(32, 256))
+    table.apply_all(batch, (_, outcome) => tally.add(outcome))
+    start += batch.size
+  }
+
+  tally
+}
+
+// Plays the evening on a new table in each round, and prints the median time.
+fn measure(label: Str, load: Load, rounds: Int, play: fn(edit Table, [Event]) -> Tally) {
+  var times = List<Duration>()
+  for round in 0..rounds {
+    var table = Table.new(provider(), secret)
+    _ = play(edit table, load.warm_up)
+    at_first = table.stored_count()
+    start = Clock.monotonic()
+    tally = play(edit table, load.evening)
+    times.push(Clock.monotonic() - start)
+    if round == 0 {
+      Console.print("{tally}, from {at_first} stored to {table.stored_count()}")
+    }
+  }
+
+  each_ns = times.sorted().map(time => F64(time.micros()) * 1000.0 / F64(load.evening.size))
+  Console.print(
+    "{label}: {each_ns[rounds / 2].to_fixed(1)} ns an event, at best {each_ns[0].to_fixed(1)}"
+  )
+}
+
+type Amount = Int where it >= 1
+
+fn minutes_and_rounds() -> (Amount, Amount)? {
+  match Env.args() {
+    [] => (30, 5)
+    [minutes, rounds] => (try Amount.of(try minutes.to_int()), try Amount.of(try rounds.to_int()))
+    else => none
+  }
+}
+
+fn main() -> u8 {
+  (minutes, rounds) = minutes_and_rounds() else {
+    Log.line("usage: evening [MINUTES ROUNDS]")
+    return 2
+  }
+
+  load = Load.new(1m * minutes)
+  Console.print("{load.evening.size} events")
+  measure("apply", load, rounds, one_by_one)
+  measure("apply_all", load, rounds, in_batches)
+  0
+}
