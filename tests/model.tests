@@ -1,11 +1,13 @@
 // Compares the table with a plain list of live connections. The list has no indexes, counts or
 // sweeps, and forgets a connection as soon as it expires. The table may choose any port that the
-// list has free, and every other answer has to be the same.
+// list has free, and every other answer has to be the same. Each run is also compared with the
+// plain version, which leaves the table no choice.
 import conntable {
   Config, Connection, Event, Ipv4, Outcome, Packet, PortRange, Protocol, Refusal, Table,
 }
 import random { Rng }
 import ./helpers { household, packet_from, village }
+import ./plain { PlainTable }
 
 data Live { connection: Connection, last_used: Duration }
 type Model { config: Config, port_limit: Int, now: Duration = 0s, live: List<Live> = [] }
@@ -142,10 +144,12 @@ fn compare(config: Config, port_limit: Int, seed: u64, event_count: Int) -> igno
   var rng = random.new(seed), table = Table.new(config, secret)
   var model = Model { config, port_limit }, past = List<Connection>(), refusals = Set<Refusal>()
   var events = List<Event>(), outcomes = List<Outcome>()
+  var plain = PlainTable { config, port_limit, secret }
   for _ in 0..event_count {
     live_before = model.live.size
     event = random_event(edit rng, model, past, port_limit)
     outcome = apply_to_both(edit table, edit model, event)
+    expect outcome == plain.apply(event) and table.stored_count() == plain.stored.size
     events.push(event)
     outcomes.push(outcome)
     if outcome is :refused(why) { refusals.add(why) }
@@ -189,6 +193,22 @@ test "small tables agree with the list" (
   )
 }
 
+test "tables with far more ports than room agree with the list" (
+  capacity: SmallCapacity,
+  port_limit: Few,
+  seed: u64,
+) {
+  var rng = random.new(seed)
+  public_addresses = Set.of(List.filled_by(3, _ => Ipv4(u32.wrap(rng.next())))).keys()
+  ports = PortRange { first: 1, last: u16(rng.between(11, 200)) }
+  compare(
+    Config { ..village(), capacity, public_addresses, ports, port_limit },
+    port_limit,
+    seed,
+    600,
+  )
+}
+
 test "with fair shares, nobody is refused because of a neighbor" (seed: u64) {
   refusals = compare(Config { ..village(), capacity: 8 }, 2, seed, 600)
   expect not refusals.has(:no_free_port) and not refusals.has(:table_full)
@@ -209,4 +229,18 @@ test "a crowded table agrees with the list through a long run" {
   }
 
   expect compare(config, 30, 1, 20_000) == Set.of(Refusal.all)
+}
+
+test "a table whose sweeps keep falling behind agrees with the list through a long run" {
+  config = Config {
+    ..village(),
+    capacity: 150,
+    subscriber_count: 8,
+    ports: PortRange { first: 1, last: each(u16(75), 5000) },
+    port_limit: 20,
+    tcp_timeout: 45s,
+    udp_timeout: 20s,
+  }
+
+  compare(config, 20, 2, 6000)
 }

@@ -1,0 +1,153 @@
+// The plain version of the table, which fixes every answer, down to which port is picked and which
+// expired connection goes first. It shares no code with the table.
+import conntable { Config, Connection, Event, Ipv4, Outcome, Packet, Protocol, Refusal }
+import siphash
+
+data Stored { connection: Connection, last_used: Duration }
+
+pub data PlainTable {
+  config: Config,
+  port_limit: Int,
+  secret: [u8; 16],
+  now: Duration = 0s,
+
+  // In order of last use. Of a connection's packets at one time, only the first counts.
+  stored: List<Stored> = [],
+}
+
+pub fn PlainTable.apply(edit self, event: Event) -> Outcome {
+  match event {
+    :outward(packet) => {
+      _ = @remove_first_expired(connection => sends(connection, packet))
+      at = @find_live(connection => sends(connection, packet)) else {
+        @open(packet) catch why { return :refused(why) }
+        @stored.size - 1
+      }
+
+      :translated(Packet { ..packet, source: @use(at).public })
+    }
+    :inward(packet) => {
+      at = @find_live(connection => receives(connection, packet))
+        else return :refused(:no_connection)
+      :translated(Packet { ..packet, destination: @use(at).inside })
+    }
+    :close(packet) => {
+      at = @find_live(connection => sends(connection, packet)) else return :refused(:no_connection)
+      :closed(@stored.remove(at).connection)
+    }
+    :tick(time, dose) => {
+      @now = max(@now, time)
+      :swept(@sweep(dose))
+    }
+  }
+}
+
+fn sends(connection: Connection, packet: Packet) -> Bool {
+  Connection { protocol, inside, remote, .. } = connection
+  packet == Packet { protocol, source: inside, destination: remote }
+}
+
+fn receives(connection: Connection, packet: Packet) -> Bool {
+  Connection { protocol, public, remote, .. } = connection
+  packet == Packet { protocol, source: remote, destination: public }
+}
+
+fn is_on(connection: Connection, address: Ipv4, protocol: Protocol) -> Bool {
+  connection.public.address == address and connection.protocol == protocol
+}
+
+fn PlainTable.is_live(self, stored: Stored) -> Bool {
+  is_tcp = stored.connection.protocol == :tcp
+  @now - stored.last_used < if is_tcp { @config.tcp_timeout } else { @config.udp_timeout }
+}
+
+fn PlainTable.find_live(self, is_wanted: fn(Connection) -> Bool) -> Int? {
+  @stored.find_where(stored => is_wanted(stored.connection) and @is_live(stored))
+}
+
+fn PlainTable.remove_first_expired(edit self, is_wanted: fn(Connection) -> Bool) -> Bool {
+  found = @stored.find_where(stored => is_wanted(stored.connection) and not @is_live(stored))
+  _ = @stored.remove(found else return false)
+  true
+}
+
+fn PlainTable.use(edit self, at: Int) -> Connection {
+  Stored { connection, last_used } = @stored[at]
+  if last_used < @now {
+    _ = @stored.remove(at)
+    @stored.push(Stored { connection, last_used: @now })
+  }
+
+  connection
+}
+
+fn PlainTable.sweep(edit self, dose: Size) -> Size {
+  var removed = 0
+  for address in copy @config.public_addresses {
+    for protocol in Protocol.all {
+      while removed < dose and @remove_first_expired(other => is_on(other, address, protocol)) {
+        removed += 1
+      }
+    }
+  }
+
+  removed
+}
+
+fn PlainTable.open(edit self, packet: Packet) fails Refusal {
+  Packet { protocol, source: inside, destination: remote } = packet
+  number = Int(u32(inside.address)) - Int(u32(@config.first_subscriber))
+  if not 0 <= number < @config.subscriber_count { fail :not_a_subscriber }
+  address = @config.public_addresses[number % @config.public_addresses.size]
+
+  if @stored.count(stored => stored.connection.inside.address == inside.address) == @port_limit
+      and not @remove_first_expired(
+        own => own.inside.address == inside.address and own.protocol == :tcp
+      )
+      and not @remove_first_expired(own => own.inside.address == inside.address) {
+    fail :subscriber_at_limit
+  }
+
+  if @ports_taken(address, protocol).size > @config.ports.last - @config.ports.first
+      and not @remove_first_expired(other => is_on(other, address, protocol)) {
+    fail :no_free_port
+  }
+
+  if @stored.size == @config.capacity and @sweep(1) == 0 { fail :table_full }
+
+  public = address.at(@pick_port(packet, @ports_taken(address, protocol)))
+  @stored.push(Stored {
+    connection: Connection { protocol, inside, public, remote },
+    last_used: @now,
+  })
+}
+
+fn PlainTable.ports_taken(self, address: Ipv4, protocol: Protocol) -> List<u16> {
+  @stored
+    .filter(stored => is_on(stored.connection, address, protocol))
+    .map(stored => stored.connection.public.port)
+}
+
+// Tries 16 keyed ports, and then every port from the multiple of 64 below the 17th.
+fn PlainTable.pick_port(self, packet: Packet, taken: [u16]) -> u16 {
+  Packet { protocol, source, destination } = packet
+  addresses = (u64(u32(source.address)) << 32) | u64(u32(destination.address))
+  ports = (u64(source.port) << 32) | (u64(destination.port) << 16)
+  var state =
+    siphash.siphash13(@secret, addresses, (ports + u64(256 * Int(protocol) + 1)).le_bytes())
+
+  (first, last) = (Int(@config.ports.first), Int(@config.ports.last))
+  var port = 0
+  for attempt in 1..=17 {
+    port = first + Int(state.mul_high(u64(last - first + 1)))
+    if attempt < 17 and not taken.has(u16(port)) { return u16(port) }
+    state = state *% 6_364_136_223_846_793_005 +% 1_442_695_040_888_963_407
+  }
+
+  port = port.round_down(64)
+  while not first <= port <= last or taken.has(u16(port)) {
+    port = if first <= port < last { port + 1 } else { first }
+  }
+
+  u16(port)
+}
