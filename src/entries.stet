@@ -1,7 +1,7 @@
 // The array in which each connection is stored once, and the two indexes that lead to it. It knows
 // nothing of limits or timeouts, so it finds expired connections too.
 import ./hash_index { HashIndex, Slot }
-import ./hashes { Secret, inside_hash, outside_hash }
+import ./hashes { BucketHasher, Secret }
 import ./packets { Connection, Ipv4, Packet, Protocol }
 
 // The endpoints are spelled out, since without their padding an entry fits in 32 bytes.
@@ -18,6 +18,7 @@ type Entry {
 
 pub type Entries {
   pub readonly secret: Secret,
+  hasher: BucketHasher,
   slots: List<Entry>,
   pub readonly outward: HashIndex,
   pub readonly inward: HashIndex,
@@ -30,9 +31,10 @@ pub type Entries {
 pub fn Entries.new(capacity: u32, secret: Secret) -> Entries {
   Entries {
     secret,
+    hasher: BucketHasher.new(secret),
     slots: List.filled(capacity, Entry {}),
-    outward: HashIndex.new(capacity),
-    inward: HashIndex.new(capacity),
+    outward: HashIndex.new(capacity, capacity),
+    inward: HashIndex.new(capacity, capacity),
     vacant: List.filled_by(capacity, slot => u32(slot)),
     vacant_count: capacity,
   }
@@ -58,10 +60,10 @@ pub fn Entries.last_used(self, slot: Slot) -> Duration { @slots[slot].last_used 
 pub fn Entries.set_last_used(edit self, slot: Slot, now: Duration) { @slots[slot].last_used = now }
 
 // A search takes its hash from one of these two, so that the caller can prefetch by it first.
-pub fn Entries.outward_hash(self, packet: Packet) -> u64 { inside_hash(@secret, packet) }
+pub fn Entries.outward_hash(self, packet: Packet) -> u64 { @hasher.inside(packet) }
 
 pub fn Entries.inward_hash(self, packet: Packet) -> u64 {
-  outside_hash(@secret, packet.protocol, packet.destination)
+  @hasher.outside(packet.protocol, packet.destination)
 }
 
 pub fn Entries.find_outward(self, packet: Packet, hash: u64) -> Slot? {

@@ -1,110 +1,85 @@
 // A bucketed hash array of a fixed size, which leads from a key's hash to the slot that holds the
-// key. It stores no keys, so several indexes can share one array of entries.
-//
-// A slot whose bucket is full spills into the next bucket with room, and each bucket counts the
-// slots that have spilled past it. So an insert can't fail through bad luck, and a removal leaves
-// no tombstone to slow later searches.
+// key. A slot whose bucket is full spills into the next bucket with room, so an insert can't fail
+// through bad luck.
+import ./spills { Spills }
 
 pub type Slot = u32
 
-const lanes = 7
+const lanes = 8
 
-// At this load, about one bucket in a hundred spills.
-const slots_per_bucket = 3
+// At this load, about one bucket in twelve spills, and at half of it, one in a thousand.
+const slots_per_bucket = 5
 
-const lane_low_bits: u64 = 0x0001_0101_0101_0101
-const lane_high_bits: u64 = 0x0080_8080_8080_8080
+// A lane has a slot in its low bits, and a tag from the key's hash in all the others. No slot has
+// all of the low bits set.
+type Bucket = [u32; lanes]
+const vacant = u32.max_value()
 
-// Byte n of `tags` is 0 if lane n is vacant, and otherwise the tag of the key in `slots[n]`.
-type Bucket { tags: u64 = 0, spilled: u32 = 0, slots: [Slot; lanes] = [0; lanes] }
+pub type HashIndex { buckets: List<Bucket>, spills: Spills, slot_count: u32, tag_mask: u32 }
+  where buckets.size > 0
 
-pub type HashIndex { buckets: List<Bucket> } where buckets.size > 0
-
-pub fn HashIndex.new(capacity: u32) -> HashIndex {
-  HashIndex { buckets: List.filled(Int(capacity) / slots_per_bucket + 1, Bucket {}) }
+// Makes an index for up to `capacity` slots, whose numbers are below `slot_count`.
+pub fn HashIndex.new(capacity: u32, slot_count: u32) -> HashIndex {
+  bucket_count = Int(capacity) / slots_per_bucket + 1
+  HashIndex {
+    buckets: List.filled(bucket_count, [vacant; lanes]),
+    spills: Spills.new(bucket_count),
+    slot_count,
+    tag_mask: ~u32((1 << u64(slot_count).bit_width()) - 1),
+  }
 }
 
 // Returns the slot that was inserted with this hash and that `has_key` accepts.
 pub fn HashIndex.find(self, hash: u64, has_key: fn(Slot) -> Bool) -> Slot? {
-  var at = @home(hash)
-  for _ in 0..@buckets.size {
-    bucket = @buckets[at]
-    var candidates = lanes_with(bucket.tags, tag_of(hash))
-    while candidates != 0 {
-      slot = bucket.slots[first_lane(candidates)]
-      if has_key(slot) { return slot }
-      candidates &= candidates - 1
+  @spills.search(@home(hash), at => {
+    if @first_match(at, hash) >= @slot_count { return none }
+    for lane in @buckets[at] {
+      slot = lane ^ @tag_of(hash)
+      if slot < @slot_count and has_key(slot) { return slot }
     }
 
-    if bucket.spilled == 0 { break }
-    at = @after(at)
-  }
-
-  none
+    none
+  })
 }
 
 pub fn HashIndex.prefetch(self, hash: u64) { @buckets.prefetch(@home(hash)) }
 
 pub fn HashIndex.insert(edit self, hash: u64, slot: Slot) {
-  var at = @home(hash)
-  for _ in 0..@buckets.size {
-    edit bucket = @buckets[at]
-    vacant = lanes_with(bucket.tags, 0)
-    if vacant != 0 {
-      lane = first_lane(vacant)
-      bucket.tags |= u64(tag_of(hash)) << (8 * lane)
-      bucket.slots[lane] = slot
-      return
-    }
-
-    bucket.spilled += 1
-    at = @after(at)
-  }
-
-  panic("an index is given no more slots than its capacity")
+  at = @spills.add(@home(hash), other => lanes_with(@buckets[other], vacant) != 0)
+  @replace_lane(at, vacant, @tag_of(hash) | slot)
 }
 
 pub fn HashIndex.remove(edit self, hash: u64, slot: Slot) {
-  var at = @home(hash)
-  for _ in 0..@buckets.size {
-    edit bucket = @buckets[at]
-    var candidates = lanes_with(bucket.tags, tag_of(hash))
-    while candidates != 0 {
-      lane = first_lane(candidates)
-      if bucket.slots[lane] == slot {
-        bucket.tags &= ~(u64(0xff) << (8 * lane))
-        return
-      }
+  lane = @tag_of(hash) | slot
+  at = @spills.remove(@home(hash), other => lanes_with(@buckets[other], lane) != 0)
+  @replace_lane(at, lane, vacant)
+}
 
-      candidates &= candidates - 1
-    }
+inline fn HashIndex.replace_lane(edit self, at: Int, from: u32, to: u32) {
+  edit bucket = @buckets[at]
+  bucket[lanes_with(bucket, from).trailing_zeros()] = to
+}
 
-    bucket.spilled -= 1
-    at = @after(at)
-  }
-
-  panic("a slot is removed by the hash that it was inserted with")
+// Returns the lowest slot in a bucket that has this hash's tag, or a number that's no slot.
+inline fn HashIndex.first_match(self, at: Int, hash: u64) -> u32 {
+  bucket = @buckets[at]
+  tag = @tag_of(hash)
+  var lowest = u32.max_value()
+  for lane in 0..lanes { lowest = min(lowest, bucket[lane] ^ tag) }
+  lowest
 }
 
 // The hash's high bits choose the bucket, which leaves its low bits for the tag.
 fn HashIndex.home(self, hash: u64) -> Int { Int(hash.mul_high(u64(@buckets.size))) }
 
-fn HashIndex.after(self, at: Int) -> Int {
-  if at + 1 == @buckets.size { 0 } else { at + 1 }
+fn HashIndex.tag_of(self, hash: u64) -> u32 { u32.wrap(hash) & @tag_mask }
+
+// Returns a bit for each lane that holds `wanted`.
+inline fn lanes_with(bucket: Bucket, wanted: u32) -> u32 {
+  var found: u32 = 0
+  for lane in 0..lanes {
+    found |= if bucket[lane] == wanted { u32(1) << lane } else { 0 }
+  }
+
+  found
 }
-
-fn tag_of(hash: u64) -> u8 { max(u8.wrap(hash), 1) }
-
-// Compares every lane at once, and sets the high bit of each byte that equals `tag`.
-fn lanes_with(tags: u64, tag: u8) -> u64 {
-  claim (result & ~lane_high_bits) == 0 by bits
-  claim every lane in 0..7 {
-    (((result >> (8 * lane + 7)) & 1) == 1) == (u8.wrap(tags >> (8 * lane)) == tag)
-  } by bits
-
-  difference = tags ^ (u64(tag) * lane_low_bits)
-  seven_bits = lane_high_bits - lane_low_bits
-  ~(((difference & seven_bits) + seven_bits) | difference) & lane_high_bits
-}
-
-fn first_lane(matches: u64) -> Int { matches.trailing_zeros() / 8 }

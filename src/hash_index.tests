@@ -11,14 +11,14 @@ fn hash_of(hashing: Hashing, slot: Slot) -> u64 {
   match hashing {
     :all_first => 0
     :all_last => u64.max_value()
-    :one_bucket_many_tags => u64(slot)
+    :one_bucket_many_tags => u64(slot) << 24
     :spread => u64(slot) *% 0x9e37_79b9_7f4a_7c15
   }
 }
 
 test "it finds just what it holds, however hashes collide" (toggled: List<SmallSlot>) {
   hashing = each(Hashing.all)
-  var index = HashIndex.new(capacity), is_held = [true; capacity]
+  var index = HashIndex.new(capacity, capacity), is_held = [true; capacity]
   for slot in u32(0)..capacity { index.insert(hash_of(hashing, slot), slot) }
   for slot in toggled {
     hash = hash_of(hashing, slot)
@@ -34,19 +34,32 @@ test "it finds just what it holds, however hashes collide" (toggled: List<SmallS
 
 test "removals leave nothing behind to slow a search" {
   hashing = each(Hashing.all)
-  var index = HashIndex.new(capacity)
+  var index = HashIndex.new(capacity, capacity)
   for slot in u32(0)..capacity { index.insert(hash_of(hashing, slot), slot) }
   for slot in u32(0)..capacity { index.remove(hash_of(hashing, slot), slot) }
-  expect index.buckets.all(bucket => bucket.tags == 0 and bucket.spilled == 0)
+  expect index.buckets.all(bucket => bucket == [vacant; lanes])
+  expect index.spills.bucket_count_with_any() == 0
 }
 
-test "a search ends even if every bucket has spilled" {
-  index = HashIndex { buckets: List.filled(3, Bucket { spilled: 1 }) }
-  expect index.find(7, _ => true) is none
+test "nothing is lost when more spill past a bucket than it can count" {
+  var index = HashIndex.new(600, 600)
+  for slot in u32(0)..600 { index.insert(0, slot) }
+  for slot in u32(0)..600 {
+    expect index.find(0, other => other == slot) == slot
+    index.remove(0, slot)
+  }
+}
+
+test "the highest slot is found, however few bits it leaves for a tag" (hash: u64) {
+  slot_count = each(u32(255), 256, 1 << 31, 3 << 30)
+  var index = HashIndex.new(2, slot_count)
+  expect index.find(hash, _ => true) is none
+  index.insert(hash, slot_count - 1)
+  expect index.find(hash, _ => true) == slot_count - 1
 }
 
 test "few buckets spill, even when the index is at its capacity" {
-  var index = HashIndex.new(30_000), rng = random.new(1)
+  var index = HashIndex.new(30_000, 30_000), rng = random.new(1)
   for slot in u32(0)..30_000 { index.insert(rng.next(), slot) }
-  expect index.buckets.count(bucket => bucket.spilled > 0) < index.buckets.size / 50
+  expect index.spills.bucket_count_with_any() < index.buckets.size / 10
 }

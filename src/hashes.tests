@@ -11,10 +11,23 @@ test "each hash depends on the secret and on every part of its key" {
     (secret, Packet { ..packet, source: Ipv4(9).at(2) }),
     (secret, Packet { ..packet, source: Ipv4(1).at(9) }),
   ] {
-    expect seen.add(outside_hash(key, changed.protocol, changed.source))
+    expect seen.add(BucketHasher.new(key).outside(changed.protocol, changed.source))
     for headers in [changed, changed.reply()] {
-      expect seen.add(inside_hash(key, headers))
+      expect seen.add(BucketHasher.new(key).inside(headers))
       expect seen.add(port_hash(key, headers))
     }
   }
+}
+
+test "headers that count up don't crowd a bucket, whatever the secret" (secret: Secret) {
+  hasher = BucketHasher.new(secret)
+  (address_step, port_step) = each((0, 1), (1, 0), (1, 1), (65_536, 0), (0, 16))
+  var counts = [0; 1024]
+  for n in 0..4096 {
+    source = Ipv4(u32(n * address_step)).at(u16(n * port_step))
+    counts[hasher.inside(Packet { protocol: :udp, source, destination: Ipv4(9).at(53) }) >> 54] += 1
+  }
+
+  // Random hashes would put 30 in some bucket less than once in 10^13 runs.
+  expect counts.all(count => count < 30)
 }

@@ -1,0 +1,3 @@
+test "a search ends even if every bucket has spilled" {
+  expect Spills { counts: [1, 1, 1] }.search(1, _ => none) is none
+}
