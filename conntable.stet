@@ -3,6 +3,7 @@
 
 pub module
 
+import ./src/age_tree { AgeTree, Use }
 import ./src/config as configs
 import ./src/entries { Entries }
 import ./src/hash_index { Slot }
@@ -68,8 +69,12 @@ pub type Table {
   pools: List<PortPool>,
   ports_held: List<u32>,
 
-  // Each connection is in two queues, in order of last use. A queue has only one protocol, and so
-  // one timeout, which means that if anything in it has expired, its front has.
+  // A packet only stamps its entry with the time and the next turn. These trees find the entries
+  // that have expired, oldest first. Each has only one protocol, and so one timeout.
+  ages: List<AgeTree>,
+  last_turn: u64 = 0,
+
+  // A connection that's been found to have expired waits in two queues, in order of last use.
   by_subscriber: Queues,
   by_pool: Queues,
 }
@@ -94,6 +99,7 @@ pub fn Table.new(take config: Config, secret: [u8]) -> Table fails ConfigError {
     entries: Entries.new(capacity, key),
     pools: List.filled(pool_count, PortPool.new(config.ports)),
     ports_held: List.filled(config.subscriber_count, u32(0)),
+    ages: List.filled(protocol_count, AgeTree.new(0, capacity)),
     by_subscriber: Queues.new(capacity, u32(config.subscriber_count * protocol_count)),
     by_pool: Queues.new(capacity, u32(pool_count)),
     config,
@@ -126,7 +132,7 @@ pub fn Table.advance_to(edit self, now: Duration) { @now = max(@now, now) }
 
 // Returns a subscriber's packet with its public source, and opens a connection if it has none.
 pub fn Table.translate_outward(edit self, packet: Packet) -> Packet fails Refusal {
-  claim if succeeds { result == Packet { ..packet, source: result.source } }
+  tested claim if succeeds { result == Packet { ..packet, source: result.source } }
   claim before Table.remove(table, slot) { not table.is_fresh(slot) }
   claim never uses Entries.remove except [Table.remove]
   claim never allocates
@@ -137,8 +143,8 @@ pub fn Table.translate_outward(edit self, packet: Packet) -> Packet fails Refusa
 
 // Returns a packet from outside with its inside destination. It never opens a connection.
 pub fn Table.translate_inward(edit self, packet: Packet) -> Packet fails Refusal {
-  claim succeeds == ((old self).find_inward(packet) is not none)
-  claim if succeeds and (old self).find_inward(packet) is some(connection) {
+  tested claim succeeds == ((old self).find_inward(packet) is not none)
+  tested claim if succeeds and (old self).find_inward(packet) is some(connection) {
     result == Packet { ..packet, destination: connection.inside }
   }
 
@@ -150,7 +156,7 @@ pub fn Table.translate_inward(edit self, packet: Packet) -> Packet fails Refusal
 
 // Returns the connection that a subscriber's packet belongs to, without keeping it alive.
 pub fn Table.find_outward(self, packet: Packet) -> Connection? {
-  claim if result is some(found) {
+  tested claim if result is some(found) {
     @has_fresh(found)
       and packet
         == Packet { protocol: found.protocol, source: found.inside, destination: found.remote }
@@ -165,7 +171,7 @@ pub fn Table.find_outward(self, packet: Packet) -> Connection? {
 
 // Returns the connection that a packet from outside belongs to, without keeping it alive.
 pub fn Table.find_inward(self, packet: Packet) -> Connection? {
-  claim if result is some(found) {
+  tested claim if result is some(found) {
     @has_fresh(found)
       and packet
         == Packet { protocol: found.protocol, source: found.remote, destination: found.public }
@@ -188,9 +194,9 @@ pub fn Table.close(edit self, packet: Packet) -> Connection? {
 }
 
 // Removes up to `dose` expired connections, and returns how many. Fewer than `dose` means that none
-// are left. Besides those, it looks at one connection for each public address and protocol.
+// are left.
 pub fn Table.sweep(edit self, dose: Size) -> ignorable Size {
-  claim result <= dose and @stored_count() == (old self).stored_count() - result
+  tested claim result <= dose and @stored_count() == (old self).stored_count() - result
   claim before Table.remove(table, slot) { not table.is_fresh(slot) }
   claim never uses Entries.remove except [Table.remove]
   claim never allocates
@@ -198,7 +204,7 @@ pub fn Table.sweep(edit self, dose: Size) -> ignorable Size {
 
   var removed = 0
   for pool in u32(0)..u32(@pools.size) {
-    while removed < dose and @remove_if_expired(@by_pool.front(pool)) { removed += 1 }
+    while removed < dose and @remove_if_expired(@oldest_expired_in(pool)) { removed += 1 }
   }
 
   removed
@@ -236,8 +242,6 @@ fn Table.prefetch_entry(self, event: Event, hash: u64) {
 
   slot = guess else return
   @entries.prefetch(slot)
-  @by_subscriber.prefetch(slot)
-  @by_pool.prefetch(slot)
 }
 
 fn Table.apply_hashed(edit self, event: Event, hash: u64) -> Outcome {
@@ -277,7 +281,8 @@ fn Table.unless_expired(self, found: Slot?) -> Slot? {
 }
 
 fn Table.has_expired(self, slot: Slot) -> Bool {
-  @now - @entries.last_used(slot) >= @config.timeout(@entries.connection(slot).protocol)
+  use = @entries.last_use(slot) else return true
+  @now - use.time >= @config.timeout(@entries.connection(slot).protocol)
 }
 
 fn Table.remove_if_expired(edit self, found: Slot?) -> ignorable Bool {
@@ -288,14 +293,13 @@ fn Table.remove_if_expired(edit self, found: Slot?) -> ignorable Bool {
 }
 
 fn Table.mark_used(edit self, slot: Slot) {
-  // However busy a connection is, it moves in its queues only once for each tick of the clock.
-  if @entries.last_used(slot) == @now { return }
+  // Only a connection's first packet at each time changes its place in the order.
+  if @entries.last_use(slot)?.time != @now { @entries.set_last_use(slot, @next_use()) }
+}
 
-  @entries.set_last_used(slot, @now)
-  connection = @entries.connection(slot)
-  subscriber = @owner_of(connection)
-  @by_subscriber.move_to_back(queue_of(subscriber, connection.protocol), slot)
-  @by_pool.move_to_back(@pool_of(subscriber, connection.protocol), slot)
+fn Table.next_use(edit self) -> Use {
+  @last_turn += 1
+  Use { time: @now, turn: @last_turn }
 }
 
 fn Table.open(edit self, packet: Packet) -> Slot fails Refusal {
@@ -306,10 +310,10 @@ fn Table.open(edit self, packet: Packet) -> Slot fails Refusal {
 
   public_address = @config.public_addresses[Int(pool) / protocol_count]
   public = public_address.at(@pools[pool].acquire(port_hash(@entries.secret, packet)))
-  slot = @entries.insert(Connection { protocol, inside: source, public, remote: destination }, @now)
+  use = @next_use()
+  slot = @entries.insert(Connection { protocol, inside: source, public, remote: destination }, use)
   @ports_held[u32(subscriber)] += 1
-  @by_subscriber.push_back(queue_of(subscriber, protocol), slot)
-  @by_pool.push_back(pool, slot)
+  @ages[Int(protocol)].add(slot, use)
   slot
 }
 
@@ -320,7 +324,7 @@ fn Table.make_room(edit self, subscriber: Subscriber, pool: u32) fails Refusal {
     fail :subscriber_at_limit
   }
 
-  if @pools[pool].free_count == 0 and not @remove_if_expired(@by_pool.front(pool)) {
+  if @pools[pool].free_count == 0 and not @remove_if_expired(@oldest_expired_in(pool)) {
     fail :no_free_port
   }
 
@@ -329,19 +333,61 @@ fn Table.make_room(edit self, subscriber: Subscriber, pool: u32) fails Refusal {
 
 fn Table.remove_one_expired_of(edit self, subscriber: Subscriber) -> Bool {
   for protocol in Protocol.all {
-    if @remove_if_expired(@by_subscriber.front(queue_of(subscriber, protocol))) { return true }
+    if @remove_if_expired(@oldest_expired_of(subscriber, protocol)) { return true }
   }
 
   false
 }
 
+fn Table.oldest_expired_in(edit self, pool: u32) -> Slot? {
+  while @by_pool.front(pool) is none and @queue_next_expired(pool) {}
+  @by_pool.front(pool)
+}
+
+fn Table.oldest_expired_of(edit self, subscriber: Subscriber, protocol: Protocol) -> Slot? {
+  (queue, pool) = (queue_of(subscriber, protocol), @pool_of(subscriber, protocol))
+  while @by_subscriber.front(queue) is none and @queue_next_expired(pool) {}
+  @by_subscriber.front(queue)
+}
+
+// Moves the oldest connection of a pool's tree to the queues if it has expired, and says if it had.
+fn Table.queue_next_expired(edit self, pool: u32) -> Bool {
+  protocol = Protocol.all[pool % protocol_count]
+  tree = Int(protocol)
+  for _ in 0..=@ages[tree].block_count {
+    oldest = @ages[tree].oldest()
+    if @now - oldest.use.time < @config.timeout(protocol) { return false }
+
+    is_still_idle = @entries.last_use(oldest.slot) == oldest.use
+    if is_still_idle { @queue(oldest.slot) }
+    @ages[tree].look_again(slot => {
+      if @entries.connection(slot).protocol == protocol { @entries.last_use(slot) } else { none }
+    })
+
+    if is_still_idle { return true }
+  }
+
+  panic("a block that's just been looked at shows its oldest connection")
+}
+
+fn Table.queue(edit self, slot: Slot) {
+  @entries.set_last_use(slot, none)
+  connection = @entries.connection(slot)
+  subscriber = @owner_of(connection)
+  @by_subscriber.push_back(queue_of(subscriber, connection.protocol), slot)
+  @by_pool.push_back(@pool_of(subscriber, connection.protocol), slot)
+}
+
 fn Table.remove(edit self, slot: Slot) -> ignorable Connection {
+  if @entries.last_use(slot) is none {
+    @by_subscriber.remove(slot)
+    @by_pool.remove(slot)
+  }
+
   connection = @entries.remove(slot)
   subscriber = @owner_of(connection)
   @pools[@pool_of(subscriber, connection.protocol)].release(connection.public.port)
   @ports_held[u32(subscriber)] -= 1
-  @by_subscriber.remove(slot)
-  @by_pool.remove(slot)
   connection
 }
 
@@ -365,7 +411,8 @@ fn queue_of(subscriber: Subscriber, protocol: Protocol) -> u32 {
 
 // Whether a slot was last used less than its protocol's timeout ago.
 spec fn Table.is_fresh(self, slot: Slot) -> Bool {
-  idle = @now - @entries.last_used(slot)
+  use = @entries.last_use(slot) else return false
+  idle = @now - use.time
   match @entries.connection(slot).protocol {
     :tcp => idle < @config.tcp_timeout
     :udp => idle < @config.udp_timeout

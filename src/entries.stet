@@ -1,12 +1,14 @@
 // The array in which each connection is stored once, and the two indexes that lead to it. It knows
 // nothing of limits or timeouts, so it finds expired connections too.
+import ./age_tree { Use }
 import ./hash_index { HashIndex, Slot }
 import ./hashes { BucketHasher, Secret }
 import ./packets { Connection, Ipv4, Packet, Protocol }
 
-// The endpoints are spelled out, since without their padding an entry fits in 32 bytes.
+// The endpoints are spelled out, to save their padding.
 type Entry {
-  last_used: Duration = 0s,
+  // This is none if the slot is vacant, or its connection is known to have expired.
+  last_use: Use? = none,
   inside_address: Ipv4 = Ipv4(0),
   public_address: Ipv4 = Ipv4(0),
   remote_address: Ipv4 = Ipv4(0),
@@ -55,9 +57,9 @@ pub fn Entries.connection(self, slot: Slot) -> Connection {
   }
 }
 
-pub fn Entries.last_used(self, slot: Slot) -> Duration { @slots[slot].last_used }
+pub fn Entries.last_use(self, slot: Slot) -> Use? { @slots[slot].last_use }
 
-pub fn Entries.set_last_used(edit self, slot: Slot, now: Duration) { @slots[slot].last_used = now }
+pub fn Entries.set_last_use(edit self, slot: Slot, use: Use?) { @slots[slot].last_use = use }
 
 // A search takes its hash from one of these two, so that the caller can prefetch by it first.
 pub fn Entries.outward_hash(self, packet: Packet) -> u64 { @hasher.inside(packet) }
@@ -77,14 +79,14 @@ pub fn Entries.find_inward(self, packet: Packet, hash: u64) -> Slot? {
 pub fn Entries.prefetch(self, slot: Slot) { @slots.prefetch(slot) }
 
 // No stored connection may have either of this one's keys.
-pub fn Entries.insert(edit self, connection: Connection, now: Duration) -> Slot {
+pub fn Entries.insert(edit self, connection: Connection, use: Use) -> Slot {
   require not @is_full()
 
   Connection { protocol, inside, public, remote } = connection
   @vacant_count -= 1
   slot = @vacant[@vacant_count]
   @slots[slot] = Entry {
-    last_used: now,
+    last_use: use,
     inside_address: inside.address,
     public_address: public.address,
     remote_address: remote.address,
@@ -103,6 +105,7 @@ pub fn Entries.remove(edit self, slot: Slot) -> Connection {
   connection = @connection(slot)
   @outward.remove(@outward_hash(connection.outgoing()), slot)
   @inward.remove(@inward_hash(connection.incoming()), slot)
+  @slots[slot].last_use = none
   @vacant[@vacant_count] = slot
   @vacant_count += 1
   connection

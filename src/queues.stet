@@ -19,8 +19,6 @@ pub fn Queues.front(self, queue: u32) -> Slot? {
   if next < @slot_count { next } else { none }
 }
 
-pub fn Queues.prefetch(self, slot: Slot) { @nodes.prefetch(slot) }
-
 // The slot mustn't be in any queue.
 pub fn Queues.push_back(edit self, queue: u32, slot: Slot) {
   head = @slot_count + queue
@@ -35,9 +33,4 @@ pub fn Queues.remove(edit self, slot: Slot) {
   Node { previous, next } = @nodes[slot]
   @nodes[previous].next = next
   @nodes[next].previous = previous
-}
-
-pub fn Queues.move_to_back(edit self, queue: u32, slot: Slot) {
-  @remove(slot)
-  @push_back(queue, slot)
 }

@@ -7,8 +7,8 @@ test "queues agree with plain lists" (steps: List<Step>) {
   for step in steps {
     match step {
       :send_to_back(queue, slot) => {
-        was_queued = withdraw(edit model, slot)
-        if was_queued { queues.move_to_back(queue, slot) } else { queues.push_back(queue, slot) }
+        if withdraw(edit model, slot) { queues.remove(slot) }
+        queues.push_back(queue, slot)
         model[queue].push(slot)
       }
       :remove(slot) => if withdraw(edit model, slot) { queues.remove(slot) }
