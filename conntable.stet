@@ -7,7 +7,8 @@ import ./src/age_tree { AgeTree, Use }
 import ./src/config as configs
 import ./src/entries { Entries }
 import ./src/hash_index { Slot }
-import ./src/hashes { port_hash }
+import ./src/hashes { BucketHasher, Secret, port_hash }
+import ./src/layout { slots_per_bucket }
 import ./src/packets
 import ./src/port_pool { PortPool }
 import ./src/queues { Queues }
@@ -63,6 +64,7 @@ pub type Table {
 
   // The time since the table was made, as far as `advance_to` has been told.
   pub readonly now: Duration = 0s,
+  secret: Secret,
   entries: Entries,
 
   // There's a pool for each public address and protocol, and a count for each subscriber.
@@ -91,17 +93,27 @@ pub fn Table.new(take config: Config, secret: [u8]) -> Table fails ConfigError {
   config.validate()
   var key = [u8(0); 16]
   key.copy_from(secret)
-  capacity = u32(config.capacity)
+  port_limit = config.port_limit else config.fair_share()
   pool_count = config.public_addresses.size * protocol_count
 
+  // The subscribers' limits or the ports may run out before the capacity does.
+  port_count = pool_count * config.ports.count()
+  most_stored = min(config.capacity, min(config.subscriber_count * port_limit, port_count))
+  entries = Entries.new(config, u32(most_stored), BucketHasher.new(key))
+  slot_count = u32(entries.layout.bucket_count * slots_per_bucket)
+
   Table {
-    port_limit: config.port_limit else config.fair_share(),
-    entries: Entries.new(capacity, key),
+    port_limit,
+    secret: key,
     pools: List.filled(pool_count, PortPool.new(config.ports)),
     ports_held: List.filled(config.subscriber_count, u32(0)),
-    ages: List.filled(protocol_count, AgeTree.new(0, capacity)),
-    by_subscriber: Queues.new(capacity, u32(config.subscriber_count * protocol_count)),
-    by_pool: Queues.new(capacity, u32(pool_count)),
+    ages: List.filled_by(entries.layout.region_count(), region => {
+      (first, count) = entries.layout.slots_of(region)
+      AgeTree.new(first, count)
+    }),
+    by_subscriber: Queues.new(slot_count, u32(config.subscriber_count * protocol_count)),
+    by_pool: Queues.new(slot_count, u32(pool_count)),
+    entries,
     config,
   }
 }
@@ -211,7 +223,7 @@ pub fn Table.sweep(edit self, dose: Size) -> ignorable Size {
 }
 
 // Returns how many connections are stored, including expired ones that haven't been swept.
-pub fn Table.stored_count(self) -> Size { @entries.count() }
+pub fn Table.stored_count(self) -> Size { @entries.count }
 
 // Starts to load the bucket that an event will search, and returns the hash to search by. A tick
 // searches nothing, so its hash is never read.
@@ -224,7 +236,7 @@ fn Table.prefetch_bucket(self, event: Event) -> u64 {
     }
     :inward(packet) => {
       hash = @entries.inward_hash(packet)
-      @entries.inward.prefetch(hash)
+      @entries.prefetch_bucket(hash)
       hash
     }
     :tick(_, _) => 0
@@ -236,8 +248,7 @@ fn Table.prefetch_bucket(self, event: Event) -> u64 {
 fn Table.prefetch_entry(self, event: Event, hash: u64) {
   guess = match event {
     :outward(_) | :close(_) => @entries.outward.find(hash, _ => true)
-    :inward(_) => @entries.inward.find(hash, _ => true)
-    :tick(_, _) => none
+    :inward(_) | :tick(_, _) => none
   }
 
   slot = guess else return
@@ -282,7 +293,7 @@ fn Table.unless_expired(self, found: Slot?) -> Slot? {
 
 fn Table.has_expired(self, slot: Slot) -> Bool {
   use = @entries.last_use(slot) else return true
-  @now - use.time >= @config.timeout(@entries.connection(slot).protocol)
+  @now - use.time >= @config.timeout(@entries.protocol(slot))
 }
 
 fn Table.remove_if_expired(edit self, found: Slot?) -> ignorable Bool {
@@ -309,11 +320,11 @@ fn Table.open(edit self, packet: Packet) -> Slot fails Refusal {
   @make_room(subscriber, pool)
 
   public_address = @config.public_addresses[Int(pool) / protocol_count]
-  public = public_address.at(@pools[pool].acquire(port_hash(@entries.secret, packet)))
+  public = public_address.at(@pools[pool].acquire(port_hash(@secret, packet)))
   use = @next_use()
   slot = @entries.insert(Connection { protocol, inside: source, public, remote: destination }, use)
   @ports_held[u32(subscriber)] += 1
-  @ages[Int(protocol)].add(slot, use)
+  @ages[@entries.layout.region_of(pool)].add(slot, use)
   slot
 }
 
@@ -328,7 +339,7 @@ fn Table.make_room(edit self, subscriber: Subscriber, pool: u32) fails Refusal {
     fail :no_free_port
   }
 
-  if @entries.is_full() and @sweep(1) == 0 { fail :table_full }
+  if @entries.count == @config.capacity and @sweep(1) == 0 { fail :table_full }
 }
 
 fn Table.remove_one_expired_of(edit self, subscriber: Subscriber) -> Bool {
@@ -353,7 +364,7 @@ fn Table.oldest_expired_of(edit self, subscriber: Subscriber, protocol: Protocol
 // Moves the oldest connection of a pool's tree to the queues if it has expired, and says if it had.
 fn Table.queue_next_expired(edit self, pool: u32) -> Bool {
   protocol = Protocol.all[pool % protocol_count]
-  tree = Int(protocol)
+  tree = @entries.layout.region_of(pool)
   for _ in 0..=@ages[tree].block_count {
     oldest = @ages[tree].oldest()
     if @now - oldest.use.time < @config.timeout(protocol) { return false }
@@ -361,7 +372,7 @@ fn Table.queue_next_expired(edit self, pool: u32) -> Bool {
     is_still_idle = @entries.last_use(oldest.slot) == oldest.use
     if is_still_idle { @queue(oldest.slot) }
     @ages[tree].look_again(slot => {
-      if @entries.connection(slot).protocol == protocol { @entries.last_use(slot) } else { none }
+      if @entries.protocol(slot) == protocol { @entries.last_use(slot) } else { none }
     })
 
     if is_still_idle { return true }
@@ -413,7 +424,7 @@ fn queue_of(subscriber: Subscriber, protocol: Protocol) -> u32 {
 spec fn Table.is_fresh(self, slot: Slot) -> Bool {
   use = @entries.last_use(slot) else return false
   idle = @now - use.time
-  match @entries.connection(slot).protocol {
+  match @entries.protocol(slot) {
     :tcp => idle < @config.tcp_timeout
     :udp => idle < @config.udp_timeout
   }

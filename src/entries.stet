@@ -1,71 +1,79 @@
-// The array in which each connection is stored once, and the two indexes that lead to it. It knows
-// nothing of limits or timeouts, so it finds expired connections too.
+// The two bucketed hash arrays. Each connection is stored once, in its bucket of the inward array,
+// so a packet from outside reads one cache line. The outward array holds the numbers of those
+// slots. They know nothing of limits or timeouts, so they find expired connections too.
 import ./age_tree { Use }
+import ./config { Config }
 import ./hash_index { HashIndex, Slot }
-import ./hashes { BucketHasher, Secret }
-import ./packets { Connection, Ipv4, Packet, Protocol }
+import ./hashes { BucketHasher }
+import ./layout { Layout, slots_per_bucket }
+import ./packets { Connection, Endpoint, Ipv4, Packet, Protocol }
+import ./spills { Spills }
 
-// The endpoints are spelled out, to save their padding.
+// It fits in 32 bytes, since the endpoints are spelled out without their padding, and the public
+// address follows from the inside one.
 type Entry {
-  // This is none if the slot is vacant, or its connection is known to have expired.
-  last_use: Use? = none,
   inside_address: Ipv4 = Ipv4(0),
-  public_address: Ipv4 = Ipv4(0),
   remote_address: Ipv4 = Ipv4(0),
   inside_port: u16 = 0,
-  public_port: u16 = 0,
   remote_port: u16 = 0,
+  public_port: u16 = 0,  // No connection has port 0, so that marks a vacant slot.
   protocol: Protocol = :tcp,
+
+  // This is none if the slot is vacant, or its connection is known to have expired.
+  last_use: Use? = none,
 }
 
 pub type Entries {
-  pub readonly secret: Secret,
   hasher: BucketHasher,
+  pub readonly layout: Layout,
   slots: List<Entry>,
+  spills: Spills,
   pub readonly outward: HashIndex,
-  pub readonly inward: HashIndex,
+  pub readonly count: Size = 0,
 
-  // A stack, of which the first `vacant_count` are the slots that aren't in use.
-  vacant: List<Slot>,
-  vacant_count: Size,
-} where vacant_count <= slots.size
+  // Each subscriber's public address.
+  first_subscriber: Ipv4,
+  public_addresses: List<Ipv4>,
+}
 
-pub fn Entries.new(capacity: u32, secret: Secret) -> Entries {
+pub fn Entries.new(config: Config, capacity: u32, hasher: BucketHasher) -> Entries {
+  layout = Layout.new(config, capacity, hasher)
+  slot_count = u32(layout.bucket_count * slots_per_bucket)
+  addresses = config.public_addresses
   Entries {
-    secret,
-    hasher: BucketHasher.new(secret),
-    slots: List.filled(capacity, Entry {}),
-    outward: HashIndex.new(capacity, capacity),
-    inward: HashIndex.new(capacity, capacity),
-    vacant: List.filled_by(capacity, slot => u32(slot)),
-    vacant_count: capacity,
+    hasher,
+    slots: List.filled(slot_count, Entry {}),
+    spills: Spills.new(layout.bucket_count),
+    outward: HashIndex.new(capacity, slot_count),
+    first_subscriber: config.first_subscriber,
+    public_addresses: List.filled_by(config.subscriber_count, n => addresses[n % addresses.size]),
+    layout,
   }
 }
 
-pub fn Entries.count(self) -> Size { @slots.size - @vacant_count }
-pub fn Entries.is_full(self) -> Bool { @vacant_count == 0 }
-
 pub spec fn Entries.has_slot(self, slot: Slot) -> Bool { slot < @slots.size }
 
-pub fn Entries.connection(self, slot: Slot) -> Connection {
+// The slot mustn't be vacant.
+pub inline fn Entries.connection(self, slot: Slot) -> Connection {
   entry = @slots[slot]
+  subscriber = Int(u32(entry.inside_address)) - u32(@first_subscriber)
   Connection {
     protocol: entry.protocol,
     inside: entry.inside_address.at(entry.inside_port),
-    public: entry.public_address.at(entry.public_port),
+    public: @public_addresses[subscriber].at(entry.public_port),
     remote: entry.remote_address.at(entry.remote_port),
   }
 }
 
+pub fn Entries.protocol(self, slot: Slot) -> Protocol { @slots[slot].protocol }
 pub fn Entries.last_use(self, slot: Slot) -> Use? { @slots[slot].last_use }
-
 pub fn Entries.set_last_use(edit self, slot: Slot, use: Use?) { @slots[slot].last_use = use }
 
 // A search takes its hash from one of these two, so that the caller can prefetch by it first.
 pub fn Entries.outward_hash(self, packet: Packet) -> u64 { @hasher.inside(packet) }
 
 pub fn Entries.inward_hash(self, packet: Packet) -> u64 {
-  @hasher.outside(packet.protocol, packet.destination)
+  u64.wrap(@layout.home(packet.protocol, packet.destination))
 }
 
 pub fn Entries.find_outward(self, packet: Packet, hash: u64) -> Slot? {
@@ -73,40 +81,63 @@ pub fn Entries.find_outward(self, packet: Packet, hash: u64) -> Slot? {
 }
 
 pub fn Entries.find_inward(self, packet: Packet, hash: u64) -> Slot? {
-  @inward.find(hash, slot => @connection(slot).incoming() == packet)
+  if hash >= @layout.bucket_count { return none }
+  @spills.search(Int(hash), bucket => {
+    first_where(
+      bucket,
+      slot => not is_vacant(@slots[slot]) and @connection(slot).incoming() == packet,
+    )
+  })
 }
 
 pub fn Entries.prefetch(self, slot: Slot) { @slots.prefetch(slot) }
 
+pub fn Entries.prefetch_bucket(self, hash: u64) {
+  @slots.prefetch(Int.wrap(hash *% slots_per_bucket))
+}
+
 // No stored connection may have either of this one's keys.
 pub fn Entries.insert(edit self, connection: Connection, use: Use) -> Slot {
-  require not @is_full()
-
   Connection { protocol, inside, public, remote } = connection
-  @vacant_count -= 1
-  slot = @vacant[@vacant_count]
+  home = @layout.home(protocol, public)
+  bucket = @spills.add(home, other => vacancy(@slots, other) is not none)
+  slot = vacancy(@slots, bucket) else panic("the bucket was chosen for having room")
   @slots[slot] = Entry {
-    last_use: use,
     inside_address: inside.address,
-    public_address: public.address,
     remote_address: remote.address,
     inside_port: inside.port,
-    public_port: public.port,
     remote_port: remote.port,
+    public_port: public.port,
     protocol,
+    last_use: use,
   }
 
   @outward.insert(@outward_hash(connection.outgoing()), slot)
-  @inward.insert(@inward_hash(connection.incoming()), slot)
+  @count += 1
   slot
 }
 
 pub fn Entries.remove(edit self, slot: Slot) -> Connection {
   connection = @connection(slot)
+  home = @layout.home(connection.protocol, connection.public)
+  @spills.remove(home, bucket => bucket == slot / slots_per_bucket)
   @outward.remove(@outward_hash(connection.outgoing()), slot)
-  @inward.remove(@inward_hash(connection.incoming()), slot)
-  @slots[slot].last_use = none
-  @vacant[@vacant_count] = slot
-  @vacant_count += 1
+  @slots[slot] = Entry {}
+  @count -= 1
   connection
+}
+
+fn is_vacant(entry: Entry) -> Bool { entry.public_port == 0 }
+
+fn vacancy(slots: [Entry], bucket: Int) -> Slot? {
+  first_where(bucket, slot => is_vacant(slots[slot]))
+}
+
+fn first_where(bucket: Int, is_wanted: fn(Slot) -> Bool) -> Slot? {
+  for lane in 0..slots_per_bucket {
+    slot = u32(bucket * slots_per_bucket + lane)
+    if is_wanted(slot) { return slot }
+  }
+
+  none
 }
