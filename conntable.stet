@@ -8,7 +8,6 @@ import ./src/config as configs
 import ./src/entries { Entries }
 import ./src/hash_index { Slot }
 import ./src/hashes { BucketHasher, Secret, port_hash }
-import ./src/layout { slots_per_bucket }
 import ./src/packets
 import ./src/port_pool { PortPool }
 import ./src/queues { Queues }
@@ -100,7 +99,6 @@ pub fn Table.new(take config: Config, secret: [u8]) -> Table fails ConfigError {
   port_count = pool_count * config.ports.count()
   most_stored = min(config.capacity, min(config.subscriber_count * port_limit, port_count))
   entries = Entries.new(config, u32(most_stored), BucketHasher.new(key))
-  slot_count = u32(entries.layout.bucket_count * slots_per_bucket)
 
   Table {
     port_limit,
@@ -111,8 +109,8 @@ pub fn Table.new(take config: Config, secret: [u8]) -> Table fails ConfigError {
       (first, count) = entries.layout.slots_of(region)
       AgeTree.new(first, count)
     }),
-    by_subscriber: Queues.new(slot_count, u32(config.subscriber_count * protocol_count)),
-    by_pool: Queues.new(slot_count, u32(pool_count)),
+    by_subscriber: Queues.new(:by_subscriber, config.subscriber_count * protocol_count),
+    by_pool: Queues.new(:by_pool, pool_count),
     entries,
     config,
   }
@@ -382,22 +380,24 @@ fn Table.queue_next_expired(edit self, pool: u32) -> Bool {
 }
 
 fn Table.queue(edit self, slot: Slot) {
-  @entries.set_last_use(slot, none)
+  @entries.mark_queued(slot)
   connection = @entries.connection(slot)
   subscriber = @owner_of(connection)
-  @by_subscriber.push_back(queue_of(subscriber, connection.protocol), slot)
-  @by_pool.push_back(@pool_of(subscriber, connection.protocol), slot)
+  @by_subscriber.push_back(edit @entries, queue_of(subscriber, connection.protocol), slot)
+  @by_pool.push_back(edit @entries, @pool_of(subscriber, connection.protocol), slot)
 }
 
 fn Table.remove(edit self, slot: Slot) -> ignorable Connection {
+  connection = @entries.connection(slot)
+  subscriber = @owner_of(connection)
+  pool = @pool_of(subscriber, connection.protocol)
   if @entries.last_use(slot) is none {
-    @by_subscriber.remove(slot)
-    @by_pool.remove(slot)
+    @by_subscriber.remove(edit @entries, queue_of(subscriber, connection.protocol), slot)
+    @by_pool.remove(edit @entries, pool, slot)
   }
 
-  connection = @entries.remove(slot)
-  subscriber = @owner_of(connection)
-  @pools[@pool_of(subscriber, connection.protocol)].release(connection.public.port)
+  @entries.remove(slot)
+  @pools[pool].release(connection.public.port)
   @ports_held[u32(subscriber)] -= 1
   connection
 }

@@ -7,7 +7,11 @@ import ./hash_index { HashIndex, Slot }
 import ./hashes { BucketHasher }
 import ./layout { Layout, slots_per_bucket }
 import ./packets { Connection, Endpoint, Ipv4, Packet, Protocol }
+import ./queues { Chain, Link, Linked }
 import ./spills { Spills }
+
+// Once a connection is known to have expired, its last use makes way for its links in two queues.
+type State = vacant | used(Use) | queued([Link; 2])
 
 // It fits in 32 bytes, since the endpoints are spelled out without their padding, and the public
 // address follows from the inside one.
@@ -16,11 +20,9 @@ type Entry {
   remote_address: Ipv4 = Ipv4(0),
   inside_port: u16 = 0,
   remote_port: u16 = 0,
-  public_port: u16 = 0,  // No connection has port 0, so that marks a vacant slot.
+  public_port: u16 = 0,
   protocol: Protocol = :tcp,
-
-  // This is none if the slot is vacant, or its connection is known to have expired.
-  last_use: Use? = none,
+  state: State = :vacant,
 }
 
 pub type Entries {
@@ -66,8 +68,28 @@ pub inline fn Entries.connection(self, slot: Slot) -> Connection {
 }
 
 pub fn Entries.protocol(self, slot: Slot) -> Protocol { @slots[slot].protocol }
-pub fn Entries.last_use(self, slot: Slot) -> Use? { @slots[slot].last_use }
-pub fn Entries.set_last_use(edit self, slot: Slot, use: Use?) { @slots[slot].last_use = use }
+
+pub inline fn Entries.last_use(self, slot: Slot) -> Use? {
+  if @slots[slot].state is :used(use) { use } else { none }
+}
+
+pub fn Entries.set_last_use(edit self, slot: Slot, use: Use) { @slots[slot].state = :used(use) }
+pub fn Entries.mark_queued(edit self, slot: Slot) { @slots[slot].state = :queued([Link {}; 2]) }
+
+pub Entries is Linked {
+  fn link(self, chain: Chain, slot: Slot) -> Link {
+    :queued(links) = @slots[slot].state else panic("only a queued slot has links")
+    links[Int(chain)]
+  }
+
+  fn set_link(edit self, chain: Chain, slot: Slot, link: Link) {
+    if edit @slots[slot].state is :queued(links) {
+      links[Int(chain)] = link
+    } else {
+      panic("only a queued slot has links")
+    }
+  }
+}
 
 // A search takes its hash from one of these two, so that the caller can prefetch by it first.
 pub fn Entries.outward_hash(self, packet: Packet) -> u64 { @hasher.inside(packet) }
@@ -109,7 +131,7 @@ pub fn Entries.insert(edit self, connection: Connection, use: Use) -> Slot {
     remote_port: remote.port,
     public_port: public.port,
     protocol,
-    last_use: use,
+    state: :used(use),
   }
 
   @outward.insert(@outward_hash(connection.outgoing()), slot)
@@ -117,17 +139,16 @@ pub fn Entries.insert(edit self, connection: Connection, use: Use) -> Slot {
   slot
 }
 
-pub fn Entries.remove(edit self, slot: Slot) -> Connection {
+pub fn Entries.remove(edit self, slot: Slot) {
   connection = @connection(slot)
   home = @layout.home(connection.protocol, connection.public)
   @spills.remove(home, bucket => bucket == slot / slots_per_bucket)
   @outward.remove(@outward_hash(connection.outgoing()), slot)
   @slots[slot] = Entry {}
   @count -= 1
-  connection
 }
 
-fn is_vacant(entry: Entry) -> Bool { entry.public_port == 0 }
+fn is_vacant(entry: Entry) -> Bool { entry.state is :vacant }
 
 fn vacancy(slots: [Entry], bucket: Int) -> Slot? {
   first_where(bucket, slot => is_vacant(slots[slot]))

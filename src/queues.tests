@@ -2,32 +2,38 @@ type SmallSlot = u32 where it < 6
 type SmallQueue = u32 where it < 2
 type Step = send_to_back(SmallQueue, SmallSlot) | remove(SmallSlot)
 
+type Slots { links: List<Link> }
+
+Slots is Linked {
+  fn link(self, _chain: Chain, slot: Slot) -> Link { @links[slot] }
+  fn set_link(edit self, _chain: Chain, slot: Slot, link: Link) { @links[slot] = link }
+}
+
 test "queues agree with plain lists" (steps: List<Step>) {
-  var queues = Queues.new(6, 2), model = List.filled(2, List<Slot>())
+  var queues = Queues.new(:by_pool, 2), slots = Slots { links: List.filled(6, Link {}) }
+  var model = List.filled(2, List<Slot>())
   for step in steps {
-    match step {
-      :send_to_back(queue, slot) => {
-        if withdraw(edit model, slot) { queues.remove(slot) }
-        queues.push_back(queue, slot)
-        model[queue].push(slot)
-      }
-      :remove(slot) => if withdraw(edit model, slot) { queues.remove(slot) }
+    slot = match step {
+      :send_to_back(_, moved) | :remove(moved) => moved
+    }
+
+    if model.find_where(queued => queued.has(slot)) is some(queue) {
+      model[queue].retain(other => other != slot)
+      queues.remove(edit slots, u32(queue), slot)
+    }
+
+    if step is :send_to_back(queue, _) {
+      queues.push_back(edit slots, queue, slot)
+      model[queue].push(slot)
     }
   }
 
-  for queue, slots in model {
-    for slot in slots {
+  for queue, queued in model {
+    for slot in queued {
       expect queues.front(u32(queue)) == slot
-      queues.remove(slot)
+      queues.remove(edit slots, u32(queue), slot)
     }
 
     expect queues.front(u32(queue)) is none
   }
-}
-
-// Returns whether any list had the slot.
-fn withdraw(edit model: List<List<Slot>>, slot: Slot) -> Bool {
-  was_queued = model.any(slots => slots.has(slot))
-  for edit slots in model { slots.retain(other => other != slot) }
-  was_queued
 }
