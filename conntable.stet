@@ -3,6 +3,7 @@
 
 pub module
 
+import hint
 import ./src/age_tree { AgeTree, Use }
 import ./src/config as configs
 import ./src/entries { Entries }
@@ -63,6 +64,9 @@ pub type Table {
 
   // The time since the table was made, as far as `advance_to` has been told.
   pub readonly now: Duration = 0s,
+
+  // For each protocol, a connection that was last used at this time or before has expired.
+  cutoffs: [Duration; protocol_count],
   secret: Secret,
   entries: Entries,
 
@@ -73,7 +77,7 @@ pub type Table {
   // A packet only stamps its entry with the time and the next turn. These trees find the entries
   // that have expired, oldest first. Each has only one protocol, and so one timeout.
   ages: List<AgeTree>,
-  last_turn: u64 = 0,
+  last_turn: Int = 0,
 
   // A connection that's been found to have expired waits in two queues, in order of last use.
   by_subscriber: Queues,
@@ -103,6 +107,7 @@ pub fn Table.new(take config: Config, secret: [u8]) -> Table fails ConfigError {
   Table {
     port_limit,
     secret: key,
+    cutoffs: cutoffs_at(0s, config),
     pools: List.filled(pool_count, PortPool.new(config.ports)),
     ports_held: List.filled(config.subscriber_count, u32(0)),
     ages: List.filled_by(entries.layout.region_count(), region => {
@@ -117,42 +122,51 @@ pub fn Table.new(take config: Config, secret: [u8]) -> Table fails ConfigError {
 }
 
 // Makes the call that an event stands for, as a simulation or the replay of a trace would.
-pub fn Table.apply(edit self, event: Event) -> Outcome {
+pub inline fn Table.apply(edit self, event: Event) -> Outcome {
   claim never allocates
   claim terminates
 
-  @apply_hashed(event, @prefetch_bucket(event))
+  match event {
+    :inward(packet) => :translated(@translate_inward(packet) catch why { return :refused(why) })
+    :outward(packet) => :translated(@translate_outward(packet) catch why { return :refused(why) })
+    :close(packet) => :closed(@close(packet) else return :refused(:no_connection))
+    :tick(now, dose) => {
+      @advance_to(now)
+      :swept(@sweep(dose))
+    }
+  }
 }
 
 // Applies the events in order, and passes each one's position and outcome to `report`. On a large
 // table it's faster than `apply`, since it waits for the memory of many lookups at once.
 pub fn Table.apply_all(edit self, events: [Event], report: fn(Size, Outcome)) {
-  var burst_hashes = [u64(0); burst_size]
   for start in 0..events.size by burst_size {
     burst = events[start..].first_items(burst_size)
-    for at, event in burst { burst_hashes[at] = @prefetch_bucket(event) }
-    for at, event in burst { @prefetch_entry(event, burst_hashes[at]) }
-    for at, event in burst { report(start + at, @apply_hashed(event, burst_hashes[at])) }
+    @prefetch(burst)
+    for at, event in burst { report(start + at, @apply(event)) }
   }
 }
 
 // Moves the clock to this long after the table was made. An earlier time leaves the clock where it
 // is, so that events which arrive out of order can't revive an expired connection.
-pub fn Table.advance_to(edit self, now: Duration) { @now = max(@now, now) }
+pub fn Table.advance_to(edit self, now: Duration) {
+  @now = max(@now, now)
+  @cutoffs = cutoffs_at(@now, @config)
+}
 
 // Returns a subscriber's packet with its public source, and opens a connection if it has none.
-pub fn Table.translate_outward(edit self, packet: Packet) -> Packet fails Refusal {
+pub inline fn Table.translate_outward(edit self, packet: Packet) -> Packet fails Refusal {
   tested claim if succeeds { result == Packet { ..packet, source: result.source } }
   claim before Table.remove(table, slot) { not table.is_fresh(slot) }
   claim never uses Entries.remove except [Table.remove]
   claim never allocates
   claim terminates
 
-  @translate_outward_hashed(packet, @entries.outward_hash(packet))
+  @translate_outward_at(packet, @entries.outward.guess(@entries.outward_hash(packet)))
 }
 
 // Returns a packet from outside with its inside destination. It never opens a connection.
-pub fn Table.translate_inward(edit self, packet: Packet) -> Packet fails Refusal {
+pub inline fn Table.translate_inward(edit self, packet: Packet) -> Packet fails Refusal {
   tested claim succeeds == ((old self).find_inward(packet) is not none)
   tested claim if succeeds and (old self).find_inward(packet) is some(connection) {
     result == Packet { ..packet, destination: connection.inside }
@@ -161,7 +175,14 @@ pub fn Table.translate_inward(edit self, packet: Packet) -> Packet fails Refusal
   claim never allocates
   claim terminates
 
-  @translate_inward_hashed(packet, @entries.inward_hash(packet))
+  if @entries.layout.quick_home(packet.protocol, packet.destination) is some(home)
+      and @entries.has_slot(home)
+      and @entries.slots[home].receives_in_pool(packet) {
+    destination = @entries.slots[home].inside()
+    if @keep_alive(home, packet.protocol) { return Packet { ..packet, destination } }
+  }
+
+  @search_inward(packet)
 }
 
 // Returns the connection that a subscriber's packet belongs to, without keeping it alive.
@@ -175,7 +196,7 @@ pub fn Table.find_outward(self, packet: Packet) -> Connection? {
   claim never allocates
   claim terminates
 
-  found = @entries.find_outward(packet, @entries.outward_hash(packet))
+  found = @entries.find_outward(packet)
   @entries.connection(try @unless_expired(found))
 }
 
@@ -190,7 +211,7 @@ pub fn Table.find_inward(self, packet: Packet) -> Connection? {
   claim never allocates
   claim terminates
 
-  found = @entries.find_inward(packet, @entries.inward_hash(packet))
+  found = @entries.find_inward(packet)
   @entries.connection(try @unless_expired(found))
 }
 
@@ -199,7 +220,7 @@ pub fn Table.close(edit self, packet: Packet) -> Connection? {
   claim never allocates
   claim terminates
 
-  found = @entries.find_outward(packet, @entries.outward_hash(packet))
+  found = @entries.find_outward(packet)
   @remove(try @unless_expired(found))
 }
 
@@ -223,65 +244,55 @@ pub fn Table.sweep(edit self, dose: Size) -> ignorable Size {
 // Returns how many connections are stored, including expired ones that haven't been swept.
 pub fn Table.stored_count(self) -> Size { @entries.count }
 
-// Starts to load the bucket that an event will search, and returns the hash to search by. A tick
-// searches nothing, so its hash is never read.
-fn Table.prefetch_bucket(self, event: Event) -> u64 {
-  match event {
-    :outward(packet) | :close(packet) => {
-      hash = @entries.outward_hash(packet)
-      @entries.outward.prefetch(hash)
-      hash
-    }
-    :inward(packet) => {
-      hash = @entries.inward_hash(packet)
-      @entries.prefetch_bucket(hash)
-      hash
-    }
-    :tick(_, _) => 0
-  }
-}
-
-// Starts to load the first entry whose tag matches. That's only a guess, and an earlier event of
-// the burst may make it a wrong one, so nothing is kept from it.
-fn Table.prefetch_entry(self, event: Event, hash: u64) {
-  guess = match event {
-    :outward(_) | :close(_) => @entries.outward.find(hash, _ => true)
-    :inward(_) | :tick(_, _) => none
-  }
-
-  slot = guess else return
-  @entries.prefetch(slot)
-}
-
-fn Table.apply_hashed(edit self, event: Event, hash: u64) -> Outcome {
-  match event {
-    :outward(packet) =>
-      :translated(@translate_outward_hashed(packet, hash) catch why { return :refused(why) })
-    :inward(packet) =>
-      :translated(@translate_inward_hashed(packet, hash) catch why { return :refused(why) })
-    :close(packet) => :closed(@close(packet) else return :refused(:no_connection))
-    :tick(now, dose) => {
-      @advance_to(now)
-      :swept(@sweep(dose))
+// Starts to load the buckets and entries that a burst of events will need.
+fn Table.prefetch(self, burst: [Event]) {
+  var hashes = [u64(0); burst_size], hash_count = 0
+  for event in burst {
+    match event {
+      :inward(packet) =>
+        @entries.slots.prefetch(@entries.layout.home(packet.protocol, packet.destination))
+      :outward(packet) | :close(packet) => {
+        hash = @entries.outward_hash(packet)
+        @entries.outward.prefetch(hash)
+        hashes[hash_count] = hash
+        hash_count += 1
+      }
+      :tick(_, _) => {}
     }
   }
+
+  for hash in hashes[..hash_count] { @entries.slots.prefetch(@entries.outward.guess(hash)) }
 }
 
-fn Table.translate_outward_hashed(edit self, packet: Packet, hash: u64) -> Packet fails Refusal {
-  found = @entries.find_outward(packet, hash)
+// The guess is nearly always the packet's slot if it has one, but it may be any number.
+inline fn Table.translate_outward_at(edit self, packet: Packet, guess: Int) -> Packet
+    fails Refusal {
+  if @entries.has_slot(guess) and @entries.slots[guess].sends(packet) {
+    source =
+      @entries.public_address_of(packet.source.address).at(@entries.slots[guess].public_port())
+    if @keep_alive(guess, packet.protocol) { return Packet { ..packet, source } }
+  }
+
+  @search_outward(packet)
+}
+
+fn Table.search_outward(edit self, packet: Packet) -> Packet fails Refusal {
+  hint.no_inline()
+  found = @entries.find_outward(packet)
   slot = @unless_expired(found) else {
     // An expired connection with the same key would hide the new one.
     @remove_if_expired(found)
     @open(packet)
   }
 
-  @mark_used(slot)
+  @keep_alive(slot, packet.protocol)
   Packet { ..packet, source: @entries.connection(slot).public }
 }
 
-fn Table.translate_inward_hashed(edit self, packet: Packet, hash: u64) -> Packet fails Refusal {
-  slot = @unless_expired(@entries.find_inward(packet, hash)) else fail :no_connection
-  @mark_used(slot)
+fn Table.search_inward(edit self, packet: Packet) -> Packet fails Refusal {
+  hint.no_inline()
+  slot = @unless_expired(@entries.find_inward(packet)) else fail :no_connection
+  @keep_alive(slot, packet.protocol)
   Packet { ..packet, destination: @entries.connection(slot).inside }
 }
 
@@ -289,9 +300,13 @@ fn Table.unless_expired(self, found: Slot?) -> Slot? {
   if @has_expired(try found) { none } else { found }
 }
 
-fn Table.has_expired(self, slot: Slot) -> Bool {
-  use = @entries.last_use(slot) else return true
-  @now - use.time >= @config.timeout(@entries.protocol(slot))
+inline fn Table.has_expired(self, slot: Slot) -> Bool {
+  entry = @entries.slots[slot]
+  not entry.is_in_use() or @is_too_old(entry.last_use(), entry.protocol())
+}
+
+inline fn Table.is_too_old(self, use: Use, protocol: Protocol) -> Bool {
+  use.micros <= @cutoffs[Int(protocol)].micros()
 }
 
 fn Table.remove_if_expired(edit self, found: Slot?) -> ignorable Bool {
@@ -301,14 +316,19 @@ fn Table.remove_if_expired(edit self, found: Slot?) -> ignorable Bool {
   true
 }
 
-fn Table.mark_used(edit self, slot: Slot) {
+// Notes a packet of a connection that's in use, or returns false if it has expired.
+inline fn Table.keep_alive(edit self, slot: Int, protocol: Protocol) -> ignorable Bool {
+  use = @entries.slots[slot].last_use()
+  if @is_too_old(use, protocol) { return false }
+
   // Only a connection's first packet at each time changes its place in the order.
-  if @entries.last_use(slot)?.time != @now { @entries.set_last_use(slot, @next_use()) }
+  if use.micros != @now.micros() { @entries.set_last_use(slot, @next_use()) }
+  true
 }
 
-fn Table.next_use(edit self) -> Use {
+inline fn Table.next_use(edit self) -> Use {
   @last_turn += 1
-  Use { time: @now, turn: @last_turn }
+  Use { micros: @now.micros(), turn: @last_turn }
 }
 
 fn Table.open(edit self, packet: Packet) -> Slot fails Refusal {
@@ -365,12 +385,14 @@ fn Table.queue_next_expired(edit self, pool: u32) -> Bool {
   tree = @entries.layout.region_of(pool)
   for _ in 0..=@ages[tree].block_count {
     oldest = @ages[tree].oldest()
-    if @now - oldest.use.time < @config.timeout(protocol) { return false }
+    if not @is_too_old(oldest.use, protocol) { return false }
 
-    is_still_idle = @entries.last_use(oldest.slot) == oldest.use
+    entry = @entries.slots[oldest.slot]
+    is_still_idle = entry.is_in_use() and entry.last_use() == oldest.use
     if is_still_idle { @queue(oldest.slot) }
     @ages[tree].look_again(slot => {
-      if @entries.protocol(slot) == protocol { @entries.last_use(slot) } else { none }
+      other = @entries.slots[slot]
+      if other.is_in_use() and other.protocol() == protocol { other.last_use() } else { none }
     })
 
     if is_still_idle { return true }
@@ -391,7 +413,7 @@ fn Table.remove(edit self, slot: Slot) -> ignorable Connection {
   connection = @entries.connection(slot)
   subscriber = @owner_of(connection)
   pool = @pool_of(subscriber, connection.protocol)
-  if @entries.last_use(slot) is none {
+  if not @entries.slots[slot].is_in_use() {
     @by_subscriber.remove(edit @entries, queue_of(subscriber, connection.protocol), slot)
     @by_pool.remove(edit @entries, pool, slot)
   }
@@ -416,17 +438,21 @@ fn Table.pool_of(self, subscriber: Subscriber, protocol: Protocol) -> u32 {
   u32(address_index * protocol_count + Int(protocol))
 }
 
+fn cutoffs_at(now: Duration, config: Config) -> [Duration; protocol_count] {
+  [now - config.timeout(:tcp), now - config.timeout(:udp)]
+}
+
 fn queue_of(subscriber: Subscriber, protocol: Protocol) -> u32 {
   u32(u32(subscriber) * protocol_count + Int(protocol))
 }
 
 // Whether a slot was last used less than its protocol's timeout ago.
 spec fn Table.is_fresh(self, slot: Slot) -> Bool {
-  use = @entries.last_use(slot) else return false
-  idle = @now - use.time
-  match @entries.protocol(slot) {
-    :tcp => idle < @config.tcp_timeout
-    :udp => idle < @config.udp_timeout
+  if not @entries.slots[slot].is_in_use() { return false }
+  idle = @now.micros() - @entries.slots[slot].last_use().micros
+  match @entries.connection(slot).protocol {
+    :tcp => idle < @config.tcp_timeout.micros()
+    :udp => idle < @config.udp_timeout.micros()
   }
 }
 

@@ -5,15 +5,12 @@
 import ./hash_index { Slot }
 
 // When a connection was last used. Each use has the next turn, which orders those at one time.
-pub data Use { time: Duration, turn: u64 }
+pub data Use { micros: Int, turn: Int }
 
 pub data Sighting { use: Use, slot: Slot }
 
 // What an empty block shows. It never gets old.
-const nothing = Sighting {
-  use: Use { time: Duration.from_seconds(Int.max_value()), turn: u64.max_value() },
-  slot: 0,
-}
+const nothing = Sighting { use: Use { micros: Int.max_value(), turn: Int.max_value() }, slot: 0 }
 
 const block_size = 16
 const fan_out = 4

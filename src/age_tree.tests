@@ -6,7 +6,7 @@ test "it leads to the slots in order of last use" (slot_count: SlotCount, seed: 
   first: u32 = 5
   var tree = AgeTree.new(first, slot_count), rng = random.new(seed)
   var uses = List<Use?>.filled(first + slot_count, none)
-  for turn in u64(0)..600 {
+  for turn in 0..600 {
     slot = first + u32(rng.below(slot_count))
     match rng.below(6) {
       0 => uses[slot] = none
@@ -20,7 +20,7 @@ test "it leads to the slots in order of last use" (slot_count: SlotCount, seed: 
         uses[tree.oldest().slot] = none
       }
       else => {
-        use = Use { time: 1s * Int(turn / 10), turn }
+        use = Use { micros: turn / 10, turn }
         if uses[slot] is none { tree.add(slot, use) }
         uses[slot] = use
       }

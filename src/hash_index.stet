@@ -42,6 +42,9 @@ pub fn HashIndex.find(self, hash: u64, has_key: fn(Slot) -> Bool) -> Slot? {
   })
 }
 
+// Nearly always returns what `find` would, or a number that's no slot if that's none.
+pub inline fn HashIndex.guess(self, hash: u64) -> Slot { @first_match(@home(hash), hash) }
+
 pub fn HashIndex.prefetch(self, hash: u64) { @buckets.prefetch(@home(hash)) }
 
 pub fn HashIndex.insert(edit self, hash: u64, slot: Slot) {

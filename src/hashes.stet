@@ -1,9 +1,11 @@
 // The table's keyed hashes. Subscribers choose their packets' headers, so with a hash that they
 // could work out, they could crowd one bucket and slow everyone down.
 import siphash
-import ./packets { Endpoint, Packet, Protocol }
+import ./packets { Packet }
 
 pub type Secret = [u8; 16]
+
+pub const golden_ratio: u64 = 0x9e37_79b9_7f4a_7c15
 
 // A chosen port is public, so it mustn't give away anything about a bucket.
 type Purpose = bucket_keys | port_choice
@@ -20,21 +22,10 @@ pub fn BucketHasher.new(secret: Secret) -> BucketHasher {
   }
 }
 
-// Hashes the headers that a connection's outgoing packets have before they're translated.
-pub inline fn BucketHasher.inside(self, packet: Packet) -> u64 {
-  Packet { protocol, source, destination } = packet
-  ports = (u64(source.port) << 16) | u64(destination.port)
-  @mix(addresses_of(packet), 2 * ports + u64(Int(protocol)))
-}
-
-pub inline fn BucketHasher.outside(self, protocol: Protocol, public: Endpoint) -> u64 {
-  @mix(u32(public.address), 2 * u64(public.port) + u64(Int(protocol)))
-}
-
 // The second multiplication keeps a run of consecutive keys from landing in a pattern.
-inline fn BucketHasher.mix(self, first: u64, second: u64) -> u64 {
-  (left, right) = (first ^ @left, second ^ @right)
-  (left.mul_high(right) ^ (left *% right)) *% 0x9e37_79b9_7f4a_7c15
+pub inline fn BucketHasher.hash(self, key: (u64, u64)) -> u64 {
+  (left, right) = (key.0 ^ @left, key.1 ^ @right)
+  (left.mul_high(right) ^ (left *% right)) *% golden_ratio
 }
 
 pub fn port_hash(secret: Secret, packet: Packet) -> u64 {

@@ -1,3 +1,4 @@
+import ./entry { inside_key }
 import ./packets { Ipv4 }
 
 test "each hash depends on the secret and on every part of its key" {
@@ -11,9 +12,8 @@ test "each hash depends on the secret and on every part of its key" {
     (secret, Packet { ..packet, source: Ipv4(9).at(2) }),
     (secret, Packet { ..packet, source: Ipv4(1).at(9) }),
   ] {
-    expect seen.add(BucketHasher.new(key).outside(changed.protocol, changed.source))
     for headers in [changed, changed.reply()] {
-      expect seen.add(BucketHasher.new(key).inside(headers))
+      expect seen.add(BucketHasher.new(key).hash(inside_key(headers)))
       expect seen.add(port_hash(key, headers))
     }
   }
@@ -25,7 +25,8 @@ test "headers that count up don't crowd a bucket, whatever the secret" (secret: 
   var counts = [0; 1024]
   for n in 0..4096 {
     source = Ipv4(u32(n * address_step)).at(u16(n * port_step))
-    counts[hasher.inside(Packet { protocol: :udp, source, destination: Ipv4(9).at(53) }) >> 54] += 1
+    packet = Packet { protocol: :udp, source, destination: Ipv4(9).at(53) }
+    counts[hasher.hash(inside_key(packet)) >> 54] += 1
   }
 
   // Random hashes would put 30 in some bucket less than once in 10^13 runs.

@@ -1,7 +1,7 @@
 import ./port_pool { PortRange }
 
-test "a perfect hash keeps a pool in its region, and never overfills a bucket" (
-  addresses: [Ipv4; 9],
+test "a perfect hash keeps a pool in its region, and gives each key its own slot" (
+  addresses: [Ipv4; 20],
   first: u8,
   extra_ports: u8,
 ) {
@@ -16,17 +16,38 @@ test "a perfect hash keeps a pool in its region, and never overfills a bucket" (
   }
 
   layout = Layout.new(config, 5000, BucketHasher.new([7; 16]))
-  expect layout.is_perfect
+  expect layout.is_perfect()
 
-  var loads = List.filled(layout.bucket_count, 0)
+  var loads = List.filled(layout.bucket_count * slots_per_bucket, 0)
   for pool in 0..2 * public_addresses.size {
     (first_slot, slot_count) = layout.slots_of(layout.region_of(u32(pool)))
     for port in ports.first..=ports.last {
       home = layout.home(Protocol.all[pool % 2], public_addresses[pool / 2].at(port))
-      expect first_slot <= home * slots_per_bucket < first_slot + slot_count
+      expect first_slot <= home < first_slot + slot_count
       loads[home] += 1
     }
   }
 
-  expect loads.all(load => load <= slots_per_bucket)
+  expect loads.all(load => load <= 1)
+}
+
+test "a shared hash depends on the secret and on every part of its key" {
+  config = Config {
+    capacity: 1_000_000,
+    first_subscriber: Ipv4(1),
+    subscriber_count: 9,
+    public_addresses: List.filled_by(99, n => Ipv4(u32(n))),
+  }
+
+  var seen = Set<Int>()
+  for (secret_byte, protocol, public) in [
+    (7, Protocol.tcp, Ipv4(1).at(2)),
+    (8, Protocol.tcp, Ipv4(1).at(2)),
+    (7, Protocol.udp, Ipv4(1).at(2)),
+    (7, Protocol.tcp, Ipv4(9).at(2)),
+    (7, Protocol.tcp, Ipv4(1).at(9)),
+  ] {
+    layout = Layout.new(config, 1_000_000, BucketHasher.new([u8(secret_byte); 16]))
+    expect not layout.is_perfect() and seen.add(layout.home(protocol, public))
+  }
 }

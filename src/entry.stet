@@ -1,0 +1,89 @@
+// A connection in 32 bytes. Its fields are packed into words, since each load or test that waits
+// for an entry to come from memory leaves the processor less room to start on the next packets.
+import ./age_tree { Use }
+import ./packets { Connection, Endpoint, Ipv4, Packet, Protocol }
+import ./queues { Chain, Link }
+
+// A connection is queued once it's known to have expired.
+type State = vacant | in_use | queued
+
+// The public address isn't here, since it follows from the inside one.
+pub type Entry {
+  // An endpoint each, and in the top 16 bits, the public port, and the protocol and the state.
+  remote_word: u64,
+  inside_word: u64,
+
+  // In use, these are the time and the turn of the last use. Queued, they're the two links.
+  order: [Int; 2],
+}
+
+pub const vacant_entry = Entry { remote_word: 0, inside_word: 0, order: [0, 0] }
+
+const endpoint_mask: u64 = (1 << 48) - 1
+const state_mask: u64 = u64(0xff) << 56
+
+pub inline fn Entry.new(connection: Connection, use: Use) -> Entry {
+  Entry {
+    remote_word: pack(connection.remote, connection.public.port),
+    inside_word: pack_inside(connection.inside, connection.protocol),
+    order: [use.micros, use.turn],
+  }
+}
+
+pub inline fn Entry.is_vacant(self) -> Bool { @is_in(:vacant) }
+pub inline fn Entry.is_in_use(self) -> Bool { @is_in(:in_use) }
+
+pub inline fn Entry.protocol(self) -> Protocol {
+  if ((@inside_word >> 48) & 1) == 0 { :tcp } else { :udp }
+}
+
+pub inline fn Entry.inside(self) -> Endpoint { endpoint_in(@inside_word) }
+pub inline fn Entry.remote(self) -> Endpoint { endpoint_in(@remote_word) }
+pub inline fn Entry.public_port(self) -> u16 { u16(@remote_word >> 48) }
+
+// Whether it's in use, and is the connection of this packet from inside.
+pub inline fn Entry.sends(self, packet: Packet) -> Bool {
+  @inside_word == pack_inside(packet.source, packet.protocol)
+    and (@remote_word & endpoint_mask) == pack(packet.destination, 0)
+}
+
+// The same for a packet from outside, if its protocol and public address are known to be right.
+pub inline fn Entry.receives_in_pool(self, packet: Packet) -> Bool {
+  @remote_word == pack(packet.source, packet.destination.port) and @is_in_use()
+}
+
+// These two are for an entry that's in use.
+pub inline fn Entry.last_use(self) -> Use { Use { micros: @order[0], turn: @order[1] } }
+pub inline fn Entry.set_last_use(edit self, use: Use) { @order = [use.micros, use.turn] }
+
+pub fn Entry.mark_queued(edit self) {
+  @inside_word = (@inside_word & ~state_mask) | bits_of(:queued)
+}
+
+// These two are for an entry that's queued.
+pub fn Entry.link(self, chain: Chain) -> Link {
+  Link { previous: u32.wrap(@order[Int(chain)] >> 32), next: u32.wrap(@order[Int(chain)]) }
+}
+
+pub fn Entry.set_link(edit self, chain: Chain, link: Link) {
+  @order[Int(chain)] = Int.wrap((u64(link.previous) << 32) | link.next)
+}
+
+// The words that `sends` compares, so that hashing a packet shares the work of packing it.
+pub inline fn inside_key(packet: Packet) -> (u64, u64) {
+  (pack_inside(packet.source, packet.protocol), pack(packet.destination, 0))
+}
+
+inline fn Entry.is_in(self, state: State) -> Bool { (@inside_word >> 56) == Int(state) }
+
+inline fn bits_of(state: State) -> u64 { u64(Int(state)) << 56 }
+
+inline fn pack_inside(inside: Endpoint, protocol: Protocol) -> u64 {
+  pack(inside, u16(Int(protocol))) | bits_of(:in_use)
+}
+
+inline fn pack(endpoint: Endpoint, top: u16) -> u64 {
+  u64(u32(endpoint.address)) | (u64(endpoint.port) << 32) | (u64(top) << 48)
+}
+
+inline fn endpoint_in(word: u64) -> Endpoint { Ipv4(u32.wrap(word)).at(u16.wrap(word >> 32)) }
