@@ -5,6 +5,7 @@ pub module
 
 import hint
 import ./src/age_tree { AgeTree, Use }
+import ./src/burst { Burst, burst_size, lookahead }
 import ./src/config as configs
 import ./src/entries { Entries }
 import ./src/hash_index { Slot }
@@ -23,6 +24,7 @@ pub type Protocol = packets.Protocol
 pub type Endpoint = packets.Endpoint
 pub type Packet = packets.Packet
 pub type Connection = packets.Connection
+pub type Event = packets.Event
 
 // Why a packet wasn't translated. If several reasons apply, the first of these is given.
 pub type Refusal =
@@ -44,18 +46,9 @@ pub Refusal is Shown {
   }
 }
 
-pub type Event =
-  | outward(Packet)
-  | inward(Packet)
-  | close(Packet)
-  | tick(Duration, Size)  // Advances the clock to this time, and sweeps this dose.
-
 pub type Outcome = translated(Packet) | refused(Refusal) | closed(Connection) | swept(Size)
 
 const protocol_count = Protocol.all.size
-
-// How many events `apply_all` prefetches for at a time.
-const burst_size = 32
 
 // No list here changes size after `new`.
 pub type Table {
@@ -82,6 +75,9 @@ pub type Table {
   // A connection that's been found to have expired waits in two queues, in order of last use.
   by_subscriber: Queues,
   by_pool: Queues,
+
+  // Scratch space for `apply_all`, kept here so that a short batch doesn't have to clear it.
+  burst: Burst = Burst.new(),
 }
   claim every pub method { @now >= old @now }
 
@@ -141,9 +137,15 @@ pub inline fn Table.apply(edit self, event: Event) -> Outcome {
 // table it's faster than `apply`, since it waits for the memory of many lookups at once.
 pub fn Table.apply_all(edit self, events: [Event], report: fn(Size, Outcome)) {
   for start in 0..events.size by burst_size {
-    burst = events[start..].first_items(burst_size)
-    @prefetch(burst)
-    for at, event in burst { report(start + at, @apply(event)) }
+    rest = events[start..]
+    burst = rest.first_items(burst_size)
+    @burst.guess(@entries, burst)
+    for at in 0..min(lookahead, burst.size) { @entries.slots.prefetch(@burst.guesses[at]) }
+    for at, event in burst {
+      @entries.slots.prefetch(@burst.guesses[at + lookahead])
+      rest.prefetch(burst.size + at)  // The next burst's events.
+      report(start + at, @apply_at(event, @burst.guesses[at]))
+    }
   }
 }
 
@@ -175,9 +177,10 @@ pub inline fn Table.translate_inward(edit self, packet: Packet) -> Packet fails 
   claim never allocates
   claim terminates
 
+  // Only the packet's own public address leads to this slot, so that needn't be compared.
   if @entries.layout.quick_home(packet.protocol, packet.destination) is some(home)
       and @entries.has_slot(home)
-      and @entries.slots[home].receives_in_pool(packet) {
+      and @entries.slots[home].expects(packet) {
     destination = @entries.slots[home].inside()
     if @keep_alive(home, packet.protocol) { return Packet { ..packet, destination } }
   }
@@ -244,27 +247,29 @@ pub fn Table.sweep(edit self, dose: Size) -> ignorable Size {
 // Returns how many connections are stored, including expired ones that haven't been swept.
 pub fn Table.stored_count(self) -> Size { @entries.count }
 
-// Starts to load the buckets and entries that a burst of events will need.
-fn Table.prefetch(self, burst: [Event]) {
-  var hashes = [u64(0); burst_size], hash_count = 0
-  for event in burst {
-    match event {
-      :inward(packet) =>
-        @entries.slots.prefetch(@entries.layout.home(packet.protocol, packet.destination))
-      :outward(packet) | :close(packet) => {
-        hash = @entries.outward_hash(packet)
-        @entries.outward.prefetch(hash)
-        hashes[hash_count] = hash
-        hash_count += 1
-      }
-      :tick(_, _) => {}
+// A guess is nearly always the packet's slot if it has one, but it may be any number.
+inline fn Table.apply_at(edit self, event: Event, guess: Int) -> Outcome {
+  match event {
+    :inward(packet) =>
+      :translated(@translate_inward_at(packet, guess) catch why { return :refused(why) })
+    :outward(packet) =>
+      :translated(@translate_outward_at(packet, guess) catch why { return :refused(why) })
+    :close(_) | :tick(_, _) => @apply(event)
+  }
+}
+
+inline fn Table.translate_inward_at(edit self, packet: Packet, guess: Int) -> Packet fails Refusal {
+  if @entries.has_slot(guess) and @entries.slots[guess].expects(packet) {
+    destination = @entries.slots[guess].inside()
+    if @entries.public_address_of(destination.address) == packet.destination.address
+        and @keep_alive(guess, packet.protocol) {
+      return Packet { ..packet, destination }
     }
   }
 
-  for hash in hashes[..hash_count] { @entries.slots.prefetch(@entries.outward.guess(hash)) }
+  @search_inward(packet)
 }
 
-// The guess is nearly always the packet's slot if it has one, but it may be any number.
 inline fn Table.translate_outward_at(edit self, packet: Packet, guess: Int) -> Packet
     fails Refusal {
   if @entries.has_slot(guess) and @entries.slots[guess].sends(packet) {

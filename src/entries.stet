@@ -67,6 +67,10 @@ pub Entries is Linked {
 
 pub inline fn Entries.outward_hash(self, packet: Packet) -> u64 { @hasher.hash(inside_key(packet)) }
 
+pub inline fn Entries.guess_inward(self, packet: Packet) -> Int {
+  @layout.home(packet.protocol, packet.destination)
+}
+
 pub fn Entries.find_outward(self, packet: Packet) -> Slot? {
   @outward.find(@outward_hash(packet), slot => @connection(slot).outgoing() == packet)
 }

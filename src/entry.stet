@@ -47,9 +47,10 @@ pub inline fn Entry.sends(self, packet: Packet) -> Bool {
     and (@remote_word & endpoint_mask) == pack(packet.destination, 0)
 }
 
-// The same for a packet from outside, if its protocol and public address are known to be right.
-pub inline fn Entry.receives_in_pool(self, packet: Packet) -> Bool {
-  @remote_word == pack(packet.source, packet.destination.port) and @is_in_use()
+// The same for a packet from outside, in all but its public address.
+pub inline fn Entry.expects(self, packet: Packet) -> Bool {
+  @remote_word == pack(packet.source, packet.destination.port)
+    and (@inside_word >> 48) == (bits_of(:in_use) >> 48) + u64(Int(packet.protocol))
 }
 
 // These two are for an entry that's in use.

@@ -1,4 +1,4 @@
-// The addresses, packets and connections that the table speaks of.
+// The addresses, packets, connections and events that the table speaks of.
 import addr
 
 pub type Ipv4 = distinct u32
@@ -10,6 +10,12 @@ pub data Packet { protocol: Protocol, source: Endpoint, destination: Endpoint }
 
 // A conversation between `inside` and `remote`, who sees it as coming from `public`.
 pub data Connection { protocol: Protocol, inside: Endpoint, public: Endpoint, remote: Endpoint }
+
+pub type Event =
+  | outward(Packet)
+  | inward(Packet)
+  | close(Packet)
+  | tick(Duration, Size)  // Advances the clock to this time, and sweeps this dose.
 
 // Makes the address a.b.c.d.
 pub fn Ipv4.from_octets(a: u8, b: u8, c: u8, d: u8) -> Ipv4 { Ipv4([a, b, c, d].load_be32(0)) }

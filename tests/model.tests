@@ -128,14 +128,28 @@ fn random_event(edit rng: Rng, model: Model, past: [Connection], inside_ports: I
   var packet = packet_from(sender, u16(rng.below(inside_ports)), Protocol.all[rng.below(2)])
   packet.destination = Ipv4(u32(rng.below(2))).at(u16(rng.below(2)))
   known = rng.choice(past.last_items(2 * model.config.capacity)) else return :outward(packet)
-  match rng.below(12) {
+  match rng.below(13) {
     0 | 1 => :outward(outgoing(known))
     2 | 3 => :inward(incoming(known))
     4 => :inward(Packet { ..packet.reply(), destination: known.public })
-    5 => :close(outgoing(known))
-    6 => :tick(model.now + 1s * rng.between(-1, 3), rng.below(2))
+    5 => :inward(misaddressed(edit rng, incoming(known), model.config))
+    6 => :close(outgoing(known))
+    7 => :tick(model.now + 1s * rng.between(-1, 3), rng.below(2))
     else => :outward(packet)
   }
+}
+
+// Changes just one part of a reply's outside key.
+fn misaddressed(edit rng: Rng, take reply: Packet, config: Config) -> Packet {
+  match rng.below(4) {
+    0 => reply.protocol = Protocol.all[rng.below(2)]
+    1 => reply.destination.address =
+      config.public_addresses[rng.below(config.public_addresses.size)]
+    2 => reply.destination.address = Ipv4(u32.wrap(rng.next()))
+    else => reply.destination.port ^= u16(1) << rng.below(16)
+  }
+
+  reply
 }
 
 // Returns the refusals that the run met.
@@ -214,7 +228,9 @@ test "with fair shares, nobody is refused because of a neighbor" (seed: u64) {
   expect not refusals.has(:no_free_port) and not refusals.has(:table_full)
 }
 
-test "a batch may be empty, or end anywhere in a burst" { compare(village(), 2, 1, each(0..70)) }
+test "a batch may be empty, or end anywhere in a burst" {
+  compare(village(), 2, 1, each(0..70) + each(0, 230))
+}
 
 test "a crowded table agrees with the list through a long run" {
   config = Config {
