@@ -400,6 +400,7 @@ fn Table.queue_next_expired(edit self, pool: u32) -> Bool {
       if other.is_in_use() and other.protocol() == protocol { other.last_use() } else { none }
     })
 
+    @ages[tree].prefetch(slot => @entries.slots.prefetch(slot))
     if is_still_idle { return true }
   }
 
@@ -410,8 +411,13 @@ fn Table.queue(edit self, slot: Slot) {
   @entries.mark_queued(slot)
   connection = @entries.connection(slot)
   subscriber = @owner_of(connection)
+  pool = @pool_of(subscriber, connection.protocol)
   @by_subscriber.push_back(edit @entries, queue_of(subscriber, connection.protocol), slot)
-  @by_pool.push_back(edit @entries, @pool_of(subscriber, connection.protocol), slot)
+  @by_pool.push_back(edit @entries, pool, slot)
+
+  // It's usually about to be removed.
+  @entries.outward.prefetch(@entries.outward_hash(connection.outgoing()))
+  @pools[pool].prefetch(connection.public.port)
 }
 
 fn Table.remove(edit self, slot: Slot) -> ignorable Connection {

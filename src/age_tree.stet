@@ -14,6 +14,10 @@ const nothing = Sighting { use: Use { micros: Int.max_value(), turn: Int.max_val
 
 const block_size = 16
 const fan_out = 4
+const slots_per_cache_line = 2
+
+// The levels above these are small enough to stay in the cache.
+const prefetched_levels = 3
 
 pub type AgeTree {
   first_slot: Slot,
@@ -43,6 +47,22 @@ pub fn AgeTree.new(first_slot: Slot, slot_count: u32) -> AgeTree {
 }
 
 pub fn AgeTree.oldest(self) -> Sighting { @nodes[0] }
+
+// Starts to load the slots and the lowest nodes that the next `look_again` will read.
+pub inline fn AgeTree.prefetch(self, prefetch_slot: fn(Int)) {
+  if @oldest() == nothing { return }
+  block = @block_of(@oldest().slot)
+  for step in 0..block_size by slots_per_cache_line {
+    prefetch_slot(@first_slot + block * block_size + step)
+  }
+
+  var at = @first_block_node + block
+  for _ in 0..prefetched_levels {
+    at = (at - 1) / fan_out
+    @nodes.prefetch(at * fan_out + 1)
+    @nodes.prefetch(at * fan_out + fan_out)
+  }
+}
 
 // Notes that a slot was filled. Its use has to be later than all that the tree has seen.
 pub fn AgeTree.add(edit self, slot: Slot, use: Use) {

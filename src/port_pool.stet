@@ -23,6 +23,8 @@ pub fn PortPool.new(range: PortRange) -> PortPool {
 
 pub fn PortPool.is_free(self, port: u16) -> Bool { (@free_bits[port / 64] & bit_of(port)) != 0 }
 
+pub fn PortPool.prefetch(self, port: u16) { @free_bits.prefetch(port / 64) }
+
 // Takes a free port. Someone who can't guess `hash` can't guess which.
 pub fn PortPool.acquire(edit self, hash: u64) -> u16 {
   require @free_count > 0
