@@ -13,11 +13,11 @@ pub data Sighting { use: Use, slot: Slot }
 const nothing = Sighting { use: Use { micros: Int.max_value(), turn: Int.max_value() }, slot: 0 }
 
 const block_size = 16
-const fan_out = 4
+const fan_out = 8
 const slots_per_cache_line = 2
 
 // The levels above these are small enough to stay in the cache.
-const prefetched_levels = 3
+const prefetched_levels = 2
 
 pub type AgeTree {
   first_slot: Slot,
@@ -59,8 +59,7 @@ pub inline fn AgeTree.prefetch(self, prefetch_slot: fn(Int)) {
   var at = @first_block_node + block
   for _ in 0..prefetched_levels {
     at = (at - 1) / fan_out
-    @nodes.prefetch(at * fan_out + 1)
-    @nodes.prefetch(at * fan_out + fan_out)
+    for child in 1..=fan_out { @nodes.prefetch(at * fan_out + child) }
   }
 }
 
