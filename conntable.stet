@@ -80,6 +80,9 @@ pub type Table {
   burst: Burst = Burst.new(),
 }
   claim every pub method { @now >= old @now }
+  claim @now >= 0s
+  claim @cutoffs[0].micros() == @now.micros() - @config.tcp_timeout.micros()
+  claim @cutoffs[1].micros() == @now.micros() - @config.udp_timeout.micros()
 
 // A subscriber's position in the block of inside addresses.
 type Subscriber = distinct u32
@@ -158,9 +161,11 @@ pub fn Table.advance_to(edit self, now: Duration) {
 
 // Returns a subscriber's packet with its public source, and opens a connection if it has none.
 pub inline fn Table.translate_outward(edit self, packet: Packet) -> Packet fails Refusal {
-  tested claim if succeeds { result == Packet { ..packet, source: result.source } }
+  claim if succeeds { result == Packet { ..packet, source: result.source } }
   claim before Table.remove(table, slot) { not table.is_fresh(slot) }
+  claim before Table.queue(table, slot) { not table.is_fresh(slot) }
   claim never uses Entries.remove except [Table.remove]
+  claim never uses Entries.mark_queued except [Table.queue]
   claim never allocates
   claim terminates
 
@@ -190,7 +195,7 @@ pub inline fn Table.translate_inward(edit self, packet: Packet) -> Packet fails 
 
 // Returns the connection that a subscriber's packet belongs to, without keeping it alive.
 pub fn Table.find_outward(self, packet: Packet) -> Connection? {
-  tested claim if result is some(found) {
+  claim if result is some(found) {
     @has_fresh(found)
       and packet
         == Packet { protocol: found.protocol, source: found.inside, destination: found.remote }
@@ -205,7 +210,7 @@ pub fn Table.find_outward(self, packet: Packet) -> Connection? {
 
 // Returns the connection that a packet from outside belongs to, without keeping it alive.
 pub fn Table.find_inward(self, packet: Packet) -> Connection? {
-  tested claim if result is some(found) {
+  claim if result is some(found) {
     @has_fresh(found)
       and packet
         == Packet { protocol: found.protocol, source: found.remote, destination: found.public }
@@ -230,9 +235,11 @@ pub fn Table.close(edit self, packet: Packet) -> Connection? {
 // Removes up to `dose` expired connections, and returns how many. Fewer than `dose` means that none
 // are left.
 pub fn Table.sweep(edit self, dose: Size) -> ignorable Size {
-  tested claim result <= dose and @stored_count() == (old self).stored_count() - result
+  claim result <= dose and @stored_count() == (old self).stored_count() - result
   claim before Table.remove(table, slot) { not table.is_fresh(slot) }
+  claim before Table.queue(table, slot) { not table.is_fresh(slot) }
   claim never uses Entries.remove except [Table.remove]
+  claim never uses Entries.mark_queued except [Table.queue]
   claim never allocates
   claim terminates
 
@@ -374,13 +381,19 @@ fn Table.remove_one_expired_of(edit self, subscriber: Subscriber) -> Bool {
 }
 
 fn Table.oldest_expired_in(edit self, pool: u32) -> Slot? {
-  while @by_pool.front(pool) is none and @queue_next_expired(pool) {}
+  for _ in 0..@entries.count {
+    if @by_pool.front(pool) is not none or not @queue_next_expired(pool) { break }
+  }
+
   @by_pool.front(pool)
 }
 
 fn Table.oldest_expired_of(edit self, subscriber: Subscriber, protocol: Protocol) -> Slot? {
   (queue, pool) = (queue_of(subscriber, protocol), @pool_of(subscriber, protocol))
-  while @by_subscriber.front(queue) is none and @queue_next_expired(pool) {}
+  for _ in 0..@entries.count {
+    if @by_subscriber.front(queue) is not none or not @queue_next_expired(pool) { break }
+  }
+
   @by_subscriber.front(queue)
 }
 
@@ -392,14 +405,9 @@ fn Table.queue_next_expired(edit self, pool: u32) -> Bool {
     oldest = @ages[tree].oldest()
     if not @is_too_old(oldest.use, protocol) { return false }
 
-    entry = @entries.slots[oldest.slot]
-    is_still_idle = entry.is_in_use() and entry.last_use() == oldest.use
+    is_still_idle = @entries.slots[oldest.slot].last_use_as(protocol) == oldest.use
     if is_still_idle { @queue(oldest.slot) }
-    @ages[tree].look_again(slot => {
-      other = @entries.slots[slot]
-      if other.is_in_use() and other.protocol() == protocol { other.last_use() } else { none }
-    })
-
+    @ages[tree].look_again(slot => @entries.slots[slot].last_use_as(protocol))
     @ages[tree].prefetch(slot => @entries.slots.prefetch(slot))
     if is_still_idle { return true }
   }
@@ -461,7 +469,7 @@ fn queue_of(subscriber: Subscriber, protocol: Protocol) -> u32 {
 spec fn Table.is_fresh(self, slot: Slot) -> Bool {
   if not @entries.slots[slot].is_in_use() { return false }
   idle = @now.micros() - @entries.slots[slot].last_use().micros
-  match @entries.connection(slot).protocol {
+  match @entries.slots[slot].protocol() {
     :tcp => idle < @config.tcp_timeout.micros()
     :udp => idle < @config.udp_timeout.micros()
   }

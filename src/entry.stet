@@ -57,6 +57,11 @@ pub inline fn Entry.expects(self, packet: Packet) -> Bool {
 pub inline fn Entry.last_use(self) -> Use { Use { micros: @order[0], turn: @order[1] } }
 pub inline fn Entry.set_last_use(edit self, use: Use) { @order = [use.micros, use.turn] }
 
+// Returns none unless it's in use, by a connection of this protocol.
+pub inline fn Entry.last_use_as(self, protocol: Protocol) -> Use? {
+  if @is_in_use() and @protocol() == protocol { @last_use() } else { none }
+}
+
 pub fn Entry.mark_queued(edit self) {
   @inside_word = (@inside_word & ~state_mask) | bits_of(:queued)
 }
