@@ -3,7 +3,6 @@
 
 pub module
 
-import hint
 import ./src/age_tree { AgeTree, Use }
 import ./src/burst { Burst, burst_size, lookahead }
 import ./src/config as configs
@@ -289,7 +288,6 @@ inline fn Table.translate_outward_at(edit self, packet: Packet, guess: Int) -> P
 }
 
 fn Table.search_outward(edit self, packet: Packet) -> Packet fails Refusal {
-  hint.no_inline()
   found = @entries.find_outward(packet)
   slot = @unless_expired(found) else {
     // An expired connection with the same key would hide the new one.
@@ -302,7 +300,6 @@ fn Table.search_outward(edit self, packet: Packet) -> Packet fails Refusal {
 }
 
 fn Table.search_inward(edit self, packet: Packet) -> Packet fails Refusal {
-  hint.no_inline()
   slot = @unless_expired(@entries.find_inward(packet)) else fail :no_connection
   @keep_alive(slot, packet.protocol)
   Packet { ..packet, destination: @entries.connection(slot).inside }

@@ -1,6 +1,5 @@
 // Guesses the slots of a burst of events before any is applied, so that their entries can be
 // prefetched. An earlier event of the burst may make a guess wrong, so each has to be checked.
-import hint
 import ./entries { Entries }
 import ./packets { Event }
 
@@ -22,8 +21,6 @@ pub fn Burst.new() -> Burst { Burst {} }
 
 pub fn Burst.guess(edit self, entries: Entries, events: [Event]) {
   require events.size <= burst_size
-
-  hint.no_inline()
 
   // An event's direction is hard to predict, so they're sorted once, with no branch.
   var other_count = 0

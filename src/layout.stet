@@ -3,7 +3,6 @@
 // If there aren't many more possible outside keys than connections, the array gets a slot for each
 // key and the hash is perfect: each pool has a run of buckets, with two ports to a bucket, so
 // nothing spills. Otherwise the pools share the buckets, by a keyed hash.
-import hint
 import ./config { Config }
 import ./hash_index { Slot }
 import ./hashes { BucketHasher, golden_ratio }
@@ -88,10 +87,7 @@ pub fn Layout.slots_of(self, region: Int) -> (Slot, u32) {
   (u32(region * slots_per_pool), u32(slots_per_pool))
 }
 
-fn Layout.origin_of(self, key: Int) -> Int {
-  hint.no_inline()
-  @origins.get(key) else 0
-}
+fn Layout.origin_of(self, key: Int) -> Int { @origins.get(key) else 0 }
 
 inline fn pool_key(protocol: Protocol, address: Ipv4) -> Int {
   2 * Int(u32(address)) + Int(protocol)
