@@ -14,7 +14,7 @@ import ./spills { Spills }
 pub type Entries {
   hasher: BucketHasher,
   pub readonly slots: List<Entry>,
-  spills: Spills,
+  spills: Spills,  // It's empty if the layout is perfect.
   pub readonly outward: HashIndex,
   pub readonly count: Size = 0,
 
@@ -93,7 +93,9 @@ pub fn Entries.insert(edit self, connection: Connection, use: Use) -> Slot {
   var slot = u32(@layout.home(connection.protocol, connection.public))
   if not @layout.is_perfect() {
     bucket = @spills.add(slot / slots_per_bucket, other => vacancy(@slots, other) is not none)
-    slot = vacancy(@slots, bucket) else panic("the bucket was chosen for having room")
+    if not @slots[slot].is_vacant() {
+      slot = vacancy(@slots, bucket) else panic("the bucket was chosen for having room")
+    }
   }
 
   @slots[slot] = Entry.new(connection, use)
