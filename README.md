@@ -65,34 +65,42 @@ Besides the four in the example, a `Config` has these.
 The public addresses are dealt to the subscribers in turn, and a subscriber always has the same one. With the default limit, nobody is refused because of a neighbor. With a higher one, an address or the table can run out first.
 
 ## Speed
-Each connection is one 32-byte entry. Two bucketed hash arrays lead to it, both keyed by SipHash so that nobody can choose headers that collide. Queues in order of last use put expired connections within reach without a search. The table takes about 80 bytes for each connection of its capacity, 20 for each subscriber and 16 KB for each public address.
-
-`stet build bench/main.stet -o tmp/bench && tmp/bench` takes all 516,096 ports of four addresses for 504 households, and sends packets in a random order. One core of a shared Xeon gave about these times.
+`stet build bench/evening.stet -o tmp/evening && tmp/evening` plays half an hour of a busy evening: 50 million events, for 600 households with about 155,000 live connections. bench/main.stet takes all 516,096 ports of four addresses, and times each kind of event in a random order. One core of a shared Xeon, where a cache miss takes over 200 ns, gave about these times.
 
 | Event | `apply` | `apply_all` |
 |-|-:|-:|
-| Opening a connection | 330 ns | 260 ns |
-| An outward packet | 190 ns | 60 ns |
-| An inward packet | 105 ns | 45 ns |
-| A refusal at the limit | 70 ns | 40 ns |
-| Sweeping 16 connections | 3 µs | 3 µs |
+| **The evening's average** | **140 ns** | **50 ns** |
+| Opening a connection | 480 ns | 420 ns |
+| An outward packet | 210 ns | 60 ns |
+| An inward packet | 80 ns | 30 ns |
+| A refusal at the limit | 270 ns | 100 ns |
+| Sweeping 16 connections | 7 µs | 8 µs |
 
-A connection's first packet after the clock has moved costs about 40% more, so advance it in ticks, such as once a second.
+A dose limits what a sweep removes, but not what it looks at. If very many connections come due at once, as after a jump of the clock, one sweep or one open at a limit may have to look at them all. With 200,000 of them, that call took from 7 to 150 ms. Advancing the clock and sweeping in small steps spreads the work out.
+
+The evening's table takes 19 MB. In general it's at most 110 bytes for each connection of the capacity, and about 20 for each subscriber and 16 KB for each public address.
+
+## How it works
+- **Inward.** Each connection is one 32-byte entry, stored in its bucket of the inward hash array. If there are at most three possible outside keys for each connection that the table can hold, as in the evening, each key gets a slot of its own and the hash is perfect. Otherwise the hash is keyed, and a full bucket spills into the next.
+- **Outward.** A second bucketed hash array leads from a subscriber's packet to that entry.
+- **Keys.** SipHash chooses the ports. Buckets are chosen by a multiplication with keys drawn from the secret, so headers that collide can't be worked out in advance. That isn't a cryptographic hash, but its results never leave the table.
+- **Expiry.** A packet only stamps its entry. A tree remembers the oldest stamp that was last seen in each block of entries, and a block is looked at again when that stamp runs out.
 
 ## What's proved
 These hold for every call that returns.
-- `find_outward` and `find_inward` only return an entry that matches the whole packet, and whose recorded last use is less than its timeout ago. `translate_inward` lets in just the packets that `find_inward` finds, and sends them to that entry's inside end.
+- `find_outward` and `find_inward` only return an entry that matches the whole packet, and whose recorded last use is less than its timeout ago.
 - The clock never goes back.
-- `translate_outward` and `sweep` only remove entries that have expired. A sweep removes no more than its dose, and says exactly how many.
+- `translate_outward` and `sweep` only remove entries that have expired or are marked as not in use, and never put that mark on a live one. A sweep removes no more than its dose, and says exactly how many.
 - Probing picks a port that's in the range and marked free, and marks just that one as taken.
 - The fair share is the highest limit for which the table and the busiest address have room.
 - `apply`, `sweep`, `close`, and the calls that translate and find never allocate memory or loop forever.
 
 ## What's only tested
-That the hash arrays, queues, counts and times of last use stay in step with the entries is only tested, and so is everything that rests on it:
+That the hash arrays, trees, queues, counts and times of last use stay in step with the entries is only tested, and so is everything that rests on it:
 - The two lookups agree, and find every live connection and no closed one.
+- `translate_inward` lets in just the packets that `find_inward` finds, and sends them to that entry's inside end.
 - No two live connections share a protocol, public address and port, and none is overwritten.
 - A subscriber at the limit is refused, and nobody is refused while there's room.
 - A sweep finds all that has expired, and `apply_all` agrees with `apply`.
 
-tests/model.tests compares the table with a plain list on random events, and test/full-size.sh fills it at the size above. Array bounds and arithmetic that the compiler can't prove safe are checked at run time.
+tests/model.tests compares the table with a plain list on random events, and with a plain version (tests/plain.tests) that fixes every port and the order of sweeping. test/full-size.sh takes all the ports of four addresses, and test/evening.sh checks two minutes of the evening against a recorded checksum. Array bounds and arithmetic that the compiler can't prove safe are checked at run time.
