@@ -173,11 +173,6 @@ pub inline fn Table.translate_outward(edit self, packet: Packet) -> Packet fails
 
 // Returns a packet from outside with its inside destination. It never opens a connection.
 pub inline fn Table.translate_inward(edit self, packet: Packet) -> Packet fails Refusal {
-  tested claim succeeds == ((old self).find_inward(packet) is not none)
-  tested claim if succeeds and (old self).find_inward(packet) is some(connection) {
-    result == Packet { ..packet, destination: connection.inside }
-  }
-
   claim never allocates
   claim terminates
 

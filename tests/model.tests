@@ -98,10 +98,21 @@ fn Model.pass_time(edit self, time: Duration) {
 
 fn apply_to_both(edit table: Table, edit model: Model, event: Event) -> ignorable Outcome {
   stored = table.stored_count()
+  found = if event is :inward(packet) { table.find_inward(packet) } else { none }
   outcome = table.apply(event)
   match event {
     :outward(packet) => model.expect_outward(packet, outcome)
-    :inward(packet) => model.expect_inward(packet, outcome)
+    :inward(packet) => {
+      model.expect_inward(packet, outcome)
+
+      // Just the packets that `find_inward` finds get in, and they go to that connection's inside.
+      expect outcome
+        == if found is some(connection) {
+          :translated(Packet { ..packet, destination: connection.inside })
+        } else {
+          :refused(:no_connection)
+        }
+    }
     :close(packet) => model.expect_close(packet, outcome)
     :tick(time, dose) => {
       model.pass_time(time)
