@@ -1,4 +1,4 @@
-import conntable { Config, PortRange, Protocol }
+import conntable { Config, Event, PortRange, Protocol }
 import ./helpers { packet_from, table_for, village }
 
 test "a connection vanishes from both sides the moment it expires, with no sweep" {
@@ -39,6 +39,25 @@ test "a packet in either direction keeps a connection alive" {
   expect table.find_inward(reply) is not none
   table.advance_to(7s)
   expect table.find_inward(reply) is none
+}
+
+test "a packet restarts the timeout to the microsecond, however soon it follows the last" {
+  var table = table_for(Config { ..village(), udp_timeout: 5m })
+  packet = packet_from(0, 1)
+  reply = table.translate_outward(packet).reply()
+  pause = each(1us, 999us, 5ms, 999ms)
+  event = each(Event.outward(packet), Event.inward(reply))
+  table.advance_to(pause)
+  if each(true, false) {
+    _ = table.apply(event)
+  } else {
+    table.apply_all([event], (_, _) => {})
+  }
+
+  table.advance_to(pause + 5m - 1us)
+  expect table.sweep(1) == 0 and table.find_inward(reply) is not none
+  table.advance_to(pause + 5m)
+  expect table.find_inward(reply) is none and table.sweep(1) == 1
 }
 
 test "a connection that reopens replaces its expired self" {

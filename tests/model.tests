@@ -133,10 +133,13 @@ fn expect_same_lookups(table: Table, model: Model, connection: Connection) {
     == model.live.first_where(live => incoming(live.connection) == from_outside)?.connection
 }
 
+// The first tick jumps to about `start`, and each one moves the clock by a few steps.
+data Pace { start: Duration = 0s, step: Duration = 1s }
+
 // Some packets come from strangers on either side of the block, and some ticks go back in time.
-fn random_event(edit rng: Rng, model: Model, past: [Connection], inside_ports: Int) -> Event {
+fn random_event(edit rng: Rng, model: Model, past: [Connection], pace: Pace) -> Event {
   sender = rng.between(-1, model.config.subscriber_count)
-  var packet = packet_from(sender, u16(rng.below(inside_ports)), Protocol.all[rng.below(2)])
+  var packet = packet_from(sender, u16(rng.below(model.port_limit)), Protocol.all[rng.below(2)])
   packet.destination = Ipv4(u32(rng.below(2))).at(u16(rng.below(2)))
   known = rng.choice(past.last_items(2 * model.config.capacity)) else return :outward(packet)
   match rng.below(13) {
@@ -145,7 +148,7 @@ fn random_event(edit rng: Rng, model: Model, past: [Connection], inside_ports: I
     4 => :inward(Packet { ..packet.reply(), destination: known.public })
     5 => :inward(misaddressed(edit rng, incoming(known), model.config))
     6 => :close(outgoing(known))
-    7 => :tick(model.now + 1s * rng.between(-1, 3), rng.below(2))
+    7 => :tick(max(model.now, pace.start) + pace.step * rng.between(-1, 3), rng.below(2))
     else => :outward(packet)
   }
 }
@@ -164,7 +167,13 @@ fn misaddressed(edit rng: Rng, take reply: Packet, config: Config) -> Packet {
 }
 
 // Returns the refusals that the run met.
-fn compare(config: Config, port_limit: Int, seed: u64, event_count: Int) -> ignorable Set<Refusal> {
+fn compare(
+  config: Config,
+  port_limit: Int,
+  seed: u64,
+  event_count: Int,
+  pace: Pace = Pace {},
+) -> ignorable Set<Refusal> {
   secret = [u8.wrap(seed); 16]
   var rng = random.new(seed), table = Table.new(config, secret)
   var model = Model { config, port_limit }, past = List<Connection>(), refusals = Set<Refusal>()
@@ -172,7 +181,7 @@ fn compare(config: Config, port_limit: Int, seed: u64, event_count: Int) -> igno
   var plain = PlainTable { config, port_limit, secret }
   for _ in 0..event_count {
     live_before = model.live.size
-    event = random_event(edit rng, model, past, port_limit)
+    event = random_event(edit rng, model, past, pace)
     outcome = apply_to_both(edit table, edit model, event)
     expect outcome == plain.apply(event) and table.stored_count() == plain.stored.size
     events.push(event)
@@ -183,7 +192,11 @@ fn compare(config: Config, port_limit: Int, seed: u64, event_count: Int) -> igno
   }
 
   for connection in past { expect_same_lookups(table, model, connection) }
-  apply_to_both(edit table, edit model, :tick(model.now + 24h, config.capacity))
+  apply_to_both(
+    edit table,
+    edit model,
+    :tick(model.now + max(config.tcp_timeout, config.udp_timeout), config.capacity),
+  )
   expect table.stored_count() == 0
   expect_same_in_bursts(Table.new(config, secret), events, outcomes)
   refusals
@@ -232,6 +245,23 @@ test "tables with far more ports than room agree with the list" (
     seed,
     600,
   )
+}
+
+test "tables agree with the list however finely the clock moves, and however late" (seed: u64) {
+  var rng = random.new(seed)
+  step = each(1us, 1us * rng.between(2, 999), 1us * rng.between(1000, 999_999), 1000h)
+
+  // The clock soon crosses a power of two, where a time that's kept in too few bits would wrap.
+  start = 1us * (1 << rng.between(10, 56)) - step * 20
+  config = Config {
+    ..village(),
+    ports: PortRange { first: 1, last: each(u16(4), 200) },
+    tcp_timeout: step * 10 + 1us * rng.between(-1, 1),
+    udp_timeout: step * 4 + 1us * rng.between(-1, 1),
+    port_limit: 3,
+  }
+
+  compare(config, 3, seed, 600, Pace { start, step })
 }
 
 test "with fair shares, nobody is refused because of a neighbor" (seed: u64) {
