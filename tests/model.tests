@@ -247,6 +247,21 @@ test "tables with far more ports than room agree with the list" (
   )
 }
 
+// So many pools can't all have a shortcut. The larger capacity makes the inward hash perfect.
+test "tables with many public addresses agree with the list" (seed: u64) {
+  var rng = random.new(seed)
+  config = Config {
+    ..village(),
+    capacity: each(40, 600),
+    subscriber_count: 200,
+    public_addresses: Set.of(List.filled_by(150, _ => Ipv4(u32.wrap(rng.next())))).keys(),
+    ports: PortRange { first: 1023, last: 1024 },
+    port_limit: 2,
+  }
+
+  compare(config, 2, seed, 600)
+}
+
 test "tables agree with the list however finely the clock moves, and however late" (seed: u64) {
   var rng = random.new(seed)
   step = each(1us, 1us * rng.between(2, 999), 1us * rng.between(1000, 999_999), 1000h)

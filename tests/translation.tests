@@ -1,4 +1,4 @@
-import conntable { Config, Ipv4, Packet, PortRange, Protocol, Table }
+import conntable { Config, Event, Ipv4, Packet, PortRange, Protocol, Table }
 import ./helpers { packet_from, table_for, village }
 
 test "a reply finds its way back" {
@@ -11,6 +11,28 @@ test "a reply finds its way back" {
   expect table.translate_outward(packet) == sent
   expect table.find_outward(packet)?.public == sent.source
   expect table.find_inward(sent.reply()) == table.find_outward(packet)
+}
+
+test "a reply finds its way back through each of 128 public addresses" {
+  var table = table_for(Config {
+    ..village(),
+    capacity: each(128, 1024),
+    subscriber_count: 128,
+    public_addresses: List.filled_by(128, n => Ipv4.from_octets(203, 0, 113, u8(1 + n))),
+    ports: PortRange { first: 1024, last: 1027 },
+  })
+
+  protocol = each(Protocol.all)
+  packets = List.filled_by(128, number => packet_from(number, 5000, protocol))
+  replies = packets.map(packet => table.translate_outward(packet).reply())
+  for at, reply in replies {
+    expect table.find_inward(reply)?.inside == packets[at].source
+    expect table.translate_inward(reply) == packets[at].reply()
+  }
+
+  table.apply_all(replies.map(reply => Event.inward(reply)), (at, outcome) => {
+    expect outcome == :translated(packets[at].reply())
+  })
 }
 
 test "only the remote end of a connection gets in" {
