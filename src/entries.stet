@@ -31,7 +31,7 @@ pub fn Entries.new(config: Config, capacity: u32, hasher: BucketHasher) -> Entri
   Entries {
     hasher,
     slots: List.filled(slot_count, vacant_entry),
-    spills: Spills.new(if layout.is_perfect() { 0 } else { layout.bucket_count }),
+    spills: Spills.new(if layout.is_perfect() { 0 } else { layout.bucket_count }, slot_count),
     outward: HashIndex.new(capacity, slot_count),
     first_subscriber: config.first_subscriber,
     public_addresses: List.filled_by(config.subscriber_count, n => addresses[n % addresses.size]),
@@ -90,12 +90,11 @@ pub inline fn Entries.find_inward(self, packet: Packet) -> Slot? {
 
 // No stored connection may have either of this one's keys.
 pub fn Entries.insert(edit self, connection: Connection, use: Use) -> Slot {
-  var slot = u32(@layout.home(connection.protocol, connection.public))
-  if not @layout.is_perfect() {
-    bucket = @spills.add(slot / slots_per_bucket, other => vacancy(@slots, other) is not none)
-    if not @slots[slot].is_vacant() {
-      slot = vacancy(@slots, bucket) else panic("the bucket was chosen for having room")
-    }
+  home = u32(@layout.home(connection.protocol, connection.public))
+  slot = if @layout.is_perfect() {
+    home
+  } else {
+    @spills.add(home / slots_per_bucket, bucket => vacancy(@slots, bucket, home)).1
   }
 
   @slots[slot] = Entry.new(connection, use)
@@ -108,7 +107,7 @@ pub fn Entries.remove(edit self, slot: Slot) {
   connection = @connection(slot)
   if not @layout.is_perfect() {
     home = @layout.home(connection.protocol, connection.public)
-    @spills.remove(home / slots_per_bucket, bucket => bucket == slot / slots_per_bucket)
+    @spills.remove(slot, home / slots_per_bucket, bucket => bucket == slot / slots_per_bucket)
   }
 
   @outward.remove(@outward_hash(connection.outgoing()), slot)
@@ -120,7 +119,9 @@ inline fn Entries.receives(self, slot: Slot, packet: Packet) -> Bool {
   not @slots[slot].is_vacant() and @connection(slot).incoming() == packet
 }
 
-fn vacancy(slots: [Entry], bucket: Int) -> Slot? {
+// The home slot comes first, since it's the one that a burst guesses.
+fn vacancy(slots: [Entry], bucket: Int, home: Slot) -> Slot? {
+  if home / slots_per_bucket == bucket and slots[home].is_vacant() { return home }
   first_where(bucket, slot => slots[slot].is_vacant())
 }
 
