@@ -1,5 +1,5 @@
 // A table's settings, and the port limit that follows from them.
-import ./packets { Ipv4, Protocol }
+import ./packets { Connection, Ipv4, Protocol }
 import ./port_pool { PortRange }
 
 // The upper limit lets the table number its slots and queues in 32 bits.
@@ -45,11 +45,18 @@ pub ConfigError is Shown {
 }
 
 pub fn Config.validate(self) fails ConfigError {
+  claim if succeeds { @has_distinct_addresses() }
+
   if @public_addresses.is_empty() { fail :no_public_address }
 
   // An address that was listed twice would have each of its ports handed out twice.
   var seen = Set<Ipv4>()
-  for address in @public_addresses {
+  for done, address in @public_addresses {
+    invariant every at in 0..done { seen.has(@public_addresses[at]) }
+    invariant every at in 0..done {
+      every other in 0..at { @public_addresses[other] != @public_addresses[at] }
+    }
+
     if not seen.add(address) { fail :repeated_public_address(address) }
   }
 
@@ -83,4 +90,45 @@ pub fn Config.timeout(self, protocol: Protocol) -> Timeout {
     :tcp => @tcp_timeout
     :udp => @udp_timeout
   }
+}
+
+pub spec fn Config.has_distinct_addresses(self) -> Bool {
+  @public_addresses.size > 0 and every at in 0..@public_addresses.size {
+    every other in 0..at { @public_addresses[other] != @public_addresses[at] }
+  }
+}
+
+// An inside address's position in the block of subscribers.
+pub spec fn Config.number_of(self, inside: Ipv4) -> Int {
+  Int(u32(inside)) - u32(@first_subscriber)
+}
+
+pub spec fn Config.is_subscriber(self, inside: Ipv4) -> Bool {
+  0 <= @number_of(inside) < @subscriber_count
+}
+
+// Which of the public addresses a subscriber is dealt.
+pub spec fn Config.address_index_of(self, inside: Ipv4) -> Int {
+  opaque
+
+  claim if @public_addresses.size > 0 { 0 <= result < @public_addresses.size }
+
+  if @public_addresses.size > 0 and @is_subscriber(inside) {
+    @number_of(inside) % @public_addresses.size
+  } else {
+    0
+  }
+}
+
+// Whether it's a subscriber's connection, on their public address and on a port in the range.
+pub spec fn Config.allows(self, connection: Connection) -> Bool {
+  @is_subscriber(connection.inside.address)
+    and @public_addresses.get(@address_index_of(connection.inside.address))
+      == connection.public.address
+    and @ports.first <= connection.public.port <= @ports.last
+}
+
+// There's a pool of ports for each public address and protocol.
+pub spec fn Config.pool_of(self, inside: Ipv4, protocol: Protocol) -> Int {
+  2 * @address_index_of(inside) + Int(protocol)
 }

@@ -6,7 +6,7 @@
 import ./config { Config }
 import ./hash_index { Slot }
 import ./hashes { BucketHasher, golden_ratio }
-import ./packets { Endpoint, Ipv4, Protocol }
+import ./packets { Connection, Endpoint, Ipv4, Protocol }
 
 pub const slots_per_bucket = 2
 
@@ -27,25 +27,51 @@ pub type Layout {
   // The same, for those pools whose keys don't collide here, to be read in a few instructions.
   shortcut_keys: [Int; shortcut_count] = [-1; shortcut_count],
   shortcut_origins: [Int; shortcut_count] = [0; shortcut_count],
+  pub readonly config: ProofOnly<Config>,
 }
-
-pub fn Layout.new(config: Config, capacity: u32, hasher: BucketHasher) -> Layout {
-  lowest_port = Int(config.ports.first).round_down(slots_per_bucket)
-  slots_per_pool = (Int(config.ports.last) + 1).round_up(slots_per_bucket) - lowest_port
-  slot_count = config.public_addresses.size * Protocol.all.size * slots_per_pool
-  if slot_count > most_slots_if_perfect * Int(capacity) {
-    return Layout { bucket_count: slots_if_shared * Int(capacity) / slots_per_bucket, hasher }
+  claim 0 < @bucket_count <= 1 << 34 and @config.has_distinct_addresses()
+  claim @origins.size == 0
+    or (@origins.size == 2 * @config.public_addresses.size
+      and @bucket_count * slots_per_bucket == @origins.size * pool_width(@config))
+  claim are_in_order(@origins, @config)
+  claim every at in 0..shortcut_count {
+    @shortcut_keys[at] == -1 or @origins.get(@shortcut_keys[at]) == @shortcut_origins[at]
   }
 
-  var layout = Layout { bucket_count: slot_count / slots_per_bucket, hasher }
-  for address in config.public_addresses {
-    for protocol in Protocol.all {
-      key = pool_key(protocol, address)
-      origin = layout.origins.size * slots_per_pool - lowest_port
-      layout.origins[key] = origin
-      layout.shortcut_keys[shortcut_of(key)] = key
-      layout.shortcut_origins[shortcut_of(key)] = origin
+pub fn Layout.new(config: Config, capacity: u32, hasher: BucketHasher) -> Layout {
+  proved require config.has_distinct_addresses() and capacity > 0
+
+  claim result.config == config
+
+  lowest_port = Int(config.ports.first).round_down(slots_per_bucket)
+  slots_per_pool = (Int(config.ports.last) + 1).round_up(slots_per_bucket) - lowest_port
+  prove lowest_port == pool_start(config) and slots_per_pool == pool_width(config)
+  pool_count = config.public_addresses.size * Protocol.all.size
+  slot_count = pool_count * slots_per_pool
+  if slot_count > most_slots_if_perfect * Int(capacity) {
+    bucket_count = slots_if_shared * Int(capacity) / slots_per_bucket
+    return Layout { bucket_count, hasher, config: proof_only(config) }
+  }
+
+  var layout = Layout {
+    bucket_count: slot_count / slots_per_bucket,
+    hasher,
+    config: proof_only(config),
+  }
+
+  for pool in 0..pool_count {
+    invariant layout.origins.size == pool and are_in_order(layout.origins, config)
+    invariant every at in 0..shortcut_count {
+      layout.shortcut_keys[at] == -1
+        or layout.origins.get(layout.shortcut_keys[at]) == layout.shortcut_origins[at]
     }
+
+    key = pool_key(Protocol.all[pool % 2], config.public_addresses[pool / 2])
+    prove key == key_of_pool(config, pool) and not layout.origins.has(key)
+    origin = pool * slots_per_pool - lowest_port
+    layout.origins[key] = origin
+    layout.shortcut_keys[shortcut_of(key)] = key
+    layout.shortcut_origins[shortcut_of(key)] = origin
   }
 
   layout
@@ -56,6 +82,8 @@ pub fn Layout.is_perfect(self) -> Bool { @origins.size > 0 }
 // Returns the slot that a key takes if it's vacant, in the bucket where a search starts. For a key
 // that no pool has, it may be any number.
 pub inline fn Layout.home(self, protocol: Protocol, public: Endpoint) -> Int {
+  claim result == @home_of(protocol, public)
+
   if @quick_home(protocol, public) is some(slot) { return slot }
   key = pool_key(protocol, public.address)
   if @is_perfect() { return @origin_of(key) + public.port }
@@ -64,6 +92,10 @@ pub inline fn Layout.home(self, protocol: Protocol, public: Endpoint) -> Int {
 
 // The same, if the hash is perfect and the key's pool has a shortcut.
 pub inline fn Layout.quick_home(self, protocol: Protocol, public: Endpoint) -> Int? {
+  claim if result is some(home) {
+    home == @home_of(protocol, public) and @is_perfect() and @has_pool(protocol, public.address)
+  }
+
   key = pool_key(protocol, public.address)
   at = shortcut_of(key)
   if @shortcut_keys[at] == key { @shortcut_origins[at] + public.port } else { none }
@@ -81,6 +113,8 @@ pub fn Layout.region_of(self, pool: u32) -> u32 {
 
 // Returns a region's first slot, and how many it has.
 pub fn Layout.slots_of(self, region: Int) -> (Slot, u32) {
+  claim result.0 == @region_start(region) and result.1 == @region_width()
+
   slot_count = @bucket_count * slots_per_bucket
   if not @is_perfect() { return (0, u32(slot_count)) }
   slots_per_pool = slot_count / @origins.size
@@ -95,3 +129,85 @@ inline fn pool_key(protocol: Protocol, address: Ipv4) -> Int {
 
 // The operator chooses the addresses, so this hash needs no secret.
 inline fn shortcut_of(key: Int) -> u64 { (u64(key) *% golden_ratio) >> (64 - shortcut_bits) }
+
+// `home`, without the shortcuts.
+pub spec fn Layout.home_of(self, protocol: Protocol, public: Endpoint) -> Int {
+  opaque
+
+  key = pool_key(protocol, public.address)
+  if @is_perfect() { return @origin_of(key) + public.port }
+  Int(@hasher.hash((u64(key), u64(public.port))).mul_high(u64(@bucket_count * slots_per_bucket)))
+}
+
+pub spec fn Layout.has_pool(self, protocol: Protocol, address: Ipv4) -> Bool {
+  @origins.has(pool_key(protocol, address))
+}
+
+pub spec fn Layout.region_start(self, region: Int) -> Int {
+  opaque
+
+  if @is_perfect() { region * pool_width(@config) } else { 0 }
+}
+
+pub spec fn Layout.region_width(self) -> Int {
+  if @is_perfect() { pool_width(@config) } else { @bucket_count * slots_per_bucket }
+}
+
+// A pool's run of slots stands for this many ports, from this one on.
+spec fn pool_width(config: Config) -> Int {
+  Int(config.ports.last) / 2 * 2 + 2 - pool_start(config)
+}
+
+spec fn pool_start(config: Config) -> Int { Int(config.ports.first) / 2 * 2 }
+
+spec fn key_of_pool(config: Config, pool: Int) -> Int {
+  2 * Int(u32(config.public_addresses.get(pool / 2) else Ipv4(0))) + pool % 2
+}
+
+// Whether these are the first few pools, with their runs of slots end to end.
+spec fn are_in_order(origins: Map<Int, Int>, config: Config) -> Bool {
+  every pool, entry in origins.entry_list() {
+    entry.key == key_of_pool(config, pool)
+      and entry.value == pool * pool_width(config) - pool_start(config)
+  }
+}
+
+pub proof fn home_is_in_region(layout: Layout, connection: Connection) {
+  require layout.config.allows(connection)
+
+  spec home = layout.home_of(connection.protocol, connection.public)
+  spec pool = layout.config.pool_of(connection.inside.address, connection.protocol)
+
+  claim 0 <= home < layout.bucket_count * slots_per_bucket
+  claim 0 <= home - layout.region_start(pool) < layout.region_width()
+  claim if layout.is_perfect() {
+    layout.has_pool(connection.protocol, connection.public.address)
+  }
+
+  if layout.is_perfect() {
+    key = pool_key(connection.protocol, connection.public.address)
+    prove layout.origins.entry_list()[pool].key == key
+    prove layout.origins.get(key) == pool * pool_width(layout.config) - pool_start(layout.config)
+  }
+}
+
+// In a perfect layout, no other outside key leads to a connection's slot.
+pub proof fn home_is_exclusive(
+  layout: Layout,
+  connection: Connection,
+  protocol: Protocol,
+  public: Endpoint,
+) {
+  require layout.config.allows(connection), layout.has_pool(protocol, public.address)
+  require layout.config.ports.first <= public.port <= layout.config.ports.last
+  require layout.home_of(protocol, public) == layout.home_of(connection.protocol, connection.public)
+
+  claim protocol == connection.protocol and public == connection.public
+
+  home_is_in_region(layout, connection)
+  key = pool_key(protocol, public.address)
+  if layout.origins.entry_list().find_where(entry => entry.key == key) is some(pool) {
+    prove layout.origins.get(key) == pool * pool_width(layout.config) - pool_start(layout.config)
+    prove pool == layout.config.pool_of(connection.inside.address, connection.protocol)
+  }
+}
