@@ -112,8 +112,12 @@ pub fn Table.new(take config: Config, secret: [u8]) -> Table fails ConfigError {
       (first, count) = entries.layout.slots_of(region)
       AgeTree.new(first, count)
     }),
-    by_subscriber: Queues.new(:by_subscriber, config.subscriber_count * protocol_count),
-    by_pool: Queues.new(:by_pool, pool_count),
+    by_subscriber: Queues.new(
+      :by_subscriber,
+      config.subscriber_count * protocol_count,
+      u32(entries.slots.size),
+    ),
+    by_pool: Queues.new(:by_pool, pool_count, u32(entries.slots.size)),
     entries,
     config,
   }

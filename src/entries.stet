@@ -3,13 +3,13 @@
 // slots. They know nothing of limits or timeouts, so they find expired connections too.
 import ./age_tree { Use }
 import ./config { Config }
-import ./entry { Entry, inside_key, vacant_entry }
+import ./entry { Entry, inside_key, key_of, vacant_entry }
 import ./hash_index { HashIndex, Slot }
 import ./hashes { BucketHasher }
-import ./layout { Layout, slots_per_bucket }
+import ./layout { Layout, home_is_exclusive, home_is_in_region, slots_per_bucket }
 import ./packets { Connection, Ipv4, Packet }
 import ./queues { Chain, Link, Linked }
-import ./spills { Spills }
+import ./spills { Spills, Trip }
 
 pub type Entries {
   hasher: BucketHasher,
@@ -22,9 +22,48 @@ pub type Entries {
   first_subscriber: Ipv4,
   public_addresses: List<Ipv4>,
   pub readonly layout: Layout,
+
+  // What each slot holds: a connection unless it's vacant, and a last use if it's in use.
+  pub readonly connections: ProofOnly<List<Connection?>>,
+  pub readonly uses: ProofOnly<List<Use?>>,
+
+  // The links of the slots that are queued.
+  pub readonly pool_links: ProofOnly<List<Link>>,
+  pub readonly subscriber_links: ProofOnly<List<Link>>,
 }
+  claim @slots.size == @layout.bucket_count * slots_per_bucket and @slots.size < 1 << 32
+  claim @connections.size == @slots.size and @uses.size == @slots.size
+  claim @outward.hashes.size == @slots.size and @spills.trips.size == @slots.size
+  claim @layout.is_perfect() or @spills.bucket_count() == @layout.bucket_count
+  claim @first_subscriber == @layout.config.first_subscriber
+  claim are_dealt(@public_addresses, @layout.config)
+  claim @count == @connections.count(stored => stored is not none)
+  claim every slot in 0..@slots.size {
+    @slots[slot].use() == @uses[slot]
+      and if @connections[slot] is some(connection) {
+        @slots[slot].key() == key_of(connection) and @layout.config.allows(connection)
+      } else {
+        @slots[slot].key() is none and @uses[slot] is none
+      }
+  }
+  claim @pool_links.size == @slots.size and @subscriber_links.size == @slots.size
+  claim every slot in 0..@slots.size {
+    if @connections[slot] is not none and @uses[slot] is none {
+      @slots[slot].links() == (@pool_links[slot], @subscriber_links[slot])
+    }
+  }
+  claim is_indexed_outward(@connections, @outward.hashes, @hasher)
+  claim is_indexed_inward(@connections, @spills.trips, @layout)
+  claim have_distinct_keys(@connections)
 
 pub fn Entries.new(config: Config, capacity: u32, hasher: BucketHasher) -> Entries {
+  proved require config.has_distinct_addresses() and capacity > 0
+
+  claim result.layout.config == config and result.count == 0
+  claim every slot in 0..result.slots.size {
+    result.connections[slot] is none and result.uses[slot] is none
+  }
+
   layout = Layout.new(config, capacity, hasher)
   slot_count = u32(layout.bucket_count * slots_per_bucket)
   addresses = config.public_addresses
@@ -36,6 +75,10 @@ pub fn Entries.new(config: Config, capacity: u32, hasher: BucketHasher) -> Entri
     first_subscriber: config.first_subscriber,
     public_addresses: List.filled_by(config.subscriber_count, n => addresses[n % addresses.size]),
     layout,
+    connections: proof_only(List<Connection?>.filled(slot_count, none)),
+    uses: proof_only(List<Use?>.filled(slot_count, none)),
+    pool_links: proof_only(List.filled(slot_count, Link {})),
+    subscriber_links: proof_only(List.filled(slot_count, Link {})),
   }
 }
 
@@ -43,39 +86,94 @@ pub inline fn Entries.has_slot(self, slot: Int) -> Bool { 0 <= slot < @slots.siz
 
 // The slot mustn't be vacant.
 pub inline fn Entries.connection(self, slot: Slot) -> Connection {
+  claim @has_slot(slot) and (@connections[slot] is none or @connections[slot] == result)
+
   entry = @slots[slot]
   public = @public_address_of(entry.inside().address).at(entry.public_port())
   Connection { protocol: entry.protocol(), inside: entry.inside(), public, remote: entry.remote() }
 }
 
 pub inline fn Entries.public_address_of(self, subscriber: Ipv4) -> Ipv4 {
+  claim result == @layout.config.public_addresses[@layout.config.address_index_of(subscriber)]
+
   @public_addresses[Int(u32(subscriber)) - u32(@first_subscriber)]
 }
 
 pub inline fn Entries.set_last_use(edit self, slot: Int, use: Use) {
+  proved require @has_slot(slot) and @uses[slot] is not none
+
+  claim @uses == (old @uses).with_item_at(slot, use)
+
   @slots[slot].set_last_use(use)
+  @uses = proof_only(@uses.with_item_at(slot, use))
 }
 
-pub fn Entries.mark_queued(edit self, slot: Slot) { @slots[slot].mark_queued() }
+pub fn Entries.mark_queued(edit self, slot: Slot) {
+  proved require @has_slot(slot) and @uses[slot] is not none
+
+  claim @uses == (old @uses).with_item_at(slot, none)
+  claim @pool_links == (old @pool_links).with_item_at(slot, @pool_links[slot])
+  claim @subscriber_links == (old @subscriber_links).with_item_at(slot, @subscriber_links[slot])
+
+  @slots[slot].mark_queued()
+  @pool_links = proof_only(@pool_links.with_item_at(slot, @slots[slot].links().0))
+  @subscriber_links = proof_only(@subscriber_links.with_item_at(slot, @slots[slot].links().1))
+  @uses = proof_only(@uses.with_item_at(slot, none))
+}
 
 pub Entries is Linked {
+  spec fn has_links(self, slot: Int) -> Bool {
+    0 <= slot < @slots.size and @connections[slot] is not none and @uses[slot] is none
+  }
+
+  spec fn links(self, chain: Chain) -> [Link] {
+    if chain == :by_pool { @pool_links } else { @subscriber_links }
+  }
+
+  spec fn is_relinked(self, before: Entries, chain: Chain) -> Bool {
+    @connections == before.connections
+      and @uses == before.uses
+      and @count == before.count
+      and identical(@layout, before.layout)
+      and (chain == :by_pool or @pool_links == before.pool_links)
+      and (chain == :by_subscriber or @subscriber_links == before.subscriber_links)
+  }
+
   fn link(self, chain: Chain, slot: Slot) -> Link { @slots[slot].link(chain) }
   fn set_link(edit self, chain: Chain, slot: Slot, link: Link) {
     @slots[slot].set_link(chain, link)
+    match chain {
+      :by_pool => @pool_links = proof_only(@pool_links.with_item_at(slot, link))
+      :by_subscriber => @subscriber_links = proof_only(@subscriber_links.with_item_at(slot, link))
+    }
   }
 }
 
-pub inline fn Entries.outward_hash(self, packet: Packet) -> u64 { @hasher.hash(inside_key(packet)) }
+pub inline fn Entries.outward_hash(self, packet: Packet) -> u64 {
+  claim result == hash_of(@hasher, packet)
+
+  @hasher.hash(inside_key(packet))
+}
 
 pub inline fn Entries.guess_inward(self, packet: Packet) -> Int {
   @layout.home(packet.protocol, packet.destination)
 }
 
 pub fn Entries.find_outward(self, packet: Packet) -> Slot? {
-  @outward.find(@outward_hash(packet), slot => @connection(slot).outgoing() == packet)
+  claim if result is some(slot) { @has_slot(slot) }
+  claim every slot in 0..@slots.size {
+    (result == u32(slot)) == (@connections[slot] is some(stored) and stored.outgoing() == packet)
+  }
+
+  @outward.find(@outward_hash(packet), slot => @sends(slot, packet))
 }
 
 pub inline fn Entries.find_inward(self, packet: Packet) -> Slot? {
+  claim if result is some(slot) { @has_slot(slot) }
+  claim every slot in 0..@slots.size {
+    (result == u32(slot)) == (@connections[slot] is some(stored) and stored.incoming() == packet)
+  }
+
   home = @layout.home(packet.protocol, packet.destination)
   if not @has_slot(home) { return none }
   if @layout.is_perfect() {
@@ -88,39 +186,91 @@ pub inline fn Entries.find_inward(self, packet: Packet) -> Slot? {
   )
 }
 
-// No stored connection may have either of this one's keys.
 pub fn Entries.insert(edit self, connection: Connection, use: Use) -> Slot {
-  home = u32(@layout.home(connection.protocol, connection.public))
-  slot = if @layout.is_perfect() {
-    home
-  } else {
-    @spills.add(home / slots_per_bucket, bucket => vacancy(@slots, bucket, home)).1
+  proved require @layout.config.allows(connection)
+  proved require every slot in 0..@slots.size {
+    if @connections[slot] is some(stored) { not share_a_key(stored, connection) }
   }
 
+  claim @has_slot(result) and (old @connections)[result] is none
+  claim @connections == (old @connections).with_item_at(result, connection)
+  claim @uses == (old @uses).with_item_at(result, use) and @count == old @count + 1
+
+  proof home_is_in_region(@layout, connection)
+  hash = @outward_hash(connection.outgoing())
+  home = u32(@layout.home(connection.protocol, connection.public))
+  slot = if @layout.is_perfect() { home } else { find_room(edit @spills, @slots, home) }
+  proof if @layout.is_perfect() and @connections[slot] is some(stored) {
+    home_is_exclusive(@layout, stored, connection.protocol, connection.public)
+  }
+
+  prove @connections[slot] is none
   @slots[slot] = Entry.new(connection, use)
-  @outward.insert(@outward_hash(connection.outgoing()), slot)
+  @outward.insert(hash, slot)
   @count += 1
+  @connections = proof_only(@connections.with_item_at(slot, connection))
+  @uses = proof_only(@uses.with_item_at(slot, use))
   slot
 }
 
 pub fn Entries.remove(edit self, slot: Slot) {
+  proved require @has_slot(slot) and @connections[slot] is not none
+
+  claim @connections == (old @connections).with_item_at(slot, none)
+  claim @uses == (old @uses).with_item_at(slot, none) and @count == old @count - 1
+
   connection = @connection(slot)
+  hash = @outward_hash(connection.outgoing())
   if not @layout.is_perfect() {
     home = @layout.home(connection.protocol, connection.public)
     @spills.remove(slot, home / slots_per_bucket, bucket => bucket == slot / slots_per_bucket)
   }
 
-  @outward.remove(@outward_hash(connection.outgoing()), slot)
+  @outward.remove(hash, slot)
   @slots[slot] = vacant_entry
   @count -= 1
+  @connections = proof_only(@connections.with_item_at(slot, none))
+  @uses = proof_only(@uses.with_item_at(slot, none))
+}
+
+inline fn Entries.sends(self, slot: Slot, packet: Packet) -> Bool {
+  claim result
+    == (@has_slot(slot) and @connections[slot] is some(stored) and stored.outgoing() == packet)
+  claim never panics
+
+  @has_slot(slot) and not @slots[slot].is_vacant() and @slots[slot].outgoing() == packet
 }
 
 inline fn Entries.receives(self, slot: Slot, packet: Packet) -> Bool {
+  claim @has_slot(slot)
+    and result == (@connections[slot] is some(stored) and stored.incoming() == packet)
+
   not @slots[slot].is_vacant() and @connection(slot).incoming() == packet
+}
+
+inline fn find_room(edit spills: Spills, slots: [Entry], home: Slot) -> Slot {
+  proved require slots.size == spills.bucket_count() * slots_per_bucket and home < slots.size
+  proved require spills.trips.size == slots.size
+    and every slot in 0..slots.size { (slots[slot].key() is none) == (spills.trips[slot] is none) }
+
+  claim result < slots.size and slots[result].key() is none
+  claim spills.bucket_count() == (old spills).bucket_count()
+  claim spills.trips == (old spills.trips).with_item_at(result, Trip {
+    home: home / slots_per_bucket,
+    end: result / slots_per_bucket,
+  })
+
+  spills.add(home / slots_per_bucket, bucket => vacancy(slots, bucket, home)).1
 }
 
 // The home slot comes first, since it's the one that a burst guesses.
 fn vacancy(slots: [Entry], bucket: Int, home: Slot) -> Slot? {
+  require 0 <= bucket < slots.size / slots_per_bucket
+
+  claim if result is some(slot) {
+    slot / slots_per_bucket == bucket and slots[slot].key() is none
+  }
+
   if home / slots_per_bucket == bucket and slots[home].is_vacant() { return home }
   first_where(bucket, slot => slots[slot].is_vacant())
 }
@@ -132,4 +282,74 @@ inline fn first_where(bucket: Int, is_wanted: fn(Slot) -> Bool) -> Slot? {
   }
 
   none
+}
+
+// Whether two connections have the same packets from inside, or the same outside key.
+pub spec fn share_a_key(one: Connection, other: Connection) -> Bool {
+  one.outgoing() == other.outgoing()
+    or (one.protocol == other.protocol and one.public == other.public)
+}
+
+pub spec fn have_distinct_keys(connections: [Connection?]) -> Bool {
+  opaque
+
+  every slot in 0..connections.size {
+    every other_slot in 0..connections.size {
+      if connections[slot] is some(one)
+          and connections[other_slot] is some(other)
+          and share_a_key(one, other) {
+        slot == other_slot
+      }
+    }
+  }
+}
+
+spec fn are_dealt(addresses: [Ipv4], config: Config) -> Bool {
+  opaque
+
+  addresses.size == config.subscriber_count
+    and config.public_addresses.size > 0
+    and every number in 0..addresses.size {
+      addresses[number] == config.public_addresses[number % config.public_addresses.size]
+    }
+}
+
+spec fn hash_of(hasher: BucketHasher, packet: Packet) -> u64 {
+  opaque
+
+  hasher.hash(inside_key(packet))
+}
+
+// Whether the outward array has just these connections, each under its hash.
+spec fn is_indexed_outward(
+  connections: [Connection?],
+  hashes: [u64?],
+  hasher: BucketHasher,
+) -> Bool {
+  hashes.size == connections.size and every slot in 0..connections.size {
+    if connections[slot] is some(connection) {
+      hashes[slot] == hash_of(hasher, connection.outgoing())
+    } else {
+      hashes[slot] is none
+    }
+  }
+}
+
+// Whether each connection is in its home slot, or in a shared layout, at the end of a trip from it.
+spec fn is_indexed_inward(connections: [Connection?], trips: [Trip?], layout: Layout) -> Bool {
+  trips.size == connections.size and every slot in 0..connections.size {
+    if connections[slot] is some(connection) {
+      home = layout.home_of(connection.protocol, connection.public)
+      0 <= home < connections.size
+        and if layout.is_perfect() {
+          home == slot
+        } else {
+          trips[slot] is some(trip)
+            and trip.home == home / slots_per_bucket
+            and trip.end == slot / slots_per_bucket
+        }
+    } else {
+      layout.is_perfect() or trips[slot] is none
+    }
+  }
 }

@@ -16,13 +16,46 @@ pub type Entry {
   // In use, these are the time and the turn of the last use. Queued, they're the two links.
   order: [Int; 2],
 }
+  claim ((@inside_word >> 48) & 0xff) <= 1
 
 pub const vacant_entry = Entry { remote_word: 0, inside_word: 0, order: [0, 0] }
+
+// What an entry keeps of its connection.
+pub data EntryKey { outgoing: Packet, public_port: u16 }
+
+pub spec fn key_of(connection: Connection) -> EntryKey {
+  EntryKey { outgoing: connection.outgoing(), public_port: connection.public.port }
+}
+
+// These three let a proof read an entry without looking at its bits.
+pub spec fn Entry.key(self) -> EntryKey? {
+  opaque
+
+  if @is_vacant() {
+    none
+  } else {
+    EntryKey { outgoing: @outgoing(), public_port: @public_port() }
+  }
+}
+
+pub spec fn Entry.use(self) -> Use? {
+  opaque
+
+  if @is_in_use() { @last_use() } else { none }
+}
+
+pub spec fn Entry.links(self) -> (Link, Link) {
+  opaque
+
+  (@link(:by_pool), @link(:by_subscriber))
+}
 
 const endpoint_mask: u64 = (1 << 48) - 1
 const state_mask: u64 = u64(0xff) << 56
 
 pub inline fn Entry.new(connection: Connection, use: Use) -> Entry {
+  claim result.key() == key_of(connection) and result.use() == use
+
   Entry {
     remote_word: pack(connection.remote, connection.public.port),
     inside_word: pack_inside(connection.inside, connection.protocol),
@@ -41,21 +74,39 @@ pub inline fn Entry.inside(self) -> Endpoint { endpoint_in(@inside_word) }
 pub inline fn Entry.remote(self) -> Endpoint { endpoint_in(@remote_word) }
 pub inline fn Entry.public_port(self) -> u16 { u16(@remote_word >> 48) }
 
+pub inline fn Entry.outgoing(self) -> Packet {
+  Packet { protocol: @protocol(), source: @inside(), destination: @remote() }
+}
+
 // Whether it's in use, and is the connection of this packet from inside.
 pub inline fn Entry.sends(self, packet: Packet) -> Bool {
+  claim result == (@use() is not none and @key()?.outgoing == packet)
+
   @inside_word == pack_inside(packet.source, packet.protocol)
     and (@remote_word & endpoint_mask) == pack(packet.destination, 0)
 }
 
 // The same for a packet from outside, in all but its public address.
 pub inline fn Entry.expects(self, packet: Packet) -> Bool {
+  claim result
+    == (@use() is not none
+      and @key() is some(key)
+      and key.outgoing.protocol == packet.protocol
+      and key.outgoing.destination == packet.source
+      and key.public_port == packet.destination.port)
+
   @remote_word == pack(packet.source, packet.destination.port)
     and (@inside_word >> 48) == (bits_of(:in_use) >> 48) + u64(Int(packet.protocol))
 }
 
 // These two are for an entry that's in use.
 pub inline fn Entry.last_use(self) -> Use { Use { micros: @order[0], turn: @order[1] } }
-pub inline fn Entry.set_last_use(edit self, use: Use) { @order = [use.micros, use.turn] }
+
+pub inline fn Entry.set_last_use(edit self, use: Use) {
+  claim @key() == (old self).key() and (@use() == use or (old self).use() is none)
+
+  @order = [use.micros, use.turn]
+}
 
 // Returns none unless it's in use, by a connection of this protocol.
 pub inline fn Entry.last_use_as(self, protocol: Protocol) -> Use? {
@@ -63,6 +114,8 @@ pub inline fn Entry.last_use_as(self, protocol: Protocol) -> Use? {
 }
 
 pub fn Entry.mark_queued(edit self) {
+  claim @use() is none and (@key() == (old self).key() or (old self).key() is none)
+
   @inside_word = (@inside_word & ~state_mask) | bits_of(:queued)
 }
 
@@ -72,6 +125,10 @@ pub fn Entry.link(self, chain: Chain) -> Link {
 }
 
 pub fn Entry.set_link(edit self, chain: Chain, link: Link) {
+  claim @links().0 == if chain == :by_pool { link } else { (old self).links().0 }
+  claim @links().1 == if chain == :by_subscriber { link } else { (old self).links().1 }
+  claim @key() == (old self).key() and (@use() is none) == ((old self).use() is none)
+
   @order[Int(chain)] = Int.wrap((u64(link.previous) << 32) | link.next)
 }
 

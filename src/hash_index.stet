@@ -126,12 +126,7 @@ inline fn HashIndex.find_in(self, at: Int, hash: u64, has_key: fn(Slot) -> Bool)
     }
   }
 
-  prove every slot in u32(0)..@slot_count {
-    (lane_for(hash, slot, @tag_mask) ^ @tag_of(hash)) == slot
-  } by {
-    lane_keeps_slot(hash, slot, @tag_mask, @slot_count)
-  }
-
+  proof tag_leads_to_slot(self, at, hash)
   if @first_match(at, hash) >= @slot_count { return none }
   for lane in @buckets[at] {
     slot = lane ^ @tag_of(hash)
@@ -224,4 +219,21 @@ proof fn lane_keeps_slot(hash: u64, slot: Slot, tag_mask: u32, slot_count: u32) 
   claim lane_for(hash, slot, tag_mask) != vacant
   claim slot_in(lane_for(hash, slot, tag_mask), tag_mask) == slot
   claim (lane_for(hash, slot, tag_mask) ^ (u32.wrap(hash) & tag_mask)) == slot
+}
+
+// Taking a hash's tag off a bucket's lanes gives each of that hash's slots there, and no slot that
+// isn't in the index.
+proof fn tag_leads_to_slot(index: HashIndex, at: Int, hash: u64) {
+  require 0 <= at < index.buckets.size
+
+  claim every lane in index.buckets[at] {
+    slot = lane ^ index.tag_of(hash)
+    slot >= index.slot_count or index.hashes[slot] is not none
+  }
+
+  claim every slot in 0..index.hashes.size {
+    if index.hashes[slot] == hash and index.spills.trips[slot]?.end == at {
+      (index.buckets[at][index.lane_of[slot]] ^ index.tag_of(hash)) == slot
+    }
+  }
 }

@@ -10,37 +10,150 @@ pub data Link { previous: Slot = 0, next: Slot = 0 }
 pub type Chain = by_pool | by_subscriber
 
 pub trait Linked {
+  spec has_links(self, slot: Int) -> Bool
+  spec links(self, chain: Chain) -> [Link]
+
+  // Whether nothing has changed but this chain's links.
+  spec is_relinked(self, before: Self, chain: Chain) -> Bool
+
   link(self, chain: Chain, slot: Slot) -> Link
+    claim if @has_links(slot) { @links(chain).get(slot) == result }
+
   set_link(edit self, chain: Chain, slot: Slot, link: Link)
+    proved require @has_links(slot) and slot < @links(chain).size
+    claim @links(chain) == (old self).links(chain).with_item_at(slot, link)
+    claim @is_relinked(old self, chain)
+    claim every other: Slot { @has_links(other) == (old self).has_links(other) }
 }
 
-pub type Queues { chain: Chain, fronts: List<Slot?> }
+// It rises from a queue's front to its back, which shows that the queue is a single ring.
+spec data Rank { value: Int = 0 }
 
-pub fn Queues.new(chain: Chain, queue_count: Size) -> Queues {
-  Queues { chain, fronts: List<Slot?>.filled(queue_count, none) }
+pub type Queues {
+  pub readonly chain: Chain,
+  pub readonly fronts: List<Slot?>,
+
+  // The queue that each slot is in.
+  pub readonly members: ProofOnly<List<u32?>>,
+  ranks: ProofOnly<List<Rank>>,
+}
+  claim @ranks.size == @members.size
+  claim every queue in 0..@fronts.size {
+    if @fronts[queue] is some(front) {
+      front < @members.size and @members[front] is some(own) and own == queue
+    }
+  }
+  claim every slot in 0..@members.size {
+    if @members[slot] is some(queue) { queue < @fronts.size and @fronts[queue] is not none }
+  }
+
+pub fn Queues.new(chain: Chain, queue_count: Size, _slot_count: u32) -> Queues {
+  claim result.chain == chain and result.members.size == _slot_count
+  claim every slot in 0.._slot_count { result.members[slot] is none }
+
+  Queues {
+    chain,
+    fronts: List<Slot?>.filled(queue_count, none),
+    members: proof_only(List<u32?>.filled(_slot_count, none)),
+    ranks: proof_only(range_list(0, _slot_count).map(_ => Rank {})),
+  }
 }
 
 pub fn Queues.front(self, queue: u32) -> Slot? { @fronts[queue] }
 
-// The slot mustn't be in any of these queues.
 pub fn Queues.push_back<T: Linked>(edit self, edit slots: T, queue: u32, slot: Slot) {
+  proved require @are_rings(slots.links(@chain)) and slot < @members.size and @members[slot] is none
+  proved require every other in 0..@members.size {
+    if other == slot or @members[other] is not none { slots.has_links(other) }
+  }
+
+  claim @members == (old @members).with_item_at(slot, queue)
+  claim slots.is_relinked(old slots, @chain)
+  claim @are_rings(slots.links(@chain))
+
   front = @fronts[queue] else slot
   back = if front == slot { slot } else { slots.link(@chain, front).previous }
-  @join(edit slots, back, slot)
-  @join(edit slots, slot, front)
+  join(edit slots, @chain, back, slot)
+  join(edit slots, @chain, slot, front)
   @fronts[queue] = front
+  @members = proof_only(@members.with_item_at(slot, queue))
+  @ranks = proof_only(@ranks.with_item_at(slot, Rank { value: max(0, @ranks[back].value + 1) }))
 }
 
-// The slot has to be in this queue.
 pub fn Queues.remove<T: Linked>(edit self, edit slots: T, queue: u32, slot: Slot) {
+  proved require @are_rings(slots.links(@chain))
+    and slot < @members.size
+    and @members[slot] == queue
+  proved require every other in 0..@members.size {
+    if @members[other] is not none { slots.has_links(other) }
+  }
+
+  claim @members == (old @members).with_item_at(slot, none)
+  claim slots.is_relinked(old slots, @chain)
+  claim @are_rings(slots.links(@chain))
+
   Link { previous, next } = slots.link(@chain, slot)
-  @join(edit slots, previous, next)
+  proof if @fronts[queue] == slot and next == slot {
+    prove every other in 0..@members.size { other == slot or @members[other] != queue } by {
+      is_alone(self, slots.links(@chain), queue, slot, other)
+    }
+  }
+
+  join(edit slots, @chain, previous, next)
   if @fronts[queue] == slot {
     @fronts[queue] = if next == slot { none } else { next }
   }
+
+  @members = proof_only(@members.with_item_at(slot, none))
 }
 
-fn Queues.join<T: Linked>(self, edit slots: T, previous: Slot, next: Slot) {
-  slots.set_link(@chain, previous, Link { ..slots.link(@chain, previous), next })
-  slots.set_link(@chain, next, Link { ..slots.link(@chain, next), previous })
+fn join<T: Linked>(edit slots: T, chain: Chain, previous: Slot, next: Slot) {
+  spec before = (old slots).links(chain)
+
+  proved require slots.has_links(previous) and slots.has_links(next)
+  proved require previous < before.size and next < before.size
+
+  claim slots.is_relinked(old slots, chain) and slots.links(chain).size == before.size
+  claim every slot in 0..before.size {
+    link = slots.links(chain)[slot]
+    link.next == (if slot == previous { next } else { before[slot].next })
+      and link.previous == (if slot == next { previous } else { before[slot].previous })
+  }
+
+  slots.set_link(chain, previous, Link { ..slots.link(chain, previous), next })
+  slots.set_link(chain, next, Link { ..slots.link(chain, next), previous })
+}
+
+// Whether these links join the slots of each queue into one ring.
+pub spec fn Queues.are_rings(self, links: [Link]) -> Bool {
+  opaque
+
+  links.size == @members.size and every slot in 0..links.size {
+    if @members[slot] is some(queue) {
+      Link { previous, next } = links[slot]
+      previous < links.size
+        and @members[previous] == queue
+        and links[previous].next == slot
+        and next < links.size
+        and @members[next] == queue
+        and links[next].previous == slot
+        and @ranks[slot].value >= 0
+        and (@fronts[queue] == u32(slot) or @ranks[previous].value < @ranks[slot].value)
+    }
+  }
+}
+
+// A front that's linked to itself is the only slot in its queue.
+proof fn is_alone(queues: Queues, links: [Link], queue: u32, front: Slot, other: Int) {
+  require queues.are_rings(links), links.size == queues.members.size, 0 <= other < links.size
+  require queue < queues.fronts.size
+    and queues.fronts[queue] == front
+    and links[front].next == front
+  decreases max(0, queues.ranks[other].value)
+
+  claim other == front or queues.members[other] != queue
+
+  if other != front and queues.members[other] == queue {
+    is_alone(queues, links, queue, front, links[other].previous)
+  }
 }
