@@ -69,7 +69,8 @@ pub type Table {
   // A packet only stamps its entry with the time and the next turn. These trees find the entries
   // that have expired, oldest first. Each has only one protocol, and so one timeout.
   ages: List<AgeTree>,
-  last_turn: Int = 0,
+  turn_count: Int = 0,
+  times: ProofOnly<List<Int>> = proof_only([]),  // The time of each turn.
 
   // A connection that's been found to have expired waits in two queues, in order of last use.
   by_subscriber: Queues,
@@ -335,8 +336,10 @@ inline fn Table.keep_alive(edit self, slot: Int, protocol: Protocol) -> ignorabl
 }
 
 inline fn Table.next_use(edit self) -> Use {
-  @last_turn += 1
-  Use { micros: @now.micros(), turn: @last_turn }
+  use = Use { micros: @now.micros(), turn: @turn_count }
+  @turn_count += 1
+  @times = proof_only(@times + [use.micros])
+  use
 }
 
 fn Table.open(edit self, packet: Packet) -> Slot fails Refusal {
@@ -350,7 +353,7 @@ fn Table.open(edit self, packet: Packet) -> Slot fails Refusal {
   use = @next_use()
   slot = @entries.insert(Connection { protocol, inside: source, public, remote: destination }, use)
   @ports_held[u32(subscriber)] += 1
-  @ages[@entries.layout.region_of(pool)].add(slot, use)
+  @ages[@entries.layout.region_of(pool)].add(slot, use, @times)
   slot
 }
 
@@ -403,7 +406,7 @@ fn Table.queue_next_expired(edit self, pool: u32) -> Bool {
 
     is_still_idle = @entries.slots[oldest.slot].last_use_as(protocol) == oldest.use
     if is_still_idle { @queue(oldest.slot) }
-    @ages[tree].look_again(slot => @entries.slots[slot].last_use_as(protocol))
+    @ages[tree].look_again(@times, slot => @entries.slots[slot].last_use_as(protocol))
     @ages[tree].prefetch(slot => @entries.slots.prefetch(slot))
     if is_still_idle { return true }
   }

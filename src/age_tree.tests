@@ -12,7 +12,7 @@ test "it leads to the slots in order of last use" (slot_count: SlotCount, seed: 
       0 => uses[slot] = none
       1 => {
         while tree.oldest() != nothing and uses[tree.oldest().slot] != tree.oldest().use {
-          tree.look_again(other => uses[other])
+          tree.look_again(proof_only([]), other => uses[other])
         }
 
         expect tree.oldest().use
@@ -21,7 +21,7 @@ test "it leads to the slots in order of last use" (slot_count: SlotCount, seed: 
       }
       else => {
         use = Use { micros: turn / 10, turn }
-        if uses[slot] is none { tree.add(slot, use) }
+        if uses[slot] is none { tree.add(slot, use, proof_only([])) }
         uses[slot] = use
       }
     }

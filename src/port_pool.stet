@@ -10,12 +10,18 @@ const word_count = 65_536 / 64
 // With nine ports in ten taken, these probes still place four connections in five.
 const probe_count = 16
 
-pub type PortPool { range: PortRange, free_bits: [u64; word_count], pub readonly free_count: Size }
+pub type PortPool {
+  pub readonly range: PortRange,
+  free_bits: [u64; word_count],
+  pub readonly free_count: Size,
+}
   claim every port: u16 {
     if @is_free(port) { @range.first <= port <= @range.last }
   }
 
 pub fn PortPool.new(range: PortRange) -> PortPool {
+  claim result.range == range and result.free_count == range.count()
+
   var pool = PortPool { range, free_bits: [0; word_count], free_count: 0 }
   for port in range.first..=range.last { pool.release(port) }
   pool
@@ -29,7 +35,7 @@ pub fn PortPool.prefetch(self, port: u16) { @free_bits.prefetch(port / 64) }
 pub fn PortPool.acquire(edit self, hash: u64) -> u16 {
   require @free_count > 0
 
-  claim @range.first <= result <= @range.last
+  claim @range.first <= result <= @range.last and @free_count == old @free_count - 1
   claim (old self).is_free(result) and not @is_free(result)
   claim every other: u16 {
     other == result or @is_free(other) == (old self).is_free(other)
@@ -44,6 +50,7 @@ pub fn PortPool.acquire(edit self, hash: u64) -> u16 {
 pub fn PortPool.release(edit self, port: u16) {
   require @range.first <= port <= @range.last and not @is_free(port)
 
+  claim @free_count == old @free_count + 1
   claim every other: u16 {
     @is_free(other) == (other == port or (old self).is_free(other))
   }
