@@ -3,15 +3,18 @@
 
 pub module
 
-import ./src/age_tree { AgeTree, Use }
+part src/rules, src/invariants
+
+import ./src/age_tree { AgeTree, Use, oldest_is_no_later, sightings_stay_real }
 import ./src/burst { Burst, burst_size, lookahead }
 import ./src/config as configs
 import ./src/entries { Entries }
 import ./src/hash_index { Slot }
 import ./src/hashes { BucketHasher, Secret, port_hash }
+import ./src/layout { Layout, home_is_in_region }
 import ./src/packets
 import ./src/port_pool { PortPool }
-import ./src/queues { Queues }
+import ./src/queues { Chain, Queues }
 
 pub type Config = configs.Config
 pub type ConfigError = configs.ConfigError
@@ -78,11 +81,30 @@ pub type Table {
 
   // Scratch space for `apply_all`, kept here so that a short batch doesn't have to clear it.
   burst: Burst = Burst.new(),
+
+  // The live connection in each slot, which is all that the rules in src/rules.stet speak of.
+  leases: ProofOnly<List<Lease?>>,
 }
   claim every pub method { @now >= old @now }
   claim @now >= 0s
   claim @cutoffs[0].micros() == @now.micros() - @config.tcp_timeout.micros()
   claim @cutoffs[1].micros() == @now.micros() - @config.udp_timeout.micros()
+  claim @entries.layout.config == @config and @entries.count <= @config.capacity
+  claim @pools.size == 2 * @config.public_addresses.size
+    and @ports_held.size == @config.subscriber_count
+  claim are_leased(@leases, @entries.connections, @entries.uses, @config, @now.micros())
+  claim are_taken(@pools, @entries.connections, @config)
+  claim are_counted(@ports_held, @entries.connections, @config, @port_limit)
+  claim @by_pool.chain == :by_pool and @by_pool.are_rings(@entries.pool_links)
+  claim @by_subscriber.chain == :by_subscriber
+    and @by_subscriber.are_rings(@entries.subscriber_links)
+  claim are_queued(@by_pool.members, :by_pool, @entries.connections, @entries.uses, @config)
+  claim are_queued(
+    @by_subscriber.members, :by_subscriber, @entries.connections, @entries.uses, @config,
+  )
+  claim @times.size == @turn_count and are_timed(@times, @entries.uses, @now.micros())
+  claim cover_regions(@ages, @times, @entries.layout)
+  claim are_watched(@ages, @entries.connections, @entries.uses, @entries.layout)
 
 // A subscriber's position in the block of inside addresses.
 type Subscriber = distinct u32
@@ -119,6 +141,7 @@ pub fn Table.new(take config: Config, secret: [u8]) -> Table fails ConfigError {
       u32(entries.slots.size),
     ),
     by_pool: Queues.new(:by_pool, pool_count, u32(entries.slots.size)),
+    leases: proof_only(entries.connections.map(_ => no_lease())),
     entries,
     config,
   }
@@ -160,6 +183,13 @@ pub fn Table.apply_all(edit self, events: [Event], report: fn(Size, Outcome)) {
 // is, so that events which arrive out of order can't revive an expired connection.
 pub fn Table.advance_to(edit self, now: Duration) {
   @now = max(@now, now)
+  @leases = proof_only(
+    @leases.map(held => if held is some(lease) and @now.micros() < lease.expiry {
+      held
+    } else {
+      none
+    })
+  )
   @cutoffs = cutoffs_at(@now, @config)
 }
 
@@ -235,6 +265,8 @@ pub fn Table.close(edit self, packet: Packet) -> Connection? {
 // are left.
 pub fn Table.sweep(edit self, dose: Size) -> ignorable Size {
   claim result <= dose and @stored_count() == (old self).stored_count() - result
+  claim result == dose or @stored_count() == @snapshot().live_count(:everyone)
+  claim @leases == old @leases and @has_added_none(old self)
   claim before Table.remove(table, slot) { not table.is_fresh(slot) }
   claim before Table.queue(table, slot) { not table.is_fresh(slot) }
   claim never uses Entries.remove except [Table.remove]
@@ -244,9 +276,18 @@ pub fn Table.sweep(edit self, dose: Size) -> ignorable Size {
 
   var removed = 0
   for pool in u32(0)..u32(@pools.size) {
-    while removed < dose and @remove_if_expired(@oldest_expired_in(pool)) { removed += 1 }
+    invariant @has_swept(old self, removed) and 0 <= removed <= dose
+    invariant removed == dose or @has_no_expired_before(pool)
+
+    while removed < dose and @remove_one_expired_in(pool) {
+      invariant @has_swept(old self, removed) and 0 <= removed <= dose
+      invariant removed == dose or @has_no_expired_before(pool)
+
+      removed += 1
+    }
   }
 
+  proof live_are_stored(self, :everyone)
   removed
 }
 
@@ -306,10 +347,14 @@ fn Table.search_inward(edit self, packet: Packet) -> Packet fails Refusal {
 }
 
 fn Table.unless_expired(self, found: Slot?) -> Slot? {
+  claim result == if found is some(slot) and @leases[slot] is not none { found } else { none }
+
   if @has_expired(try found) { none } else { found }
 }
 
 inline fn Table.has_expired(self, slot: Slot) -> Bool {
+  claim slot < @leases.size and result == (@leases[slot] is none) and result != @is_fresh(slot)
+
   entry = @entries.slots[slot]
   not entry.is_in_use() or @is_too_old(entry.last_use(), entry.protocol())
 }
@@ -319,6 +364,18 @@ inline fn Table.is_too_old(self, use: Use, protocol: Protocol) -> Bool {
 }
 
 fn Table.remove_if_expired(edit self, found: Slot?) -> ignorable Bool {
+  proved require if found is some(slot) { @stores(slot) }
+
+  claim result == (found is some(slot) and (old @leases)[slot] is none)
+  claim before Table.remove(table, slot) { not table.is_fresh(slot) }
+  claim @leases == old @leases and @entries.count == old @entries.count - Int(result)
+  claim @entries.connections
+    == if result and found is some(slot) {
+      (old @entries.connections).with_item_at(slot, none)
+    } else {
+      old @entries.connections
+    }
+
   slot = found else return false
   if not @has_expired(slot) { return false }
   @remove(slot)
@@ -327,60 +384,162 @@ fn Table.remove_if_expired(edit self, found: Slot?) -> ignorable Bool {
 
 // Notes a packet of a connection that's in use, or returns false if it has expired.
 inline fn Table.keep_alive(edit self, slot: Int, protocol: Protocol) -> ignorable Bool {
+  proved require @stores(slot)
+    and @entries.uses[slot] is not none
+    and @entries.connections[slot]?.protocol == protocol
+
+  claim result == ((old @leases)[slot] is not none)
+  claim @leases == if result { (old self).leases_renewing(slot) } else { old @leases }
+
   use = @entries.slots[slot].last_use()
+  prove @entries.uses[slot] == use
   if @is_too_old(use, protocol) { return false }
 
   // Only a connection's first packet at each time changes its place in the order.
-  if use.micros != @now.micros() { @entries.set_last_use(slot, @next_use()) }
+  if use.micros != @now.micros() {
+    @entries.set_last_use(slot, @next_use())
+    @leases =
+      proof_only(@leases.with_item_at(slot, new_lease(@config, @entries.connections[slot], @now)))
+  }
+
   true
 }
 
 inline fn Table.next_use(edit self) -> Use {
+  claim result.micros == @now.micros() and result.turn == old @times.size
+  claim @times == old @times + [result.micros]
+
   use = Use { micros: @now.micros(), turn: @turn_count }
+  prove every region in 0..@ages.size { @ages[region].has_seen_only(@times + [use.micros]) } by {
+    sightings_stay_real(@ages[region], @times, use.micros)
+  }
+
   @turn_count += 1
   @times = proof_only(@times + [use.micros])
   use
 }
 
 fn Table.open(edit self, packet: Packet) -> Slot fails Refusal {
-  Packet { protocol, source, destination } = packet
-  subscriber = @subscriber_at(source.address) else fail :not_a_subscriber
-  pool = @pool_of(subscriber, protocol)
-  @make_room(subscriber, pool)
+  spec refusal = (old self).snapshot().refusal(packet.source.address, packet.protocol)
 
+  proved require every slot in 0..@entries.slots.size {
+    if @entries.connections[slot] is some(stored) { stored.outgoing() != packet }
+  }
+
+  claim if fails why { refusal == why and @leases == old @leases }
+  claim if succeeds {
+    refusal is none
+      and @stores(result)
+      and (old @leases)[result] is none
+      and @entries.connections[result] is some(connection)
+      and connection.outgoing() == packet
+      and @leases == (old @leases).with_item_at(result, new_lease(@config, connection, @now))
+  }
+
+  subscriber = @subscriber_at(packet.source.address) else fail :not_a_subscriber
+  pool = @pool_of(subscriber, packet.protocol)
+  prove pool == @config.pool_of(packet.source.address, packet.protocol)
+  @make_room(subscriber, pool)
+  @store(packet, subscriber, pool)
+}
+
+inline fn Table.store(edit self, packet: Packet, subscriber: Subscriber, pool: u32) -> Slot {
+  proved require @config.is_subscriber(packet.source.address)
+    and u32(subscriber) == @config.number_of(packet.source.address)
+  proved require pool == @config.pool_of(packet.source.address, packet.protocol)
+  proved require @ports_held[u32(subscriber)] < @port_limit and @entries.count < @config.capacity
+  proved require every slot in 0..@entries.slots.size {
+    if @entries.connections[slot] is some(stored) { stored.outgoing() != packet }
+  }
+
+  claim @stores(result)
+    and (old @leases)[result] is none
+    and @entries.connections[result] is some(connection)
+    and connection.outgoing() == packet
+    and @leases == (old @leases).with_item_at(result, new_lease(@config, connection, @now))
+
+  Packet { protocol, source, destination } = packet
+  use = @next_use()
   public_address = @config.public_addresses[Int(pool) / protocol_count]
   public = public_address.at(@pools[pool].acquire(port_hash(@secret, packet)))
-  use = @next_use()
-  slot = @entries.insert(Connection { protocol, inside: source, public, remote: destination }, use)
+  connection = Connection { protocol, inside: source, public, remote: destination }
+  proof home_is_in_region(@entries.layout, connection)
+  spec before = @entries.connections
+  slot = @entries.insert(connection, use)
+  proof one_slot_changes_counts(before, @config, slot, connection)
   @ports_held[u32(subscriber)] += 1
   @ages[@entries.layout.region_of(pool)].add(slot, use, @times)
+  @leases = proof_only(@leases.with_item_at(slot, new_lease(@config, connection, @now)))
   slot
 }
 
 // Where a limit is reached, an expired connection that counts against it gives way. So a refusal
 // never depends on how much has been swept.
 fn Table.make_room(edit self, subscriber: Subscriber, pool: u32) fails Refusal {
+  spec before = (old self).snapshot()
+  spec own = Group.subscriber(u32(subscriber))
+
+  claim @leases == old @leases and @has_added_none(old self)
+  claim if before.live_count(own) >= @port_limit {
+    fails :subscriber_at_limit
+  } else if before.live_count(:pool(pool)) >= @config.ports.count() {
+    fails :no_free_port
+  } else if before.live_count(:everyone) >= @config.capacity {
+    fails :table_full
+  } else {
+    succeeds and @ports_held[u32(subscriber)] < @port_limit and @entries.count < @config.capacity
+  }
+
   if @ports_held[u32(subscriber)] == @port_limit and not @remove_one_expired_of(subscriber) {
     fail :subscriber_at_limit
   }
 
-  if @pools[pool].free_count == 0 and not @remove_if_expired(@oldest_expired_in(pool)) {
-    fail :no_free_port
-  }
-
+  proof live_are_stored(self, own)
+  spec with_room = self
+  prove before.live_count(own) < @port_limit and @stored_count_in(own) < @port_limit
+  if @pools[pool].free_count == 0 and not @remove_one_expired_in(pool) { fail :no_free_port }
+  proof live_are_stored(self, :pool(pool))
+  prove before.live_count(:pool(pool)) < @config.ports.count()
+  proof live_are_stored(self, :everyone)
   if @entries.count == @config.capacity and @sweep(1) == 0 { fail :table_full }
+  proof live_are_stored(self, :everyone)
+  proof fewer_are_stored(self, with_room, own)
 }
 
 fn Table.remove_one_expired_of(edit self, subscriber: Subscriber) -> Bool {
-  for protocol in Protocol.all {
-    if @remove_if_expired(@oldest_expired_of(subscriber, protocol)) { return true }
+  claim @made_room(old self, :subscriber(u32(subscriber)), result)
+
+  spec before = @entries.connections
+  found = @oldest_expired_of(subscriber, :tcp) else @oldest_expired_of(subscriber, :udp)
+  proof if found is some(slot) {
+    one_slot_changes_counts(before, @config, slot, none)
+  } else {
+    live_are_stored(self, :subscriber(u32(subscriber)))
   }
 
-  false
+  @remove_if_expired(found)
+}
+
+fn Table.remove_one_expired_in(edit self, pool: u32) -> Bool {
+  claim @made_room(old self, :pool(pool), result)
+
+  found = @oldest_expired_in(pool)
+  proof if found is some(slot) {
+    one_slot_changes_counts(@entries.connections, @config, slot, none)
+  } else {
+    live_are_stored(self, :pool(pool))
+  }
+
+  @remove_if_expired(found)
 }
 
 fn Table.oldest_expired_in(edit self, pool: u32) -> Slot? {
-  for _ in 0..@entries.count {
+  claim @stores_the_same(old self) and @is_expired_for(result, :by_pool, pool)
+
+  proof in_use_are_stored(self)
+  for done in 0..@entries.count {
+    invariant @stores_the_same(old self) and @in_use_count() <= @entries.count - done
+
     if @by_pool.front(pool) is not none or not @queue_next_expired(pool) { break }
   }
 
@@ -388,25 +547,42 @@ fn Table.oldest_expired_in(edit self, pool: u32) -> Slot? {
 }
 
 fn Table.oldest_expired_of(edit self, subscriber: Subscriber, protocol: Protocol) -> Slot? {
+  claim @stores_the_same(old self)
+    and @is_expired_for(result, :by_subscriber, 2 * u32(subscriber) + Int(protocol))
+
   (queue, pool) = (queue_of(subscriber, protocol), @pool_of(subscriber, protocol))
-  for _ in 0..@entries.count {
+  proof in_use_are_stored(self)
+  for done in 0..@entries.count {
+    invariant @stores_the_same(old self) and @in_use_count() <= @entries.count - done
+
     if @by_subscriber.front(queue) is not none or not @queue_next_expired(pool) { break }
   }
+
+  proof front_is_expired(self, subscriber, protocol, pool)
 
   @by_subscriber.front(queue)
 }
 
 // Moves the oldest connection of a pool's tree to the queues if it has expired, and says if it had.
 fn Table.queue_next_expired(edit self, pool: u32) -> Bool {
+  claim @stores_the_same(old self) and @in_use_count() == (old self).in_use_count() - Int(result)
+  claim result or @has_queued_all_expired(pool)
+  claim before Table.queue(table, slot) { not table.is_fresh(slot) }
+
   protocol = Protocol.all[pool % protocol_count]
   tree = @entries.layout.region_of(pool)
   for _ in 0..=@ages[tree].block_count {
-    oldest = @ages[tree].oldest()
-    if not @is_too_old(oldest.use, protocol) { return false }
+    invariant @stores_the_same(old self) and @entries.uses == old @entries.uses
 
-    is_still_idle = @entries.slots[oldest.slot].last_use_as(protocol) == oldest.use
+    oldest = @ages[tree].oldest()
+    if not @is_too_old(oldest.use, protocol) {
+      proof none_is_older(self, pool, protocol)
+      return false
+    }
+
+    is_still_idle = @entries.last_use_as(oldest.slot, protocol) == oldest.use
     if is_still_idle { @queue(oldest.slot) }
-    @ages[tree].look_again(@times, slot => @entries.slots[slot].last_use_as(protocol))
+    @look_again(tree, protocol)
     @ages[tree].prefetch(slot => @entries.slots.prefetch(slot))
     if is_still_idle { return true }
   }
@@ -414,11 +590,23 @@ fn Table.queue_next_expired(edit self, pool: u32) -> Bool {
   panic("a block that's just been looked at shows its oldest connection")
 }
 
+inline fn Table.look_again(edit self, tree: u32, protocol: Protocol) {
+  proved require tree % protocol_count == Int(protocol)
+
+  entries = @entries
+  @ages[tree].look_again(@times, slot => entries.last_use_as(slot, protocol))
+}
+
 fn Table.queue(edit self, slot: Slot) {
-  @entries.mark_queued(slot)
+  proved require @stores(slot) and @entries.uses[slot] is not none and @leases[slot] is none
+
+  claim @stores_the_same(old self) and @entries.uses == (old @entries.uses).with_item_at(slot, none)
+
   connection = @entries.connection(slot)
-  subscriber = @owner_of(connection)
-  pool = @pool_of(subscriber, connection.protocol)
+  (subscriber, pool) = @owner_and_pool_of(connection)
+  @entries.mark_queued(slot)
+  prove @by_subscriber.are_rings(@entries.subscriber_links)
+  prove @by_pool.are_rings(@entries.pool_links)
   @by_subscriber.push_back(edit @entries, queue_of(subscriber, connection.protocol), slot)
   @by_pool.push_back(edit @entries, pool, slot)
 
@@ -428,9 +616,16 @@ fn Table.queue(edit self, slot: Slot) {
 }
 
 fn Table.remove(edit self, slot: Slot) -> ignorable Connection {
+  proved require @stores(slot)
+
+  claim (old @entries.connections)[slot] == result and @entries.count == old @entries.count - 1
+  claim @entries.connections == (old @entries.connections).with_item_at(slot, none)
+  claim @leases == (old @leases).with_item_at(slot, none)
+
   connection = @entries.connection(slot)
-  subscriber = @owner_of(connection)
-  pool = @pool_of(subscriber, connection.protocol)
+  (subscriber, pool) = @owner_and_pool_of(connection)
+  proof one_slot_changes_counts(@entries.connections, @config, slot, none)
+  prove @entries.slots[slot].is_in_use() == (@entries.uses[slot] is not none)
   if not @entries.slots[slot].is_in_use() {
     @by_subscriber.remove(edit @entries, queue_of(subscriber, connection.protocol), slot)
     @by_pool.remove(edit @entries, pool, slot)
@@ -439,6 +634,7 @@ fn Table.remove(edit self, slot: Slot) -> ignorable Connection {
   @entries.remove(slot)
   @pools[pool].release(connection.public.port)
   @ports_held[u32(subscriber)] -= 1
+  @leases = proof_only(@leases.with_item_at(slot, none))
   connection
 }
 
@@ -447,8 +643,13 @@ fn Table.subscriber_at(self, address: Ipv4) -> Subscriber? {
   if position < @config.subscriber_count { Subscriber(position) } else { none }
 }
 
-fn Table.owner_of(self, connection: Connection) -> Subscriber {
-  @subscriber_at(connection.inside.address) else panic("only a subscriber opens a connection")
+inline fn Table.owner_and_pool_of(self, connection: Connection) -> (Subscriber, u32) {
+  claim u32(result.0) == @config.number_of(connection.inside.address)
+  claim result.1 == @config.pool_of(connection.inside.address, connection.protocol)
+
+  owner =
+    @subscriber_at(connection.inside.address) else panic("only a subscriber opens a connection")
+  (owner, @pool_of(owner, connection.protocol))
 }
 
 fn Table.pool_of(self, subscriber: Subscriber, protocol: Protocol) -> u32 {
@@ -466,7 +667,9 @@ fn queue_of(subscriber: Subscriber, protocol: Protocol) -> u32 {
 
 // Whether a slot was last used less than its protocol's timeout ago.
 spec fn Table.is_fresh(self, slot: Slot) -> Bool {
-  if not @entries.slots[slot].is_in_use() { return false }
+  opaque
+
+  if slot >= @entries.slots.size or not @entries.slots[slot].is_in_use() { return false }
   idle = @now.micros() - @entries.slots[slot].last_use().micros
   match @entries.slots[slot].protocol() {
     :tcp => idle < @config.tcp_timeout.micros()

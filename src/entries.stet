@@ -7,7 +7,7 @@ import ./entry { Entry, inside_key, key_of, vacant_entry }
 import ./hash_index { HashIndex, Slot }
 import ./hashes { BucketHasher }
 import ./layout { Layout, home_is_exclusive, home_is_in_region, slots_per_bucket }
-import ./packets { Connection, Ipv4, Packet }
+import ./packets { Connection, Ipv4, Packet, Protocol }
 import ./queues { Chain, Link, Linked }
 import ./spills { Spills, Trip }
 
@@ -97,6 +97,14 @@ pub inline fn Entries.public_address_of(self, subscriber: Ipv4) -> Ipv4 {
   claim result == @layout.config.public_addresses[@layout.config.address_index_of(subscriber)]
 
   @public_addresses[Int(u32(subscriber)) - u32(@first_subscriber)]
+}
+
+// Returns none unless the slot is in use, by a connection of this protocol.
+pub inline fn Entries.last_use_as(self, slot: Slot, protocol: Protocol) -> Use? {
+  claim @has_slot(slot)
+    and result == if @connections[slot]?.protocol == protocol { @uses[slot] } else { none }
+
+  @slots[slot].last_use_as(protocol)
 }
 
 pub inline fn Entries.set_last_use(edit self, slot: Int, use: Use) {

@@ -1,0 +1,349 @@
+// How the table's counts, pools, queues and trees stay in step with its entries. It's all proof.
+part of conntable
+
+// Whether `leases` has just the stored connections that were used less than their timeout ago.
+spec fn are_leased(
+  leases: [Lease?],
+  connections: [Connection?],
+  uses: [Use?],
+  config: Config,
+  now: Int,
+) -> Bool {
+  leases.size == connections.size
+    and uses.size == connections.size
+    and every slot in 0..leases.size {
+      if connections[slot] is some(connection)
+          and uses[slot] is some(use)
+          and now < expiry_of(config, connection, use.micros) {
+        leases[slot] == Lease { connection, expiry: expiry_of(config, connection, use.micros) }
+      } else {
+        leases[slot] is none
+      }
+    }
+}
+
+spec fn stored_in(connections: [Connection?], config: Config, group: Group) -> Int {
+  opaque
+
+  connections.count(stored => stored is some(connection) and group.has(config, connection))
+}
+
+// Whether each pool has given out the ports of its stored connections, and no more.
+spec fn are_taken(pools: [PortPool], connections: [Connection?], config: Config) -> Bool {
+  opaque
+
+  (every pool in 0..pools.size {
+    pools[pool].range == config.ports
+      and pools[pool].free_count + stored_in(connections, config, :pool(pool))
+        == config.ports.count()
+  })
+    and every slot in 0..connections.size {
+      if connections[slot] is some(connection) {
+        pool = config.pool_of(connection.inside.address, connection.protocol)
+        0 <= pool < pools.size and not pools[pool].is_free(connection.public.port)
+      }
+    }
+}
+
+spec fn are_counted(
+  ports_held: [u32],
+  connections: [Connection?],
+  config: Config,
+  limit: Int,
+) -> Bool {
+  opaque
+
+  every number in 0..ports_held.size {
+    ports_held[number] == stored_in(connections, config, :subscriber(number))
+      and ports_held[number] <= limit
+  }
+}
+
+spec fn queue_for(config: Config, chain: Chain, connection: Connection) -> Int {
+  match chain {
+    :by_pool => config.pool_of(connection.inside.address, connection.protocol)
+    :by_subscriber => 2 * config.number_of(connection.inside.address) + Int(connection.protocol)
+  }
+}
+
+// Whether the queues have just the stored connections that aren't in use, each in its own queue.
+spec fn are_queued(
+  members: [u32?],
+  chain: Chain,
+  connections: [Connection?],
+  uses: [Use?],
+  config: Config,
+) -> Bool {
+  opaque
+
+  members.size == connections.size
+    and uses.size == connections.size
+    and every slot in 0..members.size {
+      if connections[slot] is some(connection) and uses[slot] is none {
+        members[slot] is some(queue) and queue == queue_for(config, chain, connection)
+      } else {
+        members[slot] is none
+      }
+    }
+}
+
+// Whether turns were taken in order of time, and each last use is one of them.
+spec fn are_timed(times: [Int], uses: [Use?], now: Int) -> Bool {
+  opaque
+
+  (every turn in 0..times.size {
+    times[turn] <= now and every earlier in 0..turn { times[earlier] <= times[turn] }
+  })
+    and every slot in 0..uses.size {
+      if uses[slot] is some(use) { use.is_in(times) }
+    }
+}
+
+spec fn cover_regions(ages: [AgeTree], times: [Int], layout: Layout) -> Bool {
+  opaque
+
+  every region in 0..ages.size {
+    ages[region].has_seen_only(times)
+      and ages[region].first_slot == layout.region_start(region)
+      and ages[region].end_slot == ages[region].first_slot + layout.region_width()
+  }
+}
+
+spec fn region_for(layout: Layout, connection: Connection) -> Int {
+  if layout.is_perfect() {
+    layout.config.pool_of(connection.inside.address, connection.protocol)
+  } else {
+    Int(connection.protocol)
+  }
+}
+
+// Whether each connection that's in use is watched by its region's tree.
+spec fn are_watched(
+  ages: [AgeTree],
+  connections: [Connection?],
+  uses: [Use?],
+  layout: Layout,
+) -> Bool {
+  opaque
+
+  uses.size == connections.size and every slot in 0..connections.size {
+    if connections[slot] is some(connection) and uses[slot] is some(use) {
+      region = region_for(layout, connection)
+      0 <= region < ages.size and ages[region].watches(slot, use.turn)
+    }
+  }
+}
+
+spec fn Table.stores(self, slot: Int) -> Bool {
+  0 <= slot < @entries.slots.size and @entries.connections[slot] is not none
+}
+
+spec fn Table.stores_in(self, group: Group, slot: Int) -> Bool {
+  @stores(slot)
+    and @entries.connections[slot] is some(connection)
+    and group.has(@config, connection)
+}
+
+spec fn Table.stored_count_in(self, group: Group) -> Int {
+  stored_in(@entries.connections, @config, group)
+}
+
+// Whether no connection has been stored since `before`.
+spec fn Table.has_added_none(self, before: Table) -> Bool {
+  @entries.slots.size == before.entries.slots.size and every slot in 0..@entries.slots.size {
+    @entries.connections[slot] is none
+      or @entries.connections[slot] == before.entries.connections[slot]
+  }
+}
+
+// Whether this is the slot of an expired connection that belongs in this queue, or none if there's
+// no such connection.
+spec fn Table.is_expired_for(self, found: Slot?, chain: Chain, queue: Int) -> Bool {
+  if found is some(slot) {
+    @stores(slot)
+      and @leases[slot] is none
+      and @entries.connections[slot] is some(connection)
+      and queue_for(@config, chain, connection) == queue
+  } else {
+    every slot in 0..@entries.slots.size {
+      if @entries.connections[slot] is some(connection)
+          and queue_for(@config, chain, connection) == queue {
+        @leases[slot] is not none
+      }
+    }
+  }
+}
+
+spec fn Table.in_use_count(self) -> Int { @entries.uses.count(use => use is not none) }
+
+proof fn fewer_pass<A: Exact, B: Exact>(
+  few: [A],
+  many: [B],
+  in_few: fn(A) -> Bool,
+  in_many: fn(B) -> Bool,
+) {
+  require few.size == many.size,
+    every at in 0..few.size {
+      if in_few(few[at]) { in_many(many[at]) }
+    }
+
+  decreases few.size
+
+  claim few.count(in_few) <= many.count(in_many)
+  claim (few.count(in_few) == many.count(in_many)) == every at in 0..few.size {
+    if in_many(many[at]) { in_few(few[at]) }
+  }
+
+  if few.size > 0 {
+    fewer_pass(few[..few.size - 1], many[..few.size - 1], in_few, in_many)
+  }
+}
+
+proof fn live_are_stored(table: Table, group: Group) {
+  claim table.snapshot().live_count(group) <= table.stored_count_in(group)
+  claim (table.snapshot().live_count(group) == table.stored_count_in(group))
+    == every slot in 0..table.leases.size {
+      if table.stores_in(group, slot) { table.leases[slot] is not none }
+    }
+
+  claim if group is :everyone { table.stored_count_in(group) == table.entries.count }
+
+  fewer_pass(
+    table.leases,
+    table.entries.connections,
+    held => held is some(lease) and group.has(table.config, lease.connection),
+    stored => stored is some(connection) and group.has(table.config, connection),
+  )
+}
+
+proof fn in_use_are_stored(table: Table) {
+  claim table.in_use_count() <= table.entries.count
+
+  fewer_pass(
+    table.entries.uses,
+    table.entries.connections,
+    use => use is not none,
+    stored => stored is not none,
+  )
+}
+
+proof fn one_slot_changes_counts(
+  connections: [Connection?],
+  config: Config,
+  slot: Int,
+  now: Connection?,
+) {
+  require 0 <= slot < connections.size
+
+  claim every group: Group {
+    stored_in(connections.with_item_at(slot, now), config, group)
+      == stored_in(connections, config, group)
+        - Int(connections[slot] is some(gone) and group.has(config, gone))
+        + Int(now is some(added) and group.has(config, added))
+  }
+}
+
+spec fn no_lease() -> Lease? { none }
+
+spec fn Table.stores_the_same(self, before: Table) -> Bool {
+  @entries.connections == before.entries.connections and @entries.count == before.entries.count
+}
+
+// Whether the only change since `before` is that this many expired connections were removed.
+spec fn Table.has_swept(self, before: Table, count: Int) -> Bool {
+  @leases == before.leases
+    and @has_added_none(before)
+    and @entries.count == before.entries.count - count
+}
+
+// Whether one of a group's expired connections was removed, or else it has none.
+spec fn Table.made_room(self, before: Table, group: Group, removed: Bool) -> Bool {
+  @has_swept(before, Int(removed))
+    and @stored_count_in(group) == before.stored_count_in(group) - Int(removed)
+    and (removed or @snapshot().live_count(group) == @stored_count_in(group))
+    and (removed or every slot in 0..@leases.size {
+      if @stores_in(group, slot) { @leases[slot] is not none }
+    })
+}
+
+spec fn Table.has_no_expired_before(self, pool: Int) -> Bool {
+  every slot in 0..@leases.size {
+    if @entries.connections[slot] is some(connection)
+        and queue_for(@config, :by_pool, connection) < pool {
+      @leases[slot] is not none
+    }
+  }
+}
+
+spec fn Table.has_queued_all_expired(self, pool: u32) -> Bool {
+  every slot in 0..@leases.size {
+    if @stores_in(:pool(pool), slot) and @entries.uses[slot] is not none {
+      @leases[slot] is not none
+    }
+  }
+}
+
+proof fn none_is_older(table: Table, pool: u32, protocol: Protocol) {
+  spec region = table.entries.layout.region_of(pool)
+
+  require Int(protocol) == pool % 2, region < table.ages.size
+  require not table.is_too_old(table.ages[region].oldest().use, protocol)
+
+  claim table.has_queued_all_expired(pool)
+
+  prove every slot in 0..table.leases.size {
+    if table.stores_in(:pool(pool), slot) and table.entries.uses[slot] is not none {
+      table.leases[slot] is not none
+    }
+  } by {
+    if table.entries.uses[slot] is some(use) {
+      oldest_is_no_later(table.ages[region], table.times, slot, use.turn)
+    }
+  }
+}
+
+proof fn fewer_are_stored(table: Table, before: Table, group: Group) {
+  require table.has_added_none(before), table.config == before.config
+
+  claim table.stored_count_in(group) <= before.stored_count_in(group)
+
+  fewer_pass(
+    table.entries.connections,
+    before.entries.connections,
+    stored => stored is some(connection) and group.has(table.config, connection),
+    stored => stored is some(connection) and group.has(before.config, connection),
+  )
+}
+
+spec fn new_lease(config: Config, stored: Connection?, now: Duration) -> Lease? {
+  connection = try stored
+  Lease { connection, expiry: expiry_of(config, connection, now.micros()) }
+}
+
+spec fn Table.leases_renewing(self, slot: Int) -> [Lease?] {
+  require 0 <= slot < @leases.size
+
+  @leases.with_item_at(slot, new_lease(@config, @entries.connections[slot], @now))
+}
+
+proof fn front_is_expired(table: Table, subscriber: Subscriber, protocol: Protocol, pool: u32) {
+  spec queue = 2 * Int(u32(subscriber)) + Int(protocol)
+
+  require pool == 2 * (u32(subscriber) % table.config.public_addresses.size) + Int(protocol)
+
+  claim if queue < table.by_subscriber.fronts.size
+      and (table.by_subscriber.fronts[queue] is not none or table.has_queued_all_expired(pool)) {
+    table.is_expired_for(table.by_subscriber.fronts[queue], :by_subscriber, queue)
+  }
+
+  unfold are_queued(
+    table.by_subscriber.members, :by_subscriber, table.entries.connections, table.entries.uses,
+    table.config,
+  )
+  prove every slot in 0..table.leases.size {
+    if table.entries.connections[slot] is some(connection)
+        and queue_for(table.config, :by_subscriber, connection) == queue {
+      table.stores_in(:pool(pool), slot)
+    }
+  }
+}
