@@ -8,10 +8,10 @@ part src/rules, src/invariants
 import ./src/age_tree { AgeTree, Use, oldest_is_no_later, sightings_stay_real }
 import ./src/burst { Burst, burst_size, lookahead }
 import ./src/config as configs
-import ./src/entries { Entries }
+import ./src/entries { Entries, have_distinct_keys }
 import ./src/hash_index { Slot }
 import ./src/hashes { BucketHasher, Secret, port_hash }
-import ./src/layout { Layout, home_is_in_region }
+import ./src/layout { Layout, home_is_exclusive, home_is_in_region }
 import ./src/packets
 import ./src/port_pool { PortPool }
 import ./src/queues { Chain, Queues }
@@ -114,6 +114,14 @@ type Subscriber = distinct u32
 pub fn Table.new(take config: Config, secret: [u8]) -> Table fails ConfigError {
   require secret.size == 16
 
+  claim if succeeds {
+    result.config == config and result.now == 0s and result.stored_count() == 0
+  }
+
+  claim if succeeds {
+    result.port_limit == (config.port_limit else config.fair_share())
+  }
+
   config.validate()
   var key = [u8(0); 16]
   key.copy_from(secret)
@@ -149,6 +157,7 @@ pub fn Table.new(take config: Config, secret: [u8]) -> Table fails ConfigError {
 
 // Makes the call that an event stands for, as a simulation or the replay of a trace would.
 pub inline fn Table.apply(edit self, event: Event) -> Outcome {
+  claim (old self).snapshot().allows(event, result, @snapshot())
   claim never allocates
   claim terminates
 
@@ -182,6 +191,8 @@ pub fn Table.apply_all(edit self, events: [Event], report: fn(Size, Outcome)) {
 // Moves the clock to this long after the table was made. An earlier time leaves the clock where it
 // is, so that events which arrive out of order can't revive an expired connection.
 pub fn Table.advance_to(edit self, now: Duration) {
+  claim (old self).snapshot().advances(now, @snapshot())
+
   @now = max(@now, now)
   @leases = proof_only(
     @leases.map(held => if held is some(lease) and @now.micros() < lease.expiry {
@@ -195,6 +206,13 @@ pub fn Table.advance_to(edit self, now: Duration) {
 
 // Returns a subscriber's packet with its public source, and opens a connection if it has none.
 pub inline fn Table.translate_outward(edit self, packet: Packet) -> Packet fails Refusal {
+  spec before = (old self).snapshot()
+
+  claim if succeeds {
+    before.allows_outward(packet, :translated(result), @snapshot())
+  }
+
+  claim if fails why { before.allows_outward(packet, :refused(why), @snapshot()) }
   claim if succeeds { result == Packet { ..packet, source: result.source } }
   claim before Table.remove(table, slot) { not table.is_fresh(slot) }
   claim before Table.queue(table, slot) { not table.is_fresh(slot) }
@@ -208,6 +226,18 @@ pub inline fn Table.translate_outward(edit self, packet: Packet) -> Packet fails
 
 // Returns a packet from outside with its inside destination. It never opens a connection.
 pub inline fn Table.translate_inward(edit self, packet: Packet) -> Packet fails Refusal {
+  spec before = (old self).snapshot()
+
+  claim if succeeds {
+    before.allows_inward(packet, :translated(result), @snapshot())
+  }
+
+  claim if fails why { before.allows_inward(packet, :refused(why), @snapshot()) }
+  claim succeeds == ((old self).find_inward(packet) is not none)
+  claim if succeeds and (old self).find_inward(packet) is some(connection) {
+    result == Packet { ..packet, destination: connection.inside }
+  }
+
   claim never allocates
   claim terminates
 
@@ -215,6 +245,8 @@ pub inline fn Table.translate_inward(edit self, packet: Packet) -> Packet fails 
   if @entries.layout.quick_home(packet.protocol, packet.destination) is some(home)
       and @entries.has_slot(home)
       and @entries.slots[home].expects(packet) {
+    proof home_has_its_address(self, packet, home)
+    proof finds_the_one(self, :inward, packet)
     destination = @entries.slots[home].inside()
     if @keep_alive(home, packet.protocol) { return Packet { ..packet, destination } }
   }
@@ -224,6 +256,7 @@ pub inline fn Table.translate_inward(edit self, packet: Packet) -> Packet fails 
 
 // Returns the connection that a subscriber's packet belongs to, without keeping it alive.
 pub fn Table.find_outward(self, packet: Packet) -> Connection? {
+  claim result == @snapshot().find(:outward, packet)
   claim if result is some(found) {
     @has_fresh(found)
       and packet
@@ -233,12 +266,14 @@ pub fn Table.find_outward(self, packet: Packet) -> Connection? {
   claim never allocates
   claim terminates
 
+  proof finds_the_one(self, :outward, packet)
   found = @entries.find_outward(packet)
   @entries.connection(try @unless_expired(found))
 }
 
 // Returns the connection that a packet from outside belongs to, without keeping it alive.
 pub fn Table.find_inward(self, packet: Packet) -> Connection? {
+  claim result == @snapshot().find(:inward, packet)
   claim if result is some(found) {
     @has_fresh(found)
       and packet
@@ -248,24 +283,37 @@ pub fn Table.find_inward(self, packet: Packet) -> Connection? {
   claim never allocates
   claim terminates
 
+  proof finds_the_one(self, :inward, packet)
   found = @entries.find_inward(packet)
   @entries.connection(try @unless_expired(found))
 }
 
 // Ends the connection that a subscriber's packet belongs to, and returns it if there was one.
 pub fn Table.close(edit self, packet: Packet) -> Connection? {
+  spec before = (old self).snapshot()
+
+  claim result == before.find(:outward, packet)
+  claim if result is some(closed) {
+    before.ends(closed, @snapshot())
+  } else {
+    before.keeps_all(@snapshot())
+  }
+
   claim never allocates
   claim terminates
 
-  found = @entries.find_outward(packet)
-  @remove(try @unless_expired(found))
+  proof finds_the_one(self, :outward, packet)
+  slot = try @unless_expired(@entries.find_outward(packet))
+  connection = @remove(slot)
+  proof ends_one(old self, self, slot, connection)
+  connection
 }
 
 // Removes up to `dose` expired connections, and returns how many. Fewer than `dose` means that none
 // are left.
 pub fn Table.sweep(edit self, dose: Size) -> ignorable Size {
   claim result <= dose and @stored_count() == (old self).stored_count() - result
-  claim result == dose or @stored_count() == @snapshot().live_count(:everyone)
+  claim (old self).snapshot().sweeps(dose, result, @snapshot())
   claim @leases == old @leases and @has_added_none(old self)
   claim before Table.remove(table, slot) { not table.is_fresh(slot) }
   claim before Table.queue(table, slot) { not table.is_fresh(slot) }
@@ -296,6 +344,8 @@ pub fn Table.stored_count(self) -> Size { @entries.count }
 
 // A guess is nearly always the packet's slot if it has one, but it may be any number.
 inline fn Table.apply_at(edit self, event: Event, guess: Int) -> Outcome {
+  claim (old self).snapshot().allows(event, result, @snapshot())
+
   match event {
     :inward(packet) =>
       :translated(@translate_inward_at(packet, guess) catch why { return :refused(why) })
@@ -306,7 +356,16 @@ inline fn Table.apply_at(edit self, event: Event, guess: Int) -> Outcome {
 }
 
 inline fn Table.translate_inward_at(edit self, packet: Packet, guess: Int) -> Packet fails Refusal {
+  spec before = (old self).snapshot()
+
+  claim if succeeds {
+    before.allows_inward(packet, :translated(result), @snapshot())
+  }
+
+  claim if fails why { before.allows_inward(packet, :refused(why), @snapshot()) }
+
   if @entries.has_slot(guess) and @entries.slots[guess].expects(packet) {
+    proof finds_the_one(self, :inward, packet)
     destination = @entries.slots[guess].inside()
     if @entries.public_address_of(destination.address) == packet.destination.address
         and @keep_alive(guess, packet.protocol) {
@@ -319,7 +378,16 @@ inline fn Table.translate_inward_at(edit self, packet: Packet, guess: Int) -> Pa
 
 inline fn Table.translate_outward_at(edit self, packet: Packet, guess: Int) -> Packet
     fails Refusal {
+  spec before = (old self).snapshot()
+
+  claim if succeeds {
+    before.allows_outward(packet, :translated(result), @snapshot())
+  }
+
+  claim if fails why { before.allows_outward(packet, :refused(why), @snapshot()) }
+
   if @entries.has_slot(guess) and @entries.slots[guess].sends(packet) {
+    proof finds_the_one(self, :outward, packet)
     source =
       @entries.public_address_of(packet.source.address).at(@entries.slots[guess].public_port())
     if @keep_alive(guess, packet.protocol) { return Packet { ..packet, source } }
@@ -329,6 +397,15 @@ inline fn Table.translate_outward_at(edit self, packet: Packet, guess: Int) -> P
 }
 
 fn Table.search_outward(edit self, packet: Packet) -> Packet fails Refusal {
+  spec before = (old self).snapshot()
+
+  claim if succeeds {
+    before.allows_outward(packet, :translated(result), @snapshot())
+  }
+
+  claim if fails why { before.allows_outward(packet, :refused(why), @snapshot()) }
+
+  proof finds_the_one(self, :outward, packet)
   found = @entries.find_outward(packet)
   slot = @unless_expired(found) else {
     // An expired connection with the same key would hide the new one.
@@ -337,10 +414,21 @@ fn Table.search_outward(edit self, packet: Packet) -> Packet fails Refusal {
   }
 
   @keep_alive(slot, packet.protocol)
+  proof finds_the_one(self, :outward, packet)
+  proof renews_one(old self, self, slot)
   Packet { ..packet, source: @entries.connection(slot).public }
 }
 
 fn Table.search_inward(edit self, packet: Packet) -> Packet fails Refusal {
+  spec before = (old self).snapshot()
+
+  claim if succeeds {
+    before.allows_inward(packet, :translated(result), @snapshot())
+  }
+
+  claim if fails why { before.allows_inward(packet, :refused(why), @snapshot()) }
+
+  proof finds_the_one(self, :inward, packet)
   slot = @unless_expired(@entries.find_inward(packet)) else fail :no_connection
   @keep_alive(slot, packet.protocol)
   Packet { ..packet, destination: @entries.connection(slot).inside }
@@ -390,6 +478,11 @@ inline fn Table.keep_alive(edit self, slot: Int, protocol: Protocol) -> ignorabl
 
   claim result == ((old @leases)[slot] is not none)
   claim @leases == if result { (old self).leases_renewing(slot) } else { old @leases }
+  claim if result and @entries.connections[slot] is some(connection) {
+    (old self).snapshot().renews(connection, @snapshot())
+  } by {
+    renews_one(old self, self, slot)
+  }
 
   use = @entries.slots[slot].last_use()
   prove @entries.uses[slot] == use

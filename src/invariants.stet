@@ -347,3 +347,69 @@ proof fn front_is_expired(table: Table, subscriber: Subscriber, protocol: Protoc
     }
   }
 }
+
+// A packet belongs to at most one live connection, so it doesn't matter how that's searched for.
+proof fn finds_the_one(table: Table, direction: Direction, packet: Packet) {
+  spec found = table.snapshot().find(direction, packet)
+
+  claim every slot in 0..table.leases.size {
+    if table.leases[slot] is some(lease) and carries(lease.connection, direction, packet) {
+      found == lease.connection
+    }
+  }
+
+  claim if found is some(connection) {
+    table.snapshot().is_live(connection) and carries(connection, direction, packet)
+  }
+
+  unfold find_in(table.leases, direction, packet)
+  unfold have_distinct_keys(table.entries.connections)
+}
+
+proof fn home_has_its_address(table: Table, packet: Packet, home: Int) {
+  spec layout = table.entries.layout
+
+  require layout.is_perfect(), layout.has_pool(packet.protocol, packet.destination.address)
+  require home == layout.home_of(packet.protocol, packet.destination)
+  require table.entries.has_slot(home) and table.entries.slots[home].expects(packet)
+
+  claim table.entries.connections[home]?.public == packet.destination
+
+  if table.entries.connections[home] is some(stored) {
+    home_is_exclusive(layout, stored, packet.protocol, packet.destination)
+  }
+}
+
+proof fn renews_one(before: Table, after: Table, slot: Int) {
+  require after.config == before.config,
+    after.now == before.now,
+    after.stores(slot),
+    slot < before.leases.size
+  require before.leases[slot] is none
+    or before.entries.connections[slot] == after.entries.connections[slot]
+  require after.leases == before.leases.with_item_at(
+    slot,
+    new_lease(after.config, after.entries.connections[slot], after.now),
+  )
+
+  claim if after.entries.connections[slot] is some(connection) {
+    before.snapshot().renews(connection, after.snapshot())
+  }
+
+  unfold have_distinct_keys(after.entries.connections)
+  prove every other in 0..before.leases.size {
+    other == slot or before.leases[other]?.connection != after.entries.connections[slot]
+  }
+}
+
+proof fn ends_one(before: Table, after: Table, slot: Int, connection: Connection) {
+  require before.stores(slot) and before.entries.connections[slot] == connection
+  require after.now == before.now, after.leases == before.leases.with_item_at(slot, none)
+
+  claim before.snapshot().ends(connection, after.snapshot())
+
+  unfold have_distinct_keys(before.entries.connections)
+  prove every other in 0..before.leases.size {
+    other == slot or before.leases[other]?.connection != connection
+  }
+}

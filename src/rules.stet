@@ -31,6 +31,38 @@ spec fn expiry_of(config: Config, connection: Connection, last_use: Int) -> Int 
   }
 }
 
+spec fn Snapshot.has(self, lease: Lease) -> Bool {
+  any slot in 0..@leases.size { @leases[slot] == lease }
+}
+
+spec fn Snapshot.is_live(self, connection: Connection) -> Bool {
+  any slot in 0..@leases.size { @leases[slot]?.connection == connection }
+}
+
+type Direction = outward | inward
+
+spec fn carries(connection: Connection, direction: Direction, packet: Packet) -> Bool {
+  Connection { protocol, inside, public, remote } = connection
+  match direction {
+    :outward => packet == Packet { protocol, source: inside, destination: remote }
+    :inward => packet == Packet { protocol, source: remote, destination: public }
+  }
+}
+
+// The live connection that a packet belongs to.
+spec fn Snapshot.find(self, direction: Direction, packet: Packet) -> Connection? {
+  find_in(@leases, direction, packet)
+}
+
+spec fn find_in(leases: [Lease?], direction: Direction, packet: Packet) -> Connection? {
+  opaque
+
+  slot = try leases.find_where(
+    held => held is some(lease) and carries(lease.connection, direction, packet)
+  )
+  leases[slot]?.connection
+}
+
 // The connections that count against one limit. Subscribers and pools go by their numbers.
 type Group = subscriber(Int) | pool(Int) | everyone
 
@@ -63,4 +95,86 @@ spec fn Snapshot.refusal(self, inside: Ipv4, protocol: Protocol) -> Refusal? {
   }
 
   if @live_count(:everyone) >= @config.capacity { :table_full } else { none }
+}
+
+// Whether an event may have this outcome, and leave the table like this. All that's left open is
+// which free port a new connection gets, and which expired connections are removed.
+spec fn Snapshot.allows(self, event: Event, outcome: Outcome, after: Snapshot) -> Bool {
+  opaque
+
+  after.config == @config and after.port_limit == @port_limit and match event {
+    :outward(packet) => @allows_outward(packet, outcome, after)
+    :inward(packet) => @allows_inward(packet, outcome, after)
+    :close(packet) => @allows_close(packet, outcome, after)
+    :tick(time, dose) =>
+      @advances(time, after) and outcome is :swept(count) and @sweeps(dose, count, after)
+  }
+}
+
+spec fn Snapshot.allows_outward(self, packet: Packet, outcome: Outcome, after: Snapshot) -> Bool {
+  if @find(:outward, packet) is some(found) {
+    outcome == :translated(Packet { ..packet, source: found.public }) and @renews(found, after)
+  } else if @refusal(packet.source.address, packet.protocol) is some(why) {
+    outcome == :refused(why) and @keeps_all(after)
+  } else {
+    after.find(:outward, packet) is some(opened)
+      and @config.allows(opened)
+      and outcome == :translated(Packet { ..packet, source: opened.public })
+      and @renews(opened, after)
+  }
+}
+
+spec fn Snapshot.allows_inward(self, packet: Packet, outcome: Outcome, after: Snapshot) -> Bool {
+  if @find(:inward, packet) is some(found) {
+    outcome == :translated(Packet { ..packet, destination: found.inside }) and @renews(found, after)
+  } else {
+    outcome == :refused(:no_connection) and @keeps_all(after)
+  }
+}
+
+spec fn Snapshot.allows_close(self, packet: Packet, outcome: Outcome, after: Snapshot) -> Bool {
+  if @find(:outward, packet) is some(found) {
+    outcome == :closed(found) and @ends(found, after)
+  } else {
+    outcome == :refused(:no_connection) and @keeps_all(after)
+  }
+}
+
+spec fn Snapshot.keeps_all(self, after: Snapshot) -> Bool {
+  after.now == @now and after.leases == @leases
+}
+
+// Whether this connection has its whole timeout ahead of it, and no other has changed.
+spec fn Snapshot.renews(self, connection: Connection, after: Snapshot) -> Bool {
+  opaque
+
+  after.now == @now and every lease: Lease {
+    after.has(lease)
+      == if lease.connection == connection {
+        lease.expiry == expiry_of(@config, connection, @now)
+      } else {
+        @has(lease)
+      }
+  }
+}
+
+spec fn Snapshot.ends(self, connection: Connection, after: Snapshot) -> Bool {
+  opaque
+
+  after.now == @now and every lease: Lease {
+    after.has(lease) == (@has(lease) and lease.connection != connection)
+  }
+}
+
+// Whether just those connections are gone whose time has run out.
+spec fn Snapshot.advances(self, time: Duration, after: Snapshot) -> Bool {
+  after.now == max(@now, time.micros()) and every lease: Lease {
+    after.has(lease) == (@has(lease) and after.now < lease.expiry)
+  }
+}
+
+// Whether a whole dose of expired connections was removed, or else all of them.
+spec fn Snapshot.sweeps(self, dose: Size, count: Size, after: Snapshot) -> Bool {
+  count == min(dose, @stored_count - after.live_count(:everyone))
+    and after.stored_count == @stored_count - count
 }
