@@ -175,15 +175,34 @@ pub inline fn Table.apply(edit self, event: Event) -> Outcome {
 // Applies the events in order, and passes each one's position and outcome to `report`. On a large
 // table it's faster than `apply`, since it waits for the memory of many lookups at once.
 pub fn Table.apply_all(edit self, events: [Event], report: fn(Size, Outcome)) {
+  spec at_first = (old self).snapshot()
+
+  // Each event is reported once, with an outcome that's allowed after the events before it.
+  claim send_report.calls.size == events.size and is_as_reported(@snapshot(), at_first)
+  claim before send_report(_, position, outcome, before, after) {
+    position == send_report.calls.size
+      and position < events.size
+      and is_as_reported(before, at_first)
+      and before.allows(events[position], outcome, after)
+  }
+
+  claim never allocates
+
   for start in 0..events.size by burst_size {
+    invariant send_report.calls.size == start and is_as_reported(@snapshot(), at_first)
+
     rest = events[start..]
     burst = rest.first_items(burst_size)
     @burst.guess(@entries, burst)
     for at in 0..min(lookahead, burst.size) { @entries.slots.prefetch(@burst.guesses[at]) }
     for at, event in burst {
+      invariant send_report.calls.size == start + at and is_as_reported(@snapshot(), at_first)
+
       @entries.slots.prefetch(@burst.guesses[at + lookahead])
       rest.prefetch(burst.size + at)  // The next burst's events.
-      report(start + at, @apply_at(event, @burst.guesses[at]))
+      spec before = @snapshot()
+      outcome = @apply_at(event, @burst.guesses[at])
+      send_report(report, start + at, outcome, proof_only(before), proof_only(@snapshot()))
     }
   }
 }
@@ -341,6 +360,26 @@ pub fn Table.sweep(edit self, dose: Size) -> ignorable Size {
 
 // Returns how many connections are stored, including expired ones that haven't been swept.
 pub fn Table.stored_count(self) -> Size { @entries.count }
+
+// A claim can't name the calls of a closure, so they go through here.
+inline fn send_report(
+  report: fn(Size, Outcome),
+  position: Size,
+  outcome: Outcome,
+  _before: ProofOnly<Snapshot>,
+  _after: ProofOnly<Snapshot>,
+) {
+  report(position, outcome)
+}
+
+// Whether the table is as the last reported event left it.
+spec fn is_as_reported(table: Snapshot, at_first: Snapshot) -> Bool {
+  if send_report.calls.size == 0 {
+    table == at_first
+  } else {
+    last send_report(_, _, _, _, after) returned _ and after == table
+  }
+}
 
 // A guess is nearly always the packet's slot if it has one, but it may be any number.
 inline fn Table.apply_at(edit self, event: Event, guess: Int) -> Outcome {
