@@ -3,19 +3,14 @@
 
 pub module
 
-part src/rules, src/invariants
-
-import ./src/age_tree { AgeTree, Use, oldest_is_no_later, sightings_stay_real }
-import ./src/burst { Burst, burst_size, lookahead }
 import ./src/config as configs
-import ./src/entries { Entries, have_distinct_keys }
-import ./src/hash_index { Slot }
-import ./src/hashes { BucketHasher, Secret, port_hash }
-import ./src/layout { Layout, home_is_exclusive, home_is_in_region }
 import ./src/packets
-import ./src/port_pool { PortPool }
-import ./src/queues { Chain, Queues }
+import ./src/port_pool
+import ./src/table as tables
 
+pub type Table = tables.Table
+pub type Refusal = tables.Refusal
+pub type Outcome = tables.Outcome
 pub type Config = configs.Config
 pub type ConfigError = configs.ConfigError
 pub type Count = configs.Count
@@ -27,790 +22,3 @@ pub type Endpoint = packets.Endpoint
 pub type Packet = packets.Packet
 pub type Connection = packets.Connection
 pub type Event = packets.Event
-
-// Why a packet wasn't translated. If several reasons apply, the first of these is given.
-pub type Refusal =
-  | not_a_subscriber
-  | subscriber_at_limit
-  | no_free_port
-  | table_full
-  | no_connection
-
-pub Refusal is Shown {
-  fn text(self) -> Text {
-    match self {
-      :not_a_subscriber => "the sender isn't a subscriber"
-      :subscriber_at_limit => "the subscriber is at the port limit"
-      :no_free_port => "the subscriber's public address has no free port"
-      :table_full => "the table is at its capacity"
-      :no_connection => "no live connection expects this packet"
-    }
-  }
-}
-
-pub type Outcome = translated(Packet) | refused(Refusal) | closed(Connection) | swept(Size)
-
-const protocol_count = Protocol.all.size
-
-// No list here changes size after `new`.
-pub type Table {
-  pub readonly config: Config,
-  pub readonly port_limit: Size,
-
-  // The time since the table was made, as far as `advance_to` has been told.
-  pub readonly now: Duration = 0s,
-
-  // For each protocol, a connection that was last used at this time or before has expired.
-  cutoffs: [Duration; protocol_count],
-  secret: Secret,
-  entries: Entries,
-
-  // There's a pool for each public address and protocol, and a count for each subscriber.
-  pools: List<PortPool>,
-  ports_held: List<u32>,
-
-  // A packet only stamps its entry with the time and the next turn. These trees find the entries
-  // that have expired, oldest first. Each has only one protocol, and so one timeout.
-  ages: List<AgeTree>,
-  turn_count: Int = 0,
-  times: ProofOnly<List<Int>> = proof_only([]),  // The time of each turn.
-
-  // A connection that's been found to have expired waits in two queues, in order of last use.
-  by_subscriber: Queues,
-  by_pool: Queues,
-
-  // Scratch space for `apply_all`, kept here so that a short batch doesn't have to clear it.
-  burst: Burst = Burst.new(),
-
-  // The live connection in each slot, which is all that the rules in src/rules.stet speak of.
-  leases: ProofOnly<List<Lease?>>,
-}
-  claim every pub method { @now >= old @now }
-  claim @now >= 0s
-  claim @cutoffs[0].micros() == @now.micros() - @config.tcp_timeout.micros()
-  claim @cutoffs[1].micros() == @now.micros() - @config.udp_timeout.micros()
-  claim @entries.layout.config == @config and @entries.count <= @config.capacity
-  claim @pools.size == 2 * @config.public_addresses.size
-    and @ports_held.size == @config.subscriber_count
-  claim are_leased(@leases, @entries.connections, @entries.uses, @config, @now.micros())
-  claim are_taken(@pools, @entries.connections, @config)
-  claim are_counted(@ports_held, @entries.connections, @config, @port_limit)
-  claim @by_pool.chain == :by_pool and @by_pool.are_rings(@entries.pool_links)
-  claim @by_subscriber.chain == :by_subscriber
-    and @by_subscriber.are_rings(@entries.subscriber_links)
-  claim are_queued(@by_pool.members, :by_pool, @entries.connections, @entries.uses, @config)
-  claim are_queued(
-    @by_subscriber.members, :by_subscriber, @entries.connections, @entries.uses, @config,
-  )
-  claim @times.size == @turn_count and are_timed(@times, @entries.uses, @now.micros())
-  claim cover_regions(@ages, @times, @entries.layout)
-  claim are_watched(@ages, @entries.connections, @entries.uses, @entries.layout)
-
-// A subscriber's position in the block of inside addresses.
-type Subscriber = distinct u32
-
-// Allocates all the memory that the table will use. The secret keys the hashes and the choice of
-// ports, so pass `Random.bytes(16)` unless a simulation has to repeat exactly.
-pub fn Table.new(take config: Config, secret: [u8]) -> Table fails ConfigError {
-  require secret.size == 16
-
-  claim if succeeds {
-    result.config == config and result.now == 0s and result.stored_count() == 0
-  }
-
-  claim if succeeds {
-    result.port_limit == (config.port_limit else config.fair_share())
-  }
-
-  config.validate()
-  var key = [u8(0); 16]
-  key.copy_from(secret)
-  port_limit = config.port_limit else config.fair_share()
-  pool_count = config.public_addresses.size * protocol_count
-
-  // The subscribers' limits or the ports may run out before the capacity does.
-  port_count = pool_count * config.ports.count()
-  most_stored = min(config.capacity, min(config.subscriber_count * port_limit, port_count))
-  entries = Entries.new(config, u32(most_stored), BucketHasher.new(key))
-
-  Table {
-    port_limit,
-    secret: key,
-    cutoffs: cutoffs_at(0s, config),
-    pools: List.filled(pool_count, PortPool.new(config.ports)),
-    ports_held: List.filled(config.subscriber_count, u32(0)),
-    ages: List.filled_by(entries.layout.region_count(), region => {
-      (first, count) = entries.layout.slots_of(region)
-      AgeTree.new(first, count)
-    }),
-    by_subscriber: Queues.new(
-      :by_subscriber,
-      config.subscriber_count * protocol_count,
-      u32(entries.slots.size),
-    ),
-    by_pool: Queues.new(:by_pool, pool_count, u32(entries.slots.size)),
-    leases: proof_only(entries.connections.map(_ => no_lease())),
-    entries,
-    config,
-  }
-}
-
-// Makes the call that an event stands for, as a simulation or the replay of a trace would.
-pub inline fn Table.apply(edit self, event: Event) -> Outcome {
-  claim (old self).snapshot().allows(event, result, @snapshot())
-  claim never allocates
-  claim terminates
-
-  match event {
-    :inward(packet) => :translated(@translate_inward(packet) catch why { return :refused(why) })
-    :outward(packet) => :translated(@translate_outward(packet) catch why { return :refused(why) })
-    :close(packet) => :closed(@close(packet) else return :refused(:no_connection))
-    :tick(now, dose) => {
-      @advance_to(now)
-      :swept(@sweep(dose))
-    }
-  }
-}
-
-// Applies the events in order, and passes each one's position and outcome to `report`. On a large
-// table it's faster than `apply`, since it waits for the memory of many lookups at once.
-pub fn Table.apply_all(edit self, events: [Event], report: fn(Size, Outcome)) {
-  spec at_first = (old self).snapshot()
-
-  // Each event is reported once, with an outcome that's allowed after the events before it.
-  claim send_report.calls.size == events.size and is_as_reported(@snapshot(), at_first)
-  claim before send_report(_, position, outcome, before, after) {
-    position == send_report.calls.size
-      and position < events.size
-      and is_as_reported(before, at_first)
-      and before.allows(events[position], outcome, after)
-  }
-
-  claim never allocates
-
-  for start in 0..events.size by burst_size {
-    invariant send_report.calls.size == start and is_as_reported(@snapshot(), at_first)
-
-    rest = events[start..]
-    burst = rest.first_items(burst_size)
-    @burst.guess(@entries, burst)
-    for at in 0..min(lookahead, burst.size) { @entries.slots.prefetch(@burst.guesses[at]) }
-    for at, event in burst {
-      invariant send_report.calls.size == start + at and is_as_reported(@snapshot(), at_first)
-
-      @entries.slots.prefetch(@burst.guesses[at + lookahead])
-      rest.prefetch(burst.size + at)  // The next burst's events.
-      spec before = @snapshot()
-      outcome = @apply_at(event, @burst.guesses[at])
-      send_report(report, start + at, outcome, proof_only(before), proof_only(@snapshot()))
-    }
-  }
-}
-
-// Moves the clock to this long after the table was made. An earlier time leaves the clock where it
-// is, so that events which arrive out of order can't revive an expired connection.
-pub fn Table.advance_to(edit self, now: Duration) {
-  claim (old self).snapshot().advances(now, @snapshot())
-
-  @now = max(@now, now)
-  @leases = proof_only(
-    @leases.map(held => if held is some(lease) and @now.micros() < lease.expiry {
-      held
-    } else {
-      none
-    })
-  )
-  @cutoffs = cutoffs_at(@now, @config)
-}
-
-// Returns a subscriber's packet with its public source, and opens a connection if it has none.
-pub inline fn Table.translate_outward(edit self, packet: Packet) -> Packet fails Refusal {
-  spec before = (old self).snapshot()
-
-  claim if succeeds {
-    before.allows_outward(packet, :translated(result), @snapshot())
-  }
-
-  claim if fails why { before.allows_outward(packet, :refused(why), @snapshot()) }
-  claim if succeeds { result == Packet { ..packet, source: result.source } }
-  claim before Table.remove(table, slot) { not table.is_fresh(slot) }
-  claim before Table.queue(table, slot) { not table.is_fresh(slot) }
-  claim never uses Entries.remove except [Table.remove]
-  claim never uses Entries.mark_queued except [Table.queue]
-  claim never allocates
-  claim terminates
-
-  @translate_outward_at(packet, @entries.outward.guess(@entries.outward_hash(packet)))
-}
-
-// Returns a packet from outside with its inside destination. It never opens a connection.
-pub inline fn Table.translate_inward(edit self, packet: Packet) -> Packet fails Refusal {
-  spec before = (old self).snapshot()
-
-  claim if succeeds {
-    before.allows_inward(packet, :translated(result), @snapshot())
-  }
-
-  claim if fails why { before.allows_inward(packet, :refused(why), @snapshot()) }
-  claim succeeds == ((old self).find_inward(packet) is not none)
-  claim if succeeds and (old self).find_inward(packet) is some(connection) {
-    result == Packet { ..packet, destination: connection.inside }
-  }
-
-  claim never allocates
-  claim terminates
-
-  // Only the packet's own public address leads to this slot, so that needn't be compared.
-  if @entries.layout.quick_home(packet.protocol, packet.destination) is some(home)
-      and @entries.has_slot(home)
-      and @entries.slots[home].expects(packet) {
-    proof home_has_its_address(self, packet, home)
-    proof finds_the_one(self, :inward, packet)
-    destination = @entries.slots[home].inside()
-    if @keep_alive(home, packet.protocol) { return Packet { ..packet, destination } }
-  }
-
-  @search_inward(packet)
-}
-
-// Returns the connection that a subscriber's packet belongs to, without keeping it alive.
-pub fn Table.find_outward(self, packet: Packet) -> Connection? {
-  claim result == @snapshot().find(:outward, packet)
-  claim if result is some(found) {
-    @has_fresh(found)
-      and packet
-        == Packet { protocol: found.protocol, source: found.inside, destination: found.remote }
-  }
-
-  claim never allocates
-  claim terminates
-
-  proof finds_the_one(self, :outward, packet)
-  found = @entries.find_outward(packet)
-  @entries.connection(try @unless_expired(found))
-}
-
-// Returns the connection that a packet from outside belongs to, without keeping it alive.
-pub fn Table.find_inward(self, packet: Packet) -> Connection? {
-  claim result == @snapshot().find(:inward, packet)
-  claim if result is some(found) {
-    @has_fresh(found)
-      and packet
-        == Packet { protocol: found.protocol, source: found.remote, destination: found.public }
-  }
-
-  claim never allocates
-  claim terminates
-
-  proof finds_the_one(self, :inward, packet)
-  found = @entries.find_inward(packet)
-  @entries.connection(try @unless_expired(found))
-}
-
-// Ends the connection that a subscriber's packet belongs to, and returns it if there was one.
-pub fn Table.close(edit self, packet: Packet) -> Connection? {
-  spec before = (old self).snapshot()
-
-  claim result == before.find(:outward, packet)
-  claim if result is some(closed) {
-    before.ends(closed, @snapshot())
-  } else {
-    before.keeps_all(@snapshot())
-  }
-
-  claim never allocates
-  claim terminates
-
-  proof finds_the_one(self, :outward, packet)
-  slot = try @unless_expired(@entries.find_outward(packet))
-  connection = @remove(slot)
-  proof ends_one(old self, self, slot, connection)
-  connection
-}
-
-// Removes up to `dose` expired connections, and returns how many. Fewer than `dose` means that none
-// are left.
-pub fn Table.sweep(edit self, dose: Size) -> ignorable Size {
-  claim result <= dose and @stored_count() == (old self).stored_count() - result
-  claim (old self).snapshot().sweeps(dose, result, @snapshot())
-  claim @leases == old @leases and @has_added_none(old self)
-  claim before Table.remove(table, slot) { not table.is_fresh(slot) }
-  claim before Table.queue(table, slot) { not table.is_fresh(slot) }
-  claim never uses Entries.remove except [Table.remove]
-  claim never uses Entries.mark_queued except [Table.queue]
-  claim never allocates
-  claim terminates
-
-  var removed = 0
-  for pool in u32(0)..u32(@pools.size) {
-    invariant @has_swept(old self, removed) and 0 <= removed <= dose
-    invariant removed == dose or @has_no_expired_before(pool)
-
-    while removed < dose and @remove_one_expired_in(pool) {
-      invariant @has_swept(old self, removed) and 0 <= removed <= dose
-      invariant removed == dose or @has_no_expired_before(pool)
-
-      removed += 1
-    }
-  }
-
-  proof live_are_stored(self, :everyone)
-  removed
-}
-
-// Returns how many connections are stored, including expired ones that haven't been swept.
-pub fn Table.stored_count(self) -> Size { @entries.count }
-
-// A claim can't name the calls of a closure, so they go through here.
-inline fn send_report(
-  report: fn(Size, Outcome),
-  position: Size,
-  outcome: Outcome,
-  _before: ProofOnly<Snapshot>,
-  _after: ProofOnly<Snapshot>,
-) {
-  report(position, outcome)
-}
-
-// Whether the table is as the last reported event left it.
-spec fn is_as_reported(table: Snapshot, at_first: Snapshot) -> Bool {
-  if send_report.calls.size == 0 {
-    table == at_first
-  } else {
-    last send_report(_, _, _, _, after) returned _ and after == table
-  }
-}
-
-// A guess is nearly always the packet's slot if it has one, but it may be any number.
-inline fn Table.apply_at(edit self, event: Event, guess: Int) -> Outcome {
-  claim (old self).snapshot().allows(event, result, @snapshot())
-
-  match event {
-    :inward(packet) =>
-      :translated(@translate_inward_at(packet, guess) catch why { return :refused(why) })
-    :outward(packet) =>
-      :translated(@translate_outward_at(packet, guess) catch why { return :refused(why) })
-    :close(_) | :tick(_, _) => @apply(event)
-  }
-}
-
-inline fn Table.translate_inward_at(edit self, packet: Packet, guess: Int) -> Packet fails Refusal {
-  spec before = (old self).snapshot()
-
-  claim if succeeds {
-    before.allows_inward(packet, :translated(result), @snapshot())
-  }
-
-  claim if fails why { before.allows_inward(packet, :refused(why), @snapshot()) }
-
-  if @entries.has_slot(guess) and @entries.slots[guess].expects(packet) {
-    proof finds_the_one(self, :inward, packet)
-    destination = @entries.slots[guess].inside()
-    if @entries.public_address_of(destination.address) == packet.destination.address
-        and @keep_alive(guess, packet.protocol) {
-      return Packet { ..packet, destination }
-    }
-  }
-
-  @search_inward(packet)
-}
-
-inline fn Table.translate_outward_at(edit self, packet: Packet, guess: Int) -> Packet
-    fails Refusal {
-  spec before = (old self).snapshot()
-
-  claim if succeeds {
-    before.allows_outward(packet, :translated(result), @snapshot())
-  }
-
-  claim if fails why { before.allows_outward(packet, :refused(why), @snapshot()) }
-
-  if @entries.has_slot(guess) and @entries.slots[guess].sends(packet) {
-    proof finds_the_one(self, :outward, packet)
-    source =
-      @entries.public_address_of(packet.source.address).at(@entries.slots[guess].public_port())
-    if @keep_alive(guess, packet.protocol) { return Packet { ..packet, source } }
-  }
-
-  @search_outward(packet)
-}
-
-fn Table.search_outward(edit self, packet: Packet) -> Packet fails Refusal {
-  spec before = (old self).snapshot()
-
-  claim if succeeds {
-    before.allows_outward(packet, :translated(result), @snapshot())
-  }
-
-  claim if fails why { before.allows_outward(packet, :refused(why), @snapshot()) }
-
-  proof finds_the_one(self, :outward, packet)
-  found = @entries.find_outward(packet)
-  slot = @unless_expired(found) else {
-    // An expired connection with the same key would hide the new one.
-    @remove_if_expired(found)
-    @open(packet)
-  }
-
-  @keep_alive(slot, packet.protocol)
-  proof finds_the_one(self, :outward, packet)
-  proof renews_one(old self, self, slot)
-  Packet { ..packet, source: @entries.connection(slot).public }
-}
-
-fn Table.search_inward(edit self, packet: Packet) -> Packet fails Refusal {
-  spec before = (old self).snapshot()
-
-  claim if succeeds {
-    before.allows_inward(packet, :translated(result), @snapshot())
-  }
-
-  claim if fails why { before.allows_inward(packet, :refused(why), @snapshot()) }
-
-  proof finds_the_one(self, :inward, packet)
-  slot = @unless_expired(@entries.find_inward(packet)) else fail :no_connection
-  @keep_alive(slot, packet.protocol)
-  Packet { ..packet, destination: @entries.connection(slot).inside }
-}
-
-fn Table.unless_expired(self, found: Slot?) -> Slot? {
-  claim result == if found is some(slot) and @leases[slot] is not none { found } else { none }
-
-  if @has_expired(try found) { none } else { found }
-}
-
-inline fn Table.has_expired(self, slot: Slot) -> Bool {
-  claim slot < @leases.size and result == (@leases[slot] is none) and result != @is_fresh(slot)
-
-  entry = @entries.slots[slot]
-  not entry.is_in_use() or @is_too_old(entry.last_use(), entry.protocol())
-}
-
-inline fn Table.is_too_old(self, use: Use, protocol: Protocol) -> Bool {
-  use.micros <= @cutoffs[Int(protocol)].micros()
-}
-
-fn Table.remove_if_expired(edit self, found: Slot?) -> ignorable Bool {
-  proved require if found is some(slot) { @stores(slot) }
-
-  claim result == (found is some(slot) and (old @leases)[slot] is none)
-  claim before Table.remove(table, slot) { not table.is_fresh(slot) }
-  claim @leases == old @leases and @entries.count == old @entries.count - Int(result)
-  claim @entries.connections
-    == if result and found is some(slot) {
-      (old @entries.connections).with_item_at(slot, none)
-    } else {
-      old @entries.connections
-    }
-
-  slot = found else return false
-  if not @has_expired(slot) { return false }
-  @remove(slot)
-  true
-}
-
-// Notes a packet of a connection that's in use, or returns false if it has expired.
-inline fn Table.keep_alive(edit self, slot: Int, protocol: Protocol) -> ignorable Bool {
-  proved require @stores(slot)
-    and @entries.uses[slot] is not none
-    and @entries.connections[slot]?.protocol == protocol
-
-  claim result == ((old @leases)[slot] is not none)
-  claim @leases == if result { (old self).leases_renewing(slot) } else { old @leases }
-  claim if result and @entries.connections[slot] is some(connection) {
-    (old self).snapshot().renews(connection, @snapshot())
-  } by {
-    renews_one(old self, self, slot)
-  }
-
-  use = @entries.slots[slot].last_use()
-  prove @entries.uses[slot] == use
-  if @is_too_old(use, protocol) { return false }
-
-  // Only a connection's first packet at each time changes its place in the order.
-  if use.micros != @now.micros() {
-    @entries.set_last_use(slot, @next_use())
-    @leases =
-      proof_only(@leases.with_item_at(slot, new_lease(@config, @entries.connections[slot], @now)))
-  }
-
-  true
-}
-
-inline fn Table.next_use(edit self) -> Use {
-  claim result.micros == @now.micros() and result.turn == old @times.size
-  claim @times == old @times + [result.micros]
-
-  use = Use { micros: @now.micros(), turn: @turn_count }
-  prove every region in 0..@ages.size { @ages[region].has_seen_only(@times + [use.micros]) } by {
-    sightings_stay_real(@ages[region], @times, use.micros)
-  }
-
-  @turn_count += 1
-  @times = proof_only(@times + [use.micros])
-  use
-}
-
-fn Table.open(edit self, packet: Packet) -> Slot fails Refusal {
-  spec refusal = (old self).snapshot().refusal(packet.source.address, packet.protocol)
-
-  proved require every slot in 0..@entries.slots.size {
-    if @entries.connections[slot] is some(stored) { stored.outgoing() != packet }
-  }
-
-  claim if fails why { refusal == why and @leases == old @leases }
-  claim if succeeds {
-    refusal is none
-      and @stores(result)
-      and (old @leases)[result] is none
-      and @entries.connections[result] is some(connection)
-      and connection.outgoing() == packet
-      and @leases == (old @leases).with_item_at(result, new_lease(@config, connection, @now))
-  }
-
-  subscriber = @subscriber_at(packet.source.address) else fail :not_a_subscriber
-  pool = @pool_of(subscriber, packet.protocol)
-  prove pool == @config.pool_of(packet.source.address, packet.protocol)
-  @make_room(subscriber, pool)
-  @store(packet, subscriber, pool)
-}
-
-inline fn Table.store(edit self, packet: Packet, subscriber: Subscriber, pool: u32) -> Slot {
-  proved require @config.is_subscriber(packet.source.address)
-    and u32(subscriber) == @config.number_of(packet.source.address)
-  proved require pool == @config.pool_of(packet.source.address, packet.protocol)
-  proved require @ports_held[u32(subscriber)] < @port_limit and @entries.count < @config.capacity
-  proved require every slot in 0..@entries.slots.size {
-    if @entries.connections[slot] is some(stored) { stored.outgoing() != packet }
-  }
-
-  claim @stores(result)
-    and (old @leases)[result] is none
-    and @entries.connections[result] is some(connection)
-    and connection.outgoing() == packet
-    and @leases == (old @leases).with_item_at(result, new_lease(@config, connection, @now))
-
-  Packet { protocol, source, destination } = packet
-  use = @next_use()
-  public_address = @config.public_addresses[Int(pool) / protocol_count]
-  public = public_address.at(@pools[pool].acquire(port_hash(@secret, packet)))
-  connection = Connection { protocol, inside: source, public, remote: destination }
-  proof home_is_in_region(@entries.layout, connection)
-  spec before = @entries.connections
-  slot = @entries.insert(connection, use)
-  proof one_slot_changes_counts(before, @config, slot, connection)
-  @ports_held[u32(subscriber)] += 1
-  @ages[@entries.layout.region_of(pool)].add(slot, use, @times)
-  @leases = proof_only(@leases.with_item_at(slot, new_lease(@config, connection, @now)))
-  slot
-}
-
-// Where a limit is reached, an expired connection that counts against it gives way. So a refusal
-// never depends on how much has been swept.
-fn Table.make_room(edit self, subscriber: Subscriber, pool: u32) fails Refusal {
-  spec before = (old self).snapshot()
-  spec own = Group.subscriber(u32(subscriber))
-
-  claim @leases == old @leases and @has_added_none(old self)
-  claim if before.live_count(own) >= @port_limit {
-    fails :subscriber_at_limit
-  } else if before.live_count(:pool(pool)) >= @config.ports.count() {
-    fails :no_free_port
-  } else if before.live_count(:everyone) >= @config.capacity {
-    fails :table_full
-  } else {
-    succeeds and @ports_held[u32(subscriber)] < @port_limit and @entries.count < @config.capacity
-  }
-
-  if @ports_held[u32(subscriber)] == @port_limit and not @remove_one_expired_of(subscriber) {
-    fail :subscriber_at_limit
-  }
-
-  proof live_are_stored(self, own)
-  spec with_room = self
-  prove before.live_count(own) < @port_limit and @stored_count_in(own) < @port_limit
-  if @pools[pool].free_count == 0 and not @remove_one_expired_in(pool) { fail :no_free_port }
-  proof live_are_stored(self, :pool(pool))
-  prove before.live_count(:pool(pool)) < @config.ports.count()
-  proof live_are_stored(self, :everyone)
-  if @entries.count == @config.capacity and @sweep(1) == 0 { fail :table_full }
-  proof live_are_stored(self, :everyone)
-  proof fewer_are_stored(self, with_room, own)
-}
-
-fn Table.remove_one_expired_of(edit self, subscriber: Subscriber) -> Bool {
-  claim @made_room(old self, :subscriber(u32(subscriber)), result)
-
-  spec before = @entries.connections
-  found = @oldest_expired_of(subscriber, :tcp) else @oldest_expired_of(subscriber, :udp)
-  proof if found is some(slot) {
-    one_slot_changes_counts(before, @config, slot, none)
-  } else {
-    live_are_stored(self, :subscriber(u32(subscriber)))
-  }
-
-  @remove_if_expired(found)
-}
-
-fn Table.remove_one_expired_in(edit self, pool: u32) -> Bool {
-  claim @made_room(old self, :pool(pool), result)
-
-  found = @oldest_expired_in(pool)
-  proof if found is some(slot) {
-    one_slot_changes_counts(@entries.connections, @config, slot, none)
-  } else {
-    live_are_stored(self, :pool(pool))
-  }
-
-  @remove_if_expired(found)
-}
-
-fn Table.oldest_expired_in(edit self, pool: u32) -> Slot? {
-  claim @stores_the_same(old self) and @is_expired_for(result, :by_pool, pool)
-
-  proof in_use_are_stored(self)
-  for done in 0..@entries.count {
-    invariant @stores_the_same(old self) and @in_use_count() <= @entries.count - done
-
-    if @by_pool.front(pool) is not none or not @queue_next_expired(pool) { break }
-  }
-
-  @by_pool.front(pool)
-}
-
-fn Table.oldest_expired_of(edit self, subscriber: Subscriber, protocol: Protocol) -> Slot? {
-  claim @stores_the_same(old self)
-    and @is_expired_for(result, :by_subscriber, 2 * u32(subscriber) + Int(protocol))
-
-  (queue, pool) = (queue_of(subscriber, protocol), @pool_of(subscriber, protocol))
-  proof in_use_are_stored(self)
-  for done in 0..@entries.count {
-    invariant @stores_the_same(old self) and @in_use_count() <= @entries.count - done
-
-    if @by_subscriber.front(queue) is not none or not @queue_next_expired(pool) { break }
-  }
-
-  proof front_is_expired(self, subscriber, protocol, pool)
-
-  @by_subscriber.front(queue)
-}
-
-// Moves the oldest connection of a pool's tree to the queues if it has expired, and says if it had.
-fn Table.queue_next_expired(edit self, pool: u32) -> Bool {
-  claim @stores_the_same(old self) and @in_use_count() == (old self).in_use_count() - Int(result)
-  claim result or @has_queued_all_expired(pool)
-  claim before Table.queue(table, slot) { not table.is_fresh(slot) }
-
-  protocol = Protocol.all[pool % protocol_count]
-  tree = @entries.layout.region_of(pool)
-  for _ in 0..=@ages[tree].block_count {
-    invariant @stores_the_same(old self) and @entries.uses == old @entries.uses
-
-    oldest = @ages[tree].oldest()
-    if not @is_too_old(oldest.use, protocol) {
-      proof none_is_older(self, pool, protocol)
-      return false
-    }
-
-    is_still_idle = @entries.last_use_as(oldest.slot, protocol) == oldest.use
-    if is_still_idle { @queue(oldest.slot) }
-    @look_again(tree, protocol)
-    @ages[tree].prefetch(slot => @entries.slots.prefetch(slot))
-    if is_still_idle { return true }
-  }
-
-  panic("a block that's just been looked at shows its oldest connection")
-}
-
-inline fn Table.look_again(edit self, tree: u32, protocol: Protocol) {
-  proved require tree % protocol_count == Int(protocol)
-
-  entries = @entries
-  @ages[tree].look_again(@times, slot => entries.last_use_as(slot, protocol))
-}
-
-fn Table.queue(edit self, slot: Slot) {
-  proved require @stores(slot) and @entries.uses[slot] is not none and @leases[slot] is none
-
-  claim @stores_the_same(old self) and @entries.uses == (old @entries.uses).with_item_at(slot, none)
-
-  connection = @entries.connection(slot)
-  (subscriber, pool) = @owner_and_pool_of(connection)
-  @entries.mark_queued(slot)
-  prove @by_subscriber.are_rings(@entries.subscriber_links)
-  prove @by_pool.are_rings(@entries.pool_links)
-  @by_subscriber.push_back(edit @entries, queue_of(subscriber, connection.protocol), slot)
-  @by_pool.push_back(edit @entries, pool, slot)
-
-  // It's usually about to be removed.
-  @entries.outward.prefetch(@entries.outward_hash(connection.outgoing()))
-  @pools[pool].prefetch(connection.public.port)
-}
-
-fn Table.remove(edit self, slot: Slot) -> ignorable Connection {
-  proved require @stores(slot)
-
-  claim (old @entries.connections)[slot] == result and @entries.count == old @entries.count - 1
-  claim @entries.connections == (old @entries.connections).with_item_at(slot, none)
-  claim @leases == (old @leases).with_item_at(slot, none)
-
-  connection = @entries.connection(slot)
-  (subscriber, pool) = @owner_and_pool_of(connection)
-  proof one_slot_changes_counts(@entries.connections, @config, slot, none)
-  prove @entries.slots[slot].is_in_use() == (@entries.uses[slot] is not none)
-  if not @entries.slots[slot].is_in_use() {
-    @by_subscriber.remove(edit @entries, queue_of(subscriber, connection.protocol), slot)
-    @by_pool.remove(edit @entries, pool, slot)
-  }
-
-  @entries.remove(slot)
-  @pools[pool].release(connection.public.port)
-  @ports_held[u32(subscriber)] -= 1
-  @leases = proof_only(@leases.with_item_at(slot, none))
-  connection
-}
-
-fn Table.subscriber_at(self, address: Ipv4) -> Subscriber? {
-  position = try u32(address).checked_sub(u32(@config.first_subscriber))
-  if position < @config.subscriber_count { Subscriber(position) } else { none }
-}
-
-inline fn Table.owner_and_pool_of(self, connection: Connection) -> (Subscriber, u32) {
-  claim u32(result.0) == @config.number_of(connection.inside.address)
-  claim result.1 == @config.pool_of(connection.inside.address, connection.protocol)
-
-  owner =
-    @subscriber_at(connection.inside.address) else panic("only a subscriber opens a connection")
-  (owner, @pool_of(owner, connection.protocol))
-}
-
-fn Table.pool_of(self, subscriber: Subscriber, protocol: Protocol) -> u32 {
-  address_index = u32(subscriber) % u32(@config.public_addresses.size)
-  u32(address_index * protocol_count + Int(protocol))
-}
-
-fn cutoffs_at(now: Duration, config: Config) -> [Duration; protocol_count] {
-  [now - config.timeout(:tcp), now - config.timeout(:udp)]
-}
-
-fn queue_of(subscriber: Subscriber, protocol: Protocol) -> u32 {
-  u32(u32(subscriber) * protocol_count + Int(protocol))
-}
-
-// Whether a slot was last used less than its protocol's timeout ago.
-spec fn Table.is_fresh(self, slot: Slot) -> Bool {
-  opaque
-
-  if slot >= @entries.slots.size or not @entries.slots[slot].is_in_use() { return false }
-  idle = @now.micros() - @entries.slots[slot].last_use().micros
-  match @entries.slots[slot].protocol() {
-    :tcp => idle < @config.tcp_timeout.micros()
-    :udp => idle < @config.udp_timeout.micros()
-  }
-}
-
-spec fn Table.has_fresh(self, connection: Connection) -> Bool {
-  any slot: Slot {
-    @entries.has_slot(slot) and @entries.connection(slot) == connection and @is_fresh(slot)
-  }
-}

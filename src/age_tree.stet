@@ -74,7 +74,7 @@ pub inline fn AgeTree.prefetch(self, prefetch_slot: fn(Int)) {
 }
 
 // Notes that a slot was filled. Its use has to be later than all that the tree has seen.
-pub fn AgeTree.add(edit self, slot: Slot, use: Use, _times: ProofOnly<List<Int>>) {
+internal fn AgeTree.add(edit self, slot: Slot, use: Use, _times: ProofOnly<List<Int>>) {
   proved require @first_slot <= slot < @end_slot
   proved require @has_seen_only(_times) and use.is_in(_times) and use.turn == _times.size - 1
 
@@ -90,7 +90,7 @@ pub fn AgeTree.add(edit self, slot: Slot, use: Use, _times: ProofOnly<List<Int>>
 }
 
 // Looks again at the block of the oldest sighting. `use_of` is none for a slot that doesn't count.
-pub inline fn AgeTree.look_again(
+internal inline fn AgeTree.look_again(
   edit self,
   _times: ProofOnly<List<Int>>,
   use_of: fn(Slot) -> Use?,

@@ -56,7 +56,7 @@ pub type Entries {
   claim is_indexed_inward(@connections, @spills.trips, @layout)
   claim have_distinct_keys(@connections)
 
-pub fn Entries.new(config: Config, capacity: u32, hasher: BucketHasher) -> Entries {
+internal fn Entries.new(config: Config, capacity: u32, hasher: BucketHasher) -> Entries {
   proved require config.has_distinct_addresses() and capacity > 0
 
   claim result.layout.config == config and result.count == 0
@@ -107,7 +107,7 @@ pub inline fn Entries.last_use_as(self, slot: Slot, protocol: Protocol) -> Use? 
   @slots[slot].last_use_as(protocol)
 }
 
-pub inline fn Entries.set_last_use(edit self, slot: Int, use: Use) {
+internal inline fn Entries.set_last_use(edit self, slot: Int, use: Use) {
   proved require @has_slot(slot) and @uses[slot] is not none
 
   claim @uses == (old @uses).with_item_at(slot, use)
@@ -116,7 +116,7 @@ pub inline fn Entries.set_last_use(edit self, slot: Int, use: Use) {
   @uses = proof_only(@uses.with_item_at(slot, use))
 }
 
-pub fn Entries.mark_queued(edit self, slot: Slot) {
+internal fn Entries.mark_queued(edit self, slot: Slot) {
   proved require @has_slot(slot) and @uses[slot] is not none
 
   claim @uses == (old @uses).with_item_at(slot, none)
@@ -194,7 +194,7 @@ pub inline fn Entries.find_inward(self, packet: Packet) -> Slot? {
   )
 }
 
-pub fn Entries.insert(edit self, connection: Connection, use: Use) -> Slot {
+internal fn Entries.insert(edit self, connection: Connection, use: Use) -> Slot {
   proved require @layout.config.allows(connection)
   proved require every slot in 0..@slots.size {
     if @connections[slot] is some(stored) { not share_a_key(stored, connection) }
@@ -221,7 +221,7 @@ pub fn Entries.insert(edit self, connection: Connection, use: Use) -> Slot {
   slot
 }
 
-pub fn Entries.remove(edit self, slot: Slot) {
+internal fn Entries.remove(edit self, slot: Slot) {
   proved require @has_slot(slot) and @connections[slot] is not none
 
   claim @connections == (old @connections).with_item_at(slot, none)

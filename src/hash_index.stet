@@ -83,7 +83,7 @@ pub inline fn HashIndex.guess(self, hash: u64) -> Slot { @first_match(@home(hash
 
 pub fn HashIndex.prefetch(self, hash: u64) { @buckets.prefetch(@home(hash)) }
 
-pub fn HashIndex.insert(edit self, hash: u64, slot: Slot) {
+internal fn HashIndex.insert(edit self, hash: u64, slot: Slot) {
   proved require slot < @hashes.size and @hashes[slot] is none
 
   claim @hashes == (old @hashes).with_item_at(slot, hash)
@@ -101,7 +101,7 @@ pub fn HashIndex.insert(edit self, hash: u64, slot: Slot) {
   @lane_of = proof_only(@lane_of.with_item_at(slot, _lane))
 }
 
-pub fn HashIndex.remove(edit self, hash: u64, slot: Slot) {
+internal fn HashIndex.remove(edit self, hash: u64, slot: Slot) {
   proved require slot < @hashes.size and @hashes[slot] == hash
 
   claim @hashes == (old @hashes).with_item_at(slot, none)

@@ -1,5 +1,5 @@
 // How the table's counts, pools, queues and trees stay in step with its entries. It's all proof.
-part of conntable
+part of table
 
 // Whether `leases` has just the stored connections that were used less than their timeout ago.
 spec fn are_leased(

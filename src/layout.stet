@@ -38,7 +38,7 @@ pub type Layout {
     @shortcut_keys[at] == -1 or @origins.get(@shortcut_keys[at]) == @shortcut_origins[at]
   }
 
-pub fn Layout.new(config: Config, capacity: u32, hasher: BucketHasher) -> Layout {
+internal fn Layout.new(config: Config, capacity: u32, hasher: BucketHasher) -> Layout {
   proved require config.has_distinct_addresses() and capacity > 0
 
   claim result.config == config

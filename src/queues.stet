@@ -19,7 +19,7 @@ pub trait Linked {
   link(self, chain: Chain, slot: Slot) -> Link
     claim if @has_links(slot) { @links(chain).get(slot) == result }
 
-  set_link(edit self, chain: Chain, slot: Slot, link: Link)
+  internal set_link(edit self, chain: Chain, slot: Slot, link: Link)
     proved require @has_links(slot) and slot < @links(chain).size
     claim @links(chain) == (old self).links(chain).with_item_at(slot, link)
     claim @is_relinked(old self, chain)
@@ -61,7 +61,7 @@ pub fn Queues.new(chain: Chain, queue_count: Size, _slot_count: u32) -> Queues {
 
 pub fn Queues.front(self, queue: u32) -> Slot? { @fronts[queue] }
 
-pub fn Queues.push_back<T: Linked>(edit self, edit slots: T, queue: u32, slot: Slot) {
+internal fn Queues.push_back<T: Linked>(edit self, edit slots: T, queue: u32, slot: Slot) {
   proved require @are_rings(slots.links(@chain)) and slot < @members.size and @members[slot] is none
   proved require every other in 0..@members.size {
     if other == slot or @members[other] is not none { slots.has_links(other) }
@@ -80,7 +80,7 @@ pub fn Queues.push_back<T: Linked>(edit self, edit slots: T, queue: u32, slot: S
   @ranks = proof_only(@ranks.with_item_at(slot, Rank { value: max(0, @ranks[back].value + 1) }))
 }
 
-pub fn Queues.remove<T: Linked>(edit self, edit slots: T, queue: u32, slot: Slot) {
+internal fn Queues.remove<T: Linked>(edit self, edit slots: T, queue: u32, slot: Slot) {
   proved require @are_rings(slots.links(@chain))
     and slot < @members.size
     and @members[slot] == queue

@@ -1,6 +1,6 @@
 // The rules that the table's calls are proved to follow. They know nothing of hashes, queues or
 // trees, and none of this is ever run.
-part of conntable
+part of table
 
 // A live connection, and the time in microseconds at which it expires unless it's used first.
 spec data Lease { connection: Connection, expiry: Int }

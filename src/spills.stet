@@ -41,7 +41,7 @@ pub fn Spills.new(bucket_count: Size, _item_count: u32) -> Spills {
 }
 
 // Returns the first answer that `look_in` has for a bucket where an item from `home` may be.
-pub inline fn Spills.search(self, home: Int, look_in: fn(Int) -> u32?) -> u32? {
+internal inline fn Spills.search(self, home: Int, look_in: fn(Int) -> u32?) -> u32? {
   proved require 0 <= home < @bucket_count()
 
   claim result is none or any at in 0..@bucket_count() { look_in(at) == result }
@@ -70,7 +70,7 @@ pub inline fn Spills.search(self, home: Int, look_in: fn(Int) -> u32?) -> u32? {
 
 // Returns the bucket and the number of a new item, and counts it in the buckets that it passes.
 // `number_in` gives the number that it would have in a bucket, or none if that's full.
-pub inline fn Spills.add(edit self, home: Int, number_in: fn(Int) -> u32?) -> (Int, u32) {
+internal inline fn Spills.add(edit self, home: Int, number_in: fn(Int) -> u32?) -> (Int, u32) {
   proved require 0 <= home < @bucket_count()
   proved require every at in 0..@bucket_count() {
     if number_in(at) is some(item) { item < @trips.size and @trips[item] is none }
@@ -105,7 +105,7 @@ pub inline fn Spills.add(edit self, home: Int, number_in: fn(Int) -> u32?) -> (I
 }
 
 // Returns the bucket of an item that's leaving, and undoes its `add`.
-pub inline fn Spills.remove(
+internal inline fn Spills.remove(
   edit self,
   _item: u32,
   home: Int,
