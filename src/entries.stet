@@ -3,12 +3,11 @@
 // slots. They know nothing of limits or timeouts, so they find expired connections too.
 import ./age_tree { Use }
 import ./config { Config }
-import ./entry { Entry, inside_key, key_of, vacant_entry }
+import ./entry { Chain, Entry, Link, inside_key, key_of, vacant_entry }
 import ./hash_index { HashIndex, Slot }
 import ./hashes { BucketHasher }
 import ./layout { Layout, home_is_exclusive, home_is_in_region, slots_per_bucket }
 import ./packets { Connection, Ipv4, Packet, Protocol }
-import ./queues { Chain, Link, Linked }
 import ./spills { Spills, Trip }
 
 pub type Entries {
@@ -129,31 +128,39 @@ internal fn Entries.mark_queued(edit self, slot: Slot) {
   @uses = proof_only(@uses.with_item_at(slot, none))
 }
 
-pub Entries is Linked {
-  spec fn has_links(self, slot: Int) -> Bool {
-    0 <= slot < @slots.size and @connections[slot] is not none and @uses[slot] is none
-  }
+pub spec fn Entries.has_links(self, slot: Int) -> Bool {
+  0 <= slot < @slots.size and @connections[slot] is not none and @uses[slot] is none
+}
 
-  spec fn links(self, chain: Chain) -> [Link] {
-    if chain == :by_pool { @pool_links } else { @subscriber_links }
-  }
+pub spec fn Entries.links(self, chain: Chain) -> [Link] {
+  if chain == :by_pool { @pool_links } else { @subscriber_links }
+}
 
-  spec fn is_relinked(self, before: Entries, chain: Chain) -> Bool {
-    @connections == before.connections
-      and @uses == before.uses
-      and @count == before.count
-      and identical(@layout, before.layout)
-      and (chain == :by_pool or @pool_links == before.pool_links)
-      and (chain == :by_subscriber or @subscriber_links == before.subscriber_links)
-  }
+pub spec fn Entries.is_relinked(self, before: Entries, chain: Chain) -> Bool {
+  @connections == before.connections
+    and @uses == before.uses
+    and @count == before.count
+    and identical(@layout, before.layout)
+    and (chain == :by_pool or @pool_links == before.pool_links)
+    and (chain == :by_subscriber or @subscriber_links == before.subscriber_links)
+}
 
-  fn link(self, chain: Chain, slot: Slot) -> Link { @slots[slot].link(chain) }
-  fn set_link(edit self, chain: Chain, slot: Slot, link: Link) {
-    @slots[slot].set_link(chain, link)
-    match chain {
-      :by_pool => @pool_links = proof_only(@pool_links.with_item_at(slot, link))
-      :by_subscriber => @subscriber_links = proof_only(@subscriber_links.with_item_at(slot, link))
-    }
+pub fn Entries.link(self, chain: Chain, slot: Slot) -> Link {
+  claim if @has_links(slot) { @links(chain)[slot] == result }
+
+  @slots[slot].link(chain)
+}
+
+internal fn Entries.set_link(edit self, chain: Chain, slot: Slot, link: Link) {
+  proved require @has_links(slot)
+
+  claim @links(chain) == (old self).links(chain).with_item_at(slot, link)
+  claim @is_relinked(old self, chain)
+
+  @slots[slot].set_link(chain, link)
+  match chain {
+    :by_pool => @pool_links = proof_only(@pool_links.with_item_at(slot, link))
+    :by_subscriber => @subscriber_links = proof_only(@subscriber_links.with_item_at(slot, link))
   }
 }
 

@@ -1,8 +1,14 @@
 // A connection in 32 bytes. Its fields are packed into words, since each load or test that waits
 // for an entry to come from memory leaves the processor less room to start on the next packets.
 import ./age_tree { Use }
+import ./hash_index { Slot }
 import ./packets { Connection, Endpoint, Ipv4, Packet, Protocol }
-import ./queues { Chain, Link }
+import ./hash_index
+
+pub data Link { previous: hash_index.Slot = 0, next: hash_index.Slot = 0 }
+
+// A slot has two links, so it can be in two sets of queues at once.
+pub type Chain = by_pool | by_subscriber
 
 // A connection is queued once it's known to have expired.
 type State = vacant | in_use | queued

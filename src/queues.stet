@@ -2,29 +2,9 @@
 // operation takes constant time.
 //
 // A queue is a doubly linked ring, whose links are kept with the slots.
+import ./entries { Entries }
+import ./entry { Chain, Link }
 import ./hash_index { Slot }
-
-pub data Link { previous: Slot = 0, next: Slot = 0 }
-
-// A slot has two links, so it can be in two sets of queues at once.
-pub type Chain = by_pool | by_subscriber
-
-pub trait Linked {
-  spec has_links(self, slot: Int) -> Bool
-  spec links(self, chain: Chain) -> [Link]
-
-  // Whether nothing has changed but this chain's links.
-  spec is_relinked(self, before: Self, chain: Chain) -> Bool
-
-  link(self, chain: Chain, slot: Slot) -> Link
-    claim if @has_links(slot) { @links(chain).get(slot) == result }
-
-  internal set_link(edit self, chain: Chain, slot: Slot, link: Link)
-    proved require @has_links(slot) and slot < @links(chain).size
-    claim @links(chain) == (old self).links(chain).with_item_at(slot, link)
-    claim @is_relinked(old self, chain)
-    claim every other: Slot { @has_links(other) == (old self).has_links(other) }
-}
 
 // It rises from a queue's front to its back, which shows that the queue is a single ring.
 spec data Rank { value: Int = 0 }
@@ -61,45 +41,47 @@ pub fn Queues.new(chain: Chain, queue_count: Size, _slot_count: u32) -> Queues {
 
 pub fn Queues.front(self, queue: u32) -> Slot? { @fronts[queue] }
 
-internal fn Queues.push_back<T: Linked>(edit self, edit slots: T, queue: u32, slot: Slot) {
-  proved require @are_rings(slots.links(@chain)) and slot < @members.size and @members[slot] is none
+internal fn Queues.push_back(edit self, edit entries: Entries, queue: u32, slot: Slot) {
+  proved require @are_rings(entries.links(@chain))
+    and slot < @members.size
+    and @members[slot] is none
   proved require every other in 0..@members.size {
-    if other == slot or @members[other] is not none { slots.has_links(other) }
+    if other == slot or @members[other] is not none { entries.has_links(other) }
   }
 
   claim @members == (old @members).with_item_at(slot, queue)
-  claim slots.is_relinked(old slots, @chain)
-  claim @are_rings(slots.links(@chain))
+  claim entries.is_relinked(old entries, @chain)
+  claim @are_rings(entries.links(@chain))
 
   front = @fronts[queue] else slot
-  back = if front == slot { slot } else { slots.link(@chain, front).previous }
-  join(edit slots, @chain, back, slot)
-  join(edit slots, @chain, slot, front)
+  back = if front == slot { slot } else { entries.link(@chain, front).previous }
+  join(edit entries, @chain, back, slot)
+  join(edit entries, @chain, slot, front)
   @fronts[queue] = front
   @members = proof_only(@members.with_item_at(slot, queue))
   @ranks = proof_only(@ranks.with_item_at(slot, Rank { value: max(0, @ranks[back].value + 1) }))
 }
 
-internal fn Queues.remove<T: Linked>(edit self, edit slots: T, queue: u32, slot: Slot) {
-  proved require @are_rings(slots.links(@chain))
+internal fn Queues.remove(edit self, edit entries: Entries, queue: u32, slot: Slot) {
+  proved require @are_rings(entries.links(@chain))
     and slot < @members.size
     and @members[slot] == queue
   proved require every other in 0..@members.size {
-    if @members[other] is not none { slots.has_links(other) }
+    if @members[other] is not none { entries.has_links(other) }
   }
 
   claim @members == (old @members).with_item_at(slot, none)
-  claim slots.is_relinked(old slots, @chain)
-  claim @are_rings(slots.links(@chain))
+  claim entries.is_relinked(old entries, @chain)
+  claim @are_rings(entries.links(@chain))
 
-  Link { previous, next } = slots.link(@chain, slot)
+  Link { previous, next } = entries.link(@chain, slot)
   proof if @fronts[queue] == slot and next == slot {
     prove every other in 0..@members.size { other == slot or @members[other] != queue } by {
-      is_alone(self, slots.links(@chain), queue, slot, other)
+      is_alone(self, entries.links(@chain), queue, slot, other)
     }
   }
 
-  join(edit slots, @chain, previous, next)
+  join(edit entries, @chain, previous, next)
   if @fronts[queue] == slot {
     @fronts[queue] = if next == slot { none } else { next }
   }
@@ -107,21 +89,21 @@ internal fn Queues.remove<T: Linked>(edit self, edit slots: T, queue: u32, slot:
   @members = proof_only(@members.with_item_at(slot, none))
 }
 
-fn join<T: Linked>(edit slots: T, chain: Chain, previous: Slot, next: Slot) {
-  spec before = (old slots).links(chain)
+fn join(edit entries: Entries, chain: Chain, previous: Slot, next: Slot) {
+  spec before = (old entries).links(chain)
 
-  proved require slots.has_links(previous) and slots.has_links(next)
+  proved require entries.has_links(previous) and entries.has_links(next)
   proved require previous < before.size and next < before.size
 
-  claim slots.is_relinked(old slots, chain) and slots.links(chain).size == before.size
+  claim entries.is_relinked(old entries, chain) and entries.links(chain).size == before.size
   claim every slot in 0..before.size {
-    link = slots.links(chain)[slot]
+    link = entries.links(chain)[slot]
     link.next == (if slot == previous { next } else { before[slot].next })
       and link.previous == (if slot == next { previous } else { before[slot].previous })
   }
 
-  slots.set_link(chain, previous, Link { ..slots.link(chain, previous), next })
-  slots.set_link(chain, next, Link { ..slots.link(chain, next), previous })
+  entries.set_link(chain, previous, Link { ..entries.link(chain, previous), next })
+  entries.set_link(chain, next, Link { ..entries.link(chain, next), previous })
 }
 
 // Whether these links join the slots of each queue into one ring.

@@ -6,12 +6,13 @@ import ./age_tree { AgeTree, Use, oldest_is_no_later, sightings_stay_real }
 import ./burst { Burst, burst_size, lookahead }
 import ./config { Config, ConfigError }
 import ./entries { Entries, have_distinct_keys }
+import ./entry { Chain }
 import ./hash_index { Slot }
 import ./hashes { BucketHasher, Secret, port_hash }
 import ./layout { Layout, home_is_exclusive, home_is_in_region }
 import ./packets { Connection, Event, Ipv4, Packet, Protocol }
 import ./port_pool { PortPool }
-import ./queues { Chain, Queues }
+import ./queues { Queues }
 
 // Why a packet wasn't translated. If several reasons apply, the first of these is given.
 pub type Refusal =
@@ -585,6 +586,9 @@ inline fn Table.store(edit self, packet: Packet, subscriber: Subscriber, pool: u
   slot = @entries.insert(connection, use)
   proof one_slot_changes_counts(before, @config, slot, connection)
   @ports_held[u32(subscriber)] += 1
+  spec region = region_for(@entries.layout, connection)
+  prove @entries.layout.region_start(region) == @entries.layout.region_start(pool)
+  prove 0 <= slot - @entries.layout.region_start(region) < @entries.layout.region_width()
   @ages[@entries.layout.region_of(pool)].add(slot, use, @times)
   @leases = proof_only(@leases.with_item_at(slot, new_lease(@config, connection, @now)))
   slot
