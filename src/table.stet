@@ -175,6 +175,7 @@ pub fn Table.apply_all(edit self, events: [Event], report: fn(Size, Outcome)) {
   claim never allocates
 
   for start in 0..events.size by burst_size {
+    invariant @now >= old @now
     invariant send_report.calls.size == start and is_as_reported(@snapshot(), at_first)
 
     rest = events[start..]
@@ -182,6 +183,7 @@ pub fn Table.apply_all(edit self, events: [Event], report: fn(Size, Outcome)) {
     @burst.guess(@entries, burst)
     for at in 0..min(lookahead, burst.size) { @entries.slots.prefetch(@burst.guesses[at]) }
     for at, event in burst {
+      invariant @now >= old @now
       invariant send_report.calls.size == start + at and is_as_reported(@snapshot(), at_first)
 
       @entries.slots.prefetch(@burst.guesses[at + lookahead])
@@ -219,8 +221,8 @@ pub inline fn Table.translate_outward(edit self, packet: Packet) -> Packet fails
 
   claim if fails why { before.allows_outward(packet, :refused(why), @snapshot()) }
   claim if succeeds { result == Packet { ..packet, source: result.source } }
-  claim before Table.remove(table, slot) { not table.is_fresh(slot) }
-  claim before Table.queue(table, slot) { not table.is_fresh(slot) }
+  claim never uses Table.remove except [Table.remove_if_expired]
+  claim never uses Table.queue except [Table.queue_next_expired]
   claim never uses Entries.remove except [Table.remove]
   claim never uses Entries.mark_queued except [Table.queue]
   claim never allocates
@@ -320,8 +322,8 @@ pub fn Table.sweep(edit self, dose: Size) -> ignorable Size {
   claim result <= dose and @stored_count() == (old self).stored_count() - result
   claim (old self).snapshot().sweeps(dose, result, @snapshot())
   claim @leases == old @leases and @has_added_none(old self)
-  claim before Table.remove(table, slot) { not table.is_fresh(slot) }
-  claim before Table.queue(table, slot) { not table.is_fresh(slot) }
+  claim never uses Table.remove except [Table.remove_if_expired]
+  claim never uses Table.queue except [Table.queue_next_expired]
   claim never uses Entries.remove except [Table.remove]
   claim never uses Entries.mark_queued except [Table.queue]
   claim never allocates
@@ -369,6 +371,7 @@ spec fn is_as_reported(table: Snapshot, at_first: Snapshot) -> Bool {
 
 // A guess is nearly always the packet's slot if it has one, but it may be any number.
 inline fn Table.apply_at(edit self, event: Event, guess: Int) -> Outcome {
+  claim @now >= old @now
   claim (old self).snapshot().allows(event, result, @snapshot())
 
   match event {
