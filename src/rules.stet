@@ -51,16 +51,16 @@ spec fn carries(connection: Connection, direction: Direction, packet: Packet) ->
 
 // The live connection that a packet belongs to.
 spec fn Snapshot.find(self, direction: Direction, packet: Packet) -> Connection? {
-  find_in(@leases, direction, packet)
+  find_in(@leases, direction, packet)?.connection
 }
 
-spec fn find_in(leases: [Lease?], direction: Direction, packet: Packet) -> Connection? {
+spec fn find_in(leases: [Lease?], direction: Direction, packet: Packet) -> Lease? {
   opaque
 
   slot = try leases.find_where(
     held => held is some(lease) and carries(lease.connection, direction, packet)
   )
-  leases[slot]?.connection
+  leases[slot]
 }
 
 // The connections that count against one limit. Subscribers and pools go by their numbers.
@@ -177,4 +177,23 @@ spec fn Snapshot.advances(self, time: Duration, after: Snapshot) -> Bool {
 spec fn Snapshot.sweeps(self, dose: Size, count: Size, after: Snapshot) -> Bool {
   count == min(dose, @stored_count - after.live_count(:everyone))
     and after.stored_count == @stored_count - count
+}
+
+// No subscriber has more live connections than the limit, nor the table more than its capacity.
+pub proof fn limits_are_kept(table: Table, inside: Ipv4) {
+  spec own = Group.subscriber(table.config.number_of(inside))
+
+  claim if table.config.is_subscriber(inside) {
+    table.snapshot().live_count(own) <= table.port_limit
+  }
+
+  claim table.snapshot().live_count(:everyone) <= table.stored_count() <= table.config.capacity
+
+  unfold are_counted(table.ports_held, table.entries.connections, table.config, table.port_limit)
+  prove if table.config.is_subscriber(inside) {
+    table.ports_held[table.config.number_of(inside)] == table.stored_count_in(own)
+  }
+
+  live_are_stored(table, own)
+  live_are_stored(table, :everyone)
 }

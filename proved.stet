@@ -1,0 +1,79 @@
+// The spec's promises, in terms of the public calls alone. They don't use src/rules.stet's words,
+// so a mistake there can't hide one here. This file is only for its proofs, and users can't import
+// it.
+import ./conntable { Event, Packet, Table }
+import ./src/table { events_spare_others, lookups_follow_leases }
+
+// Whichever lookup finds a connection, the other one finds it too.
+pub proof fn lookups_agree(table: Table, packet: Packet) {
+  claim if table.find_outward(packet) is some(found) {
+    table.find_inward(found.incoming()) == found
+  }
+
+  claim if table.find_inward(packet) is some(found) {
+    table.find_outward(found.outgoing()) == found
+  }
+}
+
+// No two live connections share an outside key.
+pub proof fn outside_keys_differ(table: Table, first: Packet, second: Packet) {
+  claim if first != second
+      and table.find_outward(first) is some(one)
+      and table.find_outward(second) is some(other) {
+    one.protocol != other.protocol or one.public != other.public
+  }
+}
+
+// The reply to a packet that went out gets in, and goes to its sender.
+pub fn reply_comes_back(edit table: Table, packet: Packet) -> Bool {
+  claim result
+
+  sent = table.translate_outward(packet) catch _ { return true }
+  reply = Packet { protocol: sent.protocol, source: sent.destination, destination: sent.source }
+  proof lookups_follow_leases(old table, packet)
+  proof lookups_follow_leases(table, packet)
+  proof lookups_follow_leases(table, reply)
+  received = table.translate_inward(reply) catch _ { return false }
+  received == Packet { ..reply, destination: packet.source }
+}
+
+// Only its own close, or the passing of time, ends a connection or changes its port.
+pub fn nobody_is_evicted(edit table: Table, packet: Packet, event: Event) -> Bool {
+  claim result
+
+  connection = table.find_outward(packet) else return true
+  if event == :close(packet) or (event is :tick(time, _) and time > table.now) { return true }
+  _outcome = table.apply(event)
+  proof events_spare_others(old table, packet, event, _outcome, table)
+  table.find_outward(packet) == connection
+}
+
+// After its last packet, a connection is found and lets replies in for just as long as its timeout.
+pub fn expires_on_time(edit table: Table, packet: Packet, later: Duration, dose: Size) -> Bool {
+  claim result
+
+  reply = (table.translate_outward(packet) catch _ { return true }).reply()
+  proof lookups_follow_leases(old table, packet)
+  proof lookups_follow_leases(table, packet)
+  proof lookups_follow_leases(table, reply)
+  used = table.now
+  timeout = if packet.protocol == :tcp {
+    table.config.tcp_timeout
+  } else {
+    table.config.udp_timeout
+  }
+
+  table.advance_to(later)
+  table.sweep(dose)
+  proof lookups_follow_leases(table, packet)
+  proof lookups_follow_leases(table, reply)
+  is_live = table.now.micros() - used.micros() < timeout.micros()
+  (table.find_outward(packet) is not none) == is_live
+    and (table.find_inward(reply) is not none) == is_live
+    and (table.apply(:inward(reply)) is :translated(_)) == is_live
+}
+
+// `apply_all`'s claim that it never allocates is only checked where something calls it.
+pub fn apply_silently(edit table: Table, events: [Event]) {
+  table.apply_all(events, (_, _) => {})
+}
