@@ -72,8 +72,3 @@ pub fn expires_on_time(edit table: Table, packet: Packet, later: Duration, dose:
     and (table.find_inward(reply) is not none) == is_live
     and (table.apply(:inward(reply)) is :translated(_)) == is_live
 }
-
-// `apply_all`'s claim that it never allocates is only checked where something calls it.
-pub fn apply_silently(edit table: Table, events: [Event]) {
-  table.apply_all(events, (_, _) => {})
-}

@@ -475,3 +475,13 @@ pub proof fn events_spare_others(
     prove after.snapshot().has(lease) or after.snapshot().has(renewed) by { cases event }
   }
 }
+
+// `apply_all`'s claims are only proved and checked where something calls it.
+internal fn count_refusals(edit table: Table, events: [Event]) -> Int {
+  claim never allocates
+  claim result >= 0
+
+  var count = 0
+  table.apply_all(events, (_, outcome) => { count += Int(outcome is :refused(_)) })
+  count
+}
