@@ -74,6 +74,7 @@ pub inline fn AgeTree.prefetch(self, prefetch_slot: fn(Int)) {
 }
 
 // Notes that a slot was filled. Its use has to be later than all that the tree has seen.
+// `_times` has the time of each turn so far, for the proof.
 internal fn AgeTree.add(edit self, slot: Slot, use: Use, _times: ProofOnly<List<Int>>) {
   proved require @first_slot <= slot < @end_slot
   proved require @has_seen_only(_times) and use.is_in(_times) and use.turn == _times.size - 1
@@ -139,18 +140,10 @@ fn AgeTree.record(edit self, block: Size, sighting: Sighting) {
       (other - 1) / fan_out == (at - 1).floor_div(fan_out) or is_in_order(@nodes, other)
     }
 
-    invariant every other in @first_block_node..@nodes.size {
-      @nodes[other]
-        == if other == @first_block_node + block { sighting } else { (old @nodes)[other] }
-    }
-
-    invariant every node in @nodes { node == sighting or (old @nodes).has(node) }
-
     at = (at - 1) / fan_out
     first_child = at * fan_out + 1
     var oldest = first_child
     for child in first_child + 1..first_child + fan_out {
-      invariant first_child <= oldest < child
       invariant every other in first_child..child {
         @nodes[oldest].use.turn <= @nodes[other].use.turn
       }
@@ -199,12 +192,6 @@ pub proof fn oldest_is_no_later(tree: AgeTree, times: [Int], slot: Int, turn: In
   claim tree.oldest().use.turn <= turn and tree.oldest().use.is_in(times)
 
   root_is_oldest(tree, tree.first_block_node + (slot - tree.first_slot) / block_size)
-}
-
-pub proof fn sightings_stay_real(tree: AgeTree, times: [Int], next: Int) {
-  require tree.has_seen_only(times)
-
-  claim tree.has_seen_only(times + [next])
 }
 
 proof fn root_is_oldest(tree: AgeTree, at: Int) {

@@ -37,6 +37,7 @@ pub type Entries {
   claim @first_subscriber == @layout.config.first_subscriber
   claim are_dealt(@public_addresses, @layout.config)
   claim @count == @connections.count(stored => stored is not none)
+  // The lists that are kept for the proof say what the slots really hold.
   claim every slot in 0..@slots.size {
     @slots[slot].use() == @uses[slot]
       and if @connections[slot] is some(connection) {

@@ -107,7 +107,6 @@ internal fn HashIndex.remove(edit self, hash: u64, slot: Slot) {
   claim @hashes == (old @hashes).with_item_at(slot, none)
 
   tagged = @tag_of(hash) | slot
-  proof lane_keeps_slot(hash, slot, @tag_mask, @slot_count)
   at = @spills.remove(slot, @home(hash), other => lanes_with(@buckets[other], tagged) != 0)
   _ = replace_lane(edit @buckets[at], tagged, vacant)
   @hashes = proof_only(@hashes.with_item_at(slot, none))

@@ -1,4 +1,4 @@
-// How the table's counts, pools, queues and trees stay in step with its entries. It's all proof.
+// How the table's counts, pools, queues and trees stay in step with its entries. None of it is run.
 part of table
 
 // Whether `leases` has just the stored connections that were used less than their timeout ago.
@@ -176,6 +176,7 @@ spec fn Table.is_expired_for(self, found: Slot?, chain: Chain, queue: Int) -> Bo
 
 spec fn Table.in_use_count(self) -> Int { @entries.uses.count(use => use is not none) }
 
+// If only items that pass in `many` pass in `few`, the counts are equal just when all of those do.
 proof fn fewer_pass<A: Exact, B: Exact>(
   few: [A],
   many: [B],
@@ -199,6 +200,7 @@ proof fn fewer_pass<A: Exact, B: Exact>(
   }
 }
 
+// A group has as many live connections as stored ones just when none of them has expired.
 proof fn live_are_stored(table: Table, group: Group) {
   claim table.snapshot().live_count(group) <= table.stored_count_in(group)
   claim (table.snapshot().live_count(group) == table.stored_count_in(group))
@@ -216,16 +218,7 @@ proof fn live_are_stored(table: Table, group: Group) {
   )
 }
 
-proof fn in_use_are_stored(table: Table) {
-  claim table.in_use_count() <= table.entries.count
-
-  fewer_pass(
-    table.entries.uses,
-    table.entries.connections,
-    use => use is not none,
-    stored => stored is not none,
-  )
-}
+proof fn in_use_are_stored(table: Table) { claim table.in_use_count() <= table.entries.count }
 
 proof fn one_slot_changes_counts(
   connections: [Connection?],
@@ -283,6 +276,7 @@ spec fn Table.has_queued_all_expired(self, pool: u32) -> Bool {
   }
 }
 
+// If a tree's oldest sighting hasn't expired, nor has any connection that it watches.
 proof fn none_is_older(table: Table, pool: u32, protocol: Protocol) {
   spec region = table.entries.layout.region_of(pool)
 
@@ -335,17 +329,6 @@ proof fn front_is_expired(table: Table, subscriber: Subscriber, protocol: Protoc
       and (table.by_subscriber.fronts[queue] is not none or table.has_queued_all_expired(pool)) {
     table.is_expired_for(table.by_subscriber.fronts[queue], :by_subscriber, queue)
   }
-
-  unfold are_queued(
-    table.by_subscriber.members, :by_subscriber, table.entries.connections, table.entries.uses,
-    table.config,
-  )
-  prove every slot in 0..table.leases.size {
-    if table.entries.connections[slot] is some(connection)
-        and queue_for(table.config, :by_subscriber, connection) == queue {
-      table.stores_in(:pool(pool), slot)
-    }
-  }
 }
 
 // A packet belongs to at most one live connection, so it doesn't matter how that's searched for.
@@ -361,11 +344,9 @@ proof fn finds_the_one(table: Table, direction: Direction, packet: Packet) {
   claim if found is some(connection) {
     table.snapshot().is_live(connection) and carries(connection, direction, packet)
   }
-
-  unfold find_in(table.leases, direction, packet)
-  unfold have_distinct_keys(table.entries.connections)
 }
 
+// This is why `translate_inward` needn't compare the public address.
 proof fn home_has_its_address(table: Table, packet: Packet, home: Int) {
   spec layout = table.entries.layout
 
@@ -396,21 +377,8 @@ proof fn renews_one(before: Table, after: Table, slot: Int) {
     before.snapshot().renews(connection, after.snapshot())
   }
 
-  unfold have_distinct_keys(after.entries.connections)
   prove every other in 0..before.leases.size {
     other == slot or before.leases[other]?.connection != after.entries.connections[slot]
-  }
-}
-
-proof fn ends_one(before: Table, after: Table, slot: Int, connection: Connection) {
-  require before.stores(slot) and before.entries.connections[slot] == connection
-  require after.now == before.now, after.leases == before.leases.with_item_at(slot, none)
-
-  claim before.snapshot().ends(connection, after.snapshot())
-
-  unfold have_distinct_keys(before.entries.connections)
-  prove every other in 0..before.leases.size {
-    other == slot or before.leases[other]?.connection != connection
   }
 }
 
@@ -419,6 +387,7 @@ pub proof fn lookups_follow_leases(table: Table, packet: Packet) {
   claim is_found_by_lease(table.snapshot(), :outward, packet)
   claim is_found_by_lease(table.snapshot(), :inward, packet)
 
+  // Each direction has its own unique key.
   finds_the_one(table, :outward, packet)
   finds_the_one(table, :inward, packet)
 }
@@ -472,7 +441,7 @@ pub proof fn events_spare_others(
       expiry: expiry_of(before.config, lease.connection, before.now.micros()),
     }
 
-    prove after.snapshot().has(lease) or after.snapshot().has(renewed) by { cases event }
+    prove after.snapshot().has(lease) or after.snapshot().has(renewed)
   }
 }
 

@@ -61,10 +61,6 @@ internal fn Layout.new(config: Config, capacity: u32, hasher: BucketHasher) -> L
 
   for pool in 0..pool_count {
     invariant layout.origins.size == pool and are_in_order(layout.origins, config)
-    invariant every at in 0..shortcut_count {
-      layout.shortcut_keys[at] == -1
-        or layout.origins.get(layout.shortcut_keys[at]) == layout.shortcut_origins[at]
-    }
 
     key = pool_key(Protocol.all[pool % 2], config.public_addresses[pool / 2])
     prove key == key_of_pool(config, pool) and not layout.origins.has(key)
@@ -187,7 +183,6 @@ pub proof fn home_is_in_region(layout: Layout, connection: Connection) {
   if layout.is_perfect() {
     key = pool_key(connection.protocol, connection.public.address)
     prove layout.origins.entry_list()[pool].key == key
-    prove layout.origins.get(key) == pool * pool_width(layout.config) - pool_start(layout.config)
   }
 }
 

@@ -189,11 +189,7 @@ pub proof fn limits_are_kept(table: Table, inside: Ipv4) {
 
   claim table.snapshot().live_count(:everyone) <= table.stored_count() <= table.config.capacity
 
-  unfold are_counted(table.ports_held, table.entries.connections, table.config, table.port_limit)
   prove if table.config.is_subscriber(inside) {
     table.ports_held[table.config.number_of(inside)] == table.stored_count_in(own)
   }
-
-  live_are_stored(table, own)
-  live_are_stored(table, :everyone)
 }

@@ -83,7 +83,6 @@ internal inline fn Spills.add(edit self, home: Int, number_in: fn(Int) -> u32?) 
   var at = home
   for step in 0..@counts.size {
     invariant 0 <= at < @counts.size and (at == home + step or at == home + step - @counts.size)
-    invariant every other in 0..@counts.size { has_bit(@nonzero, other) == (@counts[other] > 0) }
     invariant every other in 0..@counts.size {
       @counts[other] == too_many
         or @counts[other]

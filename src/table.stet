@@ -2,7 +2,7 @@
 
 part rules, invariants
 
-import ./age_tree { AgeTree, Use, oldest_is_no_later, sightings_stay_real }
+import ./age_tree { AgeTree, Use, oldest_is_no_later }
 import ./burst { Burst, burst_size, lookahead }
 import ./config { Config, ConfigError }
 import ./entries { Entries, have_distinct_keys }
@@ -75,6 +75,7 @@ pub type Table {
   claim @now >= 0s
   claim @cutoffs[0].micros() == @now.micros() - @config.tcp_timeout.micros()
   claim @cutoffs[1].micros() == @now.micros() - @config.udp_timeout.micros()
+  // Everything else is in step with the entries, as invariants.stet spells out.
   claim @entries.layout.config == @config and @entries.count <= @config.capacity
   claim @pools.size == 2 * @config.public_addresses.size
     and @ports_held.size == @config.subscriber_count
@@ -175,7 +176,6 @@ pub fn Table.apply_all(edit self, events: [Event], report: fn(Size, Outcome)) {
   claim never allocates
 
   for start in 0..events.size by burst_size {
-    invariant @now >= old @now
     invariant send_report.calls.size == start and is_as_reported(@snapshot(), at_first)
 
     rest = events[start..]
@@ -183,7 +183,6 @@ pub fn Table.apply_all(edit self, events: [Event], report: fn(Size, Outcome)) {
     @burst.guess(@entries, burst)
     for at in 0..min(lookahead, burst.size) { @entries.slots.prefetch(@burst.guesses[at]) }
     for at, event in burst {
-      invariant @now >= old @now
       invariant send_report.calls.size == start + at and is_as_reported(@snapshot(), at_first)
 
       @entries.slots.prefetch(@burst.guesses[at + lookahead])
@@ -310,10 +309,8 @@ pub fn Table.close(edit self, packet: Packet) -> Connection? {
   claim terminates
 
   proof finds_the_one(self, :outward, packet)
-  slot = try @unless_expired(@entries.find_outward(packet))
-  connection = @remove(slot)
-  proof ends_one(old self, self, slot, connection)
-  connection
+  found = @entries.find_outward(packet)
+  @remove(try @unless_expired(found))
 }
 
 // Removes up to `dose` expired connections, and returns how many. Fewer than `dose` means that none
@@ -531,10 +528,6 @@ inline fn Table.next_use(edit self) -> Use {
   claim @times == old @times + [result.micros]
 
   use = Use { micros: @now.micros(), turn: @turn_count }
-  prove every region in 0..@ages.size { @ages[region].has_seen_only(@times + [use.micros]) } by {
-    sightings_stay_real(@ages[region], @times, use.micros)
-  }
-
   @turn_count += 1
   @times = proof_only(@times + [use.micros])
   use
@@ -564,6 +557,7 @@ fn Table.open(edit self, packet: Packet) -> Slot fails Refusal {
   @store(packet, subscriber, pool)
 }
 
+// Gives a new connection a port and a slot, once there's room for it.
 inline fn Table.store(edit self, packet: Packet, subscriber: Subscriber, pool: u32) -> Slot {
   proved require @config.is_subscriber(packet.source.address)
     and u32(subscriber) == @config.number_of(packet.source.address)
@@ -626,7 +620,6 @@ fn Table.make_room(edit self, subscriber: Subscriber, pool: u32) fails Refusal {
   prove before.live_count(:pool(pool)) < @config.ports.count()
   proof live_are_stored(self, :everyone)
   if @entries.count == @config.capacity and @sweep(1) == 0 { fail :table_full }
-  proof live_are_stored(self, :everyone)
   proof fewer_are_stored(self, with_room, own)
 }
 
@@ -675,7 +668,6 @@ fn Table.oldest_expired_of(edit self, subscriber: Subscriber, protocol: Protocol
     and @is_expired_for(result, :by_subscriber, 2 * u32(subscriber) + Int(protocol))
 
   (queue, pool) = (queue_of(subscriber, protocol), @pool_of(subscriber, protocol))
-  proof in_use_are_stored(self)
   for done in 0..@entries.count {
     invariant @stores_the_same(old self) and @in_use_count() <= @entries.count - done
 
@@ -717,6 +709,7 @@ fn Table.queue_next_expired(edit self, pool: u32) -> Bool {
 inline fn Table.look_again(edit self, tree: u32, protocol: Protocol) {
   proved require tree % protocol_count == Int(protocol)
 
+  // The closure mustn't capture the table, whose claims don't hold while a tree is being changed.
   entries = @entries
   @ages[tree].look_again(@times, slot => entries.last_use_as(slot, protocol))
 }
@@ -730,7 +723,6 @@ fn Table.queue(edit self, slot: Slot) {
   (subscriber, pool) = @owner_and_pool_of(connection)
   @entries.mark_queued(slot)
   prove @by_subscriber.are_rings(@entries.subscriber_links)
-  prove @by_pool.are_rings(@entries.pool_links)
   @by_subscriber.push_back(edit @entries, queue_of(subscriber, connection.protocol), slot)
   @by_pool.push_back(edit @entries, pool, slot)
 
