@@ -85,6 +85,40 @@ test "closing a connection hides it from both sides, and makes room in a full ta
   expect table.translate_outward(packet_from(1, 1)) succeeds
 }
 
+// The proofs say nothing of a call that panics. Headers of all zeros look like a vacant entry.
+test "the most extreme settings and headers cause no panic" {
+  (address, port) = each((Ipv4(0), u16(0)), (Ipv4(u32.max_value()), u16.max_value()))
+  forever = Duration.from_seconds(Int.max_value())
+  timeout = each(1us, forever)
+  (capacity, port_limit) = each((1, 1 << 30), (1 << 30, 1))
+  var table = table_for(Config {
+    capacity,
+    first_subscriber: address,
+    subscriber_count: 1,
+    public_addresses: [address],
+    ports: PortRange { first: each(u16(1), 65_535), last: 65_535 },
+    port_limit,
+    tcp_timeout: timeout,
+    udp_timeout: timeout,
+  })
+
+  packet = Packet {
+    protocol: each(Protocol.all),
+    source: address.at(port),
+    destination: address.at(port),
+  }
+
+  expect table.find_outward(packet) is none and table.find_inward(packet) is none
+  reply = table.translate_outward(packet).reply()
+  table.advance_to(timeout - 1us)
+  expect table.find_inward(reply)?.inside == packet.source
+  expect table.translate_outward(Packet { ..packet, source: address.at(7) }) fails
+  table.advance_to(forever)
+  expect table.translate_inward(reply) fails :no_connection
+  expect table.sweep(1 << 56) == 1
+  expect table.translate_inward(table.translate_outward(packet).reply()) == packet.reply()
+}
+
 test "the secret decides the ports" {
   expect ports_chosen(1) == ports_chosen(1)
   expect not Set.of(ports_chosen(1)).has_any(Set.of(ports_chosen(2)))
