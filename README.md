@@ -87,20 +87,30 @@ The evening's table takes 19 MB. In general it's at most 110 bytes for each conn
 - **Expiry.** A packet only stamps its entry. A tree remembers the oldest stamp that was last seen in each block of entries, and a block is looked at again when that stamp runs out.
 
 ## What's proved
-These hold for every call that returns.
-- `find_outward` and `find_inward` only return an entry that matches the whole packet, and whose recorded last use is less than its timeout ago.
-- The clock never goes back.
-- `translate_outward` and `sweep` only remove entries that have expired or are marked as not in use, and never put that mark on a live one. A sweep removes no more than its dose, and says exactly how many.
-- Probing picks a port that's in the range and marked free, and marks just that one as taken.
+These hold for any settings, secret and order of calls, and for every call that returns. src/rules.stet says what each call may do, and proved.stet derives the first five rules below in terms of the public calls.
+- **The lookups agree.** Both find every live connection, by its whole packet, and nothing else.
+- **No two live connections share** a protocol, public address and port.
+- **Replies come back.** `translate_inward` lets in just the packets that `find_inward` finds, and sends them to that connection's inside end. `translate_outward` gives a packet its connection's public end, and a new one is on the subscriber's public address and on a port in the range.
+- **Nobody is evicted.** Only its own `close` or its expiry ends a connection, and its port never changes. A refused packet changes no live connection.
+- **Expiry is exact.** A packet that's translated gives its connection, and no other, a whole timeout. From the microsecond that this runs out, the connection isn't found and lets nothing in, whether or not it has been swept. The clock never goes back.
+- **Limits are exact.** No subscriber has more live connections than the limit. A new connection is refused just when the sender isn't a subscriber, or live connections fill the subscriber's limit, the address's ports or the table, and the first of those reasons is given.
+- **`close`** ends and returns the packet's live connection, if there is one. **A sweep** removes its whole dose of expired connections, or all of them if there are fewer, and says how many.
+- **`apply` and `apply_all`** follow those same rules. `apply_all` works out one outcome for each event, in order.
 - The fair share is the highest limit for which the table and the busiest address have room.
-- `apply`, `sweep`, `close`, and the calls that translate and find never allocate memory or loop forever.
+- `apply`, `apply_all`, `sweep`, `close`, and the calls that translate and find never allocate memory, though your own `report` closure may. All but `apply_all` are also proved not to loop forever.
+
+The proofs cover the hash arrays, port pools, trees and queues down to their bits (src/invariants.stet). They stop in three places:
+- They don't rule out a panic. Array bounds, overflow and having room in a hash array are checked at run time. Where a claim calls a lookup or a helper of the table's, it's taken to return too.
+- `apply_all` is proved for the closures that this repository passes, and as far as the one-line helper that calls `report`.
+- They leave open which free port a new connection gets, and which expired connections are removed first.
+
+A program that imports the package doesn't have to prove any of it again.
 
 ## What's only tested
-That the hash arrays, trees, queues, counts and times of last use stay in step with the entries is only tested, and so is everything that rests on it:
-- The two lookups agree, and find every live connection and no closed one.
-- `translate_inward` lets in just the packets that `find_inward` finds, and sends them to that entry's inside end.
-- No two live connections share a protocol, public address and port, and none is overwritten.
-- A subscriber at the limit is refused, and nobody is refused while there's room.
-- A sweep finds all that has expired, and `apply_all` agrees with `apply`.
+- No call panics.
+- The choice of ports, their spread and their dependence on the secret, and the order of sweeping. So it's only tested that `apply_all` picks the same ports as `apply`.
+- `report` receives each of `apply_all`'s outcomes.
+- `Table.new` accepts good settings, and names what's wrong with bad ones.
+- Addresses are parsed and printed correctly, and the hashes don't crowd a bucket.
 
-tests/model.tests compares the table with a plain list on random events, and with a plain version (tests/plain.tests) that fixes every port and the order of sweeping. test/full-size.sh takes all the ports of four addresses, and test/evening.sh checks two minutes of the evening against a recorded checksum. Array bounds and arithmetic that the compiler can't prove safe are checked at run time.
+tests/model.tests compares the table with a plain list on random events, and with a plain version (tests/plain.tests) that fixes every port and the order of sweeping. Its clocks move by anything from a microsecond to weeks, and its tables have up to 150 public addresses. test/full-size.sh takes all the ports of four addresses, test/evening.sh checks two minutes of the evening against a recorded checksum, and test/importer.sh runs the example above in a new program.
