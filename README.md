@@ -87,7 +87,7 @@ The evening's table takes 19 MB. In general it's at most 110 bytes for each conn
 - **Expiry.** A packet only stamps its entry. A tree remembers the oldest stamp that was last seen in each block of entries, and a block is looked at again when that stamp runs out.
 
 ## What's proved
-These hold for any settings, secret and order of calls, and for every call that returns. src/rules.stet says what each call may do, and proved.stet derives the first five rules below in terms of the public calls.
+These hold for any settings, secret and order of calls, and for every call that returns. src/rules.stet says what each call may do, and proved.stet checks that against the spec's promises about lookups, keys, eviction and expiry, in terms of the public calls alone.
 - **The lookups agree.** Both find every live connection, by its whole packet, and nothing else.
 - **No two live connections share** a protocol, public address and port.
 - **Replies come back.** `translate_inward` lets in just the packets that `find_inward` finds, and sends them to that connection's inside end. `translate_outward` gives a packet its connection's public end, and a new one is on the subscriber's public address and on a port in the range.

@@ -1,6 +1,5 @@
-// The spec's promises, in terms of the public calls alone. They don't use src/rules.stet's words,
-// so a mistake there can't hide one here. This file is only for its proofs, and users can't import
-// it.
+// The spec's promises, in terms of the public calls alone. These claims don't use the words of
+// src/rules.stet, so they don't share its mistakes. This file is only here for its proofs.
 import ./conntable { Event, Packet, Table }
 import ./src/table { events_spare_others, lookups_follow_leases }
 
