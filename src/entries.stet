@@ -196,10 +196,7 @@ pub inline fn Entries.find_inward(self, packet: Packet) -> Slot? {
     return if @receives(u32(home), packet) { u32(home) } else { none }
   }
 
-  @spills.search(
-    home / slots_per_bucket,
-    bucket => first_where(bucket, slot => @receives(slot, packet)),
-  )
+  @spills.search(home / slots_per_bucket, bucket => @receiver_in(bucket, packet))
 }
 
 internal fn Entries.insert(edit self, connection: Connection, use: Use) -> Slot {
@@ -255,6 +252,22 @@ inline fn Entries.sends(self, slot: Slot, packet: Packet) -> Bool {
   claim never panics
 
   @has_slot(slot) and not @slots[slot].is_vacant() and @slots[slot].outgoing() == packet
+}
+
+inline fn Entries.receiver_in(self, bucket: Int, packet: Packet) -> Slot? {
+  require 0 <= bucket < @layout.bucket_count
+
+  claim if result is some(slot) {
+    @has_slot(slot) and @connections[slot] is some(stored) and stored.incoming() == packet
+  }
+
+  claim every slot in 0..@slots.size {
+    if result is none and slot / slots_per_bucket == bucket and @connections[slot] is some(stored) {
+      stored.incoming() != packet
+    }
+  }
+
+  first_where(bucket, slot => @receives(slot, packet))
 }
 
 inline fn Entries.receives(self, slot: Slot, packet: Packet) -> Bool {
