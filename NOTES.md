@@ -16,7 +16,7 @@
 5. An expired connection can't be found from either side, whether or not it has been swept.
 6. Nobody is refused while there's room for them. Expired connections count against no limit, however far behind the sweeping is.
 7. The table never grows, and a sweep removes no more than its dose.
-8. A program that imports the package has none of its claims to prove. So a function with a `proved require` is `internal` or private, and no trait has claims.
+8. A program that imports the package can be proved and released, whether or not it has claims of its own. If it has none, it has none of the package's to prove. So a function with a `proved require` is `internal` or private, and no trait has claims.
 
 ## Other rules
 - If several reasons to refuse apply, the first of these is given: not a subscriber, at the limit, no free port, table full.

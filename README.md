@@ -104,7 +104,7 @@ The proofs cover the hash arrays, port pools, trees and queues down to their bit
 - `apply_all` is proved for the closures that this repository passes, and as far as the one-line helper that calls `report`.
 - They leave open which free port a new connection gets, and which expired connections are removed first.
 
-A program that imports the package doesn't have to prove any of it again.
+A program that imports the package and has no claims doesn't have to prove any of it again. One with any claim of its own proves much of it again, which takes a minute or two the first time.
 
 ## What's only tested
 - No call panics.
@@ -113,4 +113,4 @@ A program that imports the package doesn't have to prove any of it again.
 - `Table.new` accepts good settings, and names what's wrong with bad ones.
 - Addresses are parsed and printed correctly, and the hashes don't crowd a bucket.
 
-tests/model.tests compares the table with a plain list on random events, and with a plain version (tests/plain.tests) that fixes every port and the order of sweeping. Its clocks move by anything from a microsecond to weeks, and its tables have up to 150 public addresses. test/full-size.sh takes all the ports of four addresses, test/evening.sh checks two minutes of the evening against a recorded checksum, and test/importer.sh runs the example above in a new program.
+tests/model.tests compares the table with a plain list on random events, and with a plain version (tests/plain.tests) that fixes every port and the order of sweeping. Its clocks move by anything from a microsecond to weeks, and its tables have up to 150 public addresses. test/full-size.sh takes all the ports of four addresses, test/evening.sh checks two minutes of the evening against a recorded checksum, and test/importer.sh runs the example above in a new program. test/importer-with-claim.sh proves that program with a claim added, and slow/importer-every-call.sh, which is run by hand, releases one that relies on a claim of each call.

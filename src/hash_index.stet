@@ -112,6 +112,7 @@ internal fn HashIndex.remove(edit self, hash: u64, slot: Slot) {
   @hashes = proof_only(@hashes.with_item_at(slot, none))
 }
 
+// An importer can only prove the outward lookup if nothing that this calls is left with a guard.
 inline fn HashIndex.find_in(self, at: Int, hash: u64, has_key: fn(Slot) -> Bool) -> Slot? {
   require 0 <= at < @buckets.size
 
@@ -149,8 +150,9 @@ inline fn replace_lane(edit bucket: Bucket, from: u32, to: u32) -> Int {
 
 // Returns the lowest slot in a bucket that has this hash's tag, or a number that's no slot.
 inline fn HashIndex.first_match(self, at: Int, hash: u64) -> u32 {
-  claim 0 <= at < @buckets.size
-    and every lane in 0..lanes { result <= (@buckets[at][lane] ^ @tag_of(hash)) }
+  require 0 <= at < @buckets.size
+
+  claim every lane in 0..lanes { result <= (@buckets[at][lane] ^ @tag_of(hash)) }
 
   bucket = @buckets[at]
   tag = @tag_of(hash)
