@@ -7,6 +7,11 @@ fn provider() -> Config {
   }
 }
 
+test "the defaults are the README's" {
+  expect provider().tcp_timeout == 2h + 4m and provider().udp_timeout == 5m
+  expect provider().ports == PortRange { first: 1024, last: 65_535 }
+}
+
 test "the fair share is set by the busiest address, or by the capacity if that's tighter" {
   expect provider().fair_share() == 64_512 / 101
   expect Config { ..provider(), capacity: 3010 }.fair_share() == 10
