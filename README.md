@@ -109,6 +109,7 @@ A program that imports the package and has no claims doesn't have to prove any o
 ## What's only tested
 - No call panics.
 - The choice of ports, their spread and their dependence on the secret, and the order of sweeping. So it's only tested that `apply_all` picks the same ports as `apply`.
+- With the default limit, nobody is refused because of a neighbor. The proofs give the fair share's arithmetic and the reasons for a refusal, but don't join the two.
 - `report` receives each of `apply_all`'s outcomes.
 - `Table.new` accepts good settings, and names what's wrong with bad ones.
 - Addresses are parsed and printed correctly, and the hashes don't crowd a bucket.
