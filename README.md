@@ -96,6 +96,7 @@ These hold for any settings, secret and order of calls, and for every call that 
 - **Limits are exact.** No subscriber has more live connections than the limit. A new connection is refused just when the sender isn't a subscriber, or live connections fill the subscriber's limit, the address's ports or the table, and the first of those reasons is given.
 - **`close`** ends and returns the packet's live connection, if there is one. **A sweep** removes its whole dose of expired connections, or all of them if there are fewer, and says how many.
 - **`apply` and `apply_all`** follow those same rules. `apply_all` works out one outcome for each event, in order.
+- **`Table.new`** succeeds just when there's a public address, none is listed twice, the subscribers end by 255.255.255.255, and there's either a `port_limit` or room for a port each.
 - The fair share is the highest limit for which the table and the busiest address have room.
 - `apply`, `apply_all`, `sweep`, `close`, and the calls that translate and find never allocate memory, though your own `report` closure may. All but `apply_all` are also proved not to loop forever.
 
@@ -111,7 +112,7 @@ A program that imports the package and has no claims doesn't have to prove any o
 - The choice of ports, their spread and their dependence on the secret, and the order of sweeping. So it's only tested that `apply_all` picks the same ports as `apply`.
 - With the default limit, nobody is refused because of a neighbor. The proofs give the fair share's arithmetic and the reasons for a refusal, but don't join the two.
 - `report` receives each of `apply_all`'s outcomes.
-- `Table.new` accepts good settings, and names what's wrong with bad ones.
+- `Table.new` names what's wrong with the settings that it refuses.
 - Addresses are parsed and printed correctly, and the hashes don't crowd a bucket.
 
 tests/model.tests compares the table with a plain list on random events, and with a plain version (tests/plain.tests) that fixes every port and the order of sweeping. Its clocks move by anything from a microsecond to weeks, and its tables have up to 150 public addresses. test/full-size.sh takes all the ports of four addresses, test/evening.sh checks two minutes of the evening against a recorded checksum, and test/importer.sh runs the example above in a new program. test/importer-with-claim.sh proves that program with a claim added, and slow/importer-every-call.sh, which is run by hand, releases one that relies on a claim of each call.

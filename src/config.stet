@@ -45,7 +45,7 @@ pub ConfigError is Shown {
 }
 
 pub fn Config.validate(self) fails ConfigError {
-  claim if succeeds { @has_distinct_addresses() }
+  claim succeeds == @is_usable()
 
   if @public_addresses.is_empty() { fail :no_public_address }
 
@@ -53,6 +53,7 @@ pub fn Config.validate(self) fails ConfigError {
   var seen = Set<Ipv4>()
   for done, address in @public_addresses {
     invariant every at in 0..done { seen.has(@public_addresses[at]) }
+    invariant every other: Ipv4 { not seen.has(other) or @public_addresses[..done].has(other) }
     invariant every at in 0..done {
       every other in 0..at { @public_addresses[other] != @public_addresses[at] }
     }
@@ -90,6 +91,12 @@ pub fn Config.timeout(self, protocol: Protocol) -> Timeout {
     :tcp => @tcp_timeout
     :udp => @udp_timeout
   }
+}
+
+pub spec fn Config.is_usable(self) -> Bool {
+  @has_distinct_addresses()
+    and @subscriber_count - 1 <= @number_of(Ipv4(u32.max_value()))
+    and (@port_limit is not none or @has_room_for_all(1))
 }
 
 pub spec fn Config.has_distinct_addresses(self) -> Bool {

@@ -101,6 +101,7 @@ type Subscriber = distinct u32
 pub fn Table.new(take config: Config, secret: [u8]) -> Table fails ConfigError {
   require secret.size == 16
 
+  claim succeeds == config.is_usable()
   claim if succeeds {
     result.config == config and result.now == 0s and result.stored_count() == 0
   }
