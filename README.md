@@ -76,7 +76,7 @@ The public addresses are dealt to the subscribers in turn, and a subscriber alwa
 | A refusal at the limit | 270 ns | 100 ns |
 | Sweeping 16 connections | 7 µs | 8 µs |
 
-A dose limits what a sweep removes, but not what it looks at. If very many connections come due at once, as after a jump of the clock, one sweep or one open at a limit may have to look at them all. With 200,000 of them, that call took from 7 to 150 ms. Advancing the clock and sweeping in small steps spreads the work out.
+A dose limits what a sweep removes, but not what it looks at. If very many connections come due at once, as after a jump of the clock, one sweep or one open at a limit may have to look at them all. With 200,000 of them, that call took from 7 to 150 ms. Small steps of the clock only spread the work out if the connections were opened and used at different times, and the doses keep up. With a dose of 16 every 10 ms, 150,000 connections that were opened within 10 s still made one refusal take 6 to 11 ms. Opened at one instant, they made a sweep take up to 21 ms, even though none had expired.
 
 The evening's table takes 19 MB. In general it's at most 110 bytes for each connection of the capacity, and about 20 for each subscriber and 16 KB for each public address.
 
@@ -108,7 +108,7 @@ The proofs cover the hash arrays, port pools, trees and queues down to their bit
 A program that imports the package and has no claims doesn't have to prove any of it again. One with any claim of its own proves much of it again, which takes a minute or two the first time.
 
 ## What's only tested
-- No call panics.
+- No call panics, given a secret of 16 bytes, and for `Config.fair_share`, a public address. Making a `Count`, `Timeout` or `PortRange` that's out of range does panic, so check numbers from outside first.
 - The choice of ports, their spread and their dependence on the secret, and the order of sweeping. So it's only tested that `apply_all` picks the same ports as `apply`.
 - With the default limit, nobody is refused because of a neighbor. The proofs give the fair share's arithmetic and the reasons for a refusal, but don't join the two.
 - `report` receives each of `apply_all`'s outcomes.
