@@ -54,6 +54,8 @@ pub fn Config.validate(self) fails ConfigError {
   for done, address in @public_addresses {
     invariant every at in 0..done { seen.has(@public_addresses[at]) }
     invariant every other: Ipv4 { not seen.has(other) or @public_addresses[..done].has(other) }
+
+    // No address has been repeated so far.
     invariant every at in 0..done {
       every other in 0..at { @public_addresses[other] != @public_addresses[at] }
     }
