@@ -15,6 +15,16 @@ pub fn village() -> Config {
   }
 }
 
+// Its households are 100.64.0.1 to 100.64.2.88.
+pub fn provider(address_count: Size) -> Config {
+  Config {
+    capacity: 300_000,
+    first_subscriber: household(1),
+    subscriber_count: 600,
+    public_addresses: List.filled_by(address_count, n => Ipv4.from_octets(203, 0, 113, u8(1 + n))),
+  }
+}
+
 pub fn table_for(config: Config) -> Table { Table.new(config, secret) }
 
 pub fn household(number: Int) -> Ipv4 { Ipv4(u32(0x6440_0000 + number)) }
