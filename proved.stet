@@ -23,6 +23,15 @@ pub proof fn outside_keys_differ(table: Table, first: Packet, second: Packet) {
   }
 }
 
+// No packet goes out from 0.0.0.0 or from a subscriber's address, where no reply would come.
+pub fn source_can_be_answered(edit table: Table, packet: Packet) -> Bool {
+  claim result
+
+  source = Int(u32((table.translate_outward(packet) catch _ { return true }).source.address))
+  first = Int(u32(table.config.first_subscriber))
+  source != 0 and not first <= source < first + table.config.subscriber_count
+}
+
 // The reply to a packet that went out gets in, and goes to its sender.
 pub fn reply_comes_back(edit table: Table, packet: Packet) -> Bool {
   claim result

@@ -99,6 +99,15 @@ pub spec fn Config.is_usable(self) -> Bool {
   @has_distinct_addresses()
     and @subscriber_count - 1 <= @number_of(Ipv4(u32.max_value()))
     and (@port_limit is not none or @has_room_for_all(1))
+    and @can_get_replies()
+}
+
+pub spec fn Config.can_get_replies(self) -> Bool {
+  every address in @public_addresses { @can_get_replies_at(address) }
+}
+
+pub spec fn Config.can_get_replies_at(self, address: Ipv4) -> Bool {
+  address != Ipv4(0) and not @is_subscriber(address)
 }
 
 pub spec fn Config.has_distinct_addresses(self) -> Bool {

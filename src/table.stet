@@ -72,7 +72,7 @@ pub type Table {
   leases: ProofOnly<List<Lease?>>,
 }
   claim every pub method { @now >= old @now }
-  claim @now >= 0s
+  claim @now >= 0s and @config.can_get_replies()
   claim @cutoffs[0].micros() == @now.micros() - @config.tcp_timeout.micros()
   claim @cutoffs[1].micros() == @now.micros() - @config.udp_timeout.micros()
   // Everything else is in step with the entries, as invariants.stet spells out.
