@@ -9,7 +9,6 @@
 - **Should a freed port rest before it's given out again?** Here any subscriber on its address can get it at once. If their connection has the same remote end, such as a popular DNS server, a late reply to the old one reaches the wrong household. A rest would stop that, but would refuse some subscribers while there's room (rule 6).
 - **Should one inside port keep one public port?** Here each remote end gets its own, and each counts against the limit. RFC 4787 asks for one, which peer-to-peer calls and games rely on.
 - **Should a wild time be refused?** Here any later time is believed. After one that's years ahead, the true times are ignored, so nothing expires again. The alternative is a setting for the longest step.
-- **May a public address be a subscriber's, or 0.0.0.0?** Any address is accepted, so such a slip isn't reported.
 - **May a bucketed hash array have a perfect hash?** It's taken to. In a table with room for a third of its outside keys, each key has its own slot in the inward array.
 
 ## Rules that must always hold
@@ -21,9 +20,11 @@
 6. Nobody is refused while there's room for them. Expired connections count against no limit, however far behind the sweeping is.
 7. The table never grows, and a sweep removes no more than its dose.
 8. A program that imports the package can be proved and released, whether or not it has claims of its own. If it has none, it has none of the package's to prove. So a function with a `proved require` is `internal` or private, and no trait has claims.
+9. No packet goes out from 0.0.0.0 or from a subscriber's address.
 
 ## Other rules
 - If several reasons to refuse apply, the first of these is given: not a subscriber, at the limit, no free port, table full.
+- `Table.new` only names an unusable public address if nothing else is wrong with the settings.
 - A connection has expired from the very moment that it has been idle for its timeout.
 - A refused packet keeps nothing alive.
 - A sweep goes through the public addresses in order, TCP before UDP, and takes the longest idle first. A subscriber at the limit gives up their longest idle expired connection, TCP before UDP.

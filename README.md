@@ -64,6 +64,8 @@ Besides the four in the example, a `Config` has these.
 
 The public addresses are dealt to the subscribers in turn, and a subscriber always has the same one. With the default limit, nobody is refused because of a neighbor. With a higher one, an address or the table can run out first.
 
+No reply could come back to 0.0.0.0 or to a subscriber's own address. If the public addresses include one, `Table.new` fails with `unusable_public_address`, which names the first. Any other address is accepted, even a private one.
+
 ## Speed
 `stet build bench/evening.stet -o tmp/evening && tmp/evening` plays half an hour of a busy evening: 50 million events, for 600 households with about 155,000 live connections. bench/main.stet takes all 516,096 ports of four addresses, and times each kind of event in a random order. One core of a shared Xeon, where a cache miss takes over 200 ns, gave about these times.
 
@@ -96,7 +98,7 @@ These hold for any settings, secret and order of calls, and for every call that 
 - **Limits are exact.** No subscriber has more live connections than the limit. A new connection is refused just when the sender isn't a subscriber, or live connections fill the subscriber's limit, the address's ports or the table, and the first of those reasons is given.
 - **`close`** ends and returns the packet's live connection, if there is one. **A sweep** removes its whole dose of expired connections, or all of them if there are fewer, and says how many.
 - **`apply` and `apply_all`** follow those same rules. `apply_all` works out one outcome for each event, in order.
-- **`Table.new`** succeeds just when there's a public address, none is listed twice, the subscribers end by 255.255.255.255, and there's either a `port_limit` or room for a port each.
+- **`Table.new`** succeeds just when there's a public address, none is listed twice, none is 0.0.0.0 or a subscriber's, the subscribers end by 255.255.255.255, and there's either a `port_limit` or room for a port each. So no packet goes out from 0.0.0.0 or from a subscriber's address.
 - The fair share is the highest limit for which the table and the busiest address have room.
 - `apply`, `apply_all`, `sweep`, `close`, and the calls that translate and find never allocate memory, though your own `report` closure may. All but `apply_all` are also proved not to loop forever.
 

@@ -32,6 +32,7 @@ pub type ConfigError =
   | repeated_public_address(Ipv4)
   | subscribers_past_last_address
   | no_fair_share
+  | unusable_public_address(Ipv4)
 
 pub ConfigError is Shown {
   fn text(self) -> Text {
@@ -40,12 +41,17 @@ pub ConfigError is Shown {
       :repeated_public_address(address) => "the public address {address} is listed twice"
       :subscribers_past_last_address => "the subscribers' addresses run past 255.255.255.255"
       :no_fair_share => "there isn't a port and a slot for every subscriber, so set port_limit"
+      :unusable_public_address(address) =>
+        "no reply can come back to the public address {address}, which is 0.0.0.0 or a subscriber's"
     }
   }
 }
 
 pub fn Config.validate(self) fails ConfigError {
   claim succeeds == @is_usable()
+  claim if fails :unusable_public_address(named) {
+    @public_addresses.first_where(address => not @can_get_replies_at(address)) == named
+  }
 
   if @public_addresses.is_empty() { fail :no_public_address }
 
@@ -68,6 +74,13 @@ pub fn Config.validate(self) fails ConfigError {
   }
 
   if @port_limit is none and @fair_share() == 0 { fail :no_fair_share }
+
+  for address in @public_addresses {
+    number = Int(u32(address)) - u32(@first_subscriber)
+    if address == Ipv4(0) or 0 <= number < @subscriber_count {
+      fail :unusable_public_address(address)
+    }
+  }
 }
 
 // Returns the highest limit that all the subscribers can reach at once, whichever protocols they

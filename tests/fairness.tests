@@ -15,7 +15,7 @@ test "with the default limit, everyone gets a whole share at once, and no more" 
     ..village(),
     capacity: rng.between(subscriber_count, 300),
     subscriber_count,
-    public_addresses: List.filled_by(address_count, n => Ipv4(u32(n))),
+    public_addresses: List.filled_by(address_count, n => Ipv4(u32(1 + n))),
     ports: PortRange { first: 1, last: u16(rng.between(subscriber_count, 40)) },
   })
 

@@ -212,6 +212,14 @@ fn expect_same_in_bursts(take table: Table, events: [Event], expected: [Outcome]
   expect reported == events.size
 }
 
+// None is 0.0.0.0 or a subscriber's, since the table refuses those.
+fn random_addresses(edit rng: Rng, count: Size) -> List<Ipv4> {
+  Set.of(List.filled_by(count, _ => u32.wrap(rng.next())))
+    .keys()
+    .filter(bits => bits != 0 and not u32(household(0)) <= bits < u32(household(200)))
+    .map(bits => Ipv4(bits))
+}
+
 type Few = Int where 1 <= it <= 6
 type SmallCapacity = Int where 1 <= it <= 20
 
@@ -237,7 +245,7 @@ test "tables with far more ports than room agree with the list" (
   seed: u64,
 ) {
   var rng = random.new(seed)
-  public_addresses = Set.of(List.filled_by(3, _ => Ipv4(u32.wrap(rng.next())))).keys()
+  public_addresses = random_addresses(edit rng, 3)
   ports = PortRange { first: 1, last: u16(rng.between(11, 200)) }
   compare(
     Config { ..village(), capacity, public_addresses, ports, port_limit },
@@ -254,7 +262,7 @@ test "tables with many public addresses agree with the list" (seed: u64) {
     ..village(),
     capacity: each(40, 600),
     subscriber_count: 200,
-    public_addresses: Set.of(List.filled_by(150, _ => Ipv4(u32.wrap(rng.next())))).keys(),
+    public_addresses: random_addresses(edit rng, 150),
     ports: PortRange { first: 1023, last: 1024 },
     port_limit: 2,
   }

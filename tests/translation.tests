@@ -95,7 +95,7 @@ test "the most extreme settings and headers cause no panic" {
     capacity,
     first_subscriber: address,
     subscriber_count: 1,
-    public_addresses: [address],
+    public_addresses: [if address == Ipv4(0) { Ipv4(u32.max_value()) } else { Ipv4(1) }],
     ports: PortRange { first: each(u16(1), 65_535), last: 65_535 },
     port_limit,
     tcp_timeout: timeout,
