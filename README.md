@@ -97,14 +97,14 @@ These hold for any settings, secret and order of calls, and for every call that 
 - **Expiry is exact.** A packet that's translated gives its connection, and no other, a whole timeout. From the microsecond that this runs out, the connection isn't found and lets nothing in, whether or not it has been swept. The clock never goes back.
 - **Limits are exact.** No subscriber has more live connections than the limit. A new connection is refused just when the sender isn't a subscriber, or live connections fill the subscriber's limit, the address's ports or the table, and the first of those reasons is given.
 - **`close`** ends and returns the packet's live connection, if there is one. **A sweep** removes its whole dose of expired connections, or all of them if there are fewer, and says how many.
-- **`apply` and `apply_all`** follow those same rules. `apply_all` works out one outcome for each event, in order.
+- **`apply` and `apply_all`** follow those same rules. `apply_all` works out one outcome for each event, and `report` receives each of them, once and in order.
 - **`Table.new`** succeeds just when there's a public address, none is listed twice, none is 0.0.0.0 or a subscriber's, the subscribers end by 255.255.255.255, and there's either a `port_limit` or room for a port each. So no packet goes out from 0.0.0.0 or from a subscriber's address.
 - The fair share is the highest limit for which the table and the busiest address have room.
 - `apply`, `apply_all`, `sweep`, `close`, and the calls that translate and find never allocate memory, though your own `report` closure may. All but `apply_all` are also proved not to loop forever.
 
 The proofs cover the hash arrays, port pools, trees and queues down to their bits (src/invariants.stet). They stop in three places:
 - They don't rule out a panic. Array bounds, overflow and having room in a hash array are checked at run time. Where a claim calls a lookup or a helper of the table's, it's taken to return too.
-- `apply_all` is proved for the closures that this repository passes, and as far as the one-line helper that calls `report`.
+- `apply_all` is proved for the closures that this repository passes.
 - They leave open which free port a new connection gets, and which expired connections are removed first.
 
 A program that imports the package and has no claims doesn't have to prove any of it again. One with any claim of its own proves much of it again, which takes a minute or two the first time.
@@ -113,7 +113,6 @@ A program that imports the package and has no claims doesn't have to prove any o
 - No call panics, given a secret of 16 bytes, and for `Config.fair_share`, a public address. Making a `Count`, `Timeout` or `PortRange` that's out of range does panic, so check numbers from outside first.
 - The choice of ports, their spread and their dependence on the secret, and the order of sweeping. So it's only tested that `apply_all` picks the same ports as `apply`.
 - With the default limit, nobody is refused because of a neighbor. The proofs give the fair share's arithmetic and the reasons for a refusal, but don't join the two.
-- `report` receives each of `apply_all`'s outcomes.
 - `Table.new` names what's wrong with the settings that it refuses.
 - Addresses are parsed and printed correctly, and the hashes don't crowd a bucket.
 

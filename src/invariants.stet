@@ -445,12 +445,17 @@ pub proof fn events_spare_others(
   }
 }
 
-// `apply_all`'s claims are only proved and checked where something calls it.
-internal fn count_refusals(edit table: Table, events: [Event]) -> Int {
-  claim never allocates
-  claim result >= 0
+// `apply_all`'s claims are only proved where something calls it, and they stop at `send_report`.
+// These go on to the caller's closure, which gets each event's outcome, once and in order.
+internal fn replay(edit table: Table, events: [Event]) {
+  claim receive.calls.size == events.size
+  claim before receive(position, outcome) {
+    position == receive.calls.size and last Table.apply_at returned applied and applied == outcome
+  }
 
-  var count = 0
-  table.apply_all(events, (_, outcome) => { count += Int(outcome is :refused(_)) })
-  count
+  claim never allocates
+
+  table.apply_all(events, (position, outcome) => receive(position, outcome))
 }
+
+fn receive(_position: Size, _outcome: Outcome) {}

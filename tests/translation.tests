@@ -1,5 +1,5 @@
-import conntable { Config, Event, Ipv4, Packet, PortRange, Protocol, Table }
-import ./helpers { packet_from, table_for, village }
+import conntable { Config, Event, Ipv4, Outcome, Packet, PortRange, Protocol, Table }
+import ./helpers { packet_from, provider, table_for, village }
 
 test "a reply finds its way back" {
   var table = table_for(village())
@@ -131,3 +131,15 @@ fn ports_chosen(secret_byte: u8) -> List<u16> {
 }
 
 expect table_for(Config { ..village(), public_addresses: [] }) fails :no_public_address
+
+test "a long batch has every outcome reported, once and in order" {
+  var table = table_for(provider(16)), reported = List<(Size, Outcome)>()
+  packet = packet_from(1, 5000)
+  table.apply_all(List.filled(70_000, Event.outward(packet)), (position, outcome) => {
+    reported.push((position, outcome))
+  })
+
+  sent = table.translate_outward(packet)
+  expect reported.size == 70_000
+  for at, report in reported { expect report == (at, :translated(sent)) }
+}
