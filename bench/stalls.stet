@@ -1,0 +1,82 @@
+// Times every event while a crowd of connections opens together and comes due together, as after a
+// power cut. It fails if any one event holds up the rest.
+import conntable { Config, Event, Ipv4, Outcome, Packet, Protocol }
+import ./stopwatch { Stopwatch, has_no_stall }
+
+const households = 600
+const first_household = 0x6440_0001
+const port_limit = 430
+const crowd_size = 200_000
+const dose = 16
+
+fn provider(address_count: Size, capacity: Size = 300_000) -> Config {
+  Config {
+    capacity,
+    first_subscriber: Ipv4(first_household),
+    subscriber_count: households,
+    public_addresses: List.filled_by(address_count, n => Ipv4.from_octets(203, 0, 113, u8(1 + n))),
+    port_limit,
+  }
+}
+
+fn packet_from(household: Int, port: Int, protocol: Protocol) -> Packet {
+  source = Ipv4(u32(first_household + household)).at(u16(port))
+  Packet { protocol, source, destination: Ipv4.from_octets(192, 0, 2, 9).at(443) }
+}
+
+fn send(edit watch: Stopwatch, packet: Packet) {
+  if watch.apply(:outward(packet)) is :refused(why) { panic("{packet} was refused: {why}") }
+}
+
+fn check(edit watch: Stopwatch, event: Event, expected: Outcome) {
+  outcome = watch.apply(event)
+  if outcome != expected { panic("{event} gave {outcome}, and not {expected}") }
+}
+
+// All the households but the first take turns.
+fn crowd_sends(edit watch: Stopwatch, time: Duration) {
+  watch.apply(:tick(time, 0))
+  for n in 0..crowd_size {
+    send(edit watch, packet_from(1 + n % (households - 1), n / (households - 1), :udp))
+  }
+}
+
+fn refusal_at_the_limit(edit watch: Stopwatch) {
+  crowd_sends(edit watch, 0s)
+  for port in 0..port_limit { send(edit watch, packet_from(0, port, :tcp)) }
+  watch.apply(:tick(300s, 0))
+  check(edit watch, :outward(packet_from(0, port_limit, :tcp)), :refused(:subscriber_at_limit))
+  if watch.table.stored_count() != crowd_size + port_limit { panic("a refusal removed something") }
+  check(edit watch, :tick(300s, dose), :swept(dose))
+}
+
+fn sweep_of_nothing(edit watch: Stopwatch) {
+  crowd_sends(edit watch, 0s)
+  crowd_sends(edit watch, 200s)
+  check(edit watch, :tick(299.99s, dose), :swept(0))
+  check(edit watch, :tick(300s, dose), :swept(0))
+  check(edit watch, :tick(500s, dose), :swept(dose))
+}
+
+fn refusal_when_full(edit watch: Stopwatch) {
+  crowd_sends(edit watch, 0s)
+  crowd_sends(edit watch, 200s)
+  watch.apply(:tick(300s, 0))
+  check(edit watch, :outward(packet_from(0, 0, :tcp)), :refused(:table_full))
+  watch.apply(:tick(500s, 0))
+  send(edit watch, packet_from(0, 0, :tcp))
+}
+
+fn main() -> u8 {
+  var verdicts = List<Bool>()
+
+  // With 16 addresses the pools share the inward array, and with 4 its hash is perfect.
+  for count in [16, 4] {
+    (roomy, full) = (provider(count), provider(count, crowd_size))
+    verdicts.push(has_no_stall("at the limit, on {count} addresses", roomy, refusal_at_the_limit))
+    verdicts.push(has_no_stall("none expired, on {count} addresses", roomy, sweep_of_nothing))
+    verdicts.push(has_no_stall("table full, on {count} addresses", full, refusal_when_full))
+  }
+
+  if verdicts.has(false) { 1 } else { 0 }
+}
