@@ -2,12 +2,14 @@
 // power cut. It fails if any one event holds up the rest.
 import conntable { Config, Event, Ipv4, Outcome, Packet, Protocol }
 import ./stopwatch { Stopwatch, has_no_stall }
+import ./storm
 
 const households = 600
 const first_household = 0x6440_0001
 const port_limit = 430
 const crowd_size = 200_000
 const dose = 16
+const storm_count = 8
 
 fn provider(address_count: Size, capacity: Size = 300_000) -> Config {
   Config {
@@ -76,6 +78,16 @@ fn main() -> u8 {
     verdicts.push(has_no_stall("at the limit, on {count} addresses", roomy, refusal_at_the_limit))
     verdicts.push(has_no_stall("none expired, on {count} addresses", roomy, sweep_of_nothing))
     verdicts.push(has_no_stall("table full, on {count} addresses", full, refusal_when_full))
+  }
+
+  for seed in u64(1)..=storm_count {
+    verdicts.push(
+      has_no_stall(
+        "storm {seed}",
+        storm.settings(seed),
+        (edit watch) => storm.play(edit watch, seed),
+      )
+    )
   }
 
   if verdicts.has(false) { 1 } else { 0 }
