@@ -3,7 +3,7 @@
 // slots. They know nothing of limits or timeouts, so they find expired connections too.
 import ./age_tree { Use }
 import ./config { Config }
-import ./entry { Chain, Entry, Link, inside_key, key_of, vacant_entry }
+import ./entry { Entry, inside_key, key_of, vacant_entry }
 import ./hash_index { HashIndex, Slot }
 import ./hashes { BucketHasher }
 import ./layout { Layout, home_is_exclusive, home_is_in_region, slots_per_bucket }
@@ -25,10 +25,6 @@ pub type Entries {
   // What each slot holds: a connection unless it's vacant, and a last use if it's in use.
   pub readonly connections: ProofOnly<List<Connection?>>,
   pub readonly uses: ProofOnly<List<Use?>>,
-
-  // The links of the slots that are queued.
-  pub readonly pool_links: ProofOnly<List<Link>>,
-  pub readonly subscriber_links: ProofOnly<List<Link>>,
 }
   claim @slots.size == @layout.bucket_count * slots_per_bucket and @slots.size < 1 << 32
   claim @connections.size == @slots.size and @uses.size == @slots.size
@@ -45,12 +41,6 @@ pub type Entries {
       } else {
         @slots[slot].key() is none and @uses[slot] is none
       }
-  }
-  claim @pool_links.size == @slots.size and @subscriber_links.size == @slots.size
-  claim every slot in 0..@slots.size {
-    if @connections[slot] is not none and @uses[slot] is none {
-      @slots[slot].links() == (@pool_links[slot], @subscriber_links[slot])
-    }
   }
   claim is_indexed_outward(@connections, @outward.hashes, @hasher)
   claim is_indexed_inward(@connections, @spills.trips, @layout)
@@ -77,8 +67,6 @@ internal fn Entries.new(config: Config, capacity: u32, hasher: BucketHasher) -> 
     layout,
     connections: proof_only(List<Connection?>.filled(slot_count, none)),
     uses: proof_only(List<Use?>.filled(slot_count, none)),
-    pool_links: proof_only(List.filled(slot_count, Link {})),
-    subscriber_links: proof_only(List.filled(slot_count, Link {})),
   }
 }
 
@@ -120,49 +108,9 @@ internal fn Entries.mark_queued(edit self, slot: Slot) {
   proved require @has_slot(slot) and @uses[slot] is not none
 
   claim @uses == (old @uses).with_item_at(slot, none)
-  claim @pool_links == (old @pool_links).with_item_at(slot, @pool_links[slot])
-  claim @subscriber_links == (old @subscriber_links).with_item_at(slot, @subscriber_links[slot])
 
   @slots[slot].mark_queued()
-  @pool_links = proof_only(@pool_links.with_item_at(slot, @slots[slot].links().0))
-  @subscriber_links = proof_only(@subscriber_links.with_item_at(slot, @slots[slot].links().1))
   @uses = proof_only(@uses.with_item_at(slot, none))
-}
-
-pub spec fn Entries.has_links(self, slot: Int) -> Bool {
-  0 <= slot < @slots.size and @connections[slot] is not none and @uses[slot] is none
-}
-
-pub spec fn Entries.links(self, chain: Chain) -> [Link] {
-  if chain == :by_pool { @pool_links } else { @subscriber_links }
-}
-
-pub spec fn Entries.is_relinked(self, before: Entries, chain: Chain) -> Bool {
-  @connections == before.connections
-    and @uses == before.uses
-    and @count == before.count
-    and identical(@layout, before.layout)
-    and (chain == :by_pool or @pool_links == before.pool_links)
-    and (chain == :by_subscriber or @subscriber_links == before.subscriber_links)
-}
-
-pub fn Entries.link(self, chain: Chain, slot: Slot) -> Link {
-  claim if @has_links(slot) { @links(chain)[slot] == result }
-
-  @slots[slot].link(chain)
-}
-
-internal fn Entries.set_link(edit self, chain: Chain, slot: Slot, link: Link) {
-  proved require @has_links(slot)
-
-  claim @links(chain) == (old self).links(chain).with_item_at(slot, link)
-  claim @is_relinked(old self, chain)
-
-  @slots[slot].set_link(chain, link)
-  match chain {
-    :by_pool => @pool_links = proof_only(@pool_links.with_item_at(slot, link))
-    :by_subscriber => @subscriber_links = proof_only(@subscriber_links.with_item_at(slot, link))
-  }
 }
 
 pub inline fn Entries.outward_hash(self, packet: Packet) -> u64 {

@@ -1,14 +1,7 @@
 // A connection in 32 bytes. Its fields are packed into words, since each load or test that waits
 // for an entry to come from memory leaves the processor less room to start on the next packets.
 import ./age_tree { Use }
-import ./hash_index { Slot }
 import ./packets { Connection, Endpoint, Ipv4, Packet, Protocol }
-import ./hash_index
-
-pub data Link { previous: hash_index.Slot = 0, next: hash_index.Slot = 0 }
-
-// A slot has two links, so it can be in two sets of queues at once.
-pub type Chain = by_pool | by_subscriber
 
 // A connection is queued once it's known to have expired.
 type State = vacant | in_use | queued
@@ -18,13 +11,15 @@ pub type Entry {
   // An endpoint each, and in the top 16 bits, the public port, and the protocol and the state.
   remote_word: u64,
   inside_word: u64,
-
-  // In use, these are the time and the turn of the last use. Queued, they're the two links.
-  order: [Int; 2],
+  pub readonly last_use: Use,
 }
   claim ((@inside_word >> 48) & 0xff) <= 1
 
-pub const vacant_entry = Entry { remote_word: 0, inside_word: 0, order: [0, 0] }
+pub const vacant_entry = Entry {
+  remote_word: 0,
+  inside_word: 0,
+  last_use: Use { micros: 0, turn: 0 },
+}
 
 // What an entry keeps of its connection.
 pub data EntryKey { outgoing: Packet, public_port: u16 }
@@ -33,7 +28,7 @@ pub spec fn key_of(connection: Connection) -> EntryKey {
   EntryKey { outgoing: connection.outgoing(), public_port: connection.public.port }
 }
 
-// These three let a proof read an entry without looking at its bits.
+// These two let a proof read an entry without looking at its bits.
 pub spec fn Entry.key(self) -> EntryKey? {
   opaque
 
@@ -47,13 +42,7 @@ pub spec fn Entry.key(self) -> EntryKey? {
 pub spec fn Entry.use(self) -> Use? {
   opaque
 
-  if @is_in_use() { @last_use() } else { none }
-}
-
-pub spec fn Entry.links(self) -> (Link, Link) {
-  opaque
-
-  (@link(:by_pool), @link(:by_subscriber))
+  if @is_in_use() { @last_use } else { none }
 }
 
 const endpoint_mask: u64 = (1 << 48) - 1
@@ -65,7 +54,7 @@ pub inline fn Entry.new(connection: Connection, use: Use) -> Entry {
   Entry {
     remote_word: pack(connection.remote, connection.public.port),
     inside_word: pack_inside(connection.inside, connection.protocol),
-    order: [use.micros, use.turn],
+    last_use: use,
   }
 }
 
@@ -105,37 +94,21 @@ pub inline fn Entry.expects(self, packet: Packet) -> Bool {
     and (@inside_word >> 48) == (bits_of(:in_use) >> 48) + u64(Int(packet.protocol))
 }
 
-// These two are for an entry that's in use.
-pub inline fn Entry.last_use(self) -> Use { Use { micros: @order[0], turn: @order[1] } }
-
 pub inline fn Entry.set_last_use(edit self, use: Use) {
   claim @key() == (old self).key() and (@use() == use or (old self).use() is none)
 
-  @order = [use.micros, use.turn]
+  @last_use = use
 }
 
 // Returns none unless it's in use, by a connection of this protocol.
 pub inline fn Entry.last_use_as(self, protocol: Protocol) -> Use? {
-  if @is_in_use() and @protocol() == protocol { @last_use() } else { none }
+  if @is_in_use() and @protocol() == protocol { @last_use } else { none }
 }
 
 pub fn Entry.mark_queued(edit self) {
   claim @use() is none and (@key() == (old self).key() or (old self).key() is none)
 
   @inside_word = (@inside_word & ~state_mask) | bits_of(:queued)
-}
-
-// These two are for an entry that's queued.
-pub fn Entry.link(self, chain: Chain) -> Link {
-  Link { previous: u32.wrap(@order[Int(chain)] >> 32), next: u32.wrap(@order[Int(chain)]) }
-}
-
-pub fn Entry.set_link(edit self, chain: Chain, link: Link) {
-  claim @links().0 == if chain == :by_pool { link } else { (old self).links().0 }
-  claim @links().1 == if chain == :by_subscriber { link } else { (old self).links().1 }
-  claim @key() == (old self).key() and (@use() is none) == ((old self).use() is none)
-
-  @order[Int(chain)] = Int.wrap((u64(link.previous) << 32) | link.next)
 }
 
 // The words that `sends` compares, so that hashing a packet shares the work of packing it.

@@ -59,6 +59,8 @@ spec fn are_counted(
   }
 }
 
+type Chain = by_pool | by_subscriber
+
 spec fn queue_for(config: Config, chain: Chain, connection: Connection) -> Int {
   match chain {
     :by_pool => config.pool_of(connection.inside.address, connection.protocol)

@@ -6,7 +6,6 @@ import ./age_tree { AgeTree, Use, oldest_is_no_later }
 import ./burst { Burst, burst_size, lookahead }
 import ./config { Config, ConfigError }
 import ./entries { Entries, have_distinct_keys }
-import ./entry { Chain }
 import ./hash_index { Slot }
 import ./hashes { BucketHasher, Secret, port_hash }
 import ./layout { Layout, home_is_exclusive, home_is_in_region }
@@ -82,9 +81,6 @@ pub type Table {
   claim are_leased(@leases, @entries.connections, @entries.uses, @config, @now.micros())
   claim are_taken(@pools, @entries.connections, @config)
   claim are_counted(@ports_held, @entries.connections, @config, @port_limit)
-  claim @by_pool.chain == :by_pool and @by_pool.are_rings(@entries.pool_links)
-  claim @by_subscriber.chain == :by_subscriber
-    and @by_subscriber.are_rings(@entries.subscriber_links)
   claim are_queued(@by_pool.members, :by_pool, @entries.connections, @entries.uses, @config)
   claim are_queued(
     @by_subscriber.members, :by_subscriber, @entries.connections, @entries.uses, @config,
@@ -131,12 +127,8 @@ pub fn Table.new(take config: Config, secret: [u8]) -> Table fails ConfigError {
       (first, count) = entries.layout.slots_of(region)
       AgeTree.new(first, count)
     }),
-    by_subscriber: Queues.new(
-      :by_subscriber,
-      config.subscriber_count * protocol_count,
-      u32(entries.slots.size),
-    ),
-    by_pool: Queues.new(:by_pool, pool_count, u32(entries.slots.size)),
+    by_subscriber: Queues.new(config.subscriber_count * protocol_count, u32(entries.slots.size)),
+    by_pool: Queues.new(pool_count, u32(entries.slots.size)),
     leases: proof_only(entries.connections.map(_ => no_lease())),
     entries,
     config,
@@ -470,7 +462,7 @@ inline fn Table.has_expired(self, slot: Slot) -> Bool {
   claim slot < @leases.size and result == (@leases[slot] is none) and result != @is_fresh(slot)
 
   entry = @entries.slots[slot]
-  not entry.is_in_use() or @is_too_old(entry.last_use(), entry.protocol())
+  not entry.is_in_use() or @is_too_old(entry.last_use, entry.protocol())
 }
 
 inline fn Table.is_too_old(self, use: Use, protocol: Protocol) -> Bool {
@@ -510,7 +502,7 @@ inline fn Table.keep_alive(edit self, slot: Int, protocol: Protocol) -> ignorabl
     renews_one(old self, self, slot)
   }
 
-  use = @entries.slots[slot].last_use()
+  use = @entries.slots[slot].last_use
   prove @entries.uses[slot] == use
   if @is_too_old(use, protocol) { return false }
 
@@ -723,9 +715,8 @@ fn Table.queue(edit self, slot: Slot) {
   connection = @entries.connection(slot)
   (subscriber, pool) = @owner_and_pool_of(connection)
   @entries.mark_queued(slot)
-  prove @by_subscriber.are_rings(@entries.subscriber_links)
-  @by_subscriber.push_back(edit @entries, queue_of(subscriber, connection.protocol), slot)
-  @by_pool.push_back(edit @entries, pool, slot)
+  @by_subscriber.push_back(queue_of(subscriber, connection.protocol), slot)
+  @by_pool.push_back(pool, slot)
 
   // It's usually about to be removed.
   @entries.outward.prefetch(@entries.outward_hash(connection.outgoing()))
@@ -744,8 +735,8 @@ fn Table.remove(edit self, slot: Slot) -> ignorable Connection {
   proof one_slot_changes_counts(@entries.connections, @config, slot, none)
   prove @entries.slots[slot].is_in_use() == (@entries.uses[slot] is not none)
   if not @entries.slots[slot].is_in_use() {
-    @by_subscriber.remove(edit @entries, queue_of(subscriber, connection.protocol), slot)
-    @by_pool.remove(edit @entries, pool, slot)
+    @by_subscriber.remove(queue_of(subscriber, connection.protocol), slot)
+    @by_pool.remove(pool, slot)
   }
 
   @entries.remove(slot)
@@ -787,7 +778,7 @@ spec fn Table.is_fresh(self, slot: Slot) -> Bool {
   opaque
 
   if slot >= @entries.slots.size or not @entries.slots[slot].is_in_use() { return false }
-  idle = @now.micros() - @entries.slots[slot].last_use().micros
+  idle = @now.micros() - @entries.slots[slot].last_use.micros
   match @entries.slots[slot].protocol() {
     :tcp => idle < @config.tcp_timeout.micros()
     :udp => idle < @config.udp_timeout.micros()
