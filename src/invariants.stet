@@ -89,6 +89,19 @@ spec fn are_queued(
     }
 }
 
+// Whether each subscriber's queues have just their stored connections.
+spec fn are_owned(members: [u32?], connections: [Connection?], config: Config) -> Bool {
+  opaque
+
+  members.size == connections.size and every slot in 0..members.size {
+    if connections[slot] is some(connection) {
+      members[slot] is some(queue) and queue == queue_for(config, :by_subscriber, connection)
+    } else {
+      members[slot] is none
+    }
+  }
+}
+
 // Whether turns were taken in order of time, and each last use is one of them.
 spec fn are_timed(times: [Int], uses: [Use?], now: Int) -> Bool {
   opaque
@@ -320,17 +333,6 @@ spec fn Table.leases_renewing(self, slot: Int) -> [Lease?] {
   require 0 <= slot < @leases.size
 
   @leases.with_item_at(slot, new_lease(@config, @entries.connections[slot], @now))
-}
-
-proof fn front_is_expired(table: Table, subscriber: Subscriber, protocol: Protocol, pool: u32) {
-  spec queue = 2 * Int(u32(subscriber)) + Int(protocol)
-
-  require pool == 2 * (u32(subscriber) % table.config.public_addresses.size) + Int(protocol)
-
-  claim if queue < table.by_subscriber.fronts.size
-      and (table.by_subscriber.fronts[queue] is not none or table.has_queued_all_expired(pool)) {
-    table.is_expired_for(table.by_subscriber.fronts[queue], :by_subscriber, queue)
-  }
 }
 
 // A packet belongs to at most one live connection, so it doesn't matter how that's searched for.

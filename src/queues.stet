@@ -2,6 +2,7 @@
 // removing a slot takes constant time.
 //
 // A queue is a doubly linked ring.
+import ./entry { Entry }
 import ./hash_index { Slot }
 
 data Link { previous: Slot = 0, next: Slot = 0 }
@@ -55,6 +56,45 @@ pub fn Queues.new(queue_count: Size, slot_count: u32) -> Queues {
 
 pub fn Queues.front(self, queue: u32) -> Slot? { @fronts[queue] }
 
+// Goes through a whole queue, and returns the slot whose entry has been idle for longest.
+pub fn Queues.oldest(self, queue: u32, entries: [Entry]) -> Slot? {
+  require entries.size == @links.size
+
+  claim if result is some(oldest) { oldest < @members.size and @members[oldest] == queue }
+  claim every slot in 0..@members.size {
+    if @members[slot] == queue {
+      result is some(oldest) and entries[oldest].last_use.turn <= entries[slot].last_use.turn
+    }
+  }
+
+  front = try @fronts[queue]
+  var oldest = front, at = @links[front].previous
+  spec var seen = SpecSet<Int>().with_key(front)
+  while at != front {
+    invariant at < @members.size and @members[at] == queue
+    invariant oldest < @members.size and @members[oldest] == queue
+    invariant seen.has(front) and seen.has(@links[at].next)
+    invariant every slot in 0..@members.size {
+      if seen.has(slot) {
+        entries[oldest].last_use.turn <= entries[slot].last_use.turn
+          and (slot == front or seen.has(@links[slot].next))
+      }
+    }
+
+    decreases @ranks[at].value
+
+    if entries[at].last_use.turn < entries[oldest].last_use.turn { oldest = at }
+    spec seen = seen.with_key(at)
+    at = @links[at].previous
+  }
+
+  prove every slot in 0..@members.size { @members[slot] != queue or seen.has(slot) } by {
+    is_reached(self, queue, seen, slot)
+  }
+
+  oldest
+}
+
 internal fn Queues.push_back(edit self, queue: u32, slot: Slot) {
   proved require slot < @members.size and @members[slot] is none
 
@@ -78,7 +118,7 @@ internal fn Queues.remove(edit self, queue: u32, slot: Slot) {
   Link { previous, next } = @links[slot]
   proof if @fronts[queue] == slot and next == slot {
     prove every other in 0..@members.size { other == slot or @members[other] != queue } by {
-      is_alone(self, queue, slot, other)
+      is_reached(self, queue, SpecSet<Int>().with_key(slot), other)
     }
   }
 
@@ -91,17 +131,19 @@ internal fn Queues.remove(edit self, queue: u32, slot: Slot) {
   @members = proof_only(@members.with_item_at(slot, none))
 }
 
-// A front that's linked to itself is the only slot in its queue.
-proof fn is_alone(queues: Queues, queue: u32, front: Slot, other: Int) {
-  require 0 <= other < queues.members.size
-  require queue < queues.fronts.size
-    and queues.fronts[queue] == front
-    and queues.links[front].next == front
-  decreases max(0, queues.ranks[other].value)
+// Following the links from a queue's front reaches all of its slots.
+proof fn is_reached(queues: Queues, queue: u32, reached: SpecSet<Int>, slot: Int) {
+  require 0 <= slot < queues.members.size
+  require queue < queues.fronts.size and queues.fronts[queue] is some(front) and reached.has(front)
+  require every other in 0..queues.members.size {
+    if reached.has(other) { reached.has(queues.links[other].next) }
+  }
 
-  claim other == front or queues.members[other] != queue
+  decreases max(0, queues.ranks[slot].value)
 
-  if other != front and queues.members[other] == queue {
-    is_alone(queues, queue, front, queues.links[other].previous)
+  claim queues.members[slot] != queue or reached.has(slot)
+
+  if queues.members[slot] == queue and queues.fronts[queue] != u32(slot) {
+    is_reached(queues, queue, reached, queues.links[slot].previous)
   }
 }

@@ -1,8 +1,12 @@
+import ./age_tree { Use }
+import ./packets { Connection }
+
 type SmallSlot = u32 where it < 6
 type SmallQueue = u32 where it < 2
 type Step = send_to_back(SmallQueue, SmallSlot) | remove(SmallSlot)
 
-test "queues agree with plain lists" (steps: List<Step>) {
+test "queues agree with plain lists" (steps: List<Step>, connection: Connection, turns: [Int; 6]) {
+  entries = turns.map(turn => Entry.new(connection, Use { micros: 0, turn }))
   var queues = Queues.new(2, 6), model = List.filled(2, List<Slot>())
   for step in steps {
     slot = match step {
@@ -17,6 +21,12 @@ test "queues agree with plain lists" (steps: List<Step>) {
     if step is :send_to_back(queue, _) {
       queues.push_back(queue, slot)
       model[queue].push(slot)
+    }
+
+    for queue, queued in model {
+      oldest = queues.oldest(u32(queue), entries)
+      expect oldest.map(found => turns[found]) == queued.map(other => turns[other]).min()
+      if oldest is some(found) { expect queued.has(found) }
     }
   }
 

@@ -60,8 +60,10 @@ pub type Table {
   turn_count: Int = 0,
   times: ProofOnly<List<Int>> = proof_only([]),  // The time of each turn.
 
-  // A connection that's been found to have expired waits in two queues, in order of last use.
+  // The stored connections of each subscriber and protocol, in the order that they were opened.
   by_subscriber: Queues,
+
+  // A connection that's been found to have expired waits here, in order of last use.
   by_pool: Queues,
 
   // Scratch space for `apply_all`, kept here so that a short batch doesn't have to clear it.
@@ -82,9 +84,7 @@ pub type Table {
   claim are_taken(@pools, @entries.connections, @config)
   claim are_counted(@ports_held, @entries.connections, @config, @port_limit)
   claim are_queued(@by_pool.members, :by_pool, @entries.connections, @entries.uses, @config)
-  claim are_queued(
-    @by_subscriber.members, :by_subscriber, @entries.connections, @entries.uses, @config,
-  )
+  claim are_owned(@by_subscriber.members, @entries.connections, @config)
   claim @times.size == @turn_count and are_timed(@times, @entries.uses, @now.micros())
   claim cover_regions(@ages, @times, @entries.layout)
   claim are_watched(@ages, @entries.connections, @entries.uses, @entries.layout)
@@ -576,6 +576,7 @@ inline fn Table.store(edit self, packet: Packet, subscriber: Subscriber, pool: u
   slot = @entries.insert(connection, use)
   proof one_slot_changes_counts(before, @config, slot, connection)
   @ports_held[u32(subscriber)] += 1
+  @by_subscriber.push_back(queue_of(subscriber, protocol), slot)
   spec region = region_for(@entries.layout, connection)
   prove @entries.layout.region_start(region) == @entries.layout.region_start(pool)
   prove 0 <= slot - @entries.layout.region_start(region) < @entries.layout.region_width()
@@ -656,20 +657,11 @@ fn Table.oldest_expired_in(edit self, pool: u32) -> Slot? {
   @by_pool.front(pool)
 }
 
-fn Table.oldest_expired_of(edit self, subscriber: Subscriber, protocol: Protocol) -> Slot? {
-  claim @stores_the_same(old self)
-    and @is_expired_for(result, :by_subscriber, 2 * u32(subscriber) + Int(protocol))
+fn Table.oldest_expired_of(self, subscriber: Subscriber, protocol: Protocol) -> Slot? {
+  claim @is_expired_for(result, :by_subscriber, 2 * u32(subscriber) + Int(protocol))
 
-  (queue, pool) = (queue_of(subscriber, protocol), @pool_of(subscriber, protocol))
-  for done in 0..@entries.count {
-    invariant @stores_the_same(old self) and @in_use_count() <= @entries.count - done
-
-    if @by_subscriber.front(queue) is not none or not @queue_next_expired(pool) { break }
-  }
-
-  proof front_is_expired(self, subscriber, protocol, pool)
-
-  @by_subscriber.front(queue)
+  oldest = try @by_subscriber.oldest(queue_of(subscriber, protocol), @entries.slots)
+  if @has_expired(oldest) { oldest } else { none }
 }
 
 // Moves the oldest connection of a pool's tree to the queues if it has expired, and says if it had.
@@ -713,9 +705,8 @@ fn Table.queue(edit self, slot: Slot) {
   claim @stores_the_same(old self) and @entries.uses == (old @entries.uses).with_item_at(slot, none)
 
   connection = @entries.connection(slot)
-  (subscriber, pool) = @owner_and_pool_of(connection)
+  (_, pool) = @owner_and_pool_of(connection)
   @entries.mark_queued(slot)
-  @by_subscriber.push_back(queue_of(subscriber, connection.protocol), slot)
   @by_pool.push_back(pool, slot)
 
   // It's usually about to be removed.
@@ -734,11 +725,8 @@ fn Table.remove(edit self, slot: Slot) -> ignorable Connection {
   (subscriber, pool) = @owner_and_pool_of(connection)
   proof one_slot_changes_counts(@entries.connections, @config, slot, none)
   prove @entries.slots[slot].is_in_use() == (@entries.uses[slot] is not none)
-  if not @entries.slots[slot].is_in_use() {
-    @by_subscriber.remove(queue_of(subscriber, connection.protocol), slot)
-    @by_pool.remove(pool, slot)
-  }
-
+  if not @entries.slots[slot].is_in_use() { @by_pool.remove(pool, slot) }
+  @by_subscriber.remove(queue_of(subscriber, connection.protocol), slot)
   @entries.remove(slot)
   @pools[pool].release(connection.public.port)
   @ports_held[u32(subscriber)] -= 1
