@@ -7,7 +7,8 @@ import ./entry { Entry, inside_key, key_of, vacant_entry }
 import ./hash_index { HashIndex, Slot }
 import ./hashes { BucketHasher }
 import ./layout { Layout, home_is_exclusive, home_is_in_region, slots_per_bucket }
-import ./packets { Connection, Ipv4, Packet, Protocol }
+import ./packets { Connection, Endpoint, Ipv4, Packet, Protocol }
+import ./port_pool { PortSet }
 import ./spills { Spills, Trip }
 
 pub type Entries {
@@ -147,6 +148,45 @@ pub inline fn Entries.find_inward(self, packet: Packet) -> Slot? {
   @spills.search(home / slots_per_bucket, bucket => @receiver_in(bucket, packet))
 }
 
+// Returns the connection that has been idle for longest, of those on these ports of an address.
+pub fn Entries.oldest_on(self, protocol: Protocol, address: Ipv4, ports: PortSet) -> Slot? {
+  claim if result is some(oldest) { @is_on(oldest, protocol, address, ports) }
+  claim every slot in 0..@slots.size {
+    if @is_on(slot, protocol, address, ports) {
+      result is some(oldest) and @slots[oldest].last_use.turn <= @slots[slot].last_use.turn
+    }
+  }
+
+  var coming = ports
+  while coming.pop() is some(port) {
+    decreases coming.bits
+
+    @slots.prefetch(@layout.home(protocol, address.at(port)))
+  }
+
+  var rest = ports, oldest: Slot? = none
+  while rest.pop() is some(port) {
+    invariant every other: u16 { not rest.has(other) or ports.has(other) }
+    invariant if oldest is some(slot) { @is_on(slot, protocol, address, ports) }
+    invariant every slot in 0..@slots.size {
+      if @is_on(slot, protocol, address, ports) and not @is_on(slot, protocol, address, rest) {
+        oldest is some(best) and @slots[best].last_use.turn <= @slots[slot].last_use.turn
+      }
+    }
+
+    decreases rest.bits
+
+    slot = @find_public(protocol, address.at(port)) else continue
+    if oldest is some(best) and @slots[best].last_use.turn <= @slots[slot].last_use.turn {
+      continue
+    }
+
+    oldest = slot
+  }
+
+  oldest
+}
+
 internal fn Entries.insert(edit self, connection: Connection, use: Use) -> Slot {
   proved require @layout.config.allows(connection)
   proved require every slot in 0..@slots.size {
@@ -200,6 +240,37 @@ inline fn Entries.sends(self, slot: Slot, packet: Packet) -> Bool {
   claim never panics
 
   @has_slot(slot) and not @slots[slot].is_vacant() and @slots[slot].outgoing() == packet
+}
+
+inline fn Entries.find_public(self, protocol: Protocol, public: Endpoint) -> Slot? {
+  claim if result is some(slot) { @has_slot(slot) }
+  claim every slot in 0..@slots.size { (result == u32(slot)) == @is_at(slot, protocol, public) }
+
+  home = @layout.home(protocol, public)
+  if not @has_slot(home) { return none }
+  if @layout.is_perfect() {
+    return if @holds(u32(home), protocol, public) { u32(home) } else { none }
+  }
+
+  @spills.search(home / slots_per_bucket, bucket => @holder_in(bucket, protocol, public))
+}
+
+inline fn Entries.holder_in(self, bucket: Int, protocol: Protocol, public: Endpoint) -> Slot? {
+  require 0 <= bucket < @layout.bucket_count
+
+  claim if result is some(slot) { @is_at(slot, protocol, public) }
+  claim every slot in 0..@slots.size {
+    if result is none and slot / slots_per_bucket == bucket { not @is_at(slot, protocol, public) }
+  }
+
+  first_where(bucket, slot => @holds(slot, protocol, public))
+}
+
+inline fn Entries.holds(self, slot: Slot, protocol: Protocol, public: Endpoint) -> Bool {
+  claim @has_slot(slot) and result == @is_at(slot, protocol, public)
+
+  @slots[slot].holds(protocol, public.port)
+    and @public_address_of(@slots[slot].inside().address) == public.address
 }
 
 inline fn Entries.receiver_in(self, bucket: Int, packet: Packet) -> Slot? {
@@ -259,6 +330,27 @@ inline fn first_where(bucket: Int, is_wanted: fn(Slot) -> Bool) -> Slot? {
   }
 
   none
+}
+
+spec fn Entries.is_at(self, slot: Int, protocol: Protocol, public: Endpoint) -> Bool {
+  0 <= slot < @slots.size
+    and @connections[slot] is some(stored)
+    and stored.protocol == protocol
+    and stored.public == public
+}
+
+pub spec fn Entries.is_on(
+  self,
+  slot: Int,
+  protocol: Protocol,
+  address: Ipv4,
+  ports: PortSet,
+) -> Bool {
+  0 <= slot < @slots.size
+    and @connections[slot] is some(stored)
+    and stored.protocol == protocol
+    and stored.public.address == address
+    and ports.has(stored.public.port)
 }
 
 // Whether two connections have the same packets from inside, or the same outside key.

@@ -90,8 +90,18 @@ pub inline fn Entry.expects(self, packet: Packet) -> Bool {
       and key.outgoing.destination == packet.source
       and key.public_port == packet.destination.port)
 
-  @remote_word == pack(packet.source, packet.destination.port)
-    and (@inside_word >> 48) == (bits_of(:in_use) >> 48) + u64(Int(packet.protocol))
+  @remote_word == pack(packet.source, packet.destination.port) and @is_in_use_as(packet.protocol)
+}
+
+// Whether it's in use, and has this protocol and public port.
+pub inline fn Entry.holds(self, protocol: Protocol, public_port: u16) -> Bool {
+  claim result
+    == (@use() is not none
+      and @key() is some(key)
+      and key.outgoing.protocol == protocol
+      and key.public_port == public_port)
+
+  @public_port() == public_port and @is_in_use_as(protocol)
 }
 
 pub inline fn Entry.set_last_use(edit self, use: Use) {
@@ -117,6 +127,10 @@ pub inline fn inside_key(packet: Packet) -> (u64, u64) {
 }
 
 inline fn Entry.is_in(self, state: State) -> Bool { (@inside_word >> 56) == Int(state) }
+
+inline fn Entry.is_in_use_as(self, protocol: Protocol) -> Bool {
+  (@inside_word >> 48) == (bits_of(:in_use) >> 48) + u64(Int(protocol))
+}
 
 inline fn bits_of(state: State) -> u64 { u64(Int(state)) << 56 }
 

@@ -5,14 +5,41 @@ pub data PortRange { first: u16, last: u16 } where 1 <= first <= last
 
 pub fn PortRange.count(self) -> Int { Int(@last) - @first + 1 }
 
-const word_count = 65_536 / 64
+// A block is the 64 ports whose bits are in one word.
+pub const block_count = 65_536 / 64
+pub type Block = Int where 0 <= it < block_count
+
+pub inline fn block_of(port: u16) -> Block { port / 64 }
+
+// Some of the ports of one block.
+pub type PortSet { block: Block, pub readonly bits: u64 }
+
+pub spec fn PortSet.has(self, port: u16) -> Bool {
+  opaque
+
+  block_of(port) == @block and (@bits & bit_of(port)) != 0
+}
+
+pub inline fn PortSet.pop(edit self) -> u16? {
+  claim every port: u16 { (old self).has(port) == (result == port or @has(port)) }
+  claim if result is none {
+    every port: u16 { not @has(port) }
+  } else {
+    @bits < old @bits
+  }
+
+  if @bits == 0 { return none }
+  port = u16(64 * @block + @bits.trailing_zeros())
+  @bits &= @bits - 1
+  port
+}
 
 // With nine ports in ten taken, these probes still place four connections in five.
 const probe_count = 16
 
 pub type PortPool {
   pub readonly range: PortRange,
-  free_bits: [u64; word_count],
+  free_bits: [u64; block_count],
   pub readonly free_count: Size,
 }
   claim every port: u16 {
@@ -22,7 +49,7 @@ pub type PortPool {
 pub fn PortPool.new(range: PortRange) -> PortPool {
   claim result.range == range and result.free_count == range.count()
 
-  var pool = PortPool { range, free_bits: [0; word_count], free_count: 0 }
+  var pool = PortPool { range, free_bits: [0; block_count], free_count: 0 }
   for port in range.first..=range.last { pool.release(port) }
   pool
 }
@@ -30,6 +57,19 @@ pub fn PortPool.new(range: PortRange) -> PortPool {
 pub fn PortPool.is_free(self, port: u16) -> Bool { (@free_bits[port / 64] & bit_of(port)) != 0 }
 
 pub fn PortPool.prefetch(self, port: u16) { @free_bits.prefetch(port / 64) }
+
+pub inline fn PortPool.taken_in(self, block: Block) -> PortSet {
+  claim every port: u16 {
+    result.has(port)
+      == (block_of(port) == block and @range.first <= port <= @range.last and not @is_free(port))
+  }
+
+  var bits = ~@free_bits[block]
+  if block < block_of(@range.first) or block > block_of(@range.last) { bits = 0 }
+  if block == block_of(@range.first) { bits &= u64.max_value() <<% (@range.first % 64) }
+  if block == block_of(@range.last) { bits &= u64.max_value() >> (63 - @range.last % 64) }
+  PortSet { block, bits }
+}
 
 // Takes a free port. Someone who can't guess `hash` can't guess which.
 pub fn PortPool.acquire(edit self, hash: u64) -> u16 {
@@ -82,8 +122,8 @@ fn PortPool.port_for(self, state: u64) -> u16 {
 fn PortPool.scan_from(self, start: u16) -> u16 {
   claim @is_free(result)
 
-  for step in 0..word_count {
-    at = (Int(start) / 64 + step) % word_count
+  for step in 0..block_count {
+    at = (Int(start) / 64 + step) % block_count
     word = @free_bits[at]
     if word != 0 { return u16(64 * at + word.trailing_zeros()) }
   }

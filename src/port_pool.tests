@@ -28,3 +28,16 @@ test "a probe that misses jumps away, so that a taken port doesn't give away the
   words = List.filled_by(probe_count, _ => pool.acquire(12_345) / 64)
   expect Set.of(words).size == probe_count
 }
+
+test "the blocks list just the ports that are taken" (seed: u64) {
+  (first, last) = each((1, 1), (70, 100), (60, 200), (64, 191), (65_500, 65_535))
+  var pool = PortPool.new(PortRange { first: u16(first), last: u16(last) }), rng = random.new(seed)
+  taken = List.filled_by(rng.between(0, pool.free_count), _ => pool.acquire(rng.next()))
+  var listed = List<u16>()
+  for block in 0..block_count {
+    var ports = pool.taken_in(block)
+    while ports.pop() is some(port) { listed.push(port) }
+  }
+
+  expect listed == taken.sorted()
+}
