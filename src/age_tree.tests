@@ -1,29 +1,16 @@
 import random
 
-type SlotCount = u32 where 1 <= it <= 700
+type BlockCount = Int where 1 <= it <= block_count
 
-test "it leads to the slots in order of last use" (slot_count: SlotCount, seed: u64) {
-  first: u32 = 5
-  var tree = AgeTree.new(first, slot_count), rng = random.new(seed)
-  var uses = List<Use?>.filled(first + slot_count, none)
-  for turn in 0..600 {
-    slot = first + u32(rng.below(slot_count))
-    match rng.below(6) {
-      0 => uses[slot] = none
-      1 => {
-        while tree.oldest() != nothing and uses[tree.oldest().slot] != tree.oldest().use {
-          tree.look_again(proof_only([]), other => uses[other])
-        }
-
-        expect tree.oldest().use
-          == (uses.filter_map(use => use).min_by(use => use.turn) else nothing.use)
-        uses[tree.oldest().slot] = none
-      }
-      else => {
-        use = Use { micros: turn / 10, turn }
-        if uses[slot] is none { tree.add(slot, use, proof_only([])) }
-        uses[slot] = use
-      }
-    }
+test "it leads to the blocks in order of last use" (used: BlockCount, seed: u64) {
+  var tree = AgeTree.new(), rng = random.new(seed), blocks = List.filled(used, nothing)
+  first = rng.between(0, block_count - used)
+  for step in 0..600 {
+    at = if rng.below(3) == 0 { Int(tree.oldest().slot) } else { rng.below(used) }
+    turn = 600 * rng.below(9) + step
+    blocks[at] = if rng.below(4) == 0 { nothing } else { Sighting { turn, slot: u32(at) } }
+    tree.record(first + at, blocks[at])
+    expect tree.oldest_in(first + at) == blocks[at]
+    expect tree.oldest() == blocks.min_by(sighting => sighting.turn)
   }
 }

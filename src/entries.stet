@@ -6,7 +6,7 @@ import ./config { Config }
 import ./entry { Entry, inside_key, key_of, vacant_entry }
 import ./hash_index { HashIndex, Slot }
 import ./hashes { BucketHasher }
-import ./layout { Layout, home_is_exclusive, home_is_in_region, slots_per_bucket }
+import ./layout { Layout, home_is_exclusive, home_is_in_bounds, slots_per_bucket }
 import ./packets { Connection, Endpoint, Ipv4, Packet, Protocol }
 import ./port_pool { PortSet }
 import ./spills { Spills, Trip }
@@ -23,12 +23,14 @@ pub type Entries {
   public_addresses: List<Ipv4>,
   pub readonly layout: Layout,
 
-  // What each slot holds: a connection unless it's vacant, and a last use if it's in use.
+  // What each slot holds: a connection and its last use unless it's vacant, and its entry's mark.
   pub readonly connections: ProofOnly<List<Connection?>>,
   pub readonly uses: ProofOnly<List<Use?>>,
+  pub readonly marks: ProofOnly<List<Bool>>,
 }
   claim @slots.size == @layout.bucket_count * slots_per_bucket and @slots.size < 1 << 32
   claim @connections.size == @slots.size and @uses.size == @slots.size
+  claim @marks.size == @slots.size
   claim @outward.hashes.size == @slots.size and @spills.trips.size == @slots.size
   claim @layout.is_perfect() or @spills.bucket_count() == @layout.bucket_count
   claim @first_subscriber == @layout.config.first_subscriber
@@ -38,11 +40,14 @@ pub type Entries {
   claim every slot in 0..@slots.size {
     @slots[slot].use() == @uses[slot]
       and if @connections[slot] is some(connection) {
-        @slots[slot].key() == key_of(connection) and @layout.config.allows(connection)
+        @slots[slot].key() == key_of(connection)
+          and @layout.config.allows(connection)
+          and @uses[slot] is not none
       } else {
         @slots[slot].key() is none and @uses[slot] is none
       }
   }
+  claim every slot in 0..@slots.size { not @marks[slot] or @slots[slot].mark() }
   claim is_indexed_outward(@connections, @outward.hashes, @hasher)
   claim is_indexed_inward(@connections, @spills.trips, @layout)
   claim have_distinct_keys(@connections)
@@ -68,6 +73,7 @@ internal fn Entries.new(config: Config, capacity: u32, hasher: BucketHasher) -> 
     layout,
     connections: proof_only(List<Connection?>.filled(slot_count, none)),
     uses: proof_only(List<Use?>.filled(slot_count, none)),
+    marks: proof_only(List.filled(slot_count, false)),
   }
 }
 
@@ -88,14 +94,6 @@ pub inline fn Entries.public_address_of(self, subscriber: Ipv4) -> Ipv4 {
   @public_addresses[Int(u32(subscriber)) - u32(@first_subscriber)]
 }
 
-// Returns none unless the slot is in use, by a connection of this protocol.
-pub inline fn Entries.last_use_as(self, slot: Slot, protocol: Protocol) -> Use? {
-  claim @has_slot(slot)
-    and result == if @connections[slot]?.protocol == protocol { @uses[slot] } else { none }
-
-  @slots[slot].last_use_as(protocol)
-}
-
 internal inline fn Entries.set_last_use(edit self, slot: Int, use: Use) {
   proved require @has_slot(slot) and @uses[slot] is not none
 
@@ -105,13 +103,13 @@ internal inline fn Entries.set_last_use(edit self, slot: Int, use: Use) {
   @uses = proof_only(@uses.with_item_at(slot, use))
 }
 
-internal fn Entries.mark_queued(edit self, slot: Slot) {
-  proved require @has_slot(slot) and @uses[slot] is not none
+internal inline fn Entries.set_oldest(edit self, slot: Slot, is_oldest: Bool) {
+  proved require @has_slot(slot)
 
-  claim @uses == (old @uses).with_item_at(slot, none)
+  claim @marks == (old @marks).with_item_at(slot, is_oldest)
 
-  @slots[slot].mark_queued()
-  @uses = proof_only(@uses.with_item_at(slot, none))
+  @slots[slot].set_oldest(is_oldest)
+  @marks = proof_only(@marks.with_item_at(slot, is_oldest))
 }
 
 pub inline fn Entries.outward_hash(self, packet: Packet) -> u64 {
@@ -196,8 +194,9 @@ internal fn Entries.insert(edit self, connection: Connection, use: Use) -> Slot 
   claim @has_slot(result) and (old @connections)[result] is none
   claim @connections == (old @connections).with_item_at(result, connection)
   claim @uses == (old @uses).with_item_at(result, use) and @count == old @count + 1
+  claim @marks == (old @marks).with_item_at(result, false)
 
-  proof home_is_in_region(@layout, connection)
+  proof home_is_in_bounds(@layout, connection)
   hash = @outward_hash(connection.outgoing())
   home = u32(@layout.home(connection.protocol, connection.public))
   slot = if @layout.is_perfect() { home } else { find_room(edit @spills, @slots, home) }
@@ -211,6 +210,7 @@ internal fn Entries.insert(edit self, connection: Connection, use: Use) -> Slot 
   @count += 1
   @connections = proof_only(@connections.with_item_at(slot, connection))
   @uses = proof_only(@uses.with_item_at(slot, use))
+  @marks = proof_only(@marks.with_item_at(slot, false))
   slot
 }
 
@@ -219,6 +219,7 @@ internal fn Entries.remove(edit self, slot: Slot) {
 
   claim @connections == (old @connections).with_item_at(slot, none)
   claim @uses == (old @uses).with_item_at(slot, none) and @count == old @count - 1
+  claim @marks == (old @marks).with_item_at(slot, false)
 
   connection = @connection(slot)
   hash = @outward_hash(connection.outgoing())
@@ -232,6 +233,7 @@ internal fn Entries.remove(edit self, slot: Slot) {
   @count -= 1
   @connections = proof_only(@connections.with_item_at(slot, none))
   @uses = proof_only(@uses.with_item_at(slot, none))
+  @marks = proof_only(@marks.with_item_at(slot, false))
 }
 
 inline fn Entries.sends(self, slot: Slot, packet: Packet) -> Bool {

@@ -3,17 +3,14 @@
 import ./age_tree { Use }
 import ./packets { Connection, Endpoint, Ipv4, Packet, Protocol }
 
-// A connection is queued once it's known to have expired.
-type State = vacant | in_use | queued
-
 // The public address isn't here, since it follows from the inside one.
 pub type Entry {
-  // An endpoint each, and in the top 16 bits, the public port, and the protocol and the state.
+  // An endpoint each, and in the top 16 bits, the public port, and the protocol and two flags.
   remote_word: u64,
   inside_word: u64,
   pub readonly last_use: Use,
 }
-  claim ((@inside_word >> 48) & 0xff) <= 1
+  claim (@inside_word & ~(endpoint_mask | udp_bit | in_use_bit | oldest_bit)) == 0
 
 pub const vacant_entry = Entry {
   remote_word: 0,
@@ -28,7 +25,7 @@ pub spec fn key_of(connection: Connection) -> EntryKey {
   EntryKey { outgoing: connection.outgoing(), public_port: connection.public.port }
 }
 
-// These two let a proof read an entry without looking at its bits.
+// These three let a proof read an entry without looking at its bits.
 pub spec fn Entry.key(self) -> EntryKey? {
   opaque
 
@@ -42,11 +39,19 @@ pub spec fn Entry.key(self) -> EntryKey? {
 pub spec fn Entry.use(self) -> Use? {
   opaque
 
-  if @is_in_use() { @last_use } else { none }
+  if @is_vacant() { none } else { @last_use }
+}
+
+pub spec fn Entry.mark(self) -> Bool {
+  opaque
+
+  @is_oldest()
 }
 
 const endpoint_mask: u64 = (1 << 48) - 1
-const state_mask: u64 = u64(0xff) << 56
+const udp_bit: u64 = 1 << 48
+const in_use_bit: u64 = 1 << 49
+const oldest_bit: u64 = 1 << 63
 
 pub inline fn Entry.new(connection: Connection, use: Use) -> Entry {
   claim result.key() == key_of(connection) and result.use() == use
@@ -58,11 +63,13 @@ pub inline fn Entry.new(connection: Connection, use: Use) -> Entry {
   }
 }
 
-pub inline fn Entry.is_vacant(self) -> Bool { @is_in(:vacant) }
-pub inline fn Entry.is_in_use(self) -> Bool { @is_in(:in_use) }
+pub inline fn Entry.is_vacant(self) -> Bool { (@inside_word & in_use_bit) == 0 }
+
+// Whether it's marked as the longest idle connection of its block of ports.
+pub inline fn Entry.is_oldest(self) -> Bool { (@inside_word & oldest_bit) != 0 }
 
 pub inline fn Entry.protocol(self) -> Protocol {
-  if ((@inside_word >> 48) & 1) == 0 { :tcp } else { :udp }
+  if (@inside_word & udp_bit) == 0 { :tcp } else { :udp }
 }
 
 pub inline fn Entry.inside(self) -> Endpoint { endpoint_in(@inside_word) }
@@ -77,7 +84,7 @@ pub inline fn Entry.outgoing(self) -> Packet {
 pub inline fn Entry.sends(self, packet: Packet) -> Bool {
   claim result == (@use() is not none and @key()?.outgoing == packet)
 
-  @inside_word == pack_inside(packet.source, packet.protocol)
+  (@inside_word & ~oldest_bit) == pack_inside(packet.source, packet.protocol)
     and (@remote_word & endpoint_mask) == pack(packet.destination, 0)
 }
 
@@ -106,19 +113,15 @@ pub inline fn Entry.holds(self, protocol: Protocol, public_port: u16) -> Bool {
 
 pub inline fn Entry.set_last_use(edit self, use: Use) {
   claim @key() == (old self).key() and (@use() == use or (old self).use() is none)
+  claim @mark() == (old self).mark()
 
   @last_use = use
 }
 
-// Returns none unless it's in use, by a connection of this protocol.
-pub inline fn Entry.last_use_as(self, protocol: Protocol) -> Use? {
-  if @is_in_use() and @protocol() == protocol { @last_use } else { none }
-}
+pub inline fn Entry.set_oldest(edit self, is_oldest: Bool) {
+  claim @key() == (old self).key() and @use() == (old self).use() and @mark() == is_oldest
 
-pub fn Entry.mark_queued(edit self) {
-  claim @use() is none and (@key() == (old self).key() or (old self).key() is none)
-
-  @inside_word = (@inside_word & ~state_mask) | bits_of(:queued)
+  @inside_word = if is_oldest { @inside_word | oldest_bit } else { @inside_word & ~oldest_bit }
 }
 
 // The words that `sends` compares, so that hashing a packet shares the work of packing it.
@@ -126,16 +129,12 @@ pub inline fn inside_key(packet: Packet) -> (u64, u64) {
   (pack_inside(packet.source, packet.protocol), pack(packet.destination, 0))
 }
 
-inline fn Entry.is_in(self, state: State) -> Bool { (@inside_word >> 56) == Int(state) }
-
 inline fn Entry.is_in_use_as(self, protocol: Protocol) -> Bool {
-  (@inside_word >> 48) == (bits_of(:in_use) >> 48) + u64(Int(protocol))
+  u8.wrap(@inside_word >> 48) == (in_use_bit >> 48) + u64(Int(protocol))
 }
 
-inline fn bits_of(state: State) -> u64 { u64(Int(state)) << 56 }
-
 inline fn pack_inside(inside: Endpoint, protocol: Protocol) -> u64 {
-  pack(inside, u16(Int(protocol))) | bits_of(:in_use)
+  pack(inside, u16(Int(protocol))) | in_use_bit
 }
 
 inline fn pack(endpoint: Endpoint, top: u16) -> u64 {

@@ -36,13 +36,18 @@ spec fn are_taken(pools: [PortPool], connections: [Connection?], config: Config)
     pools[pool].range == config.ports
       and pools[pool].free_count + stored_in(connections, config, :pool(pool))
         == config.ports.count()
-  })
-    and every slot in 0..connections.size {
-      if connections[slot] is some(connection) {
-        pool = config.pool_of(connection.inside.address, connection.protocol)
-        0 <= pool < pools.size and not pools[pool].is_free(connection.public.port)
-      }
+  }) and hold_ports(pools, connections, config)
+}
+
+spec fn hold_ports(pools: [PortPool], connections: [Connection?], config: Config) -> Bool {
+  every slot in 0..connections.size {
+    if connections[slot] is some(connection) {
+      pool = config.pool_of(connection.inside.address, connection.protocol)
+      0 <= pool < pools.size
+        and pools[pool].range == config.ports
+        and not pools[pool].is_free(connection.public.port)
     }
+  }
 }
 
 spec fn are_counted(
@@ -68,27 +73,6 @@ spec fn queue_for(config: Config, chain: Chain, connection: Connection) -> Int {
   }
 }
 
-// Whether the queues have just the stored connections that aren't in use, each in its own queue.
-spec fn are_queued(
-  members: [u32?],
-  chain: Chain,
-  connections: [Connection?],
-  uses: [Use?],
-  config: Config,
-) -> Bool {
-  opaque
-
-  members.size == connections.size
-    and uses.size == connections.size
-    and every slot in 0..members.size {
-      if connections[slot] is some(connection) and uses[slot] is none {
-        members[slot] is some(queue) and queue == queue_for(config, chain, connection)
-      } else {
-        members[slot] is none
-      }
-    }
-}
-
 // Whether each subscriber's queues have just their stored connections.
 spec fn are_owned(members: [u32?], connections: [Connection?], config: Config) -> Bool {
   opaque
@@ -110,43 +94,51 @@ spec fn are_timed(times: [Int], uses: [Use?], now: Int) -> Bool {
     times[turn] <= now and every earlier in 0..turn { times[earlier] <= times[turn] }
   })
     and every slot in 0..uses.size {
-      if uses[slot] is some(use) { use.is_in(times) }
+      if uses[slot] is some(use) { 0 <= use.turn < times.size and times[use.turn] == use.micros }
     }
 }
 
-spec fn cover_regions(ages: [AgeTree], times: [Int], layout: Layout) -> Bool {
-  opaque
-
-  every region in 0..ages.size {
-    ages[region].has_seen_only(times)
-      and ages[region].first_slot == layout.region_start(region)
-      and ages[region].end_slot == ages[region].first_slot + layout.region_width()
-  }
-}
-
-spec fn region_for(layout: Layout, connection: Connection) -> Int {
-  if layout.is_perfect() {
-    layout.config.pool_of(connection.inside.address, connection.protocol)
-  } else {
-    Int(connection.protocol)
-  }
-}
-
-// Whether each connection that's in use is watched by its region's tree.
-spec fn are_watched(
+// Whether the trees have the oldest connection of each block, and it's marked. That leaves out the
+// block of a connection that has just changed.
+spec fn are_sighted(
   ages: [AgeTree],
   connections: [Connection?],
   uses: [Use?],
-  layout: Layout,
+  marks: [Bool],
+  config: Config,
+  changed: Connection?,
 ) -> Bool {
   opaque
 
-  uses.size == connections.size and every slot in 0..connections.size {
-    if connections[slot] is some(connection) and uses[slot] is some(use) {
-      region = region_for(layout, connection)
-      0 <= region < ages.size and ages[region].watches(slot, use.turn)
+  uses.size == connections.size
+    and marks.size == connections.size
+    and (every slot in 0..connections.size {
+      if connections[slot] is some(connection) and uses[slot] is some(use) {
+        pool = config.pool_of(connection.inside.address, connection.protocol)
+        block = block_of(connection.public.port)
+        0 <= pool < ages.size
+          and use.turn < nothing.turn
+          and (is_in_block(changed, config, pool, block)
+            or ages[pool].oldest_in(block).turn <= use.turn)
+      }
+    })
+    and every pool in 0..ages.size {
+      every block: Block {
+        oldest = ages[pool].oldest_in(block)
+        oldest == nothing
+          or is_in_block(changed, config, pool, block)
+          or (oldest.slot < connections.size
+            and is_in_block(connections[oldest.slot], config, pool, block)
+            and uses[oldest.slot]?.turn == oldest.turn
+            and marks[oldest.slot])
+      }
     }
-  }
+}
+
+spec fn is_in_block(stored: Connection?, config: Config, pool: Int, block: Int) -> Bool {
+  stored is some(connection)
+    and config.pool_of(connection.inside.address, connection.protocol) == pool
+    and block_of(connection.public.port) == block
 }
 
 spec fn Table.stores(self, slot: Int) -> Bool {
@@ -189,8 +181,6 @@ spec fn Table.is_expired_for(self, found: Slot?, chain: Chain, queue: Int) -> Bo
   }
 }
 
-spec fn Table.in_use_count(self) -> Int { @entries.uses.count(use => use is not none) }
-
 // If only items that pass in `many` pass in `few`, the counts are equal just when all of those do.
 proof fn fewer_pass<A: Exact, B: Exact>(
   few: [A],
@@ -232,8 +222,6 @@ proof fn live_are_stored(table: Table, group: Group) {
     stored => stored is some(connection) and group.has(table.config, connection),
   )
 }
-
-proof fn in_use_are_stored(table: Table) { claim table.in_use_count() <= table.entries.count }
 
 proof fn one_slot_changes_counts(
   connections: [Connection?],
@@ -283,32 +271,22 @@ spec fn Table.has_no_expired_before(self, pool: Int) -> Bool {
   }
 }
 
-spec fn Table.has_queued_all_expired(self, pool: u32) -> Bool {
-  every slot in 0..@leases.size {
-    if @stores_in(:pool(pool), slot) and @entries.uses[slot] is not none {
-      @leases[slot] is not none
+// A pool's tree has a stored connection of that pool, and no other has been idle for longer.
+proof fn oldest_is_known(table: Table, pool: u32) {
+  require pool < table.ages.size
+
+  spec oldest = table.ages[pool].oldest()
+
+  claim oldest == nothing
+    or (table.stores_in(:pool(pool), oldest.slot)
+      and table.entries.uses[oldest.slot]?.turn == oldest.turn)
+  claim every slot in 0..table.leases.size {
+    if table.stores_in(:pool(pool), slot) and table.entries.uses[slot] is some(use) {
+      oldest != nothing and oldest.turn <= use.turn
     }
   }
-}
 
-// If a tree's oldest sighting hasn't expired, nor has any connection that it watches.
-proof fn none_is_older(table: Table, pool: u32, protocol: Protocol) {
-  spec region = table.entries.layout.region_of(pool)
-
-  require Int(protocol) == pool % 2, region < table.ages.size
-  require not table.is_too_old(table.ages[region].oldest().use, protocol)
-
-  claim table.has_queued_all_expired(pool)
-
-  prove every slot in 0..table.leases.size {
-    if table.stores_in(:pool(pool), slot) and table.entries.uses[slot] is not none {
-      table.leases[slot] is not none
-    }
-  } by {
-    if table.entries.uses[slot] is some(use) {
-      oldest_is_no_later(table.ages[region], table.times, slot, use.turn)
-    }
-  }
+  oldest_is_a_blocks(table.ages[pool])
 }
 
 proof fn fewer_are_stored(table: Table, before: Table, group: Group) {

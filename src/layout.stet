@@ -4,7 +4,6 @@
 // key and the hash is perfect: each pool has a run of buckets, with two ports to a bucket, so
 // nothing spills. Otherwise the pools share the buckets, by a keyed hash.
 import ./config { Config }
-import ./hash_index { Slot }
 import ./hashes { BucketHasher, golden_ratio }
 import ./packets { Connection, Endpoint, Ipv4, Protocol }
 
@@ -97,26 +96,6 @@ pub inline fn Layout.quick_home(self, protocol: Protocol, public: Endpoint) -> I
   if @shortcut_keys[at] == key { @shortcut_origins[at] + public.port } else { none }
 }
 
-// A pool's region is the connections of its protocol in the slots that it can use. So each pool has
-// its own if the hash is perfect, and otherwise there's one for each protocol.
-pub fn Layout.region_count(self) -> Size {
-  if @is_perfect() { @origins.size } else { Protocol.all.size }
-}
-
-pub fn Layout.region_of(self, pool: u32) -> u32 {
-  if @is_perfect() { pool } else { pool % u32(Protocol.all.size) }
-}
-
-// Returns a region's first slot, and how many it has.
-pub fn Layout.slots_of(self, region: Int) -> (Slot, u32) {
-  claim result.0 == @region_start(region) and result.1 == @region_width()
-
-  slot_count = @bucket_count * slots_per_bucket
-  if not @is_perfect() { return (0, u32(slot_count)) }
-  slots_per_pool = slot_count / @origins.size
-  (u32(region * slots_per_pool), u32(slots_per_pool))
-}
-
 fn Layout.origin_of(self, key: Int) -> Int { @origins.get(key) else 0 }
 
 inline fn pool_key(protocol: Protocol, address: Ipv4) -> Int {
@@ -139,16 +118,6 @@ pub spec fn Layout.has_pool(self, protocol: Protocol, address: Ipv4) -> Bool {
   @origins.has(pool_key(protocol, address))
 }
 
-pub spec fn Layout.region_start(self, region: Int) -> Int {
-  opaque
-
-  if @is_perfect() { region * pool_width(@config) } else { 0 }
-}
-
-pub spec fn Layout.region_width(self) -> Int {
-  if @is_perfect() { pool_width(@config) } else { @bucket_count * slots_per_bucket }
-}
-
 // A pool's run of slots stands for this many ports, from this one on.
 spec fn pool_width(config: Config) -> Int {
   Int(config.ports.last) / 2 * 2 + 2 - pool_start(config)
@@ -168,16 +137,16 @@ spec fn are_in_order(origins: Map<Int, Int>, config: Config) -> Bool {
   }
 }
 
-pub proof fn home_is_in_region(layout: Layout, connection: Connection) {
+pub proof fn home_is_in_bounds(layout: Layout, connection: Connection) {
   require layout.config.allows(connection)
 
   spec home = layout.home_of(connection.protocol, connection.public)
   spec pool = layout.config.pool_of(connection.inside.address, connection.protocol)
 
   claim 0 <= home < layout.bucket_count * slots_per_bucket
-  claim 0 <= home - layout.region_start(pool) < layout.region_width()
   claim if layout.is_perfect() {
     layout.has_pool(connection.protocol, connection.public.address)
+      and 0 <= home - pool * pool_width(layout.config) < pool_width(layout.config)
   }
 
   if layout.is_perfect() {
@@ -199,7 +168,7 @@ pub proof fn home_is_exclusive(
 
   claim protocol == connection.protocol and public == connection.public
 
-  home_is_in_region(layout, connection)
+  home_is_in_bounds(layout, connection)
   key = pool_key(protocol, public.address)
   if layout.origins.entry_list().find_where(entry => entry.key == key) is some(pool) {
     prove layout.origins.get(key) == pool * pool_width(layout.config) - pool_start(layout.config)

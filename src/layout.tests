@@ -1,6 +1,6 @@
 import ./port_pool { PortRange }
 
-test "a perfect hash keeps a pool in its region, and gives each key its own slot" (
+test "a perfect hash gives each key its own slot" (
   addresses: [Ipv4; 20],
   first: u8,
   extra_ports: u8,
@@ -20,10 +20,8 @@ test "a perfect hash keeps a pool in its region, and gives each key its own slot
 
   var loads = List.filled(layout.bucket_count * slots_per_bucket, 0)
   for pool in 0..2 * public_addresses.size {
-    (first_slot, slot_count) = layout.slots_of(layout.region_of(u32(pool)))
     for port in ports.first..=ports.last {
       home = layout.home(Protocol.all[pool % 2], public_addresses[pool / 2].at(port))
-      expect first_slot <= home < first_slot + slot_count
       loads[home] += 1
     }
   }

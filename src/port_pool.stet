@@ -56,8 +56,6 @@ pub fn PortPool.new(range: PortRange) -> PortPool {
 
 pub fn PortPool.is_free(self, port: u16) -> Bool { (@free_bits[port / 64] & bit_of(port)) != 0 }
 
-pub fn PortPool.prefetch(self, port: u16) { @free_bits.prefetch(port / 64) }
-
 pub inline fn PortPool.taken_in(self, block: Block) -> PortSet {
   claim every port: u16 {
     result.has(port)

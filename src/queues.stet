@@ -11,7 +11,7 @@ data Link { previous: Slot = 0, next: Slot = 0 }
 spec data Rank { value: Int = 0 }
 
 pub type Queues {
-  pub readonly fronts: List<Slot?>,
+  fronts: List<Slot?>,
   links: List<Link>,
 
   // The queue that each slot is in.
@@ -54,7 +54,7 @@ pub fn Queues.new(queue_count: Size, slot_count: u32) -> Queues {
   }
 }
 
-pub fn Queues.front(self, queue: u32) -> Slot? { @fronts[queue] }
+pub fn Queues.prefetch(self, slot: Slot) { @links.prefetch(slot) }
 
 // Goes through a whole queue, and returns the slot whose entry has been idle for longest.
 pub fn Queues.oldest(self, queue: u32, entries: [Entry]) -> Slot? {

@@ -32,10 +32,10 @@ test "queues agree with plain lists" (steps: List<Step>, connection: Connection,
 
   for queue, queued in model {
     for slot in queued {
-      expect queues.front(u32(queue)) == slot
+      expect queues.fronts[queue] == slot
       queues.remove(u32(queue), slot)
     }
 
-    expect queues.front(u32(queue)) is none
+    expect queues.fronts[queue] is none
   }
 }

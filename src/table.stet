@@ -2,15 +2,15 @@
 
 part rules, invariants
 
-import ./age_tree { AgeTree, Use, oldest_is_no_later }
+import ./age_tree { AgeTree, Sighting, Use, nothing, oldest_is_a_blocks }
 import ./burst { Burst, burst_size, lookahead }
 import ./config { Config, ConfigError }
 import ./entries { Entries, have_distinct_keys }
 import ./hash_index { Slot }
 import ./hashes { BucketHasher, Secret, port_hash }
-import ./layout { Layout, home_is_exclusive, home_is_in_region }
+import ./layout { home_is_exclusive }
 import ./packets { Connection, Event, Ipv4, Packet, Protocol }
-import ./port_pool { PortPool }
+import ./port_pool { Block, PortPool, block_of }
 import ./queues { Queues }
 
 // Why a packet wasn't translated. If several reasons apply, the first of these is given.
@@ -54,17 +54,14 @@ pub type Table {
   pools: List<PortPool>,
   ports_held: List<u32>,
 
-  // A packet only stamps its entry with the time and the next turn. These trees find the entries
-  // that have expired, oldest first. Each has only one protocol, and so one timeout.
+  // Each pool's tree has its longest idle connection. A packet stamps its entry with the time and
+  // the next turn, and only changes the tree if that entry is marked as the oldest of its block.
   ages: List<AgeTree>,
   turn_count: Int = 0,
   times: ProofOnly<List<Int>> = proof_only([]),  // The time of each turn.
 
   // The stored connections of each subscriber and protocol, in the order that they were opened.
   by_subscriber: Queues,
-
-  // A connection that's been found to have expired waits here, in order of last use.
-  by_pool: Queues,
 
   // Scratch space for `apply_all`, kept here so that a short batch doesn't have to clear it.
   burst: Burst = Burst.new(),
@@ -83,11 +80,10 @@ pub type Table {
   claim are_leased(@leases, @entries.connections, @entries.uses, @config, @now.micros())
   claim are_taken(@pools, @entries.connections, @config)
   claim are_counted(@ports_held, @entries.connections, @config, @port_limit)
-  claim are_queued(@by_pool.members, :by_pool, @entries.connections, @entries.uses, @config)
   claim are_owned(@by_subscriber.members, @entries.connections, @config)
   claim @times.size == @turn_count and are_timed(@times, @entries.uses, @now.micros())
-  claim cover_regions(@ages, @times, @entries.layout)
-  claim are_watched(@ages, @entries.connections, @entries.uses, @entries.layout)
+  claim @ages.size == @pools.size
+  claim are_sighted(@ages, @entries.connections, @entries.uses, @entries.marks, @config, none)
 
 // A subscriber's position in the block of inside addresses.
 type Subscriber = distinct u32
@@ -123,12 +119,8 @@ pub fn Table.new(take config: Config, secret: [u8]) -> Table fails ConfigError {
     cutoffs: cutoffs_at(0s, config),
     pools: List.filled(pool_count, PortPool.new(config.ports)),
     ports_held: List.filled(config.subscriber_count, u32(0)),
-    ages: List.filled_by(entries.layout.region_count(), region => {
-      (first, count) = entries.layout.slots_of(region)
-      AgeTree.new(first, count)
-    }),
+    ages: List.filled(pool_count, AgeTree.new()),
     by_subscriber: Queues.new(config.subscriber_count * protocol_count, u32(entries.slots.size)),
-    by_pool: Queues.new(pool_count, u32(entries.slots.size)),
     leases: proof_only(entries.connections.map(_ => no_lease())),
     entries,
     config,
@@ -214,9 +206,7 @@ pub inline fn Table.translate_outward(edit self, packet: Packet) -> Packet fails
   claim if fails why { before.allows_outward(packet, :refused(why), @snapshot()) }
   claim if succeeds { result == Packet { ..packet, source: result.source } }
   claim never uses Table.remove except [Table.remove_if_expired]
-  claim never uses Table.queue except [Table.queue_next_expired]
   claim never uses Entries.remove except [Table.remove]
-  claim never uses Entries.mark_queued except [Table.queue]
   claim never allocates
   claim terminates
 
@@ -313,9 +303,7 @@ pub fn Table.sweep(edit self, dose: Size) -> ignorable Size {
   claim (old self).snapshot().sweeps(dose, result, @snapshot())
   claim @leases == old @leases and @has_added_none(old self)
   claim never uses Table.remove except [Table.remove_if_expired]
-  claim never uses Table.queue except [Table.queue_next_expired]
   claim never uses Entries.remove except [Table.remove]
-  claim never uses Entries.mark_queued except [Table.queue]
   claim never allocates
   claim terminates
 
@@ -462,7 +450,7 @@ inline fn Table.has_expired(self, slot: Slot) -> Bool {
   claim slot < @leases.size and result == (@leases[slot] is none) and result != @is_fresh(slot)
 
   entry = @entries.slots[slot]
-  not entry.is_in_use() or @is_too_old(entry.last_use, entry.protocol())
+  entry.is_vacant() or @is_too_old(entry.last_use, entry.protocol())
 }
 
 inline fn Table.is_too_old(self, use: Use, protocol: Protocol) -> Bool {
@@ -488,11 +476,9 @@ fn Table.remove_if_expired(edit self, found: Slot?) -> ignorable Bool {
   true
 }
 
-// Notes a packet of a connection that's in use, or returns false if it has expired.
+// Notes a packet of a stored connection, or returns false if it has expired.
 inline fn Table.keep_alive(edit self, slot: Int, protocol: Protocol) -> ignorable Bool {
-  proved require @stores(slot)
-    and @entries.uses[slot] is not none
-    and @entries.connections[slot]?.protocol == protocol
+  proved require @stores(slot) and @entries.connections[slot]?.protocol == protocol
 
   claim result == ((old @leases)[slot] is not none)
   claim @leases == if result { (old self).leases_renewing(slot) } else { old @leases }
@@ -507,13 +493,30 @@ inline fn Table.keep_alive(edit self, slot: Int, protocol: Protocol) -> ignorabl
   if @is_too_old(use, protocol) { return false }
 
   // Only a connection's first packet at each time changes its place in the order.
-  if use.micros != @now.micros() {
+  if use.micros == @now.micros() { return true }
+  if @entries.slots[slot].is_oldest() {
+    @renew_oldest(u32(slot))
+  } else {
     @entries.set_last_use(slot, @next_use())
     @leases =
       proof_only(@leases.with_item_at(slot, new_lease(@config, @entries.connections[slot], @now)))
   }
 
   true
+}
+
+fn Table.renew_oldest(edit self, slot: Slot) {
+  proved require @stores(slot)
+
+  claim @leases == (old self).leases_renewing(slot) and @stores_the_same(old self)
+
+  connection = @entries.connection(slot)
+  (_, pool) = @owner_and_pool_of(connection)
+  spec leases = @leases_renewing(slot)
+  @entries.set_last_use(slot, @next_use())
+  @leases = proof_only(leases)
+  @entries.set_oldest(slot, false)
+  look_again(edit @ages, edit @entries, @pools, pool, connection)
 }
 
 inline fn Table.next_use(edit self) -> Use {
@@ -571,16 +574,15 @@ inline fn Table.store(edit self, packet: Packet, subscriber: Subscriber, pool: u
   public_address = @config.public_addresses[Int(pool) / protocol_count]
   public = public_address.at(@pools[pool].acquire(port_hash(@secret, packet)))
   connection = Connection { protocol, inside: source, public, remote: destination }
-  proof home_is_in_region(@entries.layout, connection)
   spec before = @entries.connections
   slot = @entries.insert(connection, use)
   proof one_slot_changes_counts(before, @config, slot, connection)
   @ports_held[u32(subscriber)] += 1
   @by_subscriber.push_back(queue_of(subscriber, protocol), slot)
-  spec region = region_for(@entries.layout, connection)
-  prove @entries.layout.region_start(region) == @entries.layout.region_start(pool)
-  prove 0 <= slot - @entries.layout.region_start(region) < @entries.layout.region_width()
-  @ages[@entries.layout.region_of(pool)].add(slot, use, @times)
+  if @ages[pool].oldest_in(block_of(public.port)) == nothing {
+    look_again(edit @ages, edit @entries, @pools, pool, connection)
+  }
+
   @leases = proof_only(@leases.with_item_at(slot, new_lease(@config, connection, @now)))
   slot
 }
@@ -644,74 +646,53 @@ fn Table.remove_one_expired_in(edit self, pool: u32) -> Bool {
   @remove_if_expired(found)
 }
 
-fn Table.oldest_expired_in(edit self, pool: u32) -> Slot? {
-  claim @stores_the_same(old self) and @is_expired_for(result, :by_pool, pool)
+inline fn Table.oldest_expired_in(self, pool: u32) -> Slot? {
+  claim @is_expired_for(result, :by_pool, pool)
 
-  proof in_use_are_stored(self)
-  for done in 0..@entries.count {
-    invariant @stores_the_same(old self) and @in_use_count() <= @entries.count - done
-
-    if @by_pool.front(pool) is not none or not @queue_next_expired(pool) { break }
-  }
-
-  @by_pool.front(pool)
+  oldest = @ages[pool].oldest()
+  proof oldest_is_known(self, pool)
+  if oldest != nothing and @has_expired(oldest.slot) { oldest.slot } else { none }
 }
 
+// This is the only search whose length isn't fixed, and it stays within one subscriber's limit.
 fn Table.oldest_expired_of(self, subscriber: Subscriber, protocol: Protocol) -> Slot? {
   claim @is_expired_for(result, :by_subscriber, 2 * u32(subscriber) + Int(protocol))
 
+  // While the sweeping keeps up, the whole pool has none.
+  if @oldest_expired_in(@pool_of(subscriber, protocol)) is none { return none }
   oldest = try @by_subscriber.oldest(queue_of(subscriber, protocol), @entries.slots)
   if @has_expired(oldest) { oldest } else { none }
 }
 
-// Moves the oldest connection of a pool's tree to the queues if it has expired, and says if it had.
-fn Table.queue_next_expired(edit self, pool: u32) -> Bool {
-  claim @stores_the_same(old self) and @in_use_count() == (old self).in_use_count() - Int(result)
-  claim result or @has_queued_all_expired(pool)
-  claim before Table.queue(table, slot) { not table.is_fresh(slot) }
+// Finds and marks the oldest connection of the block that this one has joined, left or been used
+// in.
+fn look_again(
+  edit ages: [AgeTree],
+  edit entries: Entries,
+  pools: [PortPool],
+  pool: u32,
+  changed: Connection,
+) {
+  spec config = (old entries).layout.config
 
-  protocol = Protocol.all[pool % protocol_count]
-  tree = @entries.layout.region_of(pool)
-  for _ in 0..=@ages[tree].block_count {
-    invariant @stores_the_same(old self) and @entries.uses == old @entries.uses
+  proved require config.allows(changed)
+    and pool == config.pool_of(changed.inside.address, changed.protocol)
+  proved require ages.size == pools.size and hold_ports(pools, entries.connections, config)
+  proved require are_sighted(
+    ages, entries.connections, entries.uses, entries.marks, config, changed,
+  )
 
-    oldest = @ages[tree].oldest()
-    if not @is_too_old(oldest.use, protocol) {
-      proof none_is_older(self, pool, protocol)
-      return false
-    }
+  claim are_sighted(ages, entries.connections, entries.uses, entries.marks, config, none)
+  claim entries.connections == old entries.connections
+    and entries.uses == old entries.uses
+    and entries.count == old entries.count
+    and identical(entries.layout, old entries.layout)
 
-    is_still_idle = @entries.last_use_as(oldest.slot, protocol) == oldest.use
-    if is_still_idle { @queue(oldest.slot) }
-    @look_again(tree, protocol)
-    @ages[tree].prefetch(slot => @entries.slots.prefetch(slot))
-    if is_still_idle { return true }
-  }
-
-  panic("a block that's just been looked at shows its oldest connection")
-}
-
-inline fn Table.look_again(edit self, tree: u32, protocol: Protocol) {
-  proved require tree % protocol_count == Int(protocol)
-
-  // The closure mustn't capture the table, whose claims don't hold while a tree is being changed.
-  entries = @entries
-  @ages[tree].look_again(@times, slot => entries.last_use_as(slot, protocol))
-}
-
-fn Table.queue(edit self, slot: Slot) {
-  proved require @stores(slot) and @entries.uses[slot] is not none and @leases[slot] is none
-
-  claim @stores_the_same(old self) and @entries.uses == (old @entries.uses).with_item_at(slot, none)
-
-  connection = @entries.connection(slot)
-  (_, pool) = @owner_and_pool_of(connection)
-  @entries.mark_queued(slot)
-  @by_pool.push_back(pool, slot)
-
-  // It's usually about to be removed.
-  @entries.outward.prefetch(@entries.outward_hash(connection.outgoing()))
-  @pools[pool].prefetch(connection.public.port)
+  block = block_of(changed.public.port)
+  found = entries.oldest_on(changed.protocol, changed.public.address, pools[pool].taken_in(block))
+  slot = found else return ages[pool].record(block, nothing)
+  entries.set_oldest(slot, true)
+  ages[pool].record(block, Sighting { turn: entries.slots[slot].last_use.turn, slot })
 }
 
 fn Table.remove(edit self, slot: Slot) -> ignorable Connection {
@@ -724,11 +705,15 @@ fn Table.remove(edit self, slot: Slot) -> ignorable Connection {
   connection = @entries.connection(slot)
   (subscriber, pool) = @owner_and_pool_of(connection)
   proof one_slot_changes_counts(@entries.connections, @config, slot, none)
-  prove @entries.slots[slot].is_in_use() == (@entries.uses[slot] is not none)
-  if not @entries.slots[slot].is_in_use() { @by_pool.remove(pool, slot) }
-  @by_subscriber.remove(queue_of(subscriber, connection.protocol), slot)
+  was_oldest = @entries.slots[slot].is_oldest()
+  @by_subscriber.prefetch(slot)
   @entries.remove(slot)
   @pools[pool].release(connection.public.port)
+  if was_oldest {
+    look_again(edit @ages, edit @entries, @pools, pool, connection)
+  }
+
+  @by_subscriber.remove(queue_of(subscriber, connection.protocol), slot)
   @ports_held[u32(subscriber)] -= 1
   @leases = proof_only(@leases.with_item_at(slot, none))
   connection
@@ -765,7 +750,7 @@ fn queue_of(subscriber: Subscriber, protocol: Protocol) -> u32 {
 spec fn Table.is_fresh(self, slot: Slot) -> Bool {
   opaque
 
-  if slot >= @entries.slots.size or not @entries.slots[slot].is_in_use() { return false }
+  if slot >= @entries.slots.size or @entries.slots[slot].is_vacant() { return false }
   idle = @now.micros() - @entries.slots[slot].last_use.micros
   match @entries.slots[slot].protocol() {
     :tcp => idle < @config.tcp_timeout.micros()
