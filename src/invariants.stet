@@ -289,6 +289,30 @@ proof fn oldest_is_known(table: Table, pool: u32) {
   oldest_is_a_blocks(table.ages[pool])
 }
 
+// So a new connection is only the oldest of its block if it's alone there.
+proof fn sightings_are_past(table: Table, pool: u32) {
+  claim every block: Block {
+    pool >= table.ages.size
+      or table.ages[pool].oldest_in(block) == nothing
+      or table.ages[pool].oldest_in(block).turn < table.turn_count
+  }
+}
+
+// No other connection of its pool has this one's port, so that can be released when it leaves.
+proof fn port_is_its_own(table: Table, slot: Int) {
+  require table.stores(slot)
+
+  claim every other_slot in 0..table.entries.slots.size {
+    if other_slot != slot
+        and table.entries.connections[slot] is some(one)
+        and table.entries.connections[other_slot] is some(other)
+        and one.public.port == other.public.port {
+      table.config.pool_of(one.inside.address, one.protocol)
+        != table.config.pool_of(other.inside.address, other.protocol)
+    }
+  }
+}
+
 proof fn fewer_are_stored(table: Table, before: Table, group: Group) {
   require table.has_added_none(before), table.config == before.config
 

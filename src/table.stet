@@ -520,7 +520,7 @@ fn Table.renew_oldest(edit self, slot: Slot) {
 }
 
 inline fn Table.next_use(edit self) -> Use {
-  claim result.micros == @now.micros() and result.turn == old @times.size
+  claim result.micros == @now.micros() and result.turn == old @times.size < nothing.turn
   claim @times == old @times + [result.micros]
 
   use = Use { micros: @now.micros(), turn: @turn_count }
@@ -570,6 +570,7 @@ inline fn Table.store(edit self, packet: Packet, subscriber: Subscriber, pool: u
     and @leases == (old @leases).with_item_at(result, new_lease(@config, connection, @now))
 
   Packet { protocol, source, destination } = packet
+  proof sightings_are_past(self, pool)
   use = @next_use()
   public_address = @config.public_addresses[Int(pool) / protocol_count]
   public = public_address.at(@pools[pool].acquire(port_hash(@secret, packet)))
@@ -579,6 +580,7 @@ inline fn Table.store(edit self, packet: Packet, subscriber: Subscriber, pool: u
   proof one_slot_changes_counts(before, @config, slot, connection)
   @ports_held[u32(subscriber)] += 1
   @by_subscriber.push_back(queue_of(subscriber, protocol), slot)
+  prove are_sighted(@ages, @entries.connections, @entries.uses, @entries.marks, @config, connection)
   if @ages[pool].oldest_in(block_of(public.port)) == nothing {
     look_again(edit @ages, edit @entries, @pools, pool, connection)
   }
@@ -705,10 +707,13 @@ fn Table.remove(edit self, slot: Slot) -> ignorable Connection {
   connection = @entries.connection(slot)
   (subscriber, pool) = @owner_and_pool_of(connection)
   proof one_slot_changes_counts(@entries.connections, @config, slot, none)
+  proof port_is_its_own(self, slot)
   was_oldest = @entries.slots[slot].is_oldest()
   @by_subscriber.prefetch(slot)
   @entries.remove(slot)
   @pools[pool].release(connection.public.port)
+  prove hold_ports(@pools, @entries.connections, @config)
+  prove are_taken(@pools, @entries.connections, @config)
   if was_oldest {
     look_again(edit @ages, edit @entries, @pools, pool, connection)
   }
