@@ -80,7 +80,8 @@ No reply could come back to 0.0.0.0 or to a subscriber's own address. If the pub
 
 A dose limits what a sweep removes, but not what it looks at. If very many connections come due at once, as after a jump of the clock, one sweep or one open at a limit may have to look at them all. With 200,000 of them, that call took from 7 to 150 ms. Small steps of the clock only spread the work out if the connections were opened and used at different times, and the doses keep up. With a dose of 16 every 10 ms, 150,000 connections that were opened within 10 s still made one refusal take 6 to 11 ms. Opened at one instant, they made a sweep take up to 21 ms, even though none had expired.
 
-The evening's table takes 19 MB. In general it's at most 110 bytes for each connection of the capacity, and about 20 for each subscriber and 16 KB for each public address.
+## Memory
+A table takes at most 127 bytes for each connection of the capacity, 24 for each subscriber, 55 KB for each public address and 10 KB besides. If there are more than three outside keys (protocols × addresses × ports) for each connection of the capacity, a connection takes at most 88 bytes. The evening's table takes 22.6 MB.
 
 ## How it works
 - **Inward.** Each connection is one 32-byte entry, stored in its bucket of the inward hash array. If there are at most three possible outside keys for each connection that the table can hold, as in the evening, each key gets a slot of its own and the hash is perfect. Otherwise the hash is keyed, and a full bucket spills into the next.
