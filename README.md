@@ -53,6 +53,8 @@ For a longer story, told in events, run `stet build demo/main.stet -o tmp/demo &
 
 A packet in either direction keeps its connection alive. The table doesn't read TCP flags, so call `close` when you know that a connection is over. Sweeping saves later packets some work, but falling behind never causes a refusal.
 
+Take the time from a steady clock, such as `Clock.monotonic()`, and not from the date. Any later time is believed. One wild time that's years ahead expires every connection at once, and the true times after it are ignored for being earlier. From then on nothing expires, so households fill their limits and are refused until you make a new table.
+
 ## Settings
 Besides the four in the example, a `Config` has these.
 
@@ -66,19 +68,27 @@ The public addresses are dealt to the subscribers in turn, and a subscriber alwa
 
 No reply could come back to 0.0.0.0 or to a subscriber's own address. If the public addresses include one, `Table.new` fails with `unusable_public_address`, which names the first. Any other address is accepted, even a private one.
 
+## Limits
+- **A freed port doesn't rest.** Any household on its address can be given it at once. If the new connection has the same remote end, such as a popular DNS server, a late reply that was meant for one household reaches its neighbor.
+- **Each remote end gets its own public port,** even from one inside port, where RFC 4787 asks for the same one. So a household's peer-to-peer calls and games may not connect directly, and may need a relay. Each remote end also counts against its limit.
+
 ## Speed
-`stet build bench/evening.stet -o tmp/evening && tmp/evening` plays half an hour of a busy evening: 50 million events, for 600 households with about 155,000 live connections. bench/main.stet takes all 516,096 ports of four addresses, and times each kind of event in a random order. One core of a shared Xeon, where a cache miss takes over 200 ns, gave about these times.
+`stet build bench/evening.stet -o tmp/evening && tmp/evening` plays half an hour of a busy evening: 50 million events, for 600 households with about 155,000 live connections. bench/main.stet takes all 516,096 ports of four addresses, and times each kind of event in a random order. One core of a shared Xeon gave about these times, and up to twice as much while its neighbors were busy.
 
 | Event | `apply` | `apply_all` |
 |-|-:|-:|
-| **The evening's average** | **140 ns** | **50 ns** |
-| Opening a connection | 480 ns | 420 ns |
-| An outward packet | 210 ns | 60 ns |
-| An inward packet | 80 ns | 30 ns |
-| A refusal at the limit | 270 ns | 100 ns |
-| Sweeping 16 connections | 7 µs | 8 µs |
+| **The evening's average** | **44 ns** | **32 ns** |
+| Opening a connection | 240 ns | 230 ns |
+| An outward packet | 95 ns | 50 ns |
+| An inward packet | 50 ns | 40 ns |
+| A refusal at the limit | 40 ns | 40 ns |
+| Sweeping 16 connections | 5 µs | 6 µs |
 
-A dose limits what a sweep removes, but not what it looks at. If very many connections come due at once, as after a jump of the clock, one sweep or one open at a limit may have to look at them all. With 200,000 of them, that call took from 7 to 150 ms. Small steps of the clock only spread the work out if the connections were opened and used at different times, and the doses keep up. With a dose of 16 every 10 ms, 150,000 connections that were opened within 10 s still made one refusal take 6 to 11 ms. Opened at one instant, they made a sweep take up to 21 ms, even though none had expired.
+No event has to go through everyone's connections, however many there are or come due together. That costs 10 to 15% of the evening's average. Apart from hash collisions and the search for a free port:
+- A sweep's work grows only with its dose and the number of public addresses.
+- Any other event's grows only with that number and the port limit, and `advance_to` does a fixed amount.
+
+bench/stalls.stet times each event while about 200,000 connections open, send and expire together. The slowest took 0.14 ms. An open at the limit looks at all of that subscriber's own connections, if any on their address have expired and not been swept. That takes about 20 µs with a limit of 430, and 0.8 ms with one of 64,512, so sweep often enough to keep up.
 
 ## Memory
 A table takes at most 127 bytes for each connection of the capacity, 24 for each subscriber, 55 KB for each public address and 10 KB besides. If there are more than three outside keys (protocols × addresses × ports) for each connection of the capacity, a connection takes at most 88 bytes. The evening's table takes 22.6 MB.
@@ -87,7 +97,7 @@ A table takes at most 127 bytes for each connection of the capacity, 24 for each
 - **Inward.** Each connection is one 32-byte entry, stored in its bucket of the inward hash array. If there are at most three possible outside keys for each connection that the table can hold, as in the evening, each key gets a slot of its own and the hash is perfect. Otherwise the hash is keyed, and a full bucket spills into the next.
 - **Outward.** A second bucketed hash array leads from a subscriber's packet to that entry.
 - **Keys.** SipHash chooses the ports. Buckets are chosen by a multiplication with keys drawn from the secret, so headers that collide can't be worked out in advance. That isn't a cryptographic hash, but its results never leave the table.
-- **Expiry.** A packet only stamps its entry. A tree remembers the oldest stamp that was last seen in each block of entries, and a block is looked at again when that stamp runs out.
+- **Expiry.** A packet stamps its entry. For each address and protocol, a tree has the longest idle connection of each block of 64 ports. When that one is used or removed, its block is looked at again, so the tree is never behind. Each subscriber's connections are linked together too, to find one that can give way at the limit.
 
 ## What's proved
 These hold for any settings, secret and order of calls, and for every call that returns. src/rules.stet says what each call may do, and proved.stet checks that against the spec's promises about lookups, keys, eviction and expiry, in terms of the public calls alone.
@@ -114,7 +124,8 @@ A program that imports the package and has no claims doesn't have to prove any o
 - No call panics, given a secret of 16 bytes, and for `Config.fair_share`, a public address. Making a `Count`, `Timeout` or `PortRange` that's out of range does panic, so check numbers from outside first.
 - The choice of ports, their spread and their dependence on the secret, and the order of sweeping. So it's only tested that `apply_all` picks the same ports as `apply`.
 - With the default limit, nobody is refused because of a neighbor. The proofs give the fair share's arithmetic and the reasons for a refusal, but don't join the two.
-- `Table.new` names what's wrong with the settings that it refuses.
+- `Table.new` names what's wrong with the settings that it refuses. It's only proved that an address which it calls unusable is the first such one.
+- That no event stalls, and the figures for memory (tests/memory.tests).
 - Addresses are parsed and printed correctly, and the hashes don't crowd a bucket.
 
-tests/model.tests compares the table with a plain list on random events, and with a plain version (tests/plain.tests) that fixes every port and the order of sweeping. Its clocks move by anything from a microsecond to weeks, and its tables have up to 150 public addresses. test/full-size.sh takes all the ports of four addresses, test/evening.sh checks two minutes of the evening against a recorded checksum, and test/importer.sh runs the example above in a new program. test/importer-with-claim.sh proves that program with a claim added, and slow/importer-every-call.sh, which is run by hand, releases one that relies on a claim of each call.
+tests/model.tests compares the table with a plain list on random events, and with a plain version (tests/plain.tests) that fixes every port and the order of sweeping. Its clocks move by anything from a microsecond to weeks, and its tables have up to 150 public addresses. test/full-size.sh takes all the ports of four addresses, test/evening.sh checks two minutes of the evening against a recorded checksum, and test/stalls.sh fails if any event of its crowds and drawn storms takes over a millisecond in each of ten plays. test/importer.sh runs the example above in a new program. test/importer-with-claim.sh proves that program with a claim added, and slow/importer-every-call.sh, which is run by hand, releases one that relies on a claim of each call.
