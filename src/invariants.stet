@@ -64,22 +64,14 @@ spec fn are_counted(
   }
 }
 
-type Chain = by_pool | by_subscriber
-
-spec fn queue_for(config: Config, chain: Chain, connection: Connection) -> Int {
-  match chain {
-    :by_pool => config.pool_of(connection.inside.address, connection.protocol)
-    :by_subscriber => 2 * config.number_of(connection.inside.address) + Int(connection.protocol)
-  }
-}
-
 // Whether each subscriber's queues have just their stored connections.
 spec fn are_owned(members: [u32?], connections: [Connection?], config: Config) -> Bool {
   opaque
 
   members.size == connections.size and every slot in 0..members.size {
     if connections[slot] is some(connection) {
-      members[slot] is some(queue) and queue == queue_for(config, :by_subscriber, connection)
+      members[slot] is some(queue)
+        and queue == 2 * config.number_of(connection.inside.address) + Int(connection.protocol)
     } else {
       members[slot] is none
     }
@@ -163,18 +155,15 @@ spec fn Table.has_added_none(self, before: Table) -> Bool {
   }
 }
 
-// Whether this is the slot of an expired connection that belongs in this queue, or none if there's
-// no such connection.
-spec fn Table.is_expired_for(self, found: Slot?, chain: Chain, queue: Int) -> Bool {
+// Whether this is the slot of one of a group's expired connections, or none if it has no such
+// connection. Given a protocol, it leaves out those of the other.
+spec fn Table.is_expired_in(self, found: Slot?, group: Group, protocol: Protocol?) -> Bool {
   if found is some(slot) {
-    @stores(slot)
-      and @leases[slot] is none
-      and @entries.connections[slot] is some(connection)
-      and queue_for(@config, chain, connection) == queue
+    @stores_in(group, slot) and @leases[slot] is none
   } else {
     every slot in 0..@entries.slots.size {
-      if @entries.connections[slot] is some(connection)
-          and queue_for(@config, chain, connection) == queue {
+      if @stores_in(group, slot)
+          and (protocol is none or @entries.connections[slot]?.protocol == protocol) {
         @leases[slot] is not none
       }
     }
@@ -265,7 +254,7 @@ spec fn Table.made_room(self, before: Table, group: Group, removed: Bool) -> Boo
 spec fn Table.has_no_expired_before(self, pool: Int) -> Bool {
   every slot in 0..@leases.size {
     if @entries.connections[slot] is some(connection)
-        and queue_for(@config, :by_pool, connection) < pool {
+        and @config.pool_of(connection.inside.address, connection.protocol) < pool {
       @leases[slot] is not none
     }
   }
@@ -289,7 +278,34 @@ proof fn oldest_is_known(table: Table, pool: u32) {
   oldest_is_a_blocks(table.ages[pool])
 }
 
-// So a new connection is only the oldest of its block if it's alone there.
+proof fn queue_is_in_pool(table: Table, subscriber: u32, protocol: Protocol, pool: u32) {
+  require pool == 2 * (subscriber % table.config.public_addresses.size) + Int(protocol)
+
+  claim every slot in 0..table.leases.size {
+    is_own = table.stores_in(:subscriber(subscriber), slot)
+      and table.entries.connections[slot]?.protocol == protocol
+    is_own
+        == (table.by_subscriber.members[slot] is some(queue)
+          and queue == 2 * subscriber + Int(protocol))
+      and (not is_own or table.stores_in(:pool(pool), slot))
+  }
+}
+
+// While a connection is live, so is each of its protocol that was used after it.
+proof fn older_expires_first(table: Table, older: Int) {
+  require table.stores(older)
+
+  claim every slot in 0..table.leases.size {
+    if table.leases[older] is not none
+        and table.entries.connections[slot]?.protocol == table.entries.connections[older]?.protocol
+        and table.entries.slots[older].last_use.turn <= table.entries.slots[slot].last_use.turn {
+      table.leases[slot] is not none
+    }
+  }
+}
+
+// The trees only have past turns, so a new connection is the oldest of its block only if it's
+// alone.
 proof fn sightings_are_past(table: Table, pool: u32) {
   claim every block: Block {
     pool >= table.ages.size

@@ -505,6 +505,7 @@ inline fn Table.keep_alive(edit self, slot: Int, protocol: Protocol) -> ignorabl
   true
 }
 
+// The same for a block's oldest connection, whose place another may now take.
 fn Table.renew_oldest(edit self, slot: Slot) {
   proved require @stores(slot)
 
@@ -649,25 +650,30 @@ fn Table.remove_one_expired_in(edit self, pool: u32) -> Bool {
 }
 
 inline fn Table.oldest_expired_in(self, pool: u32) -> Slot? {
-  claim @is_expired_for(result, :by_pool, pool)
+  claim @is_expired_in(result, :pool(pool), none)
 
   oldest = @ages[pool].oldest()
   proof oldest_is_known(self, pool)
   if oldest != nothing and @has_expired(oldest.slot) { oldest.slot } else { none }
 }
 
-// This is the only search whose length isn't fixed, and it stays within one subscriber's limit.
+// It may go through the subscriber's own connections, but never anyone else's.
 fn Table.oldest_expired_of(self, subscriber: Subscriber, protocol: Protocol) -> Slot? {
-  claim @is_expired_for(result, :by_subscriber, 2 * u32(subscriber) + Int(protocol))
+  claim @is_expired_in(result, :subscriber(u32(subscriber)), protocol)
+
+  (queue, pool) = (queue_of(subscriber, protocol), @pool_of(subscriber, protocol))
+
+  // The queue has just the connections in question, and they're all in the pool.
+  proof queue_is_in_pool(self, u32(subscriber), protocol, pool)
 
   // While the sweeping keeps up, the whole pool has none.
-  if @oldest_expired_in(@pool_of(subscriber, protocol)) is none { return none }
-  oldest = try @by_subscriber.oldest(queue_of(subscriber, protocol), @entries.slots)
+  if @oldest_expired_in(pool) is none { return none }
+  oldest = try @by_subscriber.oldest(queue, @entries.slots)
+  proof older_expires_first(self, oldest)
   if @has_expired(oldest) { oldest } else { none }
 }
 
-// Finds and marks the oldest connection of the block that this one has joined, left or been used
-// in.
+// Finds and marks the oldest connection of a block, after one there was opened, used or removed.
 fn look_again(
   edit ages: [AgeTree],
   edit entries: Entries,
