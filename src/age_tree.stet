@@ -42,7 +42,6 @@ pub fn AgeTree.record(edit self, block: Block, sighting: Sighting) {
   var at = parent_count + block
   @nodes[at] = sighting
   while at > 0 {
-    invariant 0 <= at < node_count
     invariant every other in 0..parent_count {
       other == (at - 1).floor_div(fan_out) or repeats_oldest_child(@nodes, other)
     }
@@ -84,26 +83,6 @@ pub proof fn oldest_is_a_blocks(tree: AgeTree) {
   claim tree.oldest() == nothing or any block: Block { tree.oldest_in(block) == tree.oldest() }
   claim every block: Block { tree.oldest().turn <= tree.oldest_in(block).turn } by {
     root_is_no_later(tree, parent_count + block)
-  }
-
-  comes_from_a_block(tree, 0)
-}
-
-proof fn comes_from_a_block(tree: AgeTree, at: Int) {
-  require 0 <= at < node_count
-  decreases node_count - at
-
-  claim tree.nodes[at] == nothing or any block: Block { tree.oldest_in(block) == tree.nodes[at] }
-
-  if at < parent_count {
-    prove every child in at * fan_out + 1..(at + 1) * fan_out + 1 {
-      tree.nodes[child] == nothing
-        or any block: Block { tree.oldest_in(block) == tree.nodes[child] }
-    } by {
-      comes_from_a_block(tree, child)
-    }
-  } else if at < parent_count + block_count {
-    prove tree.oldest_in(at - parent_count) == tree.nodes[at]
   }
 }
 

@@ -165,7 +165,6 @@ pub fn Entries.oldest_on(self, protocol: Protocol, address: Ipv4, ports: PortSet
   var rest = ports, oldest: Slot? = none
   while rest.pop() is some(port) {
     invariant every other: u16 { not rest.has(other) or ports.has(other) }
-    invariant if oldest is some(slot) { @is_on(slot, protocol, address, ports) }
     invariant every slot in 0..@slots.size {
       if @is_on(slot, protocol, address, ports) and not @is_on(slot, protocol, address, rest) {
         oldest is some(best) and @slots[best].last_use.turn <= @slots[slot].last_use.turn

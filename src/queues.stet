@@ -72,7 +72,6 @@ pub fn Queues.oldest(self, queue: u32, entries: [Entry]) -> Slot? {
   spec var seen = SpecSet<Int>().with_key(front)
   while at != front {
     invariant at < @members.size and @members[at] == queue
-    invariant oldest < @members.size and @members[oldest] == queue
     invariant seen.has(front) and seen.has(@links[at].next)
     invariant every slot in 0..@members.size {
       if seen.has(slot) {

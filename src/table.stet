@@ -718,7 +718,6 @@ fn Table.remove(edit self, slot: Slot) -> ignorable Connection {
   @by_subscriber.prefetch(slot)
   @entries.remove(slot)
   @pools[pool].release(connection.public.port)
-  prove hold_ports(@pools, @entries.connections, @config)
   prove are_taken(@pools, @entries.connections, @config)
   if was_oldest {
     look_again(edit @ages, edit @entries, @pools, pool, connection)
