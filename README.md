@@ -124,7 +124,7 @@ A program that imports the package and has no claims doesn't have to prove any o
 - No call panics, given a secret of 16 bytes, and for `Config.fair_share`, a public address. Making a `Count`, `Timeout` or `PortRange` that's out of range does panic, so check numbers from outside first.
 - The choice of ports, their spread and their dependence on the secret, and the order of sweeping. So it's only tested that `apply_all` picks the same ports as `apply`.
 - With the default limit, nobody is refused because of a neighbor. The proofs give the fair share's arithmetic and the reasons for a refusal, but don't join the two.
-- `Table.new` names what's wrong with the settings that it refuses. It's only proved that an address which it calls unusable is the first such one.
+- `Table.new` names what's wrong with the settings that it refuses. It gets that from `Config.validate`, where it's proved just that an address named as unusable is the first such one.
 - That no event stalls, and the figures for memory (tests/memory.tests).
 - Addresses are parsed and printed correctly, and the hashes don't crowd a bucket.
 
