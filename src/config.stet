@@ -1,4 +1,4 @@
-// A table's settings, and the port limit that follows from them.
+// A table's settings, and the limits that follow from them.
 import ./packets { Connection, Ipv4, Protocol }
 import ./port_pool { PortRange }
 
@@ -21,6 +21,10 @@ pub data Config {
   // The most ports that one subscriber may hold, TCP and UDP together. The default is the fair
   // share. With a higher limit, an address or the table can run out before a subscriber reaches it.
   port_limit: Count? = none,
+
+  // The most live connections that one subscriber may have, TCP and UDP together. The default is an
+  // equal share of the capacity, or the port limit if that's higher.
+  connection_limit: Count? = none,
 
   // How long a connection may be idle. The defaults are from RFC 5382 and RFC 4787.
   tcp_timeout: Timeout = 124m,

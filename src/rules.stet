@@ -9,6 +9,7 @@ spec data Lease { connection: Connection, expiry: Int }
 spec data Snapshot {
   config: Config,
   port_limit: Int,
+  connection_limit: Int,
   now: Int,
   leases: List<Lease?>,
   stored_count: Int,
@@ -18,6 +19,7 @@ spec fn Table.snapshot(self) -> Snapshot {
   Snapshot {
     config: @config,
     port_limit: @port_limit,
+    connection_limit: @connection_limit,
     now: @now.micros(),
     leases: @leases,
     stored_count: @stored_count(),
@@ -89,6 +91,10 @@ spec fn Snapshot.refusal(self, inside: Ipv4, protocol: Protocol) -> Refusal? {
     return :subscriber_at_limit
   }
 
+  if @live_count(:subscriber(@config.number_of(inside))) >= @connection_limit {
+    return :too_many_connections
+  }
+
   if @live_count(:pool(@config.pool_of(inside, protocol)))
       > @config.ports.last - @config.ports.first {
     return :no_free_port
@@ -102,13 +108,16 @@ spec fn Snapshot.refusal(self, inside: Ipv4, protocol: Protocol) -> Refusal? {
 spec fn Snapshot.allows(self, event: Event, outcome: Outcome, after: Snapshot) -> Bool {
   opaque
 
-  after.config == @config and after.port_limit == @port_limit and match event {
-    :outward(packet) => @allows_outward(packet, outcome, after)
-    :inward(packet) => @allows_inward(packet, outcome, after)
-    :close(packet) => @allows_close(packet, outcome, after)
-    :tick(time, dose) =>
-      @advances(time, after) and outcome is :swept(count) and @sweeps(dose, count, after)
-  }
+  after.config == @config
+    and after.port_limit == @port_limit
+    and after.connection_limit == @connection_limit
+    and match event {
+      :outward(packet) => @allows_outward(packet, outcome, after)
+      :inward(packet) => @allows_inward(packet, outcome, after)
+      :close(packet) => @allows_close(packet, outcome, after)
+      :tick(time, dose) =>
+        @advances(time, after) and outcome is :swept(count) and @sweeps(dose, count, after)
+    }
 }
 
 spec fn Snapshot.allows_outward(self, packet: Packet, outcome: Outcome, after: Snapshot) -> Bool {
@@ -179,12 +188,12 @@ spec fn Snapshot.sweeps(self, dose: Size, count: Size, after: Snapshot) -> Bool 
     and after.stored_count == @stored_count - count
 }
 
-// No subscriber has more live connections than the limit, nor the table more than its capacity.
+// No subscriber has more live connections than either limit, nor the table more than its capacity.
 pub proof fn limits_are_kept(table: Table, inside: Ipv4) {
   spec own = Group.subscriber(table.config.number_of(inside))
 
   claim if table.config.is_subscriber(inside) {
-    table.snapshot().live_count(own) <= table.port_limit
+    table.snapshot().live_count(own) <= min(table.port_limit, table.connection_limit)
   }
 
   claim table.snapshot().live_count(:everyone) <= table.stored_count() <= table.config.capacity

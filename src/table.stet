@@ -13,13 +13,16 @@ import ./packets { Connection, Event, Ipv4, Packet, Protocol }
 import ./port_pool { Block, PortPool, block_of }
 import ./queues { Queues }
 
-// Why a packet wasn't translated. If several reasons apply, the first of these is given.
+// Why a packet wasn't translated. If several reasons apply, the first of these is given, except
+// that `too_many_connections` ranks right after `subscriber_at_limit`. It's listed last so that the
+// others keep their numbers.
 pub type Refusal =
   | not_a_subscriber
   | subscriber_at_limit
   | no_free_port
   | table_full
   | no_connection
+  | too_many_connections
 
 pub Refusal is Shown {
   fn text(self) -> Text {
@@ -29,6 +32,7 @@ pub Refusal is Shown {
       :no_free_port => "the subscriber's public address has no free port"
       :table_full => "the table is at its capacity"
       :no_connection => "no live connection expects this packet"
+      :too_many_connections => "the subscriber is at the connection limit"
     }
   }
 }
@@ -41,6 +45,7 @@ const protocol_count = Protocol.all.size
 pub type Table {
   pub readonly config: Config,
   pub readonly port_limit: Size,
+  pub readonly connection_limit: Size,
 
   // The time since the table was made, as far as `advance_to` has been told.
   pub readonly now: Duration = 0s,
@@ -79,7 +84,7 @@ pub type Table {
     and @ports_held.size == @config.subscriber_count
   claim are_leased(@leases, @entries.connections, @entries.uses, @config, @now.micros())
   claim are_taken(@pools, @entries.connections, @config)
-  claim are_counted(@ports_held, @entries.connections, @config, @port_limit)
+  claim are_counted(@ports_held, @entries.connections, @config, min(@port_limit, @connection_limit))
   claim are_owned(@by_subscriber.members, @entries.connections, @config)
   claim @times.size == @turn_count and are_timed(@times, @entries.uses, @now.micros())
   claim @ages.size == @pools.size
@@ -100,21 +105,30 @@ pub fn Table.new(take config: Config, secret: [u8]) -> Table fails ConfigError {
 
   claim if succeeds {
     result.port_limit == (config.port_limit else config.fair_share())
+      and result.connection_limit
+        == (config.connection_limit
+          else max(config.capacity / config.subscriber_count, result.port_limit))
   }
 
   config.validate()
   var key = [u8(0); 16]
   key.copy_from(secret)
   port_limit = config.port_limit else config.fair_share()
+  connection_limit =
+    config.connection_limit else max(config.capacity / config.subscriber_count, port_limit)
   pool_count = config.public_addresses.size * protocol_count
 
   // The subscribers' limits or the ports may run out before the capacity does.
   port_count = pool_count * config.ports.count()
-  most_stored = min(config.capacity, min(config.subscriber_count * port_limit, port_count))
+  most_stored = min(
+    config.capacity,
+    min(config.subscriber_count * min(port_limit, connection_limit), port_count),
+  )
   entries = Entries.new(config, u32(most_stored), BucketHasher.new(key))
 
   Table {
     port_limit,
+    connection_limit,
     secret: key,
     cutoffs: cutoffs_at(0s, config),
     pools: List.filled(pool_count, PortPool.new(config.ports)),
@@ -559,7 +573,8 @@ inline fn Table.store(edit self, packet: Packet, subscriber: Subscriber, pool: u
   proved require @config.is_subscriber(packet.source.address)
     and u32(subscriber) == @config.number_of(packet.source.address)
   proved require pool == @config.pool_of(packet.source.address, packet.protocol)
-  proved require @ports_held[u32(subscriber)] < @port_limit and @entries.count < @config.capacity
+  proved require @ports_held[u32(subscriber)] < min(@port_limit, @connection_limit)
+    and @entries.count < @config.capacity
   proved require every slot in 0..@entries.slots.size {
     if @entries.connections[slot] is some(stored) { stored.outgoing() != packet }
   }
@@ -599,16 +614,24 @@ fn Table.make_room(edit self, subscriber: Subscriber, pool: u32) fails Refusal {
   claim @leases == old @leases and @has_added_none(old self)
   claim if before.live_count(own) >= @port_limit {
     fails :subscriber_at_limit
+  } else if before.live_count(own) >= @connection_limit {
+    fails :too_many_connections
   } else if before.live_count(:pool(pool)) >= @config.ports.count() {
     fails :no_free_port
   } else if before.live_count(:everyone) >= @config.capacity {
     fails :table_full
   } else {
-    succeeds and @ports_held[u32(subscriber)] < @port_limit and @entries.count < @config.capacity
+    succeeds
+      and @ports_held[u32(subscriber)] < min(@port_limit, @connection_limit)
+      and @entries.count < @config.capacity
   }
 
   if @ports_held[u32(subscriber)] == @port_limit and not @remove_one_expired_of(subscriber) {
     fail :subscriber_at_limit
+  }
+
+  if @ports_held[u32(subscriber)] == @connection_limit and not @remove_one_expired_of(subscriber) {
+    fail :too_many_connections
   }
 
   proof live_are_stored(self, own)

@@ -10,7 +10,14 @@ import ./helpers { household, packet_from, village }
 import ./plain { PlainTable }
 
 data Live { connection: Connection, last_used: Duration }
-type Model { config: Config, port_limit: Int, now: Duration = 0s, live: List<Live> = [] }
+
+type Model {
+  config: Config,
+  port_limit: Int,
+  connection_limit: Int,
+  now: Duration = 0s,
+  live: List<Live> = [],
+}
 
 fn outgoing(connection: Connection) -> Packet {
   Packet {
@@ -45,6 +52,7 @@ fn Model.refusal(self, packet: Packet) -> Refusal? {
   address = @public_address_of(packet.source.address) else return :not_a_subscriber
   held = @live.count(live => live.connection.inside.address == packet.source.address)
   if held >= @port_limit { return :subscriber_at_limit }
+  if held >= @connection_limit { return :too_many_connections }
   in_use = @ports_in_use(address, packet.protocol)
   if in_use.size > @config.ports.last - @config.ports.first { return :no_free_port }
   if @live.size >= @config.capacity { :table_full } else { none }
@@ -176,9 +184,13 @@ fn compare(
 ) -> ignorable Set<Refusal> {
   secret = [u8.wrap(seed); 16]
   var rng = random.new(seed), table = Table.new(config, secret)
-  var model = Model { config, port_limit }, past = List<Connection>(), refusals = Set<Refusal>()
+  connection_limit =
+    config.connection_limit else max(config.capacity / config.subscriber_count, port_limit)
+  var model = Model { config, port_limit, connection_limit }
+  var past = List<Connection>()
+  var refusals = Set<Refusal>()
   var events = List<Event>(), outcomes = List<Outcome>()
-  var plain = PlainTable { config, port_limit, secret }
+  var plain = PlainTable { config, port_limit, connection_limit, secret }
   for _ in 0..event_count {
     live_before = model.live.size
     event = random_event(edit rng, model, past, pace)
@@ -237,6 +249,15 @@ test "small tables agree with the list" (
     seed,
     600,
   )
+}
+
+test "tables with a connection limit agree with the list" (
+  capacity: SmallCapacity,
+  port_limit: Few,
+  connection_limit: Few,
+  seed: u64,
+) {
+  compare(Config { ..village(), capacity, port_limit, connection_limit }, port_limit, seed, 600)
 }
 
 test "tables with far more ports than room agree with the list" (
@@ -308,7 +329,9 @@ test "a crowded table agrees with the list through a long run" {
     udp_timeout: 70s,
   }
 
-  expect compare(config, 30, 1, 20_000) == Set.of(Refusal.all)
+  // The default connection limit is never below the port limit.
+  expect compare(config, 30, 1, 20_000)
+    == Set.of(Refusal.all.filter(why => why != :too_many_connections))
 }
 
 test "a table whose sweeps keep falling behind agrees with the list through a long run" {

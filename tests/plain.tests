@@ -8,6 +8,7 @@ data Stored { connection: Connection, last_used: Duration }
 pub data PlainTable {
   config: Config,
   port_limit: Int,
+  connection_limit: Int,
   secret: [u8; 16],
   now: Duration = 0s,
 
@@ -100,12 +101,13 @@ fn PlainTable.open(edit self, packet: Packet) fails Refusal {
   if not 0 <= number < @config.subscriber_count { fail :not_a_subscriber }
   address = @config.public_addresses[number % @config.public_addresses.size]
 
-  if @stored.count(stored => stored.connection.inside.address == inside.address) == @port_limit
-      and not @remove_first_expired(
-        own => own.inside.address == inside.address and own.protocol == :tcp
-      )
-      and not @remove_first_expired(own => own.inside.address == inside.address) {
+  if @stored_by(inside.address).size == @port_limit and not @remove_expired_of(inside.address) {
     fail :subscriber_at_limit
+  }
+
+  if @stored_by(inside.address).size == @connection_limit
+      and not @remove_expired_of(inside.address) {
+    fail :too_many_connections
   }
 
   if @ports_taken(address, protocol).size > @config.ports.last - @config.ports.first
@@ -120,6 +122,15 @@ fn PlainTable.open(edit self, packet: Packet) fails Refusal {
     connection: Connection { protocol, inside, public, remote },
     last_used: @now,
   })
+}
+
+fn PlainTable.stored_by(self, subscriber: Ipv4) -> List<Stored> {
+  @stored.filter(stored => stored.connection.inside.address == subscriber)
+}
+
+fn PlainTable.remove_expired_of(edit self, subscriber: Ipv4) -> Bool {
+  @remove_first_expired(own => own.inside.address == subscriber and own.protocol == :tcp)
+    or @remove_first_expired(own => own.inside.address == subscriber)
 }
 
 fn PlainTable.ports_taken(self, address: Ipv4, protocol: Protocol) -> List<u16> {
