@@ -1,9 +1,10 @@
 // The two bucketed hash arrays. Each connection is stored once, in its bucket of the inward array,
 // so a packet from outside reads one cache line. The outward array holds the numbers of those
 // slots. They know nothing of limits or timeouts, so they find expired connections too.
-import ./age_tree { Use }
+import ./age_tree { Use, nothing }
 import ./config { Config }
 import ./entry { Entry, inside_key, key_of, vacant_entry }
+import ./groups { Group }
 import ./hash_index { HashIndex, Slot }
 import ./hashes { BucketHasher }
 import ./layout { Layout, home_is_exclusive, home_is_in_bounds, slots_per_bucket }
@@ -331,6 +332,70 @@ inline fn first_where(bucket: Int, is_wanted: fn(Slot) -> Bool) -> Slot? {
   }
 
   none
+}
+
+pub spec fn Entries.stores(self, slot: Int) -> Bool {
+  0 <= slot < @slots.size and @connections[slot] is not none
+}
+
+pub spec fn Entries.stores_in(self, group: Group, slot: Int) -> Bool {
+  @stores(slot) and @connections[slot] is some(stored) and group.has(@layout.config, stored)
+}
+
+pub spec fn Entries.has_sender_of(self, packet: Packet) -> Bool {
+  any slot in 0..@slots.size {
+    @connections[slot] is some(stored) and stored.outgoing() == packet
+  }
+}
+
+// Whether this is a pool's longest idle entry, or none if it has none.
+pub spec fn Entries.is_oldest_in(self, pool: Int, found: Slot?) -> Bool {
+  (if found is some(oldest) { @stores_in(:pool(pool), oldest) } else { true })
+    and every slot in 0..@slots.size {
+      if @stores_in(:pool(pool), slot) {
+        found is some(oldest) and @stores(oldest) and @turn_of(oldest) <= @turn_of(slot)
+      }
+    }
+}
+
+pub spec fn Entries.turn_of(self, slot: Int) -> Int {
+  if 0 <= slot < @uses.size and @uses[slot] is some(use) { use.turn } else { -1 }
+}
+
+// Whether every entry was last used before this.
+pub spec fn Entries.precedes(self, use: Use) -> Bool {
+  use.turn < nothing.turn and every slot in 0..@uses.size {
+    if @uses[slot] is some(earlier) { earlier.turn < use.turn }
+  }
+}
+
+// These three say how one slot has changed since `before`, and that no other has.
+pub spec fn Entries.has_added(self, before: Entries, slot: Int, packet: Packet, use: Use) -> Bool {
+  identical(@layout, before.layout)
+    and @stores(slot)
+    and slot < before.slots.size
+    and not before.stores(slot)
+    and @connections[slot] is some(added)
+    and added.outgoing() == packet
+    and @connections == before.connections.with_item_at(slot, added)
+    and @uses == before.uses.with_item_at(slot, use)
+    and @count == before.count + 1
+}
+
+pub spec fn Entries.has_removed(self, before: Entries, slot: Int) -> Bool {
+  identical(@layout, before.layout)
+    and before.stores(slot)
+    and @connections == before.connections.with_item_at(slot, none)
+    and @uses == before.uses.with_item_at(slot, none)
+    and @count == before.count - 1
+}
+
+pub spec fn Entries.has_stamped(self, before: Entries, slot: Int, use: Use) -> Bool {
+  identical(@layout, before.layout)
+    and before.stores(slot)
+    and @connections == before.connections
+    and @uses == before.uses.with_item_at(slot, use)
+    and @count == before.count
 }
 
 spec fn Entries.is_at(self, slot: Int, protocol: Protocol, public: Endpoint) -> Bool {

@@ -1,4 +1,4 @@
-// How the table's counts, pools, queues and trees stay in step with its entries. None of it is run.
+// How the table's leases, limits and clock stay in step with its entries. None of it is run.
 part of table
 
 // Whether `leases` has just the stored connections that were used less than their timeout ago.
@@ -22,59 +22,12 @@ spec fn are_leased(
     }
 }
 
-spec fn stored_in(connections: [Connection?], config: Config, group: Group) -> Int {
+// Whether no subscriber has more of these than the limit.
+spec fn are_within(limit: Int, connections: [Connection?], config: Config) -> Bool {
   opaque
 
-  connections.count(stored => stored is some(connection) and group.has(config, connection))
-}
-
-// Whether each pool has given out the ports of its stored connections, and no more.
-spec fn are_taken(pools: [PortPool], connections: [Connection?], config: Config) -> Bool {
-  opaque
-
-  (every pool in 0..pools.size {
-    pools[pool].range == config.ports
-      and pools[pool].free_count + stored_in(connections, config, :pool(pool))
-        == config.ports.count()
-  }) and hold_ports(pools, connections, config)
-}
-
-spec fn hold_ports(pools: [PortPool], connections: [Connection?], config: Config) -> Bool {
-  every slot in 0..connections.size {
-    if connections[slot] is some(connection) {
-      pool = config.pool_of(connection.inside.address, connection.protocol)
-      0 <= pool < pools.size
-        and pools[pool].range == config.ports
-        and not pools[pool].is_free(connection.public.port)
-    }
-  }
-}
-
-spec fn are_counted(
-  ports_held: [u32],
-  connections: [Connection?],
-  config: Config,
-  limit: Int,
-) -> Bool {
-  opaque
-
-  every number in 0..ports_held.size {
-    ports_held[number] == stored_in(connections, config, :subscriber(number))
-      and ports_held[number] <= limit
-  }
-}
-
-// Whether each subscriber's queues have just their stored connections.
-spec fn are_owned(members: [u32?], connections: [Connection?], config: Config) -> Bool {
-  opaque
-
-  members.size == connections.size and every slot in 0..members.size {
-    if connections[slot] is some(connection) {
-      members[slot] is some(queue)
-        and queue == 2 * config.number_of(connection.inside.address) + Int(connection.protocol)
-    } else {
-      members[slot] is none
-    }
+  every number in 0..config.subscriber_count {
+    stored_in(connections, config, :subscriber(number)) <= limit
   }
 }
 
@@ -88,49 +41,6 @@ spec fn are_timed(times: [Int], uses: [Use?], now: Int) -> Bool {
     and every slot in 0..uses.size {
       if uses[slot] is some(use) { 0 <= use.turn < times.size and times[use.turn] == use.micros }
     }
-}
-
-// Whether the trees have the oldest connection of each block, and it's marked. That leaves out the
-// block of a connection that has just changed.
-spec fn are_sighted(
-  ages: [AgeTree],
-  connections: [Connection?],
-  uses: [Use?],
-  marks: [Bool],
-  config: Config,
-  changed: Connection?,
-) -> Bool {
-  opaque
-
-  uses.size == connections.size
-    and marks.size == connections.size
-    and (every slot in 0..connections.size {
-      if connections[slot] is some(connection) and uses[slot] is some(use) {
-        pool = config.pool_of(connection.inside.address, connection.protocol)
-        block = block_of(connection.public.port)
-        0 <= pool < ages.size
-          and use.turn < nothing.turn
-          and (is_in_block(changed, config, pool, block)
-            or ages[pool].oldest_in(block).turn <= use.turn)
-      }
-    })
-    and every pool in 0..ages.size {
-      every block: Block {
-        oldest = ages[pool].oldest_in(block)
-        oldest == nothing
-          or is_in_block(changed, config, pool, block)
-          or (oldest.slot < connections.size
-            and is_in_block(connections[oldest.slot], config, pool, block)
-            and uses[oldest.slot]?.turn == oldest.turn
-            and marks[oldest.slot])
-      }
-    }
-}
-
-spec fn is_in_block(stored: Connection?, config: Config, pool: Int, block: Int) -> Bool {
-  stored is some(connection)
-    and config.pool_of(connection.inside.address, connection.protocol) == pool
-    and block_of(connection.public.port) == block
 }
 
 spec fn Table.stores(self, slot: Int) -> Bool {
@@ -170,30 +80,6 @@ spec fn Table.is_expired_in(self, found: Slot?, group: Group, protocol: Protocol
   }
 }
 
-// If only items that pass in `many` pass in `few`, the counts are equal just when all of those do.
-proof fn fewer_pass<A: Exact, B: Exact>(
-  few: [A],
-  many: [B],
-  in_few: fn(A) -> Bool,
-  in_many: fn(B) -> Bool,
-) {
-  require few.size == many.size,
-    every at in 0..few.size {
-      if in_few(few[at]) { in_many(many[at]) }
-    }
-
-  decreases few.size
-
-  claim few.count(in_few) <= many.count(in_many)
-  claim (few.count(in_few) == many.count(in_many)) == every at in 0..few.size {
-    if in_many(many[at]) { in_few(few[at]) }
-  }
-
-  if few.size > 0 {
-    fewer_pass(few[..few.size - 1], many[..few.size - 1], in_few, in_many)
-  }
-}
-
 // A group has as many live connections as stored ones just when none of them has expired.
 proof fn live_are_stored(table: Table, group: Group) {
   claim table.snapshot().live_count(group) <= table.stored_count_in(group)
@@ -210,22 +96,6 @@ proof fn live_are_stored(table: Table, group: Group) {
     held => held is some(lease) and group.has(table.config, lease.connection),
     stored => stored is some(connection) and group.has(table.config, connection),
   )
-}
-
-proof fn one_slot_changes_counts(
-  connections: [Connection?],
-  config: Config,
-  slot: Int,
-  now: Connection?,
-) {
-  require 0 <= slot < connections.size
-
-  claim every group: Group {
-    stored_in(connections.with_item_at(slot, now), config, group)
-      == stored_in(connections, config, group)
-        - Int(connections[slot] is some(gone) and group.has(config, gone))
-        + Int(now is some(added) and group.has(config, added))
-  }
 }
 
 spec fn no_lease() -> Lease? { none }
@@ -260,37 +130,6 @@ spec fn Table.has_no_expired_before(self, pool: Int) -> Bool {
   }
 }
 
-// A pool's tree has a stored connection of that pool, and no other has been idle for longer.
-proof fn oldest_is_known(table: Table, pool: u32) {
-  require pool < table.ages.size
-
-  spec oldest = table.ages[pool].oldest()
-
-  claim oldest == nothing
-    or (table.stores_in(:pool(pool), oldest.slot)
-      and table.entries.uses[oldest.slot]?.turn == oldest.turn)
-  claim every slot in 0..table.leases.size {
-    if table.stores_in(:pool(pool), slot) and table.entries.uses[slot] is some(use) {
-      oldest != nothing and oldest.turn <= use.turn
-    }
-  }
-
-  oldest_is_a_blocks(table.ages[pool])
-}
-
-proof fn queue_is_in_pool(table: Table, subscriber: u32, protocol: Protocol, pool: u32) {
-  require pool == 2 * (subscriber % table.config.public_addresses.size) + Int(protocol)
-
-  claim every slot in 0..table.leases.size {
-    is_own = table.stores_in(:subscriber(subscriber), slot)
-      and table.entries.connections[slot]?.protocol == protocol
-    is_own
-        == (table.by_subscriber.members[slot] is some(queue)
-          and queue == 2 * subscriber + Int(protocol))
-      and (not is_own or table.stores_in(:pool(pool), slot))
-  }
-}
-
 // While a connection is live, so is each of its protocol that was used after it.
 proof fn older_expires_first(table: Table, older: Int) {
   require table.stores(older)
@@ -300,31 +139,6 @@ proof fn older_expires_first(table: Table, older: Int) {
         and table.entries.connections[slot]?.protocol == table.entries.connections[older]?.protocol
         and table.entries.slots[older].last_use.turn <= table.entries.slots[slot].last_use.turn {
       table.leases[slot] is not none
-    }
-  }
-}
-
-// The trees only have past turns, so a new connection is the oldest of its block only if it's
-// alone.
-proof fn sightings_are_past(table: Table, pool: u32) {
-  claim every block: Block {
-    pool >= table.ages.size
-      or table.ages[pool].oldest_in(block) == nothing
-      or table.ages[pool].oldest_in(block).turn < table.turn_count
-  }
-}
-
-// No other connection of its pool has this one's port, so that can be released when it leaves.
-proof fn port_is_its_own(table: Table, slot: Int) {
-  require table.stores(slot)
-
-  claim every other_slot in 0..table.entries.slots.size {
-    if other_slot != slot
-        and table.entries.connections[slot] is some(one)
-        and table.entries.connections[other_slot] is some(other)
-        and one.public.port == other.public.port {
-      table.config.pool_of(one.inside.address, one.protocol)
-        != table.config.pool_of(other.inside.address, other.protocol)
     }
   }
 }

@@ -3,6 +3,8 @@ import addr
 
 pub type Ipv4 = distinct u32
 pub type Protocol = tcp | udp
+pub const protocol_count = Protocol.all.size
+
 pub data Endpoint { address: Ipv4, port: u16 }
 
 // The part of a packet's headers that a translation reads and rewrites.

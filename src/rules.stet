@@ -65,17 +65,6 @@ spec fn find_in(leases: [Lease?], direction: Direction, packet: Packet) -> Lease
   leases[slot]
 }
 
-// The connections that count against one limit. Subscribers and pools go by their numbers.
-type Group = subscriber(Int) | pool(Int) | everyone
-
-spec fn Group.has(self, config: Config, connection: Connection) -> Bool {
-  match self {
-    :subscriber(number) => config.number_of(connection.inside.address) == number
-    :pool(pool) => config.pool_of(connection.inside.address, connection.protocol) == pool
-    :everyone => true
-  }
-}
-
 spec fn Snapshot.live_count(self, group: Group) -> Int { live_in(@leases, @config, group) }
 
 spec fn live_in(leases: [Lease?], config: Config, group: Group) -> Int {
@@ -197,8 +186,4 @@ pub proof fn limits_are_kept(table: Table, inside: Ipv4) {
   }
 
   claim table.snapshot().live_count(:everyone) <= table.stored_count() <= table.config.capacity
-
-  prove if table.config.is_subscriber(inside) {
-    table.ports_held[table.config.number_of(inside)] == table.stored_count_in(own)
-  }
 }

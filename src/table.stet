@@ -2,16 +2,17 @@
 
 part rules, invariants
 
-import ./age_tree { AgeTree, Sighting, Use, nothing, oldest_is_a_blocks }
+import ./age_tree { Use, nothing }
 import ./burst { Burst, burst_size, lookahead }
 import ./config { Config, ConfigError }
-import ./entries { Entries, have_distinct_keys }
+import ./entries { Entries }
+import ./groups { Group, fewer_pass, one_slot_changes_counts, stored_in }
 import ./hash_index { Slot }
 import ./hashes { BucketHasher, Secret, port_hash }
 import ./layout { home_is_exclusive }
-import ./packets { Connection, Event, Ipv4, Packet, Protocol }
-import ./port_pool { Block, PortPool, block_of }
-import ./queues { Queues }
+import ./packets { Connection, Event, Ipv4, Packet, Protocol, protocol_count }
+import ./ports { Ports }
+import ./roster { Roster, Subscriber }
 
 // Why a packet wasn't translated. If several reasons apply, the first of these is given, except
 // that `too_many_connections` ranks right after `subscriber_at_limit`. It's listed last so that the
@@ -39,8 +40,6 @@ pub Refusal is Shown {
 
 pub type Outcome = translated(Packet) | refused(Refusal) | closed(Connection) | swept(Size)
 
-const protocol_count = Protocol.all.size
-
 // No list here changes size after `new`.
 pub type Table {
   pub readonly config: Config,
@@ -54,19 +53,12 @@ pub type Table {
   cutoffs: [Duration; protocol_count],
   secret: Secret,
   entries: Entries,
+  roster: Roster,
+  ports: Ports,
 
-  // There's a pool for each public address and protocol, and a count for each subscriber.
-  pools: List<PortPool>,
-  ports_held: List<u32>,
-
-  // Each pool's tree has its longest idle connection. A packet stamps its entry with the time and
-  // the next turn, and only changes the tree if that entry is marked as the oldest of its block.
-  ages: List<AgeTree>,
+  // A packet stamps its entry with the time and the next turn.
   turn_count: Int = 0,
   times: ProofOnly<List<Int>> = proof_only([]),  // The time of each turn.
-
-  // The stored connections of each subscriber and protocol, in the order that they were opened.
-  by_subscriber: Queues,
 
   // Scratch space for `apply_all`, kept here so that a short batch doesn't have to clear it.
   burst: Burst = Burst.new(),
@@ -80,18 +72,11 @@ pub type Table {
   claim @cutoffs[1].micros() == @now.micros() - @config.udp_timeout.micros()
   // Everything else is in step with the entries, as invariants.stet spells out.
   claim @entries.layout.config == @config and @entries.count <= @config.capacity
-  claim @pools.size == 2 * @config.public_addresses.size
-    and @ports_held.size == @config.subscriber_count
   claim are_leased(@leases, @entries.connections, @entries.uses, @config, @now.micros())
-  claim are_taken(@pools, @entries.connections, @config)
-  claim are_counted(@ports_held, @entries.connections, @config, min(@port_limit, @connection_limit))
-  claim are_owned(@by_subscriber.members, @entries.connections, @config)
+  claim @roster.config == @config and @roster.connections == @entries.connections
+  claim are_within(min(@port_limit, @connection_limit), @entries.connections, @config)
   claim @times.size == @turn_count and are_timed(@times, @entries.uses, @now.micros())
-  claim @ages.size == @pools.size
-  claim are_sighted(@ages, @entries.connections, @entries.uses, @entries.marks, @config, none)
-
-// A subscriber's position in the block of inside addresses.
-type Subscriber = distinct u32
+  claim @ports.are_held_by(@entries)
 
 // Allocates all the memory that the table will use. The secret keys the hashes and the choice of
 // ports, so pass `Random.bytes(16)` unless a simulation has to repeat exactly.
@@ -131,10 +116,8 @@ pub fn Table.new(take config: Config, secret: [u8]) -> Table fails ConfigError {
     connection_limit,
     secret: key,
     cutoffs: cutoffs_at(0s, config),
-    pools: List.filled(pool_count, PortPool.new(config.ports)),
-    ports_held: List.filled(config.subscriber_count, u32(0)),
-    ages: List.filled(pool_count, AgeTree.new()),
-    by_subscriber: Queues.new(config.subscriber_count * protocol_count, u32(entries.slots.size)),
+    roster: Roster.new(config, u32(entries.slots.size)),
+    ports: Ports.new(config, entries),
     leases: proof_only(entries.connections.map(_ => no_lease())),
     entries,
     config,
@@ -322,7 +305,7 @@ pub fn Table.sweep(edit self, dose: Size) -> ignorable Size {
   claim terminates
 
   var removed = 0
-  for pool in u32(0)..u32(@pools.size) {
+  for pool in u32(0)..u32(@config.public_addresses.size * protocol_count) {
     invariant @has_swept(old self, removed) and 0 <= removed <= dose
     invariant removed == dose or @has_no_expired_before(pool)
 
@@ -511,7 +494,8 @@ inline fn Table.keep_alive(edit self, slot: Int, protocol: Protocol) -> ignorabl
   if @entries.slots[slot].is_oldest() {
     @renew_oldest(u32(slot))
   } else {
-    @entries.set_last_use(slot, @next_use())
+    next = @next_use()
+    @ports.stamp_unmarked(edit @entries, slot, next)
     @leases =
       proof_only(@leases.with_item_at(slot, new_lease(@config, @entries.connections[slot], @now)))
   }
@@ -528,10 +512,9 @@ fn Table.renew_oldest(edit self, slot: Slot) {
   connection = @entries.connection(slot)
   (_, pool) = @owner_and_pool_of(connection)
   spec leases = @leases_renewing(slot)
-  @entries.set_last_use(slot, @next_use())
+  use = @next_use()
+  @ports.restamp(edit @entries, pool, slot, use)
   @leases = proof_only(leases)
-  @entries.set_oldest(slot, false)
-  look_again(edit @ages, edit @entries, @pools, pool, connection)
 }
 
 inline fn Table.next_use(edit self) -> Use {
@@ -573,7 +556,7 @@ inline fn Table.store(edit self, packet: Packet, subscriber: Subscriber, pool: u
   proved require @config.is_subscriber(packet.source.address)
     and u32(subscriber) == @config.number_of(packet.source.address)
   proved require pool == @config.pool_of(packet.source.address, packet.protocol)
-  proved require @ports_held[u32(subscriber)] < min(@port_limit, @connection_limit)
+  proved require @roster.count_of(subscriber) < min(@port_limit, @connection_limit)
     and @entries.count < @config.capacity
   proved require every slot in 0..@entries.slots.size {
     if @entries.connections[slot] is some(stored) { stored.outgoing() != packet }
@@ -585,22 +568,12 @@ inline fn Table.store(edit self, packet: Packet, subscriber: Subscriber, pool: u
     and connection.outgoing() == packet
     and @leases == (old @leases).with_item_at(result, new_lease(@config, connection, @now))
 
-  Packet { protocol, source, destination } = packet
-  proof sightings_are_past(self, pool)
   use = @next_use()
-  public_address = @config.public_addresses[Int(pool) / protocol_count]
-  public = public_address.at(@pools[pool].acquire(port_hash(@secret, packet)))
-  connection = Connection { protocol, inside: source, public, remote: destination }
   spec before = @entries.connections
-  slot = @entries.insert(connection, use)
+  slot = @ports.give(edit @entries, pool, packet, port_hash(@secret, packet), use)
+  connection = @entries.connection(slot)
   proof one_slot_changes_counts(before, @config, slot, connection)
-  @ports_held[u32(subscriber)] += 1
-  @by_subscriber.push_back(queue_of(subscriber, protocol), slot)
-  prove are_sighted(@ages, @entries.connections, @entries.uses, @entries.marks, @config, connection)
-  if @ages[pool].oldest_in(block_of(public.port)) == nothing {
-    look_again(edit @ages, edit @entries, @pools, pool, connection)
-  }
-
+  @roster.add(subscriber, connection, slot)
   @leases = proof_only(@leases.with_item_at(slot, new_lease(@config, connection, @now)))
   slot
 }
@@ -622,22 +595,25 @@ fn Table.make_room(edit self, subscriber: Subscriber, pool: u32) fails Refusal {
     fails :table_full
   } else {
     succeeds
-      and @ports_held[u32(subscriber)] < min(@port_limit, @connection_limit)
+      and @roster.count_of(subscriber) < min(@port_limit, @connection_limit)
       and @entries.count < @config.capacity
   }
 
-  if @ports_held[u32(subscriber)] == @port_limit and not @remove_one_expired_of(subscriber) {
+  if @roster.count_of(subscriber) == @port_limit and not @remove_one_expired_of(subscriber) {
     fail :subscriber_at_limit
   }
 
-  if @ports_held[u32(subscriber)] == @connection_limit and not @remove_one_expired_of(subscriber) {
+  if @roster.count_of(subscriber) == @connection_limit and not @remove_one_expired_of(subscriber) {
     fail :too_many_connections
   }
 
   proof live_are_stored(self, own)
   spec with_room = self
   prove before.live_count(own) < @port_limit and @stored_count_in(own) < @port_limit
-  if @pools[pool].free_count == 0 and not @remove_one_expired_in(pool) { fail :no_free_port }
+  if @ports.are_all_taken(pool, @entries) and not @remove_one_expired_in(pool) {
+    fail :no_free_port
+  }
+
   proof live_are_stored(self, :pool(pool))
   prove before.live_count(:pool(pool)) < @config.ports.count()
   proof live_are_stored(self, :everyone)
@@ -675,55 +651,20 @@ fn Table.remove_one_expired_in(edit self, pool: u32) -> Bool {
 inline fn Table.oldest_expired_in(self, pool: u32) -> Slot? {
   claim @is_expired_in(result, :pool(pool), none)
 
-  oldest = @ages[pool].oldest()
-  proof oldest_is_known(self, pool)
-  if oldest != nothing and @has_expired(oldest.slot) { oldest.slot } else { none }
+  oldest = try @ports.oldest_in(pool, @entries)
+  proof older_expires_first(self, oldest)
+  if @has_expired(oldest) { oldest } else { none }
 }
 
 // It may go through the subscriber's own connections, but never anyone else's.
 fn Table.oldest_expired_of(self, subscriber: Subscriber, protocol: Protocol) -> Slot? {
   claim @is_expired_in(result, :subscriber(u32(subscriber)), protocol)
 
-  (queue, pool) = (queue_of(subscriber, protocol), @pool_of(subscriber, protocol))
-
-  // The queue has just the connections in question, and they're all in the pool.
-  proof queue_is_in_pool(self, u32(subscriber), protocol, pool)
-
   // While the sweeping keeps up, the whole pool has none.
-  if @oldest_expired_in(pool) is none { return none }
-  oldest = try @by_subscriber.oldest(queue, @entries.slots)
+  if @oldest_expired_in(@pool_of(subscriber, protocol)) is none { return none }
+  oldest = try @roster.oldest_of(subscriber, protocol, @entries)
   proof older_expires_first(self, oldest)
   if @has_expired(oldest) { oldest } else { none }
-}
-
-// Finds and marks the oldest connection of a block, after one there was opened, used or removed.
-fn look_again(
-  edit ages: [AgeTree],
-  edit entries: Entries,
-  pools: [PortPool],
-  pool: u32,
-  changed: Connection,
-) {
-  spec config = (old entries).layout.config
-
-  proved require config.allows(changed)
-    and pool == config.pool_of(changed.inside.address, changed.protocol)
-  proved require ages.size == pools.size and hold_ports(pools, entries.connections, config)
-  proved require are_sighted(
-    ages, entries.connections, entries.uses, entries.marks, config, changed,
-  )
-
-  claim are_sighted(ages, entries.connections, entries.uses, entries.marks, config, none)
-  claim entries.connections == old entries.connections
-    and entries.uses == old entries.uses
-    and entries.count == old entries.count
-    and identical(entries.layout, old entries.layout)
-
-  block = block_of(changed.public.port)
-  found = entries.oldest_on(changed.protocol, changed.public.address, pools[pool].taken_in(block))
-  slot = found else return ages[pool].record(block, nothing)
-  entries.set_oldest(slot, true)
-  ages[pool].record(block, Sighting { turn: entries.slots[slot].last_use.turn, slot })
 }
 
 fn Table.remove(edit self, slot: Slot) -> ignorable Connection {
@@ -736,18 +677,9 @@ fn Table.remove(edit self, slot: Slot) -> ignorable Connection {
   connection = @entries.connection(slot)
   (subscriber, pool) = @owner_and_pool_of(connection)
   proof one_slot_changes_counts(@entries.connections, @config, slot, none)
-  proof port_is_its_own(self, slot)
-  was_oldest = @entries.slots[slot].is_oldest()
-  @by_subscriber.prefetch(slot)
-  @entries.remove(slot)
-  @pools[pool].release(connection.public.port)
-  prove are_taken(@pools, @entries.connections, @config)
-  if was_oldest {
-    look_again(edit @ages, edit @entries, @pools, pool, connection)
-  }
-
-  @by_subscriber.remove(queue_of(subscriber, connection.protocol), slot)
-  @ports_held[u32(subscriber)] -= 1
+  @roster.prefetch(slot)
+  @ports.take_back(edit @entries, pool, slot)
+  @roster.remove(subscriber, connection, slot)
   @leases = proof_only(@leases.with_item_at(slot, none))
   connection
 }
@@ -773,10 +705,6 @@ fn Table.pool_of(self, subscriber: Subscriber, protocol: Protocol) -> u32 {
 
 fn cutoffs_at(now: Duration, config: Config) -> [Duration; protocol_count] {
   [now - config.timeout(:tcp), now - config.timeout(:udp)]
-}
-
-fn queue_of(subscriber: Subscriber, protocol: Protocol) -> u32 {
-  u32(u32(subscriber) * protocol_count + Int(protocol))
 }
 
 // Whether a slot was last used less than its protocol's timeout ago.
