@@ -7,8 +7,8 @@ import ./entry { Entry, inside_key, key_of, vacant_entry }
 import ./groups { Group }
 import ./hash_index { HashIndex, Slot }
 import ./hashes { BucketHasher }
-import ./layout { Layout, home_is_exclusive, home_is_in_bounds, slots_per_bucket }
-import ./packets { Connection, Endpoint, Ipv4, Packet, Protocol }
+import ./layout { Layout, OutsideKey, home_is_exclusive, home_is_in_bounds, slots_per_bucket }
+import ./packets { Connection, Endpoint, Ipv4, Packet, Protocol, nowhere }
 import ./port_pool { PortSet }
 import ./spills { Spills, Trip }
 
@@ -51,17 +51,24 @@ pub type Entries {
   claim every slot in 0..@slots.size { not @marks[slot] or @slots[slot].mark() }
   claim is_indexed_outward(@connections, @outward.hashes, @hasher)
   claim is_indexed_inward(@connections, @spills.trips, @layout)
-  claim have_distinct_keys(@connections)
+  claim have_distinct_keys(@connections, @layout.outside_key)
 
-internal fn Entries.new(config: Config, capacity: u32, hasher: BucketHasher) -> Entries {
+internal fn Entries.new(
+  config: Config,
+  capacity: u32,
+  outside_key: OutsideKey,
+  hasher: BucketHasher,
+) -> Entries {
   proved require config.has_distinct_addresses() and capacity > 0
 
-  claim result.layout.config == config and result.count == 0
+  claim result.layout.config == config
+    and result.layout.outside_key == outside_key
+    and result.count == 0
   claim every slot in 0..result.slots.size {
     result.connections[slot] is none and result.uses[slot] is none
   }
 
-  layout = Layout.new(config, capacity, hasher)
+  layout = Layout.new(config, capacity, outside_key, hasher)
   slot_count = u32(layout.bucket_count * slots_per_bucket)
   addresses = config.public_addresses
   Entries {
@@ -120,7 +127,7 @@ pub inline fn Entries.outward_hash(self, packet: Packet) -> u64 {
 }
 
 pub inline fn Entries.guess_inward(self, packet: Packet) -> Int {
-  @layout.home(packet.protocol, packet.destination)
+  @layout.home(packet.protocol, packet.destination, packet.source)
 }
 
 pub fn Entries.find_outward(self, packet: Packet) -> Slot? {
@@ -138,7 +145,7 @@ pub inline fn Entries.find_inward(self, packet: Packet) -> Slot? {
     (result == u32(slot)) == (@connections[slot] is some(stored) and stored.incoming() == packet)
   }
 
-  home = @layout.home(packet.protocol, packet.destination)
+  home = @layout.home(packet.protocol, packet.destination, packet.source)
   if not @has_slot(home) { return none }
   if @layout.is_perfect() {
     return if @receives(u32(home), packet) { u32(home) } else { none }
@@ -148,7 +155,9 @@ pub inline fn Entries.find_inward(self, packet: Packet) -> Slot? {
 }
 
 // Returns the connection that has been idle for longest, of those on these ports of an address.
-pub fn Entries.oldest_on(self, protocol: Protocol, address: Ipv4, ports: PortSet) -> Slot? {
+internal fn Entries.oldest_on(self, protocol: Protocol, address: Ipv4, ports: PortSet) -> Slot? {
+  proved require @layout.outside_key == :public_end
+
   claim if result is some(oldest) { @is_on(oldest, protocol, address, ports) }
   claim every slot in 0..@slots.size {
     if @is_on(slot, protocol, address, ports) {
@@ -160,7 +169,7 @@ pub fn Entries.oldest_on(self, protocol: Protocol, address: Ipv4, ports: PortSet
   while coming.pop() is some(port) {
     decreases coming.bits
 
-    @slots.prefetch(@layout.home(protocol, address.at(port)))
+    @slots.prefetch(@layout.home(protocol, address.at(port), nowhere))
   }
 
   var rest = ports, oldest: Slot? = none
@@ -188,7 +197,9 @@ pub fn Entries.oldest_on(self, protocol: Protocol, address: Ipv4, ports: PortSet
 internal fn Entries.insert(edit self, connection: Connection, use: Use) -> Slot {
   proved require @layout.config.allows(connection)
   proved require every slot in 0..@slots.size {
-    if @connections[slot] is some(stored) { not share_a_key(stored, connection) }
+    if @connections[slot] is some(stored) {
+      not share_a_key(stored, connection, @layout.outside_key)
+    }
   }
 
   claim @has_slot(result) and (old @connections)[result] is none
@@ -198,7 +209,7 @@ internal fn Entries.insert(edit self, connection: Connection, use: Use) -> Slot 
 
   proof home_is_in_bounds(@layout, connection)
   hash = @outward_hash(connection.outgoing())
-  home = u32(@layout.home(connection.protocol, connection.public))
+  home = u32(@layout.home(connection.protocol, connection.public, connection.remote))
   slot = if @layout.is_perfect() { home } else { find_room(edit @spills, @slots, home) }
   proof if @layout.is_perfect() and @connections[slot] is some(stored) {
     home_is_exclusive(@layout, stored, connection.protocol, connection.public)
@@ -224,7 +235,7 @@ internal fn Entries.remove(edit self, slot: Slot) {
   connection = @connection(slot)
   hash = @outward_hash(connection.outgoing())
   if not @layout.is_perfect() {
-    home = @layout.home(connection.protocol, connection.public)
+    home = @layout.home(connection.protocol, connection.public, connection.remote)
     @spills.remove(slot, home / slots_per_bucket, bucket => bucket == slot / slots_per_bucket)
   }
 
@@ -244,11 +255,13 @@ inline fn Entries.sends(self, slot: Slot, packet: Packet) -> Bool {
   @has_slot(slot) and not @slots[slot].is_vacant() and @slots[slot].outgoing() == packet
 }
 
-inline fn Entries.find_public(self, protocol: Protocol, public: Endpoint) -> Slot? {
+internal inline fn Entries.find_public(self, protocol: Protocol, public: Endpoint) -> Slot? {
+  proved require @layout.outside_key == :public_end
+
   claim if result is some(slot) { @has_slot(slot) }
   claim every slot in 0..@slots.size { (result == u32(slot)) == @is_at(slot, protocol, public) }
 
-  home = @layout.home(protocol, public)
+  home = @layout.home(protocol, public, nowhere)
   if not @has_slot(home) { return none }
   if @layout.is_perfect() {
     return if @holds(u32(home), protocol, public) { u32(home) } else { none }
@@ -398,7 +411,7 @@ pub spec fn Entries.has_stamped(self, before: Entries, slot: Int, use: Use) -> B
     and @count == before.count
 }
 
-spec fn Entries.is_at(self, slot: Int, protocol: Protocol, public: Endpoint) -> Bool {
+pub spec fn Entries.is_at(self, slot: Int, protocol: Protocol, public: Endpoint) -> Bool {
   0 <= slot < @slots.size
     and @connections[slot] is some(stored)
     and stored.protocol == protocol
@@ -420,19 +433,21 @@ pub spec fn Entries.is_on(
 }
 
 // Whether two connections have the same packets from inside, or the same outside key.
-pub spec fn share_a_key(one: Connection, other: Connection) -> Bool {
+pub spec fn share_a_key(one: Connection, other: Connection, outside_key: OutsideKey) -> Bool {
   one.outgoing() == other.outgoing()
-    or (one.protocol == other.protocol and one.public == other.public)
+    or (one.protocol == other.protocol
+      and one.public == other.public
+      and (outside_key == :public_end or one.remote == other.remote))
 }
 
-pub spec fn have_distinct_keys(connections: [Connection?]) -> Bool {
+pub spec fn have_distinct_keys(connections: [Connection?], outside_key: OutsideKey) -> Bool {
   opaque
 
   every slot in 0..connections.size {
     every other_slot in 0..connections.size {
       if connections[slot] is some(one)
           and connections[other_slot] is some(other)
-          and share_a_key(one, other) {
+          and share_a_key(one, other, outside_key) {
         slot == other_slot
       }
     }
@@ -474,7 +489,7 @@ spec fn is_indexed_outward(
 spec fn is_indexed_inward(connections: [Connection?], trips: [Trip?], layout: Layout) -> Bool {
   trips.size == connections.size and every slot in 0..connections.size {
     if connections[slot] is some(connection) {
-      home = layout.home_of(connection.protocol, connection.public)
+      home = layout.home_of(connection.protocol, connection.public, connection.remote)
       0 <= home < connections.size
         and if layout.is_perfect() {
           home == slot

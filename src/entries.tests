@@ -12,7 +12,7 @@ test "it finds the oldest connection on a block of one pool's ports" (seed: u64)
     ports: PortRange { first: 50, last: 140 },
   }
 
-  var entries = Entries.new(config, capacity, BucketHasher.new([u8.wrap(seed); 16]))
+  var entries = Entries.new(config, capacity, :public_end, BucketHasher.new([u8.wrap(seed); 16]))
   var pools = List.filled(4, PortPool.new(config.ports)), rng = random.new(seed)
   var in_order = List<(Slot, Int, u16)>()
   for turn in 0..60 {
@@ -28,5 +28,33 @@ test "it finds the oldest connection on a block of one pool's ports" (seed: u64)
           .first_where(held => held.1 == pool and block_of(held.2) == block)
           .map(held => held.0)
     }
+  }
+}
+
+test "connections can share a port, if the remote end is part of the key" (secret: [u8; 16]) {
+  config = Config {
+    capacity: 50,
+    first_subscriber: Ipv4(1),
+    subscriber_count: 1,
+    public_addresses: [Ipv4(8)],
+  }
+
+  connections = List.filled_by(50, n => Connection {
+    protocol: :udp,
+    inside: Ipv4(1).at(5000),
+    public: Ipv4(8).at(2000),
+    remote: Ipv4(u32(n / 7)).at(u16(n % 7)),
+  })
+
+  var entries = Entries.new(config, 50, :both_ends, BucketHasher.new(secret)), slots = List<Slot>()
+  for turn, connection in connections {
+    slots.push(entries.insert(connection, Use { micros: 0, turn }))
+  }
+
+  for at, connection in connections {
+    expect entries.find_inward(connection.incoming()) == slots[at]
+    expect entries.find_outward(connection.outgoing()) == slots[at]
+    entries.remove(slots[at])
+    expect entries.find_inward(connection.incoming()) is none
   }
 }

@@ -187,7 +187,7 @@ proof fn home_has_its_address(table: Table, packet: Packet, home: Int) {
   spec layout = table.entries.layout
 
   require layout.is_perfect(), layout.has_pool(packet.protocol, packet.destination.address)
-  require home == layout.home_of(packet.protocol, packet.destination)
+  require home == layout.home_of(packet.protocol, packet.destination, packet.source)
   require table.entries.has_slot(home) and table.entries.slots[home].expects(packet)
 
   claim table.entries.connections[home]?.public == packet.destination

@@ -2,10 +2,11 @@
 //
 // If there aren't many more possible outside keys than connections, the array gets a slot for each
 // key and the hash is perfect: each pool has a run of buckets, with two ports to a bucket, so
-// nothing spills. Otherwise the pools share the buckets, by a keyed hash.
+// nothing spills. Otherwise the pools share the buckets, by a keyed hash. So do keys that include
+// the remote end, of which there are far too many for a slot each.
 import ./config { Config }
 import ./hashes { BucketHasher, golden_ratio }
-import ./packets { Connection, Endpoint, Ipv4, Protocol }
+import ./packets { Connection, Endpoint, Ipv4, Protocol, nowhere }
 
 pub const slots_per_bucket = 2
 
@@ -16,7 +17,11 @@ const slots_if_shared = 2
 const shortcut_bits = 8
 const shortcut_count = 1 << shortcut_bits
 
+// What tells connections apart from outside, besides their protocol.
+pub type OutsideKey = public_end | both_ends
+
 pub type Layout {
+  pub readonly outside_key: OutsideKey,
   pub readonly bucket_count: Size,
   hasher: BucketHasher,
 
@@ -32,27 +37,34 @@ pub type Layout {
   claim @origins.size == 0
     or (@origins.size == 2 * @config.public_addresses.size
       and @bucket_count * slots_per_bucket == @origins.size * pool_width(@config))
+  claim @origins.size == 0 or @outside_key == :public_end
   claim are_in_order(@origins, @config)
   claim every at in 0..shortcut_count {
     @shortcut_keys[at] == -1 or @origins.get(@shortcut_keys[at]) == @shortcut_origins[at]
   }
 
-internal fn Layout.new(config: Config, capacity: u32, hasher: BucketHasher) -> Layout {
+internal fn Layout.new(
+  config: Config,
+  capacity: u32,
+  outside_key: OutsideKey,
+  hasher: BucketHasher,
+) -> Layout {
   proved require config.has_distinct_addresses() and capacity > 0
 
-  claim result.config == config
+  claim result.config == config and result.outside_key == outside_key
 
   lowest_port = Int(config.ports.first).round_down(slots_per_bucket)
   slots_per_pool = (Int(config.ports.last) + 1).round_up(slots_per_bucket) - lowest_port
   prove lowest_port == pool_start(config) and slots_per_pool == pool_width(config)
   pool_count = config.public_addresses.size * Protocol.all.size
   slot_count = pool_count * slots_per_pool
-  if slot_count > most_slots_if_perfect * Int(capacity) {
+  if outside_key == :both_ends or slot_count > most_slots_if_perfect * Int(capacity) {
     bucket_count = slots_if_shared * Int(capacity) / slots_per_bucket
-    return Layout { bucket_count, hasher, config: proof_only(config) }
+    return Layout { outside_key, bucket_count, hasher, config: proof_only(config) }
   }
 
   var layout = Layout {
+    outside_key,
     bucket_count: slot_count / slots_per_bucket,
     hasher,
     config: proof_only(config),
@@ -75,25 +87,32 @@ internal fn Layout.new(config: Config, capacity: u32, hasher: BucketHasher) -> L
 pub fn Layout.is_perfect(self) -> Bool { @origins.size > 0 }
 
 // Returns the slot that a key takes if it's vacant, in the bucket where a search starts. For a key
-// that no pool has, it may be any number.
-pub inline fn Layout.home(self, protocol: Protocol, public: Endpoint) -> Int {
-  claim result == @home_of(protocol, public)
+// that no pool has, it may be any number. The remote end only matters if it's part of the key.
+pub inline fn Layout.home(self, protocol: Protocol, public: Endpoint, remote: Endpoint) -> Int {
+  claim result == @home_of(protocol, public, remote)
 
   if @quick_home(protocol, public) is some(slot) { return slot }
   key = pool_key(protocol, public.address)
   if @is_perfect() { return @origin_of(key) + public.port }
-  Int(@hasher.hash((u64(key), u64(public.port))).mul_high(u64(@bucket_count * slots_per_bucket)))
+  @shared_home(key, public.port, if @outside_key == :both_ends { remote } else { nowhere })
 }
 
 // The same, if the hash is perfect and the key's pool has a shortcut.
 pub inline fn Layout.quick_home(self, protocol: Protocol, public: Endpoint) -> Int? {
   claim if result is some(home) {
-    home == @home_of(protocol, public) and @is_perfect() and @has_pool(protocol, public.address)
+    home == @home_of(protocol, public, nowhere)
+      and @is_perfect()
+      and @has_pool(protocol, public.address)
   }
 
   key = pool_key(protocol, public.address)
   at = shortcut_of(key)
   if @shortcut_keys[at] == key { @shortcut_origins[at] + public.port } else { none }
+}
+
+inline fn Layout.shared_home(self, key: Int, port: u16, remote: Endpoint) -> Int {
+  rest = u64(port) | (u64(remote.port) << 16) | (u64(u32(remote.address)) << 32)
+  Int(@hasher.hash((u64(key), rest)).mul_high(u64(@bucket_count * slots_per_bucket)))
 }
 
 fn Layout.origin_of(self, key: Int) -> Int { @origins.get(key) else 0 }
@@ -106,12 +125,16 @@ inline fn pool_key(protocol: Protocol, address: Ipv4) -> Int {
 inline fn shortcut_of(key: Int) -> u64 { (u64(key) *% golden_ratio) >> (64 - shortcut_bits) }
 
 // `home`, without the shortcuts.
-pub spec fn Layout.home_of(self, protocol: Protocol, public: Endpoint) -> Int {
+pub spec fn Layout.home_of(self, protocol: Protocol, public: Endpoint, remote: Endpoint) -> Int {
+  @home_of_key(protocol, public, if @outside_key == :both_ends { remote } else { nowhere })
+}
+
+spec fn Layout.home_of_key(self, protocol: Protocol, public: Endpoint, remote: Endpoint) -> Int {
   opaque
 
   key = pool_key(protocol, public.address)
   if @is_perfect() { return @origin_of(key) + public.port }
-  Int(@hasher.hash((u64(key), u64(public.port))).mul_high(u64(@bucket_count * slots_per_bucket)))
+  @shared_home(key, public.port, remote)
 }
 
 pub spec fn Layout.has_pool(self, protocol: Protocol, address: Ipv4) -> Bool {
@@ -140,7 +163,7 @@ spec fn are_in_order(origins: Map<Int, Int>, config: Config) -> Bool {
 pub proof fn home_is_in_bounds(layout: Layout, connection: Connection) {
   require layout.config.allows(connection)
 
-  spec home = layout.home_of(connection.protocol, connection.public)
+  spec home = layout.home_of(connection.protocol, connection.public, connection.remote)
   spec pool = layout.config.pool_of(connection.inside.address, connection.protocol)
 
   claim 0 <= home < layout.bucket_count * slots_per_bucket
@@ -164,7 +187,8 @@ pub proof fn home_is_exclusive(
 ) {
   require layout.config.allows(connection), layout.has_pool(protocol, public.address)
   require layout.config.ports.first <= public.port <= layout.config.ports.last
-  require layout.home_of(protocol, public) == layout.home_of(connection.protocol, connection.public)
+  require layout.home_of(protocol, public, nowhere)
+    == layout.home_of(connection.protocol, connection.public, nowhere)
 
   claim protocol == connection.protocol and public == connection.public
 

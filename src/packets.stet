@@ -7,6 +7,9 @@ pub const protocol_count = Protocol.all.size
 
 pub data Endpoint { address: Ipv4, port: u16 }
 
+// It stands in for the remote end, in a key that has none.
+pub const nowhere = Endpoint { address: Ipv4(0), port: 0 }
+
 // The part of a packet's headers that a translation reads and rewrites.
 pub data Packet { protocol: Protocol, source: Endpoint, destination: Endpoint }
 

@@ -17,14 +17,15 @@ pub spec fn Ports.are_held_by(self, holders: Entries) -> Bool {
   opaque
 
   config = holders.layout.config
-  @pools.size == 2 * config.public_addresses.size
+  holders.layout.outside_key == :public_end
+    and @pools.size == 2 * config.public_addresses.size
     and @ages.size == @pools.size
     and are_taken(@pools, holders.connections, config)
     and are_sighted(@ages, holders.connections, holders.uses, holders.marks, config, none)
 }
 
 internal fn Ports.new(config: Config, _holders: Entries) -> Ports {
-  proved require _holders.layout.config == config
+  proved require _holders.layout.config == config and _holders.layout.outside_key == :public_end
   proved require every slot in 0.._holders.slots.size { _holders.connections[slot] is none }
 
   claim result.are_held_by(_holders)
@@ -149,6 +150,7 @@ fn look_again(
 ) {
   spec config = (old entries).layout.config
 
+  proved require entries.layout.outside_key == :public_end
   proved require config.allows(changed)
     and pool == config.pool_of(changed.inside.address, changed.protocol)
   proved require ages.size == pools.size and hold_ports(pools, entries.connections, config)
@@ -238,7 +240,7 @@ spec fn is_in_block(stored: Connection?, config: Config, pool: Int, block: Int) 
 proof fn port_is_its_own(holders: Entries, slot: Int) {
   spec config = holders.layout.config
 
-  require holders.stores(slot)
+  require holders.stores(slot), holders.layout.outside_key == :public_end
 
   claim every other_slot in 0..holders.slots.size {
     if other_slot != slot

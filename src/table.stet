@@ -109,7 +109,7 @@ pub fn Table.new(take config: Config, secret: [u8]) -> Table fails ConfigError {
     config.capacity,
     min(config.subscriber_count * min(port_limit, connection_limit), port_count),
   )
-  entries = Entries.new(config, u32(most_stored), BucketHasher.new(key))
+  entries = Entries.new(config, u32(most_stored), :public_end, BucketHasher.new(key))
 
   Table {
     port_limit,
