@@ -7,8 +7,9 @@ import ./hash_index { Slot }
 
 data Link { previous: Slot = 0, next: Slot = 0 }
 
-// It rises from a queue's front to its back, which shows that the queue is a single ring.
-spec data Rank { value: Int = 0 }
+// How many pushes came before a slot's. It rises from a queue's front to its back, which shows that
+// the queue is a single ring.
+pub spec data Rank { value: Int = 0 }
 
 pub type Queues {
   fronts: List<Slot?>,
@@ -16,9 +17,11 @@ pub type Queues {
 
   // The queue that each slot is in.
   pub readonly members: ProofOnly<List<u32?>>,
-  ranks: ProofOnly<List<Rank>>,
+  pub readonly ranks: ProofOnly<List<Rank>>,
+  pub readonly next_rank: ProofOnly<Rank> = proof_only(Rank {}),
 }
   claim @links.size == @members.size and @ranks.size == @members.size and @links.size < 1 << 32
+  claim @next_rank.value >= 0
   claim every queue in 0..@fronts.size {
     if @fronts[queue] is some(front) {
       front < @members.size and @members[front] is some(own) and own == queue
@@ -37,13 +40,13 @@ pub type Queues {
         and next < @links.size
         and @members[next] == queue
         and @links[next].previous == slot
-        and @ranks[slot].value >= 0
+        and 0 <= @ranks[slot].value < @next_rank.value
         and (@fronts[queue] == u32(slot) or @ranks[previous].value < @ranks[slot].value)
     }
   }
 
 pub fn Queues.new(queue_count: Size, slot_count: u32) -> Queues {
-  claim result.members.size == slot_count
+  claim result.members.size == slot_count and result.next_rank.value == 0
   claim every slot in 0..slot_count { result.members[slot] is none }
 
   Queues {
@@ -55,6 +58,34 @@ pub fn Queues.new(queue_count: Size, slot_count: u32) -> Queues {
 }
 
 pub fn Queues.prefetch(self, slot: Slot) { @links.prefetch(slot) }
+
+// Returns the slot that has been in a queue for longest.
+pub inline fn Queues.front(self, queue: u32) -> Slot? {
+  claim if result is some(front) { front < @members.size and @members[front] == queue }
+  claim every slot in 0..@members.size {
+    if @members[slot] == queue {
+      result is some(front) and @ranks[front].value <= @ranks[slot].value
+    }
+  } by {
+    front_is_first(self, queue, slot)
+  }
+
+  @fronts[queue]
+}
+
+// Returns the slot that joined a queue last.
+pub inline fn Queues.back(self, queue: u32) -> Slot? {
+  claim if result is some(back) { back < @members.size and @members[back] == queue }
+  claim every slot in 0..@members.size {
+    if @members[slot] == queue {
+      result is some(back) and @ranks[slot].value <= @ranks[back].value
+    }
+  } by {
+    back_is_last(self, queue, slot)
+  }
+
+  @links[try @fronts[queue]].previous
+}
 
 // Goes through a whole queue, and returns the slot whose entry has been idle for longest.
 pub fn Queues.oldest(self, queue: u32, entries: [Entry]) -> Slot? {
@@ -98,6 +129,8 @@ internal fn Queues.push_back(edit self, queue: u32, slot: Slot) {
   proved require slot < @members.size and @members[slot] is none
 
   claim @members == (old @members).with_item_at(slot, queue)
+  claim @ranks == (old @ranks).with_item_at(slot, old @next_rank)
+  claim @next_rank.value == old @next_rank.value + 1
 
   front = @fronts[queue] else slot
   back = if front == slot { slot } else { @links[front].previous }
@@ -106,7 +139,8 @@ internal fn Queues.push_back(edit self, queue: u32, slot: Slot) {
   @links[front].previous = slot
   @fronts[queue] = front
   @members = proof_only(@members.with_item_at(slot, queue))
-  @ranks = proof_only(@ranks.with_item_at(slot, Rank { value: max(0, @ranks[back].value + 1) }))
+  @ranks = proof_only(@ranks.with_item_at(slot, @next_rank))
+  @next_rank = proof_only(Rank { value: @next_rank.value + 1 })
 }
 
 internal fn Queues.remove(edit self, queue: u32, slot: Slot) {
@@ -128,6 +162,45 @@ internal fn Queues.remove(edit self, queue: u32, slot: Slot) {
   }
 
   @members = proof_only(@members.with_item_at(slot, none))
+}
+
+internal inline fn Queues.move_to_back(edit self, queue: u32, slot: Slot) {
+  proved require slot < @members.size and @members[slot] == queue
+
+  claim @members == old @members and @ranks == (old @ranks).with_item_at(slot, old @next_rank)
+  claim @next_rank.value == old @next_rank.value + 1
+
+  @remove(queue, slot)
+  @push_back(queue, slot)
+}
+
+proof fn front_is_first(queues: Queues, queue: u32, slot: Int) {
+  require 0 <= slot < queues.members.size
+
+  decreases max(0, queues.ranks[slot].value)
+
+  claim if queues.members[slot] == queue {
+    queues.fronts[queue] is some(front) and queues.ranks[front].value <= queues.ranks[slot].value
+  }
+
+  if queues.members[slot] == queue and queues.fronts[queue] != u32(slot) {
+    front_is_first(queues, queue, queues.links[slot].previous)
+  }
+}
+
+proof fn back_is_last(queues: Queues, queue: u32, slot: Int) {
+  require 0 <= slot < queues.members.size
+
+  decreases max(0, queues.next_rank.value - queues.ranks[slot].value)
+
+  claim if queues.members[slot] == queue {
+    queues.fronts[queue] is some(front)
+      and queues.ranks[slot].value <= queues.ranks[queues.links[front].previous].value
+  }
+
+  if queues.members[slot] == queue and queues.fronts[queue] != queues.links[slot].next {
+    back_is_last(queues, queue, queues.links[slot].next)
+  }
 }
 
 // Following the links from a queue's front reaches all of its slots.

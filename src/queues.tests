@@ -24,6 +24,7 @@ test "queues agree with plain lists" (steps: List<Step>, connection: Connection,
     }
 
     for queue, queued in model {
+      expect queues.front(u32(queue)) == queued.first() and queues.back(u32(queue)) == queued.last()
       oldest = queues.oldest(u32(queue), entries)
       expect oldest.map(found => turns[found]) == queued.map(other => turns[other]).min()
       if oldest is some(found) { expect queued.has(found) }
@@ -37,5 +38,16 @@ test "queues agree with plain lists" (steps: List<Step>, connection: Connection,
     }
 
     expect queues.fronts[queue] is none
+  }
+}
+
+test "a slot moves to the back from anywhere in its queue" (moved: List<SmallSlot>) {
+  var queues = Queues.new(1, 6), model = List.filled_by(6, slot => u32(slot))
+  for slot in model { queues.push_back(0, slot) }
+  for slot in moved {
+    queues.move_to_back(0, slot)
+    model.retain(other => other != slot)
+    model.push(slot)
+    expect queues.front(0) == model.first() and queues.back(0) == slot
   }
 }
