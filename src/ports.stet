@@ -130,7 +130,21 @@ internal inline fn Ports.restamp(
   look_again(edit @ages, edit holders, @pools, pool, connection)
 }
 
-// The same for a later use of a holder that isn't marked, which changes no tree.
+// The same for a new use.
+internal inline fn Ports.renew(edit self, edit holders: Entries, pool: u32, slot: Slot, use: Use) {
+  proved require @are_held_by(holders) and holders.stores_in(:pool(pool), slot)
+  proved require holders.precedes(use)
+
+  claim @are_held_by(holders) and holders.has_stamped(old holders, slot, use)
+
+  if holders.slots[slot].is_oldest() {
+    @restamp(edit holders, pool, slot, use)
+  } else {
+    @stamp_unmarked(edit holders, slot, use)
+  }
+}
+
+// A new use of a holder that isn't marked changes no tree.
 internal inline fn Ports.stamp_unmarked(self, edit holders: Entries, slot: Int, use: Use) {
   proved require @are_held_by(holders) and holders.precedes(use)
   proved require holders.stores(slot) and not holders.slots[slot].is_oldest()
