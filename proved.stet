@@ -19,7 +19,19 @@ pub proof fn outside_keys_differ(table: Table, first: Packet, second: Packet) {
   claim if first != second
       and table.find_outward(first) is some(one)
       and table.find_outward(second) is some(other) {
-    one.protocol != other.protocol or one.public != other.public
+    one.protocol != other.protocol
+      or one.public != other.public
+      or (table.config.one_port_per_socket and one.remote != other.remote)
+  }
+}
+
+// With the setting on, a socket's live connections all have one port, which no other socket has.
+pub proof fn each_socket_has_one_port(table: Table, first: Packet, second: Packet) {
+  claim if table.config.one_port_per_socket
+      and first.protocol == second.protocol
+      and table.find_outward(first) is some(one)
+      and table.find_outward(second) is some(other) {
+    (first.source == second.source) == (one.public == other.public)
   }
 }
 

@@ -29,6 +29,10 @@ pub data Config {
   // How long a connection may be idle. The defaults are from RFC 5382 and RFC 4787.
   tcp_timeout: Timeout = 124m,
   udp_timeout: Timeout = 5m,
+
+  // Whether all of a socket's live connections share one public port. A socket is a protocol, an
+  // inside address and an inside port. Otherwise each connection has a port of its own.
+  one_port_per_socket: Bool = false,
 }
 
 pub type ConfigError =

@@ -57,12 +57,49 @@ spec fn Table.stored_count_in(self, group: Group) -> Int {
   stored_in(@entries.connections, @config, group)
 }
 
-// Whether no connection has been stored since `before`.
+spec fn Table.holder_count_in(self, group: Group) -> Int {
+  stored_in(@holders().connections, @config, group)
+}
+
+spec fn Table.has_room_for(self, subscriber: Subscriber, needs_port: Bool) -> Bool {
+  own = Group.subscriber(u32(subscriber))
+  @entries.count < @config.capacity
+    and @stored_count_in(own) < @connection_limit
+    and (not needs_port or @holder_count_in(own) < @port_limit)
+}
+
+// The slot of the holder of a stored connection's port, and of a holder's newest connection.
+spec fn Table.holder_of(self, slot: Int) -> Int {
+  if @sockets is some(sockets) { sockets.holder_of(slot) } else { slot }
+}
+
+spec fn Table.newest_of(self, holder: Int) -> Int {
+  if @sockets is some(sockets) { sockets.newest_of(holder) } else { holder }
+}
+
+// Whether a live connection is on a stored holder's port.
+spec fn Table.is_held(self, holder: Int) -> Bool {
+  0 <= holder < @holders().connections.size
+    and @holders().connections[holder] is some(stored)
+    and use_port_of(@leases, stored)
+}
+
+// Whether no connection or holder has been stored since `before`.
 spec fn Table.has_added_none(self, before: Table) -> Bool {
-  @entries.slots.size == before.entries.slots.size and every slot in 0..@entries.slots.size {
-    @entries.connections[slot] is none
-      or @entries.connections[slot] == before.entries.connections[slot]
-  }
+  are_among(@entries.connections, before.entries.connections)
+    and are_among(@holders().connections, before.holders().connections)
+}
+
+spec fn are_among(few: [Connection?], many: [Connection?]) -> Bool {
+  few.size == many.size
+    and every slot in 0..few.size { few[slot] is none or few[slot] == many[slot] }
+}
+
+// Whether the holders are as they were `before`, except that this one may have gone.
+spec fn Table.has_lost_at_most(self, before: Table, holder: Int) -> Bool {
+  0 <= holder < before.holders().connections.size
+    and (@holders().connections == before.holders().connections
+      or @holders().connections == before.holders().connections.with_item_at(holder, none))
 }
 
 // Whether this is the slot of one of a group's expired connections, or none if it has no such
@@ -76,6 +113,44 @@ spec fn Table.is_expired_in(self, found: Slot?, group: Group, protocol: Protocol
           and (protocol is none or @entries.connections[slot]?.protocol == protocol) {
         @leases[slot] is not none
       }
+    }
+  }
+}
+
+// The same for a holder, which has expired once all the connections on its port have.
+spec fn Table.is_expired_holder_in(self, found: Slot?, group: Group, protocol: Protocol?) -> Bool {
+  if found is some(holder) {
+    @holders().stores_in(group, holder) and not @is_held(holder)
+  } else {
+    every holder in 0..@holders().slots.size {
+      if @holders().stores_in(group, holder)
+          and (protocol is none or @holders().connections[holder]?.protocol == protocol) {
+        @is_held(holder)
+      }
+    }
+  }
+}
+
+// A group holds as many ports as it has holders just when none of those has expired.
+proof fn held_are_stored(table: Table, group: Group) {
+  claim table.snapshot().port_count(group) <= table.holder_count_in(group)
+  claim (table.snapshot().port_count(group) == table.holder_count_in(group))
+    == every holder in 0..table.holders().slots.size {
+      if table.holders().stores_in(group, holder) { table.is_held(holder) }
+    }
+}
+
+// While a port is held, so is each of its protocol that was used after it.
+proof fn older_port_expires_first(table: Table, older: Int) {
+  spec holders = table.holders()
+
+  require holders.stores(older)
+
+  claim every holder in 0..holders.slots.size {
+    if table.is_held(older)
+        and holders.connections[holder]?.protocol == holders.connections[older]?.protocol
+        and holders.slots[older].last_use.turn <= holders.slots[holder].last_use.turn {
+      table.is_held(holder)
     }
   }
 }

@@ -73,19 +73,51 @@ spec fn live_in(leases: [Lease?], config: Config, group: Group) -> Int {
   leases.count(held => held is some(lease) and group.has(config, lease.connection))
 }
 
+// How many different ports a group's live connections are on.
+spec fn Snapshot.port_count(self, group: Group) -> Int { ports_in(@leases, @config, group) }
+
+spec fn ports_in(leases: [Lease?], config: Config, group: Group) -> Int {
+  opaque
+
+  last = leases.last() else return 0
+  earlier = leases[..leases.size - 1]
+  ports_in(earlier, config, group) + Int(
+    last is some(lease)
+      and group.has(config, lease.connection)
+      and not use_port_of(earlier, lease.connection)
+  )
+}
+
+spec fn use_port_of(leases: [Lease?], connection: Connection) -> Bool {
+  any slot in 0..leases.size {
+    leases[slot] is some(lease) and share_a_port(lease.connection, connection)
+  }
+}
+
+spec fn share_a_port(one: Connection, other: Connection) -> Bool {
+  one.protocol == other.protocol and one.public == other.public
+}
+
+// Whether a packet's socket has a port for its new connections.
+spec fn Snapshot.holds_a_port(self, packet: Packet) -> Bool {
+  @config.one_port_per_socket and any slot in 0..@leases.size {
+    @leases[slot] is some(lease)
+      and lease.connection.protocol == packet.protocol
+      and lease.connection.inside == packet.source
+  }
+}
+
 // Why a packet that has no connection can't open one. Only live connections count.
-spec fn Snapshot.refusal(self, inside: Ipv4, protocol: Protocol) -> Refusal? {
+spec fn Snapshot.refusal(self, packet: Packet) -> Refusal? {
+  inside = packet.source.address
   if not @config.is_subscriber(inside) { return :not_a_subscriber }
-  if @live_count(:subscriber(@config.number_of(inside))) >= @port_limit {
-    return :subscriber_at_limit
-  }
-
-  if @live_count(:subscriber(@config.number_of(inside))) >= @connection_limit {
-    return :too_many_connections
-  }
-
-  if @live_count(:pool(@config.pool_of(inside, protocol)))
-      > @config.ports.last - @config.ports.first {
+  own = Group.subscriber(@config.number_of(inside))
+  needs_port = not @holds_a_port(packet)
+  if needs_port and @port_count(own) >= @port_limit { return :subscriber_at_limit }
+  if @live_count(own) >= @connection_limit { return :too_many_connections }
+  if needs_port
+      and @port_count(:pool(@config.pool_of(inside, packet.protocol)))
+        > @config.ports.last - @config.ports.first {
     return :no_free_port
   }
 
@@ -112,7 +144,7 @@ spec fn Snapshot.allows(self, event: Event, outcome: Outcome, after: Snapshot) -
 spec fn Snapshot.allows_outward(self, packet: Packet, outcome: Outcome, after: Snapshot) -> Bool {
   if @find(:outward, packet) is some(found) {
     outcome == :translated(Packet { ..packet, source: found.public }) and @renews(found, after)
-  } else if @refusal(packet.source.address, packet.protocol) is some(why) {
+  } else if @refusal(packet) is some(why) {
     outcome == :refused(why) and @keeps_all(after)
   } else {
     after.find(:outward, packet) is some(opened)
@@ -177,13 +209,22 @@ spec fn Snapshot.sweeps(self, dose: Size, count: Size, after: Snapshot) -> Bool 
     and after.stored_count == @stored_count - count
 }
 
-// No subscriber has more live connections than either limit, nor the table more than its capacity.
+// No subscriber has more ports or live connections than the limits, nor the table more connections
+// than its capacity.
 pub proof fn limits_are_kept(table: Table, inside: Ipv4) {
   spec own = Group.subscriber(table.config.number_of(inside))
 
   claim if table.config.is_subscriber(inside) {
-    table.snapshot().live_count(own) <= min(table.port_limit, table.connection_limit)
+    table.snapshot().port_count(own) <= table.port_limit
+      and table.snapshot().live_count(own) <= table.connection_limit
   }
 
+  // By default, each connection counts as a port.
+  claim table.config.one_port_per_socket
+    or table.snapshot().port_count(own) == table.snapshot().live_count(own)
   claim table.snapshot().live_count(:everyone) <= table.stored_count() <= table.config.capacity
+
+  held_are_stored(table, own)
+  live_are_stored(table, own)
+  live_are_stored(table, :everyone)
 }

@@ -9,10 +9,11 @@ import ./entries { Entries }
 import ./groups { Group, fewer_pass, one_slot_changes_counts, stored_in }
 import ./hash_index { Slot }
 import ./hashes { BucketHasher, Secret, port_hash }
-import ./layout { home_is_exclusive }
+import ./layout { OutsideKey, home_is_exclusive }
 import ./packets { Connection, Event, Ipv4, Packet, Protocol, protocol_count }
 import ./ports { Ports }
 import ./roster { Roster, Subscriber }
+import ./sockets { Sockets, without_remote }
 
 // Why a packet wasn't translated. If several reasons apply, the first of these is given, except
 // that `too_many_connections` ranks right after `subscriber_at_limit`. It's listed last so that the
@@ -54,7 +55,10 @@ pub type Table {
   secret: Secret,
   entries: Entries,
   roster: Roster,
+
+  // A port's holder is a connection, unless there's one port for each socket.
   ports: Ports,
+  sockets: Box<Sockets>?,
 
   // A packet stamps its entry with the time and the next turn.
   turn_count: Int = 0,
@@ -74,9 +78,14 @@ pub type Table {
   claim @entries.layout.config == @config and @entries.count <= @config.capacity
   claim are_leased(@leases, @entries.connections, @entries.uses, @config, @now.micros())
   claim @roster.config == @config and @roster.connections == @entries.connections
-  claim are_within(min(@port_limit, @connection_limit), @entries.connections, @config)
+  claim are_within(@connection_limit, @entries.connections, @config)
+  claim are_within(@port_limit, holders_of(@sockets, @entries).connections, @config)
   claim @times.size == @turn_count and are_timed(@times, @entries.uses, @now.micros())
-  claim @ports.are_held_by(@entries)
+  claim @ports.are_held_by(holders_of(@sockets, @entries))
+  claim (@sockets is not none) == @config.one_port_per_socket
+  claim if @sockets is some(sockets) {
+    sockets.are_those_of(@entries) and sockets.turn_count() == @turn_count
+  }
 
 // Allocates all the memory that the table will use. The secret keys the hashes and the choice of
 // ports, so pass `Random.bytes(16)` unless a simulation has to repeat exactly.
@@ -101,15 +110,23 @@ pub fn Table.new(take config: Config, secret: [u8]) -> Table fails ConfigError {
   port_limit = config.port_limit else config.fair_share()
   connection_limit =
     config.connection_limit else max(config.capacity / config.subscriber_count, port_limit)
-  pool_count = config.public_addresses.size * protocol_count
 
   // The subscribers' limits or the ports may run out before the capacity does.
-  port_count = pool_count * config.ports.count()
-  most_stored = min(
-    config.capacity,
-    min(config.subscriber_count * min(port_limit, connection_limit), port_count),
-  )
-  entries = Entries.new(config, u32(most_stored), :public_end, BucketHasher.new(key))
+  port_count = config.public_addresses.size * protocol_count * config.ports.count()
+  most_stored = min(config.capacity, config.subscriber_count * connection_limit)
+  most_held = min(most_stored, min(config.subscriber_count * port_limit, port_count))
+  hasher = BucketHasher.new(key)
+  entries = if config.one_port_per_socket {
+    Entries.new(config, u32(most_stored), :both_ends, hasher)
+  } else {
+    Entries.new(config, u32(most_held), :public_end, hasher)
+  }
+
+  sockets: Box<Sockets>? = if config.one_port_per_socket {
+    Box.of(Sockets.new(config, u32(most_held), hasher, entries))
+  } else {
+    none
+  }
 
   Table {
     port_limit,
@@ -117,7 +134,8 @@ pub fn Table.new(take config: Config, secret: [u8]) -> Table fails ConfigError {
     secret: key,
     cutoffs: cutoffs_at(0s, config),
     roster: Roster.new(config, u32(entries.slots.size)),
-    ports: Ports.new(config, entries),
+    ports: Ports.new(config, holders_of(sockets, entries)),
+    sockets,
     leases: proof_only(entries.connections.map(_ => no_lease())),
     entries,
     config,
@@ -467,6 +485,9 @@ fn Table.remove_if_expired(edit self, found: Slot?) -> ignorable Bool {
       old @entries.connections
     }
 
+  claim @has_added_none(old self)
+  claim if found is some(slot) { @has_lost_at_most(old self, (old self).holder_of(slot)) }
+
   slot = found else return false
   if not @has_expired(slot) { return false }
   @remove(slot)
@@ -491,8 +512,8 @@ inline fn Table.keep_alive(edit self, slot: Int, protocol: Protocol) -> ignorabl
 
   // Only a connection's first packet at each time changes its place in the order.
   if use.micros == @now.micros() { return true }
-  if @entries.slots[slot].is_oldest() {
-    @renew_oldest(u32(slot))
+  if @entries.slots[slot].is_oldest() or @sockets is not none {
+    @renew(u32(slot))
   } else {
     next = @next_use()
     @ports.stamp_unmarked(edit @entries, slot, next)
@@ -503,8 +524,8 @@ inline fn Table.keep_alive(edit self, slot: Int, protocol: Protocol) -> ignorabl
   true
 }
 
-// The same for a block's oldest connection, whose place another may now take.
-fn Table.renew_oldest(edit self, slot: Slot) {
+// The same where more than its entry changes: it's a block's oldest, or its socket has the port.
+fn Table.renew(edit self, slot: Slot) {
   proved require @stores(slot)
 
   claim @leases == (old self).leases_renewing(slot) and @stores_the_same(old self)
@@ -513,7 +534,12 @@ fn Table.renew_oldest(edit self, slot: Slot) {
   (_, pool) = @owner_and_pool_of(connection)
   spec leases = @leases_renewing(slot)
   use = @next_use()
-  @ports.restamp(edit @entries, pool, slot, use)
+  if edit @sockets is some(sockets) {
+    sockets.renew(edit @ports, edit @entries, pool, slot, use)
+  } else {
+    @ports.restamp(edit @entries, pool, slot, use)
+  }
+
   @leases = proof_only(leases)
 }
 
@@ -528,7 +554,7 @@ inline fn Table.next_use(edit self) -> Use {
 }
 
 fn Table.open(edit self, packet: Packet) -> Slot fails Refusal {
-  spec refusal = (old self).snapshot().refusal(packet.source.address, packet.protocol)
+  spec refusal = (old self).snapshot().refusal(packet)
 
   proved require every slot in 0..@entries.slots.size {
     if @entries.connections[slot] is some(stored) { stored.outgoing() != packet }
@@ -547,7 +573,8 @@ fn Table.open(edit self, packet: Packet) -> Slot fails Refusal {
   subscriber = @subscriber_at(packet.source.address) else fail :not_a_subscriber
   pool = @pool_of(subscriber, packet.protocol)
   prove pool == @config.pool_of(packet.source.address, packet.protocol)
-  @make_room(subscriber, pool)
+  needs_port = not @keep_port(packet)
+  @make_room(subscriber, pool, needs_port)
   @store(packet, subscriber, pool)
 }
 
@@ -556,8 +583,7 @@ inline fn Table.store(edit self, packet: Packet, subscriber: Subscriber, pool: u
   proved require @config.is_subscriber(packet.source.address)
     and u32(subscriber) == @config.number_of(packet.source.address)
   proved require pool == @config.pool_of(packet.source.address, packet.protocol)
-  proved require @roster.count_of(subscriber) < min(@port_limit, @connection_limit)
-    and @entries.count < @config.capacity
+  proved require @has_room_for(subscriber, not @snapshot().holds_a_port(packet))
   proved require every slot in 0..@entries.slots.size {
     if @entries.connections[slot] is some(stored) { stored.outgoing() != packet }
   }
@@ -570,7 +596,13 @@ inline fn Table.store(edit self, packet: Packet, subscriber: Subscriber, pool: u
 
   use = @next_use()
   spec before = @entries.connections
-  slot = @ports.give(edit @entries, pool, packet, port_hash(@secret, packet), use)
+  hash = port_hash(@secret, packet)
+  slot = if edit @sockets is some(sockets) {
+    sockets.open(edit @ports, edit @entries, subscriber, pool, packet, hash, use)
+  } else {
+    @ports.give(edit @entries, pool, packet, hash, use)
+  }
+
   connection = @entries.connection(slot)
   proof one_slot_changes_counts(before, @config, slot, connection)
   @roster.add(subscriber, connection, slot)
@@ -578,47 +610,131 @@ inline fn Table.store(edit self, packet: Packet, subscriber: Subscriber, pool: u
   slot
 }
 
-// Where a limit is reached, an expired connection that counts against it gives way. So a refusal
-// never depends on how much has been swept.
-fn Table.make_room(edit self, subscriber: Subscriber, pool: u32) fails Refusal {
+// Returns whether a packet's socket holds a port. If that has expired, it's freed like any other.
+inline fn Table.keep_port(edit self, packet: Packet) -> Bool {
+  claim result == (old self).snapshot().holds_a_port(packet)
+  claim @leases == old @leases and @has_added_none(old self)
+
+  holder = @sockets?.find(packet) else return false
+  not @free_port_if_expired(holder)
+}
+
+// Where a limit is reached, an expired port or connection that counts against it gives way. So a
+// refusal never depends on how much has been swept.
+fn Table.make_room(edit self, subscriber: Subscriber, pool: u32, needs_port: Bool) fails Refusal {
   spec before = (old self).snapshot()
   spec own = Group.subscriber(u32(subscriber))
 
   claim @leases == old @leases and @has_added_none(old self)
-  claim if before.live_count(own) >= @port_limit {
+  claim if needs_port and before.port_count(own) >= @port_limit {
     fails :subscriber_at_limit
   } else if before.live_count(own) >= @connection_limit {
     fails :too_many_connections
-  } else if before.live_count(:pool(pool)) >= @config.ports.count() {
+  } else if needs_port and before.port_count(:pool(pool)) >= @config.ports.count() {
     fails :no_free_port
   } else if before.live_count(:everyone) >= @config.capacity {
     fails :table_full
   } else {
-    succeeds
-      and @roster.count_of(subscriber) < min(@port_limit, @connection_limit)
-      and @entries.count < @config.capacity
+    succeeds and @has_room_for(subscriber, needs_port)
   }
 
-  if @roster.count_of(subscriber) == @port_limit and not @remove_one_expired_of(subscriber) {
-    fail :subscriber_at_limit
-  }
-
-  if @roster.count_of(subscriber) == @connection_limit and not @remove_one_expired_of(subscriber) {
-    fail :too_many_connections
-  }
-
-  proof live_are_stored(self, own)
+  if needs_port and not @find_port_for(subscriber) { fail :subscriber_at_limit }
+  spec with_port = self
+  if not @find_room_for(subscriber) { fail :too_many_connections }
   spec with_room = self
-  prove before.live_count(own) < @port_limit and @stored_count_in(own) < @port_limit
-  if @ports.are_all_taken(pool, @entries) and not @remove_one_expired_in(pool) {
-    fail :no_free_port
-  }
-
-  proof live_are_stored(self, :pool(pool))
-  prove before.live_count(:pool(pool)) < @config.ports.count()
+  if needs_port and not @find_port_in(pool) { fail :no_free_port }
   proof live_are_stored(self, :everyone)
   if @entries.count == @config.capacity and @sweep(1) == 0 { fail :table_full }
+  proof fewer_are_stored(self, with_port, own)
   proof fewer_are_stored(self, with_room, own)
+}
+
+// Each of these three returns whether there's room under one limit.
+inline fn Table.find_port_for(edit self, subscriber: Subscriber) -> Bool {
+  spec own = Group.subscriber(u32(subscriber))
+
+  claim @leases == old @leases and @has_added_none(old self)
+  claim result == (@snapshot().port_count(own) < @port_limit)
+  claim if result { @holder_count_in(own) < @port_limit }
+
+  proof held_are_stored(self, own)
+  if @holder_roster().count_of(subscriber) < @port_limit { return true }
+  holder =
+    @expired_holder_of(subscriber, :tcp) else @expired_holder_of(subscriber, :udp) else return false
+  proof one_slot_changes_counts(@holders().connections, @config, holder, none)
+  @free_port_if_expired(holder)
+}
+
+inline fn Table.find_room_for(edit self, subscriber: Subscriber) -> Bool {
+  spec own = Group.subscriber(u32(subscriber))
+
+  claim @leases == old @leases and @has_added_none(old self)
+  claim result == (@snapshot().live_count(own) < @connection_limit)
+  claim if result { @stored_count_in(own) < @connection_limit }
+
+  proof live_are_stored(self, own)
+  has_room = @roster.count_of(subscriber) < @connection_limit or @remove_one_expired_of(subscriber)
+  proof live_are_stored(self, own)
+  has_room
+}
+
+inline fn Table.find_port_in(edit self, pool: u32) -> Bool {
+  claim @leases == old @leases and @has_added_none(old self)
+  claim result == (@snapshot().port_count(:pool(pool)) < @config.ports.count())
+
+  proof held_are_stored(self, :pool(pool))
+  if not @ports.are_all_taken(pool, @holders()) { return true }
+  holder = @expired_holder_in(pool) else return false
+  @free_port_if_expired(holder)
+}
+
+// Removes all the connections on a holder's port, unless one of them is live.
+fn Table.free_port_if_expired(edit self, holder: Slot) -> Bool {
+  proved require @holders().stores(holder)
+
+  claim result == not (old self).is_held(holder)
+  claim @leases == old @leases and @has_added_none(old self)
+  claim if result {
+    @holders().connections == (old self).holders().connections.with_item_at(holder, none)
+  }
+
+  if @sockets is none { return @remove_if_expired(holder) }
+  if not @has_port_expired(holder) { return false }
+  while @sockets is some(sockets) and sockets.oldest_on(holder, @entries) is some(slot) {
+    invariant @leases == old @leases and @has_added_none(old self)
+    invariant @has_lost_at_most(old self, holder)
+
+    decreases @entries.count
+
+    @remove_if_expired(slot)
+  }
+
+  true
+}
+
+inline fn Table.has_port_expired(self, holder: Slot) -> Bool {
+  claim if @holders().stores(holder) { result == not @is_held(holder) }
+
+  entry = @holders().slots[holder]
+  @is_too_old(entry.last_use, entry.protocol())
+}
+
+inline fn Table.expired_holder_in(self, pool: u32) -> Slot? {
+  claim @is_expired_holder_in(result, :pool(pool), none)
+
+  oldest = try @ports.oldest_in(pool, @holders())
+  proof older_port_expires_first(self, oldest)
+  if @has_port_expired(oldest) { oldest } else { none }
+}
+
+fn Table.expired_holder_of(self, subscriber: Subscriber, protocol: Protocol) -> Slot? {
+  claim @is_expired_holder_in(result, :subscriber(u32(subscriber)), protocol)
+
+  // While the sweeping keeps up, the whole pool has none.
+  if @expired_holder_in(@pool_of(subscriber, protocol)) is none { return none }
+  oldest = try @holder_roster().oldest_of(subscriber, protocol, @holders())
+  proof older_port_expires_first(self, oldest)
+  if @has_port_expired(oldest) { oldest } else { none }
 }
 
 fn Table.remove_one_expired_of(edit self, subscriber: Subscriber) -> Bool {
@@ -651,7 +767,12 @@ fn Table.remove_one_expired_in(edit self, pool: u32) -> Bool {
 inline fn Table.oldest_expired_in(self, pool: u32) -> Slot? {
   claim @is_expired_in(result, :pool(pool), none)
 
-  oldest = try @ports.oldest_in(pool, @entries)
+  oldest = try if @sockets is some(sockets) {
+    sockets.oldest_in(pool, @entries)
+  } else {
+    @ports.oldest_in(pool, @entries)
+  }
+
   proof older_expires_first(self, oldest)
   if @has_expired(oldest) { oldest } else { none }
 }
@@ -673,15 +794,32 @@ fn Table.remove(edit self, slot: Slot) -> ignorable Connection {
   claim (old @entries.connections)[slot] == result and @entries.count == old @entries.count - 1
   claim @entries.connections == (old @entries.connections).with_item_at(slot, none)
   claim @leases == (old @leases).with_item_at(slot, none)
+  claim @has_lost_at_most(old self, (old self).holder_of(slot))
 
   connection = @entries.connection(slot)
   (subscriber, pool) = @owner_and_pool_of(connection)
   proof one_slot_changes_counts(@entries.connections, @config, slot, none)
   @roster.prefetch(slot)
-  @ports.take_back(edit @entries, pool, slot)
+  if edit @sockets is some(sockets) {
+    sockets.remove(edit @ports, edit @entries, subscriber, pool, slot)
+  } else {
+    @ports.take_back(edit @entries, pool, slot)
+  }
+
   @roster.remove(subscriber, connection, slot)
   @leases = proof_only(@leases.with_item_at(slot, none))
   connection
+}
+
+// The entries that hold the ports, each stamped with its port's last use.
+inline fn holders_of(sockets: Box<Sockets>?, entries: Entries) -> read Entries {
+  if sockets is some(own) { own.holders } else { entries }
+}
+
+inline fn Table.holders(self) -> read Entries { holders_of(@sockets, @entries) }
+
+inline fn Table.holder_roster(self) -> read Roster {
+  if @sockets is some(sockets) { sockets.roster } else { @roster }
 }
 
 fn Table.subscriber_at(self, address: Ipv4) -> Subscriber? {

@@ -1,0 +1,151 @@
+import conntable { Config, Endpoint, Ipv4, Packet, PortRange, Protocol, Table }
+import ./helpers { household, provider, table_for }
+
+const a = Ipv4.from_octets(100, 64, 0, 1)
+const b = Ipv4.from_octets(100, 64, 0, 2)
+const x = Ipv4.from_octets(192, 0, 2, 1).at(3478)
+const y = Ipv4.from_octets(192, 0, 2, 2).at(3478)
+const z = Ipv4.from_octets(192, 0, 2, 3).at(3478)
+
+fn two_households() -> Config {
+  Config { ..provider(1), capacity: 100, subscriber_count: 2, one_port_per_socket: true }
+}
+
+fn udp(source: Endpoint, destination: Endpoint) -> Packet {
+  Packet { protocol: :udp, source, destination }
+}
+
+fn peer(number: Int) -> Endpoint { Ipv4(u32(0x0b00_0000 + number)).at(6881) }
+
+// These two return the public end that a packet went out from, and the inside one that it reached.
+fn send(edit table: Table, from: Endpoint, to: Endpoint) -> ignorable Endpoint {
+  table.translate_outward(udp(from, to)).source
+}
+
+fn receive(edit table: Table, from: Endpoint, to: Endpoint) -> Endpoint {
+  table.translate_inward(udp(from, to)).destination
+}
+
+test "a socket's peers all see one port, and strangers stay out" {
+  var table = table_for(two_households())
+  p = send(edit table, a.at(5000), x)
+  expect send(edit table, a.at(5000), y) == p
+  expect receive(edit table, x, p) == a.at(5000) and receive(edit table, y, p) == a.at(5000)
+  expect receive(edit table, each(z, x.address.at(3479), Ipv4(0).at(0)), p) fails :no_connection
+  expect Set.of([p, send(edit table, a.at(5001), x), send(edit table, b.at(5000), x)]).size == 3
+  expect table.stored_count() == 4
+}
+
+test "by default, each peer sees a different port" {
+  var table = table_for(Config { ..provider(1), capacity: 100, subscriber_count: 2 })
+  expect send(edit table, a.at(5000), x) != send(edit table, a.at(5000), y)
+}
+
+test "a socket's connections expire and close separately" {
+  var table = table_for(two_households())
+  p = send(edit table, a.at(5000), x)
+  table.advance_to(200s)
+  expect send(edit table, a.at(5000), y) == p
+  table.advance_to(300s)
+  expect receive(edit table, x, p) fails :no_connection
+  expect table.find_outward(udp(a.at(5000), y))?.public == p
+  expect table.find_inward(udp(y, p)) == table.find_outward(udp(a.at(5000), y))
+  expect send(edit table, a.at(5000), x) == p
+  expect table.close(udp(a.at(5000), x))?.remote == x
+  expect receive(edit table, x, p) fails :no_connection
+  expect receive(edit table, y, p) == a.at(5000)
+}
+
+test "a port is free once its last live connection is closed, though an expired one is stored" {
+  var table = table_for(Config {
+    ..two_households(),
+    ports: PortRange { first: 1024, last: 1024 },
+    port_limit: 1,
+  })
+
+  send(edit table, a.at(5000), x)
+  table.advance_to(200s)
+  send(edit table, a.at(5000), y)
+  table.advance_to(300s)
+  expect send(edit table, b.at(5000), x) fails :no_free_port
+  expect send(edit table, a.at(5001), x) fails :subscriber_at_limit
+  expect table.close(udp(a.at(5000), y)) is not none
+  p = send(edit table, b.at(5000), x)
+  expect p.port == 1024 and receive(edit table, x, p) == b.at(5000)
+  expect send(edit table, a.at(5000), x) fails :no_free_port
+}
+
+test "the port limit counts ports, and the connection limit counts connections" {
+  var table = table_for(Config { ..two_households(), port_limit: 2, connection_limit: 3 })
+  expect table.translate_outward(Packet { ..udp(a.at(5000), x), protocol: :tcp }) succeeds
+  for remote in [x, y] { send(edit table, a.at(5000), remote) }
+  expect send(edit table, a.at(5000), z) fails :too_many_connections
+  expect send(edit table, a.at(5001), x) fails :subscriber_at_limit
+  table.advance_to(300s)
+  for remote in [x, y] { send(edit table, a.at(5001), remote) }
+  expect send(edit table, a.at(5001), z) fails :too_many_connections
+}
+
+test "the connection limit applies with the setting off too" {
+  var table = table_for(Config {
+    ..two_households(),
+    one_port_per_socket: false,
+    port_limit: 2,
+    connection_limit: 1,
+  })
+
+  send(edit table, a.at(5000), x)
+  expect send(edit table, a.at(5000), y) fails :too_many_connections
+}
+
+test "the capacity and a sweep's dose are of connections" {
+  var table =
+    table_for(Config { ..two_households(), capacity: 3, port_limit: 2, connection_limit: 3 })
+  for remote in [x, y] { send(edit table, a.at(5000), remote) }
+  send(edit table, b.at(5000), x)
+  expect send(edit table, b.at(5000), y) fails :table_full
+  table.advance_to(300s)
+  expect [table.sweep(2), table.sweep(2), table.sweep(2)] == [2, 1, 0]
+}
+
+test "two neighbors can call each other" {
+  var table = table_for(two_households())
+  (p, q) = (send(edit table, a.at(5000), x), send(edit table, b.at(5000), x))
+  expect table.translate_inward(table.translate_outward(udp(a.at(5000), q))) fails :no_connection
+  expect table.translate_inward(table.translate_outward(udp(b.at(5000), p))) == udp(q, a.at(5000))
+  expect table.translate_inward(table.translate_outward(udp(a.at(5000), q))) == udp(p, b.at(5000))
+}
+
+test "every household can reach both default limits at once" {
+  set_time_limit(120s)
+  var table = table_for(Config { ..provider(4), capacity: 1_200_000, one_port_per_socket: true })
+  expect table.port_limit == 430 and table.connection_limit == 2000
+  p = send(edit table, a.at(6881), peer(0))
+  for n in 1..1000 { expect send(edit table, a.at(6881), peer(n)) == p }
+  expect table.translate_outward(Packet { ..udp(a.at(5000), x), protocol: :tcp }) succeeds
+  for n in 1000..1999 { expect send(edit table, a.at(6881), peer(n)) == p }
+  expect send(edit table, a.at(6881), peer(1999)) fails :too_many_connections
+  for number in 2..=600 {
+    for n in 0..2000 {
+      send(edit table, household(number).at(u16(n % 430)), peer(n))
+    }
+  }
+
+  expect table.stored_count() == 1_200_000
+  expect table_for(Config {
+    ..provider(4),
+    port_limit: 1000,
+    one_port_per_socket: true,
+  }).connection_limit == 1000
+}
+
+// A socket's own entry has a remote end of all zeros.
+test "headers of all zeros are like any others" {
+  var table = table_for(Config { ..two_households(), first_subscriber: Ipv4(0) })
+  (zeros, protocol) = (Ipv4(0).at(0), each(Protocol.all))
+  packet = Packet { protocol, source: zeros, destination: zeros }
+  public = table.translate_outward(Packet { ..packet, destination: x }).source
+  expect table.find_outward(packet) is none and table.close(packet) is none
+  expect table.translate_outward(packet).source == public
+  expect table.translate_inward(Packet { ..packet, destination: public }) == packet
+}
