@@ -3,7 +3,7 @@
 // list has free, and every other answer has to be the same. Each run is also compared with the
 // plain version, which leaves the table no choice.
 import conntable {
-  Config, Connection, Event, Ipv4, Outcome, Packet, PortRange, Protocol, Refusal, Table,
+  Config, Connection, Endpoint, Event, Ipv4, Outcome, Packet, PortRange, Protocol, Refusal, Table,
 }
 import random { Rng }
 import ./helpers { household, packet_from, village }
@@ -41,20 +41,34 @@ fn Model.public_address_of(self, inside: Ipv4) -> Ipv4? {
   @config.public_addresses[number % @config.public_addresses.size]
 }
 
-fn Model.ports_in_use(self, address: Ipv4, protocol: Protocol) -> List<u16> {
-  @live
-    .map(live => live.connection)
-    .filter(connection => connection.public.address == address and connection.protocol == protocol)
-    .map(connection => connection.public.port)
+fn Model.ports_in_use(self, address: Ipv4, protocol: Protocol) -> Set<u16> {
+  Set.of(
+    @live
+      .map(live => live.connection)
+      .filter(
+        connection => connection.public.address == address and connection.protocol == protocol
+      )
+      .map(connection => connection.public.port)
+  )
+}
+
+// The port that a packet's socket holds.
+fn Model.port_of(self, packet: Packet) -> Endpoint? {
+  if not @config.one_port_per_socket { return none }
+  @live.first_where(
+    live => live.connection.protocol == packet.protocol and live.connection.inside == packet.source
+  )?.connection.public
 }
 
 fn Model.refusal(self, packet: Packet) -> Refusal? {
   address = @public_address_of(packet.source.address) else return :not_a_subscriber
-  held = @live.count(live => live.connection.inside.address == packet.source.address)
-  if held >= @port_limit { return :subscriber_at_limit }
-  if held >= @connection_limit { return :too_many_connections }
+  own = @live.filter(live => live.connection.inside.address == packet.source.address)
+  held = Set.of(own.map(live => (live.connection.protocol, live.connection.public)))
+  needs_port = @port_of(packet) is none
+  if needs_port and held.size >= @port_limit { return :subscriber_at_limit }
+  if own.size >= @connection_limit { return :too_many_connections }
   in_use = @ports_in_use(address, packet.protocol)
-  if in_use.size > @config.ports.last - @config.ports.first { return :no_free_port }
+  if needs_port and in_use.size > @config.ports.last - @config.ports.first { return :no_free_port }
   if @live.size >= @config.capacity { :table_full } else { none }
 }
 
@@ -71,7 +85,12 @@ fn Model.expect_outward(edit self, packet: Packet, outcome: Outcome) {
     expect sent == Packet { ..packet, source: public }
     expect public.address == @public_address_of(inside.address)
     expect @config.ports.first <= public.port <= @config.ports.last
-    expect not @ports_in_use(public.address, protocol).has(public.port)
+    if @port_of(packet) is some(held) {
+      expect public == held
+    } else {
+      expect not @ports_in_use(public.address, protocol).has(public.port)
+    }
+
     @live.push(Live {
       connection: Connection { protocol, inside, public, remote },
       last_used: @now,
@@ -232,6 +251,10 @@ fn random_addresses(edit rng: Rng, count: Size) -> List<Ipv4> {
     .map(bits => Ipv4(bits))
 }
 
+fn either_village() -> Config {
+  Config { ..village(), one_port_per_socket: each(false, true) }
+}
+
 type Few = Int where 1 <= it <= 6
 type SmallCapacity = Int where 1 <= it <= 20
 
@@ -244,7 +267,7 @@ test "small tables agree with the list" (
 ) {
   ports = PortRange { first: u16(65_536 - port_count), last: 65_535 }
   compare(
-    Config { ..village(), capacity, subscriber_count, ports, port_limit },
+    Config { ..either_village(), capacity, subscriber_count, ports, port_limit },
     port_limit,
     seed,
     600,
@@ -257,7 +280,12 @@ test "tables with a connection limit agree with the list" (
   connection_limit: Few,
   seed: u64,
 ) {
-  compare(Config { ..village(), capacity, port_limit, connection_limit }, port_limit, seed, 600)
+  compare(
+    Config { ..either_village(), capacity, port_limit, connection_limit },
+    port_limit,
+    seed,
+    600,
+  )
 }
 
 test "tables with far more ports than room agree with the list" (
@@ -269,7 +297,7 @@ test "tables with far more ports than room agree with the list" (
   public_addresses = random_addresses(edit rng, 3)
   ports = PortRange { first: 1, last: u16(rng.between(11, 200)) }
   compare(
-    Config { ..village(), capacity, public_addresses, ports, port_limit },
+    Config { ..either_village(), capacity, public_addresses, ports, port_limit },
     port_limit,
     seed,
     600,
@@ -280,7 +308,7 @@ test "tables with far more ports than room agree with the list" (
 test "tables with many public addresses agree with the list" (seed: u64) {
   var rng = random.new(seed)
   config = Config {
-    ..village(),
+    ..either_village(),
     capacity: each(40, 600),
     subscriber_count: 200,
     public_addresses: random_addresses(edit rng, 150),
@@ -298,7 +326,7 @@ test "tables agree with the list however finely the clock moves, and however lat
   // The clock soon crosses a power of two, where a time that's kept in too few bits would wrap.
   start = 1us * (1 << rng.between(10, 56)) - step * 20
   config = Config {
-    ..village(),
+    ..either_village(),
     ports: PortRange { first: 1, last: each(u16(4), 200) },
     tcp_timeout: step * 10 + 1us * rng.between(-1, 1),
     udp_timeout: step * 4 + 1us * rng.between(-1, 1),
@@ -309,12 +337,12 @@ test "tables agree with the list however finely the clock moves, and however lat
 }
 
 test "with fair shares, nobody is refused because of a neighbor" (seed: u64) {
-  refusals = compare(Config { ..village(), capacity: 8 }, 2, seed, 600)
+  refusals = compare(Config { ..either_village(), capacity: 8 }, 2, seed, 600)
   expect not refusals.has(:no_free_port) and not refusals.has(:table_full)
 }
 
 test "a batch may be empty, or end anywhere in a burst" {
-  compare(village(), 2, 1, each(0..70) + each(0, 230))
+  compare(either_village(), 2, 1, each(0..70) + each(0, 230))
 }
 
 test "a crowded table agrees with the list through a long run" {
@@ -334,9 +362,26 @@ test "a crowded table agrees with the list through a long run" {
     == Set.of(Refusal.all.filter(why => why != :too_many_connections))
 }
 
-test "a table whose sweeps keep falling behind agrees with the list through a long run" {
+// Its sockets have many peers, so a port's connections expire and are closed in every order.
+test "a crowded table of sockets agrees with the list through a long run" {
   config = Config {
     ..village(),
+    capacity: 70,
+    subscriber_count: 6,
+    ports: PortRange { first: 62, last: 68 },
+    port_limit: 5,
+    connection_limit: 14,
+    tcp_timeout: 45s,
+    udp_timeout: 20s,
+    one_port_per_socket: true,
+  }
+
+  expect compare(config, 5, each(u64(1), 2), 20_000) == Set.of(Refusal.all)
+}
+
+test "a table whose sweeps keep falling behind agrees with the list through a long run" {
+  config = Config {
+    ..either_village(),
     capacity: 150,
     subscriber_count: 8,
     ports: PortRange { first: 1, last: each(u16(75), 5000) },

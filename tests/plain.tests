@@ -1,6 +1,6 @@
 // The plain version of the table, which fixes every answer, down to which port is picked and which
 // expired connection goes first. It shares no code with the table.
-import conntable { Config, Connection, Event, Ipv4, Outcome, Packet, Protocol, Refusal }
+import conntable { Config, Connection, Endpoint, Event, Ipv4, Outcome, Packet, Protocol, Refusal }
 import siphash
 
 data Stored { connection: Connection, last_used: Duration }
@@ -57,6 +57,14 @@ fn is_on(connection: Connection, address: Ipv4, protocol: Protocol) -> Bool {
   connection.public.address == address and connection.protocol == protocol
 }
 
+fn is_from(connection: Connection, packet: Packet) -> Bool {
+  connection.protocol == packet.protocol and connection.inside == packet.source
+}
+
+fn port_of(connection: Connection) -> (Protocol, Endpoint) {
+  (connection.protocol, connection.public)
+}
+
 fn PlainTable.is_live(self, stored: Stored) -> Bool {
   is_tcp = stored.connection.protocol == :tcp
   @now - stored.last_used < if is_tcp { @config.tcp_timeout } else { @config.udp_timeout }
@@ -70,6 +78,22 @@ fn PlainTable.remove_first_expired(edit self, is_wanted: fn(Connection) -> Bool)
   found = @stored.find_where(stored => is_wanted(stored.connection) and not @is_live(stored))
   _ = @stored.remove(found else return false)
   true
+}
+
+// Frees the longest idle port that has no live connection, by removing all that it has.
+fn PlainTable.free_first_expired(edit self, is_wanted: fn(Connection) -> Bool) -> Bool {
+  for at in 0..@stored.size {
+    stored = @stored[at]
+    port = port_of(stored.connection)
+    if is_wanted(stored.connection)
+        and not @is_live(stored)
+        and not @stored[at + 1..].any(later => port_of(later.connection) == port) {
+      @stored.retain(other => port_of(other.connection) != port)
+      return true
+    }
+  }
+
+  false
 }
 
 fn PlainTable.use(edit self, at: Int) -> Connection {
@@ -101,7 +125,18 @@ fn PlainTable.open(edit self, packet: Packet) fails Refusal {
   if not 0 <= number < @config.subscriber_count { fail :not_a_subscriber }
   address = @config.public_addresses[number % @config.public_addresses.size]
 
-  if @stored_by(inside.address).size == @port_limit and not @remove_expired_of(inside.address) {
+  var held: Endpoint? = none
+  if @config.one_port_per_socket {
+    _ = @free_first_expired(own => is_from(own, packet))
+    held = @stored.first_where(stored => is_from(stored.connection, packet))?.connection.public
+  }
+
+  if held is none
+      and @ports_held_by(inside.address).size == @port_limit
+      and not @free_first_expired(
+        own => own.inside.address == inside.address and own.protocol == :tcp
+      )
+      and not @free_first_expired(own => own.inside.address == inside.address) {
     fail :subscriber_at_limit
   }
 
@@ -110,14 +145,15 @@ fn PlainTable.open(edit self, packet: Packet) fails Refusal {
     fail :too_many_connections
   }
 
-  if @ports_taken(address, protocol).size > @config.ports.last - @config.ports.first
-      and not @remove_first_expired(other => is_on(other, address, protocol)) {
+  if held is none
+      and @ports_taken(address, protocol).size > @config.ports.last - @config.ports.first
+      and not @free_first_expired(other => is_on(other, address, protocol)) {
     fail :no_free_port
   }
 
   if @stored.size == @config.capacity and @sweep(1) == 0 { fail :table_full }
 
-  public = address.at(@pick_port(packet, @ports_taken(address, protocol)))
+  public = held else address.at(@pick_port(packet, @ports_taken(address, protocol)))
   @stored.push(Stored {
     connection: Connection { protocol, inside, public, remote },
     last_used: @now,
@@ -133,14 +169,20 @@ fn PlainTable.remove_expired_of(edit self, subscriber: Ipv4) -> Bool {
     or @remove_first_expired(own => own.inside.address == subscriber)
 }
 
-fn PlainTable.ports_taken(self, address: Ipv4, protocol: Protocol) -> List<u16> {
-  @stored
-    .filter(stored => is_on(stored.connection, address, protocol))
-    .map(stored => stored.connection.public.port)
+fn PlainTable.ports_held_by(self, subscriber: Ipv4) -> Set<(Protocol, Endpoint)> {
+  Set.of(@stored_by(subscriber).map(stored => port_of(stored.connection)))
+}
+
+fn PlainTable.ports_taken(self, address: Ipv4, protocol: Protocol) -> Set<u16> {
+  Set.of(
+    @stored
+      .filter(stored => is_on(stored.connection, address, protocol))
+      .map(stored => stored.connection.public.port)
+  )
 }
 
 // Tries 16 keyed ports, and then every port from the multiple of 64 below the 17th.
-fn PlainTable.pick_port(self, packet: Packet, taken: [u16]) -> u16 {
+fn PlainTable.pick_port(self, packet: Packet, taken: Set<u16>) -> u16 {
   Packet { protocol, source, destination } = packet
   addresses = (u64(u32(source.address)) << 32) | u64(u32(destination.address))
   ports = (u64(source.port) << 32) | (u64(destination.port) << 16)

@@ -91,6 +91,7 @@ test "the most extreme settings and headers cause no panic" {
   forever = Duration.from_seconds(Int.max_value())
   timeout = each(1us, forever)
   (capacity, port_limit) = each((1, 1 << 30), (1 << 30, 1))
+  one_port_per_socket = each(false, true)
   var table = table_for(Config {
     capacity,
     first_subscriber: address,
@@ -100,6 +101,8 @@ test "the most extreme settings and headers cause no panic" {
     port_limit,
     tcp_timeout: timeout,
     udp_timeout: timeout,
+    connection_limit: if one_port_per_socket { 1 } else { none },
+    one_port_per_socket,
   })
 
   packet = Packet {
