@@ -93,6 +93,8 @@ bench/stalls.stet times each event while about 200,000 connections open, send an
 ## Memory
 A table takes at most 127 bytes for each connection of the capacity, 24 for each subscriber, 55 KB for each public address and 10 KB besides. If there are more than three outside keys (protocols × addresses × ports) for each connection of the capacity, a connection takes at most 88 bytes. The evening's table takes 22.6 MB.
 
+With `one_port_per_socket`, a table takes at most 120 bytes for each connection of the capacity, 151 for each port that can be held at once, 48 for each subscriber, 55 KB for each public address and 15 KB besides. The ports that can be held at once are the least of the capacity, subscribers × `port_limit`, and protocols × addresses × ports.
+
 ## How it works
 - **Inward.** Each connection is one 32-byte entry, stored in its bucket of the inward hash array. If there are at most three possible outside keys for each connection that the table can hold, as in the evening, each key gets a slot of its own and the hash is perfect. Otherwise the hash is keyed, and a full bucket spills into the next.
 - **Outward.** A second bucketed hash array leads from a subscriber's packet to that entry.

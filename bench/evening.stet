@@ -2,6 +2,7 @@
 // outcomes too, which no tuning should change.
 import conntable { Event, Table }
 import random
+import system { Setting }
 import ./evening_load { Load, provider, secret }
 import ./tally { Tally }
 
@@ -26,7 +27,7 @@ fn in_batches(edit table: Table, events: [Event]) -> Tally {
 fn measure(label: Str, load: Load, rounds: Int, play: fn(edit Table, [Event]) -> Tally) {
   var times = List<Duration>()
   for round in 0..rounds {
-    var table = Table.new(provider(), secret)
+    var table = Table.new(load.config, secret)
     _ = play(edit table, load.warm_up)
     at_first = table.stored_count()
     start = Clock.monotonic()
@@ -45,8 +46,8 @@ fn measure(label: Str, load: Load, rounds: Int, play: fn(edit Table, [Event]) ->
 
 type Amount = Int where it >= 1
 
-fn minutes_and_rounds() -> (Amount, Amount)? {
-  match Env.args() {
+fn minutes_and_rounds(args: [Setting]) -> (Amount, Amount)? {
+  match args {
     [] => (30, 5)
     [minutes, rounds] => (try Amount.of(try minutes.to_int()), try Amount.of(try rounds.to_int()))
     else => none
@@ -54,12 +55,14 @@ fn minutes_and_rounds() -> (Amount, Amount)? {
 }
 
 fn main() -> u8 {
-  (minutes, rounds) = minutes_and_rounds() else {
-    Log.line("usage: evening [MINUTES ROUNDS]")
+  args = Env.args()
+  one_port_per_socket = args is ["--one-port-per-socket", ..]
+  (minutes, rounds) = minutes_and_rounds(args[Int(one_port_per_socket)..]) else {
+    Log.line("usage: evening [--one-port-per-socket] [MINUTES ROUNDS]")
     return 2
   }
 
-  load = Load.new(1m * minutes)
+  load = Load.new(provider(one_port_per_socket), 1m * minutes)
   Console.print("{load.evening.size} events")
   measure("apply", load, rounds, one_by_one)
   measure("apply_all", load, rounds, in_batches)

@@ -19,26 +19,27 @@ const busy_count = 15_000
 const active_tcp_count = 50_000
 const active_udp_count = 22_000
 
-pub fn provider() -> Config {
+pub fn provider(one_port_per_socket: Bool) -> Config {
   Config {
     capacity: 300_000,
     first_subscriber: Ipv4(first_household),
     subscriber_count: households,
     public_addresses: List.filled_by(4, n => Ipv4.from_octets(203, 0, 113, u8(1 + n))),
+    one_port_per_socket,
   }
 }
 
 // The warm-up brings an empty table to the state in which the evening finds it.
-pub data Load { warm_up: List<Event>, evening: List<Event> }
+pub data Load { config: Config, warm_up: List<Event>, evening: List<Event> }
 
-pub fn Load.new(length: Duration) -> Load {
-  var traffic = Traffic { table: Table.new(provider(), secret), rng: random.new(1) }
+pub fn Load.new(config: Config, length: Duration) -> Load {
+  var traffic = Traffic { table: Table.new(config, secret), rng: random.new(1) }
   for _ in 0..active_tcp_count { traffic.open(:tcp) }
   for _ in 0..active_udp_count { traffic.open(:udp) }
-  traffic.run_for(provider().udp_timeout)
+  traffic.run_for(config.udp_timeout)
   warm_up = replace(edit traffic.events, [])
   traffic.run_for(length)
-  Load { warm_up, evening: take traffic.events }
+  Load { config, warm_up, evening: take traffic.events }
 }
 
 type Flow { outgoing: Packet, incoming: Packet }

@@ -1,6 +1,6 @@
 // Times every event while a crowd of connections opens together and comes due together, as after a
 // power cut. It fails if any one event holds up the rest.
-import conntable { Config, Event, Ipv4, Outcome, Packet, Protocol }
+import conntable { Config, Event, Ipv4, Outcome, Packet, PortRange, Protocol }
 import ./stopwatch { Stopwatch, has_no_stall }
 import ./storm
 
@@ -69,7 +69,62 @@ fn refusal_when_full(edit watch: Stopwatch) {
   send(edit watch, packet_from(0, 0, :tcp))
 }
 
-fn main() -> u8 {
+// Each household has one socket, and there's a port for all but the last.
+fn one_port_short(port_count: Size) -> Config {
+  Config {
+    ..provider(1),
+    subscriber_count: port_count + 1,
+    ports: PortRange { first: 1024, last: u16(1023 + port_count) },
+    port_limit: 1,
+    one_port_per_socket: true,
+  }
+}
+
+fn packet_to_peer(household: Int, peer: Int) -> Packet {
+  Packet {
+    ..packet_from(household, 6881, :udp),
+    destination: Ipv4(u32(0x0b00_0000 + peer)).at(6881),
+  }
+}
+
+fn sockets_send(edit watch: Stopwatch, time: Duration, peer_count: Int) {
+  watch.apply(:tick(time, 0))
+  for peer in 0..peer_count {
+    for household in 0..watch.table.config.ports.count() {
+      send(edit watch, packet_to_peer(household, peer))
+    }
+  }
+}
+
+fn last_port_expires(edit watch: Stopwatch, peer_count: Int) {
+  sockets_send(edit watch, 0s, peer_count)
+  newcomer = packet_to_peer(watch.table.config.subscriber_count - 1, 0)
+  watch.apply(:tick(299s, 0))
+  check(edit watch, :outward(newcomer), :refused(:no_free_port))
+  watch.apply(:tick(300s, 0))
+  send(edit watch, newcomer)
+  check(edit watch, :tick(300s, dose), :swept(dose))
+}
+
+// Most connections have expired, but every port has a live one until that's closed.
+fn last_port_is_closed(edit watch: Stopwatch, peer_count: Int) {
+  sockets_send(edit watch, 0s, peer_count)
+  sockets_send(edit watch, 200s, 1)
+  last = watch.table.config.subscriber_count - 1
+  watch.apply(:tick(300s, 0))
+  check(edit watch, :outward(packet_to_peer(last, 0)), :refused(:no_free_port))
+  watch.apply(:close(packet_to_peer(last / 2, 0)))
+  send(edit watch, packet_to_peer(last, 0))
+}
+
+// A sweep's work mustn't grow even with the connection limit.
+fn one_socket_is_swept(edit watch: Stopwatch) {
+  sockets_send(edit watch, 0s, crowd_size)
+  for peer in reverse crowd_size / 2..crowd_size { watch.apply(:close(packet_to_peer(0, peer))) }
+  while watch.table.stored_count() > 0 { check(edit watch, :tick(300s, dose), :swept(dose)) }
+}
+
+fn play_defaults() -> List<Bool> {
   var verdicts = List<Bool>()
 
   // With 16 addresses the pools share the inward array, and with 4 its hash is perfect.
@@ -88,6 +143,59 @@ fn main() -> u8 {
         (edit watch) => storm.play(edit watch, seed),
       )
     )
+  }
+
+  verdicts
+}
+
+fn play_sockets() -> List<Bool> {
+  var verdicts = List<Bool>()
+  for (port_count, peer_count) in [(600, 400), (64_512, 4)] {
+    config = one_port_short(port_count)
+    verdicts.push(
+      has_no_stall(
+        "one of {port_count} ports expires",
+        config,
+        (edit watch) => last_port_expires(edit watch, peer_count),
+      )
+    )
+    verdicts.push(
+      has_no_stall(
+        "one of {port_count} ports is closed",
+        config,
+        (edit watch) => last_port_is_closed(edit watch, peer_count),
+      )
+    )
+  }
+
+  verdicts.push(
+    has_no_stall(
+      "one socket is swept",
+      Config { ..one_port_short(1), connection_limit: crowd_size },
+      one_socket_is_swept,
+    )
+  )
+  for seed in u64(1)..=storm_count {
+    verdicts.push(
+      has_no_stall(
+        "storm {seed} of sockets",
+        storm.socket_settings(seed),
+        (edit watch) => storm.play(edit watch, seed),
+      )
+    )
+  }
+
+  verdicts
+}
+
+fn main() -> u8 {
+  verdicts = match Env.args() {
+    [] => play_defaults()
+    ["--one-port-per-socket"] => play_sockets()
+    else => {
+      Log.line("usage: stalls [--one-port-per-socket]")
+      return 2
+    }
   }
 
   if verdicts.has(false) { 1 } else { 0 }

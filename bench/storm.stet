@@ -1,12 +1,13 @@
 // Draws a story of waves, in each of which very many connections do the same thing at one time.
 // Between the waves the clock jumps, and the sweeping never keeps up.
-import conntable { Config, Event, Ipv4, Packet, Protocol }
+import conntable { Config, Event, Ipv4, Packet, PortRange, Protocol }
 import random { Rng }
 import ./stopwatch { Stopwatch }
 
 const wave_count = 14
 const largest_wave = 200_000
 const dose = 16
+const socket_count = 8
 
 // The limit is over the fair share, so that an address or the table can run out too.
 pub fn settings(seed: u64) -> Config {
@@ -18,6 +19,18 @@ pub fn settings(seed: u64) -> Config {
     public_addresses: List.filled_by(1 << rng.below(5), n => Ipv4(u32(1 + n))),
     port_limit: rng.between(300, 500),
     tcp_timeout: 5m * rng.between(1, 3),
+  }
+}
+
+// The same with one port for each socket, where it takes fewer ports to run out.
+pub fn socket_settings(seed: u64) -> Config {
+  var rng = random.new(seed)
+  Config {
+    ..settings(seed),
+    ports: PortRange { first: 1024, last: u16(1024 + (64 << rng.below(8))) },
+    port_limit: rng.between(socket_count, 2 * socket_count),
+    connection_limit: rng.between(300, 500),
+    one_port_per_socket: true,
   }
 }
 
@@ -55,10 +68,11 @@ data Flow { outgoing: Packet, incoming: Packet }
 
 // `udp_share` is out of 2.
 fn open(edit watch: Stopwatch, edit flows: List<Flow>, edit rng: Rng, udp_share: Int) {
-  Config { first_subscriber, subscriber_count, .. } = watch.table.config
+  Config { first_subscriber, subscriber_count, one_port_per_socket, .. } = watch.table.config
+  port = if one_port_per_socket { 5000 + rng.below(socket_count) } else { 5000 }
   outgoing = Packet {
     protocol: if rng.below(2) < udp_share { :udp } else { :tcp },
-    source: Ipv4(u32(first_subscriber) + u32(rng.below(subscriber_count))).at(5000),
+    source: Ipv4(u32(first_subscriber) + u32(rng.below(subscriber_count))).at(u16(port)),
     destination: Ipv4(u32.wrap(rng.next())).at(443),
   }
 

@@ -8,3 +8,9 @@ tmp/evening 2 1 > tmp/evening.txt
 cat tmp/evening.txt
 tally='Tally { checksum: 10606797705018414705, at_limit: 1787, closed: 32171, swept: 33369 }, from 153789 stored to 153313'
 [ "$(grep -cxF "$tally" tmp/evening.txt)" = 2 ]
+
+# The same with one port for each socket.
+tmp/evening --one-port-per-socket 2 1 > tmp/evening.txt
+cat tmp/evening.txt
+tally='Tally { checksum: 5011571039303218596, at_limit: 1768, closed: 32199, swept: 33421 }, from 153717 stored to 153210'
+[ "$(grep -cxF "$tally" tmp/evening.txt)" = 2 ]

@@ -11,17 +11,38 @@ const per_subscriber = 24
 const per_address_kb = 55
 const base_kb = 10
 
+// With one port for each socket.
+const sockets_per_connection = 120
+const sockets_per_port = 151
+const sockets_per_subscriber = 48
+const sockets_base_kb = 15
+
 test "these figures are the README's" {
   expect readme.contains(
     "at most {per_connection} bytes for each connection of the capacity, {per_subscriber} for each "
       + "subscriber, {per_address_kb} KB for each public address and {base_kb} KB besides"
   )
   expect readme.contains("a connection takes at most {per_connection_if_sparse} bytes")
+  expect readme.contains(
+    "at most {sockets_per_connection} bytes for each connection of the capacity, {sockets_per_port} for each "
+      + "port that can be held at once, {sockets_per_subscriber} for each subscriber, {per_address_kb} KB for each "
+      + "public address and {sockets_base_kb} KB besides"
+  )
 }
 
 fn key_count(config: Config) -> Int { 2 * config.public_addresses.size * config.ports.count() }
 
+fn promised_with_sockets(config: Config) -> Int {
+  port_limit = config.port_limit else config.fair_share()
+  most_held = min(min(config.capacity, config.subscriber_count * port_limit), key_count(config))
+  config.capacity * sockets_per_connection
+    + most_held * sockets_per_port
+    + config.subscriber_count * sockets_per_subscriber
+    + (config.public_addresses.size * per_address_kb + sockets_base_kb) * 1000
+}
+
 fn promised(config: Config) -> Int {
+  if config.one_port_per_socket { return promised_with_sockets(config) }
   is_sparse = key_count(config) > 3 * config.capacity
   config.capacity * (if is_sparse { per_connection_if_sparse } else { per_connection })
     + config.subscriber_count * per_subscriber
@@ -34,13 +55,19 @@ fn allocated(config: Config) -> Int {
 }
 
 test "a provider's table takes no more than the README says, in either layout" {
-  config = provider(each(16, 4))
+  config = Config { ..provider(each(16, 4)), one_port_per_socket: each(false, true) }
   expect allocated(config) <= promised(config)
 }
 
 test "nor does a table on either side of the capacity where the layout changes" {
   capacity = key_count(provider(2)) / 3 + each(-1, 0)
-  config = Config { ..provider(2), capacity, port_limit: 1000 }
+  config = Config {
+    ..provider(2),
+    capacity,
+    port_limit: 1000,
+    one_port_per_socket: each(false, true),
+  }
+
   expect allocated(config) <= promised(config)
 }
 
@@ -53,6 +80,8 @@ test "nor does a table of any other shape" (seed: u64) {
     public_addresses: List.filled_by(rng.between(1, 1 << rng.below(8)), n => Ipv4(u32(1 + n))),
     ports: PortRange { first: u16(65_536 - rng.between(1, 1 << rng.below(16))), last: 65_535 },
     port_limit: rng.between(1, 1 << rng.below(31)),
+    connection_limit: each(none, rng.between(1, 1 << rng.below(31))),
+    one_port_per_socket: each(false, true),
   }
 
   expect allocated(config) <= promised(config)
