@@ -224,6 +224,8 @@ pub proof fn limits_are_kept(table: Table, inside: Ipv4) {
     or table.snapshot().port_count(own) == table.snapshot().live_count(own)
   claim table.snapshot().live_count(:everyone) <= table.stored_count() <= table.config.capacity
 
+  limits_hold(table, table.config.number_of(inside))
+  ports_are_connections(table, own)
   held_are_stored(table, own)
   live_are_stored(table, own)
   live_are_stored(table, :everyone)

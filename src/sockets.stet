@@ -170,13 +170,28 @@ internal fn Sockets.remove(
     or @holders.has_removed(old @holders, (old self).holder_of(slot))
 
   holder = holder_for(@holders, entries.connection(slot))
+  prove @by_holder.members[slot] == holder
   @by_holder.remove(holder, slot)
   @by_pool.remove(pool, slot)
   entries.remove(slot)
   if @by_holder.back(holder) is some(newest) {
     // If that was the newest, the socket now expires sooner, or has expired already.
     use = entries.slots[newest].last_use
+    prove entries.uses[newest] == use and every other in 0..entries.uses.size {
+      if @by_holder.members[other] == holder { entries.turn_of(other) <= use.turn }
+    }
+
     if use != @holders.slots[holder].last_use { ports.restamp(edit @holders, pool, holder, use) }
+    prove @holders.uses == (old @holders.uses).with_item_at(holder, use)
+    proof stamp_goes_back(
+      old @holders.uses,
+      @newest,
+      old @by_holder.members,
+      old entries.uses,
+      slot,
+      holder,
+      newest,
+    )
     @newest = proof_only(@newest.with_item_at(holder, newest))
   } else {
     @roster.remove(subscriber, @holders.connection(holder), holder)
@@ -285,4 +300,34 @@ spec fn are_stamped(stamps: [Use?], newest: [Int], members: [u32?], uses: [Use?]
         holder < stamps.size and stamps[holder] is some(stamp) and use.turn <= stamp.turn
       }
     }
+}
+
+// Once a connection has gone, its holder can take the stamp of the newest that's left.
+proof fn stamp_goes_back(
+  stamps: [Use?],
+  newest: [Int],
+  members: [u32?],
+  uses: [Use?],
+  gone: Int,
+  holder: Slot,
+  left: Int,
+) {
+  require are_stamped(stamps, newest, members, uses),
+    holder < stamps.size,
+    members.size == uses.size
+  require 0 <= gone < uses.size, 0 <= left < uses.size, left != gone
+  require members[gone] == holder, members[left] == holder
+  require uses[left] is some(stamp) and every slot in 0..uses.size {
+    if slot != gone and members[slot] == holder and uses[slot] is some(use) {
+      use.turn <= stamp.turn
+    }
+  }
+
+  claim newest.size == stamps.size
+    and are_stamped(
+      stamps.with_item_at(holder, uses[left]),
+      newest.with_item_at(holder, left),
+      members.with_item_at(gone, none),
+      uses.with_item_at(gone, none),
+    )
 }

@@ -5,12 +5,12 @@ part rules, invariants
 import ./age_tree { Use, nothing }
 import ./burst { Burst, burst_size, lookahead }
 import ./config { Config, ConfigError }
-import ./entries { Entries }
+import ./entries { Entries, have_distinct_keys }
 import ./groups { Group, fewer_pass, one_slot_changes_counts, stored_in }
 import ./hash_index { Slot }
 import ./hashes { BucketHasher, Secret, port_hash }
 import ./layout { OutsideKey, home_is_exclusive }
-import ./packets { Connection, Event, Ipv4, Packet, Protocol, protocol_count }
+import ./packets { Connection, Event, Ipv4, Packet, Protocol, nowhere, protocol_count }
 import ./ports { Ports }
 import ./roster { Roster, Subscriber }
 import ./sockets { Sockets, without_remote }
@@ -515,7 +515,7 @@ inline fn Table.keep_alive(edit self, slot: Int, protocol: Protocol) -> ignorabl
   if @entries.slots[slot].is_oldest() or @sockets is not none {
     @renew(u32(slot))
   } else {
-    next = @next_use()
+    next = next_use(edit @turn_count, edit @times, @now)
     @ports.stamp_unmarked(edit @entries, slot, next)
     @leases =
       proof_only(@leases.with_item_at(slot, new_lease(@config, @entries.connections[slot], @now)))
@@ -533,7 +533,7 @@ fn Table.renew(edit self, slot: Slot) {
   connection = @entries.connection(slot)
   (_, pool) = @owner_and_pool_of(connection)
   spec leases = @leases_renewing(slot)
-  use = @next_use()
+  use = next_use(edit @turn_count, edit @times, @now)
   if edit @sockets is some(sockets) {
     sockets.renew(edit @ports, edit @entries, pool, slot, use)
   } else {
@@ -543,13 +543,13 @@ fn Table.renew(edit self, slot: Slot) {
   @leases = proof_only(leases)
 }
 
-inline fn Table.next_use(edit self) -> Use {
-  claim result.micros == @now.micros() and result.turn == old @times.size < nothing.turn
-  claim @times == old @times + [result.micros]
+inline fn next_use(edit turn_count: Int, edit times: ProofOnly<List<Int>>, now: Duration) -> Use {
+  claim result.micros == now.micros() and result.turn == old turn_count < nothing.turn
+  claim turn_count == old turn_count + 1 and times == old times + [result.micros]
 
-  use = Use { micros: @now.micros(), turn: @turn_count }
-  @turn_count += 1
-  @times = proof_only(@times + [use.micros])
+  use = Use { micros: now.micros(), turn: turn_count }
+  turn_count += 1
+  times = proof_only(times + [use.micros])
   use
 }
 
@@ -594,8 +594,11 @@ inline fn Table.store(edit self, packet: Packet, subscriber: Subscriber, pool: u
     and connection.outgoing() == packet
     and @leases == (old @leases).with_item_at(result, new_lease(@config, connection, @now))
 
-  use = @next_use()
+  proof socket_is_held(self, packet)
   spec before = @entries.connections
+  spec holders_before = @holders().connections
+  spec needs_port = @sockets is none or not @holders().has_sender_of(without_remote(packet))
+  use = next_use(edit @turn_count, edit @times, @now)
   hash = port_hash(@secret, packet)
   slot = if edit @sockets is some(sockets) {
     sockets.open(edit @ports, edit @entries, subscriber, pool, packet, hash, use)
@@ -604,7 +607,13 @@ inline fn Table.store(edit self, packet: Packet, subscriber: Subscriber, pool: u
   }
 
   connection = @entries.connection(slot)
-  proof one_slot_changes_counts(before, @config, slot, connection)
+  proof one_more_is_within(@connection_limit, before, @entries.connections, @config, slot)
+  proof if needs_port {
+    holder = if @sockets is some(sockets) { sockets.holder_of(slot) } else { slot }
+    holders = holders_of(@sockets, @entries).connections
+    one_more_is_within(@port_limit, holders_before, holders, @config, holder)
+  }
+
   @roster.add(subscriber, connection, slot)
   @leases = proof_only(@leases.with_item_at(slot, new_lease(@config, connection, @now)))
   slot
@@ -615,6 +624,7 @@ inline fn Table.keep_port(edit self, packet: Packet) -> Bool {
   claim result == (old self).snapshot().holds_a_port(packet)
   claim @leases == old @leases and @has_added_none(old self)
 
+  proof socket_is_held(self, packet)
   holder = @sockets?.find(packet) else return false
   not @free_port_if_expired(holder)
 }
@@ -657,6 +667,7 @@ inline fn Table.find_port_for(edit self, subscriber: Subscriber) -> Bool {
   claim result == (@snapshot().port_count(own) < @port_limit)
   claim if result { @holder_count_in(own) < @port_limit }
 
+  proof limits_hold(self, u32(subscriber))
   proof held_are_stored(self, own)
   if @holder_roster().count_of(subscriber) < @port_limit { return true }
   holder =
@@ -672,6 +683,7 @@ inline fn Table.find_room_for(edit self, subscriber: Subscriber) -> Bool {
   claim result == (@snapshot().live_count(own) < @connection_limit)
   claim if result { @stored_count_in(own) < @connection_limit }
 
+  proof limits_hold(self, u32(subscriber))
   proof live_are_stored(self, own)
   has_room = @roster.count_of(subscriber) < @connection_limit or @remove_one_expired_of(subscriber)
   proof live_are_stored(self, own)
@@ -715,6 +727,7 @@ fn Table.free_port_if_expired(edit self, holder: Slot) -> Bool {
 inline fn Table.has_port_expired(self, holder: Slot) -> Bool {
   claim if @holders().stores(holder) { result == not @is_held(holder) }
 
+  proof held_until_stamp_expires(self, holder)
   entry = @holders().slots[holder]
   @is_too_old(entry.last_use, entry.protocol())
 }
