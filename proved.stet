@@ -1,7 +1,7 @@
 // The spec's promises, in terms of the public calls alone. These claims don't use the words of
 // src/rules.stet, so they don't share its mistakes. This file is only here for its proofs.
 import ./conntable { Event, Packet, Table }
-import ./src/table { events_spare_others, lookups_follow_leases }
+import ./src/table { events_spare_others, lookups_follow_leases, ports_follow_sockets }
 
 // Whichever lookup finds a connection, the other one finds it too.
 pub proof fn lookups_agree(table: Table, packet: Packet) {
@@ -32,6 +32,12 @@ pub proof fn each_socket_has_one_port(table: Table, first: Packet, second: Packe
       and table.find_outward(first) is some(one)
       and table.find_outward(second) is some(other) {
     (first.source == second.source) == (one.public == other.public)
+  }
+
+  lookups_follow_leases(table, first)
+  lookups_follow_leases(table, second)
+  if table.find_outward(first) is some(one) and table.find_outward(second) is some(other) {
+    ports_follow_sockets(table, one, other)
   }
 }
 

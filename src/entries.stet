@@ -102,6 +102,12 @@ pub inline fn Entries.public_address_of(self, subscriber: Ipv4) -> Ipv4 {
   @public_addresses[Int(u32(subscriber)) - u32(@first_subscriber)]
 }
 
+pub inline fn Entries.last_use(self, slot: Slot) -> Use {
+  claim @has_slot(slot) and (@uses[slot] is none or @uses[slot] == result)
+
+  @slots[slot].last_use
+}
+
 internal inline fn Entries.set_last_use(edit self, slot: Int, use: Use) {
   proved require @has_slot(slot) and @uses[slot] is not none
 

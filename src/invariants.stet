@@ -500,6 +500,26 @@ pub proof fn lookups_follow_leases(table: Table, packet: Packet) {
   finds_the_one(table, :inward, packet)
 }
 
+// With the setting on, two live connections share a port just when they share a socket. It's for
+// proved.stet.
+pub proof fn ports_follow_sockets(table: Table, one: Connection, other: Connection) {
+  claim if table.config.one_port_per_socket
+      and table.snapshot().is_live(one)
+      and table.snapshot().is_live(other)
+      and one.protocol == other.protocol {
+    (one.inside == other.inside) == (one.public == other.public)
+  }
+
+  socket_is_stored(table, one)
+  socket_is_stored(table, other)
+}
+
+proof fn socket_is_stored(table: Table, connection: Connection) {
+  claim if table.config.one_port_per_socket and table.snapshot().is_live(connection) {
+    table.holders().connections.has(Connection { ..connection, remote: nowhere })
+  }
+}
+
 spec fn is_found_by_lease(table: Snapshot, direction: Direction, packet: Packet) -> Bool {
   found = find_in(table.leases, direction, packet)
   (if found is some(lease) {

@@ -170,33 +170,26 @@ internal fn Sockets.remove(
     or @holders.has_removed(old @holders, (old self).holder_of(slot))
 
   holder = holder_for(@holders, entries.connection(slot))
-  prove @by_holder.members[slot] == holder
+  prove @by_holder.members[slot] == holder and @holders.stores(holder)
+  prove @by_holder.members.size == entries.uses.size and every other in 0..entries.uses.size {
+    @by_holder.members[other] is none or entries.uses[other] is not none
+  }
+
   @by_holder.remove(holder, slot)
   @by_pool.remove(pool, slot)
-  entries.remove(slot)
   if @by_holder.back(holder) is some(newest) {
     // If that was the newest, the socket now expires sooner, or has expired already.
-    use = entries.slots[newest].last_use
-    prove entries.uses[newest] == use and every other in 0..entries.uses.size {
-      if @by_holder.members[other] == holder { entries.turn_of(other) <= use.turn }
-    }
-
-    if use != @holders.slots[holder].last_use { ports.restamp(edit @holders, pool, holder, use) }
+    use = entries.last_use(newest)
+    if use != @holders.last_use(holder) { ports.restamp(edit @holders, pool, holder, use) }
     prove @holders.uses == (old @holders.uses).with_item_at(holder, use)
-    proof stamp_goes_back(
-      old @holders.uses,
-      @newest,
-      old @by_holder.members,
-      old entries.uses,
-      slot,
-      holder,
-      newest,
-    )
+    proof stamp_goes_back(old self, entries.uses, slot, holder, newest)
     @newest = proof_only(@newest.with_item_at(holder, newest))
   } else {
     @roster.remove(subscriber, @holders.connection(holder), holder)
     ports.take_back(edit @holders, pool, holder)
   }
+
+  entries.remove(slot)
 }
 
 inline fn holder_for(holders: Entries, connection: Connection) -> Slot {
@@ -303,30 +296,22 @@ spec fn are_stamped(stamps: [Use?], newest: [Int], members: [u32?], uses: [Use?]
 }
 
 // Once a connection has gone, its holder can take the stamp of the newest that's left.
-proof fn stamp_goes_back(
-  stamps: [Use?],
-  newest: [Int],
-  members: [u32?],
-  uses: [Use?],
-  gone: Int,
-  holder: Slot,
-  left: Int,
-) {
-  require are_stamped(stamps, newest, members, uses),
-    holder < stamps.size,
-    members.size == uses.size
-  require 0 <= gone < uses.size, 0 <= left < uses.size, left != gone
-  require members[gone] == holder, members[left] == holder
-  require uses[left] is some(stamp) and every slot in 0..uses.size {
-    if slot != gone and members[slot] == holder and uses[slot] is some(use) {
-      use.turn <= stamp.turn
-    }
+proof fn stamp_goes_back(before: Sockets, uses: [Use?], gone: Int, holder: Slot, left: Int) {
+  spec members = before.by_holder.members
+  spec ranks = before.by_holder.ranks
+
+  require are_stamped(before.holders.uses, before.newest, members, uses), are_ranked(ranks, uses)
+  require members.size == uses.size, 0 <= gone < uses.size, 0 <= left < uses.size, left != gone
+  require members[gone] == holder, members[left] == holder, uses[left] is not none
+  require every slot in 0..uses.size {
+    if slot != gone and members[slot] == holder { ranks[slot].value <= ranks[left].value }
   }
 
-  claim newest.size == stamps.size
+  claim holder < before.holders.uses.size
+    and holder < before.newest.size
     and are_stamped(
-      stamps.with_item_at(holder, uses[left]),
-      newest.with_item_at(holder, left),
+      before.holders.uses.with_item_at(holder, uses[left]),
+      before.newest.with_item_at(holder, left),
       members.with_item_at(gone, none),
       uses.with_item_at(gone, none),
     )
