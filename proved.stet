@@ -1,6 +1,6 @@
 // The spec's promises, in terms of the public calls alone. These claims don't use the words of
 // src/rules.stet, so they don't share its mistakes. This file is only here for its proofs.
-import ./conntable { Event, Packet, Table }
+import ./conntable { Endpoint, Event, Packet, Table }
 import ./src/table { events_spare_others, lookups_follow_leases, ports_follow_sockets }
 
 // Whichever lookup finds a connection, the other one finds it too.
@@ -39,6 +39,25 @@ pub proof fn each_socket_has_one_port(table: Table, first: Packet, second: Packe
   if table.find_outward(first) is some(one) and table.find_outward(second) is some(other) {
     ports_follow_sockets(table, one, other)
   }
+}
+
+// A socket that holds a port reaches any new peer from that port, and is never short of one.
+pub fn socket_keeps_its_port(edit table: Table, packet: Packet, peer: Endpoint) -> Bool {
+  claim result
+
+  held = table.find_outward(packet) else return true
+  if not table.config.one_port_per_socket { return true }
+  next = Packet { ..packet, destination: peer }
+  proof lookups_follow_leases(table, packet)
+  proof lookups_follow_leases(table, next)
+  sent = table.translate_outward(next) catch why {
+    return why is :too_many_connections | :table_full
+  }
+
+  proof lookups_follow_leases(table, packet)
+  proof lookups_follow_leases(table, next)
+  proof each_socket_has_one_port(table, packet, next)
+  sent.source == held.public
 }
 
 // No packet goes out from 0.0.0.0 or from a subscriber's address, where no reply would come.
