@@ -8,7 +8,7 @@ import ./groups { Group }
 import ./hash_index { HashIndex, Slot }
 import ./hashes { BucketHasher }
 import ./layout { Layout, OutsideKey, home_is_exclusive, home_is_in_bounds, slots_per_bucket }
-import ./packets { Connection, Endpoint, Ipv4, Packet, Protocol, nowhere }
+import ./packets { Connection, Endpoint, Ipv4, Packet, Protocol }
 import ./port_pool { PortSet }
 import ./spills { Spills, Trip }
 
@@ -175,7 +175,7 @@ internal fn Entries.oldest_on(self, protocol: Protocol, address: Ipv4, ports: Po
   while coming.pop() is some(port) {
     decreases coming.bits
 
-    @slots.prefetch(@layout.home(protocol, address.at(port), nowhere))
+    @slots.prefetch(@layout.port_home(protocol, address.at(port)))
   }
 
   var rest = ports, oldest: Slot? = none
@@ -267,7 +267,7 @@ internal inline fn Entries.find_public(self, protocol: Protocol, public: Endpoin
   claim if result is some(slot) { @has_slot(slot) }
   claim every slot in 0..@slots.size { (result == u32(slot)) == @is_at(slot, protocol, public) }
 
-  home = @layout.home(protocol, public, nowhere)
+  home = @layout.port_home(protocol, public)
   if not @has_slot(home) { return none }
   if @layout.is_perfect() {
     return if @holds(u32(home), protocol, public) { u32(home) } else { none }

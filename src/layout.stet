@@ -93,8 +93,18 @@ pub inline fn Layout.home(self, protocol: Protocol, public: Endpoint, remote: En
 
   if @quick_home(protocol, public) is some(slot) { return slot }
   key = pool_key(protocol, public.address)
+  if @outside_key == :both_ends { return @shared_home(key, public.port, remote) }
+  @port_home(protocol, public)
+}
+
+// The same for a key with no remote end.
+pub inline fn Layout.port_home(self, protocol: Protocol, public: Endpoint) -> Int {
+  claim result == @home_of(protocol, public, nowhere)
+
+  if @quick_home(protocol, public) is some(slot) { return slot }
+  key = pool_key(protocol, public.address)
   if @is_perfect() { return @origin_of(key) + public.port }
-  @shared_home(key, public.port, if @outside_key == :both_ends { remote } else { nowhere })
+  @shared_home(key, public.port, nowhere)
 }
 
 // The same, if the hash is perfect and the key's pool has a shortcut.
