@@ -43,16 +43,6 @@ spec fn are_timed(times: [Int], uses: [Use?], now: Int) -> Bool {
     }
 }
 
-spec fn Table.stores(self, slot: Int) -> Bool {
-  0 <= slot < @entries.slots.size and @entries.connections[slot] is not none
-}
-
-spec fn Table.stores_in(self, group: Group, slot: Int) -> Bool {
-  @stores(slot)
-    and @entries.connections[slot] is some(connection)
-    and group.has(@config, connection)
-}
-
 spec fn Table.stored_count_in(self, group: Group) -> Int {
   stored_in(@entries.connections, @config, group)
 }
@@ -106,10 +96,10 @@ spec fn Table.has_lost_at_most(self, before: Table, holder: Int) -> Bool {
 // connection. Given a protocol, it leaves out those of the other.
 spec fn Table.is_expired_in(self, found: Slot?, group: Group, protocol: Protocol?) -> Bool {
   if found is some(slot) {
-    @stores_in(group, slot) and @leases[slot] is none
+    @entries.stores_in(group, slot) and @leases[slot] is none
   } else {
     every slot in 0..@entries.slots.size {
-      if @stores_in(group, slot)
+      if @entries.stores_in(group, slot)
           and (protocol is none or @entries.connections[slot]?.protocol == protocol) {
         @leases[slot] is not none
       }
@@ -149,7 +139,7 @@ proof fn holders_follow_connections(table: Table) {
   claim every holder in 0..holders.slots.size {
     if holders.stores(holder) {
       newest = table.newest_of(holder)
-      table.stores(newest)
+      table.entries.stores(newest)
         and table.holder_of(newest) == holder
         and table.entries.uses[newest] == holders.uses[holder]
     }
@@ -161,7 +151,7 @@ proof fn held_until_stamp_expires(table: Table, holder: Int) {
 
   claim if holders.stores(holder) {
     newest = table.newest_of(holder)
-    table.stores(newest)
+    table.entries.stores(newest)
       and table.is_held(holder) == (table.leases[newest] is not none)
       and table.entries.slots[newest].last_use == holders.slots[holder].last_use
       and table.entries.connections[newest]?.protocol == holders.connections[holder]?.protocol
@@ -350,7 +340,7 @@ proof fn live_are_stored(table: Table, group: Group) {
   claim table.snapshot().live_count(group) <= table.stored_count_in(group)
   claim (table.snapshot().live_count(group) == table.stored_count_in(group))
     == every slot in 0..table.leases.size {
-      if table.stores_in(group, slot) { table.leases[slot] is not none }
+      if table.entries.stores_in(group, slot) { table.leases[slot] is not none }
     }
 
   claim if group is :everyone { table.stored_count_in(group) == table.entries.count }
@@ -382,7 +372,7 @@ spec fn Table.made_room(self, before: Table, group: Group, removed: Bool) -> Boo
     and @stored_count_in(group) == before.stored_count_in(group) - Int(removed)
     and (removed or @snapshot().live_count(group) == @stored_count_in(group))
     and (removed or every slot in 0..@leases.size {
-      if @stores_in(group, slot) { @leases[slot] is not none }
+      if @entries.stores_in(group, slot) { @leases[slot] is not none }
     })
 }
 
@@ -397,7 +387,7 @@ spec fn Table.has_no_expired_before(self, pool: Int) -> Bool {
 
 // While a connection is live, so is each of its protocol that was used after it.
 proof fn older_expires_first(table: Table, older: Int) {
-  require table.stores(older)
+  require table.entries.stores(older)
 
   claim every slot in 0..table.leases.size {
     if table.leases[older] is not none
@@ -472,7 +462,7 @@ proof fn home_has_its_address(table: Table, packet: Packet, home: Int) {
 proof fn renews_one(before: Table, after: Table, slot: Int) {
   require after.config == before.config,
     after.now == before.now,
-    after.stores(slot),
+    after.entries.stores(slot),
     slot < before.leases.size
   require before.leases[slot] is none
     or before.entries.connections[slot] == after.entries.connections[slot]

@@ -473,7 +473,7 @@ inline fn Table.is_too_old(self, use: Use, protocol: Protocol) -> Bool {
 }
 
 fn Table.remove_if_expired(edit self, found: Slot?) -> ignorable Bool {
-  proved require if found is some(slot) { @stores(slot) }
+  proved require if found is some(slot) { @entries.stores(slot) }
 
   claim result == (found is some(slot) and (old @leases)[slot] is none)
   claim before Table.remove(table, slot) { not table.is_fresh(slot) }
@@ -496,7 +496,7 @@ fn Table.remove_if_expired(edit self, found: Slot?) -> ignorable Bool {
 
 // Notes a packet of a stored connection, or returns false if it has expired.
 inline fn Table.keep_alive(edit self, slot: Int, protocol: Protocol) -> ignorable Bool {
-  proved require @stores(slot) and @entries.connections[slot]?.protocol == protocol
+  proved require @entries.stores(slot) and @entries.connections[slot]?.protocol == protocol
 
   claim result == ((old @leases)[slot] is not none)
   claim @leases == if result { (old self).leases_renewing(slot) } else { old @leases }
@@ -526,7 +526,7 @@ inline fn Table.keep_alive(edit self, slot: Int, protocol: Protocol) -> ignorabl
 
 // The same where more than its entry changes: it's a block's oldest, or its socket has the port.
 fn Table.renew(edit self, slot: Slot) {
-  proved require @stores(slot)
+  proved require @entries.stores(slot)
 
   claim @leases == (old self).leases_renewing(slot) and @stores_the_same(old self)
 
@@ -563,7 +563,7 @@ fn Table.open(edit self, packet: Packet) -> Slot fails Refusal {
   claim if fails why { refusal == why and @leases == old @leases }
   claim if succeeds {
     refusal is none
-      and @stores(result)
+      and @entries.stores(result)
       and (old @leases)[result] is none
       and @entries.connections[result] is some(connection)
       and connection.outgoing() == packet
@@ -588,7 +588,7 @@ inline fn Table.store(edit self, packet: Packet, subscriber: Subscriber, pool: u
     if @entries.connections[slot] is some(stored) { stored.outgoing() != packet }
   }
 
-  claim @stores(result)
+  claim @entries.stores(result)
     and (old @leases)[result] is none
     and @entries.connections[result] is some(connection)
     and connection.outgoing() == packet
@@ -802,7 +802,7 @@ fn Table.oldest_expired_of(self, subscriber: Subscriber, protocol: Protocol) -> 
 }
 
 fn Table.remove(edit self, slot: Slot) -> ignorable Connection {
-  proved require @stores(slot)
+  proved require @entries.stores(slot)
 
   claim (old @entries.connections)[slot] == result and @entries.count == old @entries.count - 1
   claim @entries.connections == (old @entries.connections).with_item_at(slot, none)
