@@ -1,5 +1,5 @@
 # conntable
-A fixed-size IPv4 address translation table, for a provider whose households share a few public addresses. It gives each outgoing connection a public port, finds the connection again from either direction, and holds each subscriber to a fair number of ports. It touches no network or clock: you pass in packets' headers and the time, and get back translations or reasons for refusal.
+A fixed-size IPv4 address translation table, for a provider whose households share a few public addresses. It gives each outgoing connection a public port, finds the connection again from either direction, and holds each subscriber to a fair number of ports and connections. It touches no network or clock: you pass in packets' headers and the time, and get back translations or reasons for refusal.
 
 Add it with `stet add PATH_TO_THIS_FOLDER net/conntable`.
 
@@ -41,10 +41,10 @@ For a longer story, told in events, run `stet build demo/main.stet -o tmp/demo &
 ## Calls
 | Call | What it does |
 |-|-|
-| `translate_outward(packet)` | Rewrites the source, and opens a connection if there's none. It may fail with `not_a_subscriber`, `subscriber_at_limit`, `no_free_port` or `table_full`. |
+| `translate_outward(packet)` | Rewrites the source, and opens a connection if there's none. It may fail with `not_a_subscriber`, `subscriber_at_limit`, `too_many_connections`, `no_free_port` or `table_full`, and gives the first of those that applies. |
 | `translate_inward(packet)` | Rewrites the destination. It fails with `no_connection` unless the packet comes from a live connection's remote end. |
 | `find_outward(packet)`, `find_inward(packet)` | Return the packet's live connection, without keeping it alive. |
-| `close(packet)` | Ends the connection of a subscriber's packet, and frees its port. |
+| `close(packet)` | Ends the connection of a subscriber's packet, and frees its port unless another live connection is on it. |
 | `advance_to(time)` | Sets the time since the table was made. An earlier time is ignored. |
 | `sweep(dose)` | Removes up to `dose` expired connections, and returns how many. |
 | `stored_count()` | Counts connections, including expired ones that haven't been swept. |
@@ -62,15 +62,26 @@ Besides the four in the example, a `Config` has these.
 |-|-|
 | `ports` | `PortRange { first: 1024, last: 65_535 }`, on each address, for each of TCP and UDP |
 | `port_limit` | The fair share: the most ports that all the subscribers can hold at once, whichever protocols they use |
+| `connection_limit` | The capacity divided by the number of subscribers, rounded down, or the port limit if that's higher |
 | `tcp_timeout`, `udp_timeout` | `124m` and `5m` |
+| `one_port_per_socket` | `false` |
 
-The public addresses are dealt to the subscribers in turn, and a subscriber always has the same one. With the default limit, nobody is refused because of a neighbor. With a higher one, an address or the table can run out first.
+`port_limit` is the most ports that a subscriber may hold, and `connection_limit` is the most live connections that they may have. Each counts TCP and UDP together. `table.port_limit` and `table.connection_limit` are the limits in force.
+
+The public addresses are dealt to the subscribers in turn, and a subscriber always has the same one. With both limits at their defaults, nobody is refused because of a neighbor. With a higher one, an address or the table can run out first.
 
 No reply could come back to 0.0.0.0 or to a subscriber's own address. If the public addresses include one, `Table.new` fails with `unusable_public_address`, which names the first. Any other address is accepted, even a private one.
 
+### One port for each socket
+A socket is a protocol, an inside address and an inside port. With `one_port_per_socket`, all of a socket's live connections go out from one public port, as RFC 4787 asks. The port is free from the moment that the last of them is closed or expires. The connections still have their own timeouts, and only a live connection's remote end gets in.
+
+**Turn it on** if households make calls, play games or share files. Those programs tell their peers the port that a server saw, and one with 1,000 peers then takes one port and not 1,000. Leave it off if speed or memory matters more, since the evening below takes four to five times as long with it, and nearly three times the memory.
+
+**Choose the capacity** as the number of subscribers times the connections that each should be able to have at once. It's then the connection limit that stops a busy household, and not its ports. A peer that has gone quiet counts until its timeout, so allow for those. For 600 households, a capacity of 300,000 gives each only 500 connections, and 1,200,000 gives each 2,000 and takes 170 MB. You can set a `connection_limit` above that share, but then a few busy households can fill the table.
+
 ## Limits
 - **A freed port doesn't rest.** Any household on its address can be given it at once. If the new connection has the same remote end, such as a popular DNS server, a late reply that was meant for one household reaches its neighbor.
-- **Each remote end gets its own public port,** even from one inside port, where RFC 4787 asks for the same one. So a household's peer-to-peer calls and games may not connect directly, and may need a relay. Each remote end also counts against its limit.
+- **By default, each remote end gets its own public port,** even from one inside port, where RFC 4787 asks for the same one. So a household's peer-to-peer calls and games may not connect directly, and may need a relay. Each remote end also counts against its port limit. `one_port_per_socket` changes both.
 
 ## Speed
 `stet build bench/evening.stet -o tmp/evening && tmp/evening` plays half an hour of a busy evening: 50 million events, for 600 households with about 155,000 live connections. bench/main.stet takes all 516,096 ports of four addresses, and times each kind of event in a random order. One core of a shared Xeon gave about these times, and up to twice as much while its neighbors were busy.
@@ -84,38 +95,44 @@ No reply could come back to 0.0.0.0 or to a subscriber's own address. If the pub
 | A refusal at the limit | 40 ns | 40 ns |
 | Sweeping 16 connections | 5 µs | 6 µs |
 
+With `one_port_per_socket`, the evening's average is about **170 ns** by `apply` and **110 ns** by `apply_all`. `tmp/evening --one-port-per-socket` plays it that way.
+
 No event has to go through everyone's connections, however many there are or come due together. That costs 10 to 15% of the evening's average. Apart from hash collisions and the search for a free port:
 - A sweep's work grows only with its dose and the number of public addresses.
-- Any other event's grows only with that number and the port limit, and `advance_to` does a fixed amount.
+- Any other event's grows only with that number, the port limit and the connection limit, and `advance_to` does a fixed amount.
 
 bench/stalls.stet times each event while about 200,000 connections open, send and expire together. The slowest took 0.14 ms. An open at the limit looks at all of that subscriber's own connections, if any on their address have expired and not been swept. That takes about 20 µs with a limit of 430, and 0.8 ms with one of 64,512, so sweep often enough to keep up.
+
+With `one_port_per_socket`, an open at the connection limit does the same, which takes up to 0.2 ms with a limit of 2,000. And a packet that needs an expired socket's port, or comes from that socket, first removes all of its unswept connections. That takes about 0.1 ms for 400 of them, 0.6 ms for 2,000 and 250 ms for a million, so don't set the connection limit far higher than a household needs.
 
 ## Memory
 A table takes at most 127 bytes for each connection of the capacity, 24 for each subscriber, 55 KB for each public address and 10 KB besides. If there are more than three outside keys (protocols × addresses × ports) for each connection of the capacity, a connection takes at most 88 bytes. The evening's table takes 22.6 MB.
 
-With `one_port_per_socket`, a table takes at most 120 bytes for each connection of the capacity, 151 for each port that can be held at once, 48 for each subscriber, 55 KB for each public address and 15 KB besides. The ports that can be held at once are the least of the capacity, subscribers × `port_limit`, and protocols × addresses × ports.
+With `one_port_per_socket`, a table takes at most 120 bytes for each connection of the capacity, 151 for each port that can be held at once, 48 for each subscriber, 55 KB for each public address and 15 KB besides. The ports that can be held at once are the least of the capacity, subscribers × `port_limit`, and protocols × addresses × ports. The evening's table then takes 63 MB.
 
 ## How it works
 - **Inward.** Each connection is one 32-byte entry, stored in its bucket of the inward hash array. If there are at most three possible outside keys for each connection that the table can hold, as in the evening, each key gets a slot of its own and the hash is perfect. Otherwise the hash is keyed, and a full bucket spills into the next.
 - **Outward.** A second bucketed hash array leads from a subscriber's packet to that entry.
 - **Keys.** SipHash chooses the ports. Buckets are chosen by a multiplication with keys drawn from the secret, so headers that collide can't be worked out in advance. That isn't a cryptographic hash, but its results never leave the table.
 - **Expiry.** A packet stamps its entry. For each address and protocol, a tree has the longest idle connection of each block of 64 ports. When that one is used or removed, its block is looked at again, so the tree is never behind. Each subscriber's connections are linked together too, to find one that can give way at the limit.
+- **Sockets.** With `one_port_per_socket`, the inward hash includes the remote end, and is never perfect. Each socket has an entry in a second pair of hash arrays, which holds its port and has its newest connection's stamp. The trees are then of sockets, and lead to the port that has been idle for longest. The connections of each socket, and of each address and protocol, are queued in order of last use, for closes and sweeps.
 
 ## What's proved
 These hold for any settings, secret and order of calls, and for every call that returns. src/rules.stet says what each call may do, and proved.stet checks that against the spec's promises about lookups, keys, eviction and expiry, in terms of the public calls alone.
 - **The lookups agree.** Both find every live connection, by its whole packet, and nothing else.
-- **No two live connections share** a protocol, public address and port.
+- **No two live connections share** a protocol, public address and port, or with `one_port_per_socket`, those and a remote end.
+- **With `one_port_per_socket`,** all of a socket's live connections have the same public address and port, and no other socket's live connection of that protocol has them. A socket that has a live connection reaches any new peer from its port, unless it's refused with `too_many_connections` or `table_full`.
 - **Replies come back.** `translate_inward` lets in just the packets that `find_inward` finds, and sends them to that connection's inside end. `translate_outward` gives a packet its connection's public end, and a new one is on the subscriber's public address and on a port in the range.
 - **Nobody is evicted.** Only its own `close` or its expiry ends a connection, and its port never changes. A refused packet changes no live connection.
 - **Expiry is exact.** A packet that's translated gives its connection, and no other, a whole timeout. From the microsecond that this runs out, the connection isn't found and lets nothing in, whether or not it has been swept. The clock never goes back.
-- **Limits are exact.** No subscriber has more live connections than the limit. A new connection is refused just when the sender isn't a subscriber, or live connections fill the subscriber's limit, the address's ports or the table, and the first of those reasons is given.
+- **Limits are exact.** A port counts as held while a live connection is on it. No subscriber holds more ports than the port limit, or has more live connections than the connection limit. A new connection is refused just when the sender isn't a subscriber, it needs a port and the subscriber is at the port limit, the subscriber is at the connection limit, it needs a port and the address has none free, or live connections fill the table. The first of those reasons is given.
 - **`close`** ends and returns the packet's live connection, if there is one. **A sweep** removes its whole dose of expired connections, or all of them if there are fewer, and says how many.
 - **`apply` and `apply_all`** follow those same rules. `apply_all` works out one outcome for each event, and `report` receives each of them, once and in order.
 - **`Table.new`** succeeds just when there's a public address, none is listed twice, none is 0.0.0.0 or a subscriber's, the subscribers end by 255.255.255.255, and there's either a `port_limit` or room for a port each. So no packet goes out from 0.0.0.0 or from a subscriber's address.
 - The fair share is the highest limit for which the table and the busiest address have room.
 - `apply`, `apply_all`, `sweep`, `close`, and the calls that translate and find never allocate memory, though your own `report` closure may. All but `apply_all` are also proved not to loop forever.
 
-The proofs cover the hash arrays, port pools, trees and queues down to their bits (src/invariants.stet). They stop in three places:
+The proofs cover the hash arrays, port pools, trees and queues down to their bits. They stop in three places:
 - They don't rule out a panic. Array bounds, overflow and having room in a hash array are checked at run time. Where a claim calls a lookup or a helper of the table's, it's taken to return too.
 - `apply_all` is proved for the closures that this repository passes.
 - They leave open which free port a new connection gets, and which expired connections are removed first.
@@ -125,9 +142,9 @@ A program that imports the package and has no claims doesn't have to prove any o
 ## What's only tested
 - No call panics, given a secret of 16 bytes, and for `Config.fair_share`, a public address. Making a `Count`, `Timeout` or `PortRange` that's out of range does panic, so check numbers from outside first.
 - The choice of ports, their spread and their dependence on the secret, and the order of sweeping. So it's only tested that `apply_all` picks the same ports as `apply`.
-- With the default limit, nobody is refused because of a neighbor. The proofs give the fair share's arithmetic and the reasons for a refusal, but don't join the two.
+- With the default limits, nobody is refused because of a neighbor. The proofs give the defaults' arithmetic and the reasons for a refusal, but don't join the two.
 - `Table.new` names what's wrong with the settings that it refuses. It gets that from `Config.validate`, where it's proved just that an address named as unusable is the first such one.
 - That no event stalls, and the figures for memory (tests/memory.tests).
 - Addresses are parsed and printed correctly, and the hashes don't crowd a bucket.
 
-tests/model.tests compares the table with a plain list on random events, and with a plain version (tests/plain.tests) that fixes every port and the order of sweeping. Its clocks move by anything from a microsecond to weeks, and its tables have up to 150 public addresses. test/full-size.sh takes all the ports of four addresses, test/evening.sh checks two minutes of the evening against a recorded checksum, and test/stalls.sh fails if any event of its crowds and drawn storms takes over a millisecond in each of ten plays. test/importer.sh runs the example above in a new program. test/importer-with-claim.sh proves that program with a claim added, and slow/importer-every-call.sh, which is run by hand, releases one that relies on a claim of each call.
+tests/model.tests compares the table with a plain list on random events, and with a plain version (tests/plain.tests) that fixes every port and the order of sweeping, with `one_port_per_socket` on and off. Its clocks move by anything from a microsecond to weeks, and its tables have up to 150 public addresses. test/full-size.sh takes all the ports of four addresses, test/evening.sh checks two minutes of the evening against a recorded checksum for each setting, and test/stalls.sh and test/stalls-sockets.sh fail if any event of their crowds and drawn storms takes over a millisecond in each of ten plays. test/importer.sh runs the example above in a new program. test/importer-with-claim.sh proves that program with a claim added, and slow/importer-every-call.sh, which is run by hand, releases one that relies on a claim of each call.

@@ -578,7 +578,7 @@ fn Table.open(edit self, packet: Packet) -> Slot fails Refusal {
   @store(packet, subscriber, pool)
 }
 
-// Gives a new connection a port and a slot, once there's room for it.
+// Gives a new connection a slot, and a free port or its socket's, once there's room for it.
 inline fn Table.store(edit self, packet: Packet, subscriber: Subscriber, pool: u32) -> Slot {
   proved require @config.is_subscriber(packet.source.address)
     and u32(subscriber) == @config.number_of(packet.source.address)
@@ -659,7 +659,7 @@ fn Table.make_room(edit self, subscriber: Subscriber, pool: u32, needs_port: Boo
   proof fewer_are_stored(self, with_room, own)
 }
 
-// Each of these three returns whether there's room under one limit.
+// Each of these three returns whether there's room under one limit, and makes some if it can.
 inline fn Table.find_port_for(edit self, subscriber: Subscriber) -> Bool {
   spec own = Group.subscriber(u32(subscriber))
 
