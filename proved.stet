@@ -34,8 +34,6 @@ pub proof fn each_socket_has_one_port(table: Table, first: Packet, second: Packe
     (first.source == second.source) == (one.public == other.public)
   }
 
-  lookups_follow_leases(table, first)
-  lookups_follow_leases(table, second)
   if table.find_outward(first) is some(one) and table.find_outward(second) is some(other) {
     ports_follow_sockets(table, one, other)
   }

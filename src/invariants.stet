@@ -227,7 +227,6 @@ proof fn ports_are_holders(leases: [Lease?], holders: [Connection?], config: Con
   if leases.size > 0 {
     earlier = leases[..leases.size - 1]
     ports_are_holders(earlier, holders, config, group)
-    unfold ports_in(leases, config, group)
     if leases[leases.size - 1] is some(lease)
         and group.has(config, lease.connection)
         and not use_port_of(earlier, lease.connection)
@@ -239,16 +238,7 @@ proof fn ports_are_holders(leases: [Lease?], holders: [Connection?], config: Con
         holder => is_used(holder, earlier, config, group),
         holder => is_used(holder, leases, config, group),
       )
-    } else {
-      fewer_pass(
-        holders,
-        holders,
-        holder => is_used(holder, earlier, config, group),
-        holder => is_used(holder, leases, config, group),
-      )
     }
-  } else {
-    unfold ports_in(leases, config, group)
   }
 }
 
@@ -321,8 +311,6 @@ proof fn one_more_is_within(
     and stored_in(before, config, :subscriber(config.number_of(added.inside.address))) < limit
 
   claim are_within(limit, after, config)
-
-  one_slot_changes_counts(before, config, slot, after[slot])
 }
 
 proof fn limits_hold(table: Table, number: Int) {

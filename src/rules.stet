@@ -228,5 +228,4 @@ pub proof fn limits_are_kept(table: Table, inside: Ipv4) {
   ports_are_connections(table, own)
   held_are_stored(table, own)
   live_are_stored(table, own)
-  live_are_stored(table, :everyone)
 }

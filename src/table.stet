@@ -684,7 +684,6 @@ inline fn Table.find_room_for(edit self, subscriber: Subscriber) -> Bool {
   claim if result { @stored_count_in(own) < @connection_limit }
 
   proof limits_hold(self, u32(subscriber))
-  proof live_are_stored(self, own)
   has_room = @roster.count_of(subscriber) < @connection_limit or @remove_one_expired_of(subscriber)
   proof live_are_stored(self, own)
   has_room
