@@ -9,13 +9,14 @@ None.
 3. A subscriber never holds more ports than the port limit, nor has more live connections than the connection limit. A packet that would take them past either is refused.
 4. Nobody is evicted. A connection keeps its public port until it's closed or has expired.
 5. An expired connection can't be found from either side, whether or not it has been swept.
-6. Nobody is refused while there's room for them. Expired connections, and ports that have no live one, count against no limit, however far behind the sweeping is.
+6. Nobody is refused while there's room for them. Expired connections, and ports that have no live one, count against no limit, however far behind the sweeping is and whether or not they're resting.
 7. The table never grows, and takes no more memory than README.md says. A sweep removes no more than its dose, and a short count means that no expired connection is left.
 8. A program that imports the package can be proved and released, whether or not it has claims of its own. If it has none, it has none of the package's to prove. So a function with a `proved require` is `internal` or private, and no trait has claims.
 9. No packet goes out from 0.0.0.0 or from a subscriber's address.
 10. No packet and no small sweep waits while the table goes through everyone's connections. A sweep's work grows only with its dose and the number of public addresses, and any other event's only with that number, the port limit and the connection limit. Hash collisions and the search for a free port are excepted. This outranks the average speed.
 11. `report` receives every outcome of `apply_all`, once and in order.
 12. With `one_port_per_socket`, all of a socket's live connections have the same public port, and no two sockets ever hold the same protocol, public address and port.
+13. A port that's resting is never picked ahead of a free one that isn't, however far behind the sweeping is.
 
 ## Other rules
 The owner has settled these.
@@ -26,7 +27,7 @@ The owner has settled these.
 - A reply keeps a connection alive, so that a one-way stream isn't cut. A server that keeps sending can therefore hold one of a subscriber's ports until the connection is closed.
 - A bucketed hash array may have a perfect hash.
 - Any later time is believed, however far ahead it is.
-- For now, a freed port doesn't rest.
+- With `port_rest`, a port rests for that long from the moment that its last live connection is closed or expires, and for every household alike. Packets from outside don't lengthen the rest. With no `port_rest`, a freed port doesn't rest.
 
 These are the program's own choices.
 - `too_many_connections` is the last case of `Refusal`, so that the others keep their numbers.
@@ -35,4 +36,6 @@ These are the program's own choices.
 - A refused packet keeps nothing alive.
 - A sweep goes through the public addresses in order, TCP before UDP, and takes the longest idle first. A subscriber at a limit gives up their longest idle expired connection or port, TCP before UDP.
 - With `one_port_per_socket`, taking back a socket's port removes all of its expired connections, so one packet can lower the stored count by many. That happens when the socket sends again, or when its subscriber or its address has no other port to give.
+- If all the free ports of an address and protocol are resting, a new connection gets one of those that have rested longest, since rule 6 forbids refusing it.
+- With `port_rest`, an open removes an expired connection or socket if that's the only way to a rested port, or to the longest rested. With `one_port_per_socket` too, closing or reopening a connection also removes its socket's expired ones that have been idle for longer.
 - The same secret, settings and events always give the same ports.
