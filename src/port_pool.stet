@@ -5,6 +5,29 @@ pub data PortRange { first: u16, last: u16 } where 1 <= first <= last
 
 pub fn PortRange.count(self) -> Int { Int(@last) - @first + 1 }
 
+// With nine ports in ten taken, these probes still place four connections in five.
+const probe_count = 16
+
+// Tries a sequence of ports that the hash chooses. Those may all miss in a crowded range, so it
+// ends with a scan, which has to find even the last port that's wanted.
+pub inline fn PortRange.search(
+  self,
+  hash: u64,
+  is_wanted: fn(u16) -> Bool,
+  scan_from: fn(u16) -> u16,
+) -> u16 {
+  var state = hash
+  for _ in 0..probe_count {
+    port = @port_for(state)
+    if is_wanted(port) { return port }
+    state = next_state(state)
+  }
+
+  scan_from(@port_for(state))
+}
+
+fn PortRange.port_for(self, state: u64) -> u16 { @first + u16(state.mul_high(u64(@count()))) }
+
 // A block is the 64 ports whose bits are in one word.
 pub const block_count = 65_536 / 64
 pub type Block = Int where 0 <= it < block_count
@@ -33,9 +56,6 @@ pub inline fn PortSet.pop(edit self) -> u16? {
   @bits &= @bits - 1
   port
 }
-
-// With nine ports in ten taken, these probes still place four connections in five.
-const probe_count = 16
 
 pub type PortPool {
   pub readonly range: PortRange,
@@ -79,10 +99,21 @@ pub fn PortPool.acquire(edit self, hash: u64) -> u16 {
     other == result or @is_free(other) == (old self).is_free(other)
   }
 
-  port = @probe(hash)
+  port = @range.search(hash, tried => @is_free(tried), start => @scan_from(start))
+  @acquire_port(port)
+  port
+}
+
+pub inline fn PortPool.acquire_port(edit self, port: u16) {
+  require @free_count > 0 and @is_free(port)
+
+  claim @range.first <= port <= @range.last and @free_count == old @free_count - 1
+  claim every other: u16 {
+    @is_free(other) == (other != port and (old self).is_free(other))
+  }
+
   @free_bits[port / 64] &= ~bit_of(port)
   @free_count -= 1
-  port
 }
 
 pub fn PortPool.release(edit self, port: u16) {
@@ -95,25 +126,6 @@ pub fn PortPool.release(edit self, port: u16) {
 
   @free_bits[port / 64] |= bit_of(port)
   @free_count += 1
-}
-
-// Tries a sequence of ports that the hash chooses. Those may all miss in a crowded pool, so it ends
-// with a scan, which finds even the last free port.
-fn PortPool.probe(self, hash: u64) -> u16 {
-  claim @is_free(result)
-
-  var state = hash
-  for _ in 0..probe_count {
-    port = @port_for(state)
-    if @is_free(port) { return port }
-    state = next_state(state)
-  }
-
-  @scan_from(@port_for(state))
-}
-
-fn PortPool.port_for(self, state: u64) -> u16 {
-  @range.first + u16(state.mul_high(u64(@range.count())))
 }
 
 // Looks at 64 ports at a time, beginning with the word that has `start`.
