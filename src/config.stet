@@ -33,6 +33,10 @@ pub data Config {
   // Whether all of a socket's live connections share one public port. A socket is a protocol, an
   // inside address and an inside port. Otherwise each connection has a port of its own.
   one_port_per_socket: Bool = false,
+
+  // How long a freed port is passed over, while its address has a free one that isn't resting.
+  // RFC 6888 asks for two minutes.
+  port_rest: Timeout? = none,
 }
 
 pub type ConfigError =

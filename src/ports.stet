@@ -1,5 +1,6 @@
 // The public ports, each of which is free or has one entry as its holder. For each public address
-// and protocol there's a pool, and a tree that has its longest idle holder.
+// and protocol there's a pool, and a tree that has its longest idle holder. If ports rest, it also
+// has the times at which its free ones were freed.
 //
 // A holder's stamp only matters to the tree if it's marked as the oldest of its block.
 import ./age_tree { AgeTree, Sighting, Use, nothing, oldest_is_a_blocks }
@@ -9,8 +10,16 @@ import ./groups { one_slot_changes_counts, stored_in }
 import ./hash_index { Slot }
 import ./packets { Connection, Packet, protocol_count }
 import ./port_pool { Block, PortPool, block_of }
+import ./rests { Rests, not_free }
 
-pub type Ports { pools: List<PortPool>, ages: List<AgeTree> }
+pub type Ports {
+  pools: List<PortPool>,
+  ages: List<AgeTree>,
+
+  // If ports don't rest, there's no length and the list is empty.
+  rest_length: Duration?,
+  rests: List<Rests>,
+}
 
 // Whether these are the holders, and the pools and trees are in step with them.
 pub spec fn Ports.are_held_by(self, holders: Entries) -> Bool {
@@ -34,6 +43,12 @@ internal fn Ports.new(config: Config, _holders: Entries) -> Ports {
   Ports {
     pools: List.filled(pool_count, PortPool.new(config.ports)),
     ages: List.filled(pool_count, AgeTree.new()),
+    rest_length: config.port_rest,
+    rests: if config.port_rest is none {
+      []
+    } else {
+      List.filled(pool_count, Rests.new(config.ports))
+    },
   }
 }
 
@@ -59,6 +74,12 @@ internal inline fn Ports.oldest_in(self, pool: u32, _holders: Entries) -> Slot? 
   if oldest == nothing { none } else { oldest.slot }
 }
 
+// Whether a port that was freed at this time should be picked ahead of all that a pool has free.
+pub fn Ports.would_prefer(self, pool: u32, freed: Int, now: Duration) -> Bool {
+  rested_by = now.micros() - (@rest_length else return false).micros()
+  max(freed, rested_by) < @rests[pool].cutoff(rested_by)
+}
+
 // Gives a free port to a new holder, which sends this packet, and returns its slot.
 internal inline fn Ports.give(
   edit self,
@@ -78,7 +99,16 @@ internal inline fn Ports.give(
   claim @are_held_by(holders) and holders.has_added(old holders, result, packet, use)
 
   Packet { protocol, source, destination } = packet
-  public = holders.public_address_of(source.address).at(@pools[pool].acquire(hash))
+  port = if @rest_length is some(length) {
+    rested = @rests[pool].pick(hash, use.micros - length.micros())
+    @rests[pool].record(rested, not_free)
+    @pools[pool].acquire_port(rested)
+    rested
+  } else {
+    @pools[pool].acquire(hash)
+  }
+
+  public = holders.public_address_of(source.address).at(port)
   connection = Connection { protocol, inside: source, public, remote: destination }
   spec before = holders.connections
   slot = holders.insert(connection, use)
@@ -91,8 +121,14 @@ internal inline fn Ports.give(
   slot
 }
 
-// Removes a holder, and frees its port.
-internal inline fn Ports.take_back(edit self, edit holders: Entries, pool: u32, slot: Slot) {
+// Removes a holder, whose port counts as free from the time `freed`, in microseconds.
+internal inline fn Ports.take_back(
+  edit self,
+  edit holders: Entries,
+  pool: u32,
+  slot: Slot,
+  freed: Int,
+) {
   spec config = (old holders).layout.config
 
   proved require @are_held_by(holders) and holders.stores_in(:pool(pool), slot)
@@ -105,6 +141,7 @@ internal inline fn Ports.take_back(edit self, edit holders: Entries, pool: u32, 
   was_oldest = holders.slots[slot].is_oldest()
   holders.remove(slot)
   @pools[pool].release(connection.public.port)
+  if @rest_length is not none { @rests[pool].record(connection.public.port, freed) }
   prove are_taken(@pools, holders.connections, config)
   if was_oldest {
     look_again(edit @ages, edit holders, @pools, pool, connection)

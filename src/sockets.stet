@@ -151,7 +151,7 @@ internal fn Sockets.renew(
   @newest = proof_only(@newest.with_item_at(holder, slot))
 }
 
-// Removes a connection, and frees its port if it was its socket's last.
+// Removes a connection that ended at this time, and frees its port if it was its socket's last.
 internal fn Sockets.remove(
   edit self,
   edit ports: Ports,
@@ -159,6 +159,7 @@ internal fn Sockets.remove(
   subscriber: Subscriber,
   pool: u32,
   slot: Slot,
+  ended: Int,
 ) {
   proved require @are_those_of(entries) and ports.are_held_by(@holders)
   proved require entries.stores_in(:pool(pool), slot)
@@ -186,7 +187,7 @@ internal fn Sockets.remove(
     @newest = proof_only(@newest.with_item_at(holder, newest))
   } else {
     @roster.remove(subscriber, @holders.connection(holder), holder)
-    ports.take_back(edit @holders, pool, holder)
+    ports.take_back(edit @holders, pool, holder, ended)
   }
 
   entries.remove(slot)

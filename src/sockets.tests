@@ -28,7 +28,7 @@ test "a socket has one port, and its newest connection's stamp, until its last o
         sockets.renew(edit ports, edit entries, pool, slot, use)
         in_order.push(slot)
       } else {
-        sockets.remove(edit ports, edit entries, subscriber, pool, slot)
+        sockets.remove(edit ports, edit entries, subscriber, pool, slot, 0)
       }
     } else {
       in_order.push(

@@ -6,6 +6,7 @@ import ./age_tree { Use, nothing }
 import ./burst { Burst, burst_size, lookahead }
 import ./config { Config, ConfigError }
 import ./entries { Entries, have_distinct_keys }
+import ./entry { Entry }
 import ./groups { Group, fewer_pass, one_slot_changes_counts, stored_in }
 import ./hash_index { Slot }
 import ./hashes { BucketHasher, Secret, port_hash }
@@ -575,6 +576,7 @@ fn Table.open(edit self, packet: Packet) -> Slot fails Refusal {
   prove pool == @config.pool_of(packet.source.address, packet.protocol)
   needs_port = not @keep_port(packet)
   @make_room(subscriber, pool, needs_port)
+  if needs_port and @config.port_rest is not none { @find_rested_port_in(pool) }
   @store(packet, subscriber, pool)
 }
 
@@ -699,6 +701,15 @@ inline fn Table.find_port_in(edit self, pool: u32) -> Bool {
   @free_port_if_expired(holder)
 }
 
+// An expired port rests whether or not it has been swept. So if all the others that are free are
+// resting, the one that expired first may be the one to pick.
+fn Table.find_rested_port_in(edit self, pool: u32) {
+  holder = @expired_holder_in(pool) else return
+  if @ports.would_prefer(pool, @end_of(@holders().slots[holder]), @now) {
+    _ = @free_port_if_expired(holder)
+  }
+}
+
 // Removes all the connections on a holder's port, unless one of them is live.
 fn Table.free_port_if_expired(edit self, holder: Slot) -> Bool {
   proved require @holders().stores(holder)
@@ -812,15 +823,21 @@ fn Table.remove(edit self, slot: Slot) -> ignorable Connection {
   (subscriber, pool) = @owner_and_pool_of(connection)
   proof one_slot_changes_counts(@entries.connections, @config, slot, none)
   @roster.prefetch(slot)
+  ended = @end_of(@entries.slots[slot])
   if edit @sockets is some(sockets) {
-    sockets.remove(edit @ports, edit @entries, subscriber, pool, slot)
+    sockets.remove(edit @ports, edit @entries, subscriber, pool, slot, ended)
   } else {
-    @ports.take_back(edit @entries, pool, slot)
+    @ports.take_back(edit @entries, pool, slot, ended)
   }
 
   @roster.remove(subscriber, connection, slot)
   @leases = proof_only(@leases.with_item_at(slot, none))
   connection
+}
+
+// When an entry that's removed now has ended, in microseconds. That's earlier if it has expired.
+inline fn Table.end_of(self, entry: Entry) -> Int {
+  min(@now.micros(), entry.last_use.micros + @config.timeout(entry.protocol()).micros())
 }
 
 // The entries that hold the ports, each stamped with its port's last use.

@@ -1,0 +1,159 @@
+import conntable { Config, Endpoint, Ipv4, Packet, PortRange, Table }
+import ./helpers { packet_from, provider, table_for }
+
+const a = Ipv4.from_octets(100, 64, 0, 1)
+const b = Ipv4.from_octets(100, 64, 0, 2)
+const x = Ipv4.from_octets(192, 0, 2, 1).at(53)
+
+fn two_ports() -> Config {
+  Config {
+    ..provider(1),
+    capacity: 100,
+    subscriber_count: 2,
+    ports: PortRange { first: 1024, last: 1025 },
+    port_limit: 2,
+    port_rest: 120s,
+  }
+}
+
+fn either_way() -> Config {
+  Config { ..two_ports(), one_port_per_socket: each(false, true) }
+}
+
+fn udp(source: Endpoint, destination: Endpoint) -> Packet {
+  Packet { protocol: :udp, source, destination }
+}
+
+// Returns the public end that the packet went out from.
+fn send_at(
+  edit table: Table,
+  time: Duration,
+  from: Endpoint,
+  to: Endpoint = x,
+) -> ignorable Endpoint {
+  table.advance_to(time)
+  table.translate_outward(udp(from, to)).source
+}
+
+fn close_at(edit table: Table, time: Duration, from: Endpoint, to: Endpoint = x) {
+  table.advance_to(time)
+  expect table.close(udp(from, to)) is not none
+}
+
+fn sweep_at(edit table: Table, time: Duration) {
+  table.advance_to(time)
+  expect table.sweep(1) == 1
+}
+
+test "a closed port is passed over, even by the household that held it" (secret: [u8; 16]) {
+  var table = Table.new(either_way(), secret)
+  p = send_at(edit table, 0s, a.at(5000))
+  close_at(edit table, 10s, a.at(5000))
+  expect send_at(edit table, 129s, each(b, a).at(5000)) != p
+  expect table.translate_inward(udp(x, p)) fails :no_connection
+}
+
+test "an expired port is passed over, whether or not it has been swept" (secret: [u8; 16]) {
+  var table = Table.new(either_way(), secret)
+  p = send_at(edit table, 0s, a.at(5000))
+  if each(false, true) { sweep_at(edit table, 300s) }
+  expect send_at(edit table, 420s - 1us, each(b, a).at(5000)) != p
+}
+
+test "a rest ends on time, and a late reply doesn't lengthen it" (secret: [u8; 16]) {
+  var table = Table.new(either_way(), secret)
+  p = send_at(edit table, 0s, a.at(5000))
+  close_at(edit table, 10s, a.at(5000))
+  expect send_at(edit table, 11s, b.at(5000)) != p
+  close_at(edit table, 12s, b.at(5000))
+  table.advance_to(100s)
+  expect table.translate_inward(udp(x, p)) fails :no_connection
+  expect send_at(edit table, 130s, b.at(5001)) == p
+}
+
+test "an expired port rests from its expiry, and not from its sweep" (secret: [u8; 16]) {
+  var table = Table.new(either_way(), secret)
+  p = send_at(edit table, 0s, a.at(5000))
+  expect send_at(edit table, 200s, b.at(5000)) != p
+  close_at(edit table, 350s, b.at(5000))
+  if each(false, true) { sweep_at(edit table, 419s) }
+  expect send_at(edit table, 420s, b.at(5001)) == p
+}
+
+// The other port has never been used, so only a choice between the two shows that the rest is over.
+test "from the very moment that its rest is over, the secret may pick a port again" {
+  (config, is_closed) = (either_way(), each(false, true))
+  over = if is_closed { 130s } else { 420s }
+  for time in [over - 1us, over] {
+    var is_reused = Set<Bool>()
+    for byte in u8(0)..40 {
+      var table = Table.new(config, [byte; 16])
+      p = send_at(edit table, 0s, a.at(5000))
+      if is_closed { close_at(edit table, 10s, a.at(5000)) } else { sweep_at(edit table, 301s) }
+      is_reused.add(send_at(edit table, time, b.at(5000)) == p)
+    }
+
+    expect is_reused == Set.of([false, time == over])
+  }
+}
+
+test "if every free port is resting, the one that has rested longest is used" (secret: [u8; 16]) {
+  var table = Table.new(either_way(), secret)
+  p = send_at(edit table, 0s, a.at(5000))
+  q = send_at(edit table, 200s, b.at(5000))
+  closed = each(300s - 1us, 300s + 1us)
+  close_at(edit table, closed, b.at(5000))
+  if each(false, true) { sweep_at(edit table, 310s) }
+  given = [send_at(edit table, 320s, b.at(5001)), send_at(edit table, 320s, b.at(5002))]
+  expect given == if closed < 300s { [q, p] } else { [p, q] }
+  expect send_at(edit table, 320s, a.at(5001)) fails :no_free_port
+}
+
+test "a port only rests for its own protocol and address" (secret: [u8; 16]) {
+  config = Config { ..either_way(), public_addresses: provider(2).public_addresses }
+  var table = Table.new(config, secret), untouched = Table.new(config, secret)
+  send_at(edit table, 0s, a.at(5000))
+  close_at(edit table, 10s, a.at(5000))
+  packet = each(udp(b.at(5000), x), Packet { ..udp(a.at(5000), x), protocol: :tcp })
+  expect table.translate_outward(packet) == untouched.translate_outward(packet)
+}
+
+test "the longest rest and timeout work from the first moment to the last" (secret: [u8; 16]) {
+  forever = 1us * (1 << 60)
+  var table = Table.new(Config { ..either_way(), port_rest: forever, udp_timeout: forever }, secret)
+  start = each(0s, forever - 1us, forever)
+  p = send_at(edit table, start, a.at(5000))
+  close_at(edit table, start, a.at(5000))
+  expect send_at(edit table, start + forever - 1us, b.at(5000)) != p
+}
+
+// Returns how many connections from 400 s on got a port that was closed less than 120 s before, and
+// how many did in all.
+fn hasty_reuses(config: Config) -> (Int, Int) {
+  var table = table_for(config), closed = Map<u16, Int>(), late = 0, total = 0
+  for second in 0..900 {
+    table.advance_to(1s * second)
+    for number in 1..=600 by 4 {
+      if second >= 200 {
+        ended = table.close(packet_from(number, u16(10_000 + second - 200), :tcp))
+          else panic("it was opened 200 s ago")
+        closed[ended.public.port] = second
+      }
+
+      public = table.translate_outward(packet_from(number, u16(10_000 + second), :tcp)).source
+      expect public.address == config.public_addresses[0]
+      if closed.get(public.port) is some(then) and second - then < 120 {
+        total += 1
+        late += Int(second >= 400)
+      }
+    }
+  }
+
+  (late, total)
+}
+
+test "on a busy address, no port is reused within its rest" {
+  config = Config { ..provider(4), one_port_per_socket: each(false, true) }
+  expect hasty_reuses(Config { ..config, port_rest: 120s }) == (0, 0)
+  expect 38 <= 100 * hasty_reuses(config).0 / (500 * 150) <= 42
+}
