@@ -308,8 +308,9 @@ pub fn Table.close(edit self, packet: Packet) -> Connection? {
   claim terminates
 
   proof finds_the_one(self, :outward, packet)
-  found = @entries.find_outward(packet)
-  @remove(try @unless_expired(found))
+  slot = try @unless_expired(@entries.find_outward(packet))
+  @remove_expired_before(slot)
+  @remove(slot)
 }
 
 // Removes up to `dose` expired connections, and returns how many. Fewer than `dose` means that none
@@ -431,6 +432,7 @@ fn Table.search_outward(edit self, packet: Packet) -> Packet fails Refusal {
   found = @entries.find_outward(packet)
   slot = @unless_expired(found) else {
     // An expired connection with the same key would hide the new one.
+    if found is some(expired) { @remove_expired_before(expired) }
     @remove_if_expired(found)
     @open(packet)
   }
@@ -493,6 +495,21 @@ fn Table.remove_if_expired(edit self, found: Slot?) -> ignorable Bool {
   if not @has_expired(slot) { return false }
   @remove(slot)
   true
+}
+
+// A port rests from the end of the last connection to be removed from it. So before one is removed
+// out of turn, those of its socket that ended before it have to go.
+inline fn Table.remove_expired_before(edit self, slot: Slot) {
+  if @config.port_rest is none { return }
+  holder = @sockets?.find(@entries.connection(slot).outgoing()) else return
+  while @sockets is some(sockets)
+      and sockets.oldest_on(holder, @entries) is some(oldest)
+      and oldest != slot
+      and @has_expired(oldest) {
+    decreases @entries.count
+
+    @remove_if_expired(oldest)
+  }
 }
 
 // Notes a packet of a stored connection, or returns false if it has expired.

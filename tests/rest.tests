@@ -4,6 +4,8 @@ import ./helpers { packet_from, provider, table_for }
 const a = Ipv4.from_octets(100, 64, 0, 1)
 const b = Ipv4.from_octets(100, 64, 0, 2)
 const x = Ipv4.from_octets(192, 0, 2, 1).at(53)
+const y = Ipv4.from_octets(192, 0, 2, 2).at(53)
+const z = Ipv4.from_octets(192, 0, 2, 3).at(53)
 
 fn two_ports() -> Config {
   Config {
@@ -125,6 +127,43 @@ test "the longest rest and timeout work from the first moment to the last" (secr
   p = send_at(edit table, start, a.at(5000))
   close_at(edit table, start, a.at(5000))
   expect send_at(edit table, start + forever - 1us, b.at(5000)) != p
+}
+
+fn with_sockets() -> Config {
+  Config { ..two_ports(), one_port_per_socket: true, connection_limit: 10 }
+}
+
+test "a socket's port only rests once its last live connection has ended" (secret: [u8; 16]) {
+  var table = Table.new(with_sockets(), secret)
+  p = send_at(edit table, 0s, a.at(5000), x)
+  send_at(edit table, 0s, a.at(5000), y)
+  close_at(edit table, 10s, a.at(5000), x)
+  expect send_at(edit table, 20s, a.at(5000), z) == p
+  for remote in [y, z] { close_at(edit table, 200s, a.at(5000), remote) }
+  expect send_at(edit table, 319s, b.at(5000)) != p
+}
+
+// A's port would seem to be free from 300 s, and ahead of B's, going by its connection to X.
+test "a socket's port rests from its last close, though an expired connection is stored" (
+  secret: [u8; 16],
+) {
+  var table = Table.new(with_sockets(), secret)
+  p = send_at(edit table, 0s, a.at(5000), x)
+  q = send_at(edit table, 5s, b.at(5000))
+  send_at(edit table, 200s, a.at(5000), y)
+  close_at(edit table, 410s, a.at(5000), y)
+  if each(false, true) { table.sweep(10) }
+  expect send_at(edit table, 425s, b.at(5001)) == q
+  expect send_at(edit table, 425s, b.at(5002)) == p
+}
+
+test "a socket's port rests from its last expiry, whichever connection it reopens" (
+  secret: [u8; 16],
+) {
+  var table = Table.new(with_sockets(), secret)
+  p = send_at(edit table, 0s, a.at(5000), x)
+  send_at(edit table, 200s, a.at(5000), y)
+  expect send_at(edit table, 620s - 1us, a.at(5000), each(x, y, z)) != p
 }
 
 // Returns how many connections from 400 s on got a port that was closed less than 120 s before, and
