@@ -1,7 +1,7 @@
 // Compares the table with a plain list of live connections. The list has no indexes, counts or
 // sweeps, and forgets a connection as soon as it expires. The table may choose any port that the
-// list has free, and every other answer has to be the same. Each run is also compared with the
-// plain version, which leaves the table no choice.
+// list has free and that has rested enough, and every other answer has to be the same. Each run is
+// also compared with the plain version, which leaves the table no choice.
 import conntable {
   Config, Connection, Endpoint, Event, Ipv4, Outcome, Packet, PortRange, Protocol, Refusal, Table,
 }
@@ -17,6 +17,9 @@ type Model {
   connection_limit: Int,
   now: Duration = 0s,
   live: List<Live> = [],
+
+  // When a connection last ended on each port.
+  ends: Map<(Protocol, Endpoint), Duration> = Map(),
 }
 
 fn outgoing(connection: Connection) -> Packet {
@@ -50,6 +53,26 @@ fn Model.ports_in_use(self, address: Ipv4, protocol: Protocol) -> Set<u16> {
       )
       .map(connection => connection.public.port)
   )
+}
+
+fn Model.rest_left(self, protocol: Protocol, public: Endpoint) -> Duration {
+  end = @ends.get((protocol, public)) else return 0s
+  max(0s, (@config.port_rest else 0s) - (@now - end))
+}
+
+// A resting port is only picked if each free one has at least as long to go.
+fn Model.expect_best_rested(self, protocol: Protocol, picked: Endpoint) {
+  left = @rest_left(protocol, picked)
+  if left == 0s { return }
+  in_use = @ports_in_use(picked.address, protocol)
+  for port in @config.ports.first..=@config.ports.last {
+    expect in_use.has(port) or @rest_left(protocol, picked.address.at(port)) >= left
+  }
+}
+
+fn Model.note_end(edit self, connection: Connection, time: Duration) {
+  edit end = @ends.get_or_insert((connection.protocol, connection.public), time)
+  end = max(end, time)
 }
 
 // The port that a packet's socket holds.
@@ -89,6 +112,7 @@ fn Model.expect_outward(edit self, packet: Packet, outcome: Outcome) {
       expect public == held
     } else {
       expect not @ports_in_use(public.address, protocol).has(public.port)
+      @expect_best_rested(protocol, public)
     }
 
     @live.push(Live {
@@ -109,7 +133,9 @@ fn Model.expect_inward(edit self, packet: Packet, outcome: Outcome) {
 
 fn Model.expect_close(edit self, packet: Packet, outcome: Outcome) {
   if @live.find_where(live => outgoing(live.connection) == packet) is some(at) {
-    expect outcome == :closed(@live.remove(at).connection)
+    closed = @live.remove(at).connection
+    expect outcome == :closed(closed)
+    @note_end(closed, @now)
   } else {
     expect outcome == :refused(:no_connection)
   }
@@ -117,10 +143,11 @@ fn Model.expect_close(edit self, packet: Packet, outcome: Outcome) {
 
 fn Model.pass_time(edit self, time: Duration) {
   if time > @now { @now = time }
-  (now, tcp, udp) = (@now, @config.tcp_timeout, @config.udp_timeout)
-  @live.retain(
-    live => now < live.last_used + if live.connection.protocol == :tcp { tcp } else { udp }
-  )
+  (tcp, udp) = (@config.tcp_timeout, @config.udp_timeout)
+  for live in replace(edit @live, []) {
+    expiry = live.last_used + if live.connection.protocol == :tcp { tcp } else { udp }
+    if @now < expiry { @live.push(live) } else { @note_end(live.connection, expiry) }
+  }
 }
 
 fn apply_to_both(edit table: Table, edit model: Model, event: Event) -> ignorable Outcome {
@@ -251,8 +278,9 @@ fn random_addresses(edit rng: Rng, count: Size) -> List<Ipv4> {
     .map(bits => Ipv4(bits))
 }
 
-fn either_village() -> Config {
-  Config { ..village(), one_port_per_socket: each(false, true) }
+// The rest is longer than one of the village's timeouts, and shorter than the other.
+fn either_village(rest: Duration = 6s) -> Config {
+  Config { ..village(), one_port_per_socket: each(false, true), port_rest: each(none, rest) }
 }
 
 type Few = Int where 1 <= it <= 6
@@ -326,7 +354,7 @@ test "tables agree with the list however finely the clock moves, and however lat
   // The clock soon crosses a power of two, where a time that's kept in too few bits would wrap.
   start = 1us * (1 << rng.between(10, 56)) - step * 20
   config = Config {
-    ..either_village(),
+    ..either_village(step * rng.between(2, 12) + 1us * rng.between(-1, 1)),
     ports: PortRange { first: 1, last: each(u16(4), 200) },
     tcp_timeout: step * 10 + 1us * rng.between(-1, 1),
     udp_timeout: step * 4 + 1us * rng.between(-1, 1),
@@ -355,6 +383,7 @@ test "a crowded table agrees with the list through a long run" {
     port_limit: 30,
     tcp_timeout: 150s,
     udp_timeout: 70s,
+    port_rest: each(none, 30s),
   }
 
   // The default connection limit is never below the port limit.
@@ -374,6 +403,7 @@ test "a crowded table of sockets agrees with the list through a long run" {
     tcp_timeout: 45s,
     udp_timeout: 20s,
     one_port_per_socket: true,
+    port_rest: each(none, 10s),
   }
 
   expect compare(config, 5, each(u64(1), 2), 20_000) == Set.of(Refusal.all)
@@ -381,7 +411,7 @@ test "a crowded table of sockets agrees with the list through a long run" {
 
 test "a table whose sweeps keep falling behind agrees with the list through a long run" {
   config = Config {
-    ..either_village(),
+    ..either_village(30s),
     capacity: 150,
     subscriber_count: 8,
     ports: PortRange { first: 1, last: each(u16(75), 5000) },

@@ -14,11 +14,18 @@ pub data PlainTable {
 
   // In order of last use. Of a connection's packets at one time, only the first counts.
   stored: List<Stored> = [],
+
+  // When each port was freed, going by the connections that have been removed from it.
+  freed: Map<(Protocol, Endpoint), Duration> = Map(),
 }
 
 pub fn PlainTable.apply(edit self, event: Event) -> Outcome {
   match event {
     :outward(packet) => {
+      if @find_live(connection => sends(connection, packet)) is none {
+        @remove_expired_before(packet)
+      }
+
       _ = @remove_first_expired(connection => sends(connection, packet))
       at = @find_live(connection => sends(connection, packet)) else {
         @open(packet) catch why { return :refused(why) }
@@ -33,8 +40,12 @@ pub fn PlainTable.apply(edit self, event: Event) -> Outcome {
       :translated(Packet { ..packet, destination: @use(at).inside })
     }
     :close(packet) => {
+      if @find_live(connection => sends(connection, packet)) is not none {
+        @remove_expired_before(packet)
+      }
+
       at = @find_live(connection => sends(connection, packet)) else return :refused(:no_connection)
-      :closed(@stored.remove(at).connection)
+      :closed(@remove(at))
     }
     :tick(time, dose) => {
       @now = max(@now, time)
@@ -65,9 +76,28 @@ fn port_of(connection: Connection) -> (Protocol, Endpoint) {
   (connection.protocol, connection.public)
 }
 
-fn PlainTable.is_live(self, stored: Stored) -> Bool {
+fn PlainTable.expiry(self, stored: Stored) -> Duration {
   is_tcp = stored.connection.protocol == :tcp
-  @now - stored.last_used < if is_tcp { @config.tcp_timeout } else { @config.udp_timeout }
+  stored.last_used + if is_tcp { @config.tcp_timeout } else { @config.udp_timeout }
+}
+
+fn PlainTable.is_live(self, stored: Stored) -> Bool { @now < @expiry(stored) }
+
+fn PlainTable.remove(edit self, at: Int) -> ignorable Connection {
+  stored = @stored.remove(at)
+  port = port_of(stored.connection)
+  @freed[port] = max(@freed.get(port) else 0s, min(@now, @expiry(stored)))
+  stored.connection
+}
+
+// If ports rest, removes the expired connections on a packet's port that were used before its own.
+fn PlainTable.remove_expired_before(edit self, packet: Packet) {
+  if @config.port_rest is none { return }
+  own = @stored.find_where(stored => sends(stored.connection, packet)) else return
+  port = port_of(@stored[own].connection)
+  for at in reverse 0..own {
+    if port_of(@stored[at].connection) == port and not @is_live(@stored[at]) { @remove(at) }
+  }
 }
 
 fn PlainTable.find_live(self, is_wanted: fn(Connection) -> Bool) -> Int? {
@@ -76,24 +106,30 @@ fn PlainTable.find_live(self, is_wanted: fn(Connection) -> Bool) -> Int? {
 
 fn PlainTable.remove_first_expired(edit self, is_wanted: fn(Connection) -> Bool) -> Bool {
   found = @stored.find_where(stored => is_wanted(stored.connection) and not @is_live(stored))
-  _ = @stored.remove(found else return false)
+  @remove(found else return false)
   true
 }
 
 // Frees the longest idle port that has no live connection, by removing all that it has.
 fn PlainTable.free_first_expired(edit self, is_wanted: fn(Connection) -> Bool) -> Bool {
+  port = port_of((@first_expired_port(is_wanted) else return false).connection)
+  while @remove_first_expired(other => port_of(other) == port) {}
+  true
+}
+
+// Returns the last connection on that port.
+fn PlainTable.first_expired_port(self, is_wanted: fn(Connection) -> Bool) -> Stored? {
   for at in 0..@stored.size {
     stored = @stored[at]
     port = port_of(stored.connection)
     if is_wanted(stored.connection)
         and not @is_live(stored)
         and not @stored[at + 1..].any(later => port_of(later.connection) == port) {
-      @stored.retain(other => port_of(other.connection) != port)
-      return true
+      return stored
     }
   }
 
-  false
+  none
 }
 
 fn PlainTable.use(edit self, at: Int) -> Connection {
@@ -153,7 +189,13 @@ fn PlainTable.open(edit self, packet: Packet) fails Refusal {
 
   if @stored.size == @config.capacity and @sweep(1) == 0 { fail :table_full }
 
-  public = held else address.at(@pick_port(packet, @ports_taken(address, protocol)))
+  if held is none
+      and @first_expired_port(other => is_on(other, address, protocol)) is some(expired)
+      and @rest_left(@expiry(expired)) < @least_rest_left(address, protocol) {
+    _ = @free_first_expired(other => is_on(other, address, protocol))
+  }
+
+  public = held else address.at(@pick_port(packet, @ports_passed_over(address, protocol)))
   @stored.push(Stored {
     connection: Connection { protocol, inside, public, remote },
     last_used: @now,
@@ -179,6 +221,36 @@ fn PlainTable.ports_taken(self, address: Ipv4, protocol: Protocol) -> Set<u16> {
       .filter(stored => is_on(stored.connection, address, protocol))
       .map(stored => stored.connection.public.port)
   )
+}
+
+fn PlainTable.rest_left(self, freed: Duration?) -> Duration {
+  max(0s, (@config.port_rest else 0s) - (@now - (freed else return 0s)))
+}
+
+// Of the ports that have no stored connection.
+fn PlainTable.least_rest_left(self, address: Ipv4, protocol: Protocol) -> Duration {
+  taken = @ports_taken(address, protocol)
+  var least = @rest_left(@now)
+  for port in @config.ports.first..=@config.ports.last {
+    if least == 0s { break }
+    if not taken.has(port) {
+      least = min(least, @rest_left(@freed.get((protocol, address.at(port)))))
+    }
+  }
+
+  least
+}
+
+fn PlainTable.ports_passed_over(self, address: Ipv4, protocol: Protocol) -> Set<u16> {
+  least = @least_rest_left(address, protocol)
+  var ports = @ports_taken(address, protocol)
+  for (own, public), freed in @freed {
+    if own == protocol and public.address == address and @rest_left(freed) > least {
+      ports.add(public.port)
+    }
+  }
+
+  ports
 }
 
 // Tries 16 keyed ports, and then every port from the multiple of 64 below the 17th.
