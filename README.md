@@ -110,6 +110,8 @@ A table takes at most 127 bytes for each connection of the capacity, 24 for each
 
 With `one_port_per_socket`, a table takes at most 120 bytes for each connection of the capacity, 151 for each port that can be held at once, 48 for each subscriber, 55 KB for each public address and 15 KB besides. The ports that can be held at once are the least of the capacity, subscribers × `port_limit`, and protocols × addresses × ports. The evening's table then takes 63 MB.
 
+Either way, `port_rest` adds at most 8.13 bytes for each port (protocols × addresses × ports) and 3 KB for each public address, whatever its length and the capacity. With the default ports that's 1.05 MB for each address, so the evening's table takes 26.8 MB, or 67 MB with `one_port_per_socket`.
+
 ## How it works
 - **Inward.** Each connection is one 32-byte entry, stored in its bucket of the inward hash array. If there are at most three possible outside keys for each connection that the table can hold, as in the evening, each key gets a slot of its own and the hash is perfect. Otherwise the hash is keyed, and a full bucket spills into the next.
 - **Outward.** A second bucketed hash array leads from a subscriber's packet to that entry.

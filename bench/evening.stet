@@ -1,6 +1,6 @@
 // Times a provider's busy evening, event by event and in batches. It prints a checksum of the
 // outcomes too, which no tuning should change.
-import conntable { Event, Table }
+import conntable { Config, Event, Table }
 import random
 import system { Setting }
 import ./evening_load { Load, provider, secret }
@@ -57,12 +57,15 @@ fn minutes_and_rounds(args: [Setting]) -> (Amount, Amount)? {
 fn main() -> u8 {
   args = Env.args()
   one_port_per_socket = args is ["--one-port-per-socket", ..]
-  (minutes, rounds) = minutes_and_rounds(args[Int(one_port_per_socket)..]) else {
-    Log.line("usage: evening [--one-port-per-socket] [MINUTES ROUNDS]")
+  others = args[Int(one_port_per_socket)..]
+  ports_rest = others is ["--port-rest", ..]
+  (minutes, rounds) = minutes_and_rounds(others[Int(ports_rest)..]) else {
+    Log.line("usage: evening [--one-port-per-socket] [--port-rest] [MINUTES ROUNDS]")
     return 2
   }
 
-  load = Load.new(provider(one_port_per_socket), 1m * minutes)
+  config = Config { ..provider(one_port_per_socket), port_rest: if ports_rest { 2m } else { none } }
+  load = Load.new(config, 1m * minutes)
   Console.print("{load.evening.size} events")
   measure("apply", load, rounds, one_by_one)
   measure("apply_all", load, rounds, in_batches)

@@ -124,6 +124,29 @@ fn one_socket_is_swept(edit watch: Stopwatch) {
   while watch.table.stored_count() > 0 { check(edit watch, :tick(300s, dose), :swept(dose)) }
 }
 
+// One household goes through all the ports of its address twice within one rest.
+fn every_port_rests(edit watch: Stopwatch) {
+  packet = packet_from(0, 5000, :udp)
+  for n in 0..2 * watch.table.config.ports.count() {
+    watch.apply(:tick(1us * n, 0))
+    send(edit watch, packet)
+    watch.apply(:close(packet))
+  }
+}
+
+// Every port has expired unswept, and none has rested until the clock moves again.
+fn rests_end_unswept(edit watch: Stopwatch) {
+  sockets_send(edit watch, 0s, 4)
+  packet = packet_to_peer(watch.table.config.subscriber_count - 1, 0)
+  for time in [300s, 420s - 1us, 420s] {
+    watch.apply(:tick(time, 0))
+    for _ in 0..1000 {
+      send(edit watch, packet)
+      watch.apply(:close(packet))
+    }
+  }
+}
+
 fn play_defaults() -> List<Bool> {
   var verdicts = List<Bool>()
 
@@ -188,12 +211,40 @@ fn play_sockets() -> List<Bool> {
   verdicts
 }
 
+fn resting(config: Config) -> Config { Config { ..config, port_rest: 2m } }
+
+fn play_rests() -> List<Bool> {
+  var verdicts: List<Bool> = [
+    has_no_stall("every port rests", resting(provider(4)), every_port_rests),
+    has_no_stall("rests end unswept", resting(one_port_short(64_512)), rests_end_unswept),
+    has_no_stall(
+      "one of 600 ports is closed",
+      resting(one_port_short(600)),
+      (edit watch) => last_port_is_closed(edit watch, 400),
+    ),
+  ]
+
+  for seed in u64(1)..=storm_count {
+    config = if seed % 2 == 0 { storm.settings(seed) } else { storm.socket_settings(seed) }
+    verdicts.push(
+      has_no_stall(
+        "storm {seed} with rests",
+        resting(config),
+        (edit watch) => storm.play(edit watch, seed),
+      )
+    )
+  }
+
+  verdicts
+}
+
 fn main() -> u8 {
   verdicts = match Env.args() {
     [] => play_defaults()
     ["--one-port-per-socket"] => play_sockets()
+    ["--port-rest"] => play_rests()
     else => {
-      Log.line("usage: stalls [--one-port-per-socket]")
+      Log.line("usage: stalls [--one-port-per-socket | --port-rest]")
       return 2
     }
   }

@@ -47,7 +47,7 @@ internal fn Ports.new(config: Config, _holders: Entries) -> Ports {
     rests: if config.port_rest is none {
       []
     } else {
-      List.filled(pool_count, Rests.new(config.ports))
+      List.filled_by(pool_count, _ => Rests.new(config.ports))
     },
   }
 }

@@ -14,3 +14,9 @@ tmp/evening --one-port-per-socket 2 1 > tmp/evening.txt
 cat tmp/evening.txt
 tally='Tally { checksum: 5011571039303218596, at_limit: 1768, closed: 32199, swept: 33421 }, from 153717 stored to 153210'
 [ "$(grep -cxF "$tally" tmp/evening.txt)" = 2 ]
+
+# Resting changes the ports, and so the checksum, but none of the counts.
+tmp/evening --port-rest 2 1 > tmp/evening.txt
+cat tmp/evening.txt
+tally='Tally { checksum: 10005263711701077584, at_limit: 1787, closed: 32171, swept: 33369 }, from 153789 stored to 153313'
+[ "$(grep -cxF "$tally" tmp/evening.txt)" = 2 ]

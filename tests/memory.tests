@@ -17,6 +17,10 @@ const sockets_per_port = 151
 const sockets_per_subscriber = 48
 const sockets_base_kb = 15
 
+// What `port_rest` adds.
+const rest_per_100_keys = 813
+const rest_per_address_kb = 3
+
 test "these figures are the README's" {
   expect readme.contains(
     "at most {per_connection} bytes for each connection of the capacity, {per_subscriber} for each "
@@ -27,6 +31,9 @@ test "these figures are the README's" {
     "at most {sockets_per_connection} bytes for each connection of the capacity, {sockets_per_port} for each "
       + "port that can be held at once, {sockets_per_subscriber} for each subscriber, {per_address_kb} KB for each "
       + "public address and {sockets_base_kb} KB besides"
+  )
+  expect readme.contains(
+    "adds at most {F64(rest_per_100_keys) / 100.0} bytes for each port (protocols × addresses × ports) and {rest_per_address_kb} KB for each public address"
   )
 }
 
@@ -42,6 +49,12 @@ fn promised_with_sockets(config: Config) -> Int {
 }
 
 fn promised(config: Config) -> Int {
+  for_rests = key_count(config) * rest_per_100_keys / 100
+    + config.public_addresses.size * rest_per_address_kb * 1000
+  promised_without_rests(config) + if config.port_rest is none { 0 } else { for_rests }
+}
+
+fn promised_without_rests(config: Config) -> Int {
   if config.one_port_per_socket { return promised_with_sockets(config) }
   is_sparse = key_count(config) > 3 * config.capacity
   config.capacity * (if is_sparse { per_connection_if_sparse } else { per_connection })
@@ -55,7 +68,12 @@ fn allocated(config: Config) -> Int {
 }
 
 test "a provider's table takes no more than the README says, in either layout" {
-  config = Config { ..provider(each(16, 4)), one_port_per_socket: each(false, true) }
+  config = Config {
+    ..provider(each(16, 4)),
+    one_port_per_socket: each(false, true),
+    port_rest: each(none, 2m),
+  }
+
   expect allocated(config) <= promised(config)
 }
 
@@ -82,6 +100,7 @@ test "nor does a table of any other shape" (seed: u64) {
     port_limit: rng.between(1, 1 << rng.below(31)),
     connection_limit: each(none, rng.between(1, 1 << rng.below(31))),
     one_port_per_socket: each(false, true),
+    port_rest: each(none, 2m),
   }
 
   expect allocated(config) <= promised(config)
