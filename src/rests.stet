@@ -14,8 +14,18 @@ pub type Rests {
   times: List<[Int; 64]>,
   earliest: List<Int>,
 }
+  claim @times.size == @earliest.size
+    and @times.size == block_of(@range.last) - block_of(@range.first) + 1
+  claim every at in 0..@times.size {
+    every lane in 0..64 { @earliest[at] <= @times[at][lane] }
+  }
 
 pub fn Rests.new(range: PortRange) -> Rests {
+  claim result.range == range
+  claim every port: u16 {
+    result.time_of(port) == if range.first <= port <= range.last { never_used } else { not_free }
+  }
+
   size = block_of(range.last) - block_of(range.first) + 1
   var rests = Rests {
     range,
@@ -23,13 +33,29 @@ pub fn Rests.new(range: PortRange) -> Rests {
     earliest: List.filled(size, not_free),
   }
 
-  for port in range.first..=range.last { rests.record(port, never_used) }
+  for port in Int(range.first)..Int(range.last) + 1 {
+    invariant rests.range == range
+    invariant every other: u16 {
+      rests.time_of(other) == if range.first <= other < port { never_used } else { not_free }
+    }
+
+    rests.record(u16(port), never_used)
+  }
+
   rests
 }
 
-pub inline fn Rests.freed_at(self, port: u16) -> Int { @times[@index_of(port)][port % 64] }
+inline fn Rests.freed_at(self, port: u16) -> Int {
+  claim result == @time_of(port)
+
+  @times[@index_of(port)][port % 64]
+}
 
 pub fn Rests.record(edit self, port: u16, time: Int) {
+  claim every other: u16 {
+    @time_of(other) == if other == port { time } else { (old self).time_of(other) }
+  }
+
   at = @index_of(port)
   was = replace(edit @times[at][port % 64], time)
   if time <= @earliest[at] {
@@ -42,8 +68,13 @@ pub fn Rests.record(edit self, port: u16, time: Int) {
 // Returns the latest time at which a port may have been freed, if it's to be picked. That's
 // `rested_by`, unless every port is resting, when only those that have rested longest will do.
 pub fn Rests.cutoff(self, rested_by: Int) -> Int {
+  claim result == max(rested_by, @first_freed())
+
   var first = not_free
-  for time in @earliest {
+  for at, time in @earliest {
+    invariant first == least_of(@earliest[..at]) and rested_by <= first
+
+    proof least_is_no_later(@earliest, at)
     if time <= rested_by { return rested_by }
     first = min(first, time)
   }
@@ -53,6 +84,8 @@ pub fn Rests.cutoff(self, rested_by: Int) -> Int {
 
 // Returns a port that was freed by the cutoff. Someone who can't guess `hash` can't guess which.
 pub fn Rests.pick(self, hash: u64, rested_by: Int) -> u16 {
+  claim @time_of(result) <= max(rested_by, @first_freed()) < not_free
+
   cutoff = @cutoff(rested_by)
   if cutoff == not_free { panic("a port is only picked if one is free") }
   @range.search(hash, port => @freed_at(port) <= cutoff, start => @scan_from(start, cutoff))
@@ -60,6 +93,8 @@ pub fn Rests.pick(self, hash: u64, rested_by: Int) -> u16 {
 
 // Looks at 64 ports at a time, beginning with the block that has `start`.
 fn Rests.scan_from(self, start: u16, cutoff: Int) -> u16 {
+  claim @time_of(result) <= cutoff
+
   from = @index_of(start)
   at = if @earliest[from..].find_where(time => time <= cutoff) is some(steps) {
     from + steps
@@ -74,7 +109,39 @@ fn Rests.scan_from(self, start: u16, cutoff: Int) -> u16 {
 inline fn Rests.index_of(self, port: u16) -> Int { block_of(port) - block_of(@range.first) }
 
 fn earliest_of(times: [Int; 64]) -> Int {
+  claim every lane in 0..64 { result <= times[lane] }
+
   var first = times[0]
   for time in times { first = min(first, time) }
   first
+}
+
+pub spec fn Rests.time_of(self, port: u16) -> Int {
+  opaque
+
+  at = block_of(port) - block_of(@range.first)
+  if 0 <= at < @times.size { @times[at][port % 64] } else { not_free }
+}
+
+pub spec fn Rests.first_freed(self) -> Int { least_of(@earliest) }
+
+spec fn least_of(times: [Int]) -> Int {
+  claim result <= not_free
+
+  last = times.last() else return not_free
+  min(least_of(times[..times.size - 1]), last)
+}
+
+pub proof fn none_was_freed_sooner(rests: Rests, port: u16) {
+  claim rests.first_freed() <= rests.time_of(port)
+
+  least_is_no_later(rests.earliest, block_of(port) - block_of(rests.range.first))
+}
+
+proof fn least_is_no_later(times: [Int], at: Int) {
+  decreases times.size
+
+  claim if 0 <= at < times.size { least_of(times) <= times[at] }
+
+  if times.size > 0 { least_is_no_later(times[..times.size - 1], at) }
 }
