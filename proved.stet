@@ -1,7 +1,10 @@
 // The spec's promises, in terms of the public calls alone. These claims don't use the words of
 // src/rules.stet, so they don't share its mistakes. This file is only here for its proofs.
 import ./conntable { Endpoint, Event, Packet, Table }
-import ./src/table { events_spare_others, lookups_follow_leases, ports_follow_sockets }
+import ./src/table {
+  close_frees_its_port, events_spare_others, later_port_waits, port_stays_free,
+  lookups_follow_leases, ports_follow_sockets,
+}
 
 // Whichever lookup finds a connection, the other one finds it too.
 pub proof fn lookups_agree(table: Table, packet: Packet) {
@@ -114,4 +117,54 @@ pub fn expires_on_time(edit table: Table, packet: Packet, later: Duration, dose:
   (table.find_outward(packet) is not none) == is_live
     and (table.find_inward(reply) is not none) == is_live
     and (table.apply(:inward(reply)) is :translated(_)) == is_live
+}
+
+// Of two connections of one address and protocol, the one that's closed later doesn't have its port
+// given to anyone during its rest, while the other's is free.
+pub fn closed_port_rests(
+  edit table: Table,
+  packets: [Packet; 3],
+  times: [Duration; 2],
+  dose: Size,
+) -> Bool {
+  claim result
+
+  rest = table.config.port_rest else return true
+  if table.config.one_port_per_socket { return true }
+  first = table.close(packets[0]) else return true
+  first_closed = table.now
+  proof close_frees_its_port(old table, packets[0], table)
+  spec after_first = table
+  table.advance_to(times[0])
+  proof port_stays_free(after_first, table, first, first_closed)
+
+  spec before_second = table
+  second = table.close(packets[1]) else return true
+  second_closed = table.now
+  proof close_frees_its_port(before_second, packets[1], table)
+  proof port_stays_free(before_second, table, first, first_closed)
+  spec after_second = table
+  table.advance_to(times[1])
+  table.sweep(dose)
+  proof port_stays_free(after_second, table, first, first_closed)
+  proof port_stays_free(after_second, table, second, second_closed)
+
+  if first.protocol != second.protocol or first.public.address != second.public.address {
+    return true
+  }
+
+  if first_closed == second_closed or table.now - second_closed >= rest { return true }
+  spec before_next = table
+  sent = table.translate_outward(packets[2]) catch _ { return true }
+  proof later_port_waits(
+    before_next,
+    packets[2],
+    sent,
+    table,
+    first,
+    first_closed,
+    second,
+    second_closed,
+  )
+  sent.protocol != second.protocol or sent.source != second.public
 }

@@ -424,6 +424,15 @@ pub spec fn Entries.is_at(self, slot: Int, protocol: Protocol, public: Endpoint)
     and stored.public == public
 }
 
+// Whether another entry is on this one's port.
+pub spec fn Entries.shares_its_port(self, slot: Int) -> Bool {
+  opaque
+
+  0 <= slot < @slots.size
+    and @connections[slot] is some(own)
+    and any other in 0..@slots.size { other != slot and @is_at(other, own.protocol, own.public) }
+}
+
 pub spec fn Entries.is_on(
   self,
   slot: Int,

@@ -74,10 +74,11 @@ spec fn Table.is_held(self, holder: Int) -> Bool {
     and use_port_of(@leases, stored)
 }
 
-// Whether no connection or holder has been stored since `before`.
+// Whether no connection or holder has been stored since `before`, and no connection has ended.
 spec fn Table.has_added_none(self, before: Table) -> Bool {
   are_among(@entries.connections, before.entries.connections)
     and are_among(@holders().connections, before.holders().connections)
+    and identical(@endings, before.endings)
 }
 
 spec fn are_among(few: [Connection?], many: [Connection?]) -> Bool {
@@ -96,7 +97,7 @@ spec fn Table.has_lost_at_most(self, before: Table, holder: Int) -> Bool {
 // connection. Given a protocol, it leaves out those of the other.
 spec fn Table.is_expired_in(self, found: Slot?, group: Group, protocol: Protocol?) -> Bool {
   if found is some(slot) {
-    @entries.stores_in(group, slot) and @leases[slot] is none
+    @entries.stores_in(group, slot) and @leases[slot] is none and @is_next_to_go(slot)
   } else {
     every slot in 0..@entries.slots.size {
       if @entries.stores_in(group, slot)
@@ -450,6 +451,7 @@ proof fn home_has_its_address(table: Table, packet: Packet, home: Int) {
 proof fn renews_one(before: Table, after: Table, slot: Int) {
   require after.config == before.config,
     after.now == before.now,
+    identical(after.endings, before.endings),
     after.entries.stores(slot),
     slot < before.leases.size
   require before.leases[slot] is none

@@ -10,7 +10,7 @@ import ./groups { one_slot_changes_counts, stored_in }
 import ./hash_index { Slot }
 import ./packets { Connection, Packet, protocol_count }
 import ./port_pool { Block, PortPool, block_of }
-import ./rests { Rests, not_free }
+import ./rests { Rests, never_used, none_was_freed_sooner, not_free }
 
 pub type Ports {
   pools: List<PortPool>,
@@ -18,7 +18,7 @@ pub type Ports {
 
   // If ports don't rest, there's no length and the list is empty.
   rest_length: Duration?,
-  rests: List<Rests>,
+  pub readonly rests: List<Rests>,
 }
 
 // Whether these are the holders, and the pools and trees are in step with them.
@@ -29,6 +29,8 @@ pub spec fn Ports.are_held_by(self, holders: Entries) -> Bool {
   holders.layout.outside_key == :public_end
     and @pools.size == 2 * config.public_addresses.size
     and @ages.size == @pools.size
+    and @rest_length == config.port_rest
+    and @rests.size == (if @rest_length is none { 0 } else { @pools.size })
     and are_taken(@pools, holders.connections, config)
     and are_sighted(@ages, holders.connections, holders.uses, holders.marks, config, none)
 }
@@ -38,6 +40,11 @@ internal fn Ports.new(config: Config, _holders: Entries) -> Ports {
   proved require every slot in 0.._holders.slots.size { _holders.connections[slot] is none }
 
   claim result.are_held_by(_holders)
+  claim if config.port_rest is not none {
+    every port: Port {
+      freed_in(result.rests, port) == if port.is_in(config) { never_used } else { not_free }
+    }
+  }
 
   pool_count = config.public_addresses.size * protocol_count
   Ports {
@@ -75,7 +82,11 @@ internal inline fn Ports.oldest_in(self, pool: u32, _holders: Entries) -> Slot? 
 }
 
 // Whether a port that was freed at this time should be picked ahead of all that a pool has free.
-pub fn Ports.would_prefer(self, pool: u32, freed: Int, now: Duration) -> Bool {
+pub fn Ports.would_prefer(self, pool: u32, freed: Int, now: Duration, _holders: Entries) -> Bool {
+  claim if @are_held_by(_holders) and _holders.layout.config.port_rest is some(rest) {
+    result == (max(freed, now.micros() - rest.micros()) < first_freed_in(@rests, pool))
+  }
+
   rested_by = now.micros() - (@rest_length else return false).micros()
   max(freed, rested_by) < @rests[pool].cutoff(rested_by)
 }
@@ -97,6 +108,9 @@ internal inline fn Ports.give(
   proved require not holders.has_sender_of(packet)
 
   claim @are_held_by(holders) and holders.has_added(old holders, result, packet, use)
+  claim if holders.connections[result] is some(added) {
+    have_given(@rests, old @rests, port_of(config, added), config, use.micros)
+  }
 
   Packet { protocol, source, destination } = packet
   port = if @rest_length is some(length) {
@@ -134,6 +148,9 @@ internal inline fn Ports.take_back(
   proved require @are_held_by(holders) and holders.stores_in(:pool(pool), slot)
 
   claim @are_held_by(holders) and holders.has_removed(old holders, slot)
+  claim if (old holders).connections[slot] is some(gone) {
+    have_recorded(@rests, old @rests, port_of(config, gone), config, freed)
+  }
 
   connection = holders.connection(slot)
   proof one_slot_changes_counts(holders.connections, config, slot, none)
@@ -220,6 +237,73 @@ fn look_again(
   slot = found else return ages[pool].record(block, nothing)
   entries.set_oldest(slot, true)
   ages[pool].record(block, Sighting { turn: entries.slots[slot].last_use.turn, slot })
+}
+
+// One of a pool's ports.
+pub spec data Port { pool: Int, number: u16 }
+
+pub spec fn port_of(config: Config, connection: Connection) -> Port {
+  Port {
+    pool: config.pool_of(connection.inside.address, connection.protocol),
+    number: connection.public.port,
+  }
+}
+
+pub spec fn Port.is_in(self, config: Config) -> Bool {
+  0 <= @pool < 2 * config.public_addresses.size
+    and config.ports.first <= @number <= config.ports.last
+}
+
+pub spec fn freed_in(rests: [Rests], port: Port) -> Int {
+  opaque
+
+  if 0 <= port.pool < rests.size { rests[port.pool].time_of(port.number) } else { not_free }
+}
+
+pub spec fn first_freed_in(rests: [Rests], pool: Int) -> Int {
+  opaque
+
+  claim result <= not_free
+
+  if 0 <= pool < rests.size { rests[pool].first_freed() } else { not_free }
+}
+
+// Whether this port now has this time, and no other has changed. It says nothing if ports don't
+// rest.
+pub spec fn have_recorded(
+  rests: [Rests],
+  before: [Rests],
+  port: Port,
+  config: Config,
+  time: Int,
+) -> Bool {
+  opaque
+
+  config.port_rest is none or every other: Port {
+    freed_in(rests, other) == if other == port { time } else { freed_in(before, other) }
+  }
+}
+
+// The same for a port that was given out, which had rested or else was the first to be freed.
+pub spec fn have_given(
+  rests: [Rests],
+  before: [Rests],
+  port: Port,
+  config: Config,
+  now: Int,
+) -> Bool {
+  have_recorded(rests, before, port, config, not_free)
+    and if config.port_rest is some(rest) {
+      freed_in(before, port) <= max(now - rest.micros(), first_freed_in(before, port.pool))
+    } else {
+      true
+    }
+}
+
+pub proof fn first_freed_is_first(rests: [Rests], port: Port) {
+  claim first_freed_in(rests, port.pool) <= freed_in(rests, port)
+
+  if 0 <= port.pool < rests.size { none_was_freed_sooner(rests[port.pool], port.number) }
 }
 
 // Whether each pool has given out the ports of its stored connections, and no more.

@@ -5,6 +5,9 @@ part of table
 // A live connection, and the time in microseconds at which it expires unless it's used first.
 spec data Lease { connection: Connection, expiry: Int }
 
+// That a connection on a port was closed or expired, at this time in microseconds.
+spec data Ending { port: Port, time: Int }
+
 // What the rules see of a table. The order of the leases and the gaps between them mean nothing.
 spec data Snapshot {
   config: Config,
@@ -12,6 +15,7 @@ spec data Snapshot {
   connection_limit: Int,
   now: Int,
   leases: List<Lease?>,
+  endings: SpecSet<Ending>,
   stored_count: Int,
 }
 
@@ -22,6 +26,7 @@ spec fn Table.snapshot(self) -> Snapshot {
     connection_limit: @connection_limit,
     now: @now.micros(),
     leases: @leases,
+    endings: @endings,
     stored_count: @stored_count(),
   }
 }
@@ -124,8 +129,58 @@ spec fn Snapshot.refusal(self, packet: Packet) -> Refusal? {
   if @live_count(:everyone) >= @config.capacity { :table_full } else { none }
 }
 
+// A port that's resting may only be picked if each free one of its pool has as long to go.
+spec fn Snapshot.may_pick(self, port: Port) -> Bool {
+  is_best_rested(@endings, @leases, @config, @now, port)
+}
+
+spec fn is_best_rested(
+  endings: SpecSet<Ending>,
+  leases: [Lease?],
+  config: Config,
+  now: Int,
+  port: Port,
+) -> Bool {
+  opaque
+
+  rest = config.port_rest else return true
+  every ending: Ending {
+    if endings.has(ending) and ending.port == port and now < ending.time + rest.micros() {
+      were_all_held_until(endings, leases, config, port.pool, ending.time)
+    }
+  }
+}
+
+// Whether each of a pool's free ports had a connection that ended at this time or later.
+spec fn were_all_held_until(
+  endings: SpecSet<Ending>,
+  leases: [Lease?],
+  config: Config,
+  pool: Int,
+  time: Int,
+) -> Bool {
+  opaque
+
+  every port: Port {
+    if port.pool == pool and is_free(leases, config, port) { was_held_until(endings, port, time) }
+  }
+}
+
+spec fn was_held_until(endings: SpecSet<Ending>, port: Port, time: Int) -> Bool {
+  any ending: Ending {
+    endings.has(ending) and ending.port == port and time <= ending.time
+  }
+}
+
+// Whether a port is in the range, and has no live connection.
+spec fn is_free(leases: [Lease?], config: Config, port: Port) -> Bool {
+  port.is_in(config) and every slot in 0..leases.size {
+    if leases[slot] is some(lease) { port_of(config, lease.connection) != port }
+  }
+}
+
 // Whether an event may have this outcome, and leave the table like this. All that's left open is
-// which free port a new connection gets, and which expired connections are removed.
+// which port a new connection gets of those that it may, and which expired connections are removed.
 spec fn Snapshot.allows(self, event: Event, outcome: Outcome, after: Snapshot) -> Bool {
   opaque
 
@@ -149,6 +204,7 @@ spec fn Snapshot.allows_outward(self, packet: Packet, outcome: Outcome, after: S
   } else {
     after.find(:outward, packet) is some(opened)
       and @config.allows(opened)
+      and (@holds_a_port(packet) or @may_pick(port_of(@config, opened)))
       and outcome == :translated(Packet { ..packet, source: opened.public })
       and @renews(opened, after)
   }
@@ -171,14 +227,14 @@ spec fn Snapshot.allows_close(self, packet: Packet, outcome: Outcome, after: Sna
 }
 
 spec fn Snapshot.keeps_all(self, after: Snapshot) -> Bool {
-  after.now == @now and after.leases == @leases
+  after.now == @now and after.leases == @leases and identical(after.endings, @endings)
 }
 
 // Whether this connection has its whole timeout ahead of it, and no other has changed.
 spec fn Snapshot.renews(self, connection: Connection, after: Snapshot) -> Bool {
   opaque
 
-  after.now == @now and every lease: Lease {
+  after.now == @now and identical(after.endings, @endings) and every lease: Lease {
     after.has(lease)
       == if lease.connection == connection {
         lease.expiry == expiry_of(@config, connection, @now)
@@ -191,15 +247,42 @@ spec fn Snapshot.renews(self, connection: Connection, after: Snapshot) -> Bool {
 spec fn Snapshot.ends(self, connection: Connection, after: Snapshot) -> Bool {
   opaque
 
-  after.now == @now and every lease: Lease {
-    after.has(lease) == (@has(lease) and lease.connection != connection)
-  }
+  after.now == @now
+    and identical(after.endings, @endings.with_key(Ending {
+      port: port_of(@config, connection),
+      time: @now,
+    }))
+    and every lease: Lease {
+      after.has(lease) == (@has(lease) and lease.connection != connection)
+    }
 }
 
 // Whether just those connections are gone whose time has run out.
 spec fn Snapshot.advances(self, time: Duration, after: Snapshot) -> Bool {
-  after.now == max(@now, time.micros()) and every lease: Lease {
-    after.has(lease) == (@has(lease) and after.now < lease.expiry)
+  after.now == max(@now, time.micros())
+    and are_expiries_added(after.endings, @endings, @leases, @config, after.now)
+    and every lease: Lease {
+      after.has(lease) == (@has(lease) and after.now < lease.expiry)
+    }
+}
+
+// Whether the only new endings are those of the leases that have run out, each at its expiry.
+spec fn are_expiries_added(
+  endings: SpecSet<Ending>,
+  before: SpecSet<Ending>,
+  leases: [Lease?],
+  config: Config,
+  now: Int,
+) -> Bool {
+  opaque
+
+  every ending: Ending {
+    endings.has(ending)
+      == (before.has(ending)
+        or (ending.time <= now and any slot in 0..leases.size {
+          leases[slot] is some(lease)
+            and ending == Ending { port: port_of(config, lease.connection), time: lease.expiry }
+        }))
   }
 }
 

@@ -7,7 +7,7 @@ import ./entries { Entries }
 import ./hash_index { Slot }
 import ./hashes { BucketHasher }
 import ./packets { Connection, Packet, nowhere, protocol_count }
-import ./ports { Ports }
+import ./ports { Ports, have_given, have_recorded, port_of }
 import ./queues { Queues, Rank }
 import ./roster { Roster, Subscriber }
 
@@ -79,6 +79,12 @@ internal inline fn Sockets.oldest_on(self, holder: Slot, _entries: Entries) -> S
     not @holders.stores(holder)
   }
 
+  claim every other in 0.._entries.slots.size {
+    if result is some(slot) and _entries.stores(other) and @holder_of(other) == holder {
+      _entries.turn_of(slot) <= _entries.turn_of(other)
+    }
+  }
+
   @by_holder.front(holder)
 }
 
@@ -109,6 +115,14 @@ internal fn Sockets.open(
     @holders.has_added(old @holders, @holder_of(result), without_remote(packet), use)
   }
 
+  claim if entries.connections[result] is some(added) {
+    if (old @holders).has_sender_of(without_remote(packet)) {
+      identical(ports.rests, old ports.rests) and entries.shares_its_port(result)
+    } else {
+      have_given(ports.rests, old ports.rests, port_of(config, added), config, use.micros)
+    }
+  }
+
   holder = if @find(packet) is some(found) {
     ports.renew(edit @holders, pool, found, use)
     found
@@ -120,6 +134,10 @@ internal fn Sockets.open(
 
   slot =
     entries.insert(Connection { ..@holders.connection(holder), remote: packet.destination }, use)
+  proof if (old @holders).stores(holder) {
+    joins_its_socket(old self, old entries, holder, entries, slot)
+  }
+
   @by_holder.push_back(holder, slot)
   @by_pool.push_back(pool, slot)
   @newest = proof_only(@newest.with_item_at(holder, slot))
@@ -140,7 +158,7 @@ internal fn Sockets.renew(
 
   claim @are_those_of(entries) and ports.are_held_by(@holders) and @turn_count() == use.turn + 1
   claim entries.has_stamped(old entries, slot, use)
-  claim @holders.connections == old @holders.connections
+  claim @holders.connections == old @holders.connections and identical(ports.rests, old ports.rests)
 
   @by_pool.move_to_back(pool, slot)
   connection = entries.connection(slot)
@@ -169,6 +187,14 @@ internal fn Sockets.remove(
   claim @turn_count() == (old self).turn_count() and entries.has_removed(old entries, slot)
   claim @holders.connections == old @holders.connections
     or @holders.has_removed(old @holders, (old self).holder_of(slot))
+  claim if (old entries).connections[slot] is some(gone) {
+    config = entries.layout.config
+    if (old entries).shares_its_port(slot) {
+      identical(ports.rests, old ports.rests)
+    } else {
+      have_recorded(ports.rests, old ports.rests, port_of(config, gone), config, ended)
+    }
+  }
 
   holder = holder_for(@holders, entries.connection(slot))
   prove @by_holder.members[slot] == holder and @holders.stores(holder)
@@ -316,4 +342,28 @@ proof fn stamp_goes_back(before: Sockets, uses: [Use?], gone: Int, holder: Slot,
       members.with_item_at(gone, none),
       uses.with_item_at(gone, none),
     )
+}
+
+// A stored socket has a connection, so a new one on its port isn't alone there.
+proof fn joins_its_socket(
+  sockets: Sockets,
+  before: Entries,
+  holder: Slot,
+  after: Entries,
+  slot: Int,
+) {
+  require sockets.are_those_of(before),
+    after.stores(slot),
+    after.slots.size == before.slots.size,
+    not before.stores(slot)
+  require after.connections == before.connections.with_item_at(slot, after.connections[slot])
+  require after.connections[slot] is some(added)
+    and sockets.holders.is_at(holder, added.protocol, added.public)
+
+  claim after.shares_its_port(slot)
+
+  if after.connections[slot] is some(added) {
+    prove before.is_at(sockets.newest_of(holder), added.protocol, added.public)
+    prove after.is_at(sockets.newest_of(holder), added.protocol, added.public)
+  }
 }

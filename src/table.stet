@@ -1,6 +1,6 @@
 // The table and its calls. What each call claims is defined in rules.stet.
 
-part rules, invariants
+part rules, invariants, endings
 
 import ./age_tree { Use, nothing }
 import ./burst { Burst, burst_size, lookahead }
@@ -12,7 +12,10 @@ import ./hash_index { Slot }
 import ./hashes { BucketHasher, Secret, port_hash }
 import ./layout { OutsideKey, home_is_exclusive }
 import ./packets { Connection, Event, Ipv4, Packet, Protocol, nowhere, protocol_count }
-import ./ports { Ports }
+import ./ports {
+  Port, Ports, first_freed_in, first_freed_is_first, freed_in, have_given, have_recorded, port_of,
+}
+import ./rests { Rests, never_used, not_free }
 import ./roster { Roster, Subscriber }
 import ./sockets { Sockets, without_remote }
 
@@ -68,8 +71,10 @@ pub type Table {
   // Scratch space for `apply_all`, kept here so that a short batch doesn't have to clear it.
   burst: Burst = Burst.new(),
 
-  // The live connection in each slot, which is all that the rules in rules.stet speak of.
+  // The live connection in each slot, and when the others ended, which is all that the rules in
+  // rules.stet speak of.
   leases: ProofOnly<List<Lease?>>,
+  endings: ProofOnly<SpecSet<Ending>> = proof_only(SpecSet<Ending>()),
 }
   claim every pub method { @now >= old @now }
   claim @now >= 0s and @config.can_get_replies()
@@ -83,6 +88,14 @@ pub type Table {
   claim are_within(@port_limit, holders_of(@sockets, @entries).connections, @config)
   claim @times.size == @turn_count and are_timed(@times, @entries.uses, @now.micros())
   claim @ports.are_held_by(holders_of(@sockets, @entries))
+  claim are_timed_by(
+    @ports.rests,
+    @endings,
+    @entries.connections,
+    @entries.uses,
+    @config,
+    @now.micros(),
+  )
   claim (@sockets is not none) == @config.one_port_per_socket
   claim if @sockets is some(sockets) {
     sockets.are_those_of(@entries) and sockets.turn_count() == @turn_count
@@ -95,7 +108,10 @@ pub fn Table.new(take config: Config, secret: [u8]) -> Table fails ConfigError {
 
   claim succeeds == config.is_usable()
   claim if succeeds {
-    result.config == config and result.now == 0s and result.stored_count() == 0
+    result.config == config
+      and result.now == 0s
+      and result.stored_count() == 0
+      and result.endings.is_empty()
   }
 
   claim if succeeds {
@@ -201,6 +217,8 @@ pub fn Table.advance_to(edit self, now: Duration) {
   claim (old self).snapshot().advances(now, @snapshot())
 
   @now = max(@now, now)
+  @endings = proof_only(with_expiries(@endings, @leases, @config, @now.micros()))
+  proof time_passes(old self, @endings, @now.micros())
   @leases = proof_only(
     @leases.map(held => if held is some(lease) and @now.micros() < lease.expiry {
       held
@@ -476,7 +494,7 @@ inline fn Table.is_too_old(self, use: Use, protocol: Protocol) -> Bool {
 }
 
 fn Table.remove_if_expired(edit self, found: Slot?) -> ignorable Bool {
-  proved require if found is some(slot) { @entries.stores(slot) }
+  proved require if found is some(slot) { @entries.stores(slot) and @is_next_to_go(slot) }
 
   claim result == (found is some(slot) and (old @leases)[slot] is none)
   claim before Table.remove(table, slot) { not table.is_fresh(slot) }
@@ -500,16 +518,40 @@ fn Table.remove_if_expired(edit self, found: Slot?) -> ignorable Bool {
 // A port rests from the end of the last connection to be removed from it. So before one is removed
 // out of turn, those of its socket that ended before it have to go.
 inline fn Table.remove_expired_before(edit self, slot: Slot) {
-  if @config.port_rest is none { return }
-  holder = @sockets?.find(@entries.connection(slot).outgoing()) else return
-  while @sockets is some(sockets)
-      and sockets.oldest_on(holder, @entries) is some(oldest)
-      and oldest != slot
-      and @has_expired(oldest) {
+  proved require @entries.stores(slot)
+
+  claim @leases == old @leases and @has_added_none(old self)
+  claim @entries.stores(slot) and @is_next_to_go(slot)
+
+  while @expired_before(slot) is some(oldest) {
+    invariant @leases == old @leases and @has_added_none(old self) and @entries.stores(slot)
+
     decreases @entries.count
 
     @remove_if_expired(oldest)
   }
+}
+
+inline fn Table.expired_before(self, slot: Slot) -> Slot? {
+  proved require @entries.stores(slot)
+
+  claim if result is some(oldest) {
+    oldest != slot
+      and @entries.stores(oldest)
+      and @leases[oldest] is none
+      and @is_next_to_go(oldest)
+  } else {
+    @is_next_to_go(slot)
+  }
+
+  proof port_has_one_holder(self, slot)
+  if @config.port_rest is none { return none }
+  sockets = try @sockets
+  holder = try sockets.find(@entries.connection(slot).outgoing())
+  prove holder == @holder_of(slot)
+  oldest = try sockets.oldest_on(holder, @entries)
+  proof older_expires_first(self, oldest)
+  if oldest != slot and @has_expired(oldest) { oldest } else { none }
 }
 
 // Notes a packet of a stored connection, or returns false if it has expired.
@@ -535,6 +577,7 @@ inline fn Table.keep_alive(edit self, slot: Int, protocol: Protocol) -> ignorabl
   } else {
     next = next_use(edit @turn_count, edit @times, @now)
     @ports.stamp_unmarked(edit @entries, slot, next)
+    proof renewal_ends_later(old self, slot, next)
     @leases =
       proof_only(@leases.with_item_at(slot, new_lease(@config, @entries.connections[slot], @now)))
   }
@@ -544,7 +587,7 @@ inline fn Table.keep_alive(edit self, slot: Int, protocol: Protocol) -> ignorabl
 
 // The same where more than its entry changes: it's a block's oldest, or its socket has the port.
 fn Table.renew(edit self, slot: Slot) {
-  proved require @entries.stores(slot)
+  proved require @entries.stores(slot) and @leases[slot] is not none
 
   claim @leases == (old self).leases_renewing(slot) and @stores_the_same(old self)
 
@@ -558,6 +601,7 @@ fn Table.renew(edit self, slot: Slot) {
     @ports.restamp(edit @entries, pool, slot, use)
   }
 
+  proof renewal_ends_later(old self, slot, use)
   @leases = proof_only(leases)
 }
 
@@ -578,7 +622,12 @@ fn Table.open(edit self, packet: Packet) -> Slot fails Refusal {
     if @entries.connections[slot] is some(stored) { stored.outgoing() != packet }
   }
 
+  claim identical(@endings, old @endings)
   claim if fails why { refusal == why and @leases == old @leases }
+  claim if succeeds {
+    (old self).snapshot().has_picked_well(packet, @entries.connections, result)
+  }
+
   claim if succeeds {
     refusal is none
       and @entries.stores(result)
@@ -593,7 +642,12 @@ fn Table.open(edit self, packet: Packet) -> Slot fails Refusal {
   prove pool == @config.pool_of(packet.source.address, packet.protocol)
   needs_port = not @keep_port(packet)
   @make_room(subscriber, pool, needs_port)
+  spec with_room = self
   if needs_port and @config.port_rest is not none { @find_rested_port_in(pool) }
+  proof fewer_are_stored(self, with_room, :subscriber(u32(subscriber)))
+  proof fewer_are_stored(self, with_room, :everyone)
+  proof live_are_stored(self, :everyone)
+  proof live_are_stored(with_room, :everyone)
   @store(packet, subscriber, pool)
 }
 
@@ -603,6 +657,8 @@ inline fn Table.store(edit self, packet: Packet, subscriber: Subscriber, pool: u
     and u32(subscriber) == @config.number_of(packet.source.address)
   proved require pool == @config.pool_of(packet.source.address, packet.protocol)
   proved require @has_room_for(subscriber, not @snapshot().holds_a_port(packet))
+  proved require @snapshot().holds_a_port(packet)
+    or (@has_no_holder_for(packet) and @offers_the_best_of(pool))
   proved require every slot in 0..@entries.slots.size {
     if @entries.connections[slot] is some(stored) { stored.outgoing() != packet }
   }
@@ -612,6 +668,8 @@ inline fn Table.store(edit self, packet: Packet, subscriber: Subscriber, pool: u
     and @entries.connections[result] is some(connection)
     and connection.outgoing() == packet
     and @leases == (old @leases).with_item_at(result, new_lease(@config, connection, @now))
+
+  claim (old self).snapshot().has_picked_well(packet, @entries.connections, result)
 
   proof socket_is_held(self, packet)
   spec before = @entries.connections
@@ -626,6 +684,11 @@ inline fn Table.store(edit self, packet: Packet, subscriber: Subscriber, pool: u
   }
 
   connection = @entries.connection(slot)
+  proof one_more_will_end(old self, @ports.rests, @entries, slot, packet, use)
+  proof if needs_port {
+    given_port_may_be_picked(old self, @ports.rests, port_of(@config, connection))
+  }
+
   proof one_more_is_within(@connection_limit, before, @entries.connections, @config, slot)
   proof if needs_port {
     holder = if @sockets is some(sockets) { sockets.holder_of(slot) } else { slot }
@@ -641,6 +704,7 @@ inline fn Table.store(edit self, packet: Packet, subscriber: Subscriber, pool: u
 // Returns whether a packet's socket holds a port. If that has expired, it's freed like any other.
 inline fn Table.keep_port(edit self, packet: Packet) -> Bool {
   claim result == (old self).snapshot().holds_a_port(packet)
+  claim result or @has_no_holder_for(packet)
   claim @leases == old @leases and @has_added_none(old self)
 
   proof socket_is_held(self, packet)
@@ -721,9 +785,28 @@ inline fn Table.find_port_in(edit self, pool: u32) -> Bool {
 // An expired port rests whether or not it has been swept. So if all the others that are free are
 // resting, the one that expired first may be the one to pick.
 fn Table.find_rested_port_in(edit self, pool: u32) {
-  holder = @expired_holder_in(pool) else return
-  if @ports.would_prefer(pool, @end_of(@holders().slots[holder]), @now) {
+  claim @leases == old @leases and @has_added_none(old self)
+  claim @offers_the_best_of(pool)
+
+  holder = @expired_holder_in(pool) else {
+    proof free_ports_were_held(self, pool, first_freed_in(@ports.rests, pool))
+    return
+  }
+
+  freed = @end_of(@holders().slots[holder])
+  proof first_to_expire(self, pool, holder)
+  proof free_ports_were_held(self, pool, min(freed, first_freed_in(@ports.rests, pool)))
+  if @ports.would_prefer(pool, freed, @now, @holders()) {
     _ = @free_port_if_expired(holder)
+    proof port_is_freed_at_expiry(old self, self, holder)
+    proof held_until_sooner(
+      @endings,
+      @leases,
+      @config,
+      pool,
+      freed,
+      first_freed_in(@ports.rests, pool),
+    )
   }
 }
 
@@ -737,6 +820,7 @@ fn Table.free_port_if_expired(edit self, holder: Slot) -> Bool {
     @holders().connections == (old self).holders().connections.with_item_at(holder, none)
   }
 
+  proof if @sockets is none { port_has_one_holder(self, holder) }
   if @sockets is none { return @remove_if_expired(holder) }
   if not @has_port_expired(holder) { return false }
   while @sockets is some(sockets) and sockets.oldest_on(holder, @entries) is some(slot) {
@@ -745,6 +829,7 @@ fn Table.free_port_if_expired(edit self, holder: Slot) -> Bool {
 
     decreases @entries.count
 
+    proof port_has_one_holder(self, slot)
     @remove_if_expired(slot)
   }
 
@@ -761,6 +846,7 @@ inline fn Table.has_port_expired(self, holder: Slot) -> Bool {
 
 inline fn Table.expired_holder_in(self, pool: u32) -> Slot? {
   claim @is_expired_holder_in(result, :pool(pool), none)
+  claim result is none or @holders().is_oldest_in(pool, result)
 
   oldest = try @ports.oldest_in(pool, @holders())
   proof older_port_expires_first(self, oldest)
@@ -824,16 +910,18 @@ fn Table.oldest_expired_of(self, subscriber: Subscriber, protocol: Protocol) -> 
   // While the sweeping keeps up, the whole pool has none.
   if @oldest_expired_in(@pool_of(subscriber, protocol)) is none { return none }
   oldest = try @roster.oldest_of(subscriber, protocol, @entries)
+  proof port_has_one_holder(self, oldest)
   proof older_expires_first(self, oldest)
   if @has_expired(oldest) { oldest } else { none }
 }
 
 fn Table.remove(edit self, slot: Slot) -> ignorable Connection {
-  proved require @entries.stores(slot)
+  proved require @entries.stores(slot) and @is_next_to_go(slot)
 
   claim (old @entries.connections)[slot] == result and @entries.count == old @entries.count - 1
   claim @entries.connections == (old @entries.connections).with_item_at(slot, none)
   claim @leases == (old @leases).with_item_at(slot, none)
+  claim identical(@endings, (old self).endings_without(slot))
   claim @has_lost_at_most(old self, (old self).holder_of(slot))
 
   connection = @entries.connection(slot)
@@ -841,13 +929,16 @@ fn Table.remove(edit self, slot: Slot) -> ignorable Connection {
   proof one_slot_changes_counts(@entries.connections, @config, slot, none)
   @roster.prefetch(slot)
   ended = @end_of(@entries.slots[slot])
+  spec endings = @endings_without(slot)
   if edit @sockets is some(sockets) {
     sockets.remove(edit @ports, edit @entries, subscriber, pool, slot, ended)
   } else {
     @ports.take_back(edit @entries, pool, slot, ended)
   }
 
+  proof one_has_ended(old self, @ports.rests, slot, ended)
   @roster.remove(subscriber, connection, slot)
+  @endings = proof_only(endings)
   @leases = proof_only(@leases.with_item_at(slot, none))
   connection
 }
