@@ -146,6 +146,8 @@ pub fn closed_port_rests(
   spec after_second = table
   table.advance_to(times[1])
   table.sweep(dose)
+
+  // Both ports are still free, and have been since their closes.
   proof port_stays_free(after_second, table, first, first_closed)
   proof port_stays_free(after_second, table, second, second_closed)
 

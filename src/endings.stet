@@ -229,7 +229,6 @@ proof fn one_has_ended(table: Table, rests: [Rests], slot: Int, ended: Int) {
         slot,
       )
     } else {
-      is_alone_on_its_port(table, slot)
       last_one_ends(
         rests,
         table.ports.rests,
@@ -352,16 +351,6 @@ proof fn another_outlasts(table: Table, slot: Int) {
   }
 }
 
-proof fn is_alone_on_its_port(table: Table, slot: Int) {
-  require table.entries.stores(slot), not table.entries.shares_its_port(slot)
-
-  claim every other in 0..table.leases.size {
-    other == slot or table.ending_of(other)?.port != table.ending_of(slot)?.port
-  }
-
-  port_has_one_holder(table, slot)
-}
-
 // The connections on a port are those of one holder.
 proof fn port_has_one_holder(table: Table, slot: Int) {
   require table.entries.stores(slot)
@@ -419,11 +408,7 @@ proof fn free_ports_were_held(table: Table, pool: Int, time: Int) {
     }
   } by {
     first_freed_is_first(table.ports.rests, port)
-    if freed_in(table.ports.rests, port) == not_free {
-      expired_holder_has_ended(table, port)
-    } else {
-      prove table.endings.has(Ending { port, time: freed_in(table.ports.rests, port) })
-    }
+    if freed_in(table.ports.rests, port) == not_free { expired_holder_has_ended(table, port) }
   }
 }
 
@@ -505,14 +490,6 @@ proof fn empty_port_has_its_time(table: Table, port: Port) {
 
   prove not lasts_until(
     table.entries.connections, table.entries.uses, table.config, port, never_used,
-  )
-  unfold are_timed_by(
-    table.ports.rests,
-    table.endings,
-    table.entries.connections,
-    table.entries.uses,
-    table.config,
-    table.now.micros(),
   )
 }
 

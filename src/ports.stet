@@ -10,7 +10,7 @@ import ./groups { one_slot_changes_counts, stored_in }
 import ./hash_index { Slot }
 import ./packets { Connection, Packet, protocol_count }
 import ./port_pool { Block, PortPool, block_of }
-import ./rests { Rests, never_used, none_was_freed_sooner, not_free }
+import ./rests { Rests, never_used, not_free }
 
 pub type Ports {
   pools: List<PortPool>,
@@ -302,8 +302,6 @@ pub spec fn have_given(
 
 pub proof fn first_freed_is_first(rests: [Rests], port: Port) {
   claim first_freed_in(rests, port.pool) <= freed_in(rests, port)
-
-  if 0 <= port.pool < rests.size { none_was_freed_sooner(rests[port.pool], port.number) }
 }
 
 // Whether each pool has given out the ports of its stored connections, and no more.

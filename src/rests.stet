@@ -33,15 +33,7 @@ pub fn Rests.new(range: PortRange) -> Rests {
     earliest: List.filled(size, not_free),
   }
 
-  for port in Int(range.first)..Int(range.last) + 1 {
-    invariant rests.range == range
-    invariant every other: u16 {
-      rests.time_of(other) == if range.first <= other < port { never_used } else { not_free }
-    }
-
-    rests.record(u16(port), never_used)
-  }
-
+  for port in range.first..=range.last { rests.record(port, never_used) }
   rests
 }
 
@@ -71,10 +63,7 @@ pub fn Rests.cutoff(self, rested_by: Int) -> Int {
   claim result == max(rested_by, @first_freed())
 
   var first = not_free
-  for at, time in @earliest {
-    invariant first == least_of(@earliest[..at]) and rested_by <= first
-
-    proof least_is_no_later(@earliest, at)
+  for time in @earliest {
     if time <= rested_by { return rested_by }
     first = min(first, time)
   }
@@ -130,18 +119,4 @@ spec fn least_of(times: [Int]) -> Int {
 
   last = times.last() else return not_free
   min(least_of(times[..times.size - 1]), last)
-}
-
-pub proof fn none_was_freed_sooner(rests: Rests, port: u16) {
-  claim rests.first_freed() <= rests.time_of(port)
-
-  least_is_no_later(rests.earliest, block_of(port) - block_of(rests.range.first))
-}
-
-proof fn least_is_no_later(times: [Int], at: Int) {
-  decreases times.size
-
-  claim if 0 <= at < times.size { least_of(times) <= times[at] }
-
-  if times.size > 0 { least_is_no_later(times[..times.size - 1], at) }
 }

@@ -364,6 +364,5 @@ proof fn joins_its_socket(
 
   if after.connections[slot] is some(added) {
     prove before.is_at(sockets.newest_of(holder), added.protocol, added.public)
-    prove after.is_at(sockets.newest_of(holder), added.protocol, added.public)
   }
 }

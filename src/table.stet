@@ -524,8 +524,6 @@ inline fn Table.remove_expired_before(edit self, slot: Slot) {
   claim @entries.stores(slot) and @is_next_to_go(slot)
 
   while @expired_before(slot) is some(oldest) {
-    invariant @leases == old @leases and @has_added_none(old self) and @entries.stores(slot)
-
     decreases @entries.count
 
     @remove_if_expired(oldest)
