@@ -27,7 +27,7 @@ The owner has settled these.
 - A reply keeps a connection alive, so that a one-way stream isn't cut. A server that keeps sending can therefore hold one of a subscriber's ports until the connection is closed.
 - A bucketed hash array may have a perfect hash.
 - Any later time is believed, however far ahead it is.
-- With `port_rest`, a port rests for that long from the moment that its last live connection is closed or expires, and for every household alike. Packets from outside don't lengthen the rest. With no `port_rest`, a freed port doesn't rest.
+- With `port_rest`, a port rests for that long from the moment that its last live connection is closed or expires, and for every household alike. Packets from outside don't lengthen the rest. By default, a freed port doesn't rest.
 
 These are the program's own choices.
 - `too_many_connections` is the last case of `Refusal`, so that the others keep their numbers.
@@ -37,5 +37,5 @@ These are the program's own choices.
 - A sweep goes through the public addresses in order, TCP before UDP, and takes the longest idle first. A subscriber at a limit gives up their longest idle expired connection or port, TCP before UDP.
 - With `one_port_per_socket`, taking back a socket's port removes all of its expired connections, so one packet can lower the stored count by many. That happens when the socket sends again, or when its subscriber or its address has no other port to give.
 - If all the free ports of an address and protocol are resting, a new connection gets one of those that have rested longest, since rule 6 forbids refusing it.
-- With `port_rest`, an open removes an expired connection or socket if that's the only way to a rested port, or to the longest rested. With `one_port_per_socket` too, closing or reopening a connection also removes its socket's expired ones that have been idle for longer.
+- With `port_rest`, an open takes back its address's longest expired port if all those that are already back are resting and were freed later, which lowers the stored count. With `one_port_per_socket` too, closing or reopening a connection also removes its socket's expired ones that have been idle for longer.
 - The same secret, settings and events always give the same ports.
