@@ -502,15 +502,73 @@ proof fn none_ends_after_holder(table: Table, holder: Int) {
     }
   }
 
+  holder_outlasts_its_port(table, holder)
+  if table.holders().connections[holder] is some(stored) {
+    none_ends_after(
+      table.ports.rests,
+      table.endings,
+      table.entries.connections,
+      table.entries.uses,
+      table.config,
+      table.now.micros(),
+      port_of(table.config, stored),
+      table.expiry_of_holder(holder),
+    )
+  }
+}
+
+proof fn none_ends_after(
+  rests: [Rests],
+  endings: SpecSet<Ending>,
+  connections: [Connection?],
+  uses: [Use?],
+  config: Config,
+  now: Int,
+  port: Port,
+  time: Int,
+) {
+  require are_timed_by(rests, endings, connections, uses, config, now), config.port_rest is not none
+  require lasts_until(connections, uses, config, port, time),
+    not lasts_until(connections, uses, config, port, time + 1)
+
+  claim every ending: Ending {
+    if endings.has(ending) and ending.port == port { ending.time <= time }
+  }
+}
+
+proof fn holder_outlasts_its_port(table: Table, holder: Int) {
+  spec expiry = table.expiry_of_holder(holder)
+
+  require table.holders().stores(holder)
+
+  claim table.holders().connections[holder] is some(stored)
+    and lasts_until(
+      table.entries.connections,
+      table.entries.uses,
+      table.config,
+      port_of(table.config, stored),
+      expiry,
+    )
+    and not lasts_until(
+      table.entries.connections,
+      table.entries.uses,
+      table.config,
+      port_of(table.config, stored),
+      expiry + 1,
+    )
+
   holders_follow_connections(table)
   newest = table.newest_of(holder)
   port_has_one_holder(table, newest)
   holder_ends_last(table, newest)
+  prove table.holders().connections[holder] is some(stored)
+    and table.ending_of(newest) == Ending { port: port_of(table.config, stored), time: expiry }
   prove every slot in 0..table.leases.size {
     if table.ending_of(slot) is some(due) and due.port == table.ending_of(newest)?.port {
-      due.time <= table.expiry_of_holder(holder)
+      due.time <= expiry
     }
   } by {
+    prove table.holder_of(slot) == holder
     holder_ends_last(table, slot)
   }
 }

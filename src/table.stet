@@ -777,6 +777,9 @@ inline fn Table.find_port_in(edit self, pool: u32) -> Bool {
   proof held_are_stored(self, :pool(pool))
   if not @ports.are_all_taken(pool, @holders()) { return true }
   holder = @expired_holder_in(pool) else return false
+
+  // An importer's proof needs this step.
+  prove @snapshot().port_count(:pool(pool)) < @holder_count_in(:pool(pool))
   @free_port_if_expired(holder)
 }
 
