@@ -142,6 +142,8 @@ pub fn closed_port_rests(
   second = table.close(packets[1]) else return true
   second_closed = table.now
   proof close_frees_its_port(before_second, packets[1], table)
+
+  // The second close leaves the first port alone.
   proof port_stays_free(before_second, table, first, first_closed)
   spec after_second = table
   table.advance_to(times[1])

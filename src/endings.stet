@@ -503,37 +503,6 @@ proof fn none_ends_after_holder(table: Table, holder: Int) {
   }
 
   holder_outlasts_its_port(table, holder)
-  if table.holders().connections[holder] is some(stored) {
-    none_ends_after(
-      table.ports.rests,
-      table.endings,
-      table.entries.connections,
-      table.entries.uses,
-      table.config,
-      table.now.micros(),
-      port_of(table.config, stored),
-      table.expiry_of_holder(holder),
-    )
-  }
-}
-
-proof fn none_ends_after(
-  rests: [Rests],
-  endings: SpecSet<Ending>,
-  connections: [Connection?],
-  uses: [Use?],
-  config: Config,
-  now: Int,
-  port: Port,
-  time: Int,
-) {
-  require are_timed_by(rests, endings, connections, uses, config, now), config.port_rest is not none
-  require lasts_until(connections, uses, config, port, time),
-    not lasts_until(connections, uses, config, port, time + 1)
-
-  claim every ending: Ending {
-    if endings.has(ending) and ending.port == port { ending.time <= time }
-  }
 }
 
 proof fn holder_outlasts_its_port(table: Table, holder: Int) {
