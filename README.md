@@ -130,25 +130,30 @@ Either way, `port_rest` adds at most 8.13 bytes for each port (protocols × addr
 - **Rests.** With `port_rest`, each free port has the time that it was freed, and each block of 64 has the earliest of those. The keyed search passes over ports that were freed too lately. If that's all of them, the port that expired first is taken back without waiting for a sweep, provided that it has rested longer. Expired ports are only among those that the secret chooses from once they've been taken back.
 
 ## What's proved
-These hold for any settings, secret and order of calls, and for every call that returns. src/rules.stet says what each call may do, and proved.stet checks that against the spec's promises about lookups, keys, eviction, expiry and rests, in terms of the public calls alone.
+These hold for any settings, secret and order of calls, and for every call that returns. src/rules.stet says what each call may do. As a second check, proved.stet states the main promises again in terms of the public calls alone, though for rests it only covers closed ports with `one_port_per_socket` off.
 - **The lookups agree.** Both find every live connection, by its whole packet, and nothing else.
-- **No two live connections share** a protocol, public address and port, or with `one_port_per_socket`, those and a remote end.
+- **No two live connections look the same from outside.** They differ in protocol, public address or port. With `one_port_per_socket`, they may differ in just the remote end.
 - **With `one_port_per_socket`,** all of a socket's live connections have the same public address and port, and no other socket's live connection of that protocol has them. A socket that has a live connection reaches any new peer from its port, unless it's refused with `too_many_connections` or `table_full`.
 - **Replies come back.** `translate_inward` lets in just the packets that `find_inward` finds, and sends them to that connection's inside end. `translate_outward` gives a packet its connection's public end, and a new one is on the subscriber's public address and on a port in the range.
 - **Nobody is evicted.** Only its own `close` or its expiry ends a connection, and its port never changes. A refused packet changes no live connection.
 - **Expiry is exact.** A packet that's translated gives its connection, and no other, a whole timeout. From the microsecond that this runs out, the connection isn't found and lets nothing in, whether or not it has been swept. The clock never goes back.
-- **Limits are exact.** A port counts as held while a live connection is on it. No subscriber holds more ports than the port limit, or has more live connections than the connection limit. A new connection is refused just when the sender isn't a subscriber, it needs a port and the subscriber is at the port limit, the subscriber is at the connection limit, it needs a port and the address has none free, or live connections fill the table. The first of those reasons is given.
-- **A resting port is never picked ahead of a free one that isn't,** nor ahead of one that has rested longer, whether or not either has been swept. A rest starts at the close or expiry of the port's last live connection, and no packet from outside changes it. Resting causes no refusal.
+- **Limits are exact.** A port counts as held while a live connection is on it. No subscriber holds more ports than the port limit, or has more live connections than the connection limit. A new connection is refused just when one of these is so, and the first is given as the reason:
+  1. The sender isn't a subscriber.
+  2. It needs a port, and the subscriber is at the port limit.
+  3. The subscriber is at the connection limit.
+  4. It needs a port, and the address has none free for that protocol.
+  5. Live connections fill the table.
+- **A resting port is never picked ahead of a free one that isn't,** nor ahead of one that has rested longer, whether or not either has been swept. A rest starts at the close or expiry of the port's last live connection, and no packet from outside changes it. Resting causes no refusal, so a whole rest isn't promised: if every free port is resting, one of them is given out early.
 - **`close`** ends and returns the packet's live connection, if there is one. **A sweep** removes its whole dose of expired connections, or all of them if there are fewer, and says how many.
 - **`apply` and `apply_all`** follow those same rules. `apply_all` works out one outcome for each event, and `report` receives each of them, once and in order.
 - **`Table.new`** succeeds just when there's a public address, none is listed twice, none is 0.0.0.0 or a subscriber's, the subscribers end by 255.255.255.255, and there's either a `port_limit` or room for a port each. So no packet goes out from 0.0.0.0 or from a subscriber's address.
-- The fair share is the highest limit for which the table and the busiest address have room.
+- **The fair share** is the highest port limit for which the table and the busiest address have room.
 - `apply`, `apply_all`, `sweep`, `close`, and the calls that translate and find never allocate memory, though your own `report` closure may. All but `apply_all` are also proved not to loop forever.
 
 The proofs cover the hash arrays, port pools, trees and queues down to their bits. They stop in three places:
-- They don't rule out a panic. Array bounds, overflow and having room in a hash array are checked at run time. Where a claim calls a lookup or a helper of the table's, it's taken to return too.
-- `apply_all` is proved for the closures that this repository passes.
-- They leave open which free port a new connection gets, apart from the rule on resting, and which expired connections are removed first.
+- They don't rule out a panic. Array bounds, overflow and having room in a hash array are checked at run time. The rules also assume that the lookups and helpers in which they're stated don't panic.
+- `apply_all` is proved with the `report` closures in this repository, and not for every possible one.
+- They don't say which expired connections are removed first, or which free port a new connection gets, apart from the rule on resting. So it isn't proved that ports are hard to guess, and **they can be guessed if you don't sweep.** Once an address's only free ports are unswept ones, the order in which they expired decides which comes next, and not the secret.
 
 A program that imports the package and has no claims doesn't have to prove any of it again. One with any claim of its own proves much of it again, which takes a minute or two the first time.
 
