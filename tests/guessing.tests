@@ -1,0 +1,46 @@
+// Someone who knows a household's next port can forge its DNS replies.
+import conntable { Config, Ipv4, Packet, Table }
+import ./helpers { household, provider, table_for }
+
+// One of the first address's 150 households.
+const a = 1
+
+fn either_provider() -> Config {
+  Config { ..provider(4), port_rest: 120s, one_port_per_socket: each(false, true) }
+}
+
+fn query(number: Int, port: Int) -> Packet {
+  server = Ipv4.from_octets(192, 0, 2, 9).at(53)
+  Packet { protocol: :udp, source: household(number).at(u16(port)), destination: server }
+}
+
+// These two return the public port.
+fn open_at(edit table: Table, time: Duration, packet: Packet, dose: Size = 16) -> Int {
+  table.advance_to(time)
+  table.sweep(dose)
+  table.translate_outward(packet).source.port
+}
+
+fn open_and_close_at(edit table: Table, time: Duration, packet: Packet, dose: Size = 16) -> Int {
+  port = open_at(edit table, time, packet, dose)
+  expect table.close(packet) is not none
+  port
+}
+
+// How often the commonest value comes up.
+fn most_repeats(values: [Int]) -> Int {
+  var counts = Map<Int, Int>()
+  for value in values { counts.increment(value) }
+  counts.values().max() else 0
+}
+
+fn differences(ports: [Int], gap: Size) -> List<Int> {
+  List.filled_by(ports.size - gap, at => ports[at + gap] - ports[at])
+}
+
+test "a reopened connection's port doesn't follow from its last" {
+  var table = table_for(Config { ..either_provider(), port_rest: each(120s, none) })
+  step = each(100ms, 0s)
+  ports = List.filled_by(1000, n => open_and_close_at(edit table, step * n, query(a, 5000)))
+  expect most_repeats(differences(ports, 1)) <= 5
+}
