@@ -1,5 +1,6 @@
 // Someone who knows a household's next port can forge its DNS replies.
 import conntable { Config, Ipv4, Packet, Table }
+import random
 import ./helpers { household, provider, table_for }
 
 // One of the first address's 150 households.
@@ -43,4 +44,21 @@ test "a reopened connection's port doesn't follow from its last" {
   step = each(100ms, 0s)
   ports = List.filled_by(1000, n => open_and_close_at(edit table, step * n, query(a, 5000)))
   expect most_repeats(differences(ports, 1)) <= 5
+}
+
+// Of 600 random ports, seven equal differences would come up less than once in 10^12 runs.
+test "traffic that repeats itself gets ports that don't" (secret: [u8; 16], seed: u64) {
+  var rng = random.new(seed)
+  config = Config { ..either_provider(), capacity: 600, port_rest: each(120s, none) }
+  var table = Table.new(config, secret)
+  packets = List.filled_by(rng.between(1, 4), n => query(a + 4 * n, rng.below(65_536)))
+  (step, dose) = ([0s, 1us, 1s, 5m, 24h][rng.below(5)], rng.below(3))
+  is_left_to_expire = step >= 5m and rng.below(2) == 0
+  ports = List.filled_by(600, n => if is_left_to_expire {
+    open_at(edit table, step * n, packets[n % packets.size], dose)
+  } else {
+    open_and_close_at(edit table, step * n, packets[n % packets.size], dose)
+  })
+
+  for gap in 1..=8 { expect most_repeats(differences(ports, gap)) < 7 }
 }
