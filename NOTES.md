@@ -17,6 +17,7 @@ None.
 11. `report` receives every outcome of `apply_all`, once and in order.
 12. With `one_port_per_socket`, all of a socket's live connections have the same public port, and no two sockets ever hold the same protocol, public address and port.
 13. A port that's resting is never picked ahead of a free one that isn't, however far behind the sweeping is.
+14. The secret chooses each port afresh, even for the same packet at the same time.
 
 ## Other rules
 The owner has settled these.

@@ -28,12 +28,16 @@ pub inline fn BucketHasher.hash(self, key: (u64, u64)) -> u64 {
   (left.mul_high(right) ^ (left *% right)) *% golden_ratio
 }
 
-pub fn port_hash(secret: Secret, packet: Packet) -> u64 {
+// No two picks from a pool have the same number, so a packet's last port says nothing of its next.
+pub fn port_hash(secret: Secret, packet: Packet, pick_number: Int) -> u64 {
   ports = (u64(packet.source.port) << 16) | u64(packet.destination.port)
 
   // Whole words are hashed, since reading bytes that were just stored one by one stalls the CPU.
   rest = (ports << 16) | (u64(Int(packet.protocol)) << 8) | u64(Int(Purpose.port_choice))
-  siphash.siphash13(secret, addresses_of(packet), rest.le_bytes())
+  var words = [u8(0); 16]
+  words.store_le64(0, rest)
+  words.store_le64(8, u64(pick_number))
+  siphash.siphash13(secret, addresses_of(packet), words)
 }
 
 fn addresses_of(packet: Packet) -> u64 {

@@ -14,7 +14,7 @@ test "each hash depends on the secret and on every part of its key" {
   ] {
     for headers in [changed, changed.reply()] {
       expect seen.add(BucketHasher.new(key).hash(inside_key(headers)))
-      expect seen.add(port_hash(key, headers))
+      for pick_number in [0, 1, 1 << 32] { expect seen.add(port_hash(key, headers, pick_number)) }
     }
   }
 }

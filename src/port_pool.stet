@@ -61,6 +61,9 @@ pub type PortPool {
   pub readonly range: PortRange,
   free_bits: [u64; block_count],
   pub readonly free_count: Size,
+
+  // How many times it has given out a port.
+  pub readonly pick_count: Int = 0,
 }
   claim every port: u16 {
     if @is_free(port) { @range.first <= port <= @range.last }
@@ -114,6 +117,7 @@ pub inline fn PortPool.acquire_port(edit self, port: u16) {
 
   @free_bits[port / 64] &= ~bit_of(port)
   @free_count -= 1
+  @pick_count += 1
 }
 
 pub fn PortPool.release(edit self, port: u16) {

@@ -70,6 +70,8 @@ pub inline fn Ports.are_all_taken(self, pool: u32, _holders: Entries) -> Bool {
   @pools[pool].free_count == 0
 }
 
+pub inline fn Ports.pick_count_of(self, pool: u32) -> Int { @pools[pool].pick_count }
+
 // Returns the holder of a pool that has been idle for longest.
 internal inline fn Ports.oldest_in(self, pool: u32, _holders: Entries) -> Slot? {
   proved require @are_held_by(_holders)

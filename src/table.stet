@@ -674,7 +674,7 @@ inline fn Table.store(edit self, packet: Packet, subscriber: Subscriber, pool: u
   spec holders_before = @holders().connections
   spec needs_port = @sockets is none or not @holders().has_sender_of(without_remote(packet))
   use = next_use(edit @turn_count, edit @times, @now)
-  hash = port_hash(@secret, packet)
+  hash = port_hash(@secret, packet, @ports.pick_count_of(pool))
   slot = if edit @sockets is some(sockets) {
     sockets.open(edit @ports, edit @entries, subscriber, pool, packet, hash, use)
   } else {

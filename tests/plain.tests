@@ -17,6 +17,9 @@ pub data PlainTable {
 
   // When each port was freed, going by the connections that have been removed from it.
   freed: Map<(Protocol, Endpoint), Duration> = Map(),
+
+  // How many ports each address has given out for each protocol.
+  pick_counts: Map<(Protocol, Ipv4), Int> = Map(),
 }
 
 pub fn PlainTable.apply(edit self, event: Event) -> Outcome {
@@ -195,7 +198,8 @@ fn PlainTable.open(edit self, packet: Packet) fails Refusal {
     _ = @free_first_expired(other => is_on(other, address, protocol))
   }
 
-  public = held else address.at(@pick_port(packet, @ports_passed_over(address, protocol)))
+  public = held else address.at(@pick_port(packet, address, @ports_passed_over(address, protocol)))
+  if held is none { @pick_counts.increment((protocol, address)) }
   @stored.push(Stored {
     connection: Connection { protocol, inside, public, remote },
     last_used: @now,
@@ -254,12 +258,14 @@ fn PlainTable.ports_passed_over(self, address: Ipv4, protocol: Protocol) -> Set<
 }
 
 // Tries 16 keyed ports, and then every port from the multiple of 64 below the 17th.
-fn PlainTable.pick_port(self, packet: Packet, taken: Set<u16>) -> u16 {
+fn PlainTable.pick_port(self, packet: Packet, address: Ipv4, taken: Set<u16>) -> u16 {
   Packet { protocol, source, destination } = packet
   addresses = (u64(u32(source.address)) << 32) | u64(u32(destination.address))
   ports = (u64(source.port) << 32) | (u64(destination.port) << 16)
-  var state =
-    siphash.siphash13(@secret, addresses, (ports + u64(256 * Int(protocol) + 1)).le_bytes())
+  var state = siphash.siphash13(@secret, addresses, concat([
+    (ports + u64(256 * Int(protocol) + 1)).le_bytes(),
+    u64(@pick_counts.get((protocol, address)) else 0).le_bytes(),
+  ]))
 
   (first, last) = (Int(@config.ports.first), Int(@config.ports.last))
   var port = 0
