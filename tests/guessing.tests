@@ -62,3 +62,29 @@ test "traffic that repeats itself gets ports that don't" (secret: [u8; 16], seed
 
   for gap in 1..=8 { expect most_repeats(differences(ports, gap)) < 7 }
 }
+
+fn unswept_provider() -> Table {
+  table_for(Config { ..either_provider(), port_limit: 1000, port_rest: each(120s, none) })
+}
+
+// The first address's households take turns, each time from a new inside port.
+fn query_in_turn(turn: Int) -> Packet { query(a + 4 * (turn % 150), turn / 150) }
+
+test "with no sweeping, ports don't come back after a fixed number of opens" {
+  set_time_limit(120s)
+  var table = unswept_provider(), last_given = Map<Int, Int>(), gaps = List<Int>()
+  for turn in 0..250_000 {
+    port = open_at(edit table, 10ms * turn, query_in_turn(turn), dose: 0)
+    if turn >= 150_000 and last_given.get(port) is some(before) { gaps.push(turn - before) }
+    last_given[port] = turn
+  }
+
+  expect most_repeats(gaps) <= 100
+}
+
+test "with no sweeping, the ports that expired first aren't the first to come back" {
+  var table = unswept_provider()
+  early = List.filled_by(64_512, n => open_at(edit table, 1ms * n, query_in_turn(n), dose: 0))
+  late = List.filled_by(1000, n => open_at(edit table, 1000s, query_in_turn(64_512 + n), dose: 0))
+  expect Set.of(late).intersection(Set.of(early[..2000])).size <= 100
+}
