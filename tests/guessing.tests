@@ -1,5 +1,5 @@
 // Someone who knows a household's next port can forge its DNS replies.
-import conntable { Config, Ipv4, Packet, Table }
+import conntable { Config, Ipv4, Packet, PortRange, Table }
 import random
 import ./helpers { household, provider, table_for }
 
@@ -16,7 +16,7 @@ fn query(number: Int, port: Int) -> Packet {
 }
 
 // These two return the public port.
-fn open_at(edit table: Table, time: Duration, packet: Packet, dose: Size = 16) -> Int {
+fn open_at(edit table: Table, time: Duration, packet: Packet, dose: Size = 16) -> ignorable Int {
   table.advance_to(time)
   table.sweep(dose)
   table.translate_outward(packet).source.port
@@ -87,4 +87,47 @@ test "with no sweeping, the ports that expired first aren't the first to come ba
   early = List.filled_by(64_512, n => open_at(edit table, 1ms * n, query_in_turn(n), dose: 0))
   late = List.filled_by(1000, n => open_at(edit table, 1000s, query_in_turn(64_512 + n), dose: 0))
   expect Set.of(late).intersection(Set.of(early[..2000])).size <= 100
+}
+
+// All the other ports of the range stay in use. Of these few, some are closed and some expire, and
+// the sweeping gets through any number of those.
+test "every free port that isn't resting has its chance, however few there are" (seed: u64) {
+  var rng = random.new(seed)
+  port_count = each(8, 300)
+  config = Config {
+    ..either_provider(),
+    capacity: 300,
+    subscriber_count: 8,
+    ports: PortRange { first: 1000, last: u16(999 + port_count) },
+    port_limit: 300,
+    port_rest: each(120s, none),
+  }
+
+  var table = table_for(config)
+  ports = List.filled_by(port_count, n => open_at(edit table, 0s, query(a, n)))
+  start = rng.between(1000, 992 + port_count)
+  freed = Set.of(List.filled_by(4, _ => if rng.below(2) == 0 {
+    start + rng.below(8)
+  } else {
+    ports[rng.below(port_count)]
+  }))
+
+  table.advance_to(200s)
+  for n, port in ports {
+    if not freed.has(port) {
+      open_at(edit table, 200s, query(a, n))
+    } else if rng.below(3) == 0 {
+      expect table.close(query(a, n)) is not none
+    }
+  }
+
+  table.advance_to(420s)
+  table.sweep(rng.below(4))
+  var counts = Map<Int, Int>()
+  for n in 0..200 {
+    var trial = copy table
+    counts.increment(open_at(edit trial, 420s, query(a + 4, n), dose: 0))
+  }
+
+  expect Set.of(counts.keys()) == freed and counts.all((_, count) => count >= 5)
 }

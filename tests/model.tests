@@ -257,6 +257,7 @@ fn compare(
   )
   expect table.stored_count() == 0
   expect_same_in_bursts(Table.new(config, secret), events, outcomes)
+  expect_same_fully_swept(Table.new(config, secret), events, outcomes)
   refusals
 }
 
@@ -268,6 +269,18 @@ fn expect_same_in_bursts(take table: Table, events: [Event], expected: [Outcome]
   })
 
   expect reported == events.size
+}
+
+// If sweeping had any say in a port, someone who knew how far behind it was could narrow it down.
+fn expect_same_fully_swept(take table: Table, events: [Event], expected: [Outcome]) {
+  for at, event in events {
+    outcome = table.apply(event)
+    if event is :tick(_, _) {
+      table.sweep(table.config.capacity)
+    } else {
+      expect outcome == expected[at]
+    }
+  }
 }
 
 // None is 0.0.0.0 or a subscriber's, since the table refuses those.
