@@ -17,7 +17,7 @@ None.
 11. `report` receives every outcome of `apply_all`, once and in order.
 12. With `one_port_per_socket`, all of a socket's live connections have the same public port, and no two sockets ever hold the same protocol, public address and port.
 13. A port that's resting is never picked ahead of a free one that isn't, however far behind the sweeping is.
-14. The secret chooses each port afresh, even for the same packet at the same time.
+14. The secret chooses each port afresh, even for the same packet at the same time, among all the free ports that aren't resting. Sweeping has no say in it.
 
 ## Other rules
 The owner has settled these.
@@ -36,7 +36,7 @@ These are the program's own choices.
 - A connection has expired from the very moment that it has been idle for its timeout.
 - A refused packet keeps nothing alive.
 - A sweep goes through the public addresses in order, TCP before UDP, and takes the longest idle first. A subscriber at a limit gives up their longest idle expired connection or port, TCP before UDP.
-- With `one_port_per_socket`, taking back a socket's port removes all of its expired connections, so one packet can lower the stored count by many. That happens when the socket sends again, or when its subscriber or its address has no other port to give.
+- With `one_port_per_socket`, taking back a socket's port removes all of its expired connections, so one packet can lower the stored count by many. That happens when the socket sends again, when its port is picked for another, or when its subscriber or its address has no other port to give.
 - If all the free ports of an address and protocol are resting, a new connection gets one of those that have rested longest, since rule 6 forbids refusing it.
-- With `port_rest`, an open takes back its address's longest expired port if all those that are already back are resting and were freed later, which lowers the stored count. With `one_port_per_socket` too, closing or reopening a connection also removes its socket's expired ones that have been idle for longer.
+- An open that's given an expired port removes what was on it, so the stored count may not rise. With `port_rest` and `one_port_per_socket`, closing or reopening a connection also removes its socket's expired ones that have been idle for longer.
 - The same secret, settings and events always give the same ports.

@@ -95,15 +95,6 @@ spec fn Table.has_no_holder_for(self, packet: Packet) -> Bool {
   @sockets is none or not @holders().has_sender_of(without_remote(packet))
 }
 
-// Whether a pool has a rested port to give, or else none is free, swept or not, that was freed
-// before the first of its own.
-spec fn Table.offers_the_best_of(self, pool: Int) -> Bool {
-  rest = @config.port_rest else return true
-  first = first_freed_in(@ports.rests, pool)
-  first + rest.micros() <= @now.micros()
-    or were_all_held_until(@endings, @leases, @config, pool, first)
-}
-
 spec fn Snapshot.has_picked_well(
   self,
   packet: Packet,
@@ -450,49 +441,6 @@ proof fn holder_ends_last(table: Table, slot: Int) {
   holders_follow_connections(table)
 }
 
-proof fn port_is_freed_at_expiry(before: Table, after: Table, holder: Int) {
-  require before.holders().stores(holder),
-    after.config == before.config,
-    after.has_added_none(before)
-  require after.holders().connections == before.holders().connections.with_item_at(holder, none)
-
-  claim if before.config.port_rest is not none
-      and before.holders().connections[holder] is some(gone) {
-    first_freed_in(after.ports.rests, port_of(before.config, gone).pool)
-      <= before.expiry_of_holder(holder)
-  }
-
-  if before.config.port_rest is not none and before.holders().connections[holder] is some(gone) {
-    port = port_of(before.config, gone)
-    first_freed_is_first(after.ports.rests, port)
-    none_ends_after_holder(before, holder)
-    prove every slot in 0..after.leases.size {
-      if after.entries.stores(slot) { after.ending_of(slot)?.port != port }
-    } by {
-      holders_follow_connections(after)
-      prove after.holder_of(slot) != holder
-    }
-
-    holders_follow_connections(before)
-    empty_port_has_its_time(after, port)
-  }
-}
-
-proof fn empty_port_has_its_time(table: Table, port: Port) {
-  spec time = freed_in(table.ports.rests, port)
-
-  require table.config.port_rest is not none, port.is_in(table.config)
-  require every slot in 0..table.leases.size {
-    if table.entries.stores(slot) { table.ending_of(slot)?.port != port }
-  }
-
-  claim time == never_used or table.endings.has(Ending { port, time })
-
-  prove not lasts_until(
-    table.entries.connections, table.entries.uses, table.config, port, never_used,
-  )
-}
-
 proof fn none_ends_after_holder(table: Table, holder: Int) {
   require table.holders().stores(holder), table.config.port_rest is not none
 
@@ -553,13 +501,6 @@ proof fn held_until_sooner(
   claim if sooner <= time and were_all_held_until(endings, leases, config, pool, time) {
     were_all_held_until(endings, leases, config, pool, sooner)
   }
-}
-
-proof fn given_port_may_be_picked(table: Table, rests: [Rests], port: Port) {
-  require table.offers_the_best_of(port.pool),
-    have_given(rests, table.ports.rests, port, table.config, table.now.micros())
-
-  claim table.snapshot().may_pick(port)
 }
 
 // The rest of this file is for proved.stet.

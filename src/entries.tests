@@ -18,7 +18,12 @@ test "it finds the oldest connection on a block of one pool's ports" (seed: u64)
   for turn in 0..60 {
     pool = rng.below(4)
     (protocol, address) = (Protocol.all[pool % 2], config.public_addresses[pool / 2])
-    port = pools[pool].acquire(rng.next())
+    port = config.ports.search(
+      rng.next(),
+      tried => pools[pool].is_free(tried),
+      block => pools[pool].has_free_in(block),
+    )
+    pools[pool].acquire(port)
     inside = Ipv4(u32(1 + pool / 2)).at(port)
     connection = Connection { protocol, inside, public: address.at(port), remote: Ipv4(3).at(53) }
     in_order.push((entries.insert(connection, Use { micros: 0, turn }), pool, port))

@@ -8,13 +8,15 @@ pub fn PortRange.count(self) -> Int { Int(@last) - @first + 1 }
 // With nine ports in ten taken, these probes still place four connections in five.
 const probe_count = 16
 
-// Tries a sequence of ports that the hash chooses. Those may all miss in a crowded range, so it
-// ends with a scan, which has to find even the last port that's wanted.
-pub inline fn PortRange.search(
+// Returns a port that's wanted. Someone who can't guess `hash` can't guess which.
+//
+// The probes may all miss in a crowded range, so it ends by going through the blocks, and then the
+// ports of one that has a wanted port. That has to find even the last one.
+internal inline fn PortRange.search(
   self,
   hash: u64,
   is_wanted: fn(u16) -> Bool,
-  scan_from: fn(u16) -> u16,
+  has_wanted: fn(Block) -> Bool,
 ) -> u16 {
   var state = hash
   for _ in 0..probe_count {
@@ -23,7 +25,23 @@ pub inline fn PortRange.search(
     state = next_state(state)
   }
 
-  scan_from(@port_for(state))
+  block = scan(block_of(@first), block_of(@last), state, at => has_wanted(at))
+  (low, high) = (max(64 * block, @first), min(64 * block + 63, @last))
+  u16(scan(low, high, next_state(state), at => is_wanted(u16(at))))
+}
+
+// Tries each number from `low` to `high`. The state chooses the stride as well as the start, or a
+// number that came just after a wanted one would hardly ever be found.
+inline fn scan(low: Int, high: Int, state: u64, is_wanted: fn(Int) -> Bool) -> Int {
+  // An odd stride comes to every place, since their number is a power of two.
+  size = u64(1) << (64 - u64(high - low).leading_zeros())
+  (start, stride) = (state >> 48, ((state >> 32) % 65_536) | 1)
+  for step in 0..size {
+    at = low + Int((start + step * stride) & (size - 1))
+    if at <= high and is_wanted(at) { return at }
+  }
+
+  panic("a search is only made for something that's there")
 }
 
 fn PortRange.port_for(self, state: u64) -> u16 { @first + u16(state.mul_high(u64(@count()))) }
@@ -79,6 +97,8 @@ pub fn PortPool.new(range: PortRange) -> PortPool {
 
 pub fn PortPool.is_free(self, port: u16) -> Bool { (@free_bits[port / 64] & bit_of(port)) != 0 }
 
+pub fn PortPool.has_free_in(self, block: Block) -> Bool { @free_bits[block] != 0 }
+
 pub inline fn PortPool.taken_in(self, block: Block) -> PortSet {
   claim every port: u16 {
     result.has(port)
@@ -92,22 +112,7 @@ pub inline fn PortPool.taken_in(self, block: Block) -> PortSet {
   PortSet { block, bits }
 }
 
-// Takes a free port. Someone who can't guess `hash` can't guess which.
-pub fn PortPool.acquire(edit self, hash: u64) -> u16 {
-  require @free_count > 0
-
-  claim @range.first <= result <= @range.last and @free_count == old @free_count - 1
-  claim (old self).is_free(result) and not @is_free(result)
-  claim every other: u16 {
-    other == result or @is_free(other) == (old self).is_free(other)
-  }
-
-  port = @range.search(hash, tried => @is_free(tried), start => @scan_from(start))
-  @acquire_port(port)
-  port
-}
-
-pub inline fn PortPool.acquire_port(edit self, port: u16) {
+pub inline fn PortPool.acquire(edit self, port: u16) {
   require @free_count > 0 and @is_free(port)
 
   claim @range.first <= port <= @range.last and @free_count == old @free_count - 1
@@ -130,19 +135,6 @@ pub fn PortPool.release(edit self, port: u16) {
 
   @free_bits[port / 64] |= bit_of(port)
   @free_count += 1
-}
-
-// Looks at 64 ports at a time, beginning with the word that has `start`.
-fn PortPool.scan_from(self, start: u16) -> u16 {
-  claim @is_free(result)
-
-  for step in 0..block_count {
-    at = (Int(start) / 64 + step) % block_count
-    word = @free_bits[at]
-    if word != 0 { return u16(64 * at + word.trailing_zeros()) }
-  }
-
-  panic("free_count is the number of bits that are set")
 }
 
 // Knuth's linear congruential generator, of which only the high bits are used.

@@ -83,14 +83,26 @@ internal inline fn Ports.oldest_in(self, pool: u32, _holders: Entries) -> Slot? 
   if oldest == nothing { none } else { oldest.slot }
 }
 
-// Whether a port that was freed at this time should be picked ahead of all that a pool has free.
-pub fn Ports.would_prefer(self, pool: u32, freed: Int, now: Duration, _holders: Entries) -> Bool {
-  claim if @are_held_by(_holders) and _holders.layout.config.port_rest is some(rest) {
-    result == (max(freed, now.micros() - rest.micros()) < first_freed_in(@rests, pool))
-  }
+// The same for one block of its ports.
+pub inline fn Ports.oldest_in_block(self, pool: u32, block: Block) -> Slot? {
+  oldest = @ages[pool].oldest_in(block)
+  if oldest == nothing { none } else { oldest.slot }
+}
 
-  rested_by = now.micros() - (@rest_length else return false).micros()
-  max(freed, rested_by) < @rests[pool].cutoff(rested_by)
+// These four only know of the ports that have been taken back, and not of expired holders'.
+pub inline fn Ports.is_free(self, pool: u32, port: u16) -> Bool { @pools[pool].is_free(port) }
+
+pub inline fn Ports.cutoff(self, pool: u32, rested_by: Int) -> Int {
+  if @rest_length is none { rested_by } else { @rests[pool].cutoff(rested_by) }
+}
+
+pub inline fn Ports.is_back_by(self, pool: u32, port: u16, cutoff: Int) -> Bool {
+  if @rest_length is none { @is_free(pool, port) } else { @rests[pool].freed_at(port) <= cutoff }
+}
+
+pub inline fn Ports.has_one_back_by(self, pool: u32, block: Block, cutoff: Int) -> Bool {
+  if @rest_length is none { return @pools[pool].has_free_in(block) }
+  @rests[pool].earliest_in(block) <= cutoff
 }
 
 // Gives a free port to a new holder, which sends this packet, and returns its slot.
@@ -99,7 +111,7 @@ internal inline fn Ports.give(
   edit holders: Entries,
   pool: u32,
   packet: Packet,
-  hash: u64,
+  port: u16,
   use: Use,
 ) -> Slot {
   spec config = (old holders).layout.config
@@ -111,19 +123,13 @@ internal inline fn Ports.give(
 
   claim @are_held_by(holders) and holders.has_added(old holders, result, packet, use)
   claim if holders.connections[result] is some(added) {
-    have_given(@rests, old @rests, port_of(config, added), config, use.micros)
+    added.public.port == port
+      and have_recorded(@rests, old @rests, port_of(config, added), config, not_free)
   }
 
   Packet { protocol, source, destination } = packet
-  port = if @rest_length is some(length) {
-    rested = @rests[pool].pick(hash, use.micros - length.micros())
-    @rests[pool].record(rested, not_free)
-    @pools[pool].acquire_port(rested)
-    rested
-  } else {
-    @pools[pool].acquire(hash)
-  }
-
+  @pools[pool].acquire(port)
+  if @rest_length is not none { @rests[pool].record(port, not_free) }
   public = holders.public_address_of(source.address).at(port)
   connection = Connection { protocol, inside: source, public, remote: destination }
   spec before = holders.connections
@@ -284,22 +290,6 @@ pub spec fn have_recorded(
   config.port_rest is none or every other: Port {
     freed_in(rests, other) == if other == port { time } else { freed_in(before, other) }
   }
-}
-
-// The same for a port that was given out, which had rested or else was the first to be freed.
-pub spec fn have_given(
-  rests: [Rests],
-  before: [Rests],
-  port: Port,
-  config: Config,
-  now: Int,
-) -> Bool {
-  have_recorded(rests, before, port, config, not_free)
-    and if config.port_rest is some(rest) {
-      freed_in(before, port) <= max(now - rest.micros(), first_freed_in(before, port.pool))
-    } else {
-      true
-    }
 }
 
 pub proof fn first_freed_is_first(rests: [Rests], port: Port) {

@@ -1,7 +1,7 @@
 // When each free port of a pool was freed, so that a new connection can pass over those that are
 // resting. A sweep may come long after the expiry that freed a port, so the times arrive in any
 // order. They're all in microseconds.
-import ./port_pool { PortRange, block_of }
+import ./port_pool { Block, PortRange, block_of }
 
 // What a port shows if it has never been used, and if it isn't free. No real time is near either.
 pub const never_used = Int.min_value()
@@ -37,10 +37,14 @@ pub fn Rests.new(range: PortRange) -> Rests {
   rests
 }
 
-inline fn Rests.freed_at(self, port: u16) -> Int {
+pub inline fn Rests.freed_at(self, port: u16) -> Int {
   claim result == @time_of(port)
 
   @times[@index_of(port)][port % 64]
+}
+
+pub inline fn Rests.earliest_in(self, block: Block) -> Int {
+  @earliest[block - block_of(@range.first)]
 }
 
 pub fn Rests.record(edit self, port: u16, time: Int) {
@@ -69,30 +73,6 @@ pub fn Rests.cutoff(self, rested_by: Int) -> Int {
   }
 
   first
-}
-
-// Returns a port that was freed by the cutoff. Someone who can't guess `hash` can't guess which.
-pub fn Rests.pick(self, hash: u64, rested_by: Int) -> u16 {
-  claim @time_of(result) <= max(rested_by, @first_freed()) < not_free
-
-  cutoff = @cutoff(rested_by)
-  if cutoff == not_free { panic("a port is only picked if one is free") }
-  @range.search(hash, port => @freed_at(port) <= cutoff, start => @scan_from(start, cutoff))
-}
-
-// Looks at 64 ports at a time, beginning with the block that has `start`.
-fn Rests.scan_from(self, start: u16, cutoff: Int) -> u16 {
-  claim @time_of(result) <= cutoff
-
-  from = @index_of(start)
-  at = if @earliest[from..].find_where(time => time <= cutoff) is some(steps) {
-    from + steps
-  } else {
-    @earliest.find_where(time => time <= cutoff) else panic("some port was freed by the cutoff")
-  }
-
-  lane = @times[at].find_where(time => time <= cutoff) else panic("a block has its earliest time")
-  u16(64 * (block_of(@range.first) + at) + lane)
 }
 
 inline fn Rests.index_of(self, port: u16) -> Int { block_of(port) - block_of(@range.first) }

@@ -1,5 +1,10 @@
 import random
 
+fn Rests.pick(self, hash: u64, rested_by: Int) -> u16 {
+  cutoff = @cutoff(rested_by)
+  @range.search(hash, port => @freed_at(port) <= cutoff, block => @earliest_in(block) <= cutoff)
+}
+
 test "it picks a rested port, or else one of those that have rested longest" (seed: u64) {
   (first, last) = each((1, 1), (70, 100), (60, 200), (64, 191), (65_400, 65_535))
   var rests = Rests.new(PortRange { first: u16(first), last: u16(last) }), rng = random.new(seed)

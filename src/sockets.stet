@@ -7,8 +7,9 @@ import ./entries { Entries }
 import ./hash_index { Slot }
 import ./hashes { BucketHasher }
 import ./packets { Connection, Packet, nowhere, protocol_count }
-import ./ports { Ports, have_given, have_recorded, port_of }
+import ./ports { Ports, have_recorded, port_of }
 import ./queues { Queues, Rank }
+import ./rests { not_free }
 import ./roster { Roster, Subscriber }
 
 pub type Sockets {
@@ -88,7 +89,7 @@ internal inline fn Sockets.oldest_on(self, holder: Slot, _entries: Entries) -> S
   @by_holder.front(holder)
 }
 
-// Returns the slot of a packet's new connection. `hash` chooses a port if its socket has none.
+// Returns the slot of a packet's new connection. Its socket is given `port` if it has none.
 internal fn Sockets.open(
   edit self,
   edit ports: Ports,
@@ -96,7 +97,7 @@ internal fn Sockets.open(
   subscriber: Subscriber,
   pool: u32,
   packet: Packet,
-  hash: u64,
+  port: u16,
   use: Use,
 ) -> Slot {
   spec config = (old entries).layout.config
@@ -119,7 +120,8 @@ internal fn Sockets.open(
     if (old @holders).has_sender_of(without_remote(packet)) {
       identical(ports.rests, old ports.rests) and entries.shares_its_port(result)
     } else {
-      have_given(ports.rests, old ports.rests, port_of(config, added), config, use.micros)
+      added.public.port == port
+        and have_recorded(ports.rests, old ports.rests, port_of(config, added), config, not_free)
     }
   }
 
@@ -127,7 +129,7 @@ internal fn Sockets.open(
     ports.renew(edit @holders, pool, found, use)
     found
   } else {
-    added = ports.give(edit @holders, pool, without_remote(packet), hash, use)
+    added = ports.give(edit @holders, pool, without_remote(packet), port, use)
     @roster.add(subscriber, @holders.connection(added), added)
     added
   }

@@ -31,9 +31,17 @@ test "a socket has one port, and its newest connection's stamp, until its last o
         sockets.remove(edit ports, edit entries, subscriber, pool, slot, 0)
       }
     } else {
-      in_order.push(
-        sockets.open(edit ports, edit entries, subscriber, pool, packet, rng.next(), use)
-      )
+      port = if sockets.find(packet) is some(holder) {
+        sockets.holders.slots[holder].public_port()
+      } else {
+        config.ports.search(
+          rng.next(),
+          tried => ports.is_free(pool, tried),
+          block => ports.has_one_back_by(pool, block, 0),
+        )
+      }
+
+      in_order.push(sockets.open(edit ports, edit entries, subscriber, pool, packet, port, use))
     }
 
     own = in_order.filter(slot => entries.connection(slot).inside == source)

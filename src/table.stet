@@ -1,6 +1,6 @@
 // The table and its calls. What each call claims is defined in rules.stet.
 
-part rules, invariants, endings
+part picking, rules, invariants, endings
 
 import ./age_tree { Use, nothing }
 import ./burst { Burst, burst_size, lookahead }
@@ -13,7 +13,7 @@ import ./hashes { BucketHasher, Secret, port_hash }
 import ./layout { OutsideKey, home_is_exclusive }
 import ./packets { Connection, Event, Ipv4, Packet, Protocol, nowhere, protocol_count }
 import ./ports {
-  Port, Ports, first_freed_in, first_freed_is_first, freed_in, have_given, have_recorded, port_of,
+  Port, Ports, first_freed_in, first_freed_is_first, freed_in, have_recorded, port_of,
 }
 import ./rests { Rests, never_used, not_free }
 import ./roster { Roster, Subscriber }
@@ -638,25 +638,32 @@ fn Table.open(edit self, packet: Packet) -> Slot fails Refusal {
   subscriber = @subscriber_at(packet.source.address) else fail :not_a_subscriber
   pool = @pool_of(subscriber, packet.protocol)
   prove pool == @config.pool_of(packet.source.address, packet.protocol)
-  needs_port = not @keep_port(packet)
-  @make_room(subscriber, pool, needs_port)
+  held = @keep_port(packet)
+  @make_room(subscriber, pool, held is none)
   spec with_room = self
-  if needs_port and @config.port_rest is not none { @find_rested_port_in(pool) }
+  port = held else @take_port(packet, pool)
   proof fewer_are_stored(self, with_room, :subscriber(u32(subscriber)))
   proof fewer_are_stored(self, with_room, :everyone)
   proof live_are_stored(self, :everyone)
   proof live_are_stored(with_room, :everyone)
-  @store(packet, subscriber, pool)
+  @store(packet, subscriber, pool, port)
 }
 
-// Gives a new connection a slot, and a free port or its socket's, once there's room for it.
-inline fn Table.store(edit self, packet: Packet, subscriber: Subscriber, pool: u32) -> Slot {
+// Gives a new connection a slot on this port, which is free or its socket's, once there's room for
+// it.
+inline fn Table.store(
+  edit self,
+  packet: Packet,
+  subscriber: Subscriber,
+  pool: u32,
+  port: u16,
+) -> Slot {
   proved require @config.is_subscriber(packet.source.address)
     and u32(subscriber) == @config.number_of(packet.source.address)
   proved require pool == @config.pool_of(packet.source.address, packet.protocol)
   proved require @has_room_for(subscriber, not @snapshot().holds_a_port(packet))
   proved require @snapshot().holds_a_port(packet)
-    or (@has_no_holder_for(packet) and @offers_the_best_of(pool))
+    or (@has_no_holder_for(packet) and @snapshot().may_pick(Port { pool, number: port }))
   proved require every slot in 0..@entries.slots.size {
     if @entries.connections[slot] is some(stored) { stored.outgoing() != packet }
   }
@@ -674,19 +681,14 @@ inline fn Table.store(edit self, packet: Packet, subscriber: Subscriber, pool: u
   spec holders_before = @holders().connections
   spec needs_port = @sockets is none or not @holders().has_sender_of(without_remote(packet))
   use = next_use(edit @turn_count, edit @times, @now)
-  hash = port_hash(@secret, packet, @ports.pick_count_of(pool))
   slot = if edit @sockets is some(sockets) {
-    sockets.open(edit @ports, edit @entries, subscriber, pool, packet, hash, use)
+    sockets.open(edit @ports, edit @entries, subscriber, pool, packet, port, use)
   } else {
-    @ports.give(edit @entries, pool, packet, hash, use)
+    @ports.give(edit @entries, pool, packet, port, use)
   }
 
   connection = @entries.connection(slot)
   proof one_more_will_end(old self, @ports.rests, @entries, slot, packet, use)
-  proof if needs_port {
-    given_port_may_be_picked(old self, @ports.rests, port_of(@config, connection))
-  }
-
   proof one_more_is_within(@connection_limit, before, @entries.connections, @config, slot)
   proof if needs_port {
     holder = if @sockets is some(sockets) { sockets.holder_of(slot) } else { slot }
@@ -699,15 +701,15 @@ inline fn Table.store(edit self, packet: Packet, subscriber: Subscriber, pool: u
   slot
 }
 
-// Returns whether a packet's socket holds a port. If that has expired, it's freed like any other.
-inline fn Table.keep_port(edit self, packet: Packet) -> Bool {
-  claim result == (old self).snapshot().holds_a_port(packet)
-  claim result or @has_no_holder_for(packet)
+// Returns the port that a packet's socket holds. If that has expired, it's freed like any other.
+inline fn Table.keep_port(edit self, packet: Packet) -> u16? {
+  claim (result is not none) == (old self).snapshot().holds_a_port(packet)
+  claim result is not none or @has_no_holder_for(packet)
   claim @leases == old @leases and @has_added_none(old self)
 
   proof socket_is_held(self, packet)
-  holder = @sockets?.find(packet) else return false
-  not @free_port_if_expired(holder)
+  holder = try @sockets?.find(packet)
+  if @free_port_if_expired(holder) { none } else { @holders().slots[holder].public_port() }
 }
 
 // Where a limit is reached, an expired port or connection that counts against it gives way. So a
@@ -781,34 +783,6 @@ inline fn Table.find_port_in(edit self, pool: u32) -> Bool {
   // An importer's proof needs this step.
   prove @snapshot().port_count(:pool(pool)) < @holder_count_in(:pool(pool))
   @free_port_if_expired(holder)
-}
-
-// An expired port rests whether or not it has been swept. So if all the others that are free are
-// resting, the one that expired first may be the one to pick.
-fn Table.find_rested_port_in(edit self, pool: u32) {
-  claim @leases == old @leases and @has_added_none(old self)
-  claim @offers_the_best_of(pool)
-
-  holder = @expired_holder_in(pool) else {
-    proof free_ports_were_held(self, pool, first_freed_in(@ports.rests, pool))
-    return
-  }
-
-  freed = @end_of(@holders().slots[holder])
-  proof first_to_expire(self, pool, holder)
-  proof free_ports_were_held(self, pool, min(freed, first_freed_in(@ports.rests, pool)))
-  if @ports.would_prefer(pool, freed, @now, @holders()) {
-    _ = @free_port_if_expired(holder)
-    proof port_is_freed_at_expiry(old self, self, holder)
-    proof held_until_sooner(
-      @endings,
-      @leases,
-      @config,
-      pool,
-      freed,
-      first_freed_in(@ports.rests, pool),
-    )
-  }
 }
 
 // Removes all the connections on a holder's port, unless one of them is live.
@@ -945,8 +919,10 @@ fn Table.remove(edit self, slot: Slot) -> ignorable Connection {
 }
 
 // When an entry that's removed now has ended, in microseconds. That's earlier if it has expired.
-inline fn Table.end_of(self, entry: Entry) -> Int {
-  min(@now.micros(), entry.last_use.micros + @config.timeout(entry.protocol()).micros())
+inline fn Table.end_of(self, entry: Entry) -> Int { min(@now.micros(), @expiry_of(entry)) }
+
+inline fn Table.expiry_of(self, entry: Entry) -> Int {
+  entry.last_use.micros + @config.timeout(entry.protocol()).micros()
 }
 
 // The entries that hold the ports, each stamped with its port's last use.

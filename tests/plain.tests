@@ -192,14 +192,12 @@ fn PlainTable.open(edit self, packet: Packet) fails Refusal {
 
   if @stored.size == @config.capacity and @sweep(1) == 0 { fail :table_full }
 
-  if held is none
-      and @first_expired_port(other => is_on(other, address, protocol)) is some(expired)
-      and @rest_left(@expiry(expired)) < @least_rest_left(address, protocol) {
-    _ = @free_first_expired(other => is_on(other, address, protocol))
+  public = held else address.at(@pick_port(packet, address))
+  if held is none {
+    _ = @free_first_expired(other => port_of(other) == (protocol, public))
+    @pick_counts.increment((protocol, address))
   }
 
-  public = held else address.at(@pick_port(packet, address, @ports_passed_over(address, protocol)))
-  if held is none { @pick_counts.increment((protocol, address)) }
   @stored.push(Stored {
     connection: Connection { protocol, inside, public, remote },
     last_used: @now,
@@ -227,38 +225,35 @@ fn PlainTable.ports_taken(self, address: Ipv4, protocol: Protocol) -> Set<u16> {
   )
 }
 
-fn PlainTable.rest_left(self, freed: Duration?) -> Duration {
-  max(0s, (@config.port_rest else 0s) - (@now - (freed else return 0s)))
-}
-
-// Of the ports that have no stored connection.
-fn PlainTable.least_rest_left(self, address: Ipv4, protocol: Protocol) -> Duration {
-  taken = @ports_taken(address, protocol)
-  var least = @rest_left(@now)
-  for port in @config.ports.first..=@config.ports.last {
-    if least == 0s { break }
-    if not taken.has(port) {
-      least = min(least, @rest_left(@freed.get((protocol, address.at(port)))))
-    }
-  }
-
-  least
-}
-
-fn PlainTable.ports_passed_over(self, address: Ipv4, protocol: Protocol) -> Set<u16> {
-  least = @least_rest_left(address, protocol)
-  var ports = @ports_taken(address, protocol)
+// When each port of an address that has ever been used was freed, or will be, swept or not.
+fn PlainTable.ends(self, address: Ipv4, protocol: Protocol) -> Map<u16, Duration> {
+  var ends = Map<u16, Duration>()
   for (own, public), freed in @freed {
-    if own == protocol and public.address == address and @rest_left(freed) > least {
-      ports.add(public.port)
+    if own == protocol and public.address == address { ends[public.port] = freed }
+  }
+
+  for stored in @stored {
+    if is_on(stored.connection, address, protocol) {
+      ends[stored.connection.public.port] = @expiry(stored)
     }
   }
 
-  ports
+  ends
 }
 
-// Tries 16 keyed ports, and then every port from the multiple of 64 below the 17th.
-fn PlainTable.pick_port(self, packet: Packet, address: Ipv4, taken: Set<u16>) -> u16 {
+// Those that are in use, and those that have longer to rest than some free one.
+fn PlainTable.ports_passed_over(self, address: Ipv4, protocol: Protocol) -> Set<u16> {
+  ends = @ends(address, protocol)
+  var cutoff = @now - (@config.port_rest else 0s)
+  if ends.size > @config.ports.last - @config.ports.first and ends.values().min() is some(first) {
+    cutoff = max(cutoff, first)
+  }
+
+  Set.of(ends.filter_map((port, end) => if end > cutoff { port } else { none }))
+}
+
+// Tries 16 keyed ports, and then the blocks of 64 and the ports of one, each in a keyed order.
+fn PlainTable.pick_port(self, packet: Packet, address: Ipv4) -> u16 {
   Packet { protocol, source, destination } = packet
   addresses = (u64(u32(source.address)) << 32) | u64(u32(destination.address))
   ports = (u64(source.port) << 32) | (u64(destination.port) << 16)
@@ -267,18 +262,30 @@ fn PlainTable.pick_port(self, packet: Packet, address: Ipv4, taken: Set<u16>) ->
     u64(@pick_counts.get((protocol, address)) else 0).le_bytes(),
   ]))
 
+  passed_over = @ports_passed_over(address, protocol)
   (first, last) = (Int(@config.ports.first), Int(@config.ports.last))
-  var port = 0
-  for attempt in 1..=17 {
-    port = first + Int(state.mul_high(u64(last - first + 1)))
-    if attempt < 17 and not taken.has(u16(port)) { return u16(port) }
-    state = state *% 6_364_136_223_846_793_005 +% 1_442_695_040_888_963_407
+  for _ in 0..16 {
+    port = u16(first + Int(state.mul_high(u64(last - first + 1))))
+    if not passed_over.has(port) { return port }
+    state = next_state(state)
   }
 
-  port = port.round_down(64)
-  while not first <= port <= last or taken.has(u16(port)) {
-    port = if first <= port < last { port + 1 } else { first }
+  for block in keyed_order(first / 64, last / 64, state) {
+    for port in keyed_order(max(first, 64 * block), min(last, 64 * block + 63), next_state(state)) {
+      if not passed_over.has(u16(port)) { return u16(port) }
+    }
   }
 
-  u16(port)
+  panic("an open that isn't refused has a port")
+}
+
+fn next_state(state: u64) -> u64 {
+  state *% 6_364_136_223_846_793_005 +% 1_442_695_040_888_963_407
+}
+
+fn keyed_order(low: Int, high: Int, state: u64) -> List<Int> {
+  var size = 1
+  while size <= high - low { size *= 2 }
+  (start, stride) = (Int(state >> 48), Int(u16.wrap(state >> 32) | 1))
+  List.filled_by(size, step => low + (start + step * stride) % size).filter(at => at <= high)
 }

@@ -1,0 +1,55 @@
+// Which port a new connection gets. A port whose connections have all expired is as free as one
+// that has been swept, so sweeping has no say in the choice.
+part of table
+
+// Picks a free port for a packet's new connection, and removes any expired ones that are on it.
+fn Table.take_port(edit self, packet: Packet, pool: u32) -> u16 {
+  proved require @config.is_subscriber(packet.source.address)
+    and pool == @config.pool_of(packet.source.address, packet.protocol)
+
+  claim @leases == old @leases and @has_added_none(old self)
+  claim @snapshot().may_pick(Port { pool, number: result })
+
+  port = @choose_by_secret(packet, pool)
+  if not @ports.is_free(pool, port) and @holder_on(packet, port) is some(holder) {
+    _ = @free_port_if_expired(holder)
+  }
+
+  port
+}
+
+// Chooses among the free ports that aren't resting, or else among those that have rested longest.
+fn Table.choose_by_secret(self, packet: Packet, pool: u32) -> u16 {
+  proved require @config.is_subscriber(packet.source.address)
+    and pool == @config.pool_of(packet.source.address, packet.protocol)
+
+  claim @snapshot().may_pick(Port { pool, number: result })
+
+  // Any port that was freed by the cutoff will do.
+  first_expiry = @expiry_in(@ports.oldest_in(pool, @holders()))
+  cutoff = min(@ports.cutoff(pool, @rested_by()), max(first_expiry, @rested_by()))
+  if cutoff > @now.micros() { panic("a port is only picked if one is free") }
+
+  // While the sweeping keeps up, no holder has to be looked at.
+  has_unswept = first_expiry <= cutoff
+  @config.ports.search(
+    port_hash(@secret, packet, @ports.pick_count_of(pool)),
+    port => @ports.is_back_by(pool, port, cutoff)
+      or (has_unswept and @expiry_in(@holder_on(packet, port)) <= cutoff),
+    block => @ports.has_one_back_by(pool, block, cutoff)
+      or (has_unswept and @expiry_in(@ports.oldest_in_block(pool, block)) <= cutoff),
+  )
+}
+
+// A port that was freed at this time or before isn't resting.
+inline fn Table.rested_by(self) -> Int { @now.micros() - (@config.port_rest else 0s).micros() }
+
+// Returns the holder of this port, in the pool that a packet's own port comes from.
+inline fn Table.holder_on(self, packet: Packet, port: u16) -> Slot? {
+  address = @entries.public_address_of(packet.source.address)
+  @holders().find_public(packet.protocol, address.at(port))
+}
+
+inline fn Table.expiry_in(self, holder: Slot?) -> Int {
+  @expiry_of(@holders().slots[holder else return not_free])
+}
