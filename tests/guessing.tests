@@ -3,8 +3,9 @@ import conntable { Config, Ipv4, Packet, PortRange, Table }
 import random
 import ./helpers { household, provider, table_for }
 
-// One of the first address's 150 households.
+// Two of the first address's 150 households.
 const a = 1
+const b = 5
 
 fn either_provider() -> Config {
   Config { ..provider(4), port_rest: 120s, one_port_per_socket: each(false, true) }
@@ -126,8 +127,65 @@ test "every free port that isn't resting has its chance, however few there are" 
   var counts = Map<Int, Int>()
   for n in 0..200 {
     var trial = copy table
-    counts.increment(open_at(edit trial, 420s, query(a + 4, n), dose: 0))
+    counts.increment(open_at(edit trial, 420s, query(b, n), dose: 0))
   }
 
   expect Set.of(counts.keys()) == freed and counts.all((_, count) => count >= 5)
+}
+
+test "a household at its allowance gets its own ports back, until one has rested" {
+  config = Config {
+    ..either_provider(),
+    capacity: 100,
+    subscriber_count: 2,
+    public_addresses: provider(1).public_addresses,
+    ports: PortRange { first: 1024, last: 1031 },
+    port_limit: 1,
+  }
+
+  var is_p_again = Set<Bool>()
+  for byte in u8(0)..100 {
+    var table = Table.new(config, [byte; 16])
+    ports = List.filled_by(4, n => open_and_close_at(edit table, 1s * (n + 1), query(2, 5000)))
+    (p, q) = (ports[0], ports[1])
+    expect p != q and ports == [p, q, p, q]
+    r = open_and_close_at(edit table, 5s, query(a, 5000))
+    expect r != p and r != q
+    last = open_at(edit table, 123s, query(2, 5000))
+    expect last != q and last != r
+    is_p_again.add(last == p)
+  }
+
+  expect is_p_again.size == 2
+}
+
+test "a household that opens and closes all the time doesn't get a neighbor's resting port" {
+  set_time_limit(120s)
+  var table = table_for(either_provider()), ports = Set<Int>()
+  resting = open_and_close_at(edit table, 0s, query(a, 5000))
+  for n in 1..=1_000_000 {
+    ports.add(open_and_close_at(edit table, 100us * n, query(b, 6000)))
+  }
+
+  expect not ports.has(resting) and ports.size == 16_128
+}
+
+test "nor can it foretell a neighbor's ports from the order of its own" {
+  set_time_limit(120s)
+  var table = table_for(either_provider()), followers = Map<Int, Int>(), latest = 0, guessed = 0
+  for second in 0..600 {
+    for n in 0..600 {
+      time = 1s * second + 1s * n / 600
+      if n == 300 {
+        port = open_at(edit table, time, query(a, 10_000 + second))
+        guessed += Int(second >= 200 and followers.get(latest) == port)
+      }
+
+      own = open_and_close_at(edit table, time, query(b, 6000))
+      followers[latest] = own
+      latest = own
+    }
+  }
+
+  expect guessed <= 4
 }
