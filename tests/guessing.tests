@@ -189,3 +189,31 @@ test "nor can it foretell a neighbor's ports from the order of its own" {
 
   expect guessed <= 4
 }
+
+type PortLimit = Int where 1 <= it <= 20
+
+test "however one household opens and closes, a neighbor's port has its whole rest" (
+  port_limit: PortLimit,
+  seed: u64,
+) {
+  var rng = random.new(seed)
+  config = Config {
+    ..either_provider(),
+    subscriber_count: 8,
+    ports: PortRange { first: 1000, last: 1039 },
+    port_limit,
+  }
+
+  var table = Table.new(config, [u8.wrap(seed); 16])
+  start = rng.below(1000)
+  var resting: Int? = none
+  for step in 0..start + 1200 {
+    if step == start {
+      resting = open_and_close_at(edit table, 100ms * step, query(a, 5000))
+    }
+
+    packet = query(b, rng.below(port_limit))
+    expect open_at(edit table, 100ms * step, packet, rng.below(2)) != resting
+    if rng.below(4) > 0 { _ = table.close(query(b, rng.below(port_limit))) }
+  }
+}

@@ -1,7 +1,7 @@
 // Compares the table with a plain list of live connections. The list has no indexes, counts or
 // sweeps, and forgets a connection as soon as it expires. The table may choose any port that the
-// list has free and that has rested enough, and every other answer has to be the same. Each run is
-// also compared with the plain version, which leaves the table no choice.
+// list has free and that the rules on rests allow, and every other answer has to be the same. Each
+// run is also compared with the plain version, which leaves the table no choice.
 import conntable {
   Config, Connection, Endpoint, Event, Ipv4, Outcome, Packet, PortRange, Protocol, Refusal, Table,
 }
@@ -20,6 +20,9 @@ type Model {
 
   // When a connection last ended on each port.
   ends: Map<(Protocol, Endpoint), Duration> = Map(),
+
+  // The household whose close freed each port, unless it has been given out since.
+  closers: Map<(Protocol, Endpoint), Ipv4> = Map(),
 }
 
 fn outgoing(connection: Connection) -> Packet {
@@ -70,6 +73,22 @@ fn Model.expect_best_rested(self, protocol: Protocol, picked: Endpoint) {
   }
 }
 
+// A household at its allowance gets the longest rested of the ports that count against it.
+fn Model.expect_allowed(self, household: Ipv4, protocol: Protocol, picked: Endpoint) {
+  var rests_left = Map<Endpoint, Duration>()
+  for (own, public), closer in @closers {
+    left = @rest_left(own, public)
+    if closer == household and own == protocol and left > 0s { rests_left[public] = left }
+  }
+
+  port_count = Int(@config.ports.last) - @config.ports.first + 1
+  if 4 * rests_left.size >= port_count and rests_left.size >= @port_limit {
+    expect rests_left.get(picked) == rests_left.values().min()
+  } else {
+    @expect_best_rested(protocol, picked)
+  }
+}
+
 fn Model.note_end(edit self, connection: Connection, time: Duration) {
   edit end = @ends.get_or_insert((connection.protocol, connection.public), time)
   end = max(end, time)
@@ -112,7 +131,8 @@ fn Model.expect_outward(edit self, packet: Packet, outcome: Outcome) {
       expect public == held
     } else {
       expect not @ports_in_use(public.address, protocol).has(public.port)
-      @expect_best_rested(protocol, public)
+      @expect_allowed(inside.address, protocol, public)
+      _ = @closers.swap_remove((protocol, public))
     }
 
     @live.push(Live {
@@ -136,6 +156,9 @@ fn Model.expect_close(edit self, packet: Packet, outcome: Outcome) {
     closed = @live.remove(at).connection
     expect outcome == :closed(closed)
     @note_end(closed, @now)
+    if not @ports_in_use(closed.public.address, closed.protocol).has(closed.public.port) {
+      @closers[(closed.protocol, closed.public)] = closed.inside.address
+    }
   } else {
     expect outcome == :refused(:no_connection)
   }
@@ -187,8 +210,9 @@ fn expect_same_lookups(table: Table, model: Model, connection: Connection) {
     == model.live.first_where(live => incoming(live.connection) == from_outside)?.connection
 }
 
-// The first tick jumps to about `start`, and each one moves the clock by a few steps.
-data Pace { start: Duration = 0s, step: Duration = 1s }
+// The first tick jumps to about `start`, and each one moves the clock by a few steps. For
+// each 13 events of any kind, there are `extra_closes` of a live connection.
+data Pace { start: Duration = 0s, step: Duration = 1s, extra_closes: Size = 0 }
 
 // Some packets come from strangers on either side of the block, and some ticks go back in time.
 fn random_event(edit rng: Rng, model: Model, past: [Connection], pace: Pace) -> Event {
@@ -196,14 +220,15 @@ fn random_event(edit rng: Rng, model: Model, past: [Connection], pace: Pace) -> 
   var packet = packet_from(sender, u16(rng.below(model.port_limit)), Protocol.all[rng.below(2)])
   packet.destination = Ipv4(u32(rng.below(2))).at(u16(rng.below(2)))
   known = rng.choice(past.last_items(2 * model.config.capacity)) else return :outward(packet)
-  match rng.below(13) {
+  match rng.below(13 + pace.extra_closes) {
     0 | 1 => :outward(outgoing(known))
     2 | 3 => :inward(incoming(known))
     4 => :inward(Packet { ..packet.reply(), destination: known.public })
     5 => :inward(misaddressed(edit rng, incoming(known), model.config))
     6 => :close(outgoing(known))
     7 => :tick(max(model.now, pace.start) + pace.step * rng.between(-1, 3), rng.below(2))
-    else => :outward(packet)
+    8..=12 => :outward(packet)
+    else => :close(outgoing(rng.choice(model.live)?.connection else known))
   }
 }
 
@@ -375,6 +400,28 @@ test "tables agree with the list however finely the clock moves, and however lat
   }
 
   compare(config, 3, seed, 600, Pace { start, step })
+}
+
+type PortCount = Int where 1 <= it <= 30
+
+// The rests are long, so households reach their allowances, and together leave every port resting.
+test "tables whose households close many connections agree with the list" (
+  subscriber_count: Few,
+  port_count: PortCount,
+  port_limit: Few,
+  seed: u64,
+) {
+  config = Config {
+    ..village(),
+    subscriber_count,
+    public_addresses: [Ipv4(7)],
+    ports: PortRange { first: 60, last: u16(59 + port_count) },
+    port_limit,
+    one_port_per_socket: each(false, true),
+    port_rest: 20s,
+  }
+
+  compare(config, port_limit, seed, 600, Pace { extra_closes: 6 })
 }
 
 test "with fair shares, nobody is refused because of a neighbor" (seed: u64) {
