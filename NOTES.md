@@ -16,8 +16,8 @@ None.
 10. No packet and no small sweep waits while the table goes through everyone's connections. A sweep's work grows only with its dose and the number of public addresses, and any other event's only with that number, the port limit and the connection limit. Hash collisions and the search for a free port are excepted. This outranks the average speed.
 11. `report` receives every outcome of `apply_all`, once and in order.
 12. With `one_port_per_socket`, all of a socket's live connections have the same public port, and no two sockets ever hold the same protocol, public address and port.
-13. A port that's resting is never picked ahead of a free one that isn't, however far behind the sweeping is.
-14. The secret chooses each port afresh, even for the same packet at the same time, among all the free ports that aren't resting. Sweeping has no say in it.
+13. A port that's resting is never picked ahead of a free one that isn't, nor ahead of one that has rested longer, however far behind the sweeping is. The one exception is that a household at its allowance gets the longest rested of the ports that count against it.
+14. Outside that exception, the secret chooses each port afresh, even for the same packet at the same time, among all the free ports that aren't resting. Sweeping has no say in it.
 
 ## Other rules
 The owner has settled these.
@@ -37,6 +37,7 @@ These are the program's own choices.
 - A refused packet keeps nothing alive.
 - A sweep goes through the public addresses in order, TCP before UDP, and takes the longest idle first. A subscriber at a limit gives up their longest idle expired connection or port, TCP before UDP.
 - With `one_port_per_socket`, taking back a socket's port removes all of its expired connections, so one packet can lower the stored count by many. That happens when the socket sends again, when its port is picked for another, or when its subscriber or its address has no other port to give.
-- If all the free ports of an address and protocol are resting, a new connection gets one of those that have rested longest, since rule 6 forbids refusing it.
+- If all the free ports of an address and protocol are resting, the secret chooses among those that have rested longest, since rule 6 forbids refusing the connection.
+- If several of the ports that count against a household were closed at one time, it gets them back in the order of their closes.
 - An open that's given an expired port removes what was on it, so the stored count may not rise. With `port_rest` and `one_port_per_socket`, closing or reopening a connection also removes its socket's expired ones that have been idle for longer.
 - The same secret, settings and events always give the same ports.

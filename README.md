@@ -81,7 +81,7 @@ A socket is a protocol, an inside address and an inside port. With `one_port_per
 **Choose the capacity** as the number of subscribers times the connections that each should be able to have at once. It's then the connection limit that stops a busy household, and not its ports. A peer that has gone quiet counts until its timeout, so allow for those. For 600 households, a capacity of 300,000 gives each only 500 connections, and 1,200,000 gives each 2,000 and takes 170 MB. You can set a `connection_limit` above that share, but then a few busy households can fill the table.
 
 ### Letting a freed port rest
-**Set `port_rest: 2m`,** as RFC 6888 recommends. Then a late reply to one household doesn't reach the neighbor who got its port, and a complaint whose clock is a minute out still names the right home. It costs about 1 MB for each public address, and about 15% of the evening's time.
+**Set `port_rest: 2m`,** as RFC 6888 recommends. Then a late reply to one household doesn't reach the neighbor who got its port, and a complaint whose clock is a minute out still names the right home. It costs about 2.6 MB for each public address, and about 15% of the evening's time.
 
 A port rests for that long from the moment that its last live connection is closed or expires, whether or not that has been swept. New connections are given other free ports meanwhile, even those of the household that last held it. A packet from outside to a resting port is refused with `no_connection`, and doesn't lengthen the rest. A resting port counts against nobody's limit.
 
@@ -119,7 +119,7 @@ A table takes at most 127 bytes for each connection of the capacity, 24 for each
 
 With `one_port_per_socket`, a table takes at most 120 bytes for each connection of the capacity, 151 for each port that can be held at once, 48 for each subscriber, 55 KB for each public address and 15 KB besides. The ports that can be held at once are the least of the capacity, subscribers × `port_limit`, and protocols × addresses × ports. The evening's table then takes 63 MB.
 
-Either way, `port_rest` adds at most 8.13 bytes for each port (protocols × addresses × ports) and 3 KB for each public address, whatever its length and the capacity. With the default ports that's 1.05 MB for each address, so the evening's table takes 26.8 MB, or 67 MB with `one_port_per_socket`.
+Either way, `port_rest` adds at most 20.13 bytes for each port (protocols × addresses × ports), 24 for each subscriber and 3 KB for each public address, whatever its length and the capacity. With the default ports that's 2.6 MB for each address, so the evening's table takes 33 MB, or 73 MB with `one_port_per_socket`.
 
 ## How it works
 - **Inward.** Each connection is one 32-byte entry, stored in its bucket of the inward hash array. If there are at most three possible outside keys for each connection that the table can hold, as in the evening, each key gets a slot of its own and the hash is perfect. Otherwise the hash is keyed, and a full bucket spills into the next.

@@ -124,13 +124,25 @@ fn one_socket_is_swept(edit watch: Stopwatch) {
   while watch.table.stored_count() > 0 { check(edit watch, :tick(300s, dose), :swept(dose)) }
 }
 
-// One household goes through all the ports of its address twice within one rest.
+// Five households, with an allowance of a quarter each, go through all the ports of their address
+// twice within one rest.
 fn every_port_rests(edit watch: Stopwatch) {
-  packet = packet_from(0, 5000, :udp)
   for n in 0..2 * watch.table.config.ports.count() {
+    packet = packet_from(4 * (n % 5), 5000, :udp)
     watch.apply(:tick(1us * n, 0))
     send(edit watch, packet)
     watch.apply(:close(packet))
+  }
+}
+
+// One household goes over its allowance, and then all those rests end together.
+fn allowance_is_renewed(edit watch: Stopwatch) {
+  for time in [0s, 120s] {
+    watch.apply(:tick(time, 0))
+    for _ in 0..watch.table.config.ports.count() / port_limit {
+      for port in 0..port_limit { send(edit watch, packet_from(0, port, :udp)) }
+      for port in 0..port_limit { watch.apply(:close(packet_from(0, port, :udp))) }
+    }
   }
 }
 
@@ -216,6 +228,7 @@ fn resting(config: Config) -> Config { Config { ..config, port_rest: 2m } }
 fn play_rests() -> List<Bool> {
   var verdicts: List<Bool> = [
     has_no_stall("every port rests", resting(provider(4)), every_port_rests),
+    has_no_stall("an allowance is renewed", resting(provider(4)), allowance_is_renewed),
     has_no_stall("rests end unswept", resting(one_port_short(64_512)), rests_end_unswept),
     has_no_stall(
       "one of 600 ports is closed",

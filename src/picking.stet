@@ -3,12 +3,17 @@
 part of table
 
 // Picks a free port for a packet's new connection, and removes any expired ones that are on it.
-fn Table.take_port(edit self, packet: Packet, pool: u32) -> u16 {
+fn Table.take_port(edit self, packet: Packet, subscriber: Subscriber, pool: u32) -> u16 {
   proved require @config.is_subscriber(packet.source.address)
     and pool == @config.pool_of(packet.source.address, packet.protocol)
 
   claim @leases == old @leases and @has_added_none(old self)
   claim @snapshot().may_pick(Port { pool, number: result })
+
+  if @config.port_rest is not none
+      and @allowances.port_to_reuse(subscriber, pool, @ports.rests, @rested_by()) is some(own) {
+    return own
+  }
 
   port = @choose_by_secret(packet, pool)
   if not @ports.is_free(pool, port) and @holder_on(packet, port) is some(holder) {
@@ -39,6 +44,15 @@ fn Table.choose_by_secret(self, packet: Packet, pool: u32) -> u16 {
     block => @ports.has_one_back_by(pool, block, cutoff)
       or (has_unswept and @expiry_in(@ports.oldest_in_block(pool, block)) <= cutoff),
   )
+}
+
+// A port that a close has just freed counts against its household's allowance.
+inline fn Table.charge_if_freed(edit self, closed: Connection) {
+  if @config.port_rest is none { return }
+  (subscriber, pool) = @owner_and_pool_of(closed)
+  if @ports.is_back_by(pool, closed.public.port, @now.micros()) {
+    @allowances.charge(subscriber, pool, closed.public.port)
+  }
 }
 
 // A port that was freed at this time or before isn't resting.

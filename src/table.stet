@@ -3,6 +3,7 @@
 part picking, rules, invariants, endings
 
 import ./age_tree { Use, nothing }
+import ./allowances { Allowances }
 import ./burst { Burst, burst_size, lookahead }
 import ./config { Config, ConfigError }
 import ./entries { Entries, have_distinct_keys }
@@ -63,6 +64,7 @@ pub type Table {
   // A port's holder is a connection, unless there's one port for each socket.
   ports: Ports,
   sockets: Box<Sockets>?,
+  allowances: Allowances,
 
   // A packet stamps its entry with the time and the next turn.
   turn_count: Int = 0,
@@ -153,6 +155,7 @@ pub fn Table.new(take config: Config, secret: [u8]) -> Table fails ConfigError {
     roster: Roster.new(config, u32(entries.slots.size)),
     ports: Ports.new(config, holders_of(sockets, entries)),
     sockets,
+    allowances: Allowances.new(config, port_limit),
     leases: proof_only(entries.connections.map(_ => no_lease())),
     entries,
     config,
@@ -328,7 +331,9 @@ pub fn Table.close(edit self, packet: Packet) -> Connection? {
   proof finds_the_one(self, :outward, packet)
   slot = try @unless_expired(@entries.find_outward(packet))
   @remove_expired_before(slot)
-  @remove(slot)
+  closed = @remove(slot)
+  @charge_if_freed(closed)
+  closed
 }
 
 // Removes up to `dose` expired connections, and returns how many. Fewer than `dose` means that none
@@ -641,7 +646,7 @@ fn Table.open(edit self, packet: Packet) -> Slot fails Refusal {
   held = @keep_port(packet)
   @make_room(subscriber, pool, held is none)
   spec with_room = self
-  port = held else @take_port(packet, pool)
+  port = held else @take_port(packet, subscriber, pool)
   proof fewer_are_stored(self, with_room, :subscriber(u32(subscriber)))
   proof fewer_are_stored(self, with_room, :everyone)
   proof live_are_stored(self, :everyone)
@@ -697,6 +702,7 @@ inline fn Table.store(
   }
 
   @roster.add(subscriber, connection, slot)
+  if @config.port_rest is not none { @allowances.discharge(pool, connection.public.port) }
   @leases = proof_only(@leases.with_item_at(slot, new_lease(@config, connection, @now)))
   slot
 }

@@ -1,4 +1,5 @@
-every port rests: Tally { checksum: 16458983292325402464, at_limit: 0, closed: 129024, swept: 0 }
+every port rests: Tally { checksum: 18024619460287204640, at_limit: 0, closed: 129024, swept: 0 }
+an allowance is renewed: Tally { checksum: 2175881261516185110, at_limit: 0, closed: 129000, swept: 0 }
 rests end unswept: Tally { checksum: 14943646925248302598, at_limit: 0, closed: 3000, swept: 0 }
 one of 600 ports is closed: Tally { checksum: 7051327895627639402, at_limit: 0, closed: 1, swept: 0 }
 storm 1 with rests: Tally { checksum: 10207225758955998211, at_limit: 260436, closed: 0, swept: 1630 }

@@ -18,7 +18,8 @@ const sockets_per_subscriber = 48
 const sockets_base_kb = 15
 
 // What `port_rest` adds.
-const rest_per_100_keys = 813
+const rest_per_100_keys = 2013
+const rest_per_subscriber = 24
 const rest_per_address_kb = 3
 
 test "these figures are the README's" {
@@ -33,7 +34,8 @@ test "these figures are the README's" {
       + "public address and {sockets_base_kb} KB besides"
   )
   expect readme.contains(
-    "adds at most {F64(rest_per_100_keys) / 100.0} bytes for each port (protocols × addresses × ports) and {rest_per_address_kb} KB for each public address"
+    "adds at most {F64(rest_per_100_keys) / 100.0} bytes for each port (protocols × addresses × ports), "
+      + "{rest_per_subscriber} for each subscriber and {rest_per_address_kb} KB for each public address"
   )
 }
 
@@ -50,6 +52,7 @@ fn promised_with_sockets(config: Config) -> Int {
 
 fn promised(config: Config) -> Int {
   for_rests = key_count(config) * rest_per_100_keys / 100
+    + config.subscriber_count * rest_per_subscriber
     + config.public_addresses.size * rest_per_address_kb * 1000
   promised_without_rests(config) + if config.port_rest is none { 0 } else { for_rests }
 }

@@ -18,6 +18,9 @@ pub data PlainTable {
   // When each port was freed, going by the connections that have been removed from it.
   freed: Map<(Protocol, Endpoint), Duration> = Map(),
 
+  // The closes that freed a port which hasn't been given out since, in order.
+  closes: List<(Connection, Duration)> = [],
+
   // How many ports each address has given out for each protocol.
   pick_counts: Map<(Protocol, Ipv4), Int> = Map(),
 }
@@ -48,7 +51,12 @@ pub fn PlainTable.apply(edit self, event: Event) -> Outcome {
       }
 
       at = @find_live(connection => sends(connection, packet)) else return :refused(:no_connection)
-      :closed(@remove(at))
+      closed = @remove(at)
+      if @find_live(other => port_of(other) == port_of(closed)) is none {
+        @closes.push((closed, @now))
+      }
+
+      :closed(closed)
     }
     :tick(time, dose) => {
       @now = max(@now, time)
@@ -192,8 +200,9 @@ fn PlainTable.open(edit self, packet: Packet) fails Refusal {
 
   if @stored.size == @config.capacity and @sweep(1) == 0 { fail :table_full }
 
-  public = held else address.at(@pick_port(packet, address))
+  public = held else @own_port(packet) else address.at(@pick_port(packet, address))
   if held is none {
+    @closes.retain(((closed, _)) => port_of(closed) != (protocol, public))
     _ = @free_first_expired(other => port_of(other) == (protocol, public))
     @pick_counts.increment((protocol, address))
   }
@@ -223,6 +232,18 @@ fn PlainTable.ports_taken(self, address: Ipv4, protocol: Protocol) -> Set<u16> {
       .filter(stored => is_on(stored.connection, address, protocol))
       .map(stored => stored.connection.public.port)
   )
+}
+
+// The port that a household gets back, if it's at its allowance.
+fn PlainTable.own_port(self, packet: Packet) -> Endpoint? {
+  rest = try @config.port_rest
+  own = @closes.filter(
+    ((closed, time)) => closed.inside.address == packet.source.address
+      and closed.protocol == packet.protocol
+      and @now - time < rest
+  )
+  quarter = (Int(@config.ports.last) - @config.ports.first + 4) / 4
+  if own.size >= max(quarter, @port_limit) { own[0].0.public } else { none }
 }
 
 // When each port of an address that has ever been used was freed, or will be, swept or not.
