@@ -1,7 +1,9 @@
 // Times a household's opens at a high limit, with nothing swept. It fails if they crawl.
-import conntable { Config, Ipv4, Packet, Table }
+import conntable { Config, Ipv4, Packet, Protocol, Table }
+import random
 
 const limit = 2s
+const story_count = 24
 const first_household = 0x6440_0001
 
 fn four_households() -> Config {
@@ -51,6 +53,63 @@ fn all_but_one_expire() -> Bool {
   })
 }
 
+// Fills the port limit or the connection limit, and uses the connections again in a drawn order.
+// Any number of them have expired when the opens begin, and more may expire between the opens. A
+// neighbor has an expired connection too, so the address as a whole always has one.
+fn drawn_backlog(seed: u64) -> Bool {
+  var rng = random.new(seed)
+  (one_port_per_socket, is_short_of_ports) = (seed % 2 == 0, seed % 4 < 2)
+  size = if one_port_per_socket and not is_short_of_ports { 300_000 } else { 50_000 }
+  config = Config {
+    ..four_households(),
+    subscriber_count: 5,
+    port_limit: if is_short_of_ports { size } else { 60_000 },
+    connection_limit: if is_short_of_ports { 2 * size } else { size },
+    tcp_timeout: 5m,
+    one_port_per_socket,
+    port_rest: if rng.below(2) == 0 { 120s } else { none },
+  }
+
+  (udp_share, open_count) = (rng.below(3), 10_000)
+  var packets = List.filled_by(size + open_count, n => Packet {
+    ..packet_to(n),
+    protocol: if rng.below(2) < udp_share { :udp } else { :tcp },
+    source: Ipv4(first_household).at(u16(if is_short_of_ports { n } else { n % 3 })),
+  })
+
+  later = packets.split_off(size)
+  var table = Table.new(config, [u8(7); 16])
+  for protocol in Protocol.all {
+    source = Ipv4(first_household + 4).at(5000)
+    _ = table.translate_outward(Packet { ..packet_to(0), protocol, source })
+  }
+
+  for packet in packets { _ = table.translate_outward(packet) }
+  match rng.below(3) {
+    0 => packets.reverse()
+    1 => rng.shuffle(edit packets)
+    else => {}
+  }
+
+  for n, packet in packets {
+    table.advance_to(1s + 1us * n)
+    _ = table.translate_outward(packet)
+  }
+
+  // At a pace of 1, every other open finds room.
+  (expired, pace) = ([0, 1, size / 2, size - 1][rng.below(4)], rng.below(3))
+  var opened = 0
+  is_brisk("story {seed}", open_count, n => {
+    room = expired + pace * n / 2
+    table.advance_to(301s + 1us * (room - 1))
+    is_open = table.apply(:outward(later[n])) is :translated(_)
+    if is_open != (opened < room) { panic("story {seed} has a wrong outcome at open {n}") }
+    opened += Int(is_open)
+  })
+}
+
 fn main() -> u8 {
-  if all_but_one_expire() { 0 } else { 1 }
+  var verdicts: List<Bool> = [all_but_one_expire()]
+  for seed in u64(1)..=story_count { verdicts.push(drawn_backlog(seed)) }
+  if verdicts.has(false) { 1 } else { 0 }
 }
