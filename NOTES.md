@@ -13,7 +13,7 @@ None.
 7. The table never grows, and takes no more memory than README.md says. A sweep removes no more than its dose, and a short count means that no expired connection is left.
 8. A program that imports the package can be proved and released, whether or not it has claims of its own. If it has none, it has none of the package's to prove. So a function with a `proved require` is `internal` or private, and no trait has claims.
 9. No packet goes out from 0.0.0.0 or from a subscriber's address.
-10. No packet and no small sweep waits while the table goes through everyone's connections. A sweep's work grows only with its dose and the number of public addresses, and any other event's only with that number, the port limit and the connection limit. Hash collisions and the search for a free port are excepted. This outranks the average speed.
+10. No packet and no small sweep waits while the table goes through everyone's connections. A sweep's work grows only with its dose and the number of public addresses, and any other event's only with that number, the port limit and the connection limit. Hash collisions and the search for a free port are excepted. An open at a limit goes through about 1,024 of its household's connections at most to find an expired one, however high the limit. This outranks the average speed.
 11. `report` receives every outcome of `apply_all`, once and in order.
 12. With `one_port_per_socket`, all of a socket's live connections have the same public port, and no two sockets ever hold the same protocol, public address and port.
 13. A port that's resting is never picked ahead of a free one that isn't, nor ahead of one that has rested longer, however far behind the sweeping is. The one exception is that a household at its allowance gets the longest rested of the ports that count against it.
@@ -35,7 +35,7 @@ These are the program's own choices.
 - `Table.new` only names an unusable public address if nothing else is wrong with the settings.
 - A connection has expired from the very moment that it has been idle for its timeout.
 - A refused packet keeps nothing alive.
-- A sweep goes through the public addresses in order, TCP before UDP, and takes the longest idle first. A subscriber at a limit gives up their longest idle expired connection or port, TCP before UDP.
+- A sweep goes through the public addresses in order, TCP before UDP, and takes the longest idle first. A subscriber at a limit gives up their longest idle expired connection or port, TCP before UDP. At a port limit of over 1,024, they give up expired connections in that order until a port is free, so even a packet that's refused can lower the stored count.
 - With `one_port_per_socket`, taking back a socket's port removes all of its expired connections, so one packet can lower the stored count by many. That happens when the socket sends again, when its port is picked for another, or when its subscriber or its address has no other port to give.
 - If all the free ports of an address and protocol are resting, the secret chooses among those that have rested longest, since rule 6 forbids refusing the connection.
 - If several of the ports that count against a household were closed at one time, it gets them back in the order of their closes.

@@ -115,9 +115,9 @@ bench/stalls.stet times each event while about 200,000 connections open, send an
 With `one_port_per_socket`, an open at the connection limit does the same, which takes up to 0.2 ms with a limit of 2,000. And a packet that needs an expired socket's port, or comes from that socket, first removes all of its unswept connections. That takes about 0.1 ms for 400 of them, 0.6 ms for 2,000 and 250 ms for a million, so don't set the connection limit far higher than a household needs. With `port_rest` too, closing or reopening a connection first removes its socket's unswept ones that expired before it, and so can take as long.
 
 ## Memory
-A table takes at most 127 bytes for each connection of the capacity, 24 for each subscriber, 55 KB for each public address and 10 KB besides. If there are more than three outside keys (protocols × addresses × ports) for each connection of the capacity, a connection takes at most 88 bytes. The evening's table takes 22.6 MB.
+A table takes at most 127 bytes for each connection of the capacity, 32 for each subscriber, 55 KB for each public address and 10 KB besides. If there are more than three outside keys (protocols × addresses × ports) for each connection of the capacity, a connection takes at most 88 bytes. The evening's table takes 22.6 MB.
 
-With `one_port_per_socket`, a table takes at most 120 bytes for each connection of the capacity, 151 for each port that can be held at once, 48 for each subscriber, 55 KB for each public address and 15 KB besides. The ports that can be held at once are the least of the capacity, subscribers × `port_limit`, and protocols × addresses × ports. The evening's table then takes 63 MB.
+With `one_port_per_socket`, a table takes at most 120 bytes for each connection of the capacity, 151 for each port that can be held at once, 64 for each subscriber, 55 KB for each public address and 15 KB besides. The ports that can be held at once are the least of the capacity, subscribers × `port_limit`, and protocols × addresses × ports. The evening's table then takes 63 MB.
 
 Either way, `port_rest` adds at most 20.13 bytes for each port (protocols × addresses × ports), 24 for each subscriber and 3 KB for each public address, whatever its length and the capacity. With the default ports that's 2.6 MB for each address, so the evening's table takes 33 MB, or 73 MB with `one_port_per_socket`.
 

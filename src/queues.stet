@@ -87,8 +87,9 @@ pub inline fn Queues.back(self, queue: u32) -> Slot? {
   @links[try @fronts[queue]].previous
 }
 
-// Goes through a whole queue, and returns the slot whose entry has been idle for longest.
-pub fn Queues.oldest(self, queue: u32, entries: [Entry]) -> Slot? {
+// Returns the slot whose entry has been idle for longest. It stops at the first one that was used
+// after the turn `ordered_after`, so no slot behind that may have been idle for longer.
+pub fn Queues.oldest(self, queue: u32, entries: [Entry], ordered_after: Int) -> Slot? {
   require entries.size == @links.size
 
   claim if result is some(oldest) { oldest < @members.size and @members[oldest] == queue }
@@ -99,27 +100,12 @@ pub fn Queues.oldest(self, queue: u32, entries: [Entry]) -> Slot? {
   }
 
   front = try @fronts[queue]
-  var oldest = front, at = @links[front].previous
-  spec var seen = SpecSet<Int>().with_key(front)
-  while at != front {
-    invariant at < @members.size and @members[at] == queue
-    invariant seen.has(front) and seen.has(@links[at].next)
-    invariant every slot in 0..@members.size {
-      if seen.has(slot) {
-        entries[oldest].last_use.turn <= entries[slot].last_use.turn
-          and (slot == front or seen.has(@links[slot].next))
-      }
-    }
+  var oldest = front, at = front
+  while entries[at].last_use.turn <= ordered_after and @links[at].next != front {
+    decreases @next_rank.value - @ranks[at].value
 
-    decreases @ranks[at].value
-
+    at = @links[at].next
     if entries[at].last_use.turn < entries[oldest].last_use.turn { oldest = at }
-    spec seen = seen.with_key(at)
-    at = @links[at].previous
-  }
-
-  prove every slot in 0..@members.size { @members[slot] != queue or seen.has(slot) } by {
-    is_reached(self, queue, seen, slot)
   }
 
   oldest

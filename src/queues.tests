@@ -25,7 +25,7 @@ test "queues agree with plain lists" (steps: List<Step>, connection: Connection,
 
     for queue, queued in model {
       expect queues.front(u32(queue)) == queued.first() and queues.back(u32(queue)) == queued.last()
-      oldest = queues.oldest(u32(queue), entries)
+      oldest = queues.oldest(u32(queue), entries, Int.max_value())
       expect oldest.map(found => turns[found]) == queued.map(other => turns[other]).min()
       if oldest is some(found) { expect queued.has(found) }
     }

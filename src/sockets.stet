@@ -41,7 +41,8 @@ internal fn Sockets.new(
 
   holders = Entries.new(config, capacity, :public_end, hasher)
   Sockets {
-    roster: Roster.new(config, u32(holders.slots.size)),
+    // A close can set a holder's stamp back, so the holders can't be kept in order.
+    roster: Roster.new(config, u32(holders.slots.size), most_unordered: none),
     by_holder: Queues.new(holders.slots.size, u32(entries.slots.size)),
     by_pool: Queues.new(config.public_addresses.size * protocol_count, u32(entries.slots.size)),
     newest: proof_only(List.filled(holders.slots.size, 0)),
@@ -130,7 +131,7 @@ internal fn Sockets.open(
     found
   } else {
     added = ports.give(edit @holders, pool, without_remote(packet), port, use)
-    @roster.add(subscriber, @holders.connection(added), added)
+    @roster.add(subscriber, @holders.connection(added), added, use)
     added
   }
 

@@ -46,6 +46,10 @@ pub Refusal is Shown {
 
 pub type Outcome = translated(Packet) | refused(Refusal) | closed(Connection) | swept(Size)
 
+// The most of a subscriber's connections or ports that an open goes through, to find one that has
+// expired. That takes some 50 µs.
+const most_searched: u32 = 1024
+
 // No list here changes size after `new`.
 pub type Table {
   pub readonly config: Config,
@@ -147,12 +151,14 @@ pub fn Table.new(take config: Config, secret: [u8]) -> Table fails ConfigError {
     none
   }
 
+  // Where nobody can have that many, no packet has to ask.
+  most_unordered: u32? = if connection_limit > most_searched { most_searched } else { none }
   Table {
     port_limit,
     connection_limit,
     secret: key,
     cutoffs: cutoffs_at(0s, config),
-    roster: Roster.new(config, u32(entries.slots.size)),
+    roster: Roster.new(config, u32(entries.slots.size), most_unordered),
     ports: Ports.new(config, holders_of(sockets, entries)),
     sockets,
     allowances: Allowances.new(config, port_limit),
@@ -575,7 +581,7 @@ inline fn Table.keep_alive(edit self, slot: Int, protocol: Protocol) -> ignorabl
 
   // Only a connection's first packet at each time changes its place in the order.
   if use.micros == @now.micros() { return true }
-  if @entries.slots[slot].is_oldest() or @sockets is not none {
+  if @entries.slots[slot].is_oldest() or @sockets is not none or @is_kept_in_order(slot) {
     @renew(u32(slot))
   } else {
     next = next_use(edit @turn_count, edit @times, @now)
@@ -588,20 +594,28 @@ inline fn Table.keep_alive(edit self, slot: Int, protocol: Protocol) -> ignorabl
   true
 }
 
-// The same where more than its entry changes: it's a block's oldest, or its socket has the port.
+inline fn Table.is_kept_in_order(self, slot: Int) -> Bool {
+  if @roster.most_unordered is none { return false }
+  owner = u32(@entries.slots[slot].inside().address) - u32(@config.first_subscriber)
+  @roster.keeps_order_for(Subscriber(owner))
+}
+
+// The same where more than its entry changes: it's a block's oldest, its socket has the port, or
+// its subscriber's connections are kept in order.
 fn Table.renew(edit self, slot: Slot) {
   proved require @entries.stores(slot) and @leases[slot] is not none
 
   claim @leases == (old self).leases_renewing(slot) and @stores_the_same(old self)
 
   connection = @entries.connection(slot)
-  (_, pool) = @owner_and_pool_of(connection)
+  (subscriber, pool) = @owner_and_pool_of(connection)
   spec leases = @leases_renewing(slot)
   use = next_use(edit @turn_count, edit @times, @now)
+  @roster.renew(subscriber, connection, slot)
   if edit @sockets is some(sockets) {
     sockets.renew(edit @ports, edit @entries, pool, slot, use)
   } else {
-    @ports.restamp(edit @entries, pool, slot, use)
+    @ports.renew(edit @entries, pool, slot, use)
   }
 
   proof renewal_ends_later(old self, slot, use)
@@ -701,7 +715,7 @@ inline fn Table.store(
     one_more_is_within(@port_limit, holders_before, holders, @config, holder)
   }
 
-  @roster.add(subscriber, connection, slot)
+  @roster.add(subscriber, connection, slot, use)
   if @config.port_rest is not none { @allowances.discharge(pool, connection.public.port) }
   @leases = proof_only(@leases.with_item_at(slot, new_lease(@config, connection, @now)))
   slot
@@ -759,6 +773,7 @@ inline fn Table.find_port_for(edit self, subscriber: Subscriber) -> Bool {
   proof limits_hold(self, u32(subscriber))
   proof held_are_stored(self, own)
   if @holder_roster().count_of(subscriber) < @port_limit { return true }
+  if @port_limit > most_searched { return @remove_expired_for_port(subscriber) }
   holder =
     @expired_holder_of(subscriber, :tcp) else @expired_holder_of(subscriber, :udp) else return false
   proof one_slot_changes_counts(@holders().connections, @config, holder, none)
@@ -844,6 +859,24 @@ fn Table.expired_holder_of(self, subscriber: Subscriber, protocol: Protocol) -> 
   if @has_port_expired(oldest) { oldest } else { none }
 }
 
+// Removes a subscriber's expired connections until they're under the port limit, or returns false.
+// With one port for each socket it may take many, but none of them has to be looked at again.
+fn Table.remove_expired_for_port(edit self, subscriber: Subscriber) -> Bool {
+  spec own = Group.subscriber(u32(subscriber))
+
+  claim @leases == old @leases and @has_added_none(old self)
+  claim result == (@snapshot().port_count(own) < @port_limit)
+  claim if result { @holder_count_in(own) < @port_limit }
+
+  while @holder_roster().count_of(subscriber) >= @port_limit {
+    decreases @entries.count
+
+    if not @remove_one_expired_of(subscriber) { return false }
+  }
+
+  true
+}
+
 fn Table.remove_one_expired_of(edit self, subscriber: Subscriber) -> Bool {
   claim @made_room(old self, :subscriber(u32(subscriber)), result)
 
@@ -884,7 +917,6 @@ inline fn Table.oldest_expired_in(self, pool: u32) -> Slot? {
   if @has_expired(oldest) { oldest } else { none }
 }
 
-// It may go through the subscriber's own connections, but never anyone else's.
 fn Table.oldest_expired_of(self, subscriber: Subscriber, protocol: Protocol) -> Slot? {
   claim @is_expired_in(result, :subscriber(u32(subscriber)), protocol)
 

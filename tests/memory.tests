@@ -7,14 +7,14 @@ const readme: Str = embed "../README.md"
 
 const per_connection = 127
 const per_connection_if_sparse = 88
-const per_subscriber = 24
+const per_subscriber = 32
 const per_address_kb = 55
 const base_kb = 10
 
 // With one port for each socket.
 const sockets_per_connection = 120
 const sockets_per_port = 151
-const sockets_per_subscriber = 48
+const sockets_per_subscriber = 64
 const sockets_base_kb = 15
 
 // What `port_rest` adds.

@@ -149,3 +149,21 @@ test "headers of all zeros are like any others" {
   expect table.translate_outward(packet).source == public
   expect table.translate_inward(Packet { ..packet, destination: public }) == packet
 }
+
+// So high a limit has too many ports to go through.
+test "at a port limit of thousands, only a port with no live connection gives way" {
+  config = Config { ..two_households(), capacity: 6000, port_limit: 2000, connection_limit: 6000 }
+  var table = table_for(Config { ..config, port_rest: each(none, 2m) })
+  ports = List.filled_by(2000, n => send(edit table, a.at(u16(n)), x))
+  table.advance_to(200s)
+  for n in u16(0)..2000 { send(edit table, a.at(n), y) }
+  closed = each(u16(0), 1500, 1999)
+  expect table.close(udp(a.at(closed), y)) is not none
+  expect send(edit table, a.at(5000), x) fails :subscriber_at_limit
+  table.advance_to(300s)
+  expect send(edit table, a.at(5000), x) succeeds
+  expect send(edit table, a.at(5001), x) fails :subscriber_at_limit
+  for n in u16(0)..2000 {
+    expect table.find_outward(udp(a.at(n), y))?.public == if n == closed { none } else { ports[n] }
+  }
+}
