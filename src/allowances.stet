@@ -27,6 +27,10 @@ pub fn Allowances.new(config: Config, port_limit: Size) -> Allowances {
   }
 }
 
+pub inline fn Allowances.prefetch(self, pool: u32, port: u16) {
+  @ledgers[pool].prefetch(port - @first_port)
+}
+
 // Notes that a subscriber's close has just freed this port.
 pub fn Allowances.charge(edit self, subscriber: Subscriber, pool: u32, port: u16) {
   @ledgers[pool].add(u32(subscriber) / @address_count, port - @first_port)

@@ -16,6 +16,8 @@ pub fn Ledger.new(household_count: Size, port_count: u32) -> Ledger {
 
 pub inline fn Ledger.count_of(self, household: u32) -> u32 { @counts[household] }
 
+pub inline fn Ledger.prefetch(self, port: u32) { @closers.prefetch(port) }
+
 pub fn Ledger.add(edit self, household: u32, port: u32) {
   require @closers[port] == nobody
 
