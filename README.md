@@ -88,6 +88,7 @@ A port rests for that long from the moment that its last live connection is clos
 ## Limits
 - **By default, a freed port doesn't rest.** Any household on its address can be given it at once. If the new connection has the same remote end, such as a popular DNS server, a late reply that was meant for one household reaches its neighbor.
 - **A rest is cut short before anyone is refused.** If all of an address's free ports for a protocol are resting, a new connection gets one of those that have rested longest. So an address needs ports for its live connections and for all that end within one rest. With the default ports, half of them held and a rest of two minutes, that allows about 270 new connections a second for each protocol. One household that opens and closes faster than that shortens its neighbors' rests too.
+- **A restart forgets every connection and every rest.** A new table can give any port to any household at once, so replies to the old table's connections can reach the wrong homes. After 30,000 connections to one DNS server, and 3,000 new ones, about 1,400 did. So when you replace a table, wait out one rest before the new one translates anything, or start it on other public addresses or ports.
 - **By default, each remote end gets its own public port,** even from one inside port, where RFC 4787 asks for the same one. So a household's peer-to-peer calls and games may not connect directly, and may need a relay. Each remote end also counts against its port limit. `one_port_per_socket` changes both.
 
 ## Speed
