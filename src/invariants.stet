@@ -284,6 +284,24 @@ proof fn held_are_stored(table: Table, group: Group) {
   )
 }
 
+proof fn live_connections_hold_all(table: Table, group: Group) {
+  require every slot in 0..table.leases.size {
+    if table.entries.stores_in(group, slot) { table.leases[slot] is not none }
+  }
+
+  claim table.snapshot().port_count(group) == table.holder_count_in(group)
+
+  holders_follow_connections(table)
+  prove every holder in 0..table.holders().slots.size {
+    if table.holders().stores_in(group, holder) { table.is_held(holder) }
+  } by {
+    held_until_stamp_expires(table, holder)
+    prove table.entries.stores_in(group, table.newest_of(holder))
+  }
+
+  held_are_stored(table, group)
+}
+
 proof fn ports_are_connections(table: Table, group: Group) {
   claim table.config.one_port_per_socket
     or table.snapshot().port_count(group) == table.snapshot().live_count(group)

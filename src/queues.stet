@@ -94,18 +94,37 @@ pub fn Queues.oldest(self, queue: u32, entries: [Entry], ordered_after: Int) -> 
 
   claim if result is some(oldest) { oldest < @members.size and @members[oldest] == queue }
   claim every slot in 0..@members.size {
-    if @members[slot] == queue {
+    if @members[slot] == queue and @is_ordered_after(queue, entries, ordered_after) {
       result is some(oldest) and entries[oldest].last_use.turn <= entries[slot].last_use.turn
     }
   }
 
   front = try @fronts[queue]
   var oldest = front, at = front
+  spec var seen = SpecSet<Int>().with_key(front)
   while entries[at].last_use.turn <= ordered_after and @links[at].next != front {
+    invariant at < @members.size and @members[at] == queue
+    invariant seen.has(front) and seen.has(at)
+    invariant every slot in 0..@members.size {
+      if seen.has(slot) {
+        entries[oldest].last_use.turn <= entries[slot].last_use.turn
+          and (slot == at or seen.has(@links[slot].next))
+      }
+    }
+
     decreases @next_rank.value - @ranks[at].value
 
     at = @links[at].next
     if entries[at].last_use.turn < entries[oldest].last_use.turn { oldest = at }
+    spec seen = seen.with_key(at)
+  }
+
+  prove every slot in 0..@members.size {
+    @members[slot] != queue
+      or seen.has(slot)
+      or (@links[at].next != front and @ranks[at].value < @ranks[slot].value)
+  } by {
+    is_reached(self, queue, seen, at, slot)
   }
 
   oldest
@@ -137,7 +156,7 @@ internal fn Queues.remove(edit self, queue: u32, slot: Slot) {
   Link { previous, next } = @links[slot]
   proof if @fronts[queue] == slot and next == slot {
     prove every other in 0..@members.size { other == slot or @members[other] != queue } by {
-      is_reached(self, queue, SpecSet<Int>().with_key(slot), other)
+      is_reached(self, queue, SpecSet<Int>().with_key(slot), slot, other)
     }
   }
 
@@ -189,19 +208,37 @@ proof fn back_is_last(queues: Queues, queue: u32, slot: Int) {
   }
 }
 
-// Following the links from a queue's front reaches all of its slots.
-proof fn is_reached(queues: Queues, queue: u32, reached: SpecSet<Int>, slot: Int) {
-  require 0 <= slot < queues.members.size
+// Whether no entry that was used after this turn has one behind it that has been idle for longer.
+pub spec fn Queues.is_ordered_after(self, queue: u32, entries: [Entry], turn: Int) -> Bool {
+  entries.size == @members.size and every slot in 0..@members.size {
+    every behind in 0..@members.size {
+      if @members[slot] == queue
+          and @members[behind] == queue
+          and @ranks[slot].value < @ranks[behind].value
+          and turn < entries[slot].last_use.turn {
+        entries[slot].last_use.turn <= entries[behind].last_use.turn
+      }
+    }
+  }
+}
+
+// Following the links from a queue's front to `last` reaches all of its slots but those behind
+// that.
+proof fn is_reached(queues: Queues, queue: u32, reached: SpecSet<Int>, last: Int, slot: Int) {
+  require 0 <= slot < queues.members.size, 0 <= last < queues.members.size
   require queue < queues.fronts.size and queues.fronts[queue] is some(front) and reached.has(front)
   require every other in 0..queues.members.size {
-    if reached.has(other) { reached.has(queues.links[other].next) }
+    if reached.has(other) and other != last { reached.has(queues.links[other].next) }
   }
 
   decreases max(0, queues.ranks[slot].value)
 
-  claim queues.members[slot] != queue or reached.has(slot)
+  claim queues.members[slot] != queue
+    or reached.has(slot)
+    or (not reached.has(queues.links[last].next)
+      and queues.ranks[last].value < queues.ranks[slot].value)
 
   if queues.members[slot] == queue and queues.fronts[queue] != u32(slot) {
-    is_reached(queues, queue, reached, queues.links[slot].previous)
+    is_reached(queues, queue, reached, last, queues.links[slot].previous)
   }
 }

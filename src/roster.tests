@@ -21,7 +21,7 @@ test "it finds the longest idle, as a subscriber's count goes over the limit and
     if entries.find_outward(connection.outgoing()) is some(slot) {
       in_order.retain(other => other != slot)
       if rng.below(2) == 0 {
-        roster.renew(subscriber, connection, slot)
+        roster.renew(subscriber, connection, slot, use)
         entries.set_last_use(slot, use)
         in_order.push(slot)
       } else {

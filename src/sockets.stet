@@ -22,7 +22,7 @@ pub type Sockets {
   newest: ProofOnly<List<Int>>,  // The slot of each holder's newest connection.
 }
   claim @roster.config == @holders.layout.config and @roster.connections == @holders.connections
-  claim @holders.layout.outside_key == :public_end
+  claim @holders.layout.outside_key == :public_end and @roster.most_unordered is none
 
 // Makes room for `capacity` sockets, whose connections will be in `entries`.
 internal fn Sockets.new(

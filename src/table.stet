@@ -90,6 +90,7 @@ pub type Table {
   claim @entries.layout.config == @config and @entries.count <= @config.capacity
   claim are_leased(@leases, @entries.connections, @entries.uses, @config, @now.micros())
   claim @roster.config == @config and @roster.connections == @entries.connections
+  claim @roster.uses == @entries.uses
   claim are_within(@connection_limit, @entries.connections, @config)
   claim are_within(@port_limit, holders_of(@sockets, @entries).connections, @config)
   claim @times.size == @turn_count and are_timed(@times, @entries.uses, @now.micros())
@@ -586,6 +587,7 @@ inline fn Table.keep_alive(edit self, slot: Int, protocol: Protocol) -> ignorabl
   } else {
     next = next_use(edit @turn_count, edit @times, @now)
     @ports.stamp_unmarked(edit @entries, slot, next)
+    @roster.renew_in_place(slot, next)
     proof renewal_ends_later(old self, slot, next)
     @leases =
       proof_only(@leases.with_item_at(slot, new_lease(@config, @entries.connections[slot], @now)))
@@ -595,6 +597,8 @@ inline fn Table.keep_alive(edit self, slot: Int, protocol: Protocol) -> ignorabl
 }
 
 inline fn Table.is_kept_in_order(self, slot: Int) -> Bool {
+  claim if @entries.stores(slot) { result != @roster.may_stay_in_place(slot) }
+
   if @roster.most_unordered is none { return false }
   owner = u32(@entries.slots[slot].inside().address) - u32(@config.first_subscriber)
   @roster.keeps_order_for(Subscriber(owner))
@@ -611,7 +615,7 @@ fn Table.renew(edit self, slot: Slot) {
   (subscriber, pool) = @owner_and_pool_of(connection)
   spec leases = @leases_renewing(slot)
   use = next_use(edit @turn_count, edit @times, @now)
-  @roster.renew(subscriber, connection, slot)
+  @roster.renew(subscriber, connection, slot, use)
   if edit @sockets is some(sockets) {
     sockets.renew(edit @ports, edit @entries, pool, slot, use)
   } else {
@@ -869,11 +873,17 @@ fn Table.remove_expired_for_port(edit self, subscriber: Subscriber) -> Bool {
   claim if result { @holder_count_in(own) < @port_limit }
 
   while @holder_roster().count_of(subscriber) >= @port_limit {
+    invariant @leases == old @leases and @has_added_none(old self)
+
     decreases @entries.count
 
-    if not @remove_one_expired_of(subscriber) { return false }
+    if not @remove_one_expired_of(subscriber) {
+      proof live_connections_hold_all(self, own)
+      return false
+    }
   }
 
+  proof held_are_stored(self, own)
   true
 }
 
