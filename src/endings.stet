@@ -363,10 +363,49 @@ spec fn Table.expiry_of_holder(self, holder: Int) -> Int {
   ending_at(@holders().connections, @holders().uses, @config, holder)?.time else never_used
 }
 
-proof fn first_to_expire(table: Table, pool: Int, oldest: Slot) {
-  require table.holders().is_oldest_in(pool, oldest), not table.is_held(oldest)
+spec fn Table.is_holder_on(self, holder: Int, port: Port) -> Bool {
+  @holders().stores(holder)
+    and @holders().connections[holder] is some(stored)
+    and port_of(@config, stored) == port
+}
 
-  claim table.expiry_of_holder(oldest) <= table.now.micros()
+// A port may be picked if it has rested, or if no other was freed before it, swept or not.
+proof fn freed_by_cutoff_is_best(table: Table, pool: u32, number: u16, oldest: Slot?, cutoff: Int) {
+  spec port = Port { pool, number }
+  spec first_expiry = if oldest is some(holder) { table.expiry_of_holder(holder) } else { not_free }
+  spec first = min(first_expiry, first_freed_in(table.ports.rests, pool))
+
+  require table.holders().is_oldest_in(pool, oldest)
+  require if table.config.port_rest is some(rest) {
+    cutoff == max(table.now.micros() - rest.micros(), first) and cutoff <= table.now.micros()
+  }
+
+  require table.config.port_rest is none
+    or freed_in(table.ports.rests, port) <= cutoff
+    or any holder in 0..table.holders().slots.size {
+      table.is_holder_on(holder, port) and table.expiry_of_holder(holder) <= cutoff
+    }
+
+  claim is_best_rested(table.endings, table.leases, table.config, table.now.micros(), port)
+
+  if table.config.port_rest is not none {
+    if oldest is some(holder) { first_to_expire(table, pool, holder) }
+    free_ports_were_held(table, pool, first)
+    if range_list(0, table.holders().slots.size).first_where(
+      holder => table.is_holder_on(holder, port) and table.expiry_of_holder(holder) <= cutoff
+    ) is some(holder) {
+      none_ends_after_holder(table, holder)
+    }
+
+    prove every ending: Ending {
+      if table.endings.has(ending) and ending.port == port { ending.time <= cutoff }
+    }
+  }
+}
+
+proof fn first_to_expire(table: Table, pool: Int, oldest: Slot) {
+  require table.holders().is_oldest_in(pool, oldest)
+
   claim every holder in 0..table.holders().slots.size {
     if table.holders().stores_in(:pool(pool), holder) {
       table.expiry_of_holder(oldest) <= table.expiry_of_holder(holder)
@@ -374,7 +413,6 @@ proof fn first_to_expire(table: Table, pool: Int, oldest: Slot) {
   }
 
   holders_follow_connections(table)
-  held_until_stamp_expires(table, oldest)
 }
 
 // A free port has either been taken back, or has a holder that has expired.
@@ -487,19 +525,6 @@ proof fn holder_outlasts_its_port(table: Table, holder: Int) {
   } by {
     prove table.holder_of(slot) == holder
     holder_ends_last(table, slot)
-  }
-}
-
-proof fn held_until_sooner(
-  endings: SpecSet<Ending>,
-  leases: [Lease?],
-  config: Config,
-  pool: Int,
-  time: Int,
-  sooner: Int,
-) {
-  claim if sooner <= time and were_all_held_until(endings, leases, config, pool, time) {
-    were_all_held_until(endings, leases, config, pool, sooner)
   }
 }
 

@@ -29,22 +29,26 @@ fn Table.choose_by_secret(self, packet: Packet, pool: u32) -> u16 {
   proved require @config.is_subscriber(packet.source.address)
     and pool == @config.pool_of(packet.source.address, packet.protocol)
 
-  claim @snapshot().may_pick(Port { pool, number: result })
+  claim is_best_rested(@endings, @leases, @config, @now.micros(), Port { pool, number: result })
 
   // Any port that was freed by the cutoff will do.
-  first_expiry = @expiry_in(@ports.oldest_in(pool, @holders()))
+  oldest = @ports.oldest_in(pool, @holders())
+  first_expiry = @expiry_in(oldest)
   cutoff = min(@ports.cutoff(pool, @rested_by()), max(first_expiry, @rested_by()))
   if cutoff > @now.micros() { panic("a port is only picked if one is free") }
 
   // While the sweeping keeps up, no holder has to be looked at.
   has_unswept = first_expiry <= cutoff
-  @config.ports.search(
+  port = @config.ports.search(
     port_hash(@secret, packet, @ports.pick_count_of(pool)),
-    port => @ports.is_back_by(pool, port, cutoff)
-      or (has_unswept and @expiry_in(@holder_on(packet, port)) <= cutoff),
+    tried => @ports.is_back_by(pool, tried, cutoff)
+      or (has_unswept and @expiry_in(@holder_on(packet, tried)) <= cutoff),
     block => @ports.has_one_back_by(pool, block, cutoff)
       or (has_unswept and @expiry_in(@ports.oldest_in_block(pool, block)) <= cutoff),
   )
+
+  proof freed_by_cutoff_is_best(self, pool, port, oldest, cutoff)
+  port
 }
 
 // A port that a close has just freed counts against its household's allowance.
@@ -61,10 +65,21 @@ inline fn Table.rested_by(self) -> Int { @now.micros() - (@config.port_rest else
 
 // Returns the holder of this port, in the pool that a packet's own port comes from.
 inline fn Table.holder_on(self, packet: Packet, port: u16) -> Slot? {
+  spec pool = @config.pool_of(packet.source.address, packet.protocol)
+
+  claim if result is some(holder) { @is_holder_on(holder, Port { pool, number: port }) }
+
+  proof holders_follow_connections(self)
   address = @entries.public_address_of(packet.source.address)
   @holders().find_public(packet.protocol, address.at(port))
 }
 
 inline fn Table.expiry_in(self, holder: Slot?) -> Int {
+  claim if holder is some(slot) {
+    not @holders().stores(slot) or result == @expiry_of_holder(slot)
+  } else {
+    result == not_free
+  }
+
   @expiry_of(@holders().slots[holder else return not_free])
 }

@@ -35,6 +35,8 @@ pub spec fn Ports.are_held_by(self, holders: Entries) -> Bool {
     and are_sighted(@ages, holders.connections, holders.uses, holders.marks, config, none)
 }
 
+pub spec fn Ports.have_rests(self) -> Bool { @rest_length is not none }
+
 internal fn Ports.new(config: Config, _holders: Entries) -> Ports {
   proved require _holders.layout.config == config and _holders.layout.outside_key == :public_end
   proved require every slot in 0.._holders.slots.size { _holders.connections[slot] is none }
@@ -93,10 +95,14 @@ pub inline fn Ports.oldest_in_block(self, pool: u32, block: Block) -> Slot? {
 pub inline fn Ports.is_free(self, pool: u32, port: u16) -> Bool { @pools[pool].is_free(port) }
 
 pub inline fn Ports.cutoff(self, pool: u32, rested_by: Int) -> Int {
+  claim not @have_rests() or result == max(rested_by, first_freed_in(@rests, pool))
+
   if @rest_length is none { rested_by } else { @rests[pool].cutoff(rested_by) }
 }
 
 pub inline fn Ports.is_back_by(self, pool: u32, port: u16, cutoff: Int) -> Bool {
+  claim not @have_rests() or result == (freed_in(@rests, Port { pool, number: port }) <= cutoff)
+
   if @rest_length is none { @is_free(pool, port) } else { @rests[pool].freed_at(port) <= cutoff }
 }
 
