@@ -120,7 +120,7 @@ pub fn expires_on_time(edit table: Table, packet: Packet, later: Duration, dose:
 }
 
 // Of two connections of one address and protocol, the one that's closed later doesn't have its port
-// given to anyone during its rest, while the other's is free.
+// given to another household during its rest, while the other's is free.
 pub fn closed_port_rests(
   edit table: Table,
   packets: [Packet; 3],
@@ -158,6 +158,7 @@ pub fn closed_port_rests(
   }
 
   if first_closed == second_closed or table.now - second_closed >= rest { return true }
+  if packets[2].source.address == second.inside.address { return true }
   spec before_next = table
   sent = table.translate_outward(packets[2]) catch _ { return true }
   proof later_port_waits(

@@ -1,29 +1,39 @@
 // The resting ports that count against each household, so that no one of them can use up its
 // neighbors' rests. A port stays in its ledger after its rest, until that would make a difference.
 import ./config { Config }
-import ./ledger { Ledger }
+import ./ledger { Ledger, listed_for }
 import ./packets { protocol_count }
+import ./ports { Port, freed_in }
 import ./rests { Rests }
 import ./roster { Subscriber }
 
 pub type Allowances {
-  allowance: Size,
+  pub readonly allowance: Size,
   first_port: u16,
   address_count: u32,
 
   // One for each pool, or none if ports don't rest.
-  ledgers: List<Ledger>,
+  pub readonly ledgers: List<Ledger>,
+  pub readonly config: ProofOnly<Config>,
 }
+  claim @first_port == @config.ports.first and @address_count == @config.public_addresses.size
+  claim @ledgers.size == if @config.port_rest is none { 0 } else { 2 * Int(@address_count) }
+  claim every ledger in @ledgers { ledger.queues.members.size == @config.ports.count() }
 
 pub fn Allowances.new(config: Config, port_limit: Size) -> Allowances {
+  claim result.config == config
+    and result.allowance == max(config.ports.count().ceil_div(4), port_limit)
+  claim every port: Port { result.closer_of(port) is none }
+
   (address_count, port_count) = (config.public_addresses.size, config.ports.count())
-  household_count = config.subscriber_count.ceil_div(address_count)
+  household_count = u32(config.subscriber_count.ceil_div(address_count))
   pool_count = if config.port_rest is none { 0 } else { address_count * protocol_count }
   Allowances {
     allowance: max(port_count.ceil_div(4), port_limit),
     first_port: config.ports.first,
     address_count: u32(address_count),
     ledgers: List.filled_by(pool_count, _ => Ledger.new(household_count, u32(port_count))),
+    config: proof_only(config),
   }
 }
 
@@ -33,11 +43,15 @@ pub inline fn Allowances.prefetch(self, pool: u32, port: u16) {
 
 // Notes that a subscriber's close has just freed this port.
 pub fn Allowances.charge(edit self, subscriber: Subscriber, pool: u32, port: u16) {
-  @ledgers[pool].add(u32(subscriber) / @address_count, port - @first_port)
+  claim @has_charged(old self, place_of(@config, u32(subscriber)), Port { pool, number: port })
+
+  @ledgers[pool].add(@household_of(subscriber), port - @first_port)
 }
 
 // Notes that this port has been given out.
 pub fn Allowances.discharge(edit self, pool: u32, port: u16) {
+  claim @has_discharged(old self, Port { pool, number: port })
+
   @ledgers[pool].remove(port - @first_port)
 }
 
@@ -50,15 +64,105 @@ pub fn Allowances.port_to_reuse(
   rests: [Rests],
   rested_by: Int,
 ) -> u16? {
-  household = u32(subscriber) / @address_count
+  spec place = place_of(old @config, u32(subscriber))
+
+  claim @has_dropped_rested(old self, rests, rested_by)
+  claim (result is not none) == (@count_of(pool, place) >= @allowance)
+  claim if result is some(number) {
+    @is_first_of(place, Port { pool, number })
+      and freed_in(rests, Port { pool, number }) > rested_by
+  }
+
+  household = @household_of(subscriber)
   while @ledgers[pool].count_of(household) >= @allowance {
-    decreases @ledgers[pool].count_of(household)
+    invariant @has_dropped_rested(old self, rests, rested_by)
+
+    decreases @count_of(pool, place)
 
     first = @ledgers[pool].queues.front(household) else panic("an allowance is at least one port")
     port = u16(@first_port + first)
     if rests[pool].freed_at(port) > rested_by { return port }
+    spec before = self
     @ledgers[pool].remove(first)
+    prove @has_discharged(before, Port { pool, number: port })
   }
 
   none
+}
+
+inline fn Allowances.household_of(self, subscriber: Subscriber) -> u32 {
+  claim result == place_of(@config, u32(subscriber))
+
+  u32(subscriber) / @address_count
+}
+
+// A subscriber's place among those who share their public address.
+pub spec fn place_of(config: Config, number: Int) -> Int {
+  opaque
+
+  if config.public_addresses.size > 0 { number / config.public_addresses.size } else { 0 }
+}
+
+// The place of the household that a port is listed for, and how many were listed before it.
+pub spec fn Allowances.closer_of(self, port: Port) -> u32? {
+  opaque
+
+  if not 0 <= port.pool < @ledgers.size { return none }
+  (members, at) = (@ledgers[port.pool].queues.members, Int(port.number) - @first_port)
+  if 0 <= at < members.size { members[at] } else { none }
+}
+
+pub spec fn Allowances.rank_of(self, port: Port) -> Int {
+  opaque
+
+  if not 0 <= port.pool < @ledgers.size { return 0 }
+  (ranks, at) = (@ledgers[port.pool].queues.ranks, Int(port.number) - @first_port)
+  if 0 <= at < ranks.size { ranks[at].value } else { 0 }
+}
+
+pub spec fn Allowances.count_of(self, pool: Int, place: Int) -> Int {
+  if 0 <= pool < @ledgers.size { listed_for(@ledgers[pool].queues.members, place) } else { 0 }
+}
+
+pub spec fn Allowances.lists(self, place: Int, port: Port) -> Bool {
+  @closer_of(port) is some(closer) and closer == place
+}
+
+pub spec fn Allowances.is_first_of(self, place: Int, port: Port) -> Bool {
+  @lists(place, port) and every other: Port {
+    if other.pool == port.pool and @lists(place, other) { @rank_of(port) <= @rank_of(other) }
+  }
+}
+
+// These three say how the ledgers have changed since `before`, and that nothing else has.
+pub spec fn Allowances.has_charged(self, before: Allowances, place: Int, port: Port) -> Bool {
+  @lists(place, port) and every other: Port {
+    if other != port {
+      @closer_of(other) == before.closer_of(other)
+        and @rank_of(other) == before.rank_of(other)
+        and (other.pool != port.pool
+          or @closer_of(other) is none
+          or @rank_of(other) < @rank_of(port))
+    }
+  }
+}
+
+pub spec fn Allowances.has_discharged(self, before: Allowances, port: Port) -> Bool {
+  every other: Port {
+    @rank_of(other) == before.rank_of(other)
+      and @closer_of(other) == if other == port { none } else { before.closer_of(other) }
+  }
+}
+
+pub spec fn Allowances.has_dropped_rested(
+  self,
+  before: Allowances,
+  rests: [Rests],
+  rested_by: Int,
+) -> Bool {
+  every port: Port {
+    @rank_of(port) == before.rank_of(port)
+      and (@closer_of(port) == before.closer_of(port)
+        or (@closer_of(port) is none and freed_in(rests, port) <= rested_by))
+  }
 }

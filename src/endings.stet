@@ -104,7 +104,7 @@ spec fn Snapshot.has_picked_well(
   @holds_a_port(packet)
     or (0 <= slot < connections.size
       and connections[slot] is some(opened)
-      and @may_pick(port_of(@config, opened)))
+      and @may_pick(packet.source.address, port_of(@config, opened)))
 }
 
 // Only a live connection ends by being removed.
@@ -535,6 +535,7 @@ spec fn Table.has_been_free_since(self, connection: Connection, time: Duration) 
     and is_free(@leases, @config, port)
     and @endings.has(Ending { port, time: time.micros() })
     and not was_held_until(@endings, port, time.micros() + 1)
+    and @closes.get(port) == Close { household: connection.inside.address, time: time.micros() }
 }
 
 pub proof fn close_frees_its_port(before: Table, packet: Packet, after: Table) {
@@ -594,6 +595,7 @@ pub proof fn later_port_waits(
   require before.has_been_free_since(first, first_freed),
     before.has_been_free_since(second, second_freed)
   require first.protocol == second.protocol, first.public.address == second.public.address
+  require packet.source.address != second.inside.address
   require first_freed < second_freed,
     before.config.port_rest is some(rest)
       and before.now.micros() - second_freed.micros() < rest.micros()
@@ -610,5 +612,5 @@ pub proof fn later_port_waits(
     port_of(before.config, second).pool,
     second_freed.micros(),
   )
-  prove not before.snapshot().may_pick(port_of(before.config, second))
+  prove not before.snapshot().may_pick(packet.source.address, port_of(before.config, second))
 }

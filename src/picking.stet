@@ -5,16 +5,13 @@ part of table
 // Picks a free port for a packet's new connection, and removes any expired ones that are on it.
 fn Table.take_port(edit self, packet: Packet, subscriber: Subscriber, pool: u32) -> u16 {
   proved require @config.is_subscriber(packet.source.address)
+    and u32(subscriber) == @config.number_of(packet.source.address)
     and pool == @config.pool_of(packet.source.address, packet.protocol)
 
   claim @leases == old @leases and @has_added_none(old self)
-  claim @snapshot().may_pick(Port { pool, number: result })
+  claim @snapshot().may_pick(packet.source.address, Port { pool, number: result })
 
-  if @config.port_rest is not none
-      and @allowances.port_to_reuse(subscriber, pool, @ports.rests, @rested_by()) is some(own) {
-    return own
-  }
-
+  if @own_port(packet.source.address, subscriber, pool) is some(own) { return own }
   port = @choose_by_secret(packet, pool)
   if @config.port_rest is not none { @allowances.prefetch(pool, port) }
   if not @ports.is_free(pool, port) and @holder_on(packet, port) is some(holder) {
@@ -22,6 +19,27 @@ fn Table.take_port(edit self, packet: Packet, subscriber: Subscriber, pool: u32)
   }
 
   port
+}
+
+// Returns the port that a household gets back, if it has reached its allowance.
+inline fn Table.own_port(edit self, _household: Ipv4, subscriber: Subscriber, pool: u32) -> u16? {
+  spec now = (old @now).micros()
+
+  proved require @config.is_subscriber(_household)
+    and u32(subscriber) == @config.number_of(_household)
+    and pool / 2 == @config.address_index_of(_household)
+
+  claim (result is not none)
+    == (count_against(@closes, @config, now, _household, pool) >= @allowances.allowance)
+  claim if result is some(number) {
+    is_longest_rested_of(@closes, @config, now, _household, Port { pool, number })
+  }
+
+  if @config.port_rest is none { return none }
+  own = @allowances.port_to_reuse(subscriber, pool, @ports.rests, @rested_by())
+  proof rested_ports_may_go(old self, @allowances)
+  proof ledger_gives_the_count(self, _household, pool, own)
+  own
 }
 
 // Chooses among the free ports that aren't resting, or else among those that have rested longest.
@@ -53,10 +71,19 @@ fn Table.choose_by_secret(self, packet: Packet, pool: u32) -> u16 {
 
 // A port that a close has just freed counts against its household's allowance.
 inline fn Table.charge_if_freed(edit self, closed: Connection) {
+  spec port = port_of(old @config, closed)
+
+  proved require @config.allows(closed) and @is_just_freed_or_held(port)
+
+  claim identical(@closes, with_close(old @closes, @leases, @config, @now.micros(), closed))
+
   if @config.port_rest is none { return }
   (subscriber, pool) = @owner_and_pool_of(closed)
   if @ports.is_back_by(pool, closed.public.port, @now.micros()) {
     @allowances.charge(subscriber, pool, closed.public.port)
+    spec close = Close { household: closed.inside.address, time: @now.micros() }
+    proof port_is_charged(old self, @allowances, port, close)
+    @closes = proof_only(@closes.with_entry(port, close))
   }
 }
 

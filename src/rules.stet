@@ -8,6 +8,9 @@ spec data Lease { connection: Connection, expiry: Int }
 // That a connection on a port was closed or expired, at this time in microseconds.
 spec data Ending { port: Port, time: Int }
 
+// That a household's close freed a port, at this time in microseconds.
+spec data Close { household: Ipv4, time: Int }
+
 // What the rules see of a table. The order of the leases and the gaps between them mean nothing.
 spec data Snapshot {
   config: Config,
@@ -16,6 +19,7 @@ spec data Snapshot {
   now: Int,
   leases: List<Lease?>,
   endings: SpecSet<Ending>,
+  closes: SpecMap<Port, Close>,
   stored_count: Int,
 }
 
@@ -27,6 +31,7 @@ spec fn Table.snapshot(self) -> Snapshot {
     now: @now.micros(),
     leases: @leases,
     endings: @endings,
+    closes: @closes,
     stored_count: @stored_count(),
   }
 }
@@ -129,11 +134,69 @@ spec fn Snapshot.refusal(self, packet: Packet) -> Refusal? {
   if @live_count(:everyone) >= @config.capacity { :table_full } else { none }
 }
 
-// A port that's resting may only be picked if each free one of its pool has as long to go.
-spec fn Snapshot.may_pick(self, port: Port) -> Bool {
-  is_best_rested(@endings, @leases, @config, @now, port)
+// A household that has reached its allowance gets its own port back, ahead of every other choice.
+spec fn Snapshot.may_pick(self, household: Ipv4, port: Port) -> Bool {
+  count = count_against(@closes, @config, @now, household, port.pool)
+  if 4 * count > @config.ports.last - @config.ports.first and count >= @port_limit {
+    is_longest_rested_of(@closes, @config, @now, household, port)
+  } else {
+    is_best_rested(@endings, @leases, @config, @now, port)
+  }
 }
 
+// A port counts from the household's close that frees it, until it has rested or is given out.
+spec fn counts_against(
+  closes: SpecMap<Port, Close>,
+  config: Config,
+  now: Int,
+  household: Ipv4,
+  port: Port,
+) -> Bool {
+  config.port_rest is some(rest)
+    and closes.get(port) is some(close)
+    and close.household == household
+    and now < close.time + rest.micros()
+}
+
+spec fn count_against(
+  closes: SpecMap<Port, Close>,
+  config: Config,
+  now: Int,
+  household: Ipv4,
+  pool: Int,
+) -> Int {
+  opaque
+
+  range_list(0, config.ports.count())
+    .count(at => counts_against(closes, config, now, household, port_at(config, pool, at)))
+}
+
+spec fn port_at(config: Config, pool: Int, at: Int) -> Port {
+  number = config.ports.first + at
+  Port { pool, number: if 0 <= number <= 65_535 { u16(number) } else { 0 } }
+}
+
+spec fn is_longest_rested_of(
+  closes: SpecMap<Port, Close>,
+  config: Config,
+  now: Int,
+  household: Ipv4,
+  port: Port,
+) -> Bool {
+  opaque
+
+  counts_against(closes, config, now, household, port) and every other: Port {
+    if other.pool == port.pool
+        and counts_against(closes, config, now, household, other)
+        and closes.get(port) is some(first)
+        and closes.get(other) is some(later) {
+      first.time <= later.time
+    }
+  }
+}
+
+// Otherwise a port that's resting may only be picked if each free one of its pool has as long to
+// go.
 spec fn is_best_rested(
   endings: SpecSet<Ending>,
   leases: [Lease?],
@@ -198,21 +261,26 @@ spec fn Snapshot.allows(self, event: Event, outcome: Outcome, after: Snapshot) -
 
 spec fn Snapshot.allows_outward(self, packet: Packet, outcome: Outcome, after: Snapshot) -> Bool {
   if @find(:outward, packet) is some(found) {
-    outcome == :translated(Packet { ..packet, source: found.public }) and @renews(found, after)
+    outcome == :translated(Packet { ..packet, source: found.public })
+      and @renews(found, after)
+      and identical(after.closes, @closes)
   } else if @refusal(packet) is some(why) {
     outcome == :refused(why) and @keeps_all(after)
   } else {
     after.find(:outward, packet) is some(opened)
       and @config.allows(opened)
-      and (@holds_a_port(packet) or @may_pick(port_of(@config, opened)))
+      and (@holds_a_port(packet) or @may_pick(packet.source.address, port_of(@config, opened)))
       and outcome == :translated(Packet { ..packet, source: opened.public })
       and @renews(opened, after)
+      and identical(after.closes, @closes.without(port_of(@config, opened)))
   }
 }
 
 spec fn Snapshot.allows_inward(self, packet: Packet, outcome: Outcome, after: Snapshot) -> Bool {
   if @find(:inward, packet) is some(found) {
-    outcome == :translated(Packet { ..packet, destination: found.inside }) and @renews(found, after)
+    outcome == :translated(Packet { ..packet, destination: found.inside })
+      and @renews(found, after)
+      and identical(after.closes, @closes)
   } else {
     outcome == :refused(:no_connection) and @keeps_all(after)
   }
@@ -227,7 +295,10 @@ spec fn Snapshot.allows_close(self, packet: Packet, outcome: Outcome, after: Sna
 }
 
 spec fn Snapshot.keeps_all(self, after: Snapshot) -> Bool {
-  after.now == @now and after.leases == @leases and identical(after.endings, @endings)
+  after.now == @now
+    and after.leases == @leases
+    and identical(after.endings, @endings)
+    and identical(after.closes, @closes)
 }
 
 // Whether this connection has its whole timeout ahead of it, and no other has changed.
@@ -252,15 +323,32 @@ spec fn Snapshot.ends(self, connection: Connection, after: Snapshot) -> Bool {
       port: port_of(@config, connection),
       time: @now,
     }))
+    and identical(after.closes, with_close(@closes, after.leases, @config, @now, connection))
     and every lease: Lease {
       after.has(lease) == (@has(lease) and lease.connection != connection)
     }
+}
+
+// A close only counts if it leaves no live connection on its port.
+spec fn with_close(
+  closes: SpecMap<Port, Close>,
+  leases: [Lease?],
+  config: Config,
+  now: Int,
+  closed: Connection,
+) -> SpecMap<Port, Close> {
+  opaque
+
+  port = port_of(config, closed)
+  if config.port_rest is none or not is_free(leases, config, port) { return closes }
+  closes.with_entry(port, Close { household: closed.inside.address, time: now })
 }
 
 // Whether just those connections are gone whose time has run out.
 spec fn Snapshot.advances(self, time: Duration, after: Snapshot) -> Bool {
   after.now == max(@now, time.micros())
     and are_expiries_added(after.endings, @endings, @leases, @config, after.now)
+    and identical(after.closes, @closes)
     and every lease: Lease {
       after.has(lease) == (@has(lease) and after.now < lease.expiry)
     }

@@ -1,9 +1,9 @@
 // The table and its calls. What each call claims is defined in rules.stet.
 
-part picking, rules, invariants, endings
+part picking, rules, invariants, endings, closes
 
 import ./age_tree { Use, nothing }
-import ./allowances { Allowances }
+import ./allowances { Allowances, place_of }
 import ./burst { Burst, burst_size, lookahead }
 import ./config { Config, ConfigError }
 import ./entries { Entries, have_distinct_keys }
@@ -77,10 +77,11 @@ pub type Table {
   // Scratch space for `apply_all`, kept here so that a short batch doesn't have to clear it.
   burst: Burst = Burst.new(),
 
-  // The live connection in each slot, and when the others ended, which is all that the rules in
-  // rules.stet speak of.
+  // The live connection in each slot, when the others ended, and whose close freed each port that
+  // hasn't been given out since. That's all that the rules in rules.stet speak of.
   leases: ProofOnly<List<Lease?>>,
   endings: ProofOnly<SpecSet<Ending>> = proof_only(SpecSet<Ending>()),
+  closes: ProofOnly<SpecMap<Port, Close>> = proof_only(SpecMap<Port, Close>()),
 }
   claim every pub method { @now >= old @now }
   claim @now >= 0s and @config.can_get_replies()
@@ -103,6 +104,9 @@ pub type Table {
     @config,
     @now.micros(),
   )
+  claim @allowances.config == @config
+    and @allowances.allowance == max(@config.ports.count().ceil_div(4), @port_limit)
+  claim are_charged(@allowances, @closes, @ports.rests, @config, @now.micros())
   claim (@sockets is not none) == @config.one_port_per_socket
   claim if @sockets is some(sockets) {
     sockets.are_those_of(@entries) and sockets.turn_count() == @turn_count
@@ -119,6 +123,7 @@ pub fn Table.new(take config: Config, secret: [u8]) -> Table fails ConfigError {
       and result.now == 0s
       and result.stored_count() == 0
       and result.endings.is_empty()
+      and result.closes.is_empty()
   }
 
   claim if succeeds {
@@ -229,6 +234,7 @@ pub fn Table.advance_to(edit self, now: Duration) {
   @now = max(@now, now)
   @endings = proof_only(with_expiries(@endings, @leases, @config, @now.micros()))
   proof time_passes(old self, @endings, @now.micros())
+  proof rests_run_on(old self, @now.micros())
   @leases = proof_only(
     @leases.map(held => if held is some(lease) and @now.micros() < lease.expiry {
       held
@@ -338,7 +344,9 @@ pub fn Table.close(edit self, packet: Packet) -> Connection? {
   proof finds_the_one(self, :outward, packet)
   slot = try @unless_expired(@entries.find_outward(packet))
   @remove_expired_before(slot)
+  spec with_it = self
   closed = @remove(slot)
+  proof close_frees_unless_shared(with_it, self, slot)
   @charge_if_freed(closed)
   closed
 }
@@ -644,7 +652,10 @@ fn Table.open(edit self, packet: Packet) -> Slot fails Refusal {
   }
 
   claim identical(@endings, old @endings)
-  claim if fails why { refusal == why and @leases == old @leases }
+  claim if fails why {
+    refusal == why and @leases == old @leases and identical(@closes, old @closes)
+  }
+
   claim if succeeds {
     (old self).snapshot().has_picked_well(packet, @entries.connections, result)
   }
@@ -656,6 +667,7 @@ fn Table.open(edit self, packet: Packet) -> Slot fails Refusal {
       and @entries.connections[result] is some(connection)
       and connection.outgoing() == packet
       and @leases == (old @leases).with_item_at(result, new_lease(@config, connection, @now))
+      and identical(@closes, (old @closes).without(port_of(@config, connection)))
   }
 
   subscriber = @subscriber_at(packet.source.address) else fail :not_a_subscriber
@@ -686,7 +698,8 @@ inline fn Table.store(
   proved require pool == @config.pool_of(packet.source.address, packet.protocol)
   proved require @has_room_for(subscriber, not @snapshot().holds_a_port(packet))
   proved require @snapshot().holds_a_port(packet)
-    or (@has_no_holder_for(packet) and @snapshot().may_pick(Port { pool, number: port }))
+    or (@has_no_holder_for(packet)
+      and @snapshot().may_pick(packet.source.address, Port { pool, number: port }))
   proved require every slot in 0..@entries.slots.size {
     if @entries.connections[slot] is some(stored) { stored.outgoing() != packet }
   }
@@ -696,6 +709,7 @@ inline fn Table.store(
     and @entries.connections[result] is some(connection)
     and connection.outgoing() == packet
     and @leases == (old @leases).with_item_at(result, new_lease(@config, connection, @now))
+    and identical(@closes, (old @closes).without(port_of(@config, connection)))
 
   claim (old self).snapshot().has_picked_well(packet, @entries.connections, result)
 
@@ -721,6 +735,8 @@ inline fn Table.store(
 
   @roster.add(subscriber, connection, slot, use)
   if @config.port_rest is not none { @allowances.discharge(pool, connection.public.port) }
+  proof port_is_given_out(old self, @allowances, @ports.rests, port_of(@config, connection))
+  @closes = proof_only(@closes.without(port_of(@config, connection)))
   @leases = proof_only(@leases.with_item_at(slot, new_lease(@config, connection, @now)))
   slot
 }
@@ -960,6 +976,7 @@ fn Table.remove(edit self, slot: Slot) -> ignorable Connection {
   }
 
   proof one_has_ended(old self, @ports.rests, slot, ended)
+  proof removal_spares_closes(old self, @ports.rests, slot, ended)
   @roster.remove(subscriber, connection, slot)
   @endings = proof_only(endings)
   @leases = proof_only(@leases.with_item_at(slot, none))

@@ -1,0 +1,199 @@
+// How the ledgers stay in step with the closes that have freed ports, so that a household gets its
+// own port back just when the rules say. None of it is run.
+part of table
+
+// Whether each port that a close freed has that close's time, and is listed for its household
+// unless it has rested. No other port is listed, and each ledger is in order of time.
+spec fn are_charged(
+  allowances: Allowances,
+  closes: SpecMap<Port, Close>,
+  rests: [Rests],
+  config: Config,
+  now: Int,
+) -> Bool {
+  opaque
+
+  rest = config.port_rest else return true
+  (every port: Port {
+    if closes.get(port) is some(close) {
+      shares_pool(config, close.household, port.pool)
+        and freed_in(rests, port) == close.time
+        and close.time <= now
+        and (allowances.lists(place_of(config, config.number_of(close.household)), port)
+          or (allowances.closer_of(port) is none and close.time + rest.micros() <= now))
+    } else {
+      allowances.closer_of(port) is none
+    }
+  })
+    and every port: Port {
+      every later: Port {
+        if later.pool == port.pool
+            and allowances.closer_of(port) is not none
+            and allowances.closer_of(later) is not none
+            and allowances.rank_of(port) <= allowances.rank_of(later) {
+          freed_in(rests, port) <= freed_in(rests, later)
+        }
+      }
+    }
+}
+
+spec fn shares_pool(config: Config, household: Ipv4, pool: Int) -> Bool {
+  config.is_subscriber(household) and 0 <= pool - 2 * config.address_index_of(household) < 2
+}
+
+// What a close leaves its port as.
+spec fn Table.is_just_freed_or_held(self, port: Port) -> Bool {
+  @config.port_rest is none
+    or freed_in(@ports.rests, port)
+      == if is_free(@leases, @config, port) { @now.micros() } else { not_free }
+}
+
+// These five carry `are_charged` through each kind of change.
+proof fn rests_run_on(table: Table, now: Int) {
+  require table.now.micros() <= now
+
+  claim are_charged(table.allowances, table.closes, table.ports.rests, table.config, now)
+}
+
+proof fn removal_spares_closes(table: Table, rests: [Rests], slot: Int, ended: Int) {
+  require table.entries.stores(slot)
+  require table.ending_of(slot) is some(due)
+    and (identical(rests, table.ports.rests[..])
+      or have_recorded(rests, table.ports.rests, due.port, table.config, ended))
+
+  claim are_charged(table.allowances, table.closes, rests, table.config, table.now.micros())
+
+  if table.config.port_rest is not none and table.ending_of(slot) is some(due) {
+    prove freed_in(table.ports.rests, due.port) == not_free
+    prove table.closes.get(due.port) is none
+  }
+}
+
+proof fn port_is_charged(table: Table, allowances: Allowances, port: Port, close: Close) {
+  spec config = table.config
+
+  require shares_pool(config, close.household, port.pool),
+    close.time == table.now.micros(),
+    freed_in(table.ports.rests, port) == close.time
+  require allowances.has_charged(
+    table.allowances,
+    place_of(config, config.number_of(close.household)),
+    port,
+  )
+
+  claim are_charged(
+    allowances,
+    table.closes.with_entry(port, close),
+    table.ports.rests,
+    config,
+    close.time,
+  )
+}
+
+proof fn port_is_given_out(table: Table, allowances: Allowances, rests: [Rests], port: Port) {
+  require table.config.port_rest is none or allowances.has_discharged(table.allowances, port)
+  require identical(rests, table.ports.rests[..])
+    or have_recorded(rests, table.ports.rests, port, table.config, not_free)
+
+  claim are_charged(allowances, table.closes.without(port), rests, table.config, table.now.micros())
+}
+
+proof fn rested_ports_may_go(table: Table, allowances: Allowances) {
+  spec now = table.now.micros()
+
+  require table.config.port_rest is some(rest)
+    and allowances.has_dropped_rested(table.allowances, table.ports.rests, now - rest.micros())
+
+  claim are_charged(allowances, table.closes, table.ports.rests, table.config, now)
+}
+
+// The connections that a close leaves on its port are live, since the expired ones went before it.
+proof fn close_frees_unless_shared(before: Table, after: Table, slot: Int) {
+  require before.entries.stores(slot), before.leases[slot] is not none, before.is_next_to_go(slot)
+  require after.config == before.config,
+    after.now == before.now,
+    after.entries.connections == before.entries.connections.with_item_at(slot, none),
+    after.leases == before.leases.with_item_at(slot, none),
+    identical(after.endings, before.endings_without(slot))
+
+  claim before.entries.connections[slot] is some(closed)
+    and after.is_just_freed_or_held(port_of(after.config, closed))
+
+  if after.config.port_rest is not none and before.entries.connections[slot] is some(closed) {
+    port = port_of(after.config, closed)
+    port_has_one_holder(before, slot)
+    older_expires_first(before, slot)
+    prove after.endings.has(Ending { port, time: after.now.micros() })
+    if range_list(0, after.leases.size).first_where(other => after.ending_of(other)?.port == port)
+        is some(other) {
+      prove before.leases[other] is not none
+      prove not is_free(after.leases, after.config, port)
+      prove freed_in(after.ports.rests, port) == not_free
+    } else {
+      prove every other in 0..after.leases.size { after.ending_of(other)?.port != port }
+      prove is_free(after.leases, after.config, port)
+      prove not lasts_until(
+        after.entries.connections,
+        after.entries.uses,
+        after.config,
+        port,
+        after.now.micros(),
+      )
+    }
+  }
+}
+
+proof fn places_differ(config: Config, one: Ipv4, other: Ipv4) {
+  require config.public_addresses.size > 0
+
+  claim if config.is_subscriber(one)
+      and config.is_subscriber(other)
+      and config.address_index_of(one) == config.address_index_of(other)
+      and place_of(config, config.number_of(one)) == place_of(config, config.number_of(other)) {
+    one == other
+  }
+}
+
+// A ledger has every port that counts against a household. If its first is resting, it has no
+// others.
+proof fn ledger_gives_the_count(table: Table, household: Ipv4, pool: u32, own: u16?) {
+  spec config = table.config
+  spec now = table.now.micros()
+  spec place = place_of(config, config.number_of(household))
+  spec count = count_against(table.closes, config, now, household, pool)
+
+  require shares_pool(config, household, pool)
+  require config.port_rest is some(rest)
+    and if own is some(number) {
+      table.allowances.is_first_of(place, Port { pool, number })
+        and freed_in(table.ports.rests, Port { pool, number }) > now - rest.micros()
+    } else {
+      true
+    }
+
+  claim count <= table.allowances.count_of(pool, place)
+  claim if own is some(number) {
+    count == table.allowances.count_of(pool, place)
+      and is_longest_rested_of(table.closes, config, now, household, Port { pool, number })
+  }
+
+  prove every port: Port {
+    if port.pool == pool and own is not none and table.allowances.lists(place, port) {
+      counts_against(table.closes, config, now, household, port)
+    }
+  } by {
+    if table.closes.get(port) is some(close) { places_differ(config, household, close.household) }
+  }
+
+  members = table.allowances.ledgers[pool].queues.members
+  prove every at in 0..members.size {
+    members[at] == table.allowances.closer_of(port_at(config, pool, at))
+  }
+
+  fewer_pass(
+    range_list(0, config.ports.count()),
+    members,
+    at => counts_against(table.closes, config, now, household, port_at(config, pool, at)),
+    member => member is some(closer) and closer == place,
+  )
+}
