@@ -2,8 +2,8 @@
 // src/rules.stet, so they don't share its mistakes. This file is only here for its proofs.
 import ./conntable { Endpoint, Event, Packet, Table }
 import ./src/table {
-  close_frees_its_port, events_spare_others, later_port_waits, port_stays_free,
-  lookups_follow_leases, ports_follow_sockets,
+  close_frees_its_port, events_spare_others, found_is_on_a_public_address, later_port_waits,
+  port_stays_free, lookups_follow_leases, ports_follow_sockets,
 }
 
 // Whichever lookup finds a connection, the other one finds it too.
@@ -65,7 +65,12 @@ pub fn socket_keeps_its_port(edit table: Table, packet: Packet, peer: Endpoint) 
 pub fn source_can_be_answered(edit table: Table, packet: Packet) -> Bool {
   claim result
 
-  source = Int(u32((table.translate_outward(packet) catch _ { return true }).source.address))
+  sent = table.translate_outward(packet) catch _ { return true }
+
+  // Its source is a live connection's public end, whether that's old or new.
+  proof found_is_on_a_public_address(old table, packet)
+  proof found_is_on_a_public_address(table, packet)
+  source = Int(u32(sent.source.address))
   first = Int(u32(table.config.first_subscriber))
   source != 0 and not first <= source < first + table.config.subscriber_count
 }

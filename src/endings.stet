@@ -179,6 +179,31 @@ proof fn one_more_will_end(
   claim are_timed_by(
     rests, table.endings, entries.connections, entries.uses, table.config, use.micros,
   )
+
+  // The new connection's port is marked as taken, and no other port's time has changed.
+  if table.config.port_rest is not none and entries.connections[slot] is some(added) {
+    port = port_of(table.config, added)
+    if not have_recorded(rests, table.ports.rests, port, table.config, not_free) {
+      shared_port_is_taken(table, entries, slot, packet, use)
+    }
+
+    prove have_recorded(rests, table.ports.rests, port, table.config, not_free)
+  }
+}
+
+proof fn shared_port_is_taken(table: Table, entries: Entries, slot: Int, packet: Packet, use: Use) {
+  require table.config.port_rest is not none
+  require entries.has_added(table.entries, slot, packet, use), entries.shares_its_port(slot)
+
+  claim entries.connections[slot] is some(added)
+    and freed_in(table.ports.rests, port_of(table.config, added)) == not_free
+
+  if entries.connections[slot] is some(added)
+      and range_list(0, table.leases.size).first_where(
+        other => other != slot and entries.is_at(other, added.protocol, added.public)
+      ) is some(other) {
+    prove table.ending_of(other)?.port == port_of(table.config, added)
+  }
 }
 
 proof fn one_has_ended(table: Table, rests: [Rests], slot: Int, ended: Int) {
@@ -369,6 +394,15 @@ spec fn Table.is_holder_on(self, holder: Int, port: Port) -> Bool {
     and port_of(@config, stored) == port
 }
 
+// It says nothing if ports don't rest.
+spec fn Table.has_no_ending_after(self, time: Int, port: Port) -> Bool {
+  opaque
+
+  @config.port_rest is none or every ending: Ending {
+    if @endings.has(ending) and ending.port == port { ending.time <= time }
+  }
+}
+
 // A port may be picked if it has rested, or if no other was freed before it, swept or not.
 proof fn freed_by_cutoff_is_best(table: Table, pool: u32, number: u16, oldest: Slot?, cutoff: Int) {
   spec port = Port { pool, number }
@@ -380,26 +414,13 @@ proof fn freed_by_cutoff_is_best(table: Table, pool: u32, number: u16, oldest: S
     cutoff == max(table.now.micros() - rest.micros(), first) and cutoff <= table.now.micros()
   }
 
-  require table.config.port_rest is none
-    or freed_in(table.ports.rests, port) <= cutoff
-    or any holder in 0..table.holders().slots.size {
-      table.is_holder_on(holder, port) and table.expiry_of_holder(holder) <= cutoff
-    }
+  require table.has_no_ending_after(cutoff, port)
 
   claim is_best_rested(table.endings, table.leases, table.config, table.now.micros(), port)
 
   if table.config.port_rest is not none {
     if oldest is some(holder) { first_to_expire(table, pool, holder) }
     free_ports_were_held(table, pool, first)
-    if range_list(0, table.holders().slots.size).first_where(
-      holder => table.is_holder_on(holder, port) and table.expiry_of_holder(holder) <= cutoff
-    ) is some(holder) {
-      none_ends_after_holder(table, holder)
-    }
-
-    prove every ending: Ending {
-      if table.endings.has(ending) and ending.port == port { ending.time <= cutoff }
-    }
   }
 }
 

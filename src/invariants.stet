@@ -498,6 +498,15 @@ pub proof fn lookups_follow_leases(table: Table, packet: Packet) {
   finds_the_one(table, :inward, packet)
 }
 
+// It's for proved.stet.
+pub proof fn found_is_on_a_public_address(table: Table, packet: Packet) {
+  claim if table.snapshot().find(:outward, packet) is some(found) {
+    table.config.can_get_replies_at(found.public.address)
+  }
+
+  finds_the_one(table, :outward, packet)
+}
+
 // With the setting on, two live connections share a port just when they share a socket. It's for
 // proved.stet.
 pub proof fn ports_follow_sockets(table: Table, one: Connection, other: Connection) {

@@ -59,8 +59,7 @@ fn Table.choose_by_secret(self, packet: Packet, pool: u32) -> u16 {
   has_unswept = first_expiry <= cutoff
   port = @config.ports.search(
     port_hash(@secret, packet, @ports.pick_count_of(pool)),
-    tried => @ports.is_back_by(pool, tried, cutoff)
-      or (has_unswept and @expiry_in(@holder_on(packet, tried)) <= cutoff),
+    tried => @was_freed_by(cutoff, packet, pool, tried, has_unswept),
     block => @ports.has_one_back_by(pool, block, cutoff)
       or (has_unswept and @expiry_in(@ports.oldest_in_block(pool, block)) <= cutoff),
   )
@@ -89,6 +88,27 @@ inline fn Table.charge_if_freed(edit self, closed: Connection) {
 
 // A port that was freed at this time or before isn't resting.
 inline fn Table.rested_by(self) -> Int { @now.micros() - (@config.port_rest else 0s).micros() }
+
+inline fn Table.was_freed_by(
+  self,
+  cutoff: Int,
+  packet: Packet,
+  pool: u32,
+  port: u16,
+  has_unswept: Bool,
+) -> Bool {
+  claim if result
+      and cutoff < not_free
+      and pool == @config.pool_of(packet.source.address, packet.protocol) {
+    @has_no_ending_after(cutoff, Port { pool, number: port })
+  }
+
+  if @ports.is_back_by(pool, port, cutoff) { return true }
+  if not has_unswept { return false }
+  holder = @holder_on(packet, port) else return false
+  proof if @config.port_rest is not none { none_ends_after_holder(self, holder) }
+  @expiry_in(holder) <= cutoff
+}
 
 // Returns the holder of this port, in the pool that a packet's own port comes from.
 inline fn Table.holder_on(self, packet: Packet, port: u16) -> Slot? {

@@ -528,6 +528,7 @@ fn Table.remove_if_expired(edit self, found: Slot?) -> ignorable Bool {
 
   claim @has_added_none(old self)
   claim if found is some(slot) { @has_lost_at_most(old self, (old self).holder_of(slot)) }
+  claim result or @holders().connections == (old self).holders().connections
 
   slot = found else return false
   if not @has_expired(slot) { return false }
@@ -894,6 +895,8 @@ fn Table.remove_expired_for_port(edit self, subscriber: Subscriber) -> Bool {
     decreases @entries.count
 
     if not @remove_one_expired_of(subscriber) {
+      // Nothing was removed, so they're still at the limit.
+      prove @holder_count_in(own) >= @port_limit
       proof live_connections_hold_all(self, own)
       return false
     }
@@ -905,6 +908,7 @@ fn Table.remove_expired_for_port(edit self, subscriber: Subscriber) -> Bool {
 
 fn Table.remove_one_expired_of(edit self, subscriber: Subscriber) -> Bool {
   claim @made_room(old self, :subscriber(u32(subscriber)), result)
+  claim result or @holders().connections == (old self).holders().connections
 
   spec before = @entries.connections
   found = @oldest_expired_of(subscriber, :tcp) else @oldest_expired_of(subscriber, :udp)
