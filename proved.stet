@@ -106,7 +106,6 @@ pub fn expires_on_time(edit table: Table, packet: Packet, later: Duration, dose:
   reply = (table.translate_outward(packet) catch _ { return true }).reply()
   proof lookups_follow_leases(old table, packet)
   proof lookups_follow_leases(table, packet)
-  proof lookups_follow_leases(table, reply)
   used = table.now
   timeout = if packet.protocol == :tcp {
     table.config.tcp_timeout

@@ -296,7 +296,6 @@ proof fn live_connections_hold_all(table: Table, group: Group) {
     if table.holders().stores_in(group, holder) { table.is_held(holder) }
   } by {
     held_until_stamp_expires(table, holder)
-    prove table.entries.stores_in(group, table.newest_of(holder))
   }
 
   held_are_stored(table, group)
@@ -503,8 +502,6 @@ pub proof fn found_is_on_a_public_address(table: Table, packet: Packet) {
   claim if table.snapshot().find(:outward, packet) is some(found) {
     table.config.can_get_replies_at(found.public.address)
   }
-
-  finds_the_one(table, :outward, packet)
 }
 
 // With the setting on, two live connections share a port just when they share a socket. It's for

@@ -104,7 +104,6 @@ pub fn Queues.oldest(self, queue: u32, entries: [Entry], ordered_after: Int) -> 
   spec var seen = SpecSet<Int>().with_key(front)
   while entries[at].last_use.turn <= ordered_after and @links[at].next != front {
     invariant at < @members.size and @members[at] == queue
-    invariant seen.has(front) and seen.has(at)
     invariant every slot in 0..@members.size {
       if seen.has(slot) {
         entries[oldest].last_use.turn <= entries[slot].last_use.turn

@@ -890,8 +890,6 @@ fn Table.remove_expired_for_port(edit self, subscriber: Subscriber) -> Bool {
   claim if result { @holder_count_in(own) < @port_limit }
 
   while @holder_roster().count_of(subscriber) >= @port_limit {
-    invariant @leases == old @leases and @has_added_none(old self)
-
     decreases @entries.count
 
     if not @remove_one_expired_of(subscriber) {
