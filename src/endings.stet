@@ -403,25 +403,17 @@ spec fn Table.has_no_ending_after(self, time: Int, port: Port) -> Bool {
   }
 }
 
-// A port may be picked if it has rested, or if no other was freed before it, swept or not.
-proof fn freed_by_cutoff_is_best(table: Table, pool: u32, number: u16, oldest: Slot?, cutoff: Int) {
-  spec port = Port { pool, number }
-  spec first_expiry = if oldest is some(holder) { table.expiry_of_holder(holder) } else { not_free }
-  spec first = min(first_expiry, first_freed_in(table.ports.rests, pool))
+// Whether a port that was freed at this time has rested, or else no free one was freed before it.
+spec fn Table.is_fair_cutoff(self, pool: Int, cutoff: Int) -> Bool {
+  rest = @config.port_rest else return true
+  cutoff + rest.micros() <= @now.micros()
+    or were_all_held_until(@endings, @leases, @config, pool, cutoff)
+}
 
-  require table.holders().is_oldest_in(pool, oldest)
-  require if table.config.port_rest is some(rest) {
-    cutoff == max(table.now.micros() - rest.micros(), first) and cutoff <= table.now.micros()
-  }
-
-  require table.has_no_ending_after(cutoff, port)
+proof fn freed_by_cutoff_is_best(table: Table, port: Port, cutoff: Int) {
+  require table.is_fair_cutoff(port.pool, cutoff), table.has_no_ending_after(cutoff, port)
 
   claim is_best_rested(table.endings, table.leases, table.config, table.now.micros(), port)
-
-  if table.config.port_rest is not none {
-    if oldest is some(holder) { first_to_expire(table, pool, holder) }
-    free_ports_were_held(table, pool, first)
-  }
 }
 
 proof fn first_to_expire(table: Table, pool: Int, oldest: Slot) {

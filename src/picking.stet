@@ -49,14 +49,11 @@ fn Table.choose_by_secret(self, packet: Packet, pool: u32) -> u16 {
 
   claim is_best_rested(@endings, @leases, @config, @now.micros(), Port { pool, number: result })
 
-  // Any port that was freed by the cutoff will do.
   oldest = @ports.oldest_in(pool, @holders())
-  first_expiry = @expiry_in(oldest)
-  cutoff = min(@ports.cutoff(pool, @rested_by()), max(first_expiry, @rested_by()))
-  if cutoff > @now.micros() { panic("a port is only picked if one is free") }
+  cutoff = @cutoff_in(pool, oldest)
 
   // While the sweeping keeps up, no holder has to be looked at.
-  has_unswept = first_expiry <= cutoff
+  has_unswept = @expiry_in(oldest) <= cutoff
   port = @config.ports.search(
     port_hash(@secret, packet, @ports.pick_count_of(pool)),
     tried => @was_freed_by(cutoff, packet, pool, tried, has_unswept),
@@ -64,8 +61,25 @@ fn Table.choose_by_secret(self, packet: Packet, pool: u32) -> u16 {
       or (has_unswept and @expiry_in(@ports.oldest_in_block(pool, block)) <= cutoff),
   )
 
-  proof freed_by_cutoff_is_best(self, pool, port, oldest, cutoff)
+  proof freed_by_cutoff_is_best(self, Port { pool, number: port }, cutoff)
   port
+}
+
+// Returns the latest time at which a port may have been freed, if it's to be picked. `oldest` is
+// the pool's longest idle holder.
+inline fn Table.cutoff_in(self, pool: u32, oldest: Slot?) -> Int {
+  proved require @holders().is_oldest_in(pool, oldest)
+
+  claim result <= @now.micros() and @is_fair_cutoff(pool, result)
+
+  cutoff = min(@ports.cutoff(pool, @rested_by()), max(@expiry_in(oldest), @rested_by()))
+  if cutoff > @now.micros() { panic("a port is only picked if one is free") }
+  proof if @config.port_rest is not none and cutoff > @rested_by() {
+    if oldest is some(holder) { first_to_expire(self, pool, holder) }
+    free_ports_were_held(self, pool, cutoff)
+  }
+
+  cutoff
 }
 
 // A port that a close has just freed counts against its household's allowance.
