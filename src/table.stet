@@ -356,7 +356,7 @@ pub fn Table.close(edit self, packet: Packet) -> Connection? {
 pub fn Table.sweep(edit self, dose: Size) -> ignorable Size {
   claim result <= dose and @stored_count() == (old self).stored_count() - result
   claim (old self).snapshot().sweeps(dose, result, @snapshot())
-  claim @leases == old @leases and @has_added_none(old self)
+  claim @leases == old @leases and @has_added_none(old self) and identical(@closes, old @closes)
   claim never uses Table.remove except [Table.remove_if_expired]
   claim never uses Entries.remove except [Table.remove]
   claim never allocates
