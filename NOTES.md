@@ -13,7 +13,7 @@ None.
 7. The table never grows, and takes no more memory than README.md says. A sweep removes no more than its dose, and a short count means that no expired connection is left.
 8. A program that imports the package can be proved and released, whether or not it has claims of its own. If it has none, it has none of the package's to prove. So a function with a `proved require` is `internal` or private, and no trait has claims.
 9. No packet goes out from 0.0.0.0 or from a subscriber's address.
-10. No packet and no small sweep waits while the table goes through everyone's connections. A sweep's work grows only with its dose and the number of public addresses, and any other event's only with that number, the port limit and the connection limit. Hash collisions and the search for a free port are excepted. An open at a limit goes through about 1,024 of its household's connections at most to find an expired one, however high the limit. This outranks the average speed.
+10. No packet and no small sweep waits while the table goes through everyone's connections. A sweep's work grows only with its dose and the number of public addresses, and any other event's only with that number, the port limit and the connection limit. Hash collisions and the search for a free port are excepted. To find an expired connection or port, an open goes through at most 1,025 of its household's for each protocol, however high the limits. This outranks the average speed.
 11. `report` receives every outcome of `apply_all`, once and in order.
 12. With `one_port_per_socket`, all of a socket's live connections have the same public port, and no two sockets ever hold the same protocol, public address and port.
 13. A port that's resting is never picked ahead of a free one that isn't, nor ahead of one that has rested longer, however far behind the sweeping is. The one exception is that a household at its allowance gets the longest rested of the ports that count against it.
