@@ -1,7 +1,7 @@
 import conntable { Config, Ipv4, PortRange, Table }
 import random
 import sim
-import ./helpers { provider, secret }
+import ./helpers { either_way, provider, secret }
 
 const readme: Str = embed "../README.md"
 
@@ -71,39 +71,26 @@ fn allocated(config: Config) -> Int {
 }
 
 test "a provider's table takes no more than the README says, in either layout" {
-  config = Config {
-    ..provider(each(16, 4)),
-    one_port_per_socket: each(false, true),
-    port_rest: each(none, 2m),
-  }
-
+  config = either_way(provider(each(16, 4)), rests: [none, 2m])
   expect allocated(config) <= promised(config)
 }
 
 test "nor does a table on either side of the capacity where the layout changes" {
   capacity = key_count(provider(2)) / 3 + each(-1, 0)
-  config = Config {
-    ..provider(2),
-    capacity,
-    port_limit: 1000,
-    one_port_per_socket: each(false, true),
-  }
-
+  config = Config { ..either_way(provider(2)), capacity, port_limit: 1000 }
   expect allocated(config) <= promised(config)
 }
 
 test "nor does a table of any other shape" (seed: u64) {
   var rng = random.new(seed)
   config = Config {
-    ..provider(1),
+    ..either_way(provider(1), rests: [none, 2m]),
     capacity: rng.between(1, 1 << rng.below(17)),
     subscriber_count: rng.between(1, 1 << rng.below(17)),
     public_addresses: List.filled_by(rng.between(1, 1 << rng.below(8)), n => Ipv4(u32(1 + n))),
     ports: PortRange { first: u16(65_536 - rng.between(1, 1 << rng.below(16))), last: 65_535 },
     port_limit: rng.between(1, 1 << rng.below(31)),
     connection_limit: each(none, rng.between(1, 1 << rng.below(31))),
-    one_port_per_socket: each(false, true),
-    port_rest: each(none, 2m),
   }
 
   expect allocated(config) <= promised(config)

@@ -4,9 +4,10 @@
 // run is also compared with the plain version, which leaves the table no choice.
 import conntable {
   Config, Connection, Endpoint, Event, Ipv4, Outcome, Packet, PortRange, Protocol, Refusal, Table,
+  Timeout,
 }
 import random { Rng }
-import ./helpers { household, packet_from, village }
+import ./helpers { either_way, household, packet_from, village }
 import ./plain { PlainTable }
 
 data Live { connection: Connection, last_used: Duration }
@@ -317,9 +318,7 @@ fn random_addresses(edit rng: Rng, count: Size) -> List<Ipv4> {
 }
 
 // The rest is longer than one of the village's timeouts, and shorter than the other.
-fn either_village(rest: Duration = 6s) -> Config {
-  Config { ..village(), one_port_per_socket: each(false, true), port_rest: each(none, rest) }
-}
+const rests: List<Timeout?> = [none, 6s]
 
 type Few = Int where 1 <= it <= 6
 type SmallCapacity = Int where 1 <= it <= 20
@@ -332,12 +331,8 @@ test "small tables agree with the list" (
   seed: u64,
 ) {
   ports = PortRange { first: u16(65_536 - port_count), last: 65_535 }
-  compare(
-    Config { ..either_village(), capacity, subscriber_count, ports, port_limit },
-    port_limit,
-    seed,
-    600,
-  )
+  config = Config { ..either_way(village(), rests), capacity, subscriber_count, ports, port_limit }
+  compare(config, port_limit, seed, 600)
 }
 
 test "tables with a connection limit agree with the list" (
@@ -346,12 +341,8 @@ test "tables with a connection limit agree with the list" (
   connection_limit: Few,
   seed: u64,
 ) {
-  compare(
-    Config { ..either_village(), capacity, port_limit, connection_limit },
-    port_limit,
-    seed,
-    600,
-  )
+  config = Config { ..either_way(village(), rests), capacity, port_limit, connection_limit }
+  compare(config, port_limit, seed, 600)
 }
 
 test "tables with far more ports than room agree with the list" (
@@ -362,19 +353,15 @@ test "tables with far more ports than room agree with the list" (
   var rng = random.new(seed)
   public_addresses = random_addresses(edit rng, 3)
   ports = PortRange { first: 1, last: u16(rng.between(11, 200)) }
-  compare(
-    Config { ..either_village(), capacity, public_addresses, ports, port_limit },
-    port_limit,
-    seed,
-    600,
-  )
+  config = Config { ..either_way(village(), rests), capacity, public_addresses, ports, port_limit }
+  compare(config, port_limit, seed, 600)
 }
 
 // So many pools can't all have a shortcut. The larger capacity makes the inward hash perfect.
 test "tables with many public addresses agree with the list" (seed: u64) {
   var rng = random.new(seed)
   config = Config {
-    ..either_village(),
+    ..either_way(village(), rests),
     capacity: each(40, 600),
     subscriber_count: 200,
     public_addresses: random_addresses(edit rng, 150),
@@ -391,8 +378,9 @@ test "tables agree with the list however finely the clock moves, and however lat
 
   // The clock soon crosses a power of two, where a time that's kept in too few bits would wrap.
   start = 1us * (1 << rng.between(10, 56)) - step * 20
+  rest = step * rng.between(2, 12) + 1us * rng.between(-1, 1)
   config = Config {
-    ..either_village(step * rng.between(2, 12) + 1us * rng.between(-1, 1)),
+    ..either_way(village(), rests: [none, rest]),
     ports: PortRange { first: 1, last: each(u16(4), 200) },
     tcp_timeout: step * 10 + 1us * rng.between(-1, 1),
     udp_timeout: step * 4 + 1us * rng.between(-1, 1),
@@ -412,12 +400,11 @@ test "tables whose households close many connections agree with the list" (
   seed: u64,
 ) {
   config = Config {
-    ..village(),
+    ..either_way(village()),
     subscriber_count,
     public_addresses: [Ipv4(7)],
     ports: PortRange { first: 60, last: u16(59 + port_count) },
     port_limit,
-    one_port_per_socket: each(false, true),
     port_rest: 20s,
   }
 
@@ -425,12 +412,12 @@ test "tables whose households close many connections agree with the list" (
 }
 
 test "with fair shares, nobody is refused because of a neighbor" (seed: u64) {
-  refusals = compare(Config { ..either_village(), capacity: 8 }, 2, seed, 600)
+  refusals = compare(Config { ..either_way(village(), rests), capacity: 8 }, 2, seed, 600)
   expect not refusals.has(:no_free_port) and not refusals.has(:table_full)
 }
 
 test "a batch may be empty, or end anywhere in a burst" {
-  compare(either_village(), 2, 1, each(0..70) + each(0, 230))
+  compare(either_way(village(), rests), 2, 1, each(0..70) + each(0, 230))
 }
 
 test "a crowded table agrees with the list through a long run" {
@@ -471,7 +458,7 @@ test "a crowded table of sockets agrees with the list through a long run" {
 
 test "a table whose sweeps keep falling behind agrees with the list through a long run" {
   config = Config {
-    ..either_village(30s),
+    ..either_way(village(), rests: [none, 30s]),
     capacity: 150,
     subscriber_count: 8,
     ports: PortRange { first: 1, last: each(u16(75), 5000) },

@@ -1,45 +1,16 @@
-import conntable { Config, Endpoint, Ipv4, Packet, PortRange, Table }
-import ./helpers { packet_from, provider, table_for }
-
-const a = Ipv4.from_octets(100, 64, 0, 1)
-const b = Ipv4.from_octets(100, 64, 0, 2)
-const x = Ipv4.from_octets(192, 0, 2, 1).at(53)
-const y = Ipv4.from_octets(192, 0, 2, 2).at(53)
-const z = Ipv4.from_octets(192, 0, 2, 3).at(53)
+import conntable { Config, Packet, PortRange, Table }
+import ./helpers {
+  a, b, close_at, either_way, packet_from, provider, send_at, table_for, two_households, udp, x, y,
+  z,
+}
 
 fn two_ports() -> Config {
   Config {
-    ..provider(1),
-    capacity: 100,
-    subscriber_count: 2,
+    ..two_households(),
     ports: PortRange { first: 1024, last: 1025 },
     port_limit: 2,
     port_rest: 120s,
   }
-}
-
-fn either_way() -> Config {
-  Config { ..two_ports(), one_port_per_socket: each(false, true) }
-}
-
-fn udp(source: Endpoint, destination: Endpoint) -> Packet {
-  Packet { protocol: :udp, source, destination }
-}
-
-// Returns the public end that the packet went out from.
-fn send_at(
-  edit table: Table,
-  time: Duration,
-  from: Endpoint,
-  to: Endpoint = x,
-) -> ignorable Endpoint {
-  table.advance_to(time)
-  table.translate_outward(udp(from, to)).source
-}
-
-fn close_at(edit table: Table, time: Duration, from: Endpoint, to: Endpoint = x) {
-  table.advance_to(time)
-  expect table.close(udp(from, to)) is not none
 }
 
 fn sweep_at(edit table: Table, time: Duration) {
@@ -48,7 +19,7 @@ fn sweep_at(edit table: Table, time: Duration) {
 }
 
 test "a closed port is passed over, even by the household that held it" (secret: [u8; 16]) {
-  var table = Table.new(either_way(), secret)
+  var table = Table.new(either_way(two_ports()), secret)
   p = send_at(edit table, 0s, a.at(5000))
   close_at(edit table, 10s, a.at(5000))
   expect send_at(edit table, 129s, each(b, a).at(5000)) != p
@@ -56,14 +27,14 @@ test "a closed port is passed over, even by the household that held it" (secret:
 }
 
 test "an expired port is passed over, whether or not it has been swept" (secret: [u8; 16]) {
-  var table = Table.new(either_way(), secret)
+  var table = Table.new(either_way(two_ports()), secret)
   p = send_at(edit table, 0s, a.at(5000))
   if each(false, true) { sweep_at(edit table, 300s) }
   expect send_at(edit table, 420s - 1us, each(b, a).at(5000)) != p
 }
 
 test "a rest ends on time, and a late reply doesn't lengthen it" (secret: [u8; 16]) {
-  var table = Table.new(either_way(), secret)
+  var table = Table.new(either_way(two_ports()), secret)
   p = send_at(edit table, 0s, a.at(5000))
   close_at(edit table, 10s, a.at(5000))
   expect send_at(edit table, 11s, b.at(5000)) != p
@@ -74,7 +45,7 @@ test "a rest ends on time, and a late reply doesn't lengthen it" (secret: [u8; 1
 }
 
 test "an expired port rests from its expiry, and not from its sweep" (secret: [u8; 16]) {
-  var table = Table.new(either_way(), secret)
+  var table = Table.new(either_way(two_ports()), secret)
   p = send_at(edit table, 0s, a.at(5000))
   expect send_at(edit table, 200s, b.at(5000)) != p
   close_at(edit table, 350s, b.at(5000))
@@ -84,7 +55,7 @@ test "an expired port rests from its expiry, and not from its sweep" (secret: [u
 
 // The other port has never been used, so only a choice between the two shows that the rest is over.
 test "from the very moment that its rest is over, the secret may pick a port again" {
-  (config, is_closed) = (either_way(), each(false, true))
+  (config, is_closed) = (either_way(two_ports()), each(false, true))
   over = if is_closed { 130s } else { 420s }
   for time in [over - 1us, over] {
     var is_reused = Set<Bool>()
@@ -100,7 +71,7 @@ test "from the very moment that its rest is over, the secret may pick a port aga
 }
 
 test "if every free port is resting, the one that has rested longest is used" (secret: [u8; 16]) {
-  var table = Table.new(either_way(), secret)
+  var table = Table.new(either_way(two_ports()), secret)
   p = send_at(edit table, 0s, a.at(5000))
   q = send_at(edit table, 200s, b.at(5000))
   closed = each(300s - 1us, 300s + 1us)
@@ -112,7 +83,7 @@ test "if every free port is resting, the one that has rested longest is used" (s
 }
 
 test "a port only rests for its own protocol and address" (secret: [u8; 16]) {
-  config = Config { ..either_way(), public_addresses: provider(2).public_addresses }
+  config = Config { ..either_way(two_ports()), public_addresses: provider(2).public_addresses }
   var table = Table.new(config, secret), untouched = Table.new(config, secret)
   send_at(edit table, 0s, a.at(5000))
   close_at(edit table, 10s, a.at(5000))
@@ -122,7 +93,10 @@ test "a port only rests for its own protocol and address" (secret: [u8; 16]) {
 
 test "the longest rest and timeout work from the first moment to the last" (secret: [u8; 16]) {
   forever = 1us * (1 << 60)
-  var table = Table.new(Config { ..either_way(), port_rest: forever, udp_timeout: forever }, secret)
+  var table = Table.new(
+    Config { ..either_way(two_ports()), port_rest: forever, udp_timeout: forever },
+    secret,
+  )
   start = each(0s, forever - 1us, forever)
   p = send_at(edit table, start, a.at(5000))
   close_at(edit table, start, a.at(5000))
@@ -192,7 +166,7 @@ fn hasty_reuses(config: Config) -> (Int, Int) {
 }
 
 test "on a busy address, no port is reused within its rest" {
-  config = Config { ..provider(4), one_port_per_socket: each(false, true) }
+  config = either_way(provider(4))
   expect hasty_reuses(Config { ..config, port_rest: 120s }) == (0, 0)
   expect 38 <= 100 * hasty_reuses(config).0 / (500 * 150) <= 42
 }

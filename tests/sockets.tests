@@ -1,48 +1,36 @@
 import conntable { Config, Endpoint, Ipv4, Packet, PortRange, Protocol, Table }
-import ./helpers { household, provider, table_for }
+import ./helpers { a, b, household, provider, send, table_for, two_households, udp, x, y, z }
 
-const a = Ipv4.from_octets(100, 64, 0, 1)
-const b = Ipv4.from_octets(100, 64, 0, 2)
-const x = Ipv4.from_octets(192, 0, 2, 1).at(3478)
-const y = Ipv4.from_octets(192, 0, 2, 2).at(3478)
-const z = Ipv4.from_octets(192, 0, 2, 3).at(3478)
-
-fn two_households() -> Config {
-  Config { ..provider(1), capacity: 100, subscriber_count: 2, one_port_per_socket: true }
-}
-
-fn udp(source: Endpoint, destination: Endpoint) -> Packet {
-  Packet { protocol: :udp, source, destination }
-}
+fn with_sockets() -> Config { Config { ..two_households(), one_port_per_socket: true } }
 
 fn peer(number: Int) -> Endpoint { Ipv4(u32(0x0b00_0000 + number)).at(6881) }
 
-// These two return the public end that a packet went out from, and the inside one that it reached.
-fn send(edit table: Table, from: Endpoint, to: Endpoint) -> ignorable Endpoint {
-  table.translate_outward(udp(from, to)).source
-}
-
+// Returns the inside end that a packet reached.
 fn receive(edit table: Table, from: Endpoint, to: Endpoint) -> Endpoint {
   table.translate_inward(udp(from, to)).destination
 }
 
 test "a socket's peers all see one port, and strangers stay out" {
-  var table = table_for(two_households())
+  var table = table_for(with_sockets())
   p = send(edit table, a.at(5000), x)
   expect send(edit table, a.at(5000), y) == p
   expect receive(edit table, x, p) == a.at(5000) and receive(edit table, y, p) == a.at(5000)
-  expect receive(edit table, each(z, x.address.at(3479), Ipv4(0).at(0)), p) fails :no_connection
+  expect receive(
+    edit table,
+    each(z, x.address.at(x.port + 1), Ipv4(0).at(0)),
+    p,
+  ) fails :no_connection
   expect Set.of([p, send(edit table, a.at(5001), x), send(edit table, b.at(5000), x)]).size == 3
   expect table.stored_count() == 4
 }
 
 test "by default, each peer sees a different port" {
-  var table = table_for(Config { ..provider(1), capacity: 100, subscriber_count: 2 })
+  var table = table_for(two_households())
   expect send(edit table, a.at(5000), x) != send(edit table, a.at(5000), y)
 }
 
 test "a socket's connections expire and close separately" {
-  var table = table_for(two_households())
+  var table = table_for(with_sockets())
   p = send(edit table, a.at(5000), x)
   table.advance_to(200s)
   expect send(edit table, a.at(5000), y) == p
@@ -58,7 +46,7 @@ test "a socket's connections expire and close separately" {
 
 test "a port is free once its last live connection is closed, though an expired one is stored" {
   var table = table_for(Config {
-    ..two_households(),
+    ..with_sockets(),
     ports: PortRange { first: 1024, last: 1024 },
     port_limit: 1,
   })
@@ -76,7 +64,7 @@ test "a port is free once its last live connection is closed, though an expired 
 }
 
 test "the port limit counts ports, and the connection limit counts connections" {
-  var table = table_for(Config { ..two_households(), port_limit: 2, connection_limit: 3 })
+  var table = table_for(Config { ..with_sockets(), port_limit: 2, connection_limit: 3 })
   expect table.translate_outward(Packet { ..udp(a.at(5000), x), protocol: :tcp }) succeeds
   for remote in [x, y] { send(edit table, a.at(5000), remote) }
   expect send(edit table, a.at(5000), z) fails :too_many_connections
@@ -87,12 +75,7 @@ test "the port limit counts ports, and the connection limit counts connections" 
 }
 
 test "the connection limit applies with the setting off too" {
-  var table = table_for(Config {
-    ..two_households(),
-    one_port_per_socket: false,
-    port_limit: 2,
-    connection_limit: 1,
-  })
+  var table = table_for(Config { ..two_households(), port_limit: 2, connection_limit: 1 })
 
   send(edit table, a.at(5000), x)
   expect send(edit table, a.at(5000), y) fails :too_many_connections
@@ -100,7 +83,7 @@ test "the connection limit applies with the setting off too" {
 
 test "the capacity and a sweep's dose are of connections" {
   var table =
-    table_for(Config { ..two_households(), capacity: 3, port_limit: 2, connection_limit: 3 })
+    table_for(Config { ..with_sockets(), capacity: 3, port_limit: 2, connection_limit: 3 })
   for remote in [x, y] { send(edit table, a.at(5000), remote) }
   send(edit table, b.at(5000), x)
   expect send(edit table, b.at(5000), y) fails :table_full
@@ -109,7 +92,7 @@ test "the capacity and a sweep's dose are of connections" {
 }
 
 test "two neighbors can call each other" {
-  var table = table_for(two_households())
+  var table = table_for(with_sockets())
   (p, q) = (send(edit table, a.at(5000), x), send(edit table, b.at(5000), x))
   expect table.translate_inward(table.translate_outward(udp(a.at(5000), q))) fails :no_connection
   expect table.translate_inward(table.translate_outward(udp(b.at(5000), p))) == udp(q, a.at(5000))
@@ -141,7 +124,7 @@ test "every household can reach both default limits at once" {
 
 // A socket's own entry has a remote end of all zeros.
 test "headers of all zeros are like any others" {
-  var table = table_for(Config { ..two_households(), first_subscriber: Ipv4(0) })
+  var table = table_for(Config { ..with_sockets(), first_subscriber: Ipv4(0) })
   (zeros, protocol) = (Ipv4(0).at(0), each(Protocol.all))
   packet = Packet { protocol, source: zeros, destination: zeros }
   public = table.translate_outward(Packet { ..packet, destination: x }).source
@@ -152,7 +135,7 @@ test "headers of all zeros are like any others" {
 
 // So high a limit has too many ports to go through.
 test "at a port limit of thousands, only a port with no live connection gives way" {
-  config = Config { ..two_households(), capacity: 6000, port_limit: 2000, connection_limit: 6000 }
+  config = Config { ..with_sockets(), capacity: 6000, port_limit: 2000, connection_limit: 6000 }
   var table = table_for(Config { ..config, port_rest: each(none, 2m) })
   ports = List.filled_by(2000, n => send(edit table, a.at(u16(n)), x))
   table.advance_to(200s)
