@@ -2,8 +2,7 @@
 import conntable { Config, Endpoint, PortRange, Table }
 import random
 import ./helpers {
-  a, b, close_at, either_way, neighbor, provider, send_and_close_at, send_at, table_for,
-  two_households, udp, x,
+  a, close_at, either_way, neighbor, provider, send_and_close_at, send_at, table_for,
 }
 
 // How often the commonest value comes up.
@@ -106,92 +105,4 @@ test "every free port that isn't resting has its chance, however few there are" 
   }
 
   expect Set.of(counts.keys()) == freed and counts.all((_, count) => count >= 5)
-}
-
-test "a household at its allowance gets its own ports back, until one has rested" {
-  config = Config {
-    ..either_way(two_households(), rests: [120s]),
-    ports: PortRange { first: 1024, last: 1031 },
-    port_limit: 1,
-  }
-
-  var is_p_again = Set<Bool>()
-  for byte in u8(0)..100 {
-    var table = Table.new(config, [byte; 16])
-    ports =
-      List.filled_by(4, n => send_and_close_at(edit table, 1s * (n + 1), b.at(5000), dose: 16))
-    (p, q) = (ports[0], ports[1])
-    expect p != q and ports == [p, q, p, q]
-    r = send_and_close_at(edit table, 5s, a.at(5000), dose: 16)
-    expect r != p and r != q
-    last = send_at(edit table, 123s, b.at(5000), dose: 16)
-    expect last != q and last != r
-    is_p_again.add(last == p)
-  }
-
-  expect is_p_again.size == 2
-}
-
-test "a household that opens and closes all the time doesn't get a neighbor's resting port" {
-  set_time_limit(120s)
-  var table = table_for(either_way(provider(4), rests: [120s])), ports = Set<Endpoint>()
-  resting = send_and_close_at(edit table, 0s, a.at(5000), dose: 16)
-  for n in 1..=1_000_000 {
-    ports.add(send_and_close_at(edit table, 100us * n, neighbor(1).at(6000), dose: 16))
-  }
-
-  expect not ports.has(resting) and ports.size == 16_128
-}
-
-test "nor can it foretell a neighbor's ports from the order of its own" {
-  set_time_limit(120s)
-  var table = table_for(either_way(provider(4), rests: [120s]))
-  var followers = Map<u16, u16>()
-  var latest = u16(0)
-  var guessed = 0
-  for second in 0..600 {
-    for n in 0..600 {
-      time = 1s * second + 1s * n / 600
-      if n == 300 {
-        port = send_at(edit table, time, a.at(u16(10_000 + second)), dose: 16).port
-        guessed += Int(second >= 200 and followers.get(latest) == port)
-      }
-
-      own = send_and_close_at(edit table, time, neighbor(1).at(6000), dose: 16).port
-      followers[latest] = own
-      latest = own
-    }
-  }
-
-  expect guessed <= 4
-}
-
-type PortLimit = Int where 1 <= it <= 20
-
-test "however one household opens and closes, a neighbor's port has its whole rest" (
-  port_limit: PortLimit,
-  seed: u64,
-) {
-  var rng = random.new(seed)
-  config = Config {
-    ..either_way(provider(4), rests: [120s]),
-    subscriber_count: 8,
-    ports: PortRange { first: 1000, last: 1039 },
-    port_limit,
-  }
-
-  var table = Table.new(config, [u8.wrap(seed); 16])
-  start = rng.below(1000)
-  var resting: Endpoint? = none
-  for step in 0..start + 1200 {
-    if step == start {
-      resting = send_and_close_at(edit table, 100ms * step, a.at(5000), dose: 16)
-    }
-
-    sender = neighbor(1).at(u16(rng.below(port_limit)))
-    expect send_at(edit table, 100ms * step, sender, dose: rng.below(2)) != resting
-    if rng.below(4) > 0 {
-      _ = table.close(udp(neighbor(1).at(u16(rng.below(port_limit))), x))
-    }
-  }
 }

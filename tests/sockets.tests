@@ -1,5 +1,7 @@
 import conntable { Config, Endpoint, Ipv4, Packet, PortRange, Protocol, Table }
-import ./helpers { a, b, household, provider, send, table_for, two_households, udp, x, y, z }
+import ./helpers {
+  a, b, household, provider, send, send_at, table_for, two_households, udp, x, y, z,
+}
 
 fn with_sockets() -> Config { Config { ..two_households(), one_port_per_socket: true } }
 
@@ -149,4 +151,15 @@ test "at a port limit of thousands, only a port with no live connection gives wa
   for n in u16(0)..2000 {
     expect table.find_outward(udp(a.at(n), y))?.public == if n == closed { none } else { ports[n] }
   }
+}
+
+test "a refusal at a port limit of over 1,024 removes expired connections" (secret: [u8; 16]) {
+  (port_limit, left) = each((1024, 2048), (1025, 1025))
+  config = Config { ..with_sockets(), capacity: 10_000, port_limit, port_rest: each(none, 120s) }
+  var table = Table.new(config, secret)
+  for n in 0..port_limit { send_at(edit table, 0s, a.at(u16(n)), x) }
+  for n in 0..port_limit { send_at(edit table, 200s, a.at(u16(n)), y) }
+  expect table.stored_count() == 2 * port_limit
+  expect send_at(edit table, 300s, a.at(5000)) fails :subscriber_at_limit
+  expect table.stored_count() == left
 }
