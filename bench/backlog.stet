@@ -1,17 +1,16 @@
 // Times a household's opens at a high limit, with nothing swept. It fails if they crawl.
 import conntable { Config, Ipv4, Packet, Protocol, Table }
 import random
+import ./provider { household, provider, secret }
 
 const limit = 2s
 const story_count = 24
-const first_household = 0x6440_0001
 
 fn four_households() -> Config {
   Config {
+    ..provider(4),
     capacity: 1_200_000,
-    first_subscriber: Ipv4(first_household),
     subscriber_count: 4,
-    public_addresses: List.filled_by(4, n => Ipv4.from_octets(203, 0, 113, u8(1 + n))),
     one_port_per_socket: true,
     port_rest: 120s,
   }
@@ -20,7 +19,7 @@ fn four_households() -> Config {
 fn packet_to(peer: Int) -> Packet {
   Packet {
     protocol: :udp,
-    source: Ipv4(first_household).at(5000),
+    source: household(0).at(5000),
     destination: Ipv4(u32(0x0b00_0000 + peer)).at(53),
   }
 }
@@ -41,7 +40,7 @@ fn is_brisk(label: Str, count: Size, open: fn(Int)) -> Bool {
 }
 
 fn all_but_one_expire() -> Bool {
-  var table = Table.new(four_households(), [u8(7); 16])
+  var table = Table.new(four_households(), secret)
   public = table.translate_outward(packet_to(0)).source
   for peer in 1..300_000 { _ = table.translate_outward(packet_to(peer)) }
   table.advance_to(200s)
@@ -74,13 +73,13 @@ fn drawn_backlog(seed: u64) -> Bool {
   var packets = List.filled_by(size + open_count, n => Packet {
     ..packet_to(n),
     protocol: if rng.below(2) < udp_share { :udp } else { :tcp },
-    source: Ipv4(first_household).at(u16(if is_short_of_ports { n } else { n % 3 })),
+    source: household(0).at(u16(if is_short_of_ports { n } else { n % 3 })),
   })
 
   later = packets.split_off(size)
-  var table = Table.new(config, [u8(7); 16])
+  var table = Table.new(config, secret)
   for protocol in Protocol.all {
-    source = Ipv4(first_household + 4).at(5000)
+    source = household(4).at(5000)
     _ = table.translate_outward(Packet { ..packet_to(0), protocol, source })
   }
 

@@ -3,7 +3,8 @@
 import conntable { Config, Event, Table }
 import random
 import system { Setting }
-import ./evening_load { Load, provider, secret }
+import ./evening_load { Load, evening_provider }
+import ./provider { secret }
 import ./tally { Tally }
 
 fn one_by_one(edit table: Table, events: [Event]) -> Tally {
@@ -64,7 +65,12 @@ fn main() -> u8 {
     return 2
   }
 
-  config = Config { ..provider(one_port_per_socket), port_rest: if ports_rest { 2m } else { none } }
+  config = Config {
+    ..evening_provider(),
+    one_port_per_socket,
+    port_rest: if ports_rest { 2m } else { none },
+  }
+
   load = Load.new(config, 1m * minutes)
   Console.print("{load.evening.size} events")
   measure("apply", load, rounds, one_by_one)

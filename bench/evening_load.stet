@@ -1,11 +1,7 @@
 // Makes up the events of a provider's busy evening.
 import conntable { Config, Event, Ipv4, Packet, Protocol, Table }
 import random
-
-pub const secret = [u8(7); 16]
-
-const households = 600
-const first_household = 0x6440_0000
+import ./provider { household_count, provider, secret }
 
 // The first few households try to open more connections than their limit allows.
 const greedy_households = 12
@@ -19,14 +15,9 @@ const busy_count = 15_000
 const active_tcp_count = 50_000
 const active_udp_count = 22_000
 
-pub fn provider(one_port_per_socket: Bool) -> Config {
-  Config {
-    capacity: 300_000,
-    first_subscriber: Ipv4(first_household),
-    subscriber_count: households,
-    public_addresses: List.filled_by(4, n => Ipv4.from_octets(203, 0, 113, u8(1 + n))),
-    one_port_per_socket,
-  }
+// Its recorded checksums are for households from 100.64.0.0 on.
+pub fn evening_provider() -> Config {
+  Config { ..provider(4), first_subscriber: Ipv4.from_octets(100, 64, 0, 0) }
 }
 
 // The warm-up brings an empty table to the state in which the evening finds it.
@@ -77,8 +68,9 @@ fn Traffic.send(edit self, event: Event) {
 }
 
 fn Traffic.open(edit self, protocol: Protocol) {
-  household = @rng.below(if @rng.below(20) == 0 { greedy_households } else { households })
-  source = Ipv4(u32(first_household + household)).at(u16(@rng.between(32_768, 60_999)))
+  number = @rng.below(if @rng.below(20) == 0 { greedy_households } else { household_count })
+  address = Ipv4(u32(@table.config.first_subscriber) + u32(number))
+  source = address.at(u16(@rng.between(32_768, 60_999)))
   outgoing = Packet { protocol, source, destination: Ipv4(u32.wrap(@rng.next())).at(443) }
   @events.push(:outward(outgoing))
   sent = @table.translate_outward(outgoing) catch _ { return }

@@ -2,18 +2,18 @@
 // answers as it goes. The argument is the number of public addresses, with 126 households on each.
 import conntable { Config, Event, Ipv4, Outcome, Packet, Protocol, Table }
 import random
+import ./provider { secret }
 
 const households_per_address = 126
 const ports_per_protocol = 512  // The 64,512 ports of an address, divided among its households.
 const port_limit = 2 * ports_per_protocol
 const first_subscriber = 0x6440_0000
 const first_public_address = 0xc612_0000
-const secret = [u8(7); 16]
 const dose = 16
 
 type AddressCount = Int where 1 <= it <= 256
 
-fn provider(address_count: AddressCount) -> Config {
+fn room_for_every_port(address_count: AddressCount) -> Config {
   subscriber_count = address_count * households_per_address
   Config {
     capacity: subscriber_count * port_limit,
@@ -71,7 +71,7 @@ fn print_row(label: Str, single: Str, bursts: Str) {
 fn is_translated(outcome: Outcome) -> Bool { outcome is :translated(_) }
 
 fn measure(address_count: AddressCount) {
-  config = provider(address_count)
+  config = room_for_every_port(address_count)
   var rng = random.new(1)
   packets = traffic(config, edit rng)
   var bench = Bench { single: Table.new(config, secret), bursts: Table.new(config, secret), rng }

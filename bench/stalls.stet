@@ -1,28 +1,21 @@
 // Times every event while a crowd of connections opens together and comes due together, as after a
 // power cut. It fails if any one event holds up the rest.
 import conntable { Config, Event, Ipv4, Outcome, Packet, PortRange, Protocol }
+import ./provider { household, household_count, provider }
 import ./stopwatch { Stopwatch, has_no_stall }
 import ./storm
 
-const households = 600
-const first_household = 0x6440_0001
 const port_limit = 430
 const crowd_size = 200_000
 const dose = 16
 const storm_count = 8
 
-fn provider(address_count: Size, capacity: Size = 300_000) -> Config {
-  Config {
-    capacity,
-    first_subscriber: Ipv4(first_household),
-    subscriber_count: households,
-    public_addresses: List.filled_by(address_count, n => Ipv4.from_octets(203, 0, 113, u8(1 + n))),
-    port_limit,
-  }
+fn with_port_limit(address_count: Size) -> Config {
+  Config { ..provider(address_count), port_limit }
 }
 
-fn packet_from(household: Int, port: Int, protocol: Protocol) -> Packet {
-  source = Ipv4(u32(first_household + household)).at(u16(port))
+fn packet_from(number: Int, port: Int, protocol: Protocol) -> Packet {
+  source = household(number).at(u16(port))
   Packet { protocol, source, destination: Ipv4.from_octets(192, 0, 2, 9).at(443) }
 }
 
@@ -39,7 +32,7 @@ fn check(edit watch: Stopwatch, event: Event, expected: Outcome) {
 fn crowd_sends(edit watch: Stopwatch, time: Duration) {
   watch.apply(:tick(time, 0))
   for n in 0..crowd_size {
-    send(edit watch, packet_from(1 + n % (households - 1), n / (households - 1), :udp))
+    send(edit watch, packet_from(1 + n % (household_count - 1), n / (household_count - 1), :udp))
   }
 }
 
@@ -80,18 +73,15 @@ fn one_port_short(port_count: Size) -> Config {
   }
 }
 
-fn packet_to_peer(household: Int, peer: Int) -> Packet {
-  Packet {
-    ..packet_from(household, 6881, :udp),
-    destination: Ipv4(u32(0x0b00_0000 + peer)).at(6881),
-  }
+fn packet_to_peer(number: Int, peer: Int) -> Packet {
+  Packet { ..packet_from(number, 6881, :udp), destination: Ipv4(u32(0x0b00_0000 + peer)).at(6881) }
 }
 
 fn sockets_send(edit watch: Stopwatch, time: Duration, peer_count: Int) {
   watch.apply(:tick(time, 0))
   for peer in 0..peer_count {
-    for household in 0..watch.table.config.ports.count() {
-      send(edit watch, packet_to_peer(household, peer))
+    for number in 0..watch.table.config.ports.count() {
+      send(edit watch, packet_to_peer(number, peer))
     }
   }
 }
@@ -164,7 +154,8 @@ fn play_defaults() -> List<Bool> {
 
   // With 16 addresses the pools share the inward array, and with 4 its hash is perfect.
   for count in [16, 4] {
-    (roomy, full) = (provider(count), provider(count, crowd_size))
+    (roomy, full) =
+      (with_port_limit(count), Config { ..with_port_limit(count), capacity: crowd_size })
     verdicts.push(has_no_stall("at the limit, on {count} addresses", roomy, refusal_at_the_limit))
     verdicts.push(has_no_stall("none expired, on {count} addresses", roomy, sweep_of_nothing))
     verdicts.push(has_no_stall("table full, on {count} addresses", full, refusal_when_full))
@@ -227,8 +218,8 @@ fn resting(config: Config) -> Config { Config { ..config, port_rest: 2m } }
 
 fn play_rests() -> List<Bool> {
   var verdicts: List<Bool> = [
-    has_no_stall("every port rests", resting(provider(4)), every_port_rests),
-    has_no_stall("an allowance is renewed", resting(provider(4)), allowance_is_renewed),
+    has_no_stall("every port rests", resting(with_port_limit(4)), every_port_rests),
+    has_no_stall("an allowance is renewed", resting(with_port_limit(4)), allowance_is_renewed),
     has_no_stall("rests end unswept", resting(one_port_short(64_512)), rests_end_unswept),
     has_no_stall(
       "one of 600 ports is closed",

@@ -1,6 +1,7 @@
 // Finds the slowest event of a story. A story always makes the same calls, so it's played several
 // times, and each event counts at its quickest. A busy machine seldom delays the same one twice.
 import conntable { Config, Event, Outcome, Table }
+import ./provider { secret }
 import ./tally { Tally }
 
 const limit = 1ms
@@ -30,7 +31,7 @@ pub fn Stopwatch.apply(edit self, event: Event) -> ignorable Outcome {
 pub fn has_no_stall(label: Str, config: Config, story: fn(edit Stopwatch)) -> Bool {
   var quickest = List<Duration>()
   for play in 1..=most_plays {
-    var watch = Stopwatch { table: Table.new(config, [u8(7); 16]), quickest }
+    var watch = Stopwatch { table: Table.new(config, secret), quickest }
     story(edit watch)
     if play == 1 { Console.print("{label}: {watch.tally}") }
     quickest = take watch.quickest

@@ -2,6 +2,7 @@
 // Between the waves the clock jumps, and the sweeping never keeps up.
 import conntable { Config, Event, Ipv4, Packet, PortRange, Protocol }
 import random { Rng }
+import ./provider { household }
 import ./stopwatch { Stopwatch }
 
 const wave_count = 14
@@ -14,7 +15,7 @@ pub fn settings(seed: u64) -> Config {
   var rng = random.new(seed)
   Config {
     capacity: rng.between(150_000, 300_000),
-    first_subscriber: Ipv4.from_octets(100, 64, 0, 1),
+    first_subscriber: household(0),
     subscriber_count: rng.between(400, 900),
     public_addresses: List.filled_by(1 << rng.below(5), n => Ipv4(u32(1 + n))),
     port_limit: rng.between(300, 500),
@@ -68,11 +69,11 @@ data Flow { outgoing: Packet, incoming: Packet }
 
 // `udp_share` is out of 2.
 fn open(edit watch: Stopwatch, edit flows: List<Flow>, edit rng: Rng, udp_share: Int) {
-  Config { first_subscriber, subscriber_count, one_port_per_socket, .. } = watch.table.config
+  Config { subscriber_count, one_port_per_socket, .. } = watch.table.config
   port = if one_port_per_socket { 5000 + rng.below(socket_count) } else { 5000 }
   outgoing = Packet {
     protocol: if rng.below(2) < udp_share { :udp } else { :tcp },
-    source: Ipv4(u32(first_subscriber) + u32(rng.below(subscriber_count))).at(u16(port)),
+    source: household(rng.below(subscriber_count)).at(u16(port)),
     destination: Ipv4(u32.wrap(rng.next())).at(443),
   }
 
