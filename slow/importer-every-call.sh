@@ -2,12 +2,7 @@
 # Releases and runs a new program that relies on a claim of each of the table's calls. With no cache
 # this takes minutes, so run it by hand, from the project's top, after changing a claim or a proof.
 set -e
-package=$PWD
-folder=$(mktemp -d)
-trap 'rm -rf "$folder"' EXIT
-stet new "$folder/app" tool empty > /dev/null
-cd "$folder/app"
-stet add "$package" net/conntable
+. test/support/new-importer.sh
 cat > src/main.stet <<'END'
 import net/conntable { Config, Connection, Event, Ipv4, Outcome, Packet, Table }
 
