@@ -4,13 +4,14 @@
 pub module
 
 import ./src/config as configs
+import ./src/outcomes
 import ./src/packets
 import ./src/port_pool
 import ./src/table as tables
 
 pub type Table = tables.Table
-pub type Refusal = tables.Refusal
-pub type Outcome = tables.Outcome
+pub type Refusal = outcomes.Refusal
+pub type Outcome = outcomes.Outcome
 pub type Config = configs.Config
 pub type ConfigError = configs.ConfigError
 pub type Count = configs.Count

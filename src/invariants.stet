@@ -361,10 +361,6 @@ proof fn live_are_stored(table: Table, group: Group) {
 
 spec fn no_lease() -> Lease? { none }
 
-spec fn Table.stores_the_same(self, before: Table) -> Bool {
-  @entries.connections == before.entries.connections and @entries.count == before.entries.count
-}
-
 // Whether the only change since `before` is that this many expired connections were removed.
 spec fn Table.has_swept(self, before: Table, count: Int) -> Bool {
   @leases == before.leases
@@ -576,18 +572,3 @@ pub proof fn events_spare_others(
     prove after.snapshot().has(lease) or after.snapshot().has(renewed)
   }
 }
-
-// `apply_all`'s claims are only proved where something calls it, and they stop at `send_report`.
-// These go on to the caller's closure, which gets each event's outcome, once and in order.
-internal fn replay(edit table: Table, events: [Event]) {
-  claim receive.calls.size == events.size
-  claim before receive(position, outcome) {
-    position == receive.calls.size and last Table.apply_at returned applied and applied == outcome
-  }
-
-  claim never allocates
-
-  table.apply_all(events, (position, outcome) => receive(position, outcome))
-}
-
-fn receive(_position: Size, _outcome: Outcome) {}

@@ -1,5 +1,6 @@
 // The table and its calls. What each call claims is defined in rules.stet.
 
+part table/batches, table/translating
 part picking, rules, invariants, endings, closes
 
 import ./age_tree { Use, nothing }
@@ -12,6 +13,7 @@ import ./groups { Group, fewer_pass, one_slot_changes_counts, stored_in }
 import ./hash_index { Slot }
 import ./hashes { BucketHasher, Secret, port_hash }
 import ./layout { OutsideKey, home_is_exclusive }
+import ./outcomes { Outcome, Refusal }
 import ./packets { Connection, Event, Ipv4, Packet, Protocol, nowhere, protocol_count }
 import ./ports {
   Port, Ports, first_freed_in, first_freed_is_first, freed_in, have_recorded, port_of,
@@ -19,32 +21,6 @@ import ./ports {
 import ./rests { Rests, never_used, not_free }
 import ./roster { Roster, Subscriber }
 import ./sockets { Sockets, without_remote }
-
-// Why a packet wasn't translated. If several reasons apply, the first of these is given, except
-// that `too_many_connections` ranks right after `subscriber_at_limit`. It's listed last so that the
-// others keep their numbers.
-pub type Refusal =
-  | not_a_subscriber
-  | subscriber_at_limit
-  | no_free_port
-  | table_full
-  | no_connection
-  | too_many_connections
-
-pub Refusal is Shown {
-  fn text(self) -> Text {
-    match self {
-      :not_a_subscriber => "the sender isn't a subscriber"
-      :subscriber_at_limit => "the subscriber is at the port limit"
-      :no_free_port => "the subscriber's public address has no free port"
-      :table_full => "the table is at its capacity"
-      :no_connection => "no live connection expects this packet"
-      :too_many_connections => "the subscriber is at the connection limit"
-    }
-  }
-}
-
-pub type Outcome = translated(Packet) | refused(Refusal) | closed(Connection) | swept(Size)
 
 // The most of a subscriber's connections or ports that an open goes through, to find one that has
 // expired. That takes some 50 µs.
@@ -382,120 +358,6 @@ pub fn Table.sweep(edit self, dose: Size) -> ignorable Size {
 // Returns how many connections are stored, including expired ones that haven't been swept.
 pub fn Table.stored_count(self) -> Size { @entries.count }
 
-// A claim can't name the calls of a closure, so they go through here.
-inline fn send_report(
-  report: fn(Size, Outcome),
-  position: Size,
-  outcome: Outcome,
-  _before: ProofOnly<Snapshot>,
-  _after: ProofOnly<Snapshot>,
-) {
-  report(position, outcome)
-}
-
-// Whether the table is as the last reported event left it.
-spec fn is_as_reported(table: Snapshot, at_first: Snapshot) -> Bool {
-  if send_report.calls.size == 0 {
-    table == at_first
-  } else {
-    last send_report(_, _, _, _, after) returned _ and after == table
-  }
-}
-
-// A guess is nearly always the packet's slot if it has one, but it may be any number.
-inline fn Table.apply_at(edit self, event: Event, guess: Int) -> Outcome {
-  claim @now >= old @now
-  claim (old self).snapshot().allows(event, result, @snapshot())
-
-  match event {
-    :inward(packet) =>
-      :translated(@translate_inward_at(packet, guess) catch why { return :refused(why) })
-    :outward(packet) =>
-      :translated(@translate_outward_at(packet, guess) catch why { return :refused(why) })
-    :close(_) | :tick(_, _) => @apply(event)
-  }
-}
-
-inline fn Table.translate_inward_at(edit self, packet: Packet, guess: Int) -> Packet fails Refusal {
-  spec before = (old self).snapshot()
-
-  claim if succeeds {
-    before.allows_inward(packet, :translated(result), @snapshot())
-  }
-
-  claim if fails why { before.allows_inward(packet, :refused(why), @snapshot()) }
-
-  if @entries.has_slot(guess) and @entries.slots[guess].expects(packet) {
-    proof finds_the_one(self, :inward, packet)
-    destination = @entries.slots[guess].inside()
-    if @entries.public_address_of(destination.address) == packet.destination.address
-        and @keep_alive(guess, packet.protocol) {
-      return Packet { ..packet, destination }
-    }
-  }
-
-  @search_inward(packet)
-}
-
-inline fn Table.translate_outward_at(edit self, packet: Packet, guess: Int) -> Packet
-    fails Refusal {
-  spec before = (old self).snapshot()
-
-  claim if succeeds {
-    before.allows_outward(packet, :translated(result), @snapshot())
-  }
-
-  claim if fails why { before.allows_outward(packet, :refused(why), @snapshot()) }
-
-  if @entries.has_slot(guess) and @entries.slots[guess].sends(packet) {
-    proof finds_the_one(self, :outward, packet)
-    source =
-      @entries.public_address_of(packet.source.address).at(@entries.slots[guess].public_port())
-    if @keep_alive(guess, packet.protocol) { return Packet { ..packet, source } }
-  }
-
-  @search_outward(packet)
-}
-
-fn Table.search_outward(edit self, packet: Packet) -> Packet fails Refusal {
-  spec before = (old self).snapshot()
-
-  claim if succeeds {
-    before.allows_outward(packet, :translated(result), @snapshot())
-  }
-
-  claim if fails why { before.allows_outward(packet, :refused(why), @snapshot()) }
-
-  proof finds_the_one(self, :outward, packet)
-  found = @entries.find_outward(packet)
-  slot = @unless_expired(found) else {
-    // An expired connection with the same key would hide the new one.
-    if found is some(expired) { @remove_expired_before(expired) }
-    @remove_if_expired(found)
-    @open(packet)
-  }
-
-  @keep_alive(slot, packet.protocol)
-  proof finds_the_one(self, :outward, packet)
-  proof renews_one(old self, self, slot)
-  Packet { ..packet, source: @entries.connection(slot).public }
-}
-
-fn Table.search_inward(edit self, packet: Packet) -> Packet fails Refusal {
-  spec before = (old self).snapshot()
-
-  claim if succeeds {
-    before.allows_inward(packet, :translated(result), @snapshot())
-  }
-
-  claim if fails why { before.allows_inward(packet, :refused(why), @snapshot()) }
-
-  proof finds_the_one(self, :inward, packet)
-  slot = @unless_expired(@entries.find_inward(packet)) else fail :no_connection
-  @keep_alive(slot, packet.protocol)
-  Packet { ..packet, destination: @entries.connection(slot).inside }
-}
-
 fn Table.unless_expired(self, found: Slot?) -> Slot? {
   claim result == if found is some(slot) and @leases[slot] is not none { found } else { none }
 
@@ -571,78 +433,6 @@ inline fn Table.expired_before(self, slot: Slot) -> Slot? {
   oldest = try sockets.oldest_on(holder, @entries)
   proof older_expires_first(self, oldest)
   if oldest != slot and @has_expired(oldest) { oldest } else { none }
-}
-
-// Notes a packet of a stored connection, or returns false if it has expired.
-inline fn Table.keep_alive(edit self, slot: Int, protocol: Protocol) -> ignorable Bool {
-  proved require @entries.stores(slot) and @entries.connections[slot]?.protocol == protocol
-
-  claim result == ((old @leases)[slot] is not none)
-  claim @leases == if result { (old self).leases_renewing(slot) } else { old @leases }
-  claim if result and @entries.connections[slot] is some(connection) {
-    (old self).snapshot().renews(connection, @snapshot())
-  } by {
-    renews_one(old self, self, slot)
-  }
-
-  use = @entries.slots[slot].last_use
-  prove @entries.uses[slot] == use
-  if @is_too_old(use, protocol) { return false }
-
-  // Only a connection's first packet at each time changes its place in the order.
-  if use.micros == @now.micros() { return true }
-  if @entries.slots[slot].is_oldest() or @sockets is not none or @is_kept_in_order(slot) {
-    @renew(u32(slot))
-  } else {
-    next = next_use(edit @turn_count, edit @times, @now)
-    @ports.stamp_unmarked(edit @entries, slot, next)
-    @roster.renew_in_place(slot, next)
-    proof renewal_ends_later(old self, slot, next)
-    @leases =
-      proof_only(@leases.with_item_at(slot, new_lease(@config, @entries.connections[slot], @now)))
-  }
-
-  true
-}
-
-inline fn Table.is_kept_in_order(self, slot: Int) -> Bool {
-  claim if @entries.stores(slot) { result != @roster.may_stay_in_place(slot) }
-
-  if @roster.most_unordered is none { return false }
-  owner = u32(@entries.slots[slot].inside().address) - u32(@config.first_subscriber)
-  @roster.keeps_order_for(Subscriber(owner))
-}
-
-// The same where more than its entry changes: it's a block's oldest, its socket has the port, or
-// its subscriber's connections are kept in order.
-fn Table.renew(edit self, slot: Slot) {
-  proved require @entries.stores(slot) and @leases[slot] is not none
-
-  claim @leases == (old self).leases_renewing(slot) and @stores_the_same(old self)
-
-  connection = @entries.connection(slot)
-  (subscriber, pool) = @owner_and_pool_of(connection)
-  spec leases = @leases_renewing(slot)
-  use = next_use(edit @turn_count, edit @times, @now)
-  @roster.renew(subscriber, connection, slot, use)
-  if edit @sockets is some(sockets) {
-    sockets.renew(edit @ports, edit @entries, pool, slot, use)
-  } else {
-    @ports.renew(edit @entries, pool, slot, use)
-  }
-
-  proof renewal_ends_later(old self, slot, use)
-  @leases = proof_only(leases)
-}
-
-inline fn next_use(edit turn_count: Int, edit times: ProofOnly<List<Int>>, now: Duration) -> Use {
-  claim result.micros == now.micros() and result.turn == old turn_count < nothing.turn
-  claim turn_count == old turn_count + 1 and times == old times + [result.micros]
-
-  use = Use { micros: now.micros(), turn: turn_count }
-  turn_count += 1
-  times = proof_only(times + [use.micros])
-  use
 }
 
 fn Table.open(edit self, packet: Packet) -> Slot fails Refusal {
