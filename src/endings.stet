@@ -91,22 +91,6 @@ spec fn goes_first(connections: [Connection?], uses: [Use?], leases: [Lease?], s
     }
 }
 
-spec fn Table.has_no_holder_for(self, packet: Packet) -> Bool {
-  @sockets is none or not @holders().has_sender_of(without_remote(packet))
-}
-
-spec fn Snapshot.has_picked_well(
-  self,
-  packet: Packet,
-  connections: [Connection?],
-  slot: Int,
-) -> Bool {
-  @holds_a_port(packet)
-    or (0 <= slot < connections.size
-      and connections[slot] is some(opened)
-      and @may_pick(packet.source.address, port_of(@config, opened)))
-}
-
 // Only a live connection ends by being removed.
 spec fn Table.endings_without(self, slot: Int) -> SpecSet<Ending> {
   if 0 <= slot < @leases.size and @leases[slot] is some(lease) {

@@ -51,13 +51,6 @@ spec fn Table.holder_count_in(self, group: Group) -> Int {
   stored_in(@holders().connections, @config, group)
 }
 
-spec fn Table.has_room_for(self, subscriber: Subscriber, needs_port: Bool) -> Bool {
-  own = Group.subscriber(u32(subscriber))
-  @entries.count < @config.capacity
-    and @stored_count_in(own) < @connection_limit
-    and (not needs_port or @holder_count_in(own) < @port_limit)
-}
-
 // The slot of the holder of a stored connection's port, and of a holder's newest connection.
 spec fn Table.holder_of(self, slot: Int) -> Int {
   if @sockets is some(sockets) { sockets.holder_of(slot) } else { slot }

@@ -1,7 +1,7 @@
 // The table and its calls. What each call claims is defined in rules.stet.
 
-part table/batches, table/translating
-part picking, rules, invariants, endings, closes
+part table/batches, table/translating, table/opening, table/room, table/picking
+part rules, invariants, endings, closes
 
 import ./age_tree { Use, nothing }
 import ./allowances { Allowances, place_of }
@@ -21,10 +21,6 @@ import ./ports {
 import ./rests { Rests, never_used, not_free }
 import ./roster { Roster, Subscriber }
 import ./sockets { Sockets, without_remote }
-
-// The most of a subscriber's connections or ports that an open goes through, to find one that has
-// expired. That takes some 50 µs.
-const most_searched: u32 = 1024
 
 // No list here changes size after `new`.
 pub type Table {
@@ -435,188 +431,6 @@ inline fn Table.expired_before(self, slot: Slot) -> Slot? {
   if oldest != slot and @has_expired(oldest) { oldest } else { none }
 }
 
-fn Table.open(edit self, packet: Packet) -> Slot fails Refusal {
-  spec refusal = (old self).snapshot().refusal(packet)
-
-  proved require every slot in 0..@entries.slots.size {
-    if @entries.connections[slot] is some(stored) { stored.outgoing() != packet }
-  }
-
-  claim identical(@endings, old @endings)
-  claim if fails why {
-    refusal == why and @leases == old @leases and identical(@closes, old @closes)
-  }
-
-  claim if succeeds {
-    (old self).snapshot().has_picked_well(packet, @entries.connections, result)
-  }
-
-  claim if succeeds {
-    refusal is none
-      and @entries.stores(result)
-      and (old @leases)[result] is none
-      and @entries.connections[result] is some(connection)
-      and connection.outgoing() == packet
-      and @leases == (old @leases).with_item_at(result, new_lease(@config, connection, @now))
-      and identical(@closes, (old @closes).without(port_of(@config, connection)))
-  }
-
-  subscriber = @subscriber_at(packet.source.address) else fail :not_a_subscriber
-  pool = @pool_of(subscriber, packet.protocol)
-  prove pool == @config.pool_of(packet.source.address, packet.protocol)
-  held = @keep_port(packet)
-  @make_room(subscriber, pool, held is none)
-  spec with_room = self
-  port = held else @take_port(packet, subscriber, pool)
-  proof fewer_are_stored(self, with_room, :subscriber(u32(subscriber)))
-  proof fewer_are_stored(self, with_room, :everyone)
-  proof live_are_stored(self, :everyone)
-  proof live_are_stored(with_room, :everyone)
-  @store(packet, subscriber, pool, port)
-}
-
-// Gives a new connection a slot on this port, which is free or its socket's, once there's room for
-// it.
-inline fn Table.store(
-  edit self,
-  packet: Packet,
-  subscriber: Subscriber,
-  pool: u32,
-  port: u16,
-) -> Slot {
-  proved require @config.is_subscriber(packet.source.address)
-    and u32(subscriber) == @config.number_of(packet.source.address)
-  proved require pool == @config.pool_of(packet.source.address, packet.protocol)
-  proved require @has_room_for(subscriber, not @snapshot().holds_a_port(packet))
-  proved require @snapshot().holds_a_port(packet)
-    or (@has_no_holder_for(packet)
-      and @snapshot().may_pick(packet.source.address, Port { pool, number: port }))
-  proved require every slot in 0..@entries.slots.size {
-    if @entries.connections[slot] is some(stored) { stored.outgoing() != packet }
-  }
-
-  claim @entries.stores(result)
-    and (old @leases)[result] is none
-    and @entries.connections[result] is some(connection)
-    and connection.outgoing() == packet
-    and @leases == (old @leases).with_item_at(result, new_lease(@config, connection, @now))
-    and identical(@closes, (old @closes).without(port_of(@config, connection)))
-
-  claim (old self).snapshot().has_picked_well(packet, @entries.connections, result)
-
-  proof socket_is_held(self, packet)
-  spec before = @entries.connections
-  spec holders_before = @holders().connections
-  spec needs_port = @sockets is none or not @holders().has_sender_of(without_remote(packet))
-  use = next_use(edit @turn_count, edit @times, @now)
-  slot = if edit @sockets is some(sockets) {
-    sockets.open(edit @ports, edit @entries, subscriber, pool, packet, port, use)
-  } else {
-    @ports.give(edit @entries, pool, packet, port, use)
-  }
-
-  connection = @entries.connection(slot)
-  proof one_more_will_end(old self, @ports.rests, @entries, slot, packet, use)
-  proof one_more_is_within(@connection_limit, before, @entries.connections, @config, slot)
-  proof if needs_port {
-    holder = if @sockets is some(sockets) { sockets.holder_of(slot) } else { slot }
-    holders = holders_of(@sockets, @entries).connections
-    one_more_is_within(@port_limit, holders_before, holders, @config, holder)
-  }
-
-  @roster.add(subscriber, connection, slot, use)
-  if @config.port_rest is not none { @allowances.discharge(pool, connection.public.port) }
-  proof port_is_given_out(old self, @allowances, @ports.rests, port_of(@config, connection))
-  @closes = proof_only(@closes.without(port_of(@config, connection)))
-  @leases = proof_only(@leases.with_item_at(slot, new_lease(@config, connection, @now)))
-  slot
-}
-
-// Returns the port that a packet's socket holds. If that has expired, it's freed like any other.
-inline fn Table.keep_port(edit self, packet: Packet) -> u16? {
-  claim (result is not none) == (old self).snapshot().holds_a_port(packet)
-  claim result is not none or @has_no_holder_for(packet)
-  claim @leases == old @leases and @has_added_none(old self)
-
-  proof socket_is_held(self, packet)
-  holder = try @sockets?.find(packet)
-  if @free_port_if_expired(holder) { none } else { @holders().slots[holder].public_port() }
-}
-
-// Where a limit is reached, an expired port or connection that counts against it gives way. So a
-// refusal never depends on how much has been swept.
-fn Table.make_room(edit self, subscriber: Subscriber, pool: u32, needs_port: Bool) fails Refusal {
-  spec before = (old self).snapshot()
-  spec own = Group.subscriber(u32(subscriber))
-
-  claim @leases == old @leases and @has_added_none(old self)
-  claim if needs_port and before.port_count(own) >= @port_limit {
-    fails :subscriber_at_limit
-  } else if before.live_count(own) >= @connection_limit {
-    fails :too_many_connections
-  } else if needs_port and before.port_count(:pool(pool)) >= @config.ports.count() {
-    fails :no_free_port
-  } else if before.live_count(:everyone) >= @config.capacity {
-    fails :table_full
-  } else {
-    succeeds and @has_room_for(subscriber, needs_port)
-  }
-
-  if needs_port and not @find_port_for(subscriber) { fail :subscriber_at_limit }
-  spec with_port = self
-  if not @find_room_for(subscriber) { fail :too_many_connections }
-  spec with_room = self
-  if needs_port and not @find_port_in(pool) { fail :no_free_port }
-  proof live_are_stored(self, :everyone)
-  if @entries.count == @config.capacity and @sweep(1) == 0 { fail :table_full }
-  proof fewer_are_stored(self, with_port, own)
-  proof fewer_are_stored(self, with_room, own)
-}
-
-// Each of these three returns whether there's room under one limit, and makes some if it can.
-inline fn Table.find_port_for(edit self, subscriber: Subscriber) -> Bool {
-  spec own = Group.subscriber(u32(subscriber))
-
-  claim @leases == old @leases and @has_added_none(old self)
-  claim result == (@snapshot().port_count(own) < @port_limit)
-  claim if result { @holder_count_in(own) < @port_limit }
-
-  proof limits_hold(self, u32(subscriber))
-  proof held_are_stored(self, own)
-  if @holder_roster().count_of(subscriber) < @port_limit { return true }
-  if @port_limit > most_searched { return @remove_expired_for_port(subscriber) }
-  holder =
-    @expired_holder_of(subscriber, :tcp) else @expired_holder_of(subscriber, :udp) else return false
-  proof one_slot_changes_counts(@holders().connections, @config, holder, none)
-  @free_port_if_expired(holder)
-}
-
-inline fn Table.find_room_for(edit self, subscriber: Subscriber) -> Bool {
-  spec own = Group.subscriber(u32(subscriber))
-
-  claim @leases == old @leases and @has_added_none(old self)
-  claim result == (@snapshot().live_count(own) < @connection_limit)
-  claim if result { @stored_count_in(own) < @connection_limit }
-
-  proof limits_hold(self, u32(subscriber))
-  has_room = @roster.count_of(subscriber) < @connection_limit or @remove_one_expired_of(subscriber)
-  proof live_are_stored(self, own)
-  has_room
-}
-
-inline fn Table.find_port_in(edit self, pool: u32) -> Bool {
-  claim @leases == old @leases and @has_added_none(old self)
-  claim result == (@snapshot().port_count(:pool(pool)) < @config.ports.count())
-
-  proof held_are_stored(self, :pool(pool))
-  if not @ports.are_all_taken(pool, @holders()) { return true }
-  holder = @expired_holder_in(pool) else return false
-
-  // An importer's proof needs this step.
-  prove @snapshot().port_count(:pool(pool)) < @holder_count_in(:pool(pool))
-  @free_port_if_expired(holder)
-}
-
 // Removes all the connections on a holder's port, unless one of them is live.
 fn Table.free_port_if_expired(edit self, holder: Slot) -> Bool {
   proved require @holders().stores(holder)
@@ -668,30 +482,6 @@ fn Table.expired_holder_of(self, subscriber: Subscriber, protocol: Protocol) -> 
   oldest = try @holder_roster().oldest_of(subscriber, protocol, @holders())
   proof older_port_expires_first(self, oldest)
   if @has_port_expired(oldest) { oldest } else { none }
-}
-
-// Removes a subscriber's expired connections until they're under the port limit, or returns false.
-// With one port for each socket it may take many, but none of them has to be looked at again.
-fn Table.remove_expired_for_port(edit self, subscriber: Subscriber) -> Bool {
-  spec own = Group.subscriber(u32(subscriber))
-
-  claim @leases == old @leases and @has_added_none(old self)
-  claim result == (@snapshot().port_count(own) < @port_limit)
-  claim if result { @holder_count_in(own) < @port_limit }
-
-  while @holder_roster().count_of(subscriber) >= @port_limit {
-    decreases @entries.count
-
-    if not @remove_one_expired_of(subscriber) {
-      // Nothing was removed, so they're still at the limit.
-      prove @holder_count_in(own) >= @port_limit
-      proof live_connections_hold_all(self, own)
-      return false
-    }
-  }
-
-  proof held_are_stored(self, own)
-  true
 }
 
 fn Table.remove_one_expired_of(edit self, subscriber: Subscriber) -> Bool {
