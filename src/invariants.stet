@@ -51,70 +51,6 @@ spec fn Table.holder_count_in(self, group: Group) -> Int {
   stored_in(@holders().connections, @config, group)
 }
 
-// The slot of the holder of a stored connection's port, and of a holder's newest connection.
-spec fn Table.holder_of(self, slot: Int) -> Int {
-  if @sockets is some(sockets) { sockets.holder_of(slot) } else { slot }
-}
-
-spec fn Table.newest_of(self, holder: Int) -> Int {
-  if @sockets is some(sockets) { sockets.newest_of(holder) } else { holder }
-}
-
-// Whether a live connection is on a stored holder's port.
-spec fn Table.is_held(self, holder: Int) -> Bool {
-  0 <= holder < @holders().connections.size
-    and @holders().connections[holder] is some(stored)
-    and use_port_of(@leases, stored)
-}
-
-// Whether no connection or holder has been stored since `before`, and no connection has ended.
-spec fn Table.has_added_none(self, before: Table) -> Bool {
-  are_among(@entries.connections, before.entries.connections)
-    and are_among(@holders().connections, before.holders().connections)
-    and identical(@endings, before.endings)
-}
-
-spec fn are_among(few: [Connection?], many: [Connection?]) -> Bool {
-  few.size == many.size
-    and every slot in 0..few.size { few[slot] is none or few[slot] == many[slot] }
-}
-
-// Whether the holders are as they were `before`, except that this one may have gone.
-spec fn Table.has_lost_at_most(self, before: Table, holder: Int) -> Bool {
-  0 <= holder < before.holders().connections.size
-    and (@holders().connections == before.holders().connections
-      or @holders().connections == before.holders().connections.with_item_at(holder, none))
-}
-
-// Whether this is the slot of one of a group's expired connections, or none if it has no such
-// connection. Given a protocol, it leaves out those of the other.
-spec fn Table.is_expired_in(self, found: Slot?, group: Group, protocol: Protocol?) -> Bool {
-  if found is some(slot) {
-    @entries.stores_in(group, slot) and @leases[slot] is none and @is_next_to_go(slot)
-  } else {
-    every slot in 0..@entries.slots.size {
-      if @entries.stores_in(group, slot)
-          and (protocol is none or @entries.connections[slot]?.protocol == protocol) {
-        @leases[slot] is not none
-      }
-    }
-  }
-}
-
-// The same for a holder, which has expired once all the connections on its port have.
-spec fn Table.is_expired_holder_in(self, found: Slot?, group: Group, protocol: Protocol?) -> Bool {
-  if found is some(holder) {
-    @holders().stores_in(group, holder) and not @is_held(holder)
-  } else {
-    every holder in 0..@holders().slots.size {
-      if @holders().stores_in(group, holder)
-          and (protocol is none or @holders().connections[holder]?.protocol == protocol) {
-        @is_held(holder)
-      }
-    }
-  }
-}
-
 // Each connection's port has one holder, which is stamped as the newest connection on it.
 proof fn holders_follow_connections(table: Table) {
   spec holders = table.holders()
@@ -353,32 +289,6 @@ proof fn live_are_stored(table: Table, group: Group) {
 }
 
 spec fn no_lease() -> Lease? { none }
-
-// Whether the only change since `before` is that this many expired connections were removed.
-spec fn Table.has_swept(self, before: Table, count: Int) -> Bool {
-  @leases == before.leases
-    and @has_added_none(before)
-    and @entries.count == before.entries.count - count
-}
-
-// Whether one of a group's expired connections was removed, or else it has none.
-spec fn Table.made_room(self, before: Table, group: Group, removed: Bool) -> Bool {
-  @has_swept(before, Int(removed))
-    and @stored_count_in(group) == before.stored_count_in(group) - Int(removed)
-    and (removed or @snapshot().live_count(group) == @stored_count_in(group))
-    and (removed or every slot in 0..@leases.size {
-      if @entries.stores_in(group, slot) { @leases[slot] is not none }
-    })
-}
-
-spec fn Table.has_no_expired_before(self, pool: Int) -> Bool {
-  every slot in 0..@leases.size {
-    if @entries.connections[slot] is some(connection)
-        and @config.pool_of(connection.inside.address, connection.protocol) < pool {
-      @leases[slot] is not none
-    }
-  }
-}
 
 // While a connection is live, so is each of its protocol that was used after it.
 proof fn older_expires_first(table: Table, older: Int) {

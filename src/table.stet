@@ -1,6 +1,7 @@
 // The table and its calls. What each call claims is defined in rules.stet.
 
 part table/batches, table/translating, table/opening, table/room, table/picking
+part table/expiry, table/removal, table/owners
 part rules, invariants, endings, closes
 
 import ./age_tree { Use, nothing }
@@ -353,273 +354,3 @@ pub fn Table.sweep(edit self, dose: Size) -> ignorable Size {
 
 // Returns how many connections are stored, including expired ones that haven't been swept.
 pub fn Table.stored_count(self) -> Size { @entries.count }
-
-fn Table.unless_expired(self, found: Slot?) -> Slot? {
-  claim result == if found is some(slot) and @leases[slot] is not none { found } else { none }
-
-  if @has_expired(try found) { none } else { found }
-}
-
-inline fn Table.has_expired(self, slot: Slot) -> Bool {
-  claim slot < @leases.size and result == (@leases[slot] is none) and result != @is_fresh(slot)
-
-  entry = @entries.slots[slot]
-  entry.is_vacant() or @is_too_old(entry.last_use, entry.protocol())
-}
-
-inline fn Table.is_too_old(self, use: Use, protocol: Protocol) -> Bool {
-  use.micros <= @cutoffs[Int(protocol)].micros()
-}
-
-fn Table.remove_if_expired(edit self, found: Slot?) -> ignorable Bool {
-  proved require if found is some(slot) { @entries.stores(slot) and @is_next_to_go(slot) }
-
-  claim result == (found is some(slot) and (old @leases)[slot] is none)
-  claim before Table.remove(table, slot) { not table.is_fresh(slot) }
-  claim @leases == old @leases and @entries.count == old @entries.count - Int(result)
-  claim @entries.connections
-    == if result and found is some(slot) {
-      (old @entries.connections).with_item_at(slot, none)
-    } else {
-      old @entries.connections
-    }
-
-  claim @has_added_none(old self)
-  claim if found is some(slot) { @has_lost_at_most(old self, (old self).holder_of(slot)) }
-  claim result or @holders().connections == (old self).holders().connections
-
-  slot = found else return false
-  if not @has_expired(slot) { return false }
-  @remove(slot)
-  true
-}
-
-// A port rests from the end of the last connection to be removed from it. So before one is removed
-// out of turn, those of its socket that ended before it have to go.
-inline fn Table.remove_expired_before(edit self, slot: Slot) {
-  proved require @entries.stores(slot)
-
-  claim @leases == old @leases and @has_added_none(old self)
-  claim @entries.stores(slot) and @is_next_to_go(slot)
-
-  while @expired_before(slot) is some(oldest) {
-    decreases @entries.count
-
-    @remove_if_expired(oldest)
-  }
-}
-
-inline fn Table.expired_before(self, slot: Slot) -> Slot? {
-  proved require @entries.stores(slot)
-
-  claim if result is some(oldest) {
-    oldest != slot
-      and @entries.stores(oldest)
-      and @leases[oldest] is none
-      and @is_next_to_go(oldest)
-  } else {
-    @is_next_to_go(slot)
-  }
-
-  proof port_has_one_holder(self, slot)
-  if @config.port_rest is none { return none }
-  sockets = try @sockets
-  holder = try sockets.find(@entries.connection(slot).outgoing())
-  prove holder == @holder_of(slot)
-  oldest = try sockets.oldest_on(holder, @entries)
-  proof older_expires_first(self, oldest)
-  if oldest != slot and @has_expired(oldest) { oldest } else { none }
-}
-
-// Removes all the connections on a holder's port, unless one of them is live.
-fn Table.free_port_if_expired(edit self, holder: Slot) -> Bool {
-  proved require @holders().stores(holder)
-
-  claim result == not (old self).is_held(holder)
-  claim @leases == old @leases and @has_added_none(old self)
-  claim if result {
-    @holders().connections == (old self).holders().connections.with_item_at(holder, none)
-  }
-
-  proof if @sockets is none { port_has_one_holder(self, holder) }
-  if @sockets is none { return @remove_if_expired(holder) }
-  if not @has_port_expired(holder) { return false }
-  while @sockets is some(sockets) and sockets.oldest_on(holder, @entries) is some(slot) {
-    invariant @leases == old @leases and @has_added_none(old self)
-    invariant @has_lost_at_most(old self, holder)
-
-    decreases @entries.count
-
-    proof port_has_one_holder(self, slot)
-    @remove_if_expired(slot)
-  }
-
-  true
-}
-
-inline fn Table.has_port_expired(self, holder: Slot) -> Bool {
-  claim if @holders().stores(holder) { result == not @is_held(holder) }
-
-  proof held_until_stamp_expires(self, holder)
-  entry = @holders().slots[holder]
-  @is_too_old(entry.last_use, entry.protocol())
-}
-
-inline fn Table.expired_holder_in(self, pool: u32) -> Slot? {
-  claim @is_expired_holder_in(result, :pool(pool), none)
-  claim result is none or @holders().is_oldest_in(pool, result)
-
-  oldest = try @ports.oldest_in(pool, @holders())
-  proof older_port_expires_first(self, oldest)
-  if @has_port_expired(oldest) { oldest } else { none }
-}
-
-fn Table.expired_holder_of(self, subscriber: Subscriber, protocol: Protocol) -> Slot? {
-  claim @is_expired_holder_in(result, :subscriber(u32(subscriber)), protocol)
-
-  // While the sweeping keeps up, the whole pool has none.
-  if @expired_holder_in(@pool_of(subscriber, protocol)) is none { return none }
-  oldest = try @holder_roster().oldest_of(subscriber, protocol, @holders())
-  proof older_port_expires_first(self, oldest)
-  if @has_port_expired(oldest) { oldest } else { none }
-}
-
-fn Table.remove_one_expired_of(edit self, subscriber: Subscriber) -> Bool {
-  claim @made_room(old self, :subscriber(u32(subscriber)), result)
-  claim result or @holders().connections == (old self).holders().connections
-
-  spec before = @entries.connections
-  found = @oldest_expired_of(subscriber, :tcp) else @oldest_expired_of(subscriber, :udp)
-  proof if found is some(slot) {
-    one_slot_changes_counts(before, @config, slot, none)
-  } else {
-    live_are_stored(self, :subscriber(u32(subscriber)))
-  }
-
-  @remove_if_expired(found)
-}
-
-fn Table.remove_one_expired_in(edit self, pool: u32) -> Bool {
-  claim @made_room(old self, :pool(pool), result)
-
-  found = @oldest_expired_in(pool)
-  proof if found is some(slot) {
-    one_slot_changes_counts(@entries.connections, @config, slot, none)
-  } else {
-    live_are_stored(self, :pool(pool))
-  }
-
-  @remove_if_expired(found)
-}
-
-inline fn Table.oldest_expired_in(self, pool: u32) -> Slot? {
-  claim @is_expired_in(result, :pool(pool), none)
-
-  oldest = try if @sockets is some(sockets) {
-    sockets.oldest_in(pool, @entries)
-  } else {
-    @ports.oldest_in(pool, @entries)
-  }
-
-  proof older_expires_first(self, oldest)
-  if @has_expired(oldest) { oldest } else { none }
-}
-
-fn Table.oldest_expired_of(self, subscriber: Subscriber, protocol: Protocol) -> Slot? {
-  claim @is_expired_in(result, :subscriber(u32(subscriber)), protocol)
-
-  // While the sweeping keeps up, the whole pool has none.
-  if @oldest_expired_in(@pool_of(subscriber, protocol)) is none { return none }
-  oldest = try @roster.oldest_of(subscriber, protocol, @entries)
-  proof port_has_one_holder(self, oldest)
-  proof older_expires_first(self, oldest)
-  if @has_expired(oldest) { oldest } else { none }
-}
-
-fn Table.remove(edit self, slot: Slot) -> ignorable Connection {
-  proved require @entries.stores(slot) and @is_next_to_go(slot)
-
-  claim (old @entries.connections)[slot] == result and @entries.count == old @entries.count - 1
-  claim @entries.connections == (old @entries.connections).with_item_at(slot, none)
-  claim @leases == (old @leases).with_item_at(slot, none)
-  claim identical(@endings, (old self).endings_without(slot))
-  claim @has_lost_at_most(old self, (old self).holder_of(slot))
-
-  connection = @entries.connection(slot)
-  (subscriber, pool) = @owner_and_pool_of(connection)
-  proof one_slot_changes_counts(@entries.connections, @config, slot, none)
-  @roster.prefetch(slot)
-  ended = @end_of(@entries.slots[slot])
-  spec endings = @endings_without(slot)
-  if edit @sockets is some(sockets) {
-    sockets.remove(edit @ports, edit @entries, subscriber, pool, slot, ended)
-  } else {
-    @ports.take_back(edit @entries, pool, slot, ended)
-  }
-
-  proof one_has_ended(old self, @ports.rests, slot, ended)
-  proof removal_spares_closes(old self, @ports.rests, slot, ended)
-  @roster.remove(subscriber, connection, slot)
-  @endings = proof_only(endings)
-  @leases = proof_only(@leases.with_item_at(slot, none))
-  connection
-}
-
-// When an entry that's removed now has ended, in microseconds. That's earlier if it has expired.
-inline fn Table.end_of(self, entry: Entry) -> Int { min(@now.micros(), @expiry_of(entry)) }
-
-inline fn Table.expiry_of(self, entry: Entry) -> Int {
-  entry.last_use.micros + @config.timeout(entry.protocol()).micros()
-}
-
-// The entries that hold the ports, each stamped with its port's last use.
-inline fn holders_of(sockets: Box<Sockets>?, entries: Entries) -> read Entries {
-  if sockets is some(own) { own.holders } else { entries }
-}
-
-inline fn Table.holders(self) -> read Entries { holders_of(@sockets, @entries) }
-
-inline fn Table.holder_roster(self) -> read Roster {
-  if @sockets is some(sockets) { sockets.roster } else { @roster }
-}
-
-fn Table.subscriber_at(self, address: Ipv4) -> Subscriber? {
-  position = try u32(address).checked_sub(u32(@config.first_subscriber))
-  if position < @config.subscriber_count { Subscriber(position) } else { none }
-}
-
-inline fn Table.owner_and_pool_of(self, connection: Connection) -> (Subscriber, u32) {
-  claim u32(result.0) == @config.number_of(connection.inside.address)
-  claim result.1 == @config.pool_of(connection.inside.address, connection.protocol)
-
-  owner =
-    @subscriber_at(connection.inside.address) else panic("only a subscriber opens a connection")
-  (owner, @pool_of(owner, connection.protocol))
-}
-
-fn Table.pool_of(self, subscriber: Subscriber, protocol: Protocol) -> u32 {
-  address_index = u32(subscriber) % u32(@config.public_addresses.size)
-  u32(address_index * protocol_count + Int(protocol))
-}
-
-fn cutoffs_at(now: Duration, config: Config) -> [Duration; protocol_count] {
-  [now - config.timeout(:tcp), now - config.timeout(:udp)]
-}
-
-// Whether a slot was last used less than its protocol's timeout ago.
-spec fn Table.is_fresh(self, slot: Slot) -> Bool {
-  opaque
-
-  if slot >= @entries.slots.size or @entries.slots[slot].is_vacant() { return false }
-  idle = @now.micros() - @entries.slots[slot].last_use.micros
-  match @entries.slots[slot].protocol() {
-    :tcp => idle < @config.tcp_timeout.micros()
-    :udp => idle < @config.udp_timeout.micros()
-  }
-}
-
-spec fn Table.has_fresh(self, connection: Connection) -> Bool {
-  any slot: Slot {
-    @entries.has_slot(slot) and @entries.connection(slot) == connection and @is_fresh(slot)
-  }
-}

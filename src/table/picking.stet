@@ -134,13 +134,3 @@ inline fn Table.holder_on(self, packet: Packet, port: u16) -> Slot? {
   address = @entries.public_address_of(packet.source.address)
   @holders().find_public(packet.protocol, address.at(port))
 }
-
-inline fn Table.expiry_in(self, holder: Slot?) -> Int {
-  claim if holder is some(slot) {
-    not @holders().stores(slot) or result == @expiry_of_holder(slot)
-  } else {
-    result == not_free
-  }
-
-  @expiry_of(@holders().slots[holder else return not_free])
-}
