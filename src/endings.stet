@@ -524,90 +524,3 @@ proof fn holder_outlasts_its_port(table: Table, holder: Int) {
     holder_ends_last(table, slot)
   }
 }
-
-// The rest of this file is for proved.stet.
-spec fn Table.has_been_free_since(self, connection: Connection, time: Duration) -> Bool {
-  port = port_of(@config, connection)
-  @config.allows(connection)
-    and is_free(@leases, @config, port)
-    and @endings.has(Ending { port, time: time.micros() })
-    and not was_held_until(@endings, port, time.micros() + 1)
-    and @closes.get(port) == Close { household: connection.inside.address, time: time.micros() }
-}
-
-pub proof fn close_frees_its_port(before: Table, packet: Packet, after: Table) {
-  spec found = before.snapshot().find(:outward, packet)
-
-  require after.config == before.config,
-    before.config.port_rest is not none,
-    not before.config.one_port_per_socket
-  require found is some(closed) and before.snapshot().ends(closed, after.snapshot())
-
-  claim found is some(closed) and after.has_been_free_since(closed, after.now)
-  claim found is some(closed) and before.snapshot().is_live(closed)
-
-  lookups_follow_leases(before, packet)
-  if found is some(closed) {
-    prove every slot in 0..after.leases.size {
-      if after.leases[slot] is some(lease) {
-        port_of(after.config, lease.connection) != port_of(after.config, closed)
-      }
-    } by {
-      if after.leases[slot] is some(held) {
-        prove after.snapshot().has(held)
-        prove before.snapshot().has(held) and held.connection != closed
-      }
-    }
-  }
-}
-
-// A port keeps its time while the clock moves, or another connection is closed.
-pub proof fn port_stays_free(before: Table, after: Table, connection: Connection, time: Duration) {
-  require after.config == before.config, before.has_been_free_since(connection, time)
-  require before.snapshot().advances(after.now, after.snapshot()) or any closed: Connection {
-    before.snapshot().is_live(closed) and before.snapshot().ends(closed, after.snapshot())
-  }
-
-  claim after.has_been_free_since(connection, time)
-
-  prove every slot in 0..after.leases.size {
-    if after.leases[slot] is some(lease) { before.snapshot().has(lease) }
-  } by {
-    if after.leases[slot] is some(held) { prove after.snapshot().has(held) }
-  }
-}
-
-pub proof fn later_port_waits(
-  before: Table,
-  packet: Packet,
-  sent: Packet,
-  after: Table,
-  first: Connection,
-  first_freed: Duration,
-  second: Connection,
-  second_freed: Duration,
-) {
-  require after.config == before.config, not before.config.one_port_per_socket
-  require before.snapshot().allows_outward(packet, :translated(sent), after.snapshot())
-  require before.has_been_free_since(first, first_freed),
-    before.has_been_free_since(second, second_freed)
-  require first.protocol == second.protocol, first.public.address == second.public.address
-  require packet.source.address != second.inside.address
-  require first_freed < second_freed,
-    before.config.port_rest is some(rest)
-      and before.now.micros() - second_freed.micros() < rest.micros()
-
-  claim sent.protocol != second.protocol or sent.source != second.public
-
-  lookups_follow_leases(before, packet)
-  lookups_follow_leases(after, packet)
-  prove port_of(before.config, first).pool == port_of(before.config, second).pool
-  prove not were_all_held_until(
-    before.endings,
-    before.leases,
-    before.config,
-    port_of(before.config, second).pool,
-    second_freed.micros(),
-  )
-  prove not before.snapshot().may_pick(packet.source.address, port_of(before.config, second))
-}

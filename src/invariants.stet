@@ -385,93 +385,3 @@ proof fn renews_one(before: Table, after: Table, slot: Int) {
     other == slot or before.leases[other]?.connection != after.entries.connections[slot]
   }
 }
-
-// A lookup finds a packet's connection just when that has a lease. It's for proved.stet.
-pub proof fn lookups_follow_leases(table: Table, packet: Packet) {
-  claim is_found_by_lease(table.snapshot(), :outward, packet)
-  claim is_found_by_lease(table.snapshot(), :inward, packet)
-
-  // Each direction has its own unique key.
-  finds_the_one(table, :outward, packet)
-  finds_the_one(table, :inward, packet)
-}
-
-// It's for proved.stet.
-pub proof fn found_is_on_a_public_address(table: Table, packet: Packet) {
-  claim if table.snapshot().find(:outward, packet) is some(found) {
-    table.config.can_get_replies_at(found.public.address)
-  }
-}
-
-// With the setting on, two live connections share a port just when they share a socket. It's for
-// proved.stet.
-pub proof fn ports_follow_sockets(table: Table, one: Connection, other: Connection) {
-  claim if table.config.one_port_per_socket
-      and table.snapshot().is_live(one)
-      and table.snapshot().is_live(other)
-      and one.protocol == other.protocol {
-    (one.inside == other.inside) == (one.public == other.public)
-  }
-
-  socket_is_stored(table, one)
-  socket_is_stored(table, other)
-}
-
-proof fn socket_is_stored(table: Table, connection: Connection) {
-  claim if table.config.one_port_per_socket and table.snapshot().is_live(connection) {
-    table.holders().connections.has(Connection { ..connection, remote: nowhere })
-  }
-}
-
-spec fn is_found_by_lease(table: Snapshot, direction: Direction, packet: Packet) -> Bool {
-  found = find_in(table.leases, direction, packet)
-  (if found is some(lease) {
-    table.has(lease) and carries(lease.connection, direction, packet) and table.now < lease.expiry
-  } else {
-    true
-  })
-    and every lease: Lease {
-      if table.has(lease) and carries(lease.connection, direction, packet) {
-        found?.connection == lease.connection
-      }
-    }
-}
-
-proof fn renewal_gives_a_lease(before: Snapshot, connection: Connection, after: Snapshot) {
-  require before.renews(connection, after)
-
-  about before.renews(connection, after)
-
-  claim after.has(Lease { connection, expiry: expiry_of(before.config, connection, before.now) })
-}
-
-// The rules let no event end another connection while the clock stands. It's for proved.stet.
-pub proof fn events_spare_others(
-  before: Table,
-  packet: Packet,
-  event: Event,
-  outcome: Outcome,
-  after: Table,
-) {
-  spec found = before.snapshot().find(:outward, packet)
-
-  require before.snapshot().allows(event, outcome, after.snapshot())
-  require found is not none,
-    event != :close(packet),
-    not (event is :tick(time, _) and time > before.now)
-
-  claim after.snapshot().find(:outward, packet) == found
-
-  lookups_follow_leases(before, packet)
-  lookups_follow_leases(after, packet)
-  if event is :close(other) { lookups_follow_leases(before, other) }
-  unfold before.snapshot().allows(event, outcome, after.snapshot())
-  if find_in(before.leases, :outward, packet) is some(lease) {
-    renewed = Lease {
-      ..lease,
-      expiry: expiry_of(before.config, lease.connection, before.now.micros()),
-    }
-
-    prove after.snapshot().has(lease) or after.snapshot().has(renewed)
-  }
-}

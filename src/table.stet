@@ -2,7 +2,7 @@
 
 part table/batches, table/translating, table/opening, table/room, table/picking
 part table/expiry, table/removal, table/owners
-part rules, invariants, endings, closes
+part rules, invariants, endings, closes, proofs/promises
 
 import ./age_tree { Use, nothing }
 import ./allowances { Allowances, place_of }
