@@ -1,8 +1,11 @@
-// The table and its calls. What each call claims is defined in rules.stet.
+// The table and its public calls. Their work is done in table/, a file for each subject. What they
+// claim is defined in rules.stet, and the lemmas that prove it are in proofs/.
 
 part table/batches, table/translating, table/opening, table/room, table/picking
 part table/expiry, table/removal, table/owners
-part rules, invariants, endings, closes, proofs/promises
+part rules
+part proofs/leases, proofs/holders, proofs/counts, proofs/endings, proofs/cutoffs, proofs/closes
+part proofs/promises
 
 import ./age_tree { Use, nothing }
 import ./allowances { Allowances, place_of }
@@ -60,7 +63,7 @@ pub type Table {
   claim @now >= 0s and @config.can_get_replies()
   claim @cutoffs[0].micros() == @now.micros() - @config.tcp_timeout.micros()
   claim @cutoffs[1].micros() == @now.micros() - @config.udp_timeout.micros()
-  // Everything else is in step with the entries, as invariants.stet spells out.
+  // Everything else is in step with the entries, as the files in proofs/ spell out.
   claim @entries.layout.config == @config and @entries.count <= @config.capacity
   claim are_leased(@leases, @entries.connections, @entries.uses, @config, @now.micros())
   claim @roster.config == @config and @roster.connections == @entries.connections
