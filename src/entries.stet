@@ -178,16 +178,16 @@ internal fn Entries.oldest_on(self, protocol: Protocol, address: Ipv4, ports: Po
     @slots.prefetch(@layout.port_home(protocol, address.at(port)))
   }
 
-  var rest = ports, oldest: Slot? = none
-  while rest.pop() is some(port) {
-    invariant every other: u16 { not rest.has(other) or ports.has(other) }
+  var remaining = ports, oldest: Slot? = none
+  while remaining.pop() is some(port) {
+    invariant every other: u16 { not remaining.has(other) or ports.has(other) }
     invariant every slot in 0..@slots.size {
-      if @is_on(slot, protocol, address, ports) and not @is_on(slot, protocol, address, rest) {
+      if @is_on(slot, protocol, address, ports) and not @is_on(slot, protocol, address, remaining) {
         oldest is some(best) and @slots[best].last_use.turn <= @slots[slot].last_use.turn
       }
     }
 
-    decreases rest.bits
+    decreases remaining.bits
 
     slot = @find_public(protocol, address.at(port)) else continue
     if oldest is some(best) and @slots[best].last_use.turn <= @slots[slot].last_use.turn {

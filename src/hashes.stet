@@ -33,9 +33,9 @@ pub fn port_hash(secret: Secret, packet: Packet, pick_number: Int) -> u64 {
   ports = (u64(packet.source.port) << 16) | u64(packet.destination.port)
 
   // Whole words are hashed, since reading bytes that were just stored one by one stalls the CPU.
-  rest = (ports << 16) | (u64(Int(packet.protocol)) << 8) | u64(Int(Purpose.port_choice))
+  other_bits = (ports << 16) | (u64(Int(packet.protocol)) << 8) | u64(Int(Purpose.port_choice))
   var words = [u8(0); 16]
-  words.store_le64(0, rest)
+  words.store_le64(0, other_bits)
   words.store_le64(8, u64(pick_number))
   siphash.siphash13(secret, addresses_of(packet), words)
 }

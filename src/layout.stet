@@ -38,7 +38,7 @@ pub type Layout {
     or (@origins.size == 2 * @config.public_addresses.size
       and @bucket_count * slots_per_bucket == @origins.size * pool_width(@config))
   claim @origins.size == 0 or @outside_key == :public_end
-  claim are_in_order(@origins, @config)
+  claim are_end_to_end(@origins, @config)
   claim every at in 0..shortcut_count {
     @shortcut_keys[at] == -1 or @origins.get(@shortcut_keys[at]) == @shortcut_origins[at]
   }
@@ -71,7 +71,7 @@ internal fn Layout.new(
   }
 
   for pool in 0..pool_count {
-    invariant layout.origins.size == pool and are_in_order(layout.origins, config)
+    invariant layout.origins.size == pool and are_end_to_end(layout.origins, config)
 
     key = pool_key(Protocol.all[pool % 2], config.public_addresses[pool / 2])
     prove key == key_of_pool(config, pool) and not layout.origins.has(key)
@@ -121,8 +121,8 @@ pub inline fn Layout.quick_home(self, protocol: Protocol, public: Endpoint) -> I
 }
 
 inline fn Layout.shared_home(self, key: Int, port: u16, remote: Endpoint) -> Int {
-  rest = u64(port) | (u64(remote.port) << 16) | (u64(u32(remote.address)) << 32)
-  Int(@hasher.hash((u64(key), rest)).mul_high(u64(@bucket_count * slots_per_bucket)))
+  other_bits = u64(port) | (u64(remote.port) << 16) | (u64(u32(remote.address)) << 32)
+  Int(@hasher.hash((u64(key), other_bits)).mul_high(u64(@bucket_count * slots_per_bucket)))
 }
 
 fn Layout.origin_of(self, key: Int) -> Int { @origins.get(key) else 0 }
@@ -163,7 +163,7 @@ spec fn key_of_pool(config: Config, pool: Int) -> Int {
 }
 
 // Whether these are the first few pools, with their runs of slots end to end.
-spec fn are_in_order(origins: Map<Int, Int>, config: Config) -> Bool {
+spec fn are_end_to_end(origins: Map<Int, Int>, config: Config) -> Bool {
   every pool, entry in origins.entry_list() {
     entry.key == key_of_pool(config, pool)
       and entry.value == pool * pool_width(config) - pool_start(config)

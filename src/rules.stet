@@ -36,6 +36,7 @@ spec fn Table.snapshot(self) -> Snapshot {
   }
 }
 
+// When a connection expires, if it's not used again.
 spec fn expiry_of(config: Config, connection: Connection, last_use: Int) -> Int {
   match connection.protocol {
     :tcp => last_use + config.tcp_timeout.micros()

@@ -36,7 +36,7 @@ pub type Table {
   pub readonly now: Duration = 0s,
 
   // For each protocol, a connection that was last used at this time or before has expired.
-  cutoffs: [Duration; protocol_count],
+  expiry_thresholds: [Duration; protocol_count],
   secret: Secret,
   entries: Entries,
   roster: Roster,
@@ -48,7 +48,7 @@ pub type Table {
 
   // A packet stamps its entry with the time and the next turn.
   turn_count: Int = 0,
-  times: ProofOnly<List<Int>> = proof_only([]),  // The time of each turn.
+  turn_times: ProofOnly<List<Int>> = proof_only([]),  // The time of each turn.
 
   // Scratch space for `apply_all`, kept here so that a short batch doesn't have to clear it.
   burst: Burst = Burst.new(),
@@ -61,8 +61,8 @@ pub type Table {
 }
   claim every pub method { @now >= old @now }
   claim @now >= 0s and @config.can_get_replies()
-  claim @cutoffs[0].micros() == @now.micros() - @config.tcp_timeout.micros()
-  claim @cutoffs[1].micros() == @now.micros() - @config.udp_timeout.micros()
+  claim @expiry_thresholds[0].micros() == @now.micros() - @config.tcp_timeout.micros()
+  claim @expiry_thresholds[1].micros() == @now.micros() - @config.udp_timeout.micros()
   // Everything else is in step with the entries, as the files in proofs/ spell out.
   claim @entries.layout.config == @config and @entries.count <= @config.capacity
   claim are_leased(@leases, @entries.connections, @entries.uses, @config, @now.micros())
@@ -70,9 +70,10 @@ pub type Table {
   claim @roster.uses == @entries.uses
   claim are_within(@connection_limit, @entries.connections, @config)
   claim are_within(@port_limit, holders_of(@sockets, @entries).connections, @config)
-  claim @times.size == @turn_count and are_timed(@times, @entries.uses, @now.micros())
+  claim @turn_times.size == @turn_count
+    and are_turns_in_order(@turn_times, @entries.uses, @now.micros())
   claim @ports.are_held_by(holders_of(@sockets, @entries))
-  claim are_timed_by(
+  claim are_endings_recorded(
     @ports.rests,
     @endings,
     @entries.connections,
@@ -139,7 +140,7 @@ pub fn Table.new(take config: Config, secret: [u8]) -> Table fails ConfigError {
     port_limit,
     connection_limit,
     secret: key,
-    cutoffs: cutoffs_at(0s, config),
+    expiry_thresholds: expiry_thresholds_at(0s, config),
     roster: Roster.new(config, u32(entries.slots.size), most_unordered),
     ports: Ports.new(config, holders_of(sockets, entries)),
     sockets,
@@ -186,15 +187,15 @@ pub fn Table.apply_all(edit self, events: [Event], report: fn(Size, Outcome)) {
   for start in 0..events.size by burst_size {
     invariant send_report.calls.size == start and is_as_reported(@snapshot(), at_first)
 
-    rest = events[start..]
-    burst = rest.first_items(burst_size)
+    remaining = events[start..]
+    burst = remaining.first_items(burst_size)
     @burst.guess(@entries, burst)
     for at in 0..min(lookahead, burst.size) { @entries.slots.prefetch(@burst.guesses[at]) }
     for at, event in burst {
       invariant send_report.calls.size == start + at and is_as_reported(@snapshot(), at_first)
 
       @entries.slots.prefetch(@burst.guesses[at + lookahead])
-      rest.prefetch(burst.size + at)  // The next burst's events.
+      remaining.prefetch(burst.size + at)  // The next burst's events.
       spec before = @snapshot()
       outcome = @apply_at(event, @burst.guesses[at])
       send_report(report, start + at, outcome, proof_only(before), proof_only(@snapshot()))
@@ -218,7 +219,7 @@ pub fn Table.advance_to(edit self, now: Duration) {
       none
     })
   )
-  @cutoffs = cutoffs_at(@now, @config)
+  @expiry_thresholds = expiry_thresholds_at(@now, @config)
 }
 
 // Returns a subscriber's packet with its public source, and opens a connection if it has none.

@@ -2,7 +2,8 @@
 // it is run.
 part of table
 
-spec fn Table.expiry_of_holder(self, holder: Int) -> Int {
+// When the last connection on a holder's port ended, or will unless it's used or closed first.
+spec fn Table.last_ending_on(self, holder: Int) -> Int {
   ending_at(@holders().connections, @holders().uses, @config, holder)?.time else never_used
 }
 
@@ -39,7 +40,7 @@ proof fn first_to_expire(table: Table, pool: Int, oldest: Slot) {
 
   claim every holder in 0..table.holders().slots.size {
     if table.holders().stores_in(:pool(pool), holder) {
-      table.expiry_of_holder(oldest) <= table.expiry_of_holder(holder)
+      table.last_ending_on(oldest) <= table.last_ending_on(holder)
     }
   }
 
@@ -51,7 +52,7 @@ proof fn free_ports_were_held(table: Table, pool: Int, time: Int) {
   require time <= first_freed_in(table.ports.rests, pool)
   require every holder in 0..table.holders().slots.size {
     if table.holders().stores_in(:pool(pool), holder) {
-      table.is_held(holder) or time <= table.expiry_of_holder(holder)
+      table.is_held(holder) or time <= table.last_ending_on(holder)
     }
   }
 
@@ -80,7 +81,7 @@ proof fn expired_holder_has_ended(table: Table, port: Port) {
   claim any holder in 0..table.holders().slots.size {
     table.holders().stores_in(:pool(port.pool), holder)
       and not table.is_held(holder)
-      and table.endings.has(Ending { port, time: table.expiry_of_holder(holder) })
+      and table.endings.has(Ending { port, time: table.last_ending_on(holder) })
   }
 
   prove lasts_until(table.entries.connections, table.entries.uses, table.config, port, never_used)
@@ -91,7 +92,7 @@ proof fn expired_holder_has_ended(table: Table, port: Port) {
     holder = table.holder_of(slot)
     held_until_stamp_expires(table, holder)
     prove table.leases[table.newest_of(holder)] is none
-    prove table.endings.has(Ending { port, time: table.expiry_of_holder(holder) })
+    prove table.endings.has(Ending { port, time: table.last_ending_on(holder) })
   }
 }
 
@@ -103,9 +104,9 @@ proof fn holder_ends_last(table: Table, slot: Int) {
 
   claim table.ending_of(slot) is some(due)
     and table.holders().stores_in(:pool(due.port.pool), holder)
-    and due.time <= table.expiry_of_holder(holder)
+    and due.time <= table.last_ending_on(holder)
     and table.ending_of(table.newest_of(holder))
-      == Ending { port: due.port, time: table.expiry_of_holder(holder) }
+      == Ending { port: due.port, time: table.last_ending_on(holder) }
 
   holders_follow_connections(table)
 }
@@ -115,7 +116,7 @@ proof fn none_ends_after_holder(table: Table, holder: Int) {
 
   claim table.holders().connections[holder] is some(stored) and every ending: Ending {
     if table.endings.has(ending) and ending.port == port_of(table.config, stored) {
-      ending.time <= table.expiry_of_holder(holder)
+      ending.time <= table.last_ending_on(holder)
     }
   }
 
@@ -123,7 +124,7 @@ proof fn none_ends_after_holder(table: Table, holder: Int) {
 }
 
 proof fn holder_outlasts_its_port(table: Table, holder: Int) {
-  spec expiry = table.expiry_of_holder(holder)
+  spec expiry = table.last_ending_on(holder)
 
   require table.holders().stores(holder)
 

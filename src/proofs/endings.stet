@@ -33,7 +33,7 @@ spec fn lasts_until(
 
 // Whether each port with no stored connection has the time of its last ending. Any other is marked
 // as not free, and one of its stored connections lasts as long as any that has ended there.
-spec fn are_timed_by(
+spec fn are_endings_recorded(
   rests: [Rests],
   endings: SpecSet<Ending>,
   connections: [Connection?],
@@ -119,12 +119,12 @@ spec fn with_expiries(
   }
 }
 
-// These four carry `are_timed_by` through each kind of change.
+// These four carry `are_endings_recorded` through each kind of change.
 proof fn time_passes(table: Table, endings: SpecSet<Ending>, now: Int) {
   require table.now.micros() <= now,
     are_expiries_added(endings, table.endings, table.leases, table.config, now)
 
-  claim are_timed_by(
+  claim are_endings_recorded(
     table.ports.rests, endings, table.entries.connections, table.entries.uses, table.config, now,
   )
 }
@@ -132,7 +132,7 @@ proof fn time_passes(table: Table, endings: SpecSet<Ending>, now: Int) {
 proof fn renewal_ends_later(table: Table, slot: Int, use: Use) {
   require table.entries.stores(slot), use.micros == table.now.micros()
 
-  claim are_timed_by(
+  claim are_endings_recorded(
     table.ports.rests,
     table.endings,
     table.entries.connections,
@@ -160,7 +160,7 @@ proof fn one_more_will_end(
       not_free,
     ) or (identical(rests, table.ports.rests[..]) and entries.shares_its_port(slot)))
 
-  claim are_timed_by(
+  claim are_endings_recorded(
     rests, table.endings, entries.connections, entries.uses, table.config, use.micros,
   )
 
@@ -200,7 +200,7 @@ proof fn one_has_ended(table: Table, rests: [Rests], slot: Int, ended: Int) {
       have_recorded(rests, table.ports.rests, due.port, table.config, ended)
     }
 
-  claim are_timed_by(
+  claim are_endings_recorded(
     rests,
     table.endings_without(slot),
     table.entries.connections.with_item_at(slot, none),
@@ -254,7 +254,7 @@ proof fn one_of_several_ends(
   now: Int,
   slot: Int,
 ) {
-  require are_timed_by(rests, before, connections, uses, config, now),
+  require are_endings_recorded(rests, before, connections, uses, config, now),
     0 <= slot < connections.size,
     uses.size == connections.size
   require ending_at(connections, uses, config, slot) is some(due)
@@ -270,7 +270,7 @@ proof fn one_of_several_ends(
       min(now, due.time),
     )
 
-  claim are_timed_by(
+  claim are_endings_recorded(
     rests,
     after,
     connections.with_item_at(slot, none),
@@ -291,7 +291,7 @@ proof fn last_one_ends(
   now: Int,
   slot: Int,
 ) {
-  require are_timed_by(rests_before, before, connections, uses, config, now),
+  require are_endings_recorded(rests_before, before, connections, uses, config, now),
     0 <= slot < connections.size,
     uses.size == connections.size,
     now < not_free
@@ -305,7 +305,7 @@ proof fn last_one_ends(
       other == slot or ending_at(connections, uses, config, other)?.port != due.port
     }
 
-  claim are_timed_by(
+  claim are_endings_recorded(
     rests,
     after,
     connections.with_item_at(slot, none),

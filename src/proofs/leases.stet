@@ -23,14 +23,16 @@ spec fn are_leased(
 }
 
 // Whether turns were taken in order of time, and each last use is one of them.
-spec fn are_timed(times: [Int], uses: [Use?], now: Int) -> Bool {
+spec fn are_turns_in_order(turn_times: [Int], uses: [Use?], now: Int) -> Bool {
   opaque
 
-  (every turn in 0..times.size {
-    times[turn] <= now and every earlier in 0..turn { times[earlier] <= times[turn] }
+  (every turn in 0..turn_times.size {
+    turn_times[turn] <= now and every earlier in 0..turn { turn_times[earlier] <= turn_times[turn] }
   })
     and every slot in 0..uses.size {
-      if uses[slot] is some(use) { 0 <= use.turn < times.size and times[use.turn] == use.micros }
+      if uses[slot] is some(use) {
+        0 <= use.turn < turn_times.size and turn_times[use.turn] == use.micros
+      }
     }
 }
 

@@ -2,12 +2,12 @@
 // the table.
 part of table
 
-fn cutoffs_at(now: Duration, config: Config) -> [Duration; protocol_count] {
+fn expiry_thresholds_at(now: Duration, config: Config) -> [Duration; protocol_count] {
   [now - config.timeout(:tcp), now - config.timeout(:udp)]
 }
 
 inline fn Table.is_too_old(self, use: Use, protocol: Protocol) -> Bool {
-  use.micros <= @cutoffs[Int(protocol)].micros()
+  use.micros <= @expiry_thresholds[Int(protocol)].micros()
 }
 
 inline fn Table.has_expired(self, slot: Slot) -> Bool {
@@ -31,18 +31,20 @@ inline fn Table.has_port_expired(self, holder: Slot) -> Bool {
   @is_too_old(entry.last_use, entry.protocol())
 }
 
-inline fn Table.expiry_of(self, entry: Entry) -> Int {
+// When an entry expires unless it's used first, in microseconds.
+inline fn Table.entry_expiry(self, entry: Entry) -> Int {
   entry.last_use.micros + @config.timeout(entry.protocol()).micros()
 }
 
-inline fn Table.expiry_in(self, holder: Slot?) -> Int {
+// The same for a port's holder. With no holder, it's later than any time.
+inline fn Table.holder_expiry(self, holder: Slot?) -> Int {
   claim if holder is some(slot) {
-    not @holders().stores(slot) or result == @expiry_of_holder(slot)
+    not @holders().stores(slot) or result == @last_ending_on(slot)
   } else {
     result == not_free
   }
 
-  @expiry_of(@holders().slots[holder else return not_free])
+  @entry_expiry(@holders().slots[holder else return not_free])
 }
 
 inline fn Table.oldest_expired_in(self, pool: u32) -> Slot? {

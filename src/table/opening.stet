@@ -85,7 +85,7 @@ inline fn Table.store(
   spec before = @entries.connections
   spec holders_before = @holders().connections
   spec needs_port = @sockets is none or not @holders().has_sender_of(without_remote(packet))
-  use = next_use(edit @turn_count, edit @times, @now)
+  use = next_use(edit @turn_count, edit @turn_times, @now)
   slot = if edit @sockets is some(sockets) {
     sockets.open(edit @ports, edit @entries, subscriber, pool, packet, port, use)
   } else {

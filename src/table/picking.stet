@@ -50,15 +50,15 @@ fn Table.choose_by_secret(self, packet: Packet, pool: u32) -> u16 {
   claim is_best_rested(@endings, @leases, @config, @now.micros(), Port { pool, number: result })
 
   oldest = @ports.oldest_in(pool, @holders())
-  cutoff = @cutoff_in(pool, oldest)
+  cutoff = @cutoff_for_pick(pool, oldest)
 
   // While the sweeping keeps up, no holder has to be looked at.
-  has_unswept = @expiry_in(oldest) <= cutoff
+  has_unswept = @holder_expiry(oldest) <= cutoff
   port = @config.ports.search(
     port_hash(@secret, packet, @ports.pick_count_of(pool)),
     tried => @was_freed_by(cutoff, packet, pool, tried, has_unswept),
     block => @ports.has_one_back_by(pool, block, cutoff)
-      or (has_unswept and @expiry_in(@ports.oldest_in_block(pool, block)) <= cutoff),
+      or (has_unswept and @holder_expiry(@ports.oldest_in_block(pool, block)) <= cutoff),
   )
 
   proof freed_by_cutoff_is_best(self, Port { pool, number: port }, cutoff)
@@ -67,12 +67,12 @@ fn Table.choose_by_secret(self, packet: Packet, pool: u32) -> u16 {
 
 // Returns the latest time at which a port may have been freed, if it's to be picked. `oldest` is
 // the pool's longest idle holder.
-inline fn Table.cutoff_in(self, pool: u32, oldest: Slot?) -> Int {
+inline fn Table.cutoff_for_pick(self, pool: u32, oldest: Slot?) -> Int {
   proved require @holders().is_oldest_in(pool, oldest)
 
   claim result <= @now.micros() and @is_fair_cutoff(pool, result)
 
-  cutoff = min(@ports.cutoff(pool, @rested_by()), max(@expiry_in(oldest), @rested_by()))
+  cutoff = min(@ports.cutoff(pool, @rested_by()), max(@holder_expiry(oldest), @rested_by()))
   if cutoff > @now.micros() { panic("a port is only picked if one is free") }
   proof if @config.port_rest is not none and cutoff > @rested_by() {
     if oldest is some(holder) { first_to_expire(self, pool, holder) }
@@ -121,7 +121,7 @@ inline fn Table.was_freed_by(
   if not has_unswept { return false }
   holder = @holder_on(packet, port) else return false
   proof if @config.port_rest is not none { none_ends_after_holder(self, holder) }
-  @expiry_in(holder) <= cutoff
+  @holder_expiry(holder) <= cutoff
 }
 
 // Returns the holder of this port, in the pool that a packet's own port comes from.

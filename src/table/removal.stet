@@ -14,7 +14,9 @@ fn Table.remove(edit self, slot: Slot) -> ignorable Connection {
   (subscriber, pool) = @owner_and_pool_of(connection)
   proof one_slot_changes_counts(@entries.connections, @config, slot, none)
   @roster.prefetch(slot)
-  ended = @end_of(@entries.slots[slot])
+
+  // It ends now, unless it has already expired.
+  ended = min(@now.micros(), @entry_expiry(@entries.slots[slot]))
   spec endings = @endings_without(slot)
   if edit @sockets is some(sockets) {
     sockets.remove(edit @ports, edit @entries, subscriber, pool, slot, ended)
@@ -29,9 +31,6 @@ fn Table.remove(edit self, slot: Slot) -> ignorable Connection {
   @leases = proof_only(@leases.with_item_at(slot, none))
   connection
 }
-
-// When an entry that's removed now has ended, in microseconds. That's earlier if it has expired.
-inline fn Table.end_of(self, entry: Entry) -> Int { min(@now.micros(), @expiry_of(entry)) }
 
 fn Table.remove_if_expired(edit self, found: Slot?) -> ignorable Bool {
   proved require if found is some(slot) { @entries.stores(slot) and @is_next_to_go(slot) }

@@ -103,7 +103,7 @@ inline fn Table.keep_alive(edit self, slot: Int, protocol: Protocol) -> ignorabl
   if @entries.slots[slot].is_oldest() or @sockets is not none or @is_kept_in_order(slot) {
     @renew(u32(slot))
   } else {
-    next = next_use(edit @turn_count, edit @times, @now)
+    next = next_use(edit @turn_count, edit @turn_times, @now)
     @ports.stamp_unmarked(edit @entries, slot, next)
     @roster.renew_in_place(slot, next)
     proof renewal_ends_later(old self, slot, next)
@@ -124,7 +124,7 @@ fn Table.renew(edit self, slot: Slot) {
   connection = @entries.connection(slot)
   (subscriber, pool) = @owner_and_pool_of(connection)
   spec leases = @leases_renewing(slot)
-  use = next_use(edit @turn_count, edit @times, @now)
+  use = next_use(edit @turn_count, edit @turn_times, @now)
   @roster.renew(subscriber, connection, slot, use)
   if edit @sockets is some(sockets) {
     sockets.renew(edit @ports, edit @entries, pool, slot, use)
@@ -144,13 +144,17 @@ inline fn Table.is_kept_in_order(self, slot: Int) -> Bool {
   @roster.keeps_order_for(Subscriber(owner))
 }
 
-inline fn next_use(edit turn_count: Int, edit times: ProofOnly<List<Int>>, now: Duration) -> Use {
+inline fn next_use(
+  edit turn_count: Int,
+  edit turn_times: ProofOnly<List<Int>>,
+  now: Duration,
+) -> Use {
   claim result.micros == now.micros() and result.turn == old turn_count < nothing.turn
-  claim turn_count == old turn_count + 1 and times == old times + [result.micros]
+  claim turn_count == old turn_count + 1 and turn_times == old turn_times + [result.micros]
 
   use = Use { micros: now.micros(), turn: turn_count }
   turn_count += 1
-  times = proof_only(times + [use.micros])
+  turn_times = proof_only(turn_times + [use.micros])
   use
 }
 
