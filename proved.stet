@@ -124,7 +124,7 @@ pub fn expires_on_time(edit table: Table, packet: Packet, later: Duration, dose:
 }
 
 // Of two connections of one address and protocol, the one that's closed later doesn't have its port
-// given to another household during its rest, while the other's is free.
+// given to another subscriber during its rest, while the other's is free.
 pub fn closed_port_rests(
   edit table: Table,
   packets: [Packet; 3],

@@ -1,4 +1,4 @@
-// The resting ports that count against each household, so that no one of them can use up its
+// The resting ports that count against each subscriber, so that no one of them can use up their
 // neighbors' rests. A port stays in its ledger after its rest, until that would make a difference.
 import ./config { Config }
 import ./ledger { Ledger, listed_for }
@@ -26,13 +26,13 @@ pub fn Allowances.new(config: Config, port_limit: Size) -> Allowances {
   claim every port: Port { result.closer_of(port) is none }
 
   (address_count, port_count) = (config.public_addresses.size, config.ports.count())
-  household_count = u32(config.subscriber_count.ceil_div(address_count))
+  place_count = u32(config.subscriber_count.ceil_div(address_count))
   pool_count = if config.port_rest is none { 0 } else { address_count * protocol_count }
   Allowances {
     allowance: max(port_count.ceil_div(4), port_limit),
     first_port: config.ports.first,
     address_count: u32(address_count),
-    ledgers: List.filled_by(pool_count, _ => Ledger.new(household_count, u32(port_count))),
+    ledgers: List.filled_by(pool_count, _ => Ledger.new(place_count, u32(port_count))),
     config: proof_only(config),
   }
 }
@@ -45,7 +45,7 @@ pub inline fn Allowances.prefetch(self, pool: u32, port: u16) {
 pub fn Allowances.charge(edit self, subscriber: Subscriber, pool: u32, port: u16) {
   claim @has_charged(old self, place_of(@config, u32(subscriber)), Port { pool, number: port })
 
-  @ledgers[pool].add(@household_of(subscriber), port - @first_port)
+  @ledgers[pool].add(@place_of(subscriber), port - @first_port)
 }
 
 // Notes that this port has been given out.
@@ -64,33 +64,32 @@ pub fn Allowances.port_to_reuse(
   rests: [Rests],
   rested_by: Int,
 ) -> u16? {
-  spec place = place_of(old @config, u32(subscriber))
+  spec own = place_of(old @config, u32(subscriber))
 
   claim @has_dropped_rested(old self, rests, rested_by)
-  claim (result is not none) == (@count_of(pool, place) >= @allowance)
+  claim (result is not none) == (@count_of(pool, own) >= @allowance)
   claim if result is some(number) {
-    @is_first_of(place, Port { pool, number })
-      and freed_in(rests, Port { pool, number }) > rested_by
+    @is_first_of(own, Port { pool, number }) and freed_in(rests, Port { pool, number }) > rested_by
   }
 
-  household = @household_of(subscriber)
-  while @ledgers[pool].count_of(household) >= @allowance {
+  place = @place_of(subscriber)
+  while @ledgers[pool].count_of(place) >= @allowance {
     invariant @has_dropped_rested(old self, rests, rested_by)
 
-    decreases @count_of(pool, place)
+    decreases @count_of(pool, own)
 
-    first = @ledgers[pool].queues.front(household) else panic("an allowance is at least one port")
-    port = u16(@first_port + first)
+    offset = @ledgers[pool].queues.front(place) else panic("an allowance is at least one port")
+    port = u16(@first_port + offset)
     if rests[pool].freed_at(port) > rested_by { return port }
     spec before = self
-    @ledgers[pool].remove(first)
+    @ledgers[pool].remove(offset)
     prove @has_discharged(before, Port { pool, number: port })
   }
 
   none
 }
 
-inline fn Allowances.household_of(self, subscriber: Subscriber) -> u32 {
+inline fn Allowances.place_of(self, subscriber: Subscriber) -> u32 {
   claim result == place_of(@config, u32(subscriber))
 
   u32(subscriber) / @address_count
@@ -103,21 +102,21 @@ pub spec fn place_of(config: Config, number: Int) -> Int {
   if config.public_addresses.size > 0 { number / config.public_addresses.size } else { 0 }
 }
 
-// The place of the household that a port is listed for, and how many were listed before it.
+// The place of the subscriber that a port is listed for, and how many were listed before it.
 pub spec fn Allowances.closer_of(self, port: Port) -> u32? {
   opaque
 
   if not 0 <= port.pool < @ledgers.size { return none }
-  (members, at) = (@ledgers[port.pool].queues.members, Int(port.number) - @first_port)
-  if 0 <= at < members.size { members[at] } else { none }
+  (members, offset) = (@ledgers[port.pool].queues.members, Int(port.number) - @first_port)
+  if 0 <= offset < members.size { members[offset] } else { none }
 }
 
 pub spec fn Allowances.rank_of(self, port: Port) -> Int {
   opaque
 
   if not 0 <= port.pool < @ledgers.size { return 0 }
-  (ranks, at) = (@ledgers[port.pool].queues.ranks, Int(port.number) - @first_port)
-  if 0 <= at < ranks.size { ranks[at].value } else { 0 }
+  (ranks, offset) = (@ledgers[port.pool].queues.ranks, Int(port.number) - @first_port)
+  if 0 <= offset < ranks.size { ranks[offset].value } else { 0 }
 }
 
 pub spec fn Allowances.count_of(self, pool: Int, place: Int) -> Int {

@@ -96,10 +96,10 @@ pub inline fn Entries.connection(self, slot: Slot) -> Connection {
   Connection { protocol: entry.protocol(), inside: entry.inside(), public, remote: entry.remote() }
 }
 
-pub inline fn Entries.public_address_of(self, subscriber: Ipv4) -> Ipv4 {
-  claim result == @layout.config.public_addresses[@layout.config.address_index_of(subscriber)]
+pub inline fn Entries.public_address_of(self, inside: Ipv4) -> Ipv4 {
+  claim result == @layout.config.public_addresses[@layout.config.address_index_of(inside)]
 
-  @public_addresses[Int(u32(subscriber)) - u32(@first_subscriber)]
+  @public_addresses[Int(u32(inside)) - u32(@first_subscriber)]
 }
 
 pub inline fn Entries.last_use(self, slot: Slot) -> Use {

@@ -8,8 +8,8 @@ spec data Lease { connection: Connection, expiry: Int }
 // That a connection on a port was closed or expired, at this time in microseconds.
 spec data Ending { port: Port, time: Int }
 
-// That a household's close freed a port, at this time in microseconds.
-spec data Close { household: Ipv4, time: Int }
+// That a close by the subscriber at this address freed a port, at this time in microseconds.
+spec data Close { inside: Ipv4, time: Int }
 
 // What the rules see of a table. The order of the leases and the gaps between them mean nothing.
 spec data Snapshot {
@@ -135,27 +135,27 @@ spec fn Snapshot.refusal(self, packet: Packet) -> Refusal? {
   if @live_count(:everyone) >= @config.capacity { :table_full } else { none }
 }
 
-// A household that has reached its allowance gets its own port back, ahead of every other choice.
-spec fn Snapshot.may_pick(self, household: Ipv4, port: Port) -> Bool {
-  count = count_against(@closes, @config, @now, household, port.pool)
+// A subscriber that has reached its allowance gets its own port back, ahead of every other choice.
+spec fn Snapshot.may_pick(self, inside: Ipv4, port: Port) -> Bool {
+  count = count_against(@closes, @config, @now, inside, port.pool)
   if 4 * count > @config.ports.last - @config.ports.first and count >= @port_limit {
-    is_longest_rested_of(@closes, @config, @now, household, port)
+    is_longest_rested_of(@closes, @config, @now, inside, port)
   } else {
     is_best_rested(@endings, @leases, @config, @now, port)
   }
 }
 
-// A port counts from the household's close that frees it, until it has rested or is given out.
+// A port counts from the subscriber's close that frees it, until it has rested or is given out.
 spec fn counts_against(
   closes: SpecMap<Port, Close>,
   config: Config,
   now: Int,
-  household: Ipv4,
+  inside: Ipv4,
   port: Port,
 ) -> Bool {
   config.port_rest is some(rest)
     and closes.get(port) is some(close)
-    and close.household == household
+    and close.inside == inside
     and now < close.time + rest.micros()
 }
 
@@ -163,13 +163,13 @@ spec fn count_against(
   closes: SpecMap<Port, Close>,
   config: Config,
   now: Int,
-  household: Ipv4,
+  inside: Ipv4,
   pool: Int,
 ) -> Int {
   opaque
 
   range_list(0, config.ports.count())
-    .count(at => counts_against(closes, config, now, household, port_at(config, pool, at)))
+    .count(at => counts_against(closes, config, now, inside, port_at(config, pool, at)))
 }
 
 spec fn port_at(config: Config, pool: Int, at: Int) -> Port {
@@ -181,14 +181,14 @@ spec fn is_longest_rested_of(
   closes: SpecMap<Port, Close>,
   config: Config,
   now: Int,
-  household: Ipv4,
+  inside: Ipv4,
   port: Port,
 ) -> Bool {
   opaque
 
-  counts_against(closes, config, now, household, port) and every other: Port {
+  counts_against(closes, config, now, inside, port) and every other: Port {
     if other.pool == port.pool
-        and counts_against(closes, config, now, household, other)
+        and counts_against(closes, config, now, inside, other)
         and closes.get(port) is some(first)
         and closes.get(other) is some(later) {
       first.time <= later.time
@@ -342,7 +342,7 @@ spec fn with_close(
 
   port = port_of(config, closed)
   if config.port_rest is none or not is_free(leases, config, port) { return closes }
-  closes.with_entry(port, Close { household: closed.inside.address, time: now })
+  closes.with_entry(port, Close { inside: closed.inside.address, time: now })
 }
 
 // Whether just those connections are gone whose time has run out.

@@ -1,8 +1,8 @@
-// How the ledgers stay in step with the closes that have freed ports, so that a household gets its
+// How the ledgers stay in step with the closes that have freed ports, so that a subscriber gets its
 // own port back just when the rules say. None of it is run.
 part of table
 
-// Whether each port that a close freed has that close's time, and is listed for its household
+// Whether each port that a close freed has that close's time, and is listed for its subscriber
 // unless it has rested. No other port is listed, and each ledger is in order of time.
 spec fn are_charged(
   allowances: Allowances,
@@ -16,10 +16,10 @@ spec fn are_charged(
   rest = config.port_rest else return true
   (every port: Port {
     if closes.get(port) is some(close) {
-      shares_pool(config, close.household, port.pool)
+      shares_pool(config, close.inside, port.pool)
         and freed_in(rests, port) == close.time
         and close.time <= now
-        and (allowances.lists(place_of(config, config.number_of(close.household)), port)
+        and (allowances.lists(place_of(config, config.number_of(close.inside)), port)
           or (allowances.closer_of(port) is none and close.time + rest.micros() <= now))
     } else {
       allowances.closer_of(port) is none
@@ -37,8 +37,8 @@ spec fn are_charged(
     }
 }
 
-spec fn shares_pool(config: Config, household: Ipv4, pool: Int) -> Bool {
-  config.is_subscriber(household) and 0 <= pool - 2 * config.address_index_of(household) < 2
+spec fn shares_pool(config: Config, inside: Ipv4, pool: Int) -> Bool {
+  config.is_subscriber(inside) and 0 <= pool - 2 * config.address_index_of(inside) < 2
 }
 
 // What a close leaves its port as.
@@ -72,12 +72,12 @@ proof fn removal_spares_closes(table: Table, rests: [Rests], slot: Int, ended: I
 proof fn port_is_charged(table: Table, allowances: Allowances, port: Port, close: Close) {
   spec config = table.config
 
-  require shares_pool(config, close.household, port.pool),
+  require shares_pool(config, close.inside, port.pool),
     close.time == table.now.micros(),
     freed_in(table.ports.rests, port) == close.time
   require allowances.has_charged(
     table.allowances,
-    place_of(config, config.number_of(close.household)),
+    place_of(config, config.number_of(close.inside)),
     port,
   )
 
@@ -154,15 +154,15 @@ proof fn places_differ(config: Config, one: Ipv4, other: Ipv4) {
   }
 }
 
-// A ledger has every port that counts against a household. If its first is resting, it has no
+// A ledger has every port that counts against a subscriber. If its first is resting, it has no
 // others.
-proof fn ledger_gives_the_count(table: Table, household: Ipv4, pool: u32, own: u16?) {
+proof fn ledger_gives_the_count(table: Table, inside: Ipv4, pool: u32, own: u16?) {
   spec config = table.config
   spec now = table.now.micros()
-  spec place = place_of(config, config.number_of(household))
-  spec count = count_against(table.closes, config, now, household, pool)
+  spec place = place_of(config, config.number_of(inside))
+  spec count = count_against(table.closes, config, now, inside, pool)
 
-  require shares_pool(config, household, pool)
+  require shares_pool(config, inside, pool)
   require config.port_rest is some(rest)
     and if own is some(number) {
       table.allowances.is_first_of(place, Port { pool, number })
@@ -174,15 +174,15 @@ proof fn ledger_gives_the_count(table: Table, household: Ipv4, pool: u32, own: u
   claim count <= table.allowances.count_of(pool, place)
   claim if own is some(number) {
     count == table.allowances.count_of(pool, place)
-      and is_longest_rested_of(table.closes, config, now, household, Port { pool, number })
+      and is_longest_rested_of(table.closes, config, now, inside, Port { pool, number })
   }
 
   prove every port: Port {
     if port.pool == pool and own is not none and table.allowances.lists(place, port) {
-      counts_against(table.closes, config, now, household, port)
+      counts_against(table.closes, config, now, inside, port)
     }
   } by {
-    if table.closes.get(port) is some(close) { places_differ(config, household, close.household) }
+    if table.closes.get(port) is some(close) { places_differ(config, inside, close.inside) }
   }
 
   members = table.allowances.ledgers[pool].queues.members
@@ -193,7 +193,7 @@ proof fn ledger_gives_the_count(table: Table, household: Ipv4, pool: u32, own: u
   fewer_pass(
     range_list(0, config.ports.count()),
     members,
-    at => counts_against(table.closes, config, now, household, port_at(config, pool, at)),
+    at => counts_against(table.closes, config, now, inside, port_at(config, pool, at)),
     member => member is some(closer) and closer == place,
   )
 }

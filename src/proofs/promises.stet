@@ -96,7 +96,7 @@ spec fn Table.has_been_free_since(self, connection: Connection, time: Duration) 
     and is_free(@leases, @config, port)
     and @endings.has(Ending { port, time: time.micros() })
     and not was_held_until(@endings, port, time.micros() + 1)
-    and @closes.get(port) == Close { household: connection.inside.address, time: time.micros() }
+    and @closes.get(port) == Close { inside: connection.inside.address, time: time.micros() }
 }
 
 pub proof fn close_frees_its_port(before: Table, packet: Packet, after: Table) {

@@ -21,24 +21,24 @@ fn Table.take_port(edit self, packet: Packet, subscriber: Subscriber, pool: u32)
   port
 }
 
-// Returns the port that a household gets back, if it has reached its allowance.
-inline fn Table.own_port(edit self, _household: Ipv4, subscriber: Subscriber, pool: u32) -> u16? {
+// Returns the port that a subscriber gets back, if it has reached its allowance.
+inline fn Table.own_port(edit self, _inside: Ipv4, subscriber: Subscriber, pool: u32) -> u16? {
   spec now = (old @now).micros()
 
-  proved require @config.is_subscriber(_household)
-    and u32(subscriber) == @config.number_of(_household)
-    and pool / 2 == @config.address_index_of(_household)
+  proved require @config.is_subscriber(_inside)
+    and u32(subscriber) == @config.number_of(_inside)
+    and pool / 2 == @config.address_index_of(_inside)
 
   claim (result is not none)
-    == (count_against(@closes, @config, now, _household, pool) >= @allowances.allowance)
+    == (count_against(@closes, @config, now, _inside, pool) >= @allowances.allowance)
   claim if result is some(number) {
-    is_longest_rested_of(@closes, @config, now, _household, Port { pool, number })
+    is_longest_rested_of(@closes, @config, now, _inside, Port { pool, number })
   }
 
   if @config.port_rest is none { return none }
   own = @allowances.port_to_reuse(subscriber, pool, @ports.rests, @rested_by())
   proof rested_ports_may_go(old self, @allowances)
-  proof ledger_gives_the_count(self, _household, pool, own)
+  proof ledger_gives_the_count(self, _inside, pool, own)
   own
 }
 
@@ -82,7 +82,7 @@ inline fn Table.cutoff_for_pick(self, pool: u32, oldest: Slot?) -> Int {
   cutoff
 }
 
-// A port that a close has just freed counts against its household's allowance.
+// A port that a close has just freed counts against its subscriber's allowance.
 inline fn Table.charge_if_freed(edit self, closed: Connection) {
   spec port = port_of(old @config, closed)
 
@@ -94,7 +94,7 @@ inline fn Table.charge_if_freed(edit self, closed: Connection) {
   (subscriber, pool) = @owner_and_pool_of(closed)
   if @ports.is_back_by(pool, closed.public.port, @now.micros()) {
     @allowances.charge(subscriber, pool, closed.public.port)
-    spec close = Close { household: closed.inside.address, time: @now.micros() }
+    spec close = Close { inside: closed.inside.address, time: @now.micros() }
     proof port_is_charged(old self, @allowances, port, close)
     @closes = proof_only(@closes.with_entry(port, close))
   }
