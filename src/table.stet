@@ -134,14 +134,12 @@ pub fn Table.new(take config: Config, secret: [u8]) -> Table fails ConfigError {
     none
   }
 
-  // Where nobody can have that many, no packet has to ask.
-  most_unordered: u32? = if connection_limit > most_searched { most_searched } else { none }
   Table {
     port_limit,
     connection_limit,
     secret: key,
     expiry_thresholds: expiry_thresholds_at(0s, config),
-    roster: Roster.new(config, u32(entries.slots.size), most_unordered),
+    roster: Roster.new(config, u32(entries.slots.size), most_unordered_for(connection_limit)),
     ports: Ports.new(config, holders_of(sockets, entries)),
     sockets,
     allowances: Allowances.new(config, port_limit),

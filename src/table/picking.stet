@@ -15,7 +15,7 @@ fn Table.take_port(edit self, packet: Packet, subscriber: Subscriber, pool: u32)
   port = @choose_by_secret(packet, pool)
   if @config.port_rest is not none { @allowances.prefetch(pool, port) }
   if not @ports.is_free(pool, port) and @holder_on(packet, port) is some(holder) {
-    _ = @free_port_if_expired(holder)
+    @free_port_if_expired(holder)
   }
 
   port

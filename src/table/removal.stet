@@ -99,7 +99,7 @@ fn Table.remove_one_expired_in(edit self, pool: u32) -> Bool {
 }
 
 // Removes all the connections on a holder's port, unless one of them is live.
-fn Table.free_port_if_expired(edit self, holder: Slot) -> Bool {
+fn Table.free_port_if_expired(edit self, holder: Slot) -> ignorable Bool {
   proved require @holders().stores(holder)
 
   claim result == not (old self).is_held(holder)
