@@ -255,17 +255,9 @@ pub inline fn Table.translate_inward(edit self, packet: Packet) -> Packet fails 
   claim never allocates
   claim terminates
 
-  // Only the packet's own public address leads to this slot, so that needn't be compared.
-  if @entries.layout.quick_home(packet.protocol, packet.destination) is some(home)
-      and @entries.has_slot(home)
-      and @entries.slots[home].expects(packet) {
-    proof home_has_its_address(self, packet, home)
-    proof finds_the_one(self, :inward, packet)
-    destination = @entries.slots[home].inside()
-    if @keep_alive(home, packet.protocol) { return Packet { ..packet, destination } }
-  }
-
-  @search_inward(packet)
+  home = @entries.layout.quick_home(packet.protocol, packet.destination)
+    else return @search_inward(packet)
+  @translate_inward_at(packet, home, is_perfect_home: true)
 }
 
 // Returns the connection that a subscriber's packet belongs to, without keeping it alive.

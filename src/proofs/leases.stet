@@ -77,21 +77,6 @@ proof fn finds_the_one(table: Table, direction: Direction, packet: Packet) {
   }
 }
 
-// This is why `translate_inward` needn't compare the public address.
-proof fn home_has_its_address(table: Table, packet: Packet, home: Int) {
-  spec layout = table.entries.layout
-
-  require layout.is_perfect(), layout.has_pool(packet.protocol, packet.destination.address)
-  require home == layout.home_of(packet.protocol, packet.destination, packet.source)
-  require table.entries.has_slot(home) and table.entries.slots[home].expects(packet)
-
-  claim table.entries.connections[home]?.public == packet.destination
-
-  if table.entries.connections[home] is some(stored) {
-    home_is_exclusive(layout, stored, packet.protocol, packet.destination)
-  }
-}
-
 proof fn renews_one(before: Table, after: Table, slot: Int) {
   require after.config == before.config,
     after.now == before.now,

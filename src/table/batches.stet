@@ -1,14 +1,15 @@
 // How `apply_all` applies and reports each event.
 part of table
 
-// A guess is nearly always the packet's slot if it has one, but it may be any number.
+// Does what `apply` does, given a guess at the slot of the event's packet.
 inline fn Table.apply_at(edit self, event: Event, guess: Int) -> Outcome {
   claim @now >= old @now
   claim (old self).snapshot().allows(event, result, @snapshot())
 
   match event {
-    :inward(packet) =>
-      :translated(@translate_inward_at(packet, guess) catch why { return :refused(why) })
+    :inward(packet) => :translated(
+      @translate_inward_at(packet, guess, is_perfect_home: false) catch why { return :refused(why) }
+    )
     :outward(packet) =>
       :translated(@translate_outward_at(packet, guess) catch why { return :refused(why) })
     :close(_) | :tick(_, _) => @apply(event)

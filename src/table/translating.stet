@@ -2,6 +2,7 @@
 // search is only made if that's wrong.
 part of table
 
+// A guess is nearly always the packet's slot if it has one, but it may be any number.
 inline fn Table.translate_outward_at(edit self, packet: Packet, guess: Int) -> Packet
     fails Refusal {
   spec before = (old self).snapshot()
@@ -22,8 +23,17 @@ inline fn Table.translate_outward_at(edit self, packet: Packet, guess: Int) -> P
   @search_outward(packet)
 }
 
-inline fn Table.translate_inward_at(edit self, packet: Packet, guess: Int) -> Packet fails Refusal {
+// An entry doesn't hold its public address, so that takes another load to compare. It's skipped if
+// the guess is the packet's home in a perfect layout, since no other address leads there.
+inline fn Table.translate_inward_at(
+  edit self,
+  packet: Packet,
+  guess: Int,
+  is_perfect_home: Bool,
+) -> Packet fails Refusal {
   spec before = (old self).snapshot()
+
+  proved require not is_perfect_home or @is_perfect_home_of(packet, guess)
 
   claim if succeeds {
     before.allows_inward(packet, :translated(result), @snapshot())
@@ -32,10 +42,12 @@ inline fn Table.translate_inward_at(edit self, packet: Packet, guess: Int) -> Pa
   claim if fails why { before.allows_inward(packet, :refused(why), @snapshot()) }
 
   if @entries.has_slot(guess) and @entries.slots[guess].expects(packet) {
+    proof if is_perfect_home { home_has_its_address(self, packet, guess) }
     proof finds_the_one(self, :inward, packet)
     destination = @entries.slots[guess].inside()
-    if @entries.public_address_of(destination.address) == packet.destination.address
-        and @keep_alive(guess, packet.protocol) {
+    has_its_address = is_perfect_home
+      or @entries.public_address_of(destination.address) == packet.destination.address
+    if has_its_address and @keep_alive(guess, packet.protocol) {
       return Packet { ..packet, destination }
     }
   }
@@ -160,4 +172,22 @@ inline fn next_use(
 
 spec fn Table.stores_the_same(self, before: Table) -> Bool {
   @entries.connections == before.entries.connections and @entries.count == before.entries.count
+}
+
+spec fn Table.is_perfect_home_of(self, packet: Packet, slot: Int) -> Bool {
+  @entries.layout.is_perfect()
+    and @entries.layout.has_pool(packet.protocol, packet.destination.address)
+    and slot == @entries.layout.home_of(packet.protocol, packet.destination, packet.source)
+}
+
+// This is why `translate_inward_at` needn't always compare the public address.
+proof fn home_has_its_address(table: Table, packet: Packet, home: Int) {
+  require table.is_perfect_home_of(packet, home)
+  require table.entries.has_slot(home) and table.entries.slots[home].expects(packet)
+
+  claim table.entries.connections[home]?.public == packet.destination
+
+  if table.entries.connections[home] is some(stored) {
+    home_is_exclusive(table.entries.layout, stored, packet.protocol, packet.destination)
+  }
 }
