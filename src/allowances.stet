@@ -1,10 +1,10 @@
 // The resting ports that count against each subscriber, so that no one of them can use up their
 // neighbors' rests. A port stays in its ledger after its rest, until that would make a difference.
 import ./config { Config }
+import ./freed_times { FreedTimes }
 import ./ledger { Ledger, listed_for }
 import ./packets { protocol_count }
 import ./ports { Port, freed_in }
-import ./rests { Rests }
 import ./roster { Subscriber }
 
 pub type Allowances {
@@ -61,26 +61,26 @@ pub fn Allowances.port_to_reuse(
   edit self,
   subscriber: Subscriber,
   pool: u32,
-  rests: [Rests],
+  freed: [FreedTimes],
   rested_by: Int,
 ) -> u16? {
   spec own = place_of(old @config, u32(subscriber))
 
-  claim @has_dropped_rested(old self, rests, rested_by)
+  claim @has_dropped_rested(old self, freed, rested_by)
   claim (result is not none) == (@count_of(pool, own) >= @allowance)
   claim if result is some(number) {
-    @is_first_of(own, Port { pool, number }) and freed_in(rests, Port { pool, number }) > rested_by
+    @is_first_of(own, Port { pool, number }) and freed_in(freed, Port { pool, number }) > rested_by
   }
 
   place = @place_of(subscriber)
   while @ledgers[pool].count_of(place) >= @allowance {
-    invariant @has_dropped_rested(old self, rests, rested_by)
+    invariant @has_dropped_rested(old self, freed, rested_by)
 
     decreases @count_of(pool, own)
 
     offset = @ledgers[pool].queues.front(place) else panic("an allowance is at least one port")
     port = u16(@first_port + offset)
-    if rests[pool].freed_at(port) > rested_by { return port }
+    if freed[pool].freed_at(port) > rested_by { return port }
     spec before = self
     @ledgers[pool].remove(offset)
     prove @has_discharged(before, Port { pool, number: port })
@@ -156,12 +156,12 @@ pub spec fn Allowances.has_discharged(self, before: Allowances, port: Port) -> B
 pub spec fn Allowances.has_dropped_rested(
   self,
   before: Allowances,
-  rests: [Rests],
+  freed: [FreedTimes],
   rested_by: Int,
 ) -> Bool {
   every port: Port {
     @rank_of(port) == before.rank_of(port)
       and (@closer_of(port) == before.closer_of(port)
-        or (@closer_of(port) is none and freed_in(rests, port) <= rested_by))
+        or (@closer_of(port) is none and freed_in(freed, port) <= rested_by))
   }
 }

@@ -6,11 +6,11 @@
 import ./age_tree { AgeTree, Sighting, Use, nothing, oldest_is_a_blocks }
 import ./config { Config }
 import ./entries { Entries }
+import ./freed_times { FreedTimes, never_used, not_free }
 import ./groups { one_slot_changes_counts, stored_in }
 import ./hash_index { Slot }
 import ./packets { Connection, Packet, protocol_count }
 import ./port_pool { Block, PortPool, block_of }
-import ./rests { Rests, never_used, not_free }
 
 pub type Ports {
   pools: List<PortPool>,
@@ -18,7 +18,7 @@ pub type Ports {
 
   // If ports don't rest, there's no length and the list is empty.
   rest_length: Duration?,
-  pub readonly rests: List<Rests>,
+  pub readonly freed: List<FreedTimes>,
 }
 
 // Whether these are the holders, and the pools and trees are in step with them.
@@ -30,7 +30,7 @@ pub spec fn Ports.are_held_by(self, holders: Entries) -> Bool {
     and @pools.size == 2 * config.public_addresses.size
     and @ages.size == @pools.size
     and @rest_length == config.port_rest
-    and @rests.size == (if @rest_length is none { 0 } else { @pools.size })
+    and @freed.size == (if @rest_length is none { 0 } else { @pools.size })
     and are_taken(@pools, holders.connections, config)
     and are_sighted(@ages, holders.connections, holders.uses, holders.marks, config, none)
 }
@@ -44,7 +44,7 @@ internal fn Ports.new(config: Config, _holders: Entries) -> Ports {
   claim result.are_held_by(_holders)
   claim if config.port_rest is not none {
     every port: Port {
-      freed_in(result.rests, port) == if port.is_in(config) { never_used } else { not_free }
+      freed_in(result.freed, port) == if port.is_in(config) { never_used } else { not_free }
     }
   }
 
@@ -53,10 +53,10 @@ internal fn Ports.new(config: Config, _holders: Entries) -> Ports {
     pools: List.filled(pool_count, PortPool.new(config.ports)),
     ages: List.filled(pool_count, AgeTree.new()),
     rest_length: config.port_rest,
-    rests: if config.port_rest is none {
+    freed: if config.port_rest is none {
       []
     } else {
-      List.filled_by(pool_count, _ => Rests.new(config.ports))
+      List.filled_by(pool_count, _ => FreedTimes.new(config.ports))
     },
   }
 }
@@ -95,20 +95,20 @@ pub inline fn Ports.oldest_in_block(self, pool: u32, block: Block) -> Slot? {
 pub inline fn Ports.is_free(self, pool: u32, port: u16) -> Bool { @pools[pool].is_free(port) }
 
 pub inline fn Ports.cutoff(self, pool: u32, rested_by: Int) -> Int {
-  claim not @have_rests() or result == max(rested_by, first_freed_in(@rests, pool))
+  claim not @have_rests() or result == max(rested_by, first_freed_in(@freed, pool))
 
-  if @rest_length is none { rested_by } else { @rests[pool].cutoff(rested_by) }
+  if @rest_length is none { rested_by } else { @freed[pool].cutoff(rested_by) }
 }
 
 pub inline fn Ports.is_back_by(self, pool: u32, port: u16, cutoff: Int) -> Bool {
-  claim not @have_rests() or result == (freed_in(@rests, Port { pool, number: port }) <= cutoff)
+  claim not @have_rests() or result == (freed_in(@freed, Port { pool, number: port }) <= cutoff)
 
-  if @rest_length is none { @is_free(pool, port) } else { @rests[pool].freed_at(port) <= cutoff }
+  if @rest_length is none { @is_free(pool, port) } else { @freed[pool].freed_at(port) <= cutoff }
 }
 
 pub inline fn Ports.has_one_back_by(self, pool: u32, block: Block, cutoff: Int) -> Bool {
   if @rest_length is none { return @pools[pool].has_free_in(block) }
-  @rests[pool].earliest_in(block) <= cutoff
+  @freed[pool].earliest_in(block) <= cutoff
 }
 
 // Gives a free port to a new holder, which sends this packet, and returns its slot.
@@ -130,12 +130,12 @@ internal inline fn Ports.give(
   claim @are_held_by(holders) and holders.has_added(old holders, result, packet, use)
   claim if holders.connections[result] is some(added) {
     added.public.port == port
-      and have_recorded(@rests, old @rests, port_of(config, added), config, not_free)
+      and have_recorded(@freed, old @freed, port_of(config, added), config, not_free)
   }
 
   Packet { protocol, source, destination } = packet
   @pools[pool].acquire(port)
-  if @rest_length is not none { @rests[pool].record(port, not_free) }
+  if @rest_length is not none { @freed[pool].record(port, not_free) }
   public = holders.public_address_of(source.address).at(port)
   connection = Connection { protocol, inside: source, public, remote: destination }
   spec before = holders.connections
@@ -149,13 +149,13 @@ internal inline fn Ports.give(
   slot
 }
 
-// Removes a holder, whose port counts as free from the time `freed`, in microseconds.
+// Removes a holder, whose port counts as free from this time, in microseconds.
 internal inline fn Ports.take_back(
   edit self,
   edit holders: Entries,
   pool: u32,
   slot: Slot,
-  freed: Int,
+  time: Int,
 ) {
   spec config = (old holders).layout.config
 
@@ -163,7 +163,7 @@ internal inline fn Ports.take_back(
 
   claim @are_held_by(holders) and holders.has_removed(old holders, slot)
   claim if (old holders).connections[slot] is some(gone) {
-    have_recorded(@rests, old @rests, port_of(config, gone), config, freed)
+    have_recorded(@freed, old @freed, port_of(config, gone), config, time)
   }
 
   connection = holders.connection(slot)
@@ -172,7 +172,7 @@ internal inline fn Ports.take_back(
   was_oldest = holders.slots[slot].is_oldest()
   holders.remove(slot)
   @pools[pool].release(connection.public.port)
-  if @rest_length is not none { @rests[pool].record(connection.public.port, freed) }
+  if @rest_length is not none { @freed[pool].record(connection.public.port, time) }
   prove are_taken(@pools, holders.connections, config)
   if was_oldest {
     look_again(edit @ages, edit holders, @pools, pool, connection)
@@ -268,25 +268,25 @@ pub spec fn Port.is_in(self, config: Config) -> Bool {
     and config.ports.first <= @number <= config.ports.last
 }
 
-pub spec fn freed_in(rests: [Rests], port: Port) -> Int {
+pub spec fn freed_in(freed: [FreedTimes], port: Port) -> Int {
   opaque
 
-  if 0 <= port.pool < rests.size { rests[port.pool].time_of(port.number) } else { not_free }
+  if 0 <= port.pool < freed.size { freed[port.pool].time_of(port.number) } else { not_free }
 }
 
-pub spec fn first_freed_in(rests: [Rests], pool: Int) -> Int {
+pub spec fn first_freed_in(freed: [FreedTimes], pool: Int) -> Int {
   opaque
 
   claim result <= not_free
 
-  if 0 <= pool < rests.size { rests[pool].first_freed() } else { not_free }
+  if 0 <= pool < freed.size { freed[pool].first_freed() } else { not_free }
 }
 
 // Whether this port now has this time, and no other has changed. It says nothing if ports don't
 // rest.
 pub spec fn have_recorded(
-  rests: [Rests],
-  before: [Rests],
+  freed: [FreedTimes],
+  before: [FreedTimes],
   port: Port,
   config: Config,
   time: Int,
@@ -294,12 +294,12 @@ pub spec fn have_recorded(
   opaque
 
   config.port_rest is none or every other: Port {
-    freed_in(rests, other) == if other == port { time } else { freed_in(before, other) }
+    freed_in(freed, other) == if other == port { time } else { freed_in(before, other) }
   }
 }
 
-pub proof fn first_freed_is_first(rests: [Rests], port: Port) {
-  claim first_freed_in(rests, port.pool) <= freed_in(rests, port)
+pub proof fn first_freed_is_first(freed: [FreedTimes], port: Port) {
+  claim first_freed_in(freed, port.pool) <= freed_in(freed, port)
 }
 
 // Whether each pool has given out the ports of its stored connections, and no more.

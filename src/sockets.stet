@@ -4,12 +4,12 @@
 import ./age_tree { Use, nothing }
 import ./config { Config }
 import ./entries { Entries }
+import ./freed_times { not_free }
 import ./hash_index { Slot }
 import ./hashes { BucketHasher }
 import ./packets { Connection, Packet, nowhere, protocol_count }
 import ./ports { Ports, have_recorded, port_of }
 import ./queues { Queues, Rank }
-import ./rests { not_free }
 import ./roster { Roster, Subscriber }
 
 pub type Sockets {
@@ -119,10 +119,10 @@ internal fn Sockets.open(
 
   claim if entries.connections[result] is some(added) {
     if (old @holders).has_sender_of(without_remote(packet)) {
-      identical(ports.rests, old ports.rests) and entries.shares_its_port(result)
+      identical(ports.freed, old ports.freed) and entries.shares_its_port(result)
     } else {
       added.public.port == port
-        and have_recorded(ports.rests, old ports.rests, port_of(config, added), config, not_free)
+        and have_recorded(ports.freed, old ports.freed, port_of(config, added), config, not_free)
     }
   }
 
@@ -161,7 +161,7 @@ internal fn Sockets.renew(
 
   claim @are_those_of(entries) and ports.are_held_by(@holders) and @turn_count() == use.turn + 1
   claim entries.has_stamped(old entries, slot, use)
-  claim @holders.connections == old @holders.connections and identical(ports.rests, old ports.rests)
+  claim @holders.connections == old @holders.connections and identical(ports.freed, old ports.freed)
 
   @by_pool.move_to_back(pool, slot)
   connection = entries.connection(slot)
@@ -193,9 +193,9 @@ internal fn Sockets.remove(
   claim if (old entries).connections[slot] is some(gone) {
     config = entries.layout.config
     if (old entries).shares_its_port(slot) {
-      identical(ports.rests, old ports.rests)
+      identical(ports.freed, old ports.freed)
     } else {
-      have_recorded(ports.rests, old ports.rests, port_of(config, gone), config, ended)
+      have_recorded(ports.freed, old ports.freed, port_of(config, gone), config, ended)
     }
   }
 

@@ -13,6 +13,7 @@ import ./burst { Burst, burst_size, lookahead }
 import ./config { Config, ConfigError }
 import ./entries { Entries, have_distinct_keys }
 import ./entry { Entry }
+import ./freed_times { FreedTimes, never_used, not_free }
 import ./groups { Group, fewer_pass, one_slot_changes_counts, stored_in }
 import ./hash_index { Slot }
 import ./hashes { BucketHasher, Secret, port_hash }
@@ -22,7 +23,6 @@ import ./packets { Connection, Event, Ipv4, Packet, Protocol, nowhere, protocol_
 import ./ports {
   Port, Ports, first_freed_in, first_freed_is_first, freed_in, have_recorded, port_of,
 }
-import ./rests { Rests, never_used, not_free }
 import ./roster { Roster, Subscriber }
 import ./sockets { Sockets, without_remote }
 
@@ -74,7 +74,7 @@ pub type Table {
     and are_turns_in_order(@turn_times, @entries.uses, @now.micros())
   claim @ports.are_held_by(holders_of(@sockets, @entries))
   claim are_endings_recorded(
-    @ports.rests,
+    @ports.freed,
     @endings,
     @entries.connections,
     @entries.uses,
@@ -83,7 +83,7 @@ pub type Table {
   )
   claim @allowances.config == @config
     and @allowances.allowance == max(@config.ports.count().ceil_div(4), @port_limit)
-  claim are_charged(@allowances, @closes, @ports.rests, @config, @now.micros())
+  claim are_charged(@allowances, @closes, @ports.freed, @config, @now.micros())
   claim (@sockets is not none) == @config.one_port_per_socket
   claim if @sockets is some(sockets) {
     sockets.are_those_of(@entries) and sockets.turn_count() == @turn_count

@@ -7,7 +7,7 @@ part of table
 spec fn are_charged(
   allowances: Allowances,
   closes: SpecMap<Port, Close>,
-  rests: [Rests],
+  freed: [FreedTimes],
   config: Config,
   now: Int,
 ) -> Bool {
@@ -17,7 +17,7 @@ spec fn are_charged(
   (every port: Port {
     if closes.get(port) is some(close) {
       shares_pool(config, close.inside, port.pool)
-        and freed_in(rests, port) == close.time
+        and freed_in(freed, port) == close.time
         and close.time <= now
         and (allowances.lists(place_of(config, config.number_of(close.inside)), port)
           or (allowances.closer_of(port) is none and close.time + rest.micros() <= now))
@@ -31,7 +31,7 @@ spec fn are_charged(
             and allowances.closer_of(port) is not none
             and allowances.closer_of(later) is not none
             and allowances.rank_of(port) <= allowances.rank_of(later) {
-          freed_in(rests, port) <= freed_in(rests, later)
+          freed_in(freed, port) <= freed_in(freed, later)
         }
       }
     }
@@ -44,7 +44,7 @@ spec fn shares_pool(config: Config, inside: Ipv4, pool: Int) -> Bool {
 // What a close leaves its port as.
 spec fn Table.is_just_freed_or_held(self, port: Port) -> Bool {
   @config.port_rest is none
-    or freed_in(@ports.rests, port)
+    or freed_in(@ports.freed, port)
       == if is_free(@leases, @config, port) { @now.micros() } else { not_free }
 }
 
@@ -52,19 +52,19 @@ spec fn Table.is_just_freed_or_held(self, port: Port) -> Bool {
 proof fn rests_run_on(table: Table, now: Int) {
   require table.now.micros() <= now
 
-  claim are_charged(table.allowances, table.closes, table.ports.rests, table.config, now)
+  claim are_charged(table.allowances, table.closes, table.ports.freed, table.config, now)
 }
 
-proof fn removal_spares_closes(table: Table, rests: [Rests], slot: Int, ended: Int) {
+proof fn removal_spares_closes(table: Table, freed: [FreedTimes], slot: Int, ended: Int) {
   require table.entries.stores(slot)
   require table.ending_of(slot) is some(due)
-    and (identical(rests, table.ports.rests[..])
-      or have_recorded(rests, table.ports.rests, due.port, table.config, ended))
+    and (identical(freed, table.ports.freed[..])
+      or have_recorded(freed, table.ports.freed, due.port, table.config, ended))
 
-  claim are_charged(table.allowances, table.closes, rests, table.config, table.now.micros())
+  claim are_charged(table.allowances, table.closes, freed, table.config, table.now.micros())
 
   if table.config.port_rest is not none and table.ending_of(slot) is some(due) {
-    prove freed_in(table.ports.rests, due.port) == not_free
+    prove freed_in(table.ports.freed, due.port) == not_free
     prove table.closes.get(due.port) is none
   }
 }
@@ -74,7 +74,7 @@ proof fn port_is_charged(table: Table, allowances: Allowances, port: Port, close
 
   require shares_pool(config, close.inside, port.pool),
     close.time == table.now.micros(),
-    freed_in(table.ports.rests, port) == close.time
+    freed_in(table.ports.freed, port) == close.time
   require allowances.has_charged(
     table.allowances,
     place_of(config, config.number_of(close.inside)),
@@ -84,27 +84,27 @@ proof fn port_is_charged(table: Table, allowances: Allowances, port: Port, close
   claim are_charged(
     allowances,
     table.closes.with_entry(port, close),
-    table.ports.rests,
+    table.ports.freed,
     config,
     close.time,
   )
 }
 
-proof fn port_is_given_out(table: Table, allowances: Allowances, rests: [Rests], port: Port) {
+proof fn port_is_given_out(table: Table, allowances: Allowances, freed: [FreedTimes], port: Port) {
   require table.config.port_rest is none or allowances.has_discharged(table.allowances, port)
-  require identical(rests, table.ports.rests[..])
-    or have_recorded(rests, table.ports.rests, port, table.config, not_free)
+  require identical(freed, table.ports.freed[..])
+    or have_recorded(freed, table.ports.freed, port, table.config, not_free)
 
-  claim are_charged(allowances, table.closes.without(port), rests, table.config, table.now.micros())
+  claim are_charged(allowances, table.closes.without(port), freed, table.config, table.now.micros())
 }
 
 proof fn rested_ports_may_go(table: Table, allowances: Allowances) {
   spec now = table.now.micros()
 
   require table.config.port_rest is some(rest)
-    and allowances.has_dropped_rested(table.allowances, table.ports.rests, now - rest.micros())
+    and allowances.has_dropped_rested(table.allowances, table.ports.freed, now - rest.micros())
 
-  claim are_charged(allowances, table.closes, table.ports.rests, table.config, now)
+  claim are_charged(allowances, table.closes, table.ports.freed, table.config, now)
 }
 
 // The connections that a close leaves on its port are live, since the expired ones went before it.
@@ -128,7 +128,7 @@ proof fn close_frees_unless_shared(before: Table, after: Table, slot: Int) {
         is some(other) {
       prove before.leases[other] is not none
       prove not is_free(after.leases, after.config, port)
-      prove freed_in(after.ports.rests, port) == not_free
+      prove freed_in(after.ports.freed, port) == not_free
     } else {
       prove every other in 0..after.leases.size { after.ending_of(other)?.port != port }
       prove is_free(after.leases, after.config, port)
@@ -166,7 +166,7 @@ proof fn ledger_gives_the_count(table: Table, inside: Ipv4, pool: u32, own: u16?
   require config.port_rest is some(rest)
     and if own is some(number) {
       table.allowances.is_first_of(place, Port { pool, number })
-        and freed_in(table.ports.rests, Port { pool, number }) > now - rest.micros()
+        and freed_in(table.ports.freed, Port { pool, number }) > now - rest.micros()
     } else {
       true
     }

@@ -34,7 +34,7 @@ spec fn lasts_until(
 // Whether each port with no stored connection has the time of its last ending. Any other is marked
 // as not free, and one of its stored connections lasts as long as any that has ended there.
 spec fn are_endings_recorded(
-  rests: [Rests],
+  freed: [FreedTimes],
   endings: SpecSet<Ending>,
   connections: [Connection?],
   uses: [Use?],
@@ -46,21 +46,21 @@ spec fn are_endings_recorded(
   if config.port_rest is none { return true }
   (every slot in 0..connections.size {
     if ending_at(connections, uses, config, slot) is some(due) {
-      freed_in(rests, due.port) == not_free and (now < due.time or endings.has(due))
+      freed_in(freed, due.port) == not_free and (now < due.time or endings.has(due))
     }
   })
     and (every ending: Ending {
       if endings.has(ending) {
         ending.time <= now
-          and if freed_in(rests, ending.port) == not_free {
+          and if freed_in(freed, ending.port) == not_free {
             lasts_until(connections, uses, config, ending.port, ending.time)
           } else {
-            ending.time <= freed_in(rests, ending.port)
+            ending.time <= freed_in(freed, ending.port)
           }
       }
     })
     and every port: Port {
-      time = freed_in(rests, port)
+      time = freed_in(freed, port)
       if time == not_free {
         not port.is_in(config) or lasts_until(connections, uses, config, port, never_used)
       } else {
@@ -125,7 +125,7 @@ proof fn time_passes(table: Table, endings: SpecSet<Ending>, now: Int) {
     are_expiries_added(endings, table.endings, table.leases, table.config, now)
 
   claim are_endings_recorded(
-    table.ports.rests, endings, table.entries.connections, table.entries.uses, table.config, now,
+    table.ports.freed, endings, table.entries.connections, table.entries.uses, table.config, now,
   )
 }
 
@@ -133,7 +133,7 @@ proof fn renewal_ends_later(table: Table, slot: Int, use: Use) {
   require table.entries.stores(slot), use.micros == table.now.micros()
 
   claim are_endings_recorded(
-    table.ports.rests,
+    table.ports.freed,
     table.endings,
     table.entries.connections,
     table.entries.uses.with_item_at(slot, use),
@@ -144,7 +144,7 @@ proof fn renewal_ends_later(table: Table, slot: Int, use: Use) {
 
 proof fn one_more_will_end(
   table: Table,
-  rests: [Rests],
+  freed: [FreedTimes],
   entries: Entries,
   slot: Int,
   packet: Packet,
@@ -153,25 +153,25 @@ proof fn one_more_will_end(
   require entries.has_added(table.entries, slot, packet, use), use.micros == table.now.micros()
   require entries.connections[slot] is some(added)
     and (have_recorded(
-      rests,
-      table.ports.rests,
+      freed,
+      table.ports.freed,
       port_of(table.config, added),
       table.config,
       not_free,
-    ) or (identical(rests, table.ports.rests[..]) and entries.shares_its_port(slot)))
+    ) or (identical(freed, table.ports.freed[..]) and entries.shares_its_port(slot)))
 
   claim are_endings_recorded(
-    rests, table.endings, entries.connections, entries.uses, table.config, use.micros,
+    freed, table.endings, entries.connections, entries.uses, table.config, use.micros,
   )
 
   // The new connection's port is marked as taken, and no other port's time has changed.
   if table.config.port_rest is not none and entries.connections[slot] is some(added) {
     port = port_of(table.config, added)
-    if not have_recorded(rests, table.ports.rests, port, table.config, not_free) {
+    if not have_recorded(freed, table.ports.freed, port, table.config, not_free) {
       shared_port_is_taken(table, entries, slot, packet, use)
     }
 
-    prove have_recorded(rests, table.ports.rests, port, table.config, not_free)
+    prove have_recorded(freed, table.ports.freed, port, table.config, not_free)
   }
 }
 
@@ -180,7 +180,7 @@ proof fn shared_port_is_taken(table: Table, entries: Entries, slot: Int, packet:
   require entries.has_added(table.entries, slot, packet, use), entries.shares_its_port(slot)
 
   claim entries.connections[slot] is some(added)
-    and freed_in(table.ports.rests, port_of(table.config, added)) == not_free
+    and freed_in(table.ports.freed, port_of(table.config, added)) == not_free
 
   if entries.connections[slot] is some(added)
       and range_list(0, table.leases.size).first_where(
@@ -190,18 +190,18 @@ proof fn shared_port_is_taken(table: Table, entries: Entries, slot: Int, packet:
   }
 }
 
-proof fn one_has_ended(table: Table, rests: [Rests], slot: Int, ended: Int) {
+proof fn one_has_ended(table: Table, freed: [FreedTimes], slot: Int, ended: Int) {
   require table.entries.stores(slot), table.is_next_to_go(slot)
   require table.ending_of(slot) is some(due)
     and ended == min(table.now.micros(), due.time)
     and if table.entries.shares_its_port(slot) {
-      identical(rests, table.ports.rests[..])
+      identical(freed, table.ports.freed[..])
     } else {
-      have_recorded(rests, table.ports.rests, due.port, table.config, ended)
+      have_recorded(freed, table.ports.freed, due.port, table.config, ended)
     }
 
   claim are_endings_recorded(
-    rests,
+    freed,
     table.endings_without(slot),
     table.entries.connections.with_item_at(slot, none),
     table.entries.uses.with_item_at(slot, none),
@@ -219,7 +219,7 @@ proof fn one_has_ended(table: Table, rests: [Rests], slot: Int, ended: Int) {
     if table.entries.shares_its_port(slot) {
       another_outlasts(table, slot)
       one_of_several_ends(
-        rests,
+        freed,
         table.endings,
         table.endings_without(slot),
         connections,
@@ -230,8 +230,8 @@ proof fn one_has_ended(table: Table, rests: [Rests], slot: Int, ended: Int) {
       )
     } else {
       last_one_ends(
-        rests,
-        table.ports.rests,
+        freed,
+        table.ports.freed,
         table.endings,
         table.endings_without(slot),
         connections,
@@ -245,7 +245,7 @@ proof fn one_has_ended(table: Table, rests: [Rests], slot: Int, ended: Int) {
 }
 
 proof fn one_of_several_ends(
-  rests: [Rests],
+  freed: [FreedTimes],
   before: SpecSet<Ending>,
   after: SpecSet<Ending>,
   connections: [Connection?],
@@ -254,7 +254,7 @@ proof fn one_of_several_ends(
   now: Int,
   slot: Int,
 ) {
-  require are_endings_recorded(rests, before, connections, uses, config, now),
+  require are_endings_recorded(freed, before, connections, uses, config, now),
     0 <= slot < connections.size,
     uses.size == connections.size
   require ending_at(connections, uses, config, slot) is some(due)
@@ -271,7 +271,7 @@ proof fn one_of_several_ends(
     )
 
   claim are_endings_recorded(
-    rests,
+    freed,
     after,
     connections.with_item_at(slot, none),
     uses.with_item_at(slot, none),
@@ -281,8 +281,8 @@ proof fn one_of_several_ends(
 }
 
 proof fn last_one_ends(
-  rests: [Rests],
-  rests_before: [Rests],
+  freed: [FreedTimes],
+  freed_before: [FreedTimes],
   before: SpecSet<Ending>,
   after: SpecSet<Ending>,
   connections: [Connection?],
@@ -291,7 +291,7 @@ proof fn last_one_ends(
   now: Int,
   slot: Int,
 ) {
-  require are_endings_recorded(rests_before, before, connections, uses, config, now),
+  require are_endings_recorded(freed_before, before, connections, uses, config, now),
     0 <= slot < connections.size,
     uses.size == connections.size,
     now < not_free
@@ -300,13 +300,13 @@ proof fn last_one_ends(
       after.has(ending)
         == (before.has(ending) or ending == Ending { port: due.port, time: min(now, due.time) })
     })
-    and have_recorded(rests, rests_before, due.port, config, min(now, due.time))
+    and have_recorded(freed, freed_before, due.port, config, min(now, due.time))
     and every other in 0..connections.size {
       other == slot or ending_at(connections, uses, config, other)?.port != due.port
     }
 
   claim are_endings_recorded(
-    rests,
+    freed,
     after,
     connections.with_item_at(slot, none),
     uses.with_item_at(slot, none),

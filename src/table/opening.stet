@@ -93,7 +93,7 @@ inline fn Table.store(
   }
 
   connection = @entries.connection(slot)
-  proof one_more_will_end(old self, @ports.rests, @entries, slot, packet, use)
+  proof one_more_will_end(old self, @ports.freed, @entries, slot, packet, use)
   proof one_more_is_within(@connection_limit, before, @entries.connections, @config, slot)
   proof if needs_port {
     holder = if @sockets is some(sockets) { sockets.holder_of(slot) } else { slot }
@@ -103,7 +103,7 @@ inline fn Table.store(
 
   @roster.add(subscriber, connection, slot, use)
   if @config.port_rest is not none { @allowances.discharge(pool, connection.public.port) }
-  proof port_is_given_out(old self, @allowances, @ports.rests, port_of(@config, connection))
+  proof port_is_given_out(old self, @allowances, @ports.freed, port_of(@config, connection))
   @closes = proof_only(@closes.without(port_of(@config, connection)))
   @leases = proof_only(@leases.with_item_at(slot, new_lease(@config, connection, @now)))
   slot

@@ -36,7 +36,7 @@ inline fn Table.own_port(edit self, _inside: Ipv4, subscriber: Subscriber, pool:
   }
 
   if @config.port_rest is none { return none }
-  own = @allowances.port_to_reuse(subscriber, pool, @ports.rests, @rested_by())
+  own = @allowances.port_to_reuse(subscriber, pool, @ports.freed, @rested_by())
   proof rested_ports_may_go(old self, @allowances)
   proof ledger_gives_the_count(self, _inside, pool, own)
   own

@@ -24,8 +24,8 @@ fn Table.remove(edit self, slot: Slot) -> ignorable Connection {
     @ports.take_back(edit @entries, pool, slot, ended)
   }
 
-  proof one_has_ended(old self, @ports.rests, slot, ended)
-  proof removal_spares_closes(old self, @ports.rests, slot, ended)
+  proof one_has_ended(old self, @ports.freed, slot, ended)
+  proof removal_spares_closes(old self, @ports.freed, slot, ended)
   @roster.remove(subscriber, connection, slot)
   @endings = proof_only(endings)
   @leases = proof_only(@leases.with_item_at(slot, none))

@@ -7,7 +7,7 @@ import ./port_pool { Block, PortRange, block_of }
 pub const never_used = Int.min_value()
 pub const not_free = Int.max_value()
 
-pub type Rests {
+pub type FreedTimes {
   pub readonly range: PortRange,
 
   // The times of each block of ports that the range reaches, and the earliest of them.
@@ -20,34 +20,34 @@ pub type Rests {
     every lane in 0..64 { @earliest[at] <= @times[at][lane] }
   }
 
-pub fn Rests.new(range: PortRange) -> Rests {
+pub fn FreedTimes.new(range: PortRange) -> FreedTimes {
   claim result.range == range
   claim every port: u16 {
     result.time_of(port) == if range.first <= port <= range.last { never_used } else { not_free }
   }
 
   size = block_of(range.last) - block_of(range.first) + 1
-  var rests = Rests {
+  var freed = FreedTimes {
     range,
     times: List.filled(size, [not_free; 64]),
     earliest: List.filled(size, not_free),
   }
 
-  for port in range.first..=range.last { rests.record(port, never_used) }
-  rests
+  for port in range.first..=range.last { freed.record(port, never_used) }
+  freed
 }
 
-pub inline fn Rests.freed_at(self, port: u16) -> Int {
+pub inline fn FreedTimes.freed_at(self, port: u16) -> Int {
   claim result == @time_of(port)
 
   @times[@index_of(port)][port % 64]
 }
 
-pub inline fn Rests.earliest_in(self, block: Block) -> Int {
+pub inline fn FreedTimes.earliest_in(self, block: Block) -> Int {
   @earliest[block - block_of(@range.first)]
 }
 
-pub fn Rests.record(edit self, port: u16, time: Int) {
+pub fn FreedTimes.record(edit self, port: u16, time: Int) {
   claim every other: u16 {
     @time_of(other) == if other == port { time } else { (old self).time_of(other) }
   }
@@ -63,7 +63,7 @@ pub fn Rests.record(edit self, port: u16, time: Int) {
 
 // Returns the latest time at which a port may have been freed, if it's to be picked. That's
 // `rested_by`, unless every port is resting, when only those that have rested longest will do.
-pub fn Rests.cutoff(self, rested_by: Int) -> Int {
+pub fn FreedTimes.cutoff(self, rested_by: Int) -> Int {
   claim result == max(rested_by, @first_freed())
 
   var first = not_free
@@ -75,7 +75,7 @@ pub fn Rests.cutoff(self, rested_by: Int) -> Int {
   first
 }
 
-inline fn Rests.index_of(self, port: u16) -> Int { block_of(port) - block_of(@range.first) }
+inline fn FreedTimes.index_of(self, port: u16) -> Int { block_of(port) - block_of(@range.first) }
 
 fn earliest_of(times: [Int; 64]) -> Int {
   claim every lane in 0..64 { result <= times[lane] }
@@ -85,14 +85,14 @@ fn earliest_of(times: [Int; 64]) -> Int {
   first
 }
 
-pub spec fn Rests.time_of(self, port: u16) -> Int {
+pub spec fn FreedTimes.time_of(self, port: u16) -> Int {
   opaque
 
   at = block_of(port) - block_of(@range.first)
   if 0 <= at < @times.size { @times[at][port % 64] } else { not_free }
 }
 
-pub spec fn Rests.first_freed(self) -> Int { least_of(@earliest) }
+pub spec fn FreedTimes.first_freed(self) -> Int { least_of(@earliest) }
 
 spec fn least_of(times: [Int]) -> Int {
   claim result <= not_free
