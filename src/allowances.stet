@@ -1,10 +1,10 @@
 // The resting ports that count against each subscriber, so that no one of them can use up their
 // neighbors' rests. A port stays in its ledger after its rest, until that would make a difference.
 import ./config { Config }
-import ./freed_times { FreedTimes }
+import ./freed_times { FreedTimes, freed_in }
 import ./ledger { Ledger, listed_for }
 import ./packets { protocol_count }
-import ./ports { Port, freed_in }
+import ./ports { Port }
 import ./roster { Subscriber }
 
 pub type Allowances {
@@ -12,12 +12,12 @@ pub type Allowances {
   first_port: u16,
   address_count: u32,
 
-  // One for each pool, or none if ports don't rest.
+  // One for each pool.
   pub readonly ledgers: List<Ledger>,
   pub readonly config: ProofOnly<Config>,
 }
   claim @first_port == @config.ports.first and @address_count == @config.public_addresses.size
-  claim @ledgers.size == if @config.port_rest is none { 0 } else { 2 * Int(@address_count) }
+  claim @ledgers.size == 2 * Int(@address_count)
   claim every ledger in @ledgers { ledger.queues.members.size == @config.ports.count() }
 
 pub fn Allowances.new(config: Config, port_limit: Size) -> Allowances {
@@ -27,7 +27,7 @@ pub fn Allowances.new(config: Config, port_limit: Size) -> Allowances {
 
   (address_count, port_count) = (config.public_addresses.size, config.ports.count())
   place_count = u32(config.subscriber_count.ceil_div(address_count))
-  pool_count = if config.port_rest is none { 0 } else { address_count * protocol_count }
+  pool_count = address_count * protocol_count
   Allowances {
     allowance: max(port_count.ceil_div(4), port_limit),
     first_port: config.ports.first,

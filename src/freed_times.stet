@@ -2,6 +2,7 @@
 // resting. A sweep may come long after the expiry that freed a port, so the times arrive in any
 // order. They're all in microseconds.
 import ./port_pool { Block, PortRange, block_of }
+import ./ports { Port }
 
 // What a port shows if it has never been used, and if it isn't free. No real time is near either.
 pub const never_used = Int.min_value()
@@ -99,4 +100,36 @@ spec fn least_of(times: [Int]) -> Int {
 
   last = times.last() else return not_free
   min(least_of(times[..times.size - 1]), last)
+}
+
+pub spec fn freed_in(freed: [FreedTimes], port: Port) -> Int {
+  opaque
+
+  if 0 <= port.pool < freed.size { freed[port.pool].time_of(port.number) } else { not_free }
+}
+
+pub spec fn first_freed_in(freed: [FreedTimes], pool: Int) -> Int {
+  opaque
+
+  claim result <= not_free
+
+  if 0 <= pool < freed.size { freed[pool].first_freed() } else { not_free }
+}
+
+// Whether this port now has this time, and no other has changed.
+pub spec fn have_recorded(
+  freed: [FreedTimes],
+  before: [FreedTimes],
+  port: Port,
+  time: Int,
+) -> Bool {
+  opaque
+
+  every other: Port {
+    freed_in(freed, other) == if other == port { time } else { freed_in(before, other) }
+  }
+}
+
+pub proof fn first_freed_is_first(freed: [FreedTimes], port: Port) {
+  claim first_freed_in(freed, port.pool) <= freed_in(freed, port)
 }

@@ -1,25 +1,16 @@
 // The public ports, each of which is free or has one entry as its holder. For each public address
-// and protocol there's a pool, and a tree that has its longest idle holder. If ports rest, it also
-// has the times at which its free ones were freed.
+// and protocol there's a pool, and a tree that has its longest idle holder.
 //
 // A holder's stamp only matters to the tree if it's marked as the oldest of its block.
 import ./age_tree { AgeTree, Sighting, Use, nothing, oldest_is_a_blocks }
 import ./config { Config }
 import ./entries { Entries }
-import ./freed_times { FreedTimes, never_used, not_free }
 import ./groups { one_slot_changes_counts, stored_in }
 import ./hash_index { Slot }
 import ./packets { Connection, Packet, protocol_count }
 import ./port_pool { Block, PortPool, block_of }
 
-pub type Ports {
-  pools: List<PortPool>,
-  ages: List<AgeTree>,
-
-  // If ports don't rest, there's no length and the list is empty.
-  rest_length: Duration?,
-  pub readonly freed: List<FreedTimes>,
-}
+pub type Ports { pools: List<PortPool>, ages: List<AgeTree> }
 
 // Whether these are the holders, and the pools and trees are in step with them.
 pub spec fn Ports.are_held_by(self, holders: Entries) -> Bool {
@@ -29,35 +20,20 @@ pub spec fn Ports.are_held_by(self, holders: Entries) -> Bool {
   holders.layout.outside_key == :public_end
     and @pools.size == 2 * config.public_addresses.size
     and @ages.size == @pools.size
-    and @rest_length == config.port_rest
-    and @freed.size == (if @rest_length is none { 0 } else { @pools.size })
     and are_taken(@pools, holders.connections, config)
     and are_sighted(@ages, holders.connections, holders.uses, holders.marks, config, none)
 }
-
-pub spec fn Ports.have_rests(self) -> Bool { @rest_length is not none }
 
 internal fn Ports.new(config: Config, _holders: Entries) -> Ports {
   proved require _holders.layout.config == config and _holders.layout.outside_key == :public_end
   proved require every slot in 0.._holders.slots.size { _holders.connections[slot] is none }
 
   claim result.are_held_by(_holders)
-  claim if config.port_rest is not none {
-    every port: Port {
-      freed_in(result.freed, port) == if port.is_in(config) { never_used } else { not_free }
-    }
-  }
 
   pool_count = config.public_addresses.size * protocol_count
   Ports {
     pools: List.filled(pool_count, PortPool.new(config.ports)),
     ages: List.filled(pool_count, AgeTree.new()),
-    rest_length: config.port_rest,
-    freed: if config.port_rest is none {
-      []
-    } else {
-      List.filled_by(pool_count, _ => FreedTimes.new(config.ports))
-    },
   }
 }
 
@@ -91,24 +67,11 @@ pub inline fn Ports.oldest_in_block(self, pool: u32, block: Block) -> Slot? {
   if oldest == nothing { none } else { oldest.slot }
 }
 
-// These four only know of the ports that have been taken back, and not of expired holders'.
+// Here a port is only free once it has been taken back, and not when its holder expires.
 pub inline fn Ports.is_free(self, pool: u32, port: u16) -> Bool { @pools[pool].is_free(port) }
 
-pub inline fn Ports.cutoff(self, pool: u32, rested_by: Int) -> Int {
-  claim not @have_rests() or result == max(rested_by, first_freed_in(@freed, pool))
-
-  if @rest_length is none { rested_by } else { @freed[pool].cutoff(rested_by) }
-}
-
-pub inline fn Ports.is_back_by(self, pool: u32, port: u16, cutoff: Int) -> Bool {
-  claim not @have_rests() or result == (freed_in(@freed, Port { pool, number: port }) <= cutoff)
-
-  if @rest_length is none { @is_free(pool, port) } else { @freed[pool].freed_at(port) <= cutoff }
-}
-
-pub inline fn Ports.has_one_back_by(self, pool: u32, block: Block, cutoff: Int) -> Bool {
-  if @rest_length is none { return @pools[pool].has_free_in(block) }
-  @freed[pool].earliest_in(block) <= cutoff
+pub inline fn Ports.has_free_in(self, pool: u32, block: Block) -> Bool {
+  @pools[pool].has_free_in(block)
 }
 
 // Gives a free port to a new holder, which sends this packet, and returns its slot.
@@ -128,14 +91,10 @@ internal inline fn Ports.give(
   proved require not holders.has_sender_of(packet)
 
   claim @are_held_by(holders) and holders.has_added(old holders, result, packet, use)
-  claim if holders.connections[result] is some(added) {
-    added.public.port == port
-      and have_recorded(@freed, old @freed, port_of(config, added), config, not_free)
-  }
+  claim holders.connections[result]?.public.port == port
 
   Packet { protocol, source, destination } = packet
   @pools[pool].acquire(port)
-  if @rest_length is not none { @freed[pool].record(port, not_free) }
   public = holders.public_address_of(source.address).at(port)
   connection = Connection { protocol, inside: source, public, remote: destination }
   spec before = holders.connections
@@ -149,22 +108,13 @@ internal inline fn Ports.give(
   slot
 }
 
-// Removes a holder, whose port counts as free from this time, in microseconds.
-internal inline fn Ports.take_back(
-  edit self,
-  edit holders: Entries,
-  pool: u32,
-  slot: Slot,
-  time: Int,
-) {
+// Removes a holder, and frees its port.
+internal inline fn Ports.take_back(edit self, edit holders: Entries, pool: u32, slot: Slot) {
   spec config = (old holders).layout.config
 
   proved require @are_held_by(holders) and holders.stores_in(:pool(pool), slot)
 
   claim @are_held_by(holders) and holders.has_removed(old holders, slot)
-  claim if (old holders).connections[slot] is some(gone) {
-    have_recorded(@freed, old @freed, port_of(config, gone), config, time)
-  }
 
   connection = holders.connection(slot)
   proof one_slot_changes_counts(holders.connections, config, slot, none)
@@ -172,7 +122,6 @@ internal inline fn Ports.take_back(
   was_oldest = holders.slots[slot].is_oldest()
   holders.remove(slot)
   @pools[pool].release(connection.public.port)
-  if @rest_length is not none { @freed[pool].record(connection.public.port, time) }
   prove are_taken(@pools, holders.connections, config)
   if was_oldest {
     look_again(edit @ages, edit holders, @pools, pool, connection)
@@ -266,40 +215,6 @@ pub spec fn port_of(config: Config, connection: Connection) -> Port {
 pub spec fn Port.is_in(self, config: Config) -> Bool {
   0 <= @pool < 2 * config.public_addresses.size
     and config.ports.first <= @number <= config.ports.last
-}
-
-pub spec fn freed_in(freed: [FreedTimes], port: Port) -> Int {
-  opaque
-
-  if 0 <= port.pool < freed.size { freed[port.pool].time_of(port.number) } else { not_free }
-}
-
-pub spec fn first_freed_in(freed: [FreedTimes], pool: Int) -> Int {
-  opaque
-
-  claim result <= not_free
-
-  if 0 <= pool < freed.size { freed[pool].first_freed() } else { not_free }
-}
-
-// Whether this port now has this time, and no other has changed. It says nothing if ports don't
-// rest.
-pub spec fn have_recorded(
-  freed: [FreedTimes],
-  before: [FreedTimes],
-  port: Port,
-  config: Config,
-  time: Int,
-) -> Bool {
-  opaque
-
-  config.port_rest is none or every other: Port {
-    freed_in(freed, other) == if other == port { time } else { freed_in(before, other) }
-  }
-}
-
-pub proof fn first_freed_is_first(freed: [FreedTimes], port: Port) {
-  claim first_freed_in(freed, port.pool) <= freed_in(freed, port)
 }
 
 // Whether each pool has given out the ports of its stored connections, and no more.

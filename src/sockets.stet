@@ -4,11 +4,10 @@
 import ./age_tree { Use, nothing }
 import ./config { Config }
 import ./entries { Entries }
-import ./freed_times { not_free }
 import ./hash_index { Slot }
 import ./hashes { BucketHasher }
 import ./packets { Connection, Packet, nowhere, protocol_count }
-import ./ports { Ports, have_recorded, port_of }
+import ./ports { Ports }
 import ./queues { Queues, Rank }
 import ./roster { Roster, Subscriber }
 
@@ -117,13 +116,10 @@ internal fn Sockets.open(
     @holders.has_added(old @holders, @holder_of(result), without_remote(packet), use)
   }
 
-  claim if entries.connections[result] is some(added) {
-    if (old @holders).has_sender_of(without_remote(packet)) {
-      identical(ports.freed, old ports.freed) and entries.shares_its_port(result)
-    } else {
-      added.public.port == port
-        and have_recorded(ports.freed, old ports.freed, port_of(config, added), config, not_free)
-    }
+  claim if (old @holders).has_sender_of(without_remote(packet)) {
+    entries.shares_its_port(result)
+  } else {
+    entries.connections[result]?.public.port == port
   }
 
   holder = if @find(packet) is some(found) {
@@ -161,7 +157,7 @@ internal fn Sockets.renew(
 
   claim @are_those_of(entries) and ports.are_held_by(@holders) and @turn_count() == use.turn + 1
   claim entries.has_stamped(old entries, slot, use)
-  claim @holders.connections == old @holders.connections and identical(ports.freed, old ports.freed)
+  claim @holders.connections == old @holders.connections
 
   @by_pool.move_to_back(pool, slot)
   connection = entries.connection(slot)
@@ -172,7 +168,7 @@ internal fn Sockets.renew(
   @newest = proof_only(@newest.with_item_at(holder, slot))
 }
 
-// Removes a connection that ended at this time, and frees its port if it was its socket's last.
+// Removes a connection. If it was its socket's last, this frees the port and returns true.
 internal fn Sockets.remove(
   edit self,
   edit ports: Ports,
@@ -180,8 +176,7 @@ internal fn Sockets.remove(
   subscriber: Subscriber,
   pool: u32,
   slot: Slot,
-  ended: Int,
-) {
+) -> ignorable Bool {
   proved require @are_those_of(entries) and ports.are_held_by(@holders)
   proved require entries.stores_in(:pool(pool), slot)
     and entries.stores_in(:subscriber(u32(subscriber)), slot)
@@ -190,14 +185,7 @@ internal fn Sockets.remove(
   claim @turn_count() == (old self).turn_count() and entries.has_removed(old entries, slot)
   claim @holders.connections == old @holders.connections
     or @holders.has_removed(old @holders, (old self).holder_of(slot))
-  claim if (old entries).connections[slot] is some(gone) {
-    config = entries.layout.config
-    if (old entries).shares_its_port(slot) {
-      identical(ports.freed, old ports.freed)
-    } else {
-      have_recorded(ports.freed, old ports.freed, port_of(config, gone), config, ended)
-    }
-  }
+  claim result == not (old entries).shares_its_port(slot)
 
   holder = holder_for(@holders, entries.connection(slot))
   prove @by_holder.members[slot] == holder and @holders.stores(holder)
@@ -207,7 +195,8 @@ internal fn Sockets.remove(
 
   @by_holder.remove(holder, slot)
   @by_pool.remove(pool, slot)
-  if @by_holder.back(holder) is some(newest) {
+  left = @by_holder.back(holder)
+  if left is some(newest) {
     // If that was the newest, the socket now expires sooner, or has expired already.
     use = entries.last_use(newest)
     if use != @holders.last_use(holder) { ports.restamp(edit @holders, pool, holder, use) }
@@ -216,10 +205,11 @@ internal fn Sockets.remove(
     @newest = proof_only(@newest.with_item_at(holder, newest))
   } else {
     @roster.remove(subscriber, @holders.connection(holder), holder)
-    ports.take_back(edit @holders, pool, holder, ended)
+    ports.take_back(edit @holders, pool, holder)
   }
 
   entries.remove(slot)
+  left is none
 }
 
 inline fn holder_for(holders: Entries, connection: Connection) -> Slot {

@@ -28,7 +28,7 @@ test "a socket has one port, and its newest connection's stamp, until its last o
         sockets.renew(edit ports, edit entries, pool, slot, use)
         in_order.push(slot)
       } else {
-        sockets.remove(edit ports, edit entries, subscriber, pool, slot, 0)
+        sockets.remove(edit ports, edit entries, subscriber, pool, slot)
       }
     } else {
       port = if sockets.find(packet) is some(holder) {
@@ -37,7 +37,7 @@ test "a socket has one port, and its newest connection's stamp, until its last o
         config.ports.search(
           rng.next(),
           tried => ports.is_free(pool, tried),
-          block => ports.has_one_back_by(pool, block, 0),
+          block => ports.has_free_in(pool, block),
         )
       }
 

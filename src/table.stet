@@ -13,16 +13,18 @@ import ./burst { Burst, burst_size, lookahead }
 import ./config { Config, ConfigError }
 import ./entries { Entries, have_distinct_keys }
 import ./entry { Entry }
-import ./freed_times { FreedTimes, never_used, not_free }
+import ./freed_times {
+  FreedTimes, first_freed_in, first_freed_is_first, freed_in, have_recorded, never_used, not_free,
+}
 import ./groups { Group, fewer_pass, one_slot_changes_counts, stored_in }
 import ./hash_index { Slot }
 import ./hashes { BucketHasher, Secret, port_hash }
 import ./layout { OutsideKey, home_is_exclusive }
 import ./outcomes { Outcome, Refusal }
 import ./packets { Connection, Event, Ipv4, Packet, Protocol, nowhere, protocol_count }
-import ./ports {
-  Port, Ports, first_freed_in, first_freed_is_first, freed_in, have_recorded, port_of,
-}
+import ./port_pool { Block }
+import ./ports { Port, Ports, port_of }
+import ./rests { Rests }
 import ./roster { Roster, Subscriber }
 import ./sockets { Sockets, without_remote }
 
@@ -44,7 +46,9 @@ pub type Table {
   // A port's holder is a connection, unless there's one port for each socket.
   ports: Ports,
   sockets: Box<Sockets>?,
-  allowances: Allowances,
+
+  // Code that runs asks this whether ports rest, and not `config.port_rest`.
+  rests: Rests?,
 
   // A packet stamps its entry with the time and the next turn.
   turn_count: Int = 0,
@@ -73,17 +77,24 @@ pub type Table {
   claim @turn_times.size == @turn_count
     and are_turns_in_order(@turn_times, @entries.uses, @now.micros())
   claim @ports.are_held_by(holders_of(@sockets, @entries))
-  claim are_endings_recorded(
-    @ports.freed,
-    @endings,
-    @entries.connections,
-    @entries.uses,
-    @config,
-    @now.micros(),
-  )
-  claim @allowances.config == @config
-    and @allowances.allowance == max(@config.ports.count().ceil_div(4), @port_limit)
-  claim are_charged(@allowances, @closes, @ports.freed, @config, @now.micros())
+  claim @rests?.length == @config.port_rest
+  claim if @rests is some(rests) {
+    rests.allowances.config == @config
+      and rests.allowances.allowance == max(@config.ports.count().ceil_div(4), @port_limit)
+  }
+  claim if @rests is some(rests) {
+    are_endings_recorded(
+      rests.freed,
+      @endings,
+      @entries.connections,
+      @entries.uses,
+      @config,
+      @now.micros(),
+    )
+  }
+  claim if @rests is some(rests) {
+    are_charged(rests.allowances, @closes, rests.freed, @config, @now.micros())
+  }
   claim (@sockets is not none) == @config.one_port_per_socket
   claim if @sockets is some(sockets) {
     sockets.are_those_of(@entries) and sockets.turn_count() == @turn_count
@@ -142,7 +153,11 @@ pub fn Table.new(take config: Config, secret: [u8]) -> Table fails ConfigError {
     roster: Roster.new(config, u32(entries.slots.size), most_unordered_for(connection_limit)),
     ports: Ports.new(config, holders_of(sockets, entries)),
     sockets,
-    allowances: Allowances.new(config, port_limit),
+    rests: if config.port_rest is some(length) {
+      Rests.new(config, length, port_limit)
+    } else {
+      none
+    },
     leases: proof_only(entries.connections.map(_ => no_lease())),
     entries,
     config,

@@ -44,27 +44,31 @@ spec fn shares_pool(config: Config, inside: Ipv4, pool: Int) -> Bool {
 // What a close leaves its port as.
 spec fn Table.is_just_freed_or_held(self, port: Port) -> Bool {
   @config.port_rest is none
-    or freed_in(@ports.freed, port)
+    or freed_in(@freed_times(), port)
       == if is_free(@leases, @config, port) { @now.micros() } else { not_free }
 }
 
-// These five carry `are_charged` through each kind of change.
+// These six carry `are_charged` through each kind of change.
 proof fn rests_run_on(table: Table, now: Int) {
   require table.now.micros() <= now
 
-  claim are_charged(table.allowances, table.closes, table.ports.freed, table.config, now)
+  claim if table.rests is some(rests) {
+    are_charged(rests.allowances, table.closes, rests.freed, table.config, now)
+  }
 }
 
 proof fn removal_spares_closes(table: Table, freed: [FreedTimes], slot: Int, ended: Int) {
   require table.entries.stores(slot)
   require table.ending_of(slot) is some(due)
-    and (identical(freed, table.ports.freed[..])
-      or have_recorded(freed, table.ports.freed, due.port, table.config, ended))
+    and (identical(freed, table.freed_times())
+      or have_recorded(freed, table.freed_times(), due.port, ended))
 
-  claim are_charged(table.allowances, table.closes, freed, table.config, table.now.micros())
+  claim if table.rests is some(rests) {
+    are_charged(rests.allowances, table.closes, freed, table.config, table.now.micros())
+  }
 
-  if table.config.port_rest is not none and table.ending_of(slot) is some(due) {
-    prove freed_in(table.ports.freed, due.port) == not_free
+  if table.rests is not none and table.ending_of(slot) is some(due) {
+    prove freed_in(table.freed_times(), due.port) == not_free
     prove table.closes.get(due.port) is none
   }
 }
@@ -74,37 +78,56 @@ proof fn port_is_charged(table: Table, allowances: Allowances, port: Port, close
 
   require shares_pool(config, close.inside, port.pool),
     close.time == table.now.micros(),
-    freed_in(table.ports.freed, port) == close.time
-  require allowances.has_charged(
-    table.allowances,
-    place_of(config, config.number_of(close.inside)),
-    port,
-  )
+    freed_in(table.freed_times(), port) == close.time
+  require table.rests is some(rests)
+    and allowances.has_charged(
+      rests.allowances,
+      place_of(config, config.number_of(close.inside)),
+      port,
+    )
 
   claim are_charged(
     allowances,
     table.closes.with_entry(port, close),
-    table.ports.freed,
+    table.freed_times(),
     config,
     close.time,
   )
 }
 
-proof fn port_is_given_out(table: Table, allowances: Allowances, freed: [FreedTimes], port: Port) {
-  require table.config.port_rest is none or allowances.has_discharged(table.allowances, port)
-  require identical(freed, table.ports.freed[..])
-    or have_recorded(freed, table.ports.freed, port, table.config, not_free)
+proof fn port_is_given_out(table: Table, after: Rests, port: Port) {
+  require table.rests is some(rests)
+    and after.allowances.has_discharged(rests.allowances, port)
+    and have_recorded(after.freed, rests.freed, port, not_free)
 
-  claim are_charged(allowances, table.closes.without(port), freed, table.config, table.now.micros())
+  claim are_charged(
+    after.allowances,
+    table.closes.without(port),
+    after.freed,
+    table.config,
+    table.now.micros(),
+  )
+}
+
+proof fn taken_port_has_no_close(table: Table, port: Port) {
+  require freed_in(table.freed_times(), port) == not_free
+
+  claim if table.rests is some(rests) {
+    are_charged(
+      rests.allowances,
+      table.closes.without(port),
+      rests.freed,
+      table.config,
+      table.now.micros(),
+    )
+  }
 }
 
 proof fn rested_ports_may_go(table: Table, allowances: Allowances) {
-  spec now = table.now.micros()
+  require table.rests is some(rests)
+    and allowances.has_dropped_rested(rests.allowances, rests.freed, rests.rested_by(table.now))
 
-  require table.config.port_rest is some(rest)
-    and allowances.has_dropped_rested(table.allowances, table.ports.freed, now - rest.micros())
-
-  claim are_charged(allowances, table.closes, table.ports.freed, table.config, now)
+  claim are_charged(allowances, table.closes, table.freed_times(), table.config, table.now.micros())
 }
 
 // The connections that a close leaves on its port are live, since the expired ones went before it.
@@ -128,7 +151,7 @@ proof fn close_frees_unless_shared(before: Table, after: Table, slot: Int) {
         is some(other) {
       prove before.leases[other] is not none
       prove not is_free(after.leases, after.config, port)
-      prove freed_in(after.ports.freed, port) == not_free
+      prove freed_in(after.freed_times(), port) == not_free
     } else {
       prove every other in 0..after.leases.size { after.ending_of(other)?.port != port }
       prove is_free(after.leases, after.config, port)
@@ -156,38 +179,45 @@ proof fn places_differ(config: Config, one: Ipv4, other: Ipv4) {
 
 // A ledger has every port that counts against a subscriber. If its first is resting, it has no
 // others.
-proof fn ledger_gives_the_count(table: Table, inside: Ipv4, pool: u32, own: u16?) {
+proof fn ledger_gives_the_count(
+  table: Table,
+  allowances: Allowances,
+  inside: Ipv4,
+  pool: u32,
+  own: u16?,
+) {
   spec config = table.config
   spec now = table.now.micros()
   spec place = place_of(config, config.number_of(inside))
   spec count = count_against(table.closes, config, now, inside, pool)
 
-  require shares_pool(config, inside, pool)
+  require shares_pool(config, inside, pool),
+    table.rests is some(rests) and identical(allowances, rests.allowances)
   require config.port_rest is some(rest)
     and if own is some(number) {
-      table.allowances.is_first_of(place, Port { pool, number })
-        and freed_in(table.ports.freed, Port { pool, number }) > now - rest.micros()
+      allowances.is_first_of(place, Port { pool, number })
+        and freed_in(table.freed_times(), Port { pool, number }) > now - rest.micros()
     } else {
       true
     }
 
-  claim count <= table.allowances.count_of(pool, place)
+  claim count <= allowances.count_of(pool, place)
   claim if own is some(number) {
-    count == table.allowances.count_of(pool, place)
+    count == allowances.count_of(pool, place)
       and is_longest_rested_of(table.closes, config, now, inside, Port { pool, number })
   }
 
   prove every port: Port {
-    if port.pool == pool and own is not none and table.allowances.lists(place, port) {
+    if port.pool == pool and own is not none and allowances.lists(place, port) {
       counts_against(table.closes, config, now, inside, port)
     }
   } by {
     if table.closes.get(port) is some(close) { places_differ(config, inside, close.inside) }
   }
 
-  members = table.allowances.ledgers[pool].queues.members
+  members = allowances.ledgers[pool].queues.members
   prove every at in 0..members.size {
-    members[at] == table.allowances.closer_of(port_at(config, pool, at))
+    members[at] == allowances.closer_of(port_at(config, pool, at))
   }
 
   fewer_pass(

@@ -49,7 +49,7 @@ proof fn first_to_expire(table: Table, pool: Int, oldest: Slot) {
 
 // A free port has either been taken back, or has a holder that has expired.
 proof fn free_ports_were_held(table: Table, pool: Int, time: Int) {
-  require time <= first_freed_in(table.ports.freed, pool)
+  require time <= first_freed_in(table.freed_times(), pool)
   require every holder in 0..table.holders().slots.size {
     if table.holders().stores_in(:pool(pool), holder) {
       table.is_held(holder) or time <= table.last_ending_on(holder)
@@ -68,15 +68,15 @@ proof fn free_ports_were_held(table: Table, pool: Int, time: Int) {
       was_held_until(table.endings, port, time)
     }
   } by {
-    first_freed_is_first(table.ports.freed, port)
-    if freed_in(table.ports.freed, port) == not_free { expired_holder_has_ended(table, port) }
+    first_freed_is_first(table.freed_times(), port)
+    if freed_in(table.freed_times(), port) == not_free { expired_holder_has_ended(table, port) }
   }
 }
 
 proof fn expired_holder_has_ended(table: Table, port: Port) {
   require table.config.port_rest is not none,
     is_free(table.leases, table.config, port),
-    freed_in(table.ports.freed, port) == not_free
+    freed_in(table.freed_times(), port) == not_free
 
   claim any holder in 0..table.holders().slots.size {
     table.holders().stores_in(:pool(port.pool), holder)

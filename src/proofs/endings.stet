@@ -16,6 +16,10 @@ spec fn Table.ending_of(self, slot: Int) -> Ending? {
   ending_at(@entries.connections, @entries.uses, @config, slot)
 }
 
+spec fn Table.freed_times(self) -> [FreedTimes] {
+  if @rests is some(rests) { rests.freed } else { [] }
+}
+
 // Whether a stored connection on a port lasts until this time or later.
 spec fn lasts_until(
   connections: [Connection?],
@@ -125,7 +129,12 @@ proof fn time_passes(table: Table, endings: SpecSet<Ending>, now: Int) {
     are_expiries_added(endings, table.endings, table.leases, table.config, now)
 
   claim are_endings_recorded(
-    table.ports.freed, endings, table.entries.connections, table.entries.uses, table.config, now,
+    table.freed_times(),
+    endings,
+    table.entries.connections,
+    table.entries.uses,
+    table.config,
+    now,
   )
 }
 
@@ -133,7 +142,7 @@ proof fn renewal_ends_later(table: Table, slot: Int, use: Use) {
   require table.entries.stores(slot), use.micros == table.now.micros()
 
   claim are_endings_recorded(
-    table.ports.freed,
+    table.freed_times(),
     table.endings,
     table.entries.connections,
     table.entries.uses.with_item_at(slot, use),
@@ -152,13 +161,8 @@ proof fn one_more_will_end(
 ) {
   require entries.has_added(table.entries, slot, packet, use), use.micros == table.now.micros()
   require entries.connections[slot] is some(added)
-    and (have_recorded(
-      freed,
-      table.ports.freed,
-      port_of(table.config, added),
-      table.config,
-      not_free,
-    ) or (identical(freed, table.ports.freed[..]) and entries.shares_its_port(slot)))
+    and (have_recorded(freed, table.freed_times(), port_of(table.config, added), not_free)
+      or (identical(freed, table.freed_times()) and entries.shares_its_port(slot)))
 
   claim are_endings_recorded(
     freed, table.endings, entries.connections, entries.uses, table.config, use.micros,
@@ -167,11 +171,11 @@ proof fn one_more_will_end(
   // The new connection's port is marked as taken, and no other port's time has changed.
   if table.config.port_rest is not none and entries.connections[slot] is some(added) {
     port = port_of(table.config, added)
-    if not have_recorded(freed, table.ports.freed, port, table.config, not_free) {
+    if not have_recorded(freed, table.freed_times(), port, not_free) {
       shared_port_is_taken(table, entries, slot, packet, use)
     }
 
-    prove have_recorded(freed, table.ports.freed, port, table.config, not_free)
+    prove have_recorded(freed, table.freed_times(), port, not_free)
   }
 }
 
@@ -180,7 +184,7 @@ proof fn shared_port_is_taken(table: Table, entries: Entries, slot: Int, packet:
   require entries.has_added(table.entries, slot, packet, use), entries.shares_its_port(slot)
 
   claim entries.connections[slot] is some(added)
-    and freed_in(table.ports.freed, port_of(table.config, added)) == not_free
+    and freed_in(table.freed_times(), port_of(table.config, added)) == not_free
 
   if entries.connections[slot] is some(added)
       and range_list(0, table.leases.size).first_where(
@@ -195,9 +199,9 @@ proof fn one_has_ended(table: Table, freed: [FreedTimes], slot: Int, ended: Int)
   require table.ending_of(slot) is some(due)
     and ended == min(table.now.micros(), due.time)
     and if table.entries.shares_its_port(slot) {
-      identical(freed, table.ports.freed[..])
+      identical(freed, table.freed_times())
     } else {
-      have_recorded(freed, table.ports.freed, due.port, table.config, ended)
+      have_recorded(freed, table.freed_times(), due.port, ended)
     }
 
   claim are_endings_recorded(
@@ -231,7 +235,7 @@ proof fn one_has_ended(table: Table, freed: [FreedTimes], slot: Int, ended: Int)
     } else {
       last_one_ends(
         freed,
-        table.ports.freed,
+        table.freed_times(),
         table.endings,
         table.endings_without(slot),
         connections,
@@ -300,7 +304,7 @@ proof fn last_one_ends(
       after.has(ending)
         == (before.has(ending) or ending == Ending { port: due.port, time: min(now, due.time) })
     })
-    and have_recorded(freed, freed_before, due.port, config, min(now, due.time))
+    and have_recorded(freed, freed_before, due.port, min(now, due.time))
     and every other in 0..connections.size {
       other == slot or ending_at(connections, uses, config, other)?.port != due.port
     }

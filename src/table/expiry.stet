@@ -64,7 +64,7 @@ fn Table.oldest_expired_of(self, subscriber: Subscriber, protocol: Protocol) -> 
   claim @is_expired_in(result, :subscriber(u32(subscriber)), protocol)
 
   // While the sweeping keeps up, the whole pool has none.
-  if @oldest_expired_in(@pool_of(subscriber, protocol)) is none { return none }
+  if @oldest_expired_in(pool_of(@config, subscriber, protocol)) is none { return none }
   oldest = try @roster.oldest_of(subscriber, protocol, @entries)
   proof port_has_one_holder(self, oldest)
   proof older_expires_first(self, oldest)
@@ -84,7 +84,7 @@ fn Table.expired_holder_of(self, subscriber: Subscriber, protocol: Protocol) -> 
   claim @is_expired_holder_in(result, :subscriber(u32(subscriber)), protocol)
 
   // While the sweeping keeps up, the whole pool has none.
-  if @expired_holder_in(@pool_of(subscriber, protocol)) is none { return none }
+  if @expired_holder_in(pool_of(@config, subscriber, protocol)) is none { return none }
   oldest = try @holder_roster().oldest_of(subscriber, protocol, @holders())
   proof older_port_expires_first(self, oldest)
   if @has_port_expired(oldest) { oldest } else { none }
@@ -103,7 +103,7 @@ inline fn Table.expired_before(self, slot: Slot) -> Slot? {
   }
 
   proof port_has_one_holder(self, slot)
-  if @config.port_rest is none { return none }
+  if @rests is none { return none }
   sockets = try @sockets
   holder = try sockets.find(@entries.connection(slot).outgoing())
   prove holder == @holder_of(slot)

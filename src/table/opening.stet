@@ -27,8 +27,8 @@ fn Table.open(edit self, packet: Packet) -> Slot fails Refusal {
       and identical(@closes, (old @closes).without(port_of(@config, connection)))
   }
 
-  subscriber = @subscriber_at(packet.source.address) else fail :not_a_subscriber
-  pool = @pool_of(subscriber, packet.protocol)
+  subscriber = subscriber_at(@config, packet.source.address) else fail :not_a_subscriber
+  pool = pool_of(@config, subscriber, packet.protocol)
   prove pool == @config.pool_of(packet.source.address, packet.protocol)
   held = @keep_port(packet)
   @make_room(subscriber, pool, held is none)
@@ -38,7 +38,7 @@ fn Table.open(edit self, packet: Packet) -> Slot fails Refusal {
   proof fewer_are_stored(self, with_room, :everyone)
   proof live_are_stored(self, :everyone)
   proof live_are_stored(with_room, :everyone)
-  @store(packet, subscriber, pool, port)
+  @store(packet, subscriber, pool, port, is_new_port: held is none)
 }
 
 // Returns the port that a packet's socket holds. If that has expired, it's freed like any other.
@@ -60,12 +60,14 @@ inline fn Table.store(
   subscriber: Subscriber,
   pool: u32,
   port: u16,
+  is_new_port: Bool,
 ) -> Slot {
   proved require @config.is_subscriber(packet.source.address)
     and u32(subscriber) == @config.number_of(packet.source.address)
   proved require pool == @config.pool_of(packet.source.address, packet.protocol)
-  proved require @has_room_for(subscriber, not @snapshot().holds_a_port(packet))
-  proved require @snapshot().holds_a_port(packet)
+  proved require is_new_port != @snapshot().holds_a_port(packet)
+    and @has_room_for(subscriber, is_new_port)
+  proved require not is_new_port
     or (@has_no_holder_for(packet)
       and @snapshot().may_pick(packet.source.address, Port { pool, number: port }))
   proved require every slot in 0..@entries.slots.size {
@@ -84,7 +86,6 @@ inline fn Table.store(
   proof socket_is_held(self, packet)
   spec before = @entries.connections
   spec holders_before = @holders().connections
-  spec needs_port = @sockets is none or not @holders().has_sender_of(without_remote(packet))
   use = next_use(edit @turn_count, edit @turn_times, @now)
   slot = if edit @sockets is some(sockets) {
     sockets.open(edit @ports, edit @entries, subscriber, pool, packet, port, use)
@@ -93,17 +94,25 @@ inline fn Table.store(
   }
 
   connection = @entries.connection(slot)
-  proof one_more_will_end(old self, @ports.freed, @entries, slot, packet, use)
   proof one_more_is_within(@connection_limit, before, @entries.connections, @config, slot)
-  proof if needs_port {
+  proof if is_new_port {
     holder = if @sockets is some(sockets) { sockets.holder_of(slot) } else { slot }
     holders = holders_of(@sockets, @entries).connections
     one_more_is_within(@port_limit, holders_before, holders, @config, holder)
   }
 
   @roster.add(subscriber, connection, slot, use)
-  if @config.port_rest is not none { @allowances.discharge(pool, connection.public.port) }
-  proof port_is_given_out(old self, @allowances, @ports.freed, port_of(@config, connection))
+  if edit @rests is some(rests) {
+    if is_new_port { rests.end(pool, port) }
+    proof one_more_will_end(old self, rests.freed, @entries, slot, packet, use)
+    proof if is_new_port {
+      port_is_given_out(old self, rests, port_of(@config, connection))
+    } else {
+      shared_port_is_taken(old self, @entries, slot, packet, use)
+      taken_port_has_no_close(old self, port_of(@config, connection))
+    }
+  }
+
   @closes = proof_only(@closes.without(port_of(@config, connection)))
   @leases = proof_only(@leases.with_item_at(slot, new_lease(@config, connection, @now)))
   slot

@@ -1,23 +1,23 @@
 // Which subscriber and pool a connection belongs to, and which entry holds its port.
 part of table
 
-fn Table.subscriber_at(self, address: Ipv4) -> Subscriber? {
-  position = try u32(address).checked_sub(u32(@config.first_subscriber))
-  if position < @config.subscriber_count { Subscriber(position) } else { none }
+fn subscriber_at(config: Config, address: Ipv4) -> Subscriber? {
+  position = try u32(address).checked_sub(u32(config.first_subscriber))
+  if position < config.subscriber_count { Subscriber(position) } else { none }
 }
 
-fn Table.pool_of(self, subscriber: Subscriber, protocol: Protocol) -> u32 {
-  address_index = u32(subscriber) % u32(@config.public_addresses.size)
+fn pool_of(config: Config, subscriber: Subscriber, protocol: Protocol) -> u32 {
+  address_index = u32(subscriber) % u32(config.public_addresses.size)
   u32(address_index * protocol_count + Int(protocol))
 }
 
-inline fn Table.owner_and_pool_of(self, connection: Connection) -> (Subscriber, u32) {
-  claim u32(result.0) == @config.number_of(connection.inside.address)
-  claim result.1 == @config.pool_of(connection.inside.address, connection.protocol)
+inline fn owner_and_pool_of(config: Config, connection: Connection) -> (Subscriber, u32) {
+  claim u32(result.0) == config.number_of(connection.inside.address)
+  claim result.1 == config.pool_of(connection.inside.address, connection.protocol)
 
-  owner =
-    @subscriber_at(connection.inside.address) else panic("only a subscriber opens a connection")
-  (owner, @pool_of(owner, connection.protocol))
+  owner = subscriber_at(config, connection.inside.address)
+    else panic("only a subscriber opens a connection")
+  (owner, pool_of(config, owner, connection.protocol))
 }
 
 // The entries that hold the ports, each stamped with its port's last use.

@@ -13,7 +13,7 @@ fn Table.take_port(edit self, packet: Packet, subscriber: Subscriber, pool: u32)
 
   if @own_port(packet.source.address, subscriber, pool) is some(own) { return own }
   port = @choose_by_secret(packet, pool)
-  if @config.port_rest is not none { @allowances.prefetch(pool, port) }
+  if @rests is some(rests) { rests.allowances.prefetch(pool, port) }
   if not @ports.is_free(pool, port) and @holder_on(packet, port) is some(holder) {
     @free_port_if_expired(holder)
   }
@@ -30,15 +30,19 @@ inline fn Table.own_port(edit self, _inside: Ipv4, subscriber: Subscriber, pool:
     and pool / 2 == @config.address_index_of(_inside)
 
   claim (result is not none)
-    == (count_against(@closes, @config, now, _inside, pool) >= @allowances.allowance)
+    == (@rests is some(rests)
+      and count_against(@closes, @config, now, _inside, pool) >= rests.allowances.allowance)
   claim if result is some(number) {
     is_longest_rested_of(@closes, @config, now, _inside, Port { pool, number })
   }
 
-  if @config.port_rest is none { return none }
-  own = @allowances.port_to_reuse(subscriber, pool, @ports.freed, @rested_by())
-  proof rested_ports_may_go(old self, @allowances)
-  proof ledger_gives_the_count(self, _inside, pool, own)
+  edit rests = @rests else return none
+  own = rests.port_to_reuse(subscriber, pool, @now)
+  proof rested_ports_may_go(old self, rests.allowances)
+  proof if @rests is some(after) {
+    ledger_gives_the_count(self, after.allowances, _inside, pool, own)
+  }
+
   own
 }
 
@@ -57,7 +61,7 @@ fn Table.choose_by_secret(self, packet: Packet, pool: u32) -> u16 {
   port = @config.ports.search(
     port_hash(@secret, packet, @ports.pick_count_of(pool)),
     tried => @was_freed_by(cutoff, packet, pool, tried, has_unswept),
-    block => @ports.has_one_back_by(pool, block, cutoff)
+    block => @has_one_back_by(pool, block, cutoff)
       or (has_unswept and @holder_expiry(@ports.oldest_in_block(pool, block)) <= cutoff),
   )
 
@@ -72,9 +76,11 @@ inline fn Table.cutoff_for_pick(self, pool: u32, oldest: Slot?) -> Int {
 
   claim result <= @now.micros() and @is_fair_cutoff(pool, result)
 
-  cutoff = min(@ports.cutoff(pool, @rested_by()), max(@holder_expiry(oldest), @rested_by()))
+  rests = @rests else return @now.micros()
+  rested_by = rests.rested_by(@now)
+  cutoff = min(rests.cutoff(pool, @now), max(@holder_expiry(oldest), rested_by))
   if cutoff > @now.micros() { panic("a port is only picked if one is free") }
-  proof if @config.port_rest is not none and cutoff > @rested_by() {
+  proof if cutoff > rested_by {
     if oldest is some(holder) { first_to_expire(self, pool, holder) }
     free_ports_were_held(self, pool, cutoff)
   }
@@ -90,18 +96,15 @@ inline fn Table.charge_if_freed(edit self, closed: Connection) {
 
   claim identical(@closes, with_close(old @closes, @leases, @config, @now.micros(), closed))
 
-  if @config.port_rest is none { return }
-  (subscriber, pool) = @owner_and_pool_of(closed)
-  if @ports.is_back_by(pool, closed.public.port, @now.micros()) {
-    @allowances.charge(subscriber, pool, closed.public.port)
+  edit rests = @rests else return
+  (subscriber, pool) = owner_and_pool_of(@config, closed)
+  if rests.freed_at(pool, closed.public.port) <= @now.micros() {
+    rests.charge(subscriber, pool, closed.public.port)
     spec close = Close { inside: closed.inside.address, time: @now.micros() }
-    proof port_is_charged(old self, @allowances, port, close)
+    proof port_is_charged(old self, rests.allowances, port, close)
     @closes = proof_only(@closes.with_entry(port, close))
   }
 }
-
-// A port that was freed at this time or before isn't resting.
-inline fn Table.rested_by(self) -> Int { @now.micros() - (@config.port_rest else 0s).micros() }
 
 inline fn Table.was_freed_by(
   self,
@@ -117,11 +120,28 @@ inline fn Table.was_freed_by(
     @has_no_ending_after(cutoff, Port { pool, number: port })
   }
 
-  if @ports.is_back_by(pool, port, cutoff) { return true }
+  if @is_back_by(pool, port, cutoff) { return true }
   if not has_unswept { return false }
   holder = @holder_on(packet, port) else return false
-  proof if @config.port_rest is not none { none_ends_after_holder(self, holder) }
+  proof if @rests is not none { none_ends_after_holder(self, holder) }
   @holder_expiry(holder) <= cutoff
+}
+
+// These two only know of the ports that have been taken back, and not of expired holders'.
+inline fn Table.is_back_by(self, pool: u32, port: u16, cutoff: Int) -> Bool {
+  if @rests is some(rests) {
+    rests.freed_at(pool, port) <= cutoff
+  } else {
+    @ports.is_free(pool, port)
+  }
+}
+
+inline fn Table.has_one_back_by(self, pool: u32, block: Block, cutoff: Int) -> Bool {
+  if @rests is some(rests) {
+    rests.earliest_in(pool, block) <= cutoff
+  } else {
+    @ports.has_free_in(pool, block)
+  }
 }
 
 // Returns the holder of this port, in the pool that a packet's own port comes from.

@@ -11,21 +11,26 @@ fn Table.remove(edit self, slot: Slot) -> ignorable Connection {
   claim @has_lost_at_most(old self, (old self).holder_of(slot))
 
   connection = @entries.connection(slot)
-  (subscriber, pool) = @owner_and_pool_of(connection)
+  (subscriber, pool) = owner_and_pool_of(@config, connection)
   proof one_slot_changes_counts(@entries.connections, @config, slot, none)
   @roster.prefetch(slot)
 
   // It ends now, unless it has already expired.
   ended = min(@now.micros(), @entry_expiry(@entries.slots[slot]))
   spec endings = @endings_without(slot)
-  if edit @sockets is some(sockets) {
-    sockets.remove(edit @ports, edit @entries, subscriber, pool, slot, ended)
+  is_port_free = if edit @sockets is some(sockets) {
+    sockets.remove(edit @ports, edit @entries, subscriber, pool, slot)
   } else {
-    @ports.take_back(edit @entries, pool, slot, ended)
+    @ports.take_back(edit @entries, pool, slot)
+    true
   }
 
-  proof one_has_ended(old self, @ports.freed, slot, ended)
-  proof removal_spares_closes(old self, @ports.freed, slot, ended)
+  if edit @rests is some(rests) {
+    if is_port_free { rests.start(pool, connection.public.port, ended) }
+    proof one_has_ended(old self, rests.freed, slot, ended)
+    proof removal_spares_closes(old self, rests.freed, slot, ended)
+  }
+
   @roster.remove(subscriber, connection, slot)
   @endings = proof_only(endings)
   @leases = proof_only(@leases.with_item_at(slot, none))

@@ -134,7 +134,7 @@ fn Table.renew(edit self, slot: Slot) {
   claim @leases == (old self).leases_renewing(slot) and @stores_the_same(old self)
 
   connection = @entries.connection(slot)
-  (subscriber, pool) = @owner_and_pool_of(connection)
+  (subscriber, pool) = owner_and_pool_of(@config, connection)
   spec leases = @leases_renewing(slot)
   use = next_use(edit @turn_count, edit @turn_times, @now)
   @roster.renew(subscriber, connection, slot, use)
