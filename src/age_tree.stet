@@ -1,12 +1,14 @@
-// Knows which of a pool's connections has been idle for longest, given that of each block of its
-// ports. It's the same size for every pool, so a change climbs four levels at most.
+// Knows which holder of a pool's ports has been idle for longest, given that of each block. A
+// holder is a connection, or a socket if there's one port for each. The tree is the same size for
+// every pool, so a change climbs four levels at most.
 import ./hash_index { Slot }
 import ./port_pool { Block, block_count }
 
-// When a connection was last used. Each use has the next turn, which orders those at one time.
+// When a connection or a socket was last used. Each use has the next turn, which orders those at
+// one time.
 pub data Use { micros: Int, turn: Int }
 
-// A connection's slot, and the turn of its last use.
+// A holder's slot, and the turn of its last use.
 pub data Sighting { turn: Int, slot: Slot }
 
 // What an empty block shows. It's later than any turn.

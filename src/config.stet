@@ -34,8 +34,10 @@ pub data Config {
   // inside address and an inside port. Otherwise each connection has a port of its own.
   one_port_per_socket: Bool = false,
 
-  // How long a freed port is passed over, while its address has a free one that isn't resting.
-  // RFC 6888 asks for two minutes.
+  // How long a freed port is passed over, while its address has a free one that isn't resting. RFC
+  // 6888 asks for two minutes. Each subscriber's closes may only keep so many ports resting for
+  // each protocol: a quarter of the range, rounded up, or the port limit if that's higher. At that
+  // allowance, they get their own longest rested port back.
   port_rest: Timeout? = none,
 }
 

@@ -1,6 +1,7 @@
 // The two bucketed hash arrays. Each connection is stored once, in its bucket of the inward array,
 // so a packet from outside reads one cache line. The outward array holds the numbers of those
 // slots. They know nothing of limits or timeouts, so they find expired connections too.
+// With one port for each socket, the sockets have a second pair, as connections with no remote end.
 import ./age_tree { Use, nothing }
 import ./config { Config }
 import ./entry { Entry, inside_key, key_of, vacant_entry }
@@ -160,7 +161,7 @@ pub inline fn Entries.find_inward(self, packet: Packet) -> Slot? {
   @spills.search(home / slots_per_bucket, bucket => @receiver_in(bucket, packet))
 }
 
-// Returns the connection that has been idle for longest, of those on these ports of an address.
+// Returns the entry that has been idle for longest, of those on these ports of an address.
 internal fn Entries.oldest_on(self, protocol: Protocol, address: Ipv4, ports: PortSet) -> Slot? {
   proved require @layout.outside_key == :public_end
 

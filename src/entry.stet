@@ -1,5 +1,6 @@
-// A connection in 32 bytes. Its fields are packed into words, since each load or test that waits
-// for an entry to come from memory leaves the processor less room to start on the next packets.
+// A connection or a socket in 32 bytes. Its fields are packed into words, since each load or test
+// that waits for an entry to come from memory leaves the processor less room to start on the next
+// packets.
 import ./age_tree { Use }
 import ./packets { Connection, Endpoint, Ipv4, Packet, Protocol }
 
@@ -65,7 +66,7 @@ pub inline fn Entry.new(connection: Connection, use: Use) -> Entry {
 
 pub inline fn Entry.is_vacant(self) -> Bool { (@inside_word & in_use_bit) == 0 }
 
-// Whether it's marked as the longest idle connection of its block of ports.
+// Whether it's marked as the longest idle holder of its block of ports.
 pub inline fn Entry.is_oldest(self) -> Bool { (@inside_word & oldest_bit) != 0 }
 
 pub inline fn Entry.protocol(self) -> Protocol {

@@ -217,7 +217,7 @@ pub spec fn Port.is_in(self, config: Config) -> Bool {
     and config.ports.first <= @number <= config.ports.last
 }
 
-// Whether each pool has given out the ports of its stored connections, and no more.
+// Whether each pool has given out the ports of its stored holders, and no more.
 spec fn are_taken(pools: [PortPool], connections: [Connection?], config: Config) -> Bool {
   opaque
 
@@ -239,8 +239,8 @@ spec fn hold_ports(pools: [PortPool], connections: [Connection?], config: Config
   }
 }
 
-// Whether the trees have the oldest connection of each block, and it's marked. That leaves out the
-// block of a connection that has just changed.
+// Whether the trees have the oldest holder of each block, and it's marked. That leaves out the
+// block of a holder that has just changed.
 spec fn are_sighted(
   ages: [AgeTree],
   connections: [Connection?],

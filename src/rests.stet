@@ -35,6 +35,8 @@ pub fn Rests.new(config: Config, length: Duration, port_limit: Size) -> Rests {
 // A port that was freed at this time or before isn't resting.
 pub inline fn Rests.rested_by(self, now: Duration) -> Int { now.micros() - @length.micros() }
 
+// The latest time at which a port may have been freed, if it's to be picked. This leaves out the
+// ports whose expired connections are still stored.
 pub inline fn Rests.cutoff(self, pool: u32, now: Duration) -> Int {
   claim result == max(@rested_by(now), first_freed_in(@freed, pool))
 

@@ -135,7 +135,8 @@ spec fn Snapshot.refusal(self, packet: Packet) -> Refusal? {
   if @live_count(:everyone) >= @config.capacity { :table_full } else { none }
 }
 
-// A subscriber that has reached its allowance gets its own port back, ahead of every other choice.
+// A subscriber who has reached their allowance gets their own port back, and anyone else gets one
+// of the best rested.
 spec fn Snapshot.may_pick(self, inside: Ipv4, port: Port) -> Bool {
   count = count_against(@closes, @config, @now, inside, port.pool)
   if 4 * count > @config.ports.last - @config.ports.first and count >= @port_limit {
@@ -196,8 +197,7 @@ spec fn is_longest_rested_of(
   }
 }
 
-// Otherwise a port that's resting may only be picked if each free one of its pool has as long to
-// go.
+// Whether a port isn't resting, or else each free one of its pool has at least as long to go.
 spec fn is_best_rested(
   endings: SpecSet<Ending>,
   leases: [Lease?],

@@ -43,7 +43,7 @@ pub type Table {
   entries: Entries,
   roster: Roster,
 
-  // A port's holder is a connection, unless there's one port for each socket.
+  // A port's holder is a connection, or a socket if there's one port for each.
   ports: Ports,
   sockets: Box<Sockets>?,
 
@@ -52,7 +52,7 @@ pub type Table {
 
   // A packet stamps its entry with the time and the next turn.
   turn_count: Int = 0,
-  turn_times: ProofOnly<List<Int>> = proof_only([]),  // The time of each turn.
+  turn_times: ProofOnly<List<Int>> = proof_only([]),
 
   // Scratch space for `apply_all`, kept here so that a short batch doesn't have to clear it.
   burst: Burst = Burst.new(),

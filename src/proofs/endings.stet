@@ -123,7 +123,7 @@ spec fn with_expiries(
   }
 }
 
-// These four carry `are_endings_recorded` through each kind of change.
+// The lemmas from here on carry `are_endings_recorded` through each kind of change.
 proof fn time_passes(table: Table, endings: SpecSet<Ending>, now: Int) {
   require table.now.micros() <= now,
     are_expiries_added(endings, table.endings, table.leases, table.config, now)

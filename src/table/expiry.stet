@@ -10,6 +10,7 @@ inline fn Table.is_too_old(self, use: Use, protocol: Protocol) -> Bool {
   use.micros <= @expiry_thresholds[Int(protocol)].micros()
 }
 
+// A vacant slot counts as expired.
 inline fn Table.has_expired(self, slot: Slot) -> Bool {
   claim slot < @leases.size and result == (@leases[slot] is none) and result != @is_fresh(slot)
 
@@ -47,6 +48,7 @@ inline fn Table.holder_expiry(self, holder: Slot?) -> Int {
   @entry_expiry(@holders().slots[holder else return not_free])
 }
 
+// These two return the longest idle connection of a pool or a subscriber, if it has expired.
 inline fn Table.oldest_expired_in(self, pool: u32) -> Slot? {
   claim @is_expired_in(result, :pool(pool), none)
 
@@ -71,6 +73,7 @@ fn Table.oldest_expired_of(self, subscriber: Subscriber, protocol: Protocol) -> 
   if @has_expired(oldest) { oldest } else { none }
 }
 
+// These two do the same for the holders of their ports.
 inline fn Table.expired_holder_in(self, pool: u32) -> Slot? {
   claim @is_expired_holder_in(result, :pool(pool), none)
   claim result is none or @holders().is_oldest_in(pool, result)
@@ -90,6 +93,7 @@ fn Table.expired_holder_of(self, subscriber: Subscriber, protocol: Protocol) -> 
   if @has_port_expired(oldest) { oldest } else { none }
 }
 
+// Returns an expired connection that `remove_expired_before` has to remove ahead of this one.
 inline fn Table.expired_before(self, slot: Slot) -> Slot? {
   proved require @entries.stores(slot)
 
@@ -124,6 +128,7 @@ spec fn Table.is_fresh(self, slot: Slot) -> Bool {
   }
 }
 
+// Whether a connection is stored in such a slot. It's a check on the lookups that needs no lease.
 spec fn Table.has_fresh(self, connection: Connection) -> Bool {
   any slot: Slot {
     @entries.has_slot(slot) and @entries.connection(slot) == connection and @is_fresh(slot)

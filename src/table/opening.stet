@@ -1,6 +1,8 @@
 // How a packet that has no connection opens one.
 part of table
 
+// Opens a connection for a packet that has none stored, and returns its slot. A refusal changes no
+// live connection, though expired ones may have been removed by then.
 fn Table.open(edit self, packet: Packet) -> Slot fails Refusal {
   spec refusal = (old self).snapshot().refusal(packet)
 
@@ -52,8 +54,8 @@ inline fn Table.keep_port(edit self, packet: Packet) -> u16? {
   if @free_port_if_expired(holder) { none } else { @holders().slots[holder].public_port() }
 }
 
-// Gives a new connection a slot on this port, which is free or its socket's, once there's room for
-// it.
+// Gives a new connection a slot on this port, once there's room for it. The port is free if it's
+// new, and otherwise the socket holds it.
 inline fn Table.store(
   edit self,
   packet: Packet,
@@ -118,10 +120,12 @@ inline fn Table.store(
   slot
 }
 
+// Whether no holder is stored for a packet's socket, even an expired one.
 spec fn Table.has_no_holder_for(self, packet: Packet) -> Bool {
   @sockets is none or not @holders().has_sender_of(without_remote(packet))
 }
 
+// Whether the rules let a packet have the port of the connection in this slot.
 spec fn Snapshot.has_picked_well(
   self,
   packet: Packet,

@@ -21,7 +21,7 @@ fn Table.take_port(edit self, packet: Packet, subscriber: Subscriber, pool: u32)
   port
 }
 
-// Returns the port that a subscriber gets back, if it has reached its allowance.
+// Returns the port that a subscriber gets back, if they've reached their allowance.
 inline fn Table.own_port(edit self, _inside: Ipv4, subscriber: Subscriber, pool: u32) -> u16? {
   spec now = (old @now).micros()
 
@@ -88,7 +88,7 @@ inline fn Table.cutoff_for_pick(self, pool: u32, oldest: Slot?) -> Int {
   cutoff
 }
 
-// A port that a close has just freed counts against its subscriber's allowance.
+// A port that a close has just freed counts against the subscriber's allowance.
 inline fn Table.charge_if_freed(edit self, closed: Connection) {
   spec port = port_of(old @config, closed)
 
@@ -106,6 +106,7 @@ inline fn Table.charge_if_freed(edit self, closed: Connection) {
   }
 }
 
+// Whether a port was freed by the cutoff, whether or not its expired connections have been swept.
 inline fn Table.was_freed_by(
   self,
   cutoff: Int,

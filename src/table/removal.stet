@@ -103,7 +103,7 @@ fn Table.remove_one_expired_in(edit self, pool: u32) -> Bool {
   @remove_if_expired(found)
 }
 
-// Removes all the connections on a holder's port, unless one of them is live.
+// Removes all the connections on a holder's port, or returns false if one of them is live.
 fn Table.free_port_if_expired(edit self, holder: Slot) -> ignorable Bool {
   proved require @holders().stores(holder)
 

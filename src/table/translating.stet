@@ -55,6 +55,7 @@ inline fn Table.translate_inward_at(
   @search_inward(packet)
 }
 
+// Looks for a packet's connection, and opens one if it has none that's live.
 fn Table.search_outward(edit self, packet: Packet) -> Packet fails Refusal {
   spec before = (old self).snapshot()
 
@@ -126,8 +127,8 @@ inline fn Table.keep_alive(edit self, slot: Int, protocol: Protocol) -> ignorabl
   true
 }
 
-// The same where more than its entry changes: it's a block's oldest, its socket has the port, or
-// its subscriber's connections are kept in order.
+// Stamps a live connection with a new use, where that changes more than its entry: it's a block's
+// oldest, its socket has the port, or its subscriber's connections are kept in order.
 fn Table.renew(edit self, slot: Slot) {
   proved require @entries.stores(slot) and @leases[slot] is not none
 
@@ -156,6 +157,7 @@ inline fn Table.is_kept_in_order(self, slot: Int) -> Bool {
   @roster.keeps_order_for(Subscriber(owner))
 }
 
+// Takes the next turn.
 inline fn next_use(
   edit turn_count: Int,
   edit turn_times: ProofOnly<List<Int>>,
