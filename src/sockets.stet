@@ -200,7 +200,6 @@ internal fn Sockets.remove(
     // If that was the newest, the socket now expires sooner, or has expired already.
     use = entries.last_use(newest)
     if use != @holders.last_use(holder) { ports.restamp(edit @holders, pool, holder, use) }
-    prove @holders.uses == (old @holders.uses).with_item_at(holder, use)
     proof stamp_goes_back(old self, entries.uses, slot, holder, newest)
     @newest = proof_only(@newest.with_item_at(holder, newest))
   } else {

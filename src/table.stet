@@ -158,7 +158,7 @@ pub fn Table.new(take config: Config, secret: [u8]) -> Table fails ConfigError {
     } else {
       none
     },
-    leases: proof_only(entries.connections.map(_ => no_lease())),
+    leases: proof_only(List<Lease?>.filled(entries.slots.size, none)),
     entries,
     config,
   }

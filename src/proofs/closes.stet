@@ -166,17 +166,6 @@ proof fn close_frees_unless_shared(before: Table, after: Table, slot: Int) {
   }
 }
 
-proof fn places_differ(config: Config, one: Ipv4, other: Ipv4) {
-  require config.public_addresses.size > 0
-
-  claim if config.is_subscriber(one)
-      and config.is_subscriber(other)
-      and config.address_index_of(one) == config.address_index_of(other)
-      and place_of(config, config.number_of(one)) == place_of(config, config.number_of(other)) {
-    one == other
-  }
-}
-
 // A ledger has every port that counts against a subscriber. If its first is resting, it has no
 // others.
 proof fn ledger_gives_the_count(
@@ -211,8 +200,6 @@ proof fn ledger_gives_the_count(
     if port.pool == pool and own is not none and allowances.lists(place, port) {
       counts_against(table.closes, config, now, inside, port)
     }
-  } by {
-    if table.closes.get(port) is some(close) { places_differ(config, inside, close.inside) }
   }
 
   members = allowances.ledgers[pool].queues.members

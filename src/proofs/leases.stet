@@ -36,8 +36,6 @@ spec fn are_turns_in_order(turn_times: [Int], uses: [Use?], now: Int) -> Bool {
     }
 }
 
-spec fn no_lease() -> Lease? { none }
-
 spec fn new_lease(config: Config, stored: Connection?, now: Duration) -> Lease? {
   connection = try stored
   Lease { connection, expiry: expiry_of(config, connection, now.micros()) }

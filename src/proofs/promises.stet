@@ -50,6 +50,7 @@ proof fn socket_is_stored(table: Table, connection: Connection) {
   }
 }
 
+// Nothing calls this. Its `about` has the prover use it wherever a connection is renewed.
 proof fn renewal_gives_a_lease(before: Snapshot, connection: Connection, after: Snapshot) {
   require before.renews(connection, after)
 

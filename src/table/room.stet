@@ -103,8 +103,8 @@ inline fn Table.make_room_in_pool(edit self, pool: u32) fails Refusal {
   @free_port_if_expired(holder)
 }
 
-// Frees a subscriber's longest idle port that has expired. If there's none, it removes nothing and
-// returns false.
+// Frees a subscriber's longest idle port that has expired, TCP before UDP. If there's none, it
+// removes nothing and returns false.
 inline fn Table.free_oldest_expired_port_of(edit self, subscriber: Subscriber) -> Bool {
   spec own = Group.subscriber(u32(subscriber))
 
