@@ -20,7 +20,7 @@ None.
 
 ## Other rules
 - `too_many_connections` is the last case of `Refusal`, though it's the third reason to apply. Importers can see that order.
-- `Table.new` only names an unusable public address if nothing else is wrong with the settings.
+- `Table.new` names the first unusable public address, but only if nothing else is wrong with the settings.
 - If several of the ports that count against a subscriber were closed at one time, they come back in the order of their closes.
 - A sweep goes through the public addresses in order, TCP before UDP, and takes the longest idle first.
 - A subscriber at a limit gives up their longest idle expired connection or port, TCP before UDP. At a port limit of over 1,024, they give up expired connections in that order until a port is free, so even a packet that's refused can lower the stored count.

@@ -23,20 +23,19 @@ const rest_per_subscriber = 24
 const rest_per_address_kb = 3
 
 test "these figures are the README's" {
-  expect readme.contains(
-    "at most {per_connection} bytes for each connection of the capacity, {per_subscriber} for each "
-      + "subscriber, {per_address_kb} KB for each public address and {base_kb} KB besides"
-  )
+  rows: List<Text> = [
+    "| For | By default | With `one_port_per_socket` | `port_rest` adds |",
+    "|-|-:|-:|-:|",
+    "| Each connection of the capacity | {per_connection} | {sockets_per_connection} | 0 |",
+    "| Each port that can be held at once | 0 | {sockets_per_port} | 0 |",
+    "| Each port | 0 | 0 | {F64(rest_per_100_keys) / 100.0} |",
+    "| Each subscriber | {per_subscriber} | {sockets_per_subscriber} | {rest_per_subscriber} |",
+    "| Each public address | {per_address_kb} KB | {per_address_kb} KB | {rest_per_address_kb} KB |",
+    "| The table itself | {base_kb} KB | {sockets_base_kb} KB | 0 |",
+  ]
+
+  expect readme.contains(rows.join("\n"))
   expect readme.contains("a connection takes at most {per_connection_if_sparse} bytes")
-  expect readme.contains(
-    "at most {sockets_per_connection} bytes for each connection of the capacity, {sockets_per_port} for each "
-      + "port that can be held at once, {sockets_per_subscriber} for each subscriber, {per_address_kb} KB for each "
-      + "public address and {sockets_base_kb} KB besides"
-  )
-  expect readme.contains(
-    "adds at most {F64(rest_per_100_keys) / 100.0} bytes for each port (protocols × addresses × ports), "
-      + "{rest_per_subscriber} for each subscriber and {rest_per_address_kb} KB for each public address"
-  )
 }
 
 fn key_count(config: Config) -> Int { 2 * config.public_addresses.size * config.ports.count() }
