@@ -145,32 +145,6 @@ fn Table.remove_expired_until_port_is_free(edit self, subscriber: Subscriber) ->
   true
 }
 
-inline fn Table.find_room_for(edit self, subscriber: Subscriber) -> Bool {
-  spec own = Group.subscriber(u32(subscriber))
-
-  claim @leases == old @leases and @has_added_none(old self)
-  claim result == (@snapshot().live_count(own) < @connection_limit)
-  claim if result { @stored_count_in(own) < @connection_limit }
-
-  proof limits_hold(self, u32(subscriber))
-  has_room = @roster.count_of(subscriber) < @connection_limit or @remove_one_expired_of(subscriber)
-  proof live_are_stored(self, own)
-  has_room
-}
-
-inline fn Table.find_port_in(edit self, pool: u32) -> Bool {
-  claim @leases == old @leases and @has_added_none(old self)
-  claim result == (@snapshot().port_count(:pool(pool)) < @config.ports.count())
-
-  proof held_are_stored(self, :pool(pool))
-  if not @ports.are_all_taken(pool, @holders()) { return true }
-  holder = @expired_holder_in(pool) else return false
-
-  // An importer's proof needs this step.
-  prove @snapshot().port_count(:pool(pool)) < @holder_count_in(:pool(pool))
-  @free_port_if_expired(holder)
-}
-
 spec fn Table.has_room_for(self, subscriber: Subscriber, needs_port: Bool) -> Bool {
   own = Group.subscriber(u32(subscriber))
   @entries.count < @config.capacity
